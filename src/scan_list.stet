@@ -1,0 +1,103 @@
+// Reads scans.csv, which says what each scan is of, and where and when it was made.
+import csv
+import time
+import unicode
+
+pub type Session = numbered(Int) | dated(time.Date)
+
+pub Session is Shown {
+  fn text(self) -> Text {
+    match self {
+      :numbered(number) => "{number}"
+      :dated(date) => "{date}"
+    }
+  }
+}
+
+// A name is spelled the same way in every entry of a list, so names can be compared with `==`.
+pub data Entry { file: Text, strip: Text, frame: Text, slot: Text, session: Session }
+
+pub type BadList =
+  | not_csv(csv.ParseError)
+  | missing_column(Text)
+  | blank_cell(line: Int, column: Text)
+  | bad_session(line: Int)
+  | mixed_sessions(line: Int)
+  | repeated_file(line: Int, file: Text)
+  | no_scans
+
+pub fn BadList.message(self) -> Text {
+  match self {
+    :not_csv(error) => "{error}"
+    :missing_column(name) => "the first line has no column called {name}"
+    :blank_cell(line, column) => "line {line}: the {column} is blank"
+    :bad_session(line) => "line {line}: a session is a number, or a date such as 2027-01-09"
+    :mixed_sessions(line) => "line {line}: the sessions have to be all numbers or all dates"
+    :repeated_file(line, file) => "line {line}: {file} is listed twice"
+    :no_scans => "it lists no scans"
+  }
+}
+
+// Returns the entries in the order of scanning: by session, and within one as they're listed.
+pub fn parse(text: Str) -> List<Entry> {
+  entries = parse_rows(text) catch csv.ParseError(error) { fail BadList.not_csv(error) }
+  if entries.is_empty() { fail BadList.no_scans }
+  entries.sorted_by(entry => entry.session.rank())
+}
+
+fn parse_rows(text: Str) -> List<Entry> {
+  if text.is_blank() { return [] }
+  var reader = csv.named_reader(text, csv.guess_separator(text))
+  reader.rename_columns(name => name.trim().lower_ascii())
+
+  var entries = List<Entry>(), files = Set<Text>()
+  var strips = Names {}, frames = Names {}, slots = Names {}
+  while reader.next() {
+    if reader.row.all(cell => cell.is_blank()) { continue }
+    entry = Entry {
+      file: filled_cell(reader, "file"),
+      strip: strips.first_spelling(filled_cell(reader, "strip")),
+      frame: frames.first_spelling(filled_cell(reader, "frame")),
+      slot: slots.first_spelling(filled_cell(reader, "slot")),
+      session: parse_session(filled_cell(reader, "session"))
+        else fail BadList.bad_session(reader.line),
+    }
+
+    if not files.add(entry.file) { fail BadList.repeated_file(reader.line, entry.file) }
+    if entries.first() is some(first)
+        and (first.session is :dated(_)) != (entry.session is :dated(_)) {
+      fail BadList.mixed_sessions(reader.line)
+    }
+
+    entries.push(entry)
+  }
+
+  entries
+}
+
+fn filled_cell(reader: csv.Reader, column: Str) -> Text {
+  cell = unicode.trim(reader.get(column) else fail BadList.missing_column(column))
+  if cell.is_empty() { fail BadList.blank_cell(reader.line, column) }
+  cell
+}
+
+fn parse_session(cell: Str) -> Session? {
+  if time.Date.read(cell) is some(date) { return :dated(date) }
+  :numbered(try Int.of(try cell.parse_digits(10)))
+}
+
+// A number that's higher for a later session of the same kind.
+pub fn Session.rank(self) -> Int {
+  match self {
+    :numbered(number) => number
+    :dated(date) => (date.year * 100 + date.month) * 100 + date.day
+  }
+}
+
+// If "A" and "a", or "7" and "07", were two strips, a rescan would count as new evidence.
+type Names { spellings: Map<Text, Text> = Map() }
+
+fn Names.first_spelling(edit self, name: Str) -> Text {
+  key = if name.parse_digits(10) is some(number) { "{number}" } else { unicode.name_key(name) }
+  @spellings.get_or_insert(key, name)
+}

@@ -1,0 +1,32 @@
+const header = "file,strip,frame,slot,session\n"
+
+fn files_in(rows: Str) -> Text { parse(header + rows).map(entry => entry.file).join(" ") }
+
+test "columns are found by name, as a spreadsheet may write them" {
+  text = each(
+    "\u{feff}Session, Slot,Frame,Strip,File,Note\r\n3, 2 ,12A,Aunt May,a.pgm,torn\r\n,,,,,\r\n",
+    "file;strip;frame;slot;session\na.pgm;Aunt May;12A;2;3",
+  )
+  expect parse(text)
+    == [Entry { file: "a.pgm", strip: "Aunt May", frame: "12A", slot: "2", session: :numbered(3) }]
+}
+
+test "scans are ordered by session, and then as they're listed" {
+  expect files_in("d,A,1,1,10\nc,A,2,1,9\na,A,3,1,2\nb,A,4,1,9") == "a c b d"
+  expect files_in("c,A,1,1,9999-01-01\nb,A,2,1,2027-01-02\na,A,3,1,2026-12-31") == "a b c"
+}
+
+test "two spellings of a name are one name" {
+  entries = parse(header + "a,Été,7,left,1\nb, éTÉ ,07,LEFT,1")
+  expect entries[1] == Entry { ..entries[0], file: "b" }
+}
+
+test "a list with a mistake is refused" {
+  expect parse(each("", header)) fails :no_scans
+  expect parse("file,strip,slot,session\na,A,1,1") fails :missing_column("frame")
+  expect files_in("a,A,1,1") fails :not_csv(_)
+  expect files_in("a, ,1,1,1") fails :blank_cell(2, "strip")
+  expect files_in("a,A,1,1," + each("monday", "-1", "2027-02-30")) fails :bad_session(2)
+  expect files_in("a,A,1,1,1\nb,A,2,1,2027-01-09") fails :mixed_sessions(3)
+  expect files_in("a,A,1,1,1\na,B,1,1,2") fails :repeated_file(3, "a")
+}
