@@ -9,6 +9,11 @@ pub data Area { left: Size, top: Size, right: Size, bottom: Size } where left < 
 
 pub fn Grid.holds(self, area: Area) -> Bool { area.right <= @width and area.bottom <= @height }
 
+pub fn Grid.whole(self) -> Area { Area { left: 0, top: 0, right: @width, bottom: @height } }
+
+// A value on the scale of 0 to 255, which all thresholds use, whatever the scan's depth.
+pub fn Grid.level(self, value: u16) -> u8 { u8((Int(value) * 255 + @white / 2) / @white) }
+
 pub fn Area.width(self) -> Size { @right - @left }
 
 pub fn Area.height(self) -> Size { @bottom - @top }

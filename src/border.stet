@@ -1,0 +1,191 @@
+// Finds the picture inside the film's border.
+//
+// A border is a band of one tone, near black or near white, that ends in a straight edge. The edge
+// is what tells it from a sky that was cut off. There can be several, as when the holder shows
+// outside the film, so they're peeled off in rounds.
+import ./grid { Area, Grid }
+
+const rounds = 3
+const darkest_middle_tone = 52
+const lightest_middle_tone = 203
+const max_grain = 24
+
+// How many pixels the border takes on each side.
+pub data Margins { left: Size, top: Size, right: Size, bottom: Size }
+
+// Returns none if the margins leave no picture.
+pub fn Margins.inside(self, area: Area) -> Area? {
+  claim (result is none) == (@left + @right >= area.width() or @top + @bottom >= area.height())
+  claim if result is some(picture) {
+    picture.left == area.left + @left
+      and picture.right == area.right - @right
+      and picture.top == area.top + @top
+      and picture.bottom == area.bottom - @bottom
+  }
+
+  if @left + @right >= area.width() or @top + @bottom >= area.height() { return none }
+  Area {
+    left: area.left + @left,
+    top: area.top + @top,
+    right: area.right - @right,
+    bottom: area.bottom - @bottom,
+  }
+}
+
+pub fn find_picture(grid: Grid) -> Area {
+  var picture = grid.whole(), peeled = List<Band>()
+  for _ in 0..rounds {
+    bands = Side.all
+      .filter_map(side => find_band(Edge { grid, area: picture, side }))
+      .filter(
+        band => not peeled.any(old_band => old_band.side == band.side and old_band.is_like(band))
+      )
+    sure = bands.filter(band => is_surely_border(band, bands + peeled))
+    margins = Margins {
+      left: margin(:left, bands, sure),
+      top: margin(:top, bands, sure),
+      right: margin(:right, bands, sure),
+      bottom: margin(:bottom, bands, sure),
+    }
+
+    picture = margins.inside(picture) else panic("a margin takes at most a third")
+    peeled.append(bands.filter(band => margin(band.side, bands, sure) > 0))
+  }
+
+  picture
+}
+
+type Side = left | top | right | bottom
+
+table opposite(side: Side) -> Side {
+  :left   => :right
+  :top    => :bottom
+  :right  => :left
+  :bottom => :top
+}
+
+// An endless band runs on past a third of the way across, so most of it must be picture.
+type Ending = straight | ragged | endless
+
+data Band { side: Side, tone: Tone, depth: Size, ending: Ending, is_sliver: Bool }
+
+// A band on just one side could be the sky over a flat horizon, unless it's a sliver.
+fn is_surely_border(band: Band, bands: [Band]) -> Bool {
+  is_paired = bands.any(other => other.side == opposite(band.side) and other.is_like(band))
+  band.ending is :straight and (is_paired or band.is_sliver)
+}
+
+// A band with no clear end is border too, if it has the tone of one that surely is. It has run into
+// the picture's shadows or highlights.
+fn margin(side: Side, bands: [Band], sure: [Band]) -> Size {
+  band = bands.first_where(each => each.side == side) else return 0
+  alike = sure.filter(other => other.is_like(band))
+  widest = alike.max_by(other => other.depth) else return 0
+  if band.ending is not :endless { return band.depth }
+  guide = alike.first_where(other => other.side == opposite(side)) else widest
+  min(guide.depth, band.depth)
+}
+
+fn Band.is_like(self, other: Band) -> Bool { @tone.has(other.tone.level) }
+
+fn find_band(edge: Edge) -> Band? {
+  // A few odd lines, such as a scratch along the border, neither hide it nor end it.
+  odd_lines = edge.extent() / 64
+  tones = List.filled_by(odd_lines + 1, at => Tone.of(edge.line(at)))
+  tone = try tones.first_where(each => each.could_be_border())
+
+  reach = edge.extent() / 3
+  var depth = 0
+  for at in 0..=reach {
+    if tone.fills(edge.line(at)) { depth = at + 1 } else if at - depth >= odd_lines { break }
+  }
+
+  if depth == 0 { return none }
+  band = Band {
+    side: edge.side,
+    tone,
+    depth: min(depth, reach),
+    ending: :endless,
+    is_sliver: false,
+  }
+
+  if depth > reach { return band }
+  end = straight_end(edge, tone, depth, reach) else return Band { ..band, ending: :ragged }
+  Band {
+    ..band,
+    depth: end,
+    ending: :straight,
+    is_sliver: edge.is_outermost() and end * 16 <= edge.extent(),
+  }
+}
+
+// Returns where the border ends, if that's on a straight edge at `depth` or just past it. Film that
+// lies a little askew leaves a wedge there, which is border too.
+fn straight_end(edge: Edge, tone: Tone, depth: Size, reach: Size) -> Size? {
+  length = edge.line(depth).size
+  var end = depth, share = tone.count_in(edge.line(depth))
+  if share * 3 < length * 2 { return depth }
+
+  while end < min(depth + length / 50 + 1, reach) {
+    next_share = tone.count_in(edge.line(end + 1))
+    if next_share >= share { break }
+    share = next_share
+    end += 1
+  }
+
+  if share * 2 < length { end } else { none }
+}
+
+// A border's gray level, and how far its grain spreads.
+data Tone { level: Int, grain: Int }
+
+fn Tone.of(line: [u8]) -> Tone {
+  levels = line.sorted()
+  tenth = levels.size / 10
+  Tone { level: levels[levels.size / 2], grain: levels[levels.size - 1 - tenth] - levels[tenth] }
+}
+
+fn Tone.could_be_border(self) -> Bool {
+  not (darkest_middle_tone <= @level <= lightest_middle_tone) and @grain <= max_grain
+}
+
+fn Tone.has(self, level: Int) -> Bool { (level - @level).abs() <= @grain + 2 }
+
+fn Tone.count_in(self, line: [u8]) -> Size { line.count(level => @has(level)) }
+
+fn Tone.fills(self, line: [u8]) -> Bool {
+  @count_in(line) * 10 >= line.size * 9 and (Tone.of(line).level - @level).abs() <= @grain / 2 + 2
+}
+
+// One side of an area, from which its lines are counted inward.
+type Edge { grid: read Grid, area: Area, side: Side }
+
+fn Edge.extent(self) -> Size {
+  if @side is :left | :right { @area.width() } else { @area.height() }
+}
+
+fn Edge.is_outermost(self) -> Bool {
+  match @side {
+    :left => @area.left == 0
+    :top => @area.top == 0
+    :right => @area.right == @grid.width
+    :bottom => @area.bottom == @grid.height
+  }
+}
+
+fn Edge.line(self, depth: Size) -> List<u8> {
+  match @side {
+    :left => @column(@area.left + depth)
+    :top => @row(@area.top + depth)
+    :right => @column(@area.right - 1 - depth)
+    :bottom => @row(@area.bottom - 1 - depth)
+  }
+}
+
+fn Edge.row(self, y: Size) -> List<u8> {
+  List.filled_by(@area.width(), x => @grid.level(@grid.values[y * @grid.width + @area.left + x]))
+}
+
+fn Edge.column(self, x: Size) -> List<u8> {
+  List.filled_by(@area.height(), y => @grid.level(@grid.values[(@area.top + y) * @grid.width + x]))
+}

@@ -1,0 +1,90 @@
+import ./drawing { add_grain, area, blank, paint }
+
+const inner = area(10, 6, 180, 104)
+
+fn framed(tone: u16) -> Grid {
+  var grid = blank(200, 120, tone)
+  paint(edit grid, inner, 128)
+  grid
+}
+
+type Margin = Int where 1 <= it <= 12
+
+test "a border is found to the pixel" (margins: [Margin; 4], seed: u8) {
+  picture = area(margins[0], margins[1], 50, 40)
+  var grid = blank(picture.right + margins[2], picture.bottom + margins[3], each(0, 14, 240, 255))
+  paint(edit grid, picture, 128)
+  add_grain(edit grid, each(0, 4), seed)
+  expect find_picture(grid) == picture
+}
+
+test "a scan with no border is all picture" {
+  grid = blank(each(1, 2, 60), each(1, 40), each(0, 128, 255))
+  expect find_picture(grid) == grid.whole()
+}
+
+test "a border needn't go all the way around" {
+  var grid = blank(200, 120, 0)
+  picture = each(area(0, 20, 200, 80), area(8, 0, 192, 120), area(0, 0, 195, 116))
+  paint(edit grid, picture, 128)
+  expect find_picture(grid) == picture
+}
+
+test "the holder outside the film is border too" {
+  var grid = framed(0)
+  paint(edit grid, area(0, 0, 4, 120), 255)
+  if each(true, false) { paint(edit grid, area(0, 0, 200, 2), 255) }
+  expect find_picture(grid) == inner
+}
+
+test "a sky that's cut off isn't border" {
+  var grid = framed(0)
+  paint(edit grid, area(10, 6, 180, each(3, 20, 70)), 255)
+  expect find_picture(grid) == inner
+
+  var bare = blank(200, 120, 128)
+  paint(edit bare, area(0, 0, 200, each(20, 70)), 255)
+  expect find_picture(bare) == bare.whole()
+}
+
+test "shadows that touch a black border stay in the picture" {
+  var grid = framed(0)
+  paint(edit grid, each(area(10, 6, 60, 2), area(10, 30, 40, 80), area(30, 80, 140, 30)), 0)
+  expect find_picture(grid) == inner
+}
+
+test "a dark picture is told from its border" {
+  var dark = framed(0)
+  paint(edit dark, inner, 6)
+  expect find_picture(dark) == inner
+
+  var crushed = framed(10)
+  paint(edit crushed, area(10, 90, 180, 20), 0)
+  add_grain(edit crushed, 5, 1)
+  expect find_picture(crushed) == inner
+}
+
+test "a border that's lost in shadow is taken to match the one opposite" {
+  var grid = framed(0)
+  paint(edit grid, area(10, 6, 180, 60), 0)
+  expect find_picture(grid) == Area { ..inner, top: 10 }
+}
+
+test "dust and lines in the border don't end it" {
+  var grid = framed(0)
+  paint(edit grid, area(0, each(0, 2), 200, 1), 200)
+  paint(edit grid, area(3, 50, 3, 3), 255)
+  expect find_picture(grid) == inner
+}
+
+test "the wedge beside film that lies askew is border" {
+  var grid = framed(0)
+  for step in 0..4 { paint(edit grid, area(10, 6 + step, 150 - 40 * step, 1), 0) }
+  expect find_picture(grid) == Area { ..inner, top: 10 }
+}
+
+test "any grid has a picture" (values: [u8; 36]) {
+  width = each(1, 3, 6, 36)
+  grid = Grid { width, height: 36 / width, white: 255, values: values.map(value => u16(value)) }
+  expect grid.holds(find_picture(grid))
+}

@@ -1,0 +1,28 @@
+// Draws scans for the tests.
+import random
+import ./grid { Area, Grid }
+
+pub fn area(left: Size, top: Size, width: Size, height: Size) -> Area {
+  Area { left, top, right: left + width, bottom: top + height }
+}
+
+pub fn blank(width: Size, height: Size, value: u16) -> Grid {
+  Grid { width, height, white: 255, values: List.filled(width * height, value) }
+}
+
+pub fn paint(edit grid: Grid, part: Area, value: u16) {
+  for y in part.top..part.bottom {
+    for x in part.left..part.right { grid.values[y * grid.width + x] = value }
+  }
+}
+
+// Moves each value that isn't clipped by up to `amount`, without clipping it.
+pub fn add_grain(edit grid: Grid, amount: Int, seed: Int) {
+  var rng = random.new(seed)
+  for at in 0..grid.values.size {
+    value = Int(grid.values[at])
+    if 0 < value < grid.white {
+      grid.values[at] = u16((value + rng.between(-amount, amount)).clamp(1, grid.white - 1))
+    }
+  }
+}
