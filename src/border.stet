@@ -13,6 +13,24 @@ const max_grain = 24
 // How many pixels the border takes on each side.
 pub data Margins { left: Size, top: Size, right: Size, bottom: Size }
 
+pub Margins is Shown {
+  fn text(self) -> Text { "{@left},{@top},{@right},{@bottom}" }
+}
+
+pub Margins is FromText {
+  misfit = "must be a number of pixels, or four of them as LEFT,TOP,RIGHT,BOTTOM"
+
+  fn read(text: Str) -> Margins? {
+    var sizes = List<Size>()
+    for part in text.split(',') { sizes.push(try Size.of(try part.parse_digits(10))) }
+    match sizes {
+      [all] => Margins { left: all, top: all, right: all, bottom: all }
+      [left, top, right, bottom] => Margins { left, top, right, bottom }
+      else => none
+    }
+  }
+}
+
 // Returns none if the margins leave no picture.
 pub fn Margins.inside(self, area: Area) -> Area? {
   claim (result is none) == (@left + @right >= area.width() or @top + @bottom >= area.height())
@@ -40,7 +58,8 @@ pub fn find_picture(grid: Grid) -> Area {
       .filter(
         band => not peeled.any(old_band => old_band.side == band.side and old_band.is_like(band))
       )
-    sure = bands.filter(band => is_surely_border(band, bands + peeled))
+    known = copy bands + copy peeled
+    sure = bands.filter(band => is_surely_border(band, known))
     margins = Margins {
       left: margin(:left, bands, sure),
       top: margin(:top, bands, sure),

@@ -26,3 +26,7 @@ pub fn add_grain(edit grid: Grid, amount: Int, seed: Int) {
     }
   }
 }
+
+pub fn pgm(grid: Grid) -> List<u8> {
+  concat(["P5 {grid.width} {grid.height} 255\n", grid.values.map(value => u8(value))])
+}

@@ -1,0 +1,36 @@
+// What's kept of a scan once its pixels have been examined.
+import ./border
+import ./clipping { Clipping }
+import ./grid { Area, Grid }
+import ./scan_list { Entry }
+
+pub data Scan { entry: Entry, width: Size, height: Size, picture: Area, clipped: Clipping }
+
+// Finds the border itself if no margins are given. Returns none if they leave no picture.
+pub fn examine(entry: Entry, grid: Grid, margins: border.Margins?) -> Scan? {
+  claim if result is some(scan) { scan.clipped == clipping.measure(grid, scan.picture) }
+  claim if margins is some(given) { result?.picture == given.inside(grid.whole()) }
+
+  picture = if margins is some(given) {
+    try given.inside(grid.whole())
+  } else {
+    border.find_picture(grid)
+  }
+
+  Scan {
+    entry,
+    width: grid.width,
+    height: grid.height,
+    picture,
+    clipped: clipping.measure(grid, picture),
+  }
+}
+
+pub fn Scan.margins(self) -> border.Margins {
+  border.Margins {
+    left: @picture.left,
+    top: @picture.top,
+    right: @width - @picture.right,
+    bottom: @height - @picture.bottom,
+  }
+}
