@@ -19,3 +19,19 @@ pub fn Area.width(self) -> Size { @right - @left }
 pub fn Area.height(self) -> Size { @bottom - @top }
 
 pub fn Area.pixels(self) -> Size { @width() * @height() }
+
+pub fn Area.shifted(self, x: Size, y: Size) -> Area {
+  Area { left: @left + x, top: @top + y, right: @right + x, bottom: @bottom + y }
+}
+
+// The smallest area that holds this one and a pixel.
+pub fn Area.including(self, x: Size, y: Size) -> Area {
+  Area {
+    left: min(@left, x),
+    top: min(@top, y),
+    right: max(@right, x + 1),
+    bottom: max(@bottom, y + 1),
+  }
+}
+
+pub fn pixel(x: Size, y: Size) -> Area { Area { left: x, top: y, right: x + 1, bottom: y + 1 } }
