@@ -35,3 +35,7 @@ pub fn Area.including(self, x: Size, y: Size) -> Area {
 }
 
 pub fn pixel(x: Size, y: Size) -> Area { Area { left: x, top: y, right: x + 1, bottom: y + 1 } }
+
+pub fn Area.transposed(self) -> Area {
+  Area { left: @top, top: @left, right: @bottom, bottom: @right }
+}

@@ -26,6 +26,19 @@ pub fn Plane.inverted(self) -> Plane {
   Plane { width: @width, height: @height, levels: @levels.map(level => 255 - level) }
 }
 
+pub fn Plane.transposed(self) -> Plane {
+  var levels = List.filled(@levels.size, u8(0))
+
+  // Going a strip of columns at a time keeps the rows that are being written in the cache.
+  for first in 0..@width by 32 {
+    for y in 0..@height {
+      for x in first..min(first + 32, @width) { levels[x * @height + y] = @at(x, y) }
+    }
+  }
+
+  Plane { width: @height, height: @width, levels }
+}
+
 // How far each pixel rises above the light things that are at least `window` pixels across. Slopes
 // and edges rise by 0. In image processing, this is the white top-hat transform.
 pub fn Plane.relief(self, window: Size) -> Plane {

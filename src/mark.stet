@@ -1,0 +1,44 @@
+import ./grid { Area, Grid }
+import ./lines
+import ./plane { Plane }
+import ./specks
+
+// A speck is any small mark, including a hair. A line crosses much of the picture.
+pub table Shape | noun: Str {
+  speck         | "speck"
+  row_line      | "horizontal line"
+  column_line   | "vertical line"
+}
+
+// Whether a mark is lighter or darker than what's around it.
+pub type Shade = light | dark
+
+// Something that stands out in one scan, whatever its cause.
+pub data Mark { shape: Shape, shade: Shade, area: Area }
+
+// Returns the marks inside the picture, placed by the pixels of the whole scan.
+pub fn find_all(grid: Grid, picture: Area) -> List<Mark> {
+  plane = Plane.of(grid, picture)
+  marks = find_in(plane, :light) + find_in(plane.inverted(), :dark)
+  marks.map(mark => Mark { ..mark, area: mark.area.shifted(picture.left, picture.top) })
+}
+
+// The marks that are light in this plane, and so have `shade` in the scan.
+fn find_in(plane: Plane, shade: Shade) -> List<Mark> {
+  turned = plane.transposed()
+  rows = lines.find(plane)
+  columns = lines.find(turned)
+  lone_specks = specks.find(plane).filter(speck => {
+    not is_on_a_line(speck, rows, plane) and not is_on_a_line(speck.transposed(), columns, turned)
+  })
+
+  lone_specks.map(area => Mark { shape: :speck, shade, area })
+    + rows.map(area => Mark { shape: :row_line, shade, area })
+    + columns.map(area => Mark { shape: :column_line, shade, area: area.transposed() })
+}
+
+// The brighter parts of a line look like specks.
+fn is_on_a_line(speck: Area, rows: [Area], plane: Plane) -> Bool {
+  reach = lines.max_thickness(plane)
+  rows.any(line => line.top - reach <= speck.top and speck.bottom <= line.bottom + reach)
+}
