@@ -1,6 +1,10 @@
-// Draws scans for the tests.
+// Makes scans for the tests.
 import random
+import ./clipping { Clipping }
 import ./grid { Area, Grid }
+import ./mark { Mark }
+import ./scan { Scan }
+import ./scan_list { Entry }
 
 pub fn area(left: Size, top: Size, width: Size, height: Size) -> Area {
   Area { left, top, right: left + width, bottom: top + height }
@@ -29,4 +33,25 @@ pub fn add_grain(edit grid: Grid, amount: Int, seed: Int) {
 
 pub fn pgm(grid: Grid) -> List<u8> {
   concat(["P5 {grid.width} {grid.height} 255\n", grid.values.map(value => u8(value))])
+}
+
+pub fn speck(x: Size, y: Size) -> Mark {
+  Mark { shape: :speck, shade: :light, area: area(x, y, 3, 3) }
+}
+
+pub fn row_line(y: Size) -> Mark {
+  Mark { shape: :row_line, shade: :light, area: area(0, y, 600, 1) }
+}
+
+// A scan that's been examined, from a label such as "A 2 left": its strip, frame and slot.
+pub fn examined(label: Str, marks: [Mark]) -> Scan {
+  [strip, frame, slot] = label.words().list() else panic("a label has three words")
+  Scan {
+    entry: Entry { file: label, strip, frame, slot, session: :numbered(1) },
+    width: 600,
+    height: 400,
+    picture: area(0, 0, 600, 400),
+    clipped: Clipping { shadows: 0, highlights: 0 },
+    marks,
+  }
 }

@@ -2,9 +2,24 @@
 import ./border
 import ./clipping { Clipping }
 import ./grid { Area, Grid }
+import ./mark { Mark }
 import ./scan_list { Entry }
 
-pub data Scan { entry: Entry, width: Size, height: Size, picture: Area, clipped: Clipping }
+pub data Scan {
+  entry: Entry,
+  width: Size,
+  height: Size,
+  picture: Area,
+  clipped: Clipping,
+  marks: List<Mark>,
+}
+
+// A pixel is over the same spot of the scanner only in scans with the same view. Another size means
+// another resolution or crop.
+pub data View { slot: Text, width: Size, height: Size }
+
+// A mark in one scan, which is given by its place in the order of scanning.
+pub data Sighting { scan: Size, mark: Mark }
 
 // Finds the border itself if no margins are given. Returns none if they leave no picture.
 pub fn examine(entry: Entry, grid: Grid, margins: border.Margins?) -> Scan? {
@@ -23,6 +38,7 @@ pub fn examine(entry: Entry, grid: Grid, margins: border.Margins?) -> Scan? {
     height: grid.height,
     picture,
     clipped: clipping.measure(grid, picture),
+    marks: mark.find_all(grid, picture),
   }
 }
 
@@ -34,3 +50,5 @@ pub fn Scan.margins(self) -> border.Margins {
     bottom: @height - @picture.bottom,
   }
 }
+
+pub fn Scan.view(self) -> View { View { slot: @entry.slot, width: @width, height: @height } }

@@ -1,0 +1,132 @@
+// Decides which marks are the scanner's.
+import ./mark { Mark }
+import ./scan { Scan, Sighting, View }
+
+// The marks at one position of the scanner, in the order of scanning.
+pub data Dirt { first: Sighting, later: List<Sighting> }
+
+pub fn Dirt.sightings(self) -> List<Sighting> { [@first] + @later }
+
+pub fn Dirt.last(self) -> Sighting { @later.last() else @first }
+
+// Whether the middles of two marks are at most `tolerance` pixels apart, across and down. A line
+// has no position along itself.
+spec fn is_near(a: Mark, b: Mark, tolerance: Int) -> Bool {
+  across = (a.area.left + a.area.right) - (b.area.left + b.area.right)
+  down = (a.area.top + a.area.bottom) - (b.area.top + b.area.bottom)
+  (a.shape is :row_line or -2 * tolerance <= across <= 2 * tolerance)
+    and (a.shape is :column_line or -2 * tolerance <= down <= 2 * tolerance)
+}
+
+spec fn is_real(seen: Sighting, scans: [Scan]) -> Bool {
+  seen.scan < scans.size and scans[seen.scan].marks.has(seen.mark)
+}
+
+spec fn recurs(first: Sighting, again: Sighting, scans: [Scan], tolerance: Int) -> Bool {
+  is_real(again, scans)
+    and first.scan < again.scan
+    and scans[again.scan].entry.slot == scans[first.scan].entry.slot
+    and scans[again.scan].width == scans[first.scan].width
+    and scans[again.scan].height == scans[first.scan].height
+    and again.mark.shape == first.mark.shape
+    and is_near(first.mark, again.mark, tolerance)
+}
+
+spec fn is_at_one_position(dirt: Dirt, scans: [Scan], tolerance: Int) -> Bool {
+  is_real(dirt.first, scans)
+    and every again in dirt.later { recurs(dirt.first, again, scans, tolerance) }
+}
+
+// Returns the scanner's dirt, in the order that it appeared.
+pub fn find(scans: [Scan], tolerance: u16) -> List<Dirt> {
+  claim every dirt in result { is_at_one_position(dirt, scans, tolerance) }
+  claim every dirt in result {
+    any again in dirt.later {
+      scans[again.scan].entry.strip != scans[dirt.first.scan].entry.strip
+    }
+  }
+
+  group_by_position(scans, tolerance).filter(group => is_on_several_strips(group, scans))
+}
+
+fn is_on_several_strips(group: Dirt, scans: [Scan]) -> Bool {
+  group.later.any(again => scans[again.scan].entry.strip != scans[group.first.scan].entry.strip)
+}
+
+// Puts each mark with the nearest earlier one that it matches, or else in a group of its own.
+fn group_by_position(scans: [Scan], tolerance: u16) -> List<Dirt> {
+  claim every group in result { is_at_one_position(group, scans, tolerance) }
+
+  var groups = List<Dirt>(), index = Index { cell_size: 2 * Int(tolerance) + 1 }
+  for at, scan in scans {
+    view = scan.view()
+    for mark in scan.marks {
+      seen = Sighting { scan: at, mark }
+      matching = index.near(view, mark).filter(id => can_join(groups[id], seen, scans, tolerance))
+      if matching.min_by(id => distance(groups[id].first.mark, mark)) is some(id) {
+        groups[id].later.push(seen)
+      } else {
+        index.add(view, mark, groups.size)
+        groups.push(Dirt { first: seen, later: [] })
+      }
+    }
+  }
+
+  groups
+}
+
+// A piece of dirt makes just one mark in each scan.
+fn can_join(group: Dirt, seen: Sighting, scans: [Scan], tolerance: u16) -> Bool {
+  group.first.scan <= group.last().scan < seen.scan
+    and scans[group.first.scan].view() == scans[seen.scan].view()
+    and looks_alike(group.first.mark, seen.mark)
+    and distance(group.first.mark, seen.mark) <= 2 * Int(tolerance)
+}
+
+fn looks_alike(a: Mark, b: Mark) -> Bool {
+  a.shape == b.shape
+    and a.shade == b.shade
+    and (a.shape is :row_line or is_about(a.area.width(), b.area.width()))
+    and (a.shape is :column_line or is_about(a.area.height(), b.area.height()))
+}
+
+fn is_about(a: Size, b: Size) -> Bool { max(a, b) <= min(a, b) * 3 / 2 + 2 }
+
+// A mark's middle, in half pixels. How much of a line shows depends on the picture, so its place
+// along itself is left at 0.
+fn position(mark: Mark) -> (Int, Int) {
+  x = if mark.shape is :row_line { 0 } else { mark.area.left + mark.area.right }
+  y = if mark.shape is :column_line { 0 } else { mark.area.top + mark.area.bottom }
+  (x, y)
+}
+
+fn distance(a: Mark, b: Mark) -> Int {
+  ((a_x, a_y), (b_x, b_y)) = (position(a), position(b))
+  max((a_x - b_x).abs(), (a_y - b_y).abs())
+}
+
+// The groups in each cell of a coarse grid, so that a mark is compared with few of them.
+type Index { cell_size: Int, views: Map<View, Map<(Int, Int), List<Size>>> = Map() }
+
+fn Index.cell(self, mark: Mark) -> (Int, Int) {
+  (x, y) = position(mark)
+  (x / @cell_size, y / @cell_size)
+}
+
+fn Index.add(edit self, view: View, mark: Mark, id: Size) {
+  cell = @cell(mark)
+  @views.get_or_insert(view, Map()).get_or_insert(cell, []).push(id)
+}
+
+fn Index.near(self, view: View, mark: Mark) -> List<Size> {
+  cells = @views.get(view) else return []
+  (column, row) = @cell(mark)
+  var ids = List<Size>()
+  for x in column - 1..=column + 1 {
+    for y in row - 1..=row + 1 {
+      if cells.get((x, y)) is some(found) { ids.extend(found) }
+    }
+  }
+
+  ids.sorted()
+}

@@ -1,0 +1,72 @@
+import ./drawing { area, examined, row_line, speck }
+
+// The scans that show each piece of dirt.
+fn blamed(scans: [Scan], tolerance: u16 = 3) -> List<List<Size>> {
+  find(scans, tolerance).map(dirt => dirt.sightings().map(seen => seen.scan))
+}
+
+fn is_blamed(a: Mark, b: Mark) -> Bool {
+  not blamed([examined("A 1 left", [a]), examined("B 1 left", [b])]).is_empty()
+}
+
+test "a mark at one position on two strips is dirt, in every scan that shows it" {
+  mark = each(speck(50, 50), row_line(50))
+  expect blamed([
+    examined("A 1 left", []),
+    examined("B 1 left", [mark]),
+    examined("B 2 right", [mark]),
+    examined("B 1 left", [mark]),
+    examined("C 1 left", [mark]),
+  ]) == [[1, 3, 4]]
+}
+
+test "rescans, other frames of the strip, other slots and other sizes are no evidence" {
+  marks = [speck(50, 50), row_line(90)]
+  other = each(
+    examined("A 1 left", marks),
+    examined("A 2 left", marks),
+    examined("B 1 right", marks),
+    Scan { ..examined("B 1 left", marks), width: 1200 },
+  )
+  expect blamed([examined("A 1 left", marks), other, other]).is_empty()
+}
+
+test "a mark may move by the tolerance, and no more" {
+  (x, y) = (each(45..56), each(45..56))
+  expect is_blamed(speck(50, 50), speck(x, y)) == (47 <= x <= 53 and 47 <= y <= 53)
+  expect is_blamed(row_line(50), Mark { ..row_line(y), area: area(x, y, 250, 1) })
+    == (47 <= y <= 53)
+}
+
+test "marks that don't look alike aren't one piece of dirt" {
+  expect not is_blamed(speck(50, 50), Mark { ..speck(50, 50), shade: :dark })
+  expect not is_blamed(speck(50, 50), Mark { ..speck(50, 50), area: area(47, 50, 9, 3) })
+  expect not is_blamed(row_line(50), Mark { ..row_line(50), area: area(0, 45, 600, 11) })
+}
+
+test "two specks side by side are two pieces of dirt" {
+  marks = [speck(50, 50), speck(53, 50)]
+  expect blamed([examined("A 1 left", marks), examined("B 1 left", marks.reversed())])
+    == [[0, 1], [0, 1]]
+}
+
+type Few = Int where 0 <= it <= 2
+data Made { strip: Few, frame: Few, slot: Few, spots: [Bool; 3] }
+
+test "marks are blamed just when another strip has them in the same slot" (made: List<Made>) {
+  scans = made.map(scan => {
+    spots = [0, 1, 2].filter(spot => scan.spots[spot])
+    examined("{scan.strip} {scan.frame} {scan.slot}", spots.map(spot => speck(20 * spot, 50)))
+  })
+
+  found = find(scans, 3).flat_map(dirt => dirt.sightings())
+  for at, scan in made {
+    for spot in 0..3 {
+      is_shared = made.any(
+        other => other.strip != scan.strip and other.slot == scan.slot and other.spots[spot]
+      )
+      times = found.count(seen => seen == Sighting { scan: at, mark: speck(20 * spot, 50) })
+      expect times == Int(scan.spots[spot] and is_shared)
+    }
+  }
+}
