@@ -1,4 +1,5 @@
 // Decides which marks are the scanner's.
+import ./chance
 import ./mark { Mark }
 import ./scan { Scan, Sighting, View }
 
@@ -46,7 +47,12 @@ pub fn find(scans: [Scan], tolerance: u16) -> List<Dirt> {
     }
   }
 
-  group_by_position(scans, tolerance).filter(group => is_on_several_strips(group, scans))
+  groups = group_by_position(scans, tolerance)
+  strays = groups.filter(group => not is_on_several_strips(group, scans)).map(group => group.first)
+  odds = chance.Odds.new(scans, strays, tolerance)
+  groups.filter(group => {
+    is_on_several_strips(group, scans) and not odds.could_explain(scans, group.sightings())
+  })
 }
 
 fn is_on_several_strips(group: Dirt, scans: [Scan]) -> Bool {

@@ -1,3 +1,4 @@
+import random
 import ./drawing { area, examined, row_line, speck }
 
 // The scans that show each piece of dirt.
@@ -50,10 +51,44 @@ test "two specks side by side are two pieces of dirt" {
     == [[0, 1], [0, 1]]
 }
 
+// Twenty strips in one slot, each with forty specks of its own.
+fn speckled_strips(seed: Int) -> List<Scan> {
+  var rng = random.new(seed), scans = List<Scan>()
+  for strip in 0..20 {
+    marks = List.filled_by(40, _ => speck(rng.between(20, 590), rng.below(390)))
+    scans.push(examined("{strip} 1 left", marks))
+  }
+
+  scans
+}
+
+test "specks that coincide on speckled film aren't dirt" {
+  scans = speckled_strips(each(0..5))
+  expect group_by_position(scans, 3).count(group => not group.later.is_empty()) > 30
+  expect find(scans, 3).size <= 1
+}
+
+test "speckled film needs more strips than clean film" {
+  var scans = speckled_strips(1)
+  for at in [10, 11] { scans[at].marks.push(speck(5, 5)) }
+  expect blamed(scans).is_empty()
+  scans[12].marks.push(speck(5, 5))
+  expect blamed(scans) == [[10, 11, 12]]
+}
+
+test "a rescan doesn't tip the odds" {
+  var scans = speckled_strips(1)
+  for at in [18, 19] { scans[at].marks.push(speck(5, 5)) }
+  rescan = scans[19]
+  expect blamed(scans + [rescan, rescan]).is_empty()
+}
+
 type Few = Int where 0 <= it <= 2
 data Made { strip: Few, frame: Few, slot: Few, spots: [Bool; 3] }
 
-test "marks are blamed just when another strip has them in the same slot" (made: List<Made>) {
+test "on clean film, marks are blamed just when another strip has them in the same slot" (
+  made: List<Made>,
+) {
   scans = made.map(scan => {
     spots = [0, 1, 2].filter(spot => scan.spots[spot])
     examined("{scan.strip} {scan.frame} {scan.slot}", spots.map(spot => speck(20 * spot, 50)))
