@@ -106,7 +106,8 @@ fn position(mark: Mark) -> (Int, Int) {
   (x, y)
 }
 
-fn distance(a: Mark, b: Mark) -> Int {
+// How far apart two marks are, in half pixels, across or down.
+pub fn distance(a: Mark, b: Mark) -> Int {
   ((a_x, a_y), (b_x, b_y)) = (position(a), position(b))
   max((a_x - b_x).abs(), (a_y - b_y).abs())
 }

@@ -16,6 +16,8 @@ pub type Shade = light | dark
 // Something that stands out in one scan, whatever its cause.
 pub data Mark { shape: Shape, shade: Shade, area: Area }
 
+pub fn Mark.is_line(self) -> Bool { @shape is not :speck }
+
 // Returns the marks inside the picture, placed by the pixels of the whole scan.
 pub fn find_all(grid: Grid, picture: Area) -> List<Mark> {
   plane = Plane.of(grid, picture)

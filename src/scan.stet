@@ -52,3 +52,7 @@ pub fn Scan.margins(self) -> border.Margins {
 }
 
 pub fn Scan.view(self) -> View { View { slot: @entry.slot, width: @width, height: @height } }
+
+pub fn Scan.is_same_negative(self, other: Scan) -> Bool {
+  @entry.strip == other.entry.strip and @entry.frame == other.entry.frame
+}
