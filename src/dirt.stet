@@ -10,6 +10,10 @@ pub fn Dirt.sightings(self) -> List<Sighting> { [@first] + @later }
 
 pub fn Dirt.last(self) -> Sighting { @later.last() else @first }
 
+pub fn Dirt.is_in(self, scan: Int) -> Bool {
+  @first.scan == scan or @later.any(seen => seen.scan == scan)
+}
+
 // Whether the middles of two marks are at most `tolerance` pixels apart, across and down. A line
 // has no position along itself.
 spec fn is_near(a: Mark, b: Mark, tolerance: Int) -> Bool {

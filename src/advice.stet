@@ -1,0 +1,70 @@
+// Decides which negatives another scan could improve.
+import ./clipping { Limit }
+import ./dirt { Dirt }
+import ./scan { Scan }
+
+// Scans are given by their place in the order of scanning.
+pub data Advice {
+  rescan: List<Size>,  // the latest scan of each negative that has no good one
+  keep: List<Size>,    // the latest good scan of each negative that also has a flawed one
+}
+
+spec fn is_flawed(at: Int, scans: [Scan], all_dirt: [Dirt], limit: Limit) -> Bool {
+  scan = scans[at]
+  pixels = (scan.picture.right - scan.picture.left) * (scan.picture.bottom - scan.picture.top)
+  scan.clipped.shadows * 10_000 > limit.units * pixels
+    or scan.clipped.highlights * 10_000 > limit.units * pixels
+    or any piece in all_dirt {
+      piece.first.scan == at or any seen in piece.later { seen.scan == at }
+    }
+}
+
+spec fn is_one_negative(a: Scan, b: Scan) -> Bool {
+  a.entry.strip == b.entry.strip and a.entry.frame == b.entry.frame
+}
+
+pub fn advise(scans: [Scan], all_dirt: [Dirt], limit: Limit) -> Advice {
+  // Nobody rescans a negative that they already have a good scan of.
+  claim every listed in result.rescan {
+    listed < scans.size and every at in 0..scans.size {
+      if is_one_negative(scans[at], scans[listed]) { is_flawed(at, scans, all_dirt, limit) }
+    }
+  }
+
+  // Every negative is listed, by its latest scan, unless it has a good scan.
+  claim every latest in 0..scans.size {
+    result.rescan.has(latest) or any at in 0..scans.size {
+      is_one_negative(scans[at], scans[latest])
+        and (at > latest or not is_flawed(at, scans, all_dirt, limit))
+    }
+  }
+
+  claim every kept in result.keep {
+    kept < scans.size and not is_flawed(kept, scans, all_dirt, limit)
+  }
+
+  flawed = List.filled_by(scans.size, at => has_flaw(at, scans, all_dirt, limit))
+  places: List<Size> = List.filled_by(scans.size, at => at)
+  var advice = Advice { rescan: [], keep: [] }
+  for at, scan in scans {
+    takes = places.filter(other => scans[other].is_same_negative(scan))
+    if takes.all(other => flawed[other] and other <= at) { advice.rescan.push(at) }
+    if not flawed[at]
+        and takes.any(other => flawed[other])
+        and takes.all(other => flawed[other] or other <= at) {
+      advice.keep.push(at)
+    }
+  }
+
+  advice
+}
+
+fn has_flaw(at: Size, scans: [Scan], all_dirt: [Dirt], limit: Limit) -> Bool {
+  require at < scans.size
+  claim result == is_flawed(at, scans, all_dirt, limit)
+
+  scan = scans[at]
+  clipping.is_over(limit, scan.clipped.shadows, scan.picture)
+    or clipping.is_over(limit, scan.clipped.highlights, scan.picture)
+    or all_dirt.any(piece => piece.is_in(at))
+}
