@@ -3,6 +3,7 @@ import io
 import system
 import ./batch
 import ./border
+import ./clipping
 import ./report
 
 // Says which negatives are worth scanning again.
@@ -12,9 +13,18 @@ import ./report
 data Options {
   folder: cli.File,
   border: border.Margins?,  // the film border, as N or LEFT,TOP,RIGHT,BOTTOM, in place of a guess
+  // the percentage of a picture that may be pure black, or pure white
+  clip_limit: clipping.Limit = 1,
+  tolerance: u16 = 3,  // how many pixels a piece of dirt may move between scans
+  counts: Bool,        // also list each scan's border and clipped pixels
 }
 
-Options is cli.Cli { folder as "FOLDER", border as "--border PIXELS" }
+Options is cli.Cli {
+  folder as "FOLDER",
+  border as "--border PIXELS",
+  clip_limit as "--clip-limit PERCENT",
+  tolerance as "--tolerance PIXELS"
+}
 
 fn main() -> u8 {
   options = cli.read<Options>("rescan") catch e { return cli.report(e) }
@@ -22,7 +32,8 @@ fn main() -> u8 {
     return io.report(1, "rescan: {system.unquoted_line(e.message)}")
   }
 
-  text = report.scan_table(scans)
+  var text = report.write(scans, options.tolerance, options.clip_limit)
+  if options.counts { text += "\n" + report.scan_table(scans) }
   io.with_stdout(add => add(text)) catch e { return io.report(3, "rescan: output was lost: {e}") }
   0
 }

@@ -1,7 +1,7 @@
 // These tests run the real main on a simulated machine.
 import server/scenarios { CommandResult, run_command, write_file }
 import ./drawing { add_grain, area, blank, paint, pgm }
-import ./grid { Grid }
+import ./grid { Area, Grid }
 
 const header = "file,strip,frame,slot,session\n"
 
@@ -24,18 +24,95 @@ fn refusal(message: Str) -> CommandResult {
   CommandResult { exit_code: 1, stderr: "rescan: {message}\n" }
 }
 
+fn photo_with(seed: Int, parts: [(Area, u16)]) -> Grid {
+  var grid = photo(seed)
+  for (part, value) in parts { paint(edit grid, part, value) }
+  grid
+}
+
+const dust: (Area, u16) = (area(40, 25, 3, 3), 250)
+const streak: (Area, u16) = (area(80, 0, 1, 80), 60)
+const scratch: (Area, u16) = (area(10, 50, 100, 1), 200)
+const pinhole: (Area, u16) = (area(60, 30, 2, 2), 20)
+const glare: (Area, u16) = (area(20, 20, 25, 20), 255)
+
+test "the whole report, however the sessions are listed" with scenarios {
+  sessions = [
+    "a1,A,1,1,2027-01-02\na2,A,2,2,2027-01-02\n",
+    "b9,B,9,1,2027-01-05\nb10,B,10,2,2027-01-05\nc1,C,1,1,2027-01-05\nc2,C,2,2,2027-01-05\n",
+    "c2-again,C,2,2,2027-01-09\nd1,D,1,3,2027-01-09\n",
+  ]
+  scans = [
+    ("a1", photo_with(1, [scratch])),
+    ("a2", photo_with(2, [scratch])),
+    ("b9", photo_with(3, [dust])),
+    ("b10", photo_with(4, [streak, glare])),
+    ("c1", photo_with(5, [dust])),
+    ("c2", photo_with(6, [streak, pinhole])),
+    ("c2-again", photo_with(7, [pinhole])),
+    ("d1", photo_with(8, [dust])),
+  ]
+  order = each([0, 1, 2], [2, 0, 1])
+  with_batch(order.map(at => sessions[at]).join(""), scans, () => {
+    expect run_command("batch") == CommandResult {
+      stdout: """
+        Checked 8 scans of 7 negatives on 4 strips. Rescan 3.
+
+        Worth rescanning
+          Strip B, frame 9 (b9)
+            scanner dirt #1
+          Strip B, frame 10 (b10)
+            scanner dirt #2
+            highlights cut off: 500 of 6,000 pixels (8.33%)
+          Strip C, frame 1 (c1)
+            scanner dirt #1
+
+        Already scanned well
+          Strip C, frame 2: keep c2-again
+
+        Dirt on the scanner
+          #1 in slot 1: a light speck of 3 x 3 pixels at x 41, y 26, on strips B, C
+            first appeared in session 2027-01-05 (b9), not seen in session 2027-01-02 (a1)
+            still there in session 2027-01-05 (c1), so clean it before you rescan
+          #2 in slot 2: a dark vertical line at x 80, on strips B, C
+            first appeared in session 2027-01-05 (b10), not seen in session 2027-01-02 (a2)
+            not seen after session 2027-01-05 (c2)
+
+        Damage on the negatives, which another scan won't mend
+          Strip A, frames 1, 2: a light scratch near y 50
+
+        Not judged
+          3 marks can't be traced to the scanner, and may be on the film or part of a picture.
+          Slot 3 has scans of 120 x 80 pixels from just one strip. Finding dirt there takes two.
+
+        """,
+    }
+  })
+}
+
+test "the tolerance and the limit on clipping can be changed" with scenarios {
+  scans = [("a", photo_with(1, [dust])), ("b", photo_with(2, [(area(45, 25, 3, 3), 255)]))]
+  with_batch("a,A,1,1,1\nb,B,1,1,1", scans, () => {
+    expect run_command("batch").stdout.contains("Nothing to rescan.")
+    expect run_command("batch --tolerance 5").stdout
+      .contains("session 1 (a), the slot's first scan")
+    expect run_command("batch --clip-limit 0.15").stdout.contains("Nothing to rescan.")
+    expect run_command("batch --clip-limit 0.14").stdout.contains("9 of 6,000 pixels (0.15%)")
+  })
+}
+
 test "each scan's clipped pixels are counted inside its border" with scenarios {
   var harsh = photo(1)
   paint(edit harsh, area(10, 10, 40, 30), 0)
   paint(edit harsh, area(60, 30, 25, 20), 255)
   with_batch("b,A,2,2,2\na,A,1,1,1", [("a", harsh), ("b", photo(2))], () => {
-    expect run_command("batch").stdout.ends_with("""
+    expect run_command("batch --counts").stdout.ends_with("""
       File  Strip  Frame  Slot  Session  Border       Pixels  Black  White
       a     A      1      1     1        10,10,10,10   6,000  1,200    500
       b     A      2      2     2        10,10,10,10   6,000      0      0
 
       """)
-    expect run_command("batch --border 9,10,10,20").stdout.ends_with("""
+    expect run_command("batch --counts --border 9,10,10,20").stdout.ends_with("""
       a     A      1      1     1        9,10,10,20   5,050  1,250    500
       b     A      2      2     2        9,10,10,20   5,050     50      0
 
@@ -61,6 +138,14 @@ test "a batch that can't be read gives no report" with scenarios {
 
 test "a wrong option is refused" with scenarios {
   with_batch("a,A,1,1,1", [("a", photo(1))], () => {
-    expect run_command(each("", "batch --border 1,2", "batch --border -1")).exit_code == 2
+    expect run_command(
+      each(
+        "",
+        "batch --border 1,2",
+        "batch --border -1",
+        "batch --clip-limit 101",
+        "batch --tolerance -1",
+      )
+    ).exit_code == 2
   })
 }
