@@ -1,7 +1,9 @@
 // Reads a folder of scans. No other module uses files.
 import cores
 import io
+import xxh
 import ./border { Margins }
+import ./grid { Grid }
 import ./scan { Scan }
 import ./scan_file
 import ./scan_list { Entry }
@@ -15,17 +17,47 @@ pub data BadBatch { message: Text }
 pub fn load(folder: Path, margins: Margins?) -> List<Scan> {
   list = io.read_text("{folder}/{list_name}") catch e { fail BadBatch { message: e.unquoted() } }
   entries = scan_list.parse(list) catch e { fail bad_file(list_name, e.message()) }
-  cores.map(entries, entry => load_scan(folder, entry, margins))
+  loaded = cores.map(entries, entry => load_scan(folder, entry, margins))
+  refuse_copies(loaded)
+  loaded.map(each => each.scan)
 }
 
-fn load_scan(folder: Path, entry: Entry, margins: Margins?) -> Scan {
+data Loaded { scan: Scan, fingerprint: u64 }
+
+// No two real scans have the same pixels. If a copy were listed under another strip, each mark on
+// it would recur, and be blamed on the scanner. Scans with no marks, such as blanks, do no harm.
+fn refuse_copies(loaded: [Loaded]) {
+  var files = Map<u64, Text>()
+  for each in loaded {
+    if each.scan.marks.is_empty() { continue }
+    file = each.scan.entry.file
+    if files.get(each.fingerprint) is some(original) {
+      fail bad_file(file, "it has the same pixels as {original}, so list only one of them")
+    }
+
+    files[each.fingerprint] = file
+  }
+}
+
+fn fingerprint(grid: Grid) -> u64 {
+  var hash = xxh.Xxh64.new(seed: u64(grid.width))
+  for values in grid.values.chunks(4096) {
+    hash.add(List.filled_by(2 * values.size, at => values[at / 2].le_bytes()[at % 2]))
+  }
+
+  hash.digest()
+}
+
+fn load_scan(folder: Path, entry: Entry, margins: Margins?) -> Loaded {
   path = folder.resolve_inside(entry.file) catch _ {
     fail bad_file(entry.file, "a scan has to be inside the folder")
   }
 
   bytes = io.read(path) catch e { fail bad_file(entry.file, "{e.reason}") }
   grid = scan_file.parse(bytes) catch e { fail bad_file(entry.file, e.message()) }
-  scan.examine(entry, grid, margins) else fail bad_file(entry.file, "--border leaves no picture")
+  examined =
+    scan.examine(entry, grid, margins) else fail bad_file(entry.file, "--border leaves no picture")
+  Loaded { scan: examined, fingerprint: fingerprint(grid) }
 }
 
 fn bad_file(name: Str, problem: Str) -> BadBatch { BadBatch { message: "{name}: {problem}" } }

@@ -136,6 +136,19 @@ test "a batch that can't be read gives no report" with scenarios {
   })
 }
 
+test "a copy of a scan can't pass for another strip" with scenarios {
+  original = photo_with(1, [dust])
+  with_batch("a,A,1,1,1\nb,B,1,1,1", [("a", original)], () => {
+    write_file("batch/b", "P2 120 80 255 " + original.values.map(value => "{value}").join(" "))
+    expect run_command("batch")
+      == refusal("b: it has the same pixels as a, so list only one of them")
+
+    for name in ["a", "b"] { write_file("batch/{name}", pgm(blank(120, 80, 128))) }
+    expect run_command("batch").stdout
+      == "Checked 2 scans of 2 negatives on 2 strips. Nothing to rescan.\n"
+  })
+}
+
 test "a wrong option is refused" with scenarios {
   with_batch("a,A,1,1,1", [("a", photo(1))], () => {
     expect run_command(
