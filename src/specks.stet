@@ -13,7 +13,7 @@ const ring_width = 5
 // A speck is narrower than this, though a hair may be longer.
 fn window(plane: Plane) -> Size {
   side = min(plane.width, plane.height)
-  min(max(15, side / 40), side / 2 + 1)
+  min(max(11, side / 40), side / 2 + 1)
 }
 
 type State = free | flooding | taken
@@ -24,7 +24,7 @@ pub fn find(plane: Plane) -> List<Area> {
   for peaks in reverse peaks_by_height(relief) {
     for peak in peaks {
       if states[peak] is not :free { continue }
-      area = flood(relief, peak, edit states) else continue
+      area = flood(plane, relief, peak, edit states) else continue
       if stands_alone(plane, relief, peak, area) { specks.push(area) }
     }
   }
@@ -47,11 +47,12 @@ fn peaks_by_height(relief: Plane) -> List<List<Size>> {
 }
 
 // Takes the pixels joined to a peak that are at least half as high, and returns their area. Cutting
-// at half gives a blurred speck the same size on any background. Returns none if they touch the
-// pixels of a higher peak, since they're then only its shoulder.
-fn flood(relief: Plane, peak: Size, edit states: [State]) -> Area? {
+// at half gives a blurred speck the same size on any background. Returns none if they're only part
+// of something: the shoulder of a higher peak, or the tip of a large thing that's as light.
+fn flood(plane: Plane, relief: Plane, peak: Size, edit states: [State]) -> Area? {
+  as_light = plane.levels[peak] - relief.levels[peak] / 4
   floor = (Int(relief.levels[peak]) + 1) / 2
-  var area = grid.pixel(peak % relief.width, peak / relief.width), is_shoulder = false
+  var area = grid.pixel(peak % relief.width, peak / relief.width), is_part = false
   var pixels: List<Size> = [peak], done = 0
   states[peak] = :flooding
   while done < pixels.size {
@@ -61,9 +62,11 @@ fn flood(relief: Plane, peak: Size, edit states: [State]) -> Area? {
     for near_y in max(y - 1, 0)..min(y + 2, relief.height) {
       for near_x in max(x - 1, 0)..min(x + 2, relief.width) {
         near = near_y * relief.width + near_x
-        if relief.levels[near] < floor { continue }
-        if states[near] is :taken { is_shoulder = true }
-        if states[near] is :free {
+        if relief.levels[near] < floor {
+          if plane.levels[near] >= as_light { is_part = true }
+        } else if states[near] is :taken {
+          is_part = true
+        } else if states[near] is :free {
           states[near] = :flooding
           pixels.push(near)
         }
@@ -72,7 +75,7 @@ fn flood(relief: Plane, peak: Size, edit states: [State]) -> Area? {
   }
 
   for at in pixels { states[at] = :taken }
-  if is_shoulder { none } else { area }
+  if is_part { none } else { area }
 }
 
 fn stands_alone(plane: Plane, relief: Plane, peak: Size, area: Area) -> Bool {

@@ -28,6 +28,15 @@ test "slopes, edges and large things aren't specks, and don't hide one" {
   expect specks_in(scan) == [area(45, 30, 2, 2)]
 }
 
+test "the tips of a large thing aren't specks" {
+  var scan = blank(100, 60, 60)
+  for row in 0..22 {
+    paint(edit scan, area(50 - row, 15 + row, 2 * row + 1, 1), 200)
+  }
+
+  expect specks_in(scan).is_empty()
+}
+
 test "a blurred speck is one speck" {
   var scan = blank(60, 40, 60)
   paint(edit scan, area(19, 19, 6, 6), 110)
