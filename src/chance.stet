@@ -7,13 +7,13 @@ import ./mark { Shape }
 import ./scan { Scan, Sighting, View }
 
 // A recurrence is put down to luck if luck would make this many like it in its slot.
-const expected_by_luck = 0.5
+const expected_by_luck = 0.1
 
-pub type Odds { tolerance: u16, strips: Map<View, Set<Text>>, strays: Map<(View, Shape), Int> }
+pub type Odds { strips: Map<View, Set<Text>>, strays: Map<(View, Shape), Int> }
 
 // `strays` has one sighting of each mark that's on a single strip.
-pub fn Odds.new(scans: [Scan], strays: [Sighting], tolerance: u16) -> Odds {
-  var odds = Odds { tolerance, strips: Map(), strays: Map() }
+pub fn Odds.new(scans: [Scan], strays: [Sighting]) -> Odds {
+  var odds = Odds { strips: Map(), strays: Map() }
   for scan in scans {
     odds.strips.get_or_insert(scan.view(), Set()).add(scan.entry.strip)
   }
@@ -26,7 +26,8 @@ pub fn Odds.new(scans: [Scan], strays: [Sighting], tolerance: u16) -> Odds {
 }
 
 // `sightings` are at one position, in the order of scanning. Dirt stays put until it's cleaned, so
-// they're less convincing the more strips went through between them without showing it.
+// they're less convincing the more they scatter, and the more strips went through between them
+// without showing it.
 pub fn Odds.could_explain(self, scans: [Scan], sightings: [Sighting]) -> Bool {
   require not sightings.is_empty()
 
@@ -40,7 +41,9 @@ pub fn Odds.could_explain(self, scans: [Scan], sightings: [Sighting]) -> Bool {
 
   strays = F64(@strays.get((view, first.mark.shape)) else 0)
   strips = @strips.get(view) else panic("each scan's view was counted")
-  hit_rate = strays / F64(strips.size) / @positions(view, first.mark.shape)
+  var scatter = 0
+  for seen in sightings { scatter = max(scatter, seen.mark.distance(first.mark)) }
+  hit_rate = strays / F64(strips.size) / positions(view, first.mark.shape, scatter)
 
   // Any stray could start such a run, and any `marked - 1` of the other strips could complete it.
   var expected = strays
@@ -48,9 +51,9 @@ pub fn Odds.could_explain(self, scans: [Scan], sightings: [Sighting]) -> Bool {
   expected >= expected_by_luck
 }
 
-// How many positions a mark of this shape can be told apart in.
-fn Odds.positions(self, view: View, shape: Shape) -> F64 {
-  step = F64(2 * Int(@tolerance) + 1)
+// How many positions a mark of this shape has, if those within `scatter` half pixels count as one.
+fn positions(view: View, shape: Shape, scatter: Int) -> F64 {
+  step = F64(scatter + 1)
   (columns, rows) = (F64(view.width) / step, F64(view.height) / step)
   match shape {
     :speck => columns * rows

@@ -53,7 +53,7 @@ pub fn find(scans: [Scan], tolerance: u16) -> List<Dirt> {
 
   groups = group_by_position(scans, tolerance)
   strays = groups.filter(group => not is_on_several_strips(group, scans)).map(group => group.first)
-  odds = chance.Odds.new(scans, strays, tolerance)
+  odds = chance.Odds.new(scans, strays)
   groups.filter(group => {
     is_on_several_strips(group, scans) and not odds.could_explain(scans, group.sightings())
   })
@@ -73,7 +73,7 @@ fn group_by_position(scans: [Scan], tolerance: u16) -> List<Dirt> {
     for mark in scan.marks {
       seen = Sighting { scan: at, mark }
       matching = index.near(view, mark).filter(id => can_join(groups[id], seen, scans, tolerance))
-      if matching.min_by(id => distance(groups[id].first.mark, mark)) is some(id) {
+      if matching.min_by(id => mark.distance(groups[id].first.mark)) is some(id) {
         groups[id].later.push(seen)
       } else {
         index.add(view, mark, groups.size)
@@ -90,7 +90,7 @@ fn can_join(group: Dirt, seen: Sighting, scans: [Scan], tolerance: u16) -> Bool 
   group.first.scan <= group.last().scan < seen.scan
     and scans[group.first.scan].view() == scans[seen.scan].view()
     and looks_alike(group.first.mark, seen.mark)
-    and distance(group.first.mark, seen.mark) <= 2 * Int(tolerance)
+    and seen.mark.distance(group.first.mark) <= 2 * Int(tolerance)
 }
 
 fn looks_alike(a: Mark, b: Mark) -> Bool {
@@ -102,25 +102,11 @@ fn looks_alike(a: Mark, b: Mark) -> Bool {
 
 fn is_about(a: Size, b: Size) -> Bool { max(a, b) <= min(a, b) * 3 / 2 + 2 }
 
-// A mark's middle, in half pixels. How much of a line shows depends on the picture, so its place
-// along itself is left at 0.
-fn position(mark: Mark) -> (Int, Int) {
-  x = if mark.shape is :row_line { 0 } else { mark.area.left + mark.area.right }
-  y = if mark.shape is :column_line { 0 } else { mark.area.top + mark.area.bottom }
-  (x, y)
-}
-
-// How far apart two marks are, in half pixels, across or down.
-pub fn distance(a: Mark, b: Mark) -> Int {
-  ((a_x, a_y), (b_x, b_y)) = (position(a), position(b))
-  max((a_x - b_x).abs(), (a_y - b_y).abs())
-}
-
 // The groups in each cell of a coarse grid, so that a mark is compared with few of them.
 type Index { cell_size: Int, views: Map<View, Map<(Int, Int), List<Size>>> = Map() }
 
 fn Index.cell(self, mark: Mark) -> (Int, Int) {
-  (x, y) = position(mark)
+  (x, y) = mark.position()
   (x / @cell_size, y / @cell_size)
 }
 

@@ -70,15 +70,22 @@ test "specks that coincide on speckled film aren't dirt" {
 
 test "speckled film needs more strips than clean film" {
   var scans = speckled_strips(1)
-  for at in [10, 11] { scans[at].marks.push(speck(5, 5)) }
+  for at in [10, 11] { scans[at].marks.push(speck(5, at - 5)) }
   expect blamed(scans).is_empty()
   scans[12].marks.push(speck(5, 5))
   expect blamed(scans) == [[10, 11, 12]]
 }
 
+test "an exact match is more convincing than a loose one" {
+  (a, b) = (speckled_strips(1)[0], speckled_strips(1)[1])
+  first = Scan { ..a, marks: a.marks + [speck(5, 5)] }
+  expect blamed([first, Scan { ..b, marks: b.marks + [speck(5, 5)] }]) == [[0, 1]]
+  expect blamed([first, Scan { ..b, marks: b.marks + [speck(5, 8)] }]).is_empty()
+}
+
 test "a rescan doesn't tip the odds" {
   var scans = speckled_strips(1)
-  for at in [18, 19] { scans[at].marks.push(speck(5, 5)) }
+  for at in [18, 19] { scans[at].marks.push(speck(5, at)) }
   rescan = scans[19]
   expect blamed(scans + [rescan, rescan]).is_empty()
 }

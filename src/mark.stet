@@ -18,6 +18,20 @@ pub data Mark { shape: Shape, shade: Shade, area: Area }
 
 pub fn Mark.is_line(self) -> Bool { @shape is not :speck }
 
+// A mark's middle, in half pixels. How much of a line shows depends on the picture, so its place
+// along itself is left at 0.
+pub fn Mark.position(self) -> (Int, Int) {
+  x = if @shape is :row_line { 0 } else { @area.left + @area.right }
+  y = if @shape is :column_line { 0 } else { @area.top + @area.bottom }
+  (x, y)
+}
+
+// How far apart two marks are, in half pixels, across or down.
+pub fn Mark.distance(self, other: Mark) -> Int {
+  ((x, y), (other_x, other_y)) = (@position(), other.position())
+  max((x - other_x).abs(), (y - other_y).abs())
+}
+
 // Returns the marks inside the picture, placed by the pixels of the whole scan.
 pub fn find_all(grid: Grid, picture: Area) -> List<Mark> {
   plane = Plane.of(grid, picture)

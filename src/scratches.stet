@@ -45,7 +45,7 @@ fn may_be_one_line(line: Sighting, known: Sighting, scans: [Scan], tolerance: u1
     and here.session == there.session
     and line.mark.shape == known.mark.shape
     and line.mark.shade == known.mark.shade
-    and dirt.distance(line.mark, known.mark) <= 2 * Int(tolerance)
+    and line.mark.distance(known.mark) <= 2 * Int(tolerance)
 }
 
 // A line that another scan of the negative lacks isn't on the film.
