@@ -10,6 +10,9 @@ const darkest_middle_tone = 52
 const lightest_middle_tone = 203
 const max_grain = 24
 
+// Skewed film is taken to slope by at most 1 pixel in this many.
+const min_wedge_step = 30
+
 // How many pixels the border takes on each side.
 pub data Margins { left: Size, top: Size, right: Size, bottom: Size }
 
@@ -71,7 +74,8 @@ pub fn find_picture(grid: Grid) -> Area {
     peeled.append(bands.filter(band => margin(band.side, bands, sure) > 0))
   }
 
-  picture
+  innermost = peeled.last() else return picture
+  without_corners(grid, picture, innermost.tone)
 }
 
 type Side = left | top | right | bottom
@@ -138,21 +142,55 @@ fn find_band(edge: Edge) -> Band? {
   }
 }
 
-// Returns where the border ends, if that's on a straight edge at `depth` or just past it. Film that
-// lies a little askew leaves a wedge there, which is border too.
+// Returns where the border ends, if that's on a straight edge at `depth` or just past it. A blurred
+// edge takes a few more lines. So does film that lies a little askew, which leaves a wedge of
+// border that gets much shorter with each line. A shadow that touches the border seldom does that.
 fn straight_end(edge: Edge, tone: Tone, depth: Size, reach: Size) -> Size? {
   length = edge.line(depth).size
-  var end = depth, share = tone.count_in(edge.line(depth))
-  if share * 3 < length * 2 { return depth }
-
-  while end < min(depth + length / 50 + 1, reach) {
-    next_share = tone.count_in(edge.line(end + 1))
-    if next_share >= share { break }
-    share = next_share
-    end += 1
+  last = min(depth + length / min_wedge_step + 3, reach)
+  shares = List.filled_by(last - depth + 1, at => tone.count_in(edge.line(depth + at)))
+  blur = try shares.find_where(share => share * 10 < length * 9)
+  var end = blur
+  while end + 1 < shares.size and shares[end] - shares[end + 1] >= min_wedge_step { end += 1 }
+  if end - blur < 2 {
+    end = blur
+  } else if end + 1 < shares.size and shares[end] > shares[end + 1] {
+    end += 1  // This line has the wedge's tip.
   }
 
-  if share * 2 < length { end } else { none }
+  if shares[end] * 3 < length * 2 { depth + end } else { none }
+}
+
+// A camera's frame has rounded corners, so the picture is drawn in until it's clear of them.
+fn without_corners(grid: Grid, picture: Area, tone: Tone) -> Area {
+  var inset = 0
+  for (x, step_x) in [(picture.left, 1), (picture.right - 1, -1)] {
+    for (y, step_y) in [(picture.top, 1), (picture.bottom - 1, -1)] {
+      diagonal = run_length(
+        grid,
+        tone,
+        (x, y),
+        (step_x, step_y),
+        min(picture.width(), picture.height()) / 50,
+      ) else continue
+      is_round = [(step_x, 0), (0, step_y)].all(
+        step => run_length(grid, tone, (x, y), step, diagonal + 1) is none
+      )
+      if is_round { inset = max(inset, diagonal) }
+    }
+  }
+
+  margins = Margins { left: inset, top: inset, right: inset, bottom: inset }
+  margins.inside(picture) else panic("an inset is at most a fiftieth")
+}
+
+// How many pixels in a straight run have this tone, or none if `limit` or more do.
+fn run_length(grid: Grid, tone: Tone, start: (Int, Int), step: (Int, Int), limit: Size) -> Size? {
+  for at in 0..limit {
+    if not tone.has(grid.level_at(start.0 + at * step.0, start.1 + at * step.1)) { return at }
+  }
+
+  none
 }
 
 // A border's gray level, and how far its grain spreads.
@@ -202,9 +240,9 @@ fn Edge.line(self, depth: Size) -> List<u8> {
 }
 
 fn Edge.row(self, y: Size) -> List<u8> {
-  List.filled_by(@area.width(), x => @grid.level(@grid.values[y * @grid.width + @area.left + x]))
+  List.filled_by(@area.width(), x => @grid.level_at(@area.left + x, y))
 }
 
 fn Edge.column(self, x: Size) -> List<u8> {
-  List.filled_by(@area.height(), y => @grid.level(@grid.values[(@area.top + y) * @grid.width + x]))
+  List.filled_by(@area.height(), y => @grid.level_at(x, @area.top + y))
 }

@@ -49,7 +49,17 @@ test "a sky that's cut off isn't border" {
 
 test "shadows that touch a black border stay in the picture" {
   var grid = framed(0)
-  paint(edit grid, each(area(10, 6, 60, 2), area(10, 30, 40, 80), area(30, 80, 140, 30)), 0)
+  paint(
+    edit grid,
+    each(
+      area(10, 6, 1, 1),
+      area(10, 6, 60, 1),
+      area(10, 6, 60, 2),
+      area(10, 30, 40, 80),
+      area(30, 80, 140, 30),
+    ),
+    0,
+  )
   expect find_picture(grid) == inner
 }
 
@@ -81,6 +91,24 @@ test "the wedge beside film that lies askew is border" {
   var grid = framed(0)
   for step in 0..4 { paint(edit grid, area(10, 6 + step, 150 - 40 * step, 1), 0) }
   expect find_picture(grid) == Area { ..inner, top: 10 }
+}
+
+test "no border is left in the picture of a skewed frame with round corners" {
+  (skew, radius) = (each(0.0, 0.006, -0.02), each(0.0, 12.0))
+  var grid = blank(640, 480, 0)
+  for at in 0..grid.values.size {
+    (x, y) = (F64(at % 640 - 320), F64(at / 640 - 240))
+    across = max((x + skew * y).abs() - (290.0 - radius), 0.0)
+    down = max((y - skew * x).abs() - (210.0 - radius), 0.0)
+    if across * across + down * down <= radius * radius { grid.values[at] = 128 }
+  }
+
+  picture = find_picture(grid)
+  for y in picture.top..picture.bottom {
+    expect not grid.values[y * 640 + picture.left..y * 640 + picture.right].has(0)
+  }
+
+  expect picture.width() >= 560 and picture.height() >= 400
 }
 
 test "any grid has a picture" (values: [u8; 36]) {

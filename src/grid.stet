@@ -14,6 +14,8 @@ pub fn Grid.whole(self) -> Area { Area { left: 0, top: 0, right: @width, bottom:
 // A value on the scale of 0 to 255, which all thresholds use, whatever the scan's depth.
 pub fn Grid.level(self, value: u16) -> u8 { u8((Int(value) * 255 + @white / 2) / @white) }
 
+pub fn Grid.level_at(self, x: Size, y: Size) -> u8 { @level(@values[y * @width + x]) }
+
 pub fn Area.width(self) -> Size { @right - @left }
 
 pub fn Area.height(self) -> Size { @bottom - @top }
