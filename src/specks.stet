@@ -48,12 +48,13 @@ fn peaks_by_height(relief: Plane) -> List<List<Size>> {
 
 // Takes the pixels joined to a peak that are at least half as high, and returns their area. Cutting
 // at half gives a blurred speck the same size on any background. Returns none if they're only part
-// of something: the shoulder of a higher peak, or the tip of a large thing that's as light.
+// of something: the shoulder of a higher peak, or the tip of a large thing that's as light, and
+// that joins them along much of their outline.
 fn flood(plane: Plane, relief: Plane, peak: Size, edit states: [State]) -> Area? {
   as_light = plane.levels[peak] - relief.levels[peak] / 4
   floor = (Int(relief.levels[peak]) + 1) / 2
-  var area = grid.pixel(peak % relief.width, peak / relief.width), is_part = false
-  var pixels: List<Size> = [peak], done = 0
+  var area = grid.pixel(peak % relief.width, peak / relief.width), is_shoulder = false
+  var pixels: List<Size> = [peak], done = 0, outline = 0, joined = 0
   states[peak] = :flooding
   while done < pixels.size {
     (x, y) = (pixels[done] % relief.width, pixels[done] / relief.width)
@@ -63,9 +64,10 @@ fn flood(plane: Plane, relief: Plane, peak: Size, edit states: [State]) -> Area?
       for near_x in max(x - 1, 0)..min(x + 2, relief.width) {
         near = near_y * relief.width + near_x
         if relief.levels[near] < floor {
-          if plane.levels[near] >= as_light { is_part = true }
+          outline += 1
+          if plane.levels[near] >= as_light { joined += 1 }
         } else if states[near] is :taken {
-          is_part = true
+          is_shoulder = true
         } else if states[near] is :free {
           states[near] = :flooding
           pixels.push(near)
@@ -75,7 +77,7 @@ fn flood(plane: Plane, relief: Plane, peak: Size, edit states: [State]) -> Area?
   }
 
   for at in pixels { states[at] = :taken }
-  if is_part { none } else { area }
+  if is_shoulder or joined * 6 > outline { none } else { area }
 }
 
 fn stands_alone(plane: Plane, relief: Plane, peak: Size, area: Area) -> Bool {

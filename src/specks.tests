@@ -52,6 +52,10 @@ test "a hair is one speck" {
   }
 
   expect specks_in(scan) == [area(20, 20, 30, 16)]
+
+  // It's still found if its end touches something light.
+  paint(edit scan, area(50, 25, 30, 25), 200)
+  expect specks_in(scan) == [area(20, 20, 30, 16)]
 }
 
 test "the gap between two dark specks isn't a light one" {
