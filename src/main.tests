@@ -90,6 +90,19 @@ test "the whole report, however the sessions are listed" with scenarios {
   })
 }
 
+test "a scan that hides the dirt is named, but isn't listed for a rescan" with scenarios {
+  wall: (Area, u16) = (area(30, 15, 30, 30), 245)
+  scans = [
+    ("a", photo_with(1, [dust])),
+    ("b", photo_with(2, [wall, dust])),
+    ("c", photo_with(3, [dust])),
+  ]
+  with_batch("a,A,1,1,1\nb,B,1,1,1\nc,C,1,1,1", scans, () => {
+    text = run_command("batch").stdout
+    expect text.contains("    may be hidden by the picture in b\n") and not text.contains("Strip B")
+  })
+}
+
 test "the tolerance and the limit on clipping can be changed" with scenarios {
   scans = [("a", photo_with(1, [dust])), ("b", photo_with(2, [(area(45, 25, 3, 3), 255)]))]
   with_batch("a,A,1,1,1\nb,B,1,1,1", scans, () => {

@@ -84,6 +84,11 @@ fn dirt_lines(all_dirt: [Dirt], scans: [Scan]) -> List<Text> {
     strips = name_list(piece.sightings().map(seen => scans[seen.scan].entry.strip))
     lines.push("#{index + 1} in slot {slot}: {describe(piece.first.mark)}, on strips {strips}")
     lines.push("  {arrival(piece.first.scan, scans)}")
+    missed = missed_between(piece, scans)
+    if not missed.is_empty() {
+      lines.push("  may be hidden by the picture in {missed.join(", ")}")
+    }
+
     lines.push("  {departure(piece.last().scan, scans)}")
   }
 
@@ -99,6 +104,17 @@ fn arrival(at: Size, scans: [Scan]) -> Text {
   earlier = scans[..at].last_where(scan => scan.view() == first.view())
     else return "first appeared in {when(first)}, the slot's first scan"
   "first appeared in {when(first)}, not seen in {when(earlier)}"
+}
+
+// The files that were scanned while the dirt was there, but don't show it.
+fn missed_between(piece: Dirt, scans: [Scan]) -> List<Text> {
+  view = scans[piece.first.scan].view()
+  var files = List<Text>()
+  for at in piece.first.scan..piece.last().scan {
+    if scans[at].view() == view and not piece.is_in(at) { files.push(scans[at].entry.file) }
+  }
+
+  files
 }
 
 fn departure(at: Size, scans: [Scan]) -> Text {
