@@ -1,0 +1,32 @@
+#!/usr/bin/env python3
+"""Runs the example batch at 9 megapixels a scan, and counts the clipped pixels a second way."""
+import os
+import pathlib
+import subprocess
+import sys
+
+sys.dont_write_bytecode = True
+sys.path.insert(0, str(pathlib.Path(__file__).resolve().parent.parent / "example"))
+from make_batch import BORDER, HEIGHT, SCANS, WIDTH, make_batch
+
+SCALE = 10
+width, height, border = WIDTH * SCALE, HEIGHT * SCALE, BORDER * SCALE
+folder = pathlib.Path("batch")
+make_batch(folder, SCALE)
+command = [os.environ["PROGRAM"], folder, "--counts"]
+report = subprocess.run(command, capture_output=True, text=True, check=True).stdout
+lines = report.splitlines()
+
+listed = [line.split("(")[1][:-1] for line in lines if line.startswith("  Strip") and "(" in line]
+assert listed == ["b1.pgm", "b3.pgm", "c1.pgm", "d1.pgm", "d2.pgm"], report
+assert "#1 in slot 1: a light speck of 3 x 3 pixels at x 2501, y 401, on strips B, C, D" in report
+assert "#2 in slot 2: a dark vertical line at x 1000, on strips C, D" in report
+assert "Strip A, frames 1, 2, 3: a light scratch near y 2000" in report
+
+for (file, *_), line in zip(SCANS, lines[-len(SCANS) :]):
+    pixels = (folder / file).read_bytes()[-width * height :]
+    picture = b"".join(
+        pixels[y * width + border : (y + 1) * width - border] for y in range(border, height - border)
+    )
+    expected = [f"{count:,}" for count in (len(picture), picture.count(0), picture.count(255))]
+    assert line.split()[0] == file and line.split()[-3:] == expected, (line, expected)
