@@ -99,7 +99,7 @@ fn likely_paths(
   wander: Size,
   needed: Size,
 ) -> List<Path> {
-  max_fall = plane.width / steepest
+  max_fall = min(plane.width / steepest, plane.height)
   margin = max_fall + wander
   var paths = List<Path>(), votes = List.filled(plane.height + 2 * margin, 0)
   for fall in -max_fall..=max_fall {

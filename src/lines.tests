@@ -44,6 +44,10 @@ test "a line that slants, or is partly hidden, is one line" {
   expect lines_in(hidden) == [area(0, 30, 640, 1)]
 }
 
+test "a very long, thin picture takes little time" {
+  expect lines_in(blank(500_000, 1, 128)).is_empty()
+}
+
 test "two lines are told apart" {
   var scan = blank(80, 40, 100)
   for y in [12, 20] { paint(edit scan, area(0, y, 80, 1), 160) }
