@@ -3,13 +3,13 @@
 // Old negatives can have hundreds of specks each, and among dozens of strips some of those will
 // coincide. The marks that don't recur show how speckled the film is, and so how many strips it
 // takes to be convincing. For clean film, that's two.
-import ./mark { Shape }
+import ./mark { Look, Shape }
 import ./scan { Scan, Sighting, View }
 
 // A recurrence is put down to luck if luck would make this many like it in its slot.
 const expected_by_luck = 0.1
 
-pub type Odds { strips: Map<View, Set<Text>>, strays: Map<(View, Shape), Int> }
+pub type Odds { strips: Map<View, Set<Text>>, strays: Map<View, Map<Look, Int>> }
 
 // `strays` has one sighting of each mark that's on a single strip.
 pub fn Odds.new(scans: [Scan], strays: [Sighting]) -> Odds {
@@ -19,7 +19,7 @@ pub fn Odds.new(scans: [Scan], strays: [Sighting]) -> Odds {
   }
 
   for seen in strays {
-    odds.strays.increment((scans[seen.scan].view(), seen.mark.shape))
+    odds.strays.get_or_insert(scans[seen.scan].view(), Map()).increment(seen.mark.look())
   }
 
   odds
@@ -39,14 +39,21 @@ pub fn Odds.could_explain(self, scans: [Scan], sightings: [Sighting]) -> Bool {
     if scan.view() == view { passed.add(scan.entry.strip) }
   }
 
-  strays = F64(@strays.get((view, first.mark.shape)) else 0)
+  // Only a stray that looks like this mark could have been taken for it.
+  looks = @strays.get(view) else return false
+  var strays = 0, alike = 0
+  for look, count in looks {
+    if look.shape == first.mark.shape { strays += count }
+    if look.is_like(first.mark.look()) { alike += count }
+  }
+
   strips = @strips.get(view) else panic("each scan's view was counted")
   var scatter = 0
   for seen in sightings { scatter = max(scatter, seen.mark.distance(first.mark)) }
-  hit_rate = strays / F64(strips.size) / positions(view, first.mark.shape, scatter)
+  hit_rate = F64(alike) / F64(strips.size) / positions(view, first.mark.shape, scatter)
 
   // Any stray could start such a run, and any `marked - 1` of the other strips could complete it.
-  var expected = strays
+  var expected = F64(strays)
   for hit in 1..marked { expected *= hit_rate * F64(passed.size - hit) / F64(hit) }
   expected >= expected_by_luck
 }

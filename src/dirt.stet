@@ -89,18 +89,9 @@ fn group_by_position(scans: [Scan], tolerance: u16) -> List<Dirt> {
 fn can_join(group: Dirt, seen: Sighting, scans: [Scan], tolerance: u16) -> Bool {
   group.first.scan <= group.last().scan < seen.scan
     and scans[group.first.scan].view() == scans[seen.scan].view()
-    and looks_alike(group.first.mark, seen.mark)
+    and seen.mark.look().is_like(group.first.mark.look())
     and seen.mark.distance(group.first.mark) <= 2 * Int(tolerance)
 }
-
-fn looks_alike(a: Mark, b: Mark) -> Bool {
-  a.shape == b.shape
-    and a.shade == b.shade
-    and (a.shape is :row_line or is_about(a.area.width(), b.area.width()))
-    and (a.shape is :column_line or is_about(a.area.height(), b.area.height()))
-}
-
-fn is_about(a: Size, b: Size) -> Bool { max(a, b) <= min(a, b) * 3 / 2 + 2 }
 
 // The groups in each cell of a coarse grid, so that a mark is compared with few of them.
 type Index { cell_size: Int, views: Map<View, Map<(Int, Int), List<Size>>> = Map() }

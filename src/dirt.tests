@@ -83,6 +83,15 @@ test "an exact match is more convincing than a loose one" {
   expect blamed([first, Scan { ..b, marks: b.marks + [speck(5, 8)] }]).is_empty()
 }
 
+test "two strips are enough for a mark that's unlike the film's own specks" {
+  var scans = speckled_strips(1)
+  for at in [10, 11] {
+    scans[at].marks.push(Mark { ..speck(0, 0), area: area(1, at, 12, 12) })
+  }
+
+  expect blamed(scans) == [[10, 11]]
+}
+
 test "a rescan doesn't tip the odds" {
   var scans = speckled_strips(1)
   for at in [18, 19] { scans[at].marks.push(speck(5, at)) }

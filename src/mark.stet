@@ -32,6 +32,25 @@ pub fn Mark.distance(self, other: Mark) -> Int {
   max((x - other_x).abs(), (y - other_y).abs())
 }
 
+// What a mark looks like, wherever it is. A line's length is left at 0, like its place along
+// itself.
+pub data Look { shape: Shape, shade: Shade, width: Size, height: Size }
+
+pub fn Mark.look(self) -> Look {
+  width = if @shape is :row_line { 0 } else { @area.width() }
+  height = if @shape is :column_line { 0 } else { @area.height() }
+  Look { shape: @shape, shade: @shade, width, height }
+}
+
+pub fn Look.is_like(self, other: Look) -> Bool {
+  @shape == other.shape
+    and @shade == other.shade
+    and is_about(@width, other.width)
+    and is_about(@height, other.height)
+}
+
+fn is_about(a: Size, b: Size) -> Bool { max(a, b) <= min(a, b) * 3 / 2 + 2 }
+
 // Returns the marks inside the picture, placed by the pixels of the whole scan.
 pub fn find_all(grid: Grid, picture: Area) -> List<Mark> {
   plane = Plane.of(grid, picture)
