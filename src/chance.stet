@@ -7,7 +7,7 @@ import ./mark { Look, Shape }
 import ./scan { Scan, Sighting, View }
 
 // A recurrence is put down to luck if luck would make this many like it in its slot.
-const expected_by_luck = 0.1
+const expected_by_luck = 0.05
 
 pub type Odds { strips: Map<View, Set<Text>>, strays: Map<View, Map<Look, Int>> }
 
