@@ -58,9 +58,7 @@ pub fn find_picture(grid: Grid) -> Area {
   for _ in 0..rounds {
     bands = Side.all
       .filter_map(side => find_band(Edge { grid, area: picture, side }))
-      .filter(
-        band => not peeled.any(old_band => old_band.side == band.side and old_band.is_like(band))
-      )
+      .filter(band => not peeled.any(gone => gone.side == band.side and gone.is_like(band)))
     known = copy bands + copy peeled
     sure = bands.filter(band => is_surely_border(band, known))
     margins = Margins {
@@ -163,20 +161,16 @@ fn straight_end(edge: Edge, tone: Tone, depth: Size, reach: Size) -> Size? {
 
 // A camera's frame has rounded corners, so the picture is drawn in until it's clear of them.
 fn without_corners(grid: Grid, picture: Area, tone: Tone) -> Area {
+  limit = min(picture.width(), picture.height()) / 50
   var inset = 0
   for (x, step_x) in [(picture.left, 1), (picture.right - 1, -1)] {
     for (y, step_y) in [(picture.top, 1), (picture.bottom - 1, -1)] {
-      diagonal = run_length(
-        grid,
-        tone,
-        (x, y),
-        (step_x, step_y),
-        min(picture.width(), picture.height()) / 50,
-      ) else continue
-      is_round = [(step_x, 0), (0, step_y)].all(
-        step => run_length(grid, tone, (x, y), step, diagonal + 1) is none
-      )
-      if is_round { inset = max(inset, diagonal) }
+      diagonal = run_length(grid, tone, (x, y), (step_x, step_y), limit) else continue
+
+      // A round corner runs further along both edges than along the diagonal.
+      across = run_length(grid, tone, (x, y), (step_x, 0), diagonal + 1)
+      down = run_length(grid, tone, (x, y), (0, step_y), diagonal + 1)
+      if across is none and down is none { inset = max(inset, diagonal) }
     }
   }
 
