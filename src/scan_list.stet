@@ -40,6 +40,10 @@ pub fn BadList.message(self) -> Text {
 
 // Returns the entries in the order of scanning: by session, and within one as they're listed.
 pub fn parse(text: Str) -> List<Entry> {
+  claim if succeeds {
+    every at in 1..result.size { result[at - 1].session.rank() <= result[at].session.rank() }
+  }
+
   entries = parse_rows(text) catch csv.ParseError(error) { fail BadList.not_csv(error) }
   if entries.is_empty() { fail BadList.no_scans }
   entries.sorted_by(entry => entry.session.rank())
@@ -87,7 +91,7 @@ fn parse_session(cell: Str) -> Session? {
 }
 
 // A number that's higher for a later session of the same kind.
-pub fn Session.rank(self) -> Int {
+fn Session.rank(self) -> Int {
   match self {
     :numbered(number) => number
     :dated(date) => (date.year * 100 + date.month) * 100 + date.day
