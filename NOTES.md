@@ -2,6 +2,7 @@
 
 ## Open questions about the spec
 - **What names a negative?** The spec gives a scan's strip, slot and session, but a strip can go back into other slots, so those can't say that two scans are of one negative. The list of scans also has to give a frame.
+- **Is a cut-off tone the fault of the settings?** A scan can't show whether the negative holds more detail there, so all clipping above the limit is taken to be.
 - **What is "the same scanner position"?** It's taken as the same pixel, within a tolerance, in scans of the same size from the same slot. Nothing says how the slots lie on the glass, so different slots are never compared.
 - **A scratch along a whole roll,** such as a camera makes, is at the same position on several strips. By the spec's rule it's blamed on the scanner. If it's still there after cleaning, it's on the film.
 - **A line from the scanner that only one strip has met** follows that strip, so it's called a scratch until another strip shows it, or a rescan lacks it.
@@ -15,3 +16,20 @@
 5. A negative whose every scan has scanner dirt or clipping is never left off the list.
 6. A piece of dirt is dated by the earliest session that shows it, however my list is sorted.
 7. My scans are never changed.
+
+## Other rules
+Levels are on a scale of 0 to 255, whatever the scan's depth.
+- Names of strips, frames and slots ignore case, spaces around them and a number's leading zeros.
+- If any scan can't be read, or is outside the folder, there's no report.
+- A file that's listed twice is refused. So are two files with the same pixels, unless they have no marks.
+- A clipped pixel is exactly 0, or exactly the file's white value. Dirt that's pure white counts too.
+- A border is a band within a fifth of black or white, at most a third of the way across, that ends in a straight edge. It needs a band opposite, unless it's within a sixteenth of the scan's edge. Once one is found, bands of its tone on other sides are border too.
+- The picture is a rectangle, which is drawn in to clear a skewed edge or round corners. A skew of just one row is left in it.
+- A speck is at least 20 levels lighter or darker than what's around it, and stands well clear of the grain or detail there. It's narrower than a fortieth of the picture, or than 11 pixels if that's more, so a wide smudge isn't found.
+- A speck that touches the picture's edge, or lies along a line of its own shade, isn't counted.
+- A line stands out by at least 3 levels along two fifths of the picture, and slopes by at most 1 in 50. It's at most 4 pixels thick, or a 300th of the picture if that's more. One within that thickness and 2 more pixels of the picture's edge isn't found.
+- Marks are one piece of dirt only if they have the same shade, and about the same size.
+- A recurrence isn't blamed on the scanner if the slot's other marks would make one like it by luck in one batch of twenty. So heavily speckled film can need three strips or more.
+- A scratch can move across the film by a fiftieth of the scan from frame to frame. It counts in a negative only if every scan of that negative shows it.
+- Dirt that can't be seen in a scan doesn't count against that scan.
+- A speck that doesn't recur on another strip is never a reason to rescan, though it may be loose dust on the film.
