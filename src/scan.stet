@@ -24,7 +24,10 @@ pub data Sighting { scan: Size, mark: Mark }
 // Finds the border itself if no margins are given. Returns none if they leave no picture.
 pub fn examine(entry: Entry, grid: Grid, margins: border.Margins?) -> Scan? {
   claim if result is some(scan) { scan.clipped == clipping.measure(grid, scan.picture) }
-  claim if margins is some(given) { result?.picture == given.inside(grid.whole()) }
+  claim if margins is some(given) {
+    result?.picture
+      == given.inside(Area { left: 0, top: 0, right: grid.width, bottom: grid.height })
+  }
 
   picture = if margins is some(given) {
     try given.inside(grid.whole())

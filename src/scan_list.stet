@@ -38,10 +38,18 @@ pub fn BadList.message(self) -> Text {
   }
 }
 
+spec fn is_before(a: Session, b: Session) -> Bool {
+  match (a, b) {
+    (:numbered(first), :numbered(second)) => first < second
+    (:dated(first), :dated(second)) => first < second
+    else => false
+  }
+}
+
 // Returns the entries in the order of scanning: by session, and within one as they're listed.
 pub fn parse(text: Str) -> List<Entry> {
   claim if succeeds {
-    every at in 1..result.size { result[at - 1].session.rank() <= result[at].session.rank() }
+    every at in 1..result.size { not is_before(result[at].session, result[at - 1].session) }
   }
 
   entries = parse_rows(text) catch csv.ParseError(error) { fail BadList.not_csv(error) }
