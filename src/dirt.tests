@@ -121,3 +121,80 @@ test "on clean film, marks are blamed just when another strip has them in the sa
     }
   }
 }
+
+type Tolerance = u16 where it <= 20
+type Step = Int where 0 <= it <= 20
+type Origin = Int where 0 <= it <= 100
+
+// How a piece of dirt shows in one scan.
+data Showing { right: Step, down: Step, is_swollen: Bool }
+data Piece { shape: mark.Shape, shade: mark.Shade }
+data Pass { strip: Few, frame: Few, is_left: Bool, shown: [Showing?; 3] }
+type Passes = List<Pass> where it.size <= 12
+
+// Each spot is far from the others, and a line shows over a different stretch each time.
+fn drawn(piece: Piece, spot: Size, origin: Origin, showing: Showing, tolerance: Tolerance) -> Mark {
+  x = origin + 100 * spot + showing.right % (tolerance + 1)
+  y = origin + 100 * spot + showing.down % (tolerance + 1)
+  rim = Int(showing.is_swollen)
+  Mark {
+    shape: piece.shape,
+    shade: piece.shade,
+    area: match piece.shape {
+      :speck => area(x + 1 - rim, y + 1 - rim, 3 + 2 * rim, 3 + 2 * rim)
+      :row_line => area(10 * showing.right, y + 1 - rim, 300, 1 + 2 * rim)
+      :column_line => area(x + 1 - rim, 10 * showing.down, 1 + 2 * rim, 200)
+    },
+  }
+}
+
+test "specks and lines that move and swell are found in every scan that shows them" (
+  pieces: [Piece; 3],
+  passes: Passes,
+  origin: Origin,
+  tolerance: Tolerance,
+) {
+  var scans = List<Scan>(), planted = Map<(Bool, Size), List<Sighting>>()
+  for at, pass in passes {
+    var marks = List<Mark>()
+    for spot, piece in pieces {
+      showing = pass.shown[spot] else continue
+      mark = drawn(piece, spot, origin, showing, tolerance)
+      marks.push(mark)
+      planted.get_or_insert((pass.is_left, spot), []).push(Sighting { scan: at, mark })
+    }
+
+    scans.push(examined("{pass.strip} {pass.frame} {pass.is_left}", marks))
+  }
+
+  recurring = planted.filter((_, sightings) => {
+    sightings.any(seen => passes[seen.scan].strip != passes[sightings[0].scan].strip)
+  })
+
+  found = find(scans, tolerance).map(dirt => dirt.sightings())
+  expect found.all(sightings => recurring.values().has(sightings))
+  expect Set.of(found).size == found.size
+
+  // A look-alike that's on just one strip may be the film's own, and then luck could explain this.
+  for (is_left, spot), sightings in recurring {
+    is_doubtful = planted.keys().any(other => {
+      other.0 == is_left and pieces[other.1] == pieces[spot] and not recurring.has(other)
+    })
+
+    expect found.has(sightings) or is_doubtful
+  }
+}
+
+test "lines coincide more easily the fewer places they have" {
+  line = each(row_line(0), Mark { ..row_line(0), shape: :column_line, area: area(0, 0, 1, 400) })
+  count = each(1..6)
+  scans = [0, 1].map(strip => {
+    offsets = [3 * strip] + List.filled_by(count, at => 20 + 40 * at + 20 * strip)
+    examined("{strip} 1 left", offsets.map(at => Mark { ..line, area: line.area.shifted(at, at) }))
+  })
+
+  // Luck would match each of the other lines in 7 of 400 rows, or of 600 columns.
+  expect blamed(scans).is_empty() == (count >= 2)
+  expect blamed(scans.map(scan => Scan { ..scan, height: 4000 })).is_empty()
+    == (count >= if line.shape is :row_line { 4 } else { 2 })
+}
