@@ -69,20 +69,32 @@ fn group_by_position(scans: [Scan], tolerance: u16) -> List<Dirt> {
 
   var groups = List<Dirt>(), index = Index { cell_size: 2 * Int(tolerance) + 1 }
   for at, scan in scans {
-    view = scan.view()
-    for mark in scan.marks {
+    // The closest matches go first, so that a mark that's beside some dirt can't take its place.
+    marks = scan.marks.sorted_by(mark => {
+      id = nearest(Sighting { scan: at, mark }, groups, index, scans, tolerance)
+        else return Int.max_value()
+      mark.distance(groups[id].first.mark)
+    })
+
+    for mark in marks {
       seen = Sighting { scan: at, mark }
-      matching = index.near(view, mark).filter(id => can_join(groups[id], seen, scans, tolerance))
-      if matching.min_by(id => mark.distance(groups[id].first.mark)) is some(id) {
+      if nearest(seen, groups, index, scans, tolerance) is some(id) {
         groups[id].later.push(seen)
       } else {
-        index.add(view, mark, groups.size)
+        index.add(scan.view(), mark, groups.size)
         groups.push(Dirt { first: seen, later: [] })
       }
     }
   }
 
   groups
+}
+
+// The nearest group that a mark can join.
+fn nearest(seen: Sighting, groups: [Dirt], index: Index, scans: [Scan], tolerance: u16) -> Size? {
+  index.near(scans[seen.scan].view(), seen.mark)
+    .filter(id => can_join(groups[id], seen, scans, tolerance))
+    .min_by(id => seen.mark.distance(groups[id].first.mark))
 }
 
 // A piece of dirt makes just one mark in each scan.

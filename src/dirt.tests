@@ -198,3 +198,11 @@ test "lines coincide more easily the fewer places they have" {
   expect blamed(scans.map(scan => Scan { ..scan, height: 4000 })).is_empty()
     == (count >= if line.shape is :row_line { 4 } else { 2 })
 }
+
+test "dirt that lands beside older dirt doesn't take its place, or its date" {
+  (older, newer) = (speck(53, 50), speck(50, 50))
+  both = each([newer, older], [older, newer])
+  scans = [examined("A 1 left", [older]), examined("B 1 left", both), examined("C 1 left", both)]
+  expect find(scans, 3).map(dirt => dirt.sightings().map(seen => (seen.scan, seen.mark)))
+    == [[(0, older), (1, older), (2, older)], [(1, newer), (2, newer)]]
+}
