@@ -3,54 +3,122 @@
 // Old negatives can have hundreds of specks each, and among dozens of strips some of those will
 // coincide. The marks that don't recur show how speckled the film is, and so how many strips it
 // takes to be convincing. For clean film, that's two.
+//
+// Film shifts when it's put back, so a rescan shows the same specks in new places. They mustn't
+// count twice, so the odds are weighed in rounds. Round 0 has only the first scan of each negative
+// in each view. Round 1 adds the second scans, for the marks that it takes one of those to show,
+// and so on.
+import ./dirt { Dirt }
 import ./mark { Look, Shape }
 import ./scan { Scan, Sighting, View }
 
 // A recurrence is put down to luck if luck would make this many like it in its slot.
 const expected_by_luck = 0.05
 
-pub type Odds { strips: Map<View, Set<Text>>, strays: Map<View, Map<Look, Int>> }
+// A mark is a stray from the round that first shows it, until one shows it on a second strip.
+data Stray { look: Look, from: Size, until: Size? }
 
-// `strays` has one sighting of each mark that's on a single strip.
-pub fn Odds.new(scans: [Scan], strays: [Sighting]) -> Odds {
-  var odds = Odds { strips: Map(), strays: Map() }
-  for scan in scans {
-    odds.strips.get_or_insert(scan.view(), Set()).add(scan.entry.strip)
-  }
-
-  for seen in strays {
-    odds.strays.get_or_insert(scans[seen.scan].view(), Map()).increment(seen.mark.look())
-  }
-
-  odds
+pub type Odds {
+  rounds: List<Size>,  // for each scan
+  strips: Map<View, Set<Text>>,
+  strays: Map<View, Map<Stray, Int>>,
 }
 
-// `sightings` are at one position, in the order of scanning. Dirt stays put until it's cleaned, so
-// they're less convincing the more they scatter, and the more strips went through between them
-// without showing it.
-pub fn Odds.could_explain(self, scans: [Scan], sightings: [Sighting]) -> Bool {
-  require not sightings.is_empty()
-
-  (first, last) = (sightings[0], sightings[sightings.size - 1])
-  view = scans[first.scan].view()
-  marked = Set.of(sightings.map(seen => scans[seen.scan].entry.strip)).size
-  var passed = Set<Text>()
-  for scan in scans[first.scan..last.scan + 1] {
-    if scan.view() == view { passed.add(scan.entry.strip) }
+// `groups` has all of the scans' marks, by position.
+pub fn Odds.new(scans: [Scan], groups: [Dirt]) -> Odds {
+  rounds = rounds_of(scans)
+  var strips = Map<View, Set<Text>>(), strays = Map<View, Map<Stray, Int>>()
+  for scan in scans {
+    strips.get_or_insert(scan.view(), Set()).add(scan.entry.strip)
   }
 
+  for group in groups {
+    strays.get_or_insert(scans[group.first.scan].view(), Map())
+      .increment(stray(group, scans, rounds))
+  }
+
+  Odds { rounds, strips, strays }
+}
+
+fn rounds_of(scans: [Scan]) -> List<Size> {
+  var rounds = List<Size>(), times = Map<(View, Text, Text), Size>()
+  for scan in scans {
+    key = (scan.view(), scan.entry.strip, scan.entry.frame)
+    round = times.get(key) else 0
+    rounds.push(round)
+    times[key] = round + 1
+  }
+
+  rounds
+}
+
+fn stray(group: Dirt, scans: [Scan], rounds: [Size]) -> Stray {
+  sightings = group.sightings()
+  earliest = sightings.min_by(seen => rounds[seen.scan]) else panic("a group has a mark")
+  second = sightings
+    .filter(seen => scans[seen.scan].entry.strip != scans[earliest.scan].entry.strip)
+    .min_by(seen => rounds[seen.scan])
+  Stray {
+    look: group.first.mark.look(),
+    from: rounds[earliest.scan],
+    until: second.map(seen => rounds[seen.scan]),
+  }
+}
+
+// A group is weighed in each round that shows it on a new negative, once it's on two strips. If
+// it's convincing in one round, no later scan takes that back.
+pub fn Odds.could_explain(self, scans: [Scan], group: Dirt) -> Bool {
+  start = stray(group, scans, @rounds).until else return true
+
+  // If each mark like this one has turned up on a second strip, the film has none of its own.
+  look = group.first.mark.look()
+  counts = @strays.get(scans[group.first.scan].view()) else panic("each group's view was counted")
+  if not counts.any((each, _) => each.until is none and each.look.is_like(look)) { return false }
+
+  witnesses = first_of_each_negative(group, scans)
+  later = Set.of(witnesses.map(seen => @rounds[seen.scan]).filter(round => round > start))
+  ([start] + later.keys()).all(round => {
+    shown = witnesses.filter(seen => @rounds[seen.scan] <= round)
+    @could_explain_in(round, scans, group, shown)
+  })
+}
+
+fn first_of_each_negative(group: Dirt, scans: [Scan]) -> List<Sighting> {
+  var negatives = Set<(Text, Text)>(), witnesses = List<Sighting>()
+  for seen in group.sightings() {
+    entry = scans[seen.scan].entry
+    if negatives.add((entry.strip, entry.frame)) { witnesses.push(seen) }
+  }
+
+  witnesses
+}
+
+// `shown` are the group's sightings that count, in the order of scanning. Dirt stays put until it's
+// cleaned, so they're less convincing the more they scatter, and the more strips went through
+// between them without showing it.
+fn Odds.could_explain_in(self, round: Size, scans: [Scan], group: Dirt, shown: [Sighting]) -> Bool {
+  (view, look) = (scans[group.first.scan].view(), group.first.mark.look())
+
   // Only a stray that looks like this mark could have been taken for it.
-  looks = @strays.get(view) else return false
+  counts = @strays.get(view) else panic("each group's view was counted")
   var strays = 0, alike = 0
-  for look, count in looks {
-    if look.shape == first.mark.shape { strays += count }
-    if look.is_like(first.mark.look()) { alike += count }
+  for each, count in counts {
+    if round < each.from or (each.until is some(until) and until <= round) { continue }
+    if each.look.shape == look.shape { strays += count }
+    if each.look.is_like(look) { alike += count }
+  }
+
+  (first, last) = (shown[0], shown[shown.size - 1])
+  marked = Set.of(shown.map(seen => scans[seen.scan].entry.strip)).size
+  var passed = Set<Text>()
+  for at in first.scan..=last.scan {
+    if @rounds[at] <= round and scans[at].view() == view { passed.add(scans[at].entry.strip) }
   }
 
   strips = @strips.get(view) else panic("each scan's view was counted")
   var scatter = 0
-  for seen in sightings { scatter = max(scatter, seen.mark.distance(first.mark)) }
-  hit_rate = F64(alike) / F64(strips.size) / positions(view, first.mark.shape, scatter)
+  for seen in shown { scatter = max(scatter, seen.mark.distance(first.mark)) }
+  hit_rate = F64(alike) / F64(strips.size) / positions(view, look.shape, scatter)
 
   // Any stray could start such a run, and any `marked - 1` of the other strips could complete it.
   var expected = F64(strays)

@@ -52,11 +52,10 @@ pub fn find(scans: [Scan], tolerance: u16) -> List<Dirt> {
   }
 
   groups = group_by_position(scans, tolerance)
-  strays = groups.filter(group => not is_on_several_strips(group, scans)).map(group => group.first)
-  odds = chance.Odds.new(scans, strays)
-  groups.filter(group => {
-    is_on_several_strips(group, scans) and not odds.could_explain(scans, group.sightings())
-  })
+  odds = chance.Odds.new(scans, groups)
+  groups.filter(
+    group => is_on_several_strips(group, scans) and not odds.could_explain(scans, group)
+  )
 }
 
 fn is_on_several_strips(group: Dirt, scans: [Scan]) -> Bool {

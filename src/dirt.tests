@@ -99,6 +99,93 @@ test "a rescan doesn't tip the odds" {
   expect blamed(scans + [rescan, rescan]).is_empty()
 }
 
+// Another scan of a negative. The film's own marks have moved with it, and the dirt hasn't.
+fn shifted(film: Scan, right: Size, down: Size) -> Scan {
+  Scan {
+    ..film,
+    marks: film.marks.map(mark => Mark { ..mark, area: mark.area.shifted(right, down) }),
+  }
+}
+
+fn with_mark(scan: Scan, mark: Mark) -> Scan { Scan { ..scan, marks: scan.marks + [mark] } }
+
+test "rescans don't make the film seem more speckled, and so hide the dirt" {
+  films = speckled_strips(1)[..2]
+  scans = (films + films.map(film => shifted(film, 7, 5))).map(scan => with_mark(scan, speck(5, 5)))
+  expect blamed(scans) == [[0, 1, 2, 3]]
+}
+
+test "dirt that has moved a little in a rescan is no less convincing" {
+  films = speckled_strips(1)[..2]
+  scans = films.map(film => with_mark(film, speck(5, 5)))
+  expect blamed(scans + [with_mark(films[1], speck(5, 8))]) == [[0, 1, 2]]
+}
+
+test "dirt that only rescans show is found, and outlasts more of them" {
+  films = speckled_strips(1)[..3]
+  var scans = copy films
+  for round in 1..=each(1, 4) {
+    scans.extend(films.map(film => with_mark(shifted(film, 7 * round, 0), speck(5, 5))))
+  }
+
+  expect blamed(scans) == [List.filled_by(scans.size - 3, at => at + 3)]
+}
+
+test "look-alikes raise no doubt once rescans have shown that they're all dirt" {
+  lines = List.filled_by(5, at => row_line(50 * at))
+  scans = [examined("A 1 left", lines), examined("B 1 left", [row_line(3)])]
+  expect blamed(scans).is_empty()
+  expect blamed(scans + [examined("B 1 left", lines[1..])])
+    == [[0, 1], [0, 2], [0, 2], [0, 2], [0, 2]]
+}
+
+test "rescans give specks more chances to coincide, which is allowed for" {
+  var added = 0
+  for seed in 0..20 {
+    films = speckled_strips(seed)
+    rescans = films.map(film => shifted(film, 4 + seed % 5, 5))
+    added += find(films + rescans, 3).size - find(films, 3).size
+  }
+
+  expect 0 <= added <= 2
+}
+
+type Strips = Int where 2 <= it <= 8
+type Nudge = Int where 0 <= it <= 3
+type Shift = Int where 0 <= it <= 9
+data Rescan { strip: u8, right: Shift, down: Shift, dirt: Nudge? }
+type Rescans = List<Rescan> where it.size <= 8
+
+test "rescans of shifted film don't tip the odds either way" (
+  seed: u8,
+  strips: Strips,
+  dirty: [Nudge?; 8],
+  rescans: Rescans,
+) {
+  films = speckled_strips(seed)[..strips]
+  scans = List.filled_by(strips, at => {
+    nudge = dirty[at] else return films[at]
+    with_mark(films[at], speck(5, 5 + nudge))
+  })
+
+  again = rescans.map(rescan => {
+    scan = shifted(films[rescan.strip % strips], rescan.right, rescan.down)
+    nudge = rescan.dirt else return scan
+    with_mark(scan, speck(5, 5 + nudge))
+  })
+
+  all_scans = scans + again
+  (before, after) = (find(scans, 3), find(all_scans, 3))
+  expect before.all(dirt => after.any(kept => kept.first == dirt.first))
+
+  // A rescan can only convince by showing the mark on a strip whose first scan didn't.
+  for dirt in after {
+    shown_on = dirt.sightings().map(seen => all_scans[seen.scan].entry.strip)
+    expect before.any(known => known.first == dirt.first)
+      or Set.of(shown_on).size > dirt.sightings().count(seen => seen.scan < strips)
+  }
+}
+
 type Few = Int where 0 <= it <= 2
 data Made { strip: Few, frame: Few, slot: Few, spots: [Bool; 3] }
 
