@@ -24,8 +24,32 @@ pub type Odds {
   strays: Map<View, Map<Stray, Int>>,
 }
 
+// Whether the view has a mark with this look that never turned up on a second strip.
+pub spec fn Odds.has_lone(self, view: View, look: Look) -> Bool { lists_lone(@strays, view, look) }
+
+spec fn lists_lone(strays: Map<View, Map<Stray, Int>>, view: View, look: Look) -> Bool {
+  strays.get(view) is some(counts) and any each: Stray {
+    counts.has(each) and each.until is none and each.look == look
+  }
+}
+
+pub spec fn is_lone(group: Dirt, scans: [Scan], view: View, look: Look) -> Bool {
+  group.first.scan < scans.size
+    and scans[group.first.scan].view() == view
+    and group.first.mark.look() == look
+    and not dirt.spans_strips(group, scans)
+}
+
 // `groups` has all of the scans' marks, by position.
 pub fn Odds.new(scans: [Scan], groups: [Dirt]) -> Odds {
+  claim every view: View {
+    every look: Look {
+      if result.has_lone(view, look) {
+        any group in groups { is_lone(group, scans, view, look) }
+      }
+    }
+  }
+
   rounds = rounds_of(scans)
   var strips = Map<View, Set<Text>>(), strays = Map<View, Map<Stray, Int>>()
   for scan in scans {
@@ -33,6 +57,14 @@ pub fn Odds.new(scans: [Scan], groups: [Dirt]) -> Odds {
   }
 
   for group in groups {
+    invariant every view: View {
+      every look: Look {
+        if lists_lone(strays, view, look) {
+          any other in groups { is_lone(other, scans, view, look) }
+        }
+      }
+    }
+
     strays.get_or_insert(scans[group.first.scan].view(), Map())
       .increment(stray(group, scans, rounds))
   }
@@ -53,6 +85,9 @@ fn rounds_of(scans: [Scan]) -> List<Size> {
 }
 
 fn stray(group: Dirt, scans: [Scan], rounds: [Size]) -> Stray {
+  claim result.look == group.first.mark.look()
+  claim if dirt.spans_strips(group, scans) { result.until is not none }
+
   sightings = group.sightings()
   earliest = sightings.min_by(seen => rounds[seen.scan]) else panic("a group has a mark")
   second = sightings
@@ -68,6 +103,12 @@ fn stray(group: Dirt, scans: [Scan], rounds: [Size]) -> Stray {
 // A group is weighed in each round that shows it on a new negative, once it's on two strips. If
 // it's convincing in one round, no later scan takes that back.
 pub fn Odds.could_explain(self, scans: [Scan], group: Dirt) -> Bool {
+  claim if result and dirt.spans_strips(group, scans) {
+    any look: Look {
+      @has_lone(scans[group.first.scan].view(), look) and look.is_like(group.first.mark.look())
+    }
+  }
+
   start = stray(group, scans, @rounds).until else return true
 
   // If each mark like this one has turned up on a second strip, the film has none of its own.

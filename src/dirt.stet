@@ -1,6 +1,8 @@
 // Decides which marks are the scanner's.
+part dirt_terms, proofs/dirt
+
 import ./chance
-import ./mark { Mark }
+import ./mark { Look, Mark }
 import ./scan { Scan, Sighting, View }
 
 // The marks at one position of the scanner, in the order of scanning.
@@ -14,34 +16,6 @@ pub fn Dirt.is_in(self, scan: Int) -> Bool {
   @first.scan == scan or @later.any(seen => seen.scan == scan)
 }
 
-// Whether the middles of two marks are at most `tolerance` pixels apart, across and down. A line
-// has no position along itself.
-spec fn is_near(a: Mark, b: Mark, tolerance: Int) -> Bool {
-  across = (a.area.left + a.area.right) - (b.area.left + b.area.right)
-  down = (a.area.top + a.area.bottom) - (b.area.top + b.area.bottom)
-  (a.shape is :row_line or -2 * tolerance <= across <= 2 * tolerance)
-    and (a.shape is :column_line or -2 * tolerance <= down <= 2 * tolerance)
-}
-
-spec fn is_real(seen: Sighting, scans: [Scan]) -> Bool {
-  seen.scan < scans.size and scans[seen.scan].marks.has(seen.mark)
-}
-
-spec fn recurs(first: Sighting, again: Sighting, scans: [Scan], tolerance: Int) -> Bool {
-  is_real(again, scans)
-    and first.scan < again.scan
-    and scans[again.scan].entry.slot == scans[first.scan].entry.slot
-    and scans[again.scan].width == scans[first.scan].width
-    and scans[again.scan].height == scans[first.scan].height
-    and again.mark.shape == first.mark.shape
-    and is_near(first.mark, again.mark, tolerance)
-}
-
-spec fn is_at_one_position(dirt: Dirt, scans: [Scan], tolerance: Int) -> Bool {
-  is_real(dirt.first, scans)
-    and every again in dirt.later { recurs(dirt.first, again, scans, tolerance) }
-}
-
 // Returns the scanner's dirt, in the order that it appeared.
 pub fn find(scans: [Scan], tolerance: u16) -> List<Dirt> {
   claim every dirt in result { is_at_one_position(dirt, scans, tolerance) }
@@ -51,8 +25,18 @@ pub fn find(scans: [Scan], tolerance: u16) -> List<Dirt> {
     }
   }
 
+  // Plain dirt on clean film is never missed, and nor is any scan that shows it.
+  claim every first: Sighting {
+    if has_no_twins(scans)
+        and is_plain_dirt(first, scans, tolerance)
+        and is_on_clean_film(first, scans, tolerance) {
+      any dirt in result { is_whole(dirt, first, scans, tolerance) }
+    }
+  }
+
   groups = group_by_position(scans, tolerance)
   odds = chance.Odds.new(scans, groups)
+  proof plain_dirt_is_beyond_luck(groups, odds, scans, tolerance)
   groups.filter(
     group => is_on_several_strips(group, scans) and not odds.could_explain(scans, group)
   )
@@ -65,9 +49,28 @@ fn is_on_several_strips(group: Dirt, scans: [Scan]) -> Bool {
 // Puts each mark with the nearest earlier one that it matches, or else in a group of its own.
 fn group_by_position(scans: [Scan], tolerance: u16) -> List<Dirt> {
   claim every group in result { is_at_one_position(group, scans, tolerance) }
+  claim every seen: Sighting {
+    if is_real(seen, scans) {
+      any group in result { is_member(seen, group) }
+    }
+  }
+
+  claim if has_no_twins(scans) { are_kept_apart(result, scans, tolerance) }
 
   var groups = List<Dirt>(), index = Index { cell_size: 2 * Int(tolerance) + 1 }
   for at, scan in scans {
+    invariant every group in groups { is_at_one_position(group, scans, tolerance) }
+
+    invariant every group in groups {
+      group.first.scan < at and every seen in group.later { seen.scan < at }
+    }
+
+    invariant every seen: Sighting {
+      if is_real(seen, scans) and seen.scan < at {
+        any group in groups { is_member(seen, group) }
+      }
+    }
+
     // The closest matches go first, so that a mark that's beside some dirt can't take its place.
     marks = scan.marks.sorted_by(mark => {
       id = nearest(Sighting { scan: at, mark }, groups, index, scans, tolerance)
@@ -75,13 +78,45 @@ fn group_by_position(scans: [Scan], tolerance: u16) -> List<Dirt> {
       mark.distance(groups[id].first.mark)
     })
 
-    for mark in marks {
+    proof permutation_distinct(marks, scan.marks, mark => mark)
+    for done, mark in marks {
+      invariant every id, group in groups {
+        index.has(scans[group.first.scan].view(), group.first.mark, id)
+      }
+
+      invariant every group in groups {
+        is_done(group.first, at, marks[..done])
+          and every seen in group.later { is_done(seen, at, marks[..done]) }
+      }
+
+      invariant every seen: Sighting {
+        if is_real(seen, scans) and is_done(seen, at, marks[..done]) {
+          any group in groups { is_member(seen, group) }
+        }
+      }
+
+      invariant if has_no_twins(scans) { are_kept_apart(groups, scans, tolerance) }
+
       seen = Sighting { scan: at, mark }
+      spec before = groups
+      prove if has_no_twins(scans) { not marks[..done].has(mark) }
+      prove if has_no_twins(scans) {
+        every group in groups { not is_member(seen, group) }
+      }
+
       if nearest(seen, groups, index, scans, tolerance) is some(id) {
         groups[id].later.push(seen)
+        proof joining_keeps_apart(before, groups, id, seen, scans, tolerance)
       } else {
+        prove every group in groups {
+          if recurs(group.first, seen, scans, tolerance) {
+            any rival in group.later { rival.scan == at }
+          }
+        }
+
         index.add(scan.view(), mark, groups.size)
         groups.push(Dirt { first: seen, later: [] })
+        proof starting_keeps_apart(before, groups[before.size], scans, tolerance)
       }
     }
   }
@@ -91,6 +126,20 @@ fn group_by_position(scans: [Scan], tolerance: u16) -> List<Dirt> {
 
 // The nearest group that a mark can join.
 fn nearest(seen: Sighting, groups: [Dirt], index: Index, scans: [Scan], tolerance: u16) -> Size? {
+  claim if result is some(id) {
+    id < groups.size and can_join(groups[id], seen, scans, tolerance)
+  }
+
+  claim if result is none and index.cell_size > 2 * tolerance {
+    every id, group in groups {
+      if is_at_one_position(group, scans, tolerance)
+          and recurs(group.first, seen, scans, tolerance)
+          and index.has(scans[group.first.scan].view(), group.first.mark, id) {
+        any rival in group.later { rival.scan >= seen.scan }
+      }
+    }
+  }
+
   index.near(scans[seen.scan].view(), seen.mark)
     .filter(id => can_join(groups[id], seen, scans, tolerance))
     .min_by(id => seen.mark.distance(groups[id].first.mark))
@@ -104,8 +153,10 @@ fn can_join(group: Dirt, seen: Sighting, scans: [Scan], tolerance: u16) -> Bool 
     and seen.mark.distance(group.first.mark) <= 2 * Int(tolerance)
 }
 
+type CellSize = Int where it > 0
+
 // The groups in each cell of a coarse grid, so that a mark is compared with few of them.
-type Index { cell_size: Int, views: Map<View, Map<(Int, Int), List<Size>>> = Map() }
+type Index { cell_size: CellSize, views: Map<View, Map<(Int, Int), List<Size>>> = Map() }
 
 fn Index.cell(self, mark: Mark) -> (Int, Int) {
   (x, y) = mark.position()
@@ -113,18 +164,62 @@ fn Index.cell(self, mark: Mark) -> (Int, Int) {
 }
 
 fn Index.add(edit self, view: View, mark: Mark, id: Size) {
+  claim @cell_size == old @cell_size and @has(view, mark, id)
+  claim every v: View {
+    every m: Mark {
+      every i: Size {
+        if (old self).has(v, m, i) { @has(v, m, i) }
+      }
+    }
+  }
+
   cell = @cell(mark)
   @views.get_or_insert(view, Map()).get_or_insert(cell, []).push(id)
 }
 
 fn Index.near(self, view: View, mark: Mark) -> List<Size> {
+  claim every other: Mark {
+    every id: Size {
+      if @has(view, other, id) and mark.distance(other) < @cell_size { result.has(id) }
+    }
+  }
+
   cells = @views.get(view) else return []
   (column, row) = @cell(mark)
   var ids = List<Size>()
-  for x in column - 1..=column + 1 {
-    for y in row - 1..=row + 1 {
+  for x in column - 1..column + 2 {
+    invariant every cell: (Int, Int) {
+      every id: Size {
+        if is_in_cell(id, cell, cells)
+            and column - 1 <= cell.0 < x
+            and row - 1 <= cell.1 <= row + 1 {
+          ids.has(id)
+        }
+      }
+    }
+
+    for y in row - 1..row + 2 {
+      invariant every cell: (Int, Int) {
+        every id: Size {
+          if is_in_cell(id, cell, cells)
+              and column - 1 <= cell.0 <= x
+              and row - 1 <= cell.1 < if cell.0 < x { row + 2 } else { y } {
+            ids.has(id)
+          }
+        }
+      }
+
       if cells.get((x, y)) is some(found) { ids.extend(found) }
     }
+  }
+
+  prove every other: Mark {
+    if mark.distance(other) < @cell_size {
+      column - 1 <= @cell(other).0 <= column + 1 and row - 1 <= @cell(other).1 <= row + 1
+    }
+  } by {
+    cells_touch(mark.position().0, other.position().0, @cell_size)
+    cells_touch(mark.position().1, other.position().1, @cell_size)
   }
 
   ids.sorted()

@@ -1,0 +1,141 @@
+// Why no plain dirt is missed.
+part of dirt
+
+// Whether a mark has been put in a group, once `marks` of scan `at` have.
+spec fn is_done(seen: Sighting, at: Int, marks: [Mark]) -> Bool {
+  seen.scan < at or (seen.scan == at and marks.has(seen.mark))
+}
+
+spec fn Index.has(self, view: View, mark: Mark, id: Int) -> Bool {
+  @views.get(view) is some(cells) and is_in_cell(id, @cell(mark), cells)
+}
+
+spec fn is_in_cell(id: Int, cell: (Int, Int), cells: Map<(Int, Int), List<Size>>) -> Bool {
+  cells.get(cell) is some(ids) and ids.has(id)
+}
+
+proof fn cells_touch(a: Int, b: Int, size: Int) {
+  require a >= 0, b >= 0, -size < a - b < size
+  claim a / size - 1 <= b / size <= a / size + 1
+}
+
+proof fn joining_keeps_apart(
+  before: [Dirt],
+  after: [Dirt],
+  id: Int,
+  seen: Sighting,
+  scans: [Scan],
+  tolerance: Int,
+) {
+  require 0 <= id < before.size, after.size == before.size
+  require every at in 0..before.size { at == id or identical(after[at], before[at]) }
+  require after[id].first == before[id].first, after[id].later == before[id].later + [seen]
+  claim if are_kept_apart(before, scans, tolerance) { are_kept_apart(after, scans, tolerance) }
+}
+
+proof fn starting_keeps_apart(groups: [Dirt], new: Dirt, scans: [Scan], tolerance: Int) {
+  require every group in groups { group.first.scan <= new.first.scan }
+  require every group in groups {
+    if recurs(group.first, new.first, scans, tolerance) {
+      any rival in group.later { rival.scan == new.first.scan }
+    }
+  }
+
+  claim if are_kept_apart(groups, scans, tolerance)
+      and every group in groups { not is_member(new.first, group) } {
+    are_kept_apart(groups + [new], scans, tolerance)
+  }
+}
+
+spec fn is_grouping(groups: [Dirt], scans: [Scan], tolerance: Int) -> Bool {
+  tolerance >= 0
+    and (every group in groups { is_at_one_position(group, scans, tolerance) })
+    and (every seen: Sighting {
+      if is_real(seen, scans) {
+        any group in groups { is_member(seen, group) }
+      }
+    })
+    and are_kept_apart(groups, scans, tolerance)
+}
+
+proof fn plain_dirt_starts_no_other_group(
+  first: Sighting,
+  groups: [Dirt],
+  scans: [Scan],
+  tolerance: Int,
+) {
+  require is_grouping(groups, scans, tolerance), is_plain_dirt(first, scans, tolerance)
+  claim any group in groups { group.first == first }
+  claim every group in groups { not recurs(first, group.first, scans, tolerance) }
+}
+
+proof fn plain_dirt_is_one_group(first: Sighting, groups: [Dirt], scans: [Scan], tolerance: Int) {
+  require is_grouping(groups, scans, tolerance), is_plain_dirt(first, scans, tolerance)
+  claim any group in groups {
+    is_whole(group, first, scans, tolerance) and spans_strips(group, scans)
+  }
+
+  plain_dirt_starts_no_other_group(first, groups, scans, tolerance)
+  prove every group in groups {
+    every again in group.later {
+      if recurs(first, again, scans, tolerance) { group.first == first }
+    }
+  }
+}
+
+proof fn clean_film_has_no_strays(seen: Sighting, groups: [Dirt], scans: [Scan], tolerance: Int) {
+  require is_grouping(groups, scans, tolerance), is_on_clean_film(seen, scans, tolerance)
+  claim every group in groups {
+    if share_a_view(seen, group.first, scans) and is_alike(seen.mark, group.first.mark) {
+      spans_strips(group, scans)
+    }
+  }
+
+  prove every first: Sighting {
+    if is_plain_dirt(first, scans, tolerance) {
+      every group in groups {
+        not recurs(first, group.first, scans, tolerance)
+          and if group.first == first { spans_strips(group, scans) }
+      }
+    }
+  } by {
+    plain_dirt_starts_no_other_group(first, groups, scans, tolerance)
+  }
+}
+
+proof fn plain_dirt_is_beyond_luck(
+  groups: [Dirt],
+  odds: chance.Odds,
+  scans: [Scan],
+  tolerance: Int,
+) {
+  require if has_no_twins(scans) { is_grouping(groups, scans, tolerance) }
+  require every view: View {
+    every look: Look {
+      if odds.has_lone(view, look) {
+        any group in groups { chance.is_lone(group, scans, view, look) }
+      }
+    }
+  }
+
+  claim every first: Sighting {
+    if has_no_twins(scans) and is_plain_dirt(first, scans, tolerance) {
+      any group in groups {
+        is_whole(group, first, scans, tolerance) and spans_strips(group, scans)
+      }
+    }
+  } by {
+    plain_dirt_is_one_group(first, groups, scans, tolerance)
+  }
+
+  claim every group in groups {
+    if has_no_twins(scans) and is_on_clean_film(group.first, scans, tolerance) {
+      every look: Look {
+        not (odds.has_lone(scans[group.first.scan].view(), look)
+          and look.is_like(group.first.mark.look()))
+      }
+    }
+  } by {
+    clean_film_has_no_strays(group.first, groups, scans, tolerance)
+  }
+}
