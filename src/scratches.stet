@@ -77,20 +77,25 @@ fn continues(a: Sighting, b: Sighting, scans: [Scan]) -> Bool {
 
 fn lines_up(a: Mark, in_a: Scan, b: Mark, in_b: Scan) -> Bool {
   if a.shape != b.shape or a.shade != b.shade { return false }
-  ((a_start, a_end), (b_start, b_end)) = (offsets(a, in_a), offsets(b, in_b))
-  max(a_start, b_start) - min(a_end, b_end) <= 1.0 / F64(play)
+  (first, second) = (edges(a, in_a), edges(b, in_b))
+  is_within_play(first, second) and is_within_play(second, first)
 }
 
-// Where a line's two edges are, as shares of the way across the film, so that scans of any
-// resolution can be compared.
-fn offsets(line: Mark, scan: Scan) -> (F64, F64) {
-  (start, end, size) = if line.shape is :row_line {
-    (line.area.top, line.area.bottom, scan.height)
-  } else {
-    (line.area.left, line.area.right, scan.width)
-  }
+// Where a line's two edges are, out of the `size` pixels across the film.
+data Edges { start: Size, end: Size, size: Size }
 
-  (F64(start) / F64(size), F64(end) / F64(size))
+fn edges(line: Mark, scan: Scan) -> Edges {
+  if line.shape is :row_line {
+    Edges { start: line.area.top, end: line.area.bottom, size: scan.height }
+  } else {
+    Edges { start: line.area.left, end: line.area.right, size: scan.width }
+  }
+}
+
+// Edges are compared as shares of the way across, so that scans can have any resolution. The shares
+// are multiplied out, since rounding would move the limit.
+fn is_within_play(a: Edges, b: Edges) -> Bool {
+  play * (b.start * a.size - a.end * b.size) <= a.size * b.size
 }
 
 // One frame isn't enough, however often it's scanned, since a line there may be part of the

@@ -50,3 +50,75 @@ test "a line that a rescan lacks isn't a scratch" {
     examined("A 1 left", []),
   ]).is_empty()
 }
+
+test "a scratch may move by a fiftieth of the scan and no more, wherever it is" {
+  (y, gap) = (each(100..120), each(8, 9))
+  scans = [examined("A 1 left", [row_line(y)]), examined("A 2 right", [row_line(y + 1 + gap)])]
+  expect scratched(scans).size == Int(gap == 8)
+}
+
+type Few = Int where 0 <= it <= 2
+type Lane = Int where 0 <= it <= 4
+
+// Lanes are 6 pixels apart, so a line lines up with those in its own lane and the next.
+data Streak { is_upright: Bool, is_dark: Bool, lane: Lane }
+type Streaks = List<Streak> where it.size <= 3
+data Made { is_strip_a: Bool, frame: Few, is_doubled: Bool, streaks: Streaks }
+type Batch = List<Made> where it.size <= 6
+
+fn Streak.is_beside(self, other: Streak) -> Bool {
+  @is_upright == other.is_upright and @is_dark == other.is_dark and (@lane - other.lane).abs() <= 1
+}
+
+fn Streak.mark(self, scale: Size) -> Mark {
+  across = area(0, (100 + 6 * @lane) * scale, 400 * scale, scale)
+  Mark {
+    shape: if @is_upright { :column_line } else { :row_line },
+    shade: if @is_dark { :dark } else { :light },
+    area: if @is_upright { across.transposed() } else { across },
+  }
+}
+
+fn Made.scale(self) -> Size { 1 + Int(@is_doubled) }
+
+// A slow model: each line that all of its negative's scans show, with all that it leads to.
+fn plain_scratches(batch: [Made]) -> List<Set<Sighting>> {
+  var lines = List<(Size, Streak)>(), scratches = List<Set<Sighting>>()
+  for at, made in batch {
+    takes = batch.filter(other => other.is_strip_a == made.is_strip_a and other.frame == made.frame)
+    for streak in made.streaks {
+      if takes.all(other => other.streaks.any(each => each.is_beside(streak))) {
+        lines.push((at, streak))
+      }
+    }
+  }
+
+  for line in lines {
+    var reached: List<(Size, Streak)> = [line]
+    for _ in lines {
+      reached = lines.filter(((at, streak)) => {
+        batch[at].is_strip_a == batch[line.0].is_strip_a
+          and reached.any(each => each.1.is_beside(streak))
+      })
+    }
+
+    if reached.all(((at, _)) => batch[at].frame == batch[line.0].frame) { continue }
+    scratches.push_unique(Set.of(reached.map(((at, streak)) => {
+      Sighting { scan: at, mark: streak.mark(batch[at].scale()) }
+    })))
+  }
+
+  scratches
+}
+
+test "the scratches are those of a plain model" (batch: Batch) {
+  scans = batch.map(made => {
+    marks = made.streaks.map(streak => streak.mark(made.scale())) + [speck(100, 100)]
+    side = 400 * made.scale()
+    Scan { ..examined("{made.is_strip_a} {made.frame} left", marks), width: side, height: side }
+  })
+
+  found = find(scans, [], 3).map(scratch => Set.of(scratch.sightings))
+  expected = plain_scratches(batch)
+  expect found.size == expected.size and expected.all(scratch => found.has(scratch))
+}
