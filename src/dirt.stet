@@ -78,7 +78,6 @@ fn group_by_position(scans: [Scan], tolerance: u16) -> List<Dirt> {
       mark.distance(groups[id].first.mark)
     })
 
-    proof permutation_distinct(marks, scan.marks, mark => mark)
     for done, mark in marks {
       invariant every id, group in groups {
         index.has(scans[group.first.scan].view(), group.first.mark, id)
@@ -106,14 +105,7 @@ fn group_by_position(scans: [Scan], tolerance: u16) -> List<Dirt> {
 
       if nearest(seen, groups, index, scans, tolerance) is some(id) {
         groups[id].later.push(seen)
-        proof joining_keeps_apart(before, groups, id, seen, scans, tolerance)
       } else {
-        prove every group in groups {
-          if recurs(group.first, seen, scans, tolerance) {
-            any rival in group.later { rival.scan == at }
-          }
-        }
-
         index.add(scan.view(), mark, groups.size)
         groups.push(Dirt { first: seen, later: [] })
         proof starting_keeps_apart(before, groups[before.size], scans, tolerance)

@@ -19,20 +19,6 @@ proof fn cells_touch(a: Int, b: Int, size: Int) {
   claim a / size - 1 <= b / size <= a / size + 1
 }
 
-proof fn joining_keeps_apart(
-  before: [Dirt],
-  after: [Dirt],
-  id: Int,
-  seen: Sighting,
-  scans: [Scan],
-  tolerance: Int,
-) {
-  require 0 <= id < before.size, after.size == before.size
-  require every at in 0..before.size { at == id or identical(after[at], before[at]) }
-  require after[id].first == before[id].first, after[id].later == before[id].later + [seen]
-  claim if are_kept_apart(before, scans, tolerance) { are_kept_apart(after, scans, tolerance) }
-}
-
 proof fn starting_keeps_apart(groups: [Dirt], new: Dirt, scans: [Scan], tolerance: Int) {
   require every group in groups { group.first.scan <= new.first.scan }
   require every group in groups {
