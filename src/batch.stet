@@ -15,9 +15,14 @@ pub data BadBatch { message: Text }
 // Returns the scans in the order of scanning. If one can't be read, the whole batch fails, since
 // leaving it out could change what's said of the others.
 pub fn load(folder: Path, margins: Margins?) -> List<Scan> {
+  claim if succeeds { scan.are_in_session_order(result) }
+  claim if succeeds {
+    any scan_list.parse(_) returned entries { result.map(each => each.entry) == entries }
+  }
+
   list = io.read_text("{folder}/{list_name}") catch e { fail BadBatch { message: e.unquoted() } }
   entries = scan_list.parse(list) catch e { fail bad_file(list_name, e.message()) }
-  loaded = cores.map(entries, entry => load_scan(folder, entry, margins))
+  loaded = load_scans(folder, entries, margins)
   refuse_copies(loaded)
   loaded.map(each => each.scan)
 }
@@ -48,7 +53,17 @@ fn fingerprint(grid: Grid) -> u64 {
   hash.digest()
 }
 
+fn load_scans(folder: Path, entries: [Entry], margins: Margins?) -> List<Loaded> {
+  claim if succeeds {
+    result.size == entries.size and every at, entry in entries { result[at].scan.entry == entry }
+  }
+
+  cores.map(entries, entry => load_scan(folder, entry, margins))
+}
+
 fn load_scan(folder: Path, entry: Entry, margins: Margins?) -> Loaded {
+  claim if succeeds { result.scan.entry == entry }
+
   path = folder.resolve_inside(entry.file) catch _ {
     fail bad_file(entry.file, "a scan has to be inside the folder")
   }

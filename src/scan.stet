@@ -21,9 +21,21 @@ pub data View { slot: Text, width: Size, height: Size }
 // A mark in one scan, which is given by its place in the order of scanning.
 pub data Sighting { scan: Size, mark: Mark }
 
+pub spec fn are_in_session_order(scans: [Scan]) -> Bool {
+  every later in 0..scans.size {
+    every at in 0..later {
+      scan_list.is_no_later(scans[at].entry.session, scans[later].entry.session)
+    }
+  }
+}
+
 // Finds the border itself if no margins are given. Returns none if they leave no picture.
 pub fn examine(entry: Entry, grid: Grid, margins: border.Margins?) -> Scan? {
   claim if result is some(scan) { scan.clipped == clipping.measure(grid, scan.picture) }
+  claim if result is some(scan) {
+    scan.entry == entry and scan.width == grid.width and scan.height == grid.height
+  }
+
   claim if margins is some(given) {
     result?.picture
       == given.inside(Area { left: 0, top: 0, right: grid.width, bottom: grid.height })

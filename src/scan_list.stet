@@ -38,10 +38,11 @@ pub fn BadList.message(self) -> Text {
   }
 }
 
-spec fn is_before(a: Session, b: Session) -> Bool {
+// This is false for a number and a date, which can't be compared.
+pub spec fn is_no_later(a: Session, b: Session) -> Bool {
   match (a, b) {
-    (:numbered(first), :numbered(second)) => first < second
-    (:dated(first), :dated(second)) => first < second
+    (:numbered(first), :numbered(second)) => first <= second
+    (:dated(first), :dated(second)) => first <= second
     else => false
   }
 }
@@ -49,7 +50,20 @@ spec fn is_before(a: Session, b: Session) -> Bool {
 // Returns the entries in the order of scanning: by session, and within one as they're listed.
 pub fn parse(text: Str) -> List<Entry> {
   claim if succeeds {
-    every at in 1..result.size { not is_before(result[at].session, result[at - 1].session) }
+    every later in 0..result.size {
+      every at in 0..later { is_no_later(result[at].session, result[later].session) }
+    }
+  }
+
+  // Each session keeps all of its rows, in their order, and a list that could be read is accepted.
+  claim if parse_rows(text) returns rows and not rows.is_empty() {
+    succeeds and is_permutation(result, rows) and every later in 0..result.size {
+      every at in 0..later {
+        if result[at].session == result[later].session {
+          appears_before(rows, result[at], result[later])
+        }
+      }
+    }
   }
 
   entries = parse_rows(text) catch csv.ParseError(error) { fail BadList.not_csv(error) }
@@ -58,6 +72,12 @@ pub fn parse(text: Str) -> List<Entry> {
 }
 
 fn parse_rows(text: Str) -> List<Entry> {
+  claim if succeeds {
+    every entry in result {
+      (entry.session is :dated(_)) == (result[0].session is :dated(_))
+    }
+  }
+
   if text.is_blank() { return [] }
   var reader = csv.named_reader(text, csv.guess_separator(text))
   reader.rename_columns(name => name.trim().lower_ascii())

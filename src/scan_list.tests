@@ -30,3 +30,26 @@ test "a list with a mistake is refused" {
   expect files_in("a,A,1,1,1\nb,A,2,1,2027-01-09") fails :mixed_sessions(3)
   expect files_in("a,A,1,1,1\na,B,1,1,2") fails :repeated_file(3, "a")
 }
+
+type Day = Int where 0 <= it <= 3
+data Listed { day: Day, is_after_a_gap: Bool }
+
+test "every row is kept, by session and then as it's listed" (first: Listed, rest: List<Listed>) {
+  sessions = each(["2", "9", "10", "100"], ["0999-12-31", "2026-12-31", "2027-01-30", "2027-02-01"])
+  rows = [first] + rest
+  var text: Text = header, expected = List<Text>()
+  for at, row in rows {
+    if row.is_after_a_gap { text += "\n , ,,,\n" }
+    text += "f{at},s{at % 2},n{at % 3},p{at % 5},{sessions[row.day]}\n"
+  }
+
+  for day, session in sessions {
+    for at, row in rows {
+      if row.day == day {
+        expected.push("f{at} s{at % 2} n{at % 3} p{at % 5} {session}")
+      }
+    }
+  }
+
+  expect parse(text).map(e => "{e.file} {e.strip} {e.frame} {e.slot} {e.session}") == expected
+}
