@@ -2,6 +2,7 @@
 import server/scenarios { CommandResult, run_command, write_file }
 import ./drawing { add_grain, area, blank, paint, pgm }
 import ./grid { Area, Grid }
+import ./model { Planted, Row }
 
 const header = "file,strip,frame,slot,session\n"
 
@@ -173,5 +174,42 @@ test "a wrong option is refused" with scenarios {
         "batch --tolerance -1",
       )
     ).exit_code == 2
+  })
+}
+
+type Plan = List<Planted> where 1 <= it.size <= 7
+
+fn draw(plan: Planted, seed: Int, is_scratched: Bool) -> Grid {
+  var parts = List<(Area, u16)>()
+  if is_scratched { parts.push((area(10, 40 + 8 * plan.strip, 100, 1), 200)) }
+  if plan.has_dirt[0] { parts.push((area(95, 20, 3, 3), 250)) }
+  if plan.has_dirt[1] { parts.push(streak) }
+  if plan.shadow is some(width) { parts.push((area(20, 16, width, 12), 0)) }
+  if plan.glare is some(width) { parts.push((area(50, 16, width, 12), 255)) }
+  photo_with(seed, parts)
+}
+
+test "the report says just what was planted" (plan: Plan, scratched: [Bool; 3]) with scenarios {
+  var list = "", scans = List<(Text, Grid)>(), rows = List<Row>()
+  for at, each in plan {
+    list += "f{at},{each.strip},{each.frame},{each.slot()},{each.session + 9}\n"
+    scans.push(("f{at}", draw(each, at, scratched[each.strip])))
+  }
+
+  for session in 0..3 {
+    for at, planted in plan {
+      if planted.session == session { rows.push(Row { file: "f{at}", at: rows.size, planted }) }
+    }
+  }
+
+  with_batch(list, scans.map(((name, grid)) => (name[..], grid)), () => {
+    expect run_command("batch --clip-limit 3")
+      == CommandResult { stdout: model.expected_report(rows, scratched) }
+    table = run_command("batch --counts").stdout.lines().map(line => line.words().list().join(" "))
+    expect table.last_items(rows.size) == rows.map(row => {
+      Planted { strip, frame, session, .. } = row.planted
+      "{row.file} {strip} {frame} {row.planted.slot()} {session + 9} 10,10,10,10 6,000"
+        + " {12 * (row.planted.shadow else 0)} {12 * (row.planted.glare else 0)}"
+    })
   })
 }

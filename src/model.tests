@@ -1,0 +1,162 @@
+// A plain model of the report, which shares no code with the program.
+
+pub type Few = Int where 0 <= it <= 2
+pub type Wide = Int where 14 <= it <= 17
+
+// A row of the list, and what's planted in its scan. A patch is 12 pixels high, so with a
+// limit of 3% it's too much if it's over 15 wide.
+pub data Planted {
+  strip: Few,
+  frame: Few,
+  is_in_slot_2: Bool,
+  session: Few,
+  has_dirt: [Bool; 2],
+  shadow: Wide?,
+  glare: Wide?,
+}
+
+pub data Row { file: Text, at: Size, planted: Planted }
+
+const dirt_names: List<Text> = [
+  "a light speck of 3 x 3 pixels at x 96, y 21",
+  "a dark vertical line at x 80",
+]
+
+pub fn Planted.slot(self) -> Int { 1 + Int(@is_in_slot_2) }
+
+fn Planted.negative(self) -> Text { "Strip {@strip}, frame {@frame}" }
+
+fn Row.when(self) -> Text { "session {@planted.session + 9} ({@file})" }
+
+fn listed(numbers: [Int]) -> Text { Set.of(numbers).keys().sorted().map(n => "{n}").join(", ") }
+
+// The kind of each piece of dirt that two strips show, and the rows that show it.
+fn planted_dirt(rows: [Row]) -> List<(Size, List<Row>)> {
+  var pieces = List<(Size, List<Row>)>()
+  for row in rows {
+    for kind in 0..2 {
+      shown = rows.filter(
+        each => each.planted.slot() == row.planted.slot() and each.planted.has_dirt[kind]
+      )
+      if shown.first() == row and shown.any(each => each.planted.strip != row.planted.strip) {
+        pieces.push((kind, shown))
+      }
+    }
+  }
+
+  pieces
+}
+
+fn expected_faults(row: Row, rows: [Row]) -> Text {
+  var text = "", numbers = List<Text>()
+  for at, (_, shown) in planted_dirt(rows) {
+    if shown.has(row) { numbers.push("#{at + 1}") }
+  }
+
+  if not numbers.is_empty() { text += "    scanner dirt {numbers.join(", ")}\n" }
+  for (tones, width) in [("shadows", row.planted.shadow), ("highlights", row.planted.glare)] {
+    if width == 16 { text += "    {tones} cut off: 192 of 6,000 pixels (3.20%)\n" }
+    if width == 17 { text += "    {tones} cut off: 204 of 6,000 pixels (3.40%)\n" }
+  }
+
+  text
+}
+
+fn expected_history(number: Size, kind: Size, shown: [Row], rows: [Row]) -> Text {
+  (first, last) = (shown[0], shown[shown.size - 1])
+  slot = rows.filter(row => row.planted.slot() == first.planted.slot())
+  before = slot.last_where(row => row.at < first.at).map(row => "not seen in {row.when()}")
+  hidden = slot.filter(row => first.at < row.at < last.at and not shown.has(row))
+  var text = "  #{number} in slot {first.planted.slot()}: {dirt_names[kind]}"
+    + ", on strips {listed(shown.map(row => row.planted.strip))}\n"
+    + "    first appeared in {first.when()}, {before else "the slot's first scan"}\n"
+  if not hidden.is_empty() {
+    text += "    may be hidden by the picture in {hidden.map(row => row.file).join(", ")}\n"
+  }
+
+  if slot.last() != last { return text + "    not seen after {last.when()}\n" }
+  text + "    still there in {last.when()}, so clean it before you rescan\n"
+}
+
+// The scanner's line does so if all of a negative's scans show it, and it wasn't blamed on the
+// scanner in that session of that strip.
+fn passes_for_a_scratch(row: Row, rows: [Row]) -> Bool {
+  blamed = planted_dirt(rows).filter(piece => piece.0 == 1).flat_map(piece => piece.1)
+  rows.all(each => each.planted.negative() != row.planted.negative() or each.planted.has_dirt[1])
+    and not blamed.any(each => {
+      each.planted.strip == row.planted.strip and each.planted.session == row.planted.session
+    })
+}
+
+// Works out the report from what was planted. The rows are in the order of scanning.
+pub fn expected_report(rows: [Row], scratched: [Bool; 3]) -> Text {
+  var rescan = "", keep = "", history = "", damage = "", unjudged = ""
+  var negatives = 0, strips = 0, to_rescan = 0
+  var strays = rows.sum(row => row.planted.has_dirt.count(has => has))
+  for strip in 0..3 {
+    on_strip = rows.filter(row => row.planted.strip == strip)
+    strips += Int(not on_strip.is_empty())
+    for frame in 0..3 {
+      takes = on_strip.filter(row => row.planted.frame == frame)
+      latest = takes.last() else continue
+      negatives += 1
+      good = takes.filter(row => expected_faults(row, rows).is_empty())
+      if good.is_empty() {
+        to_rescan += 1
+        rescan += "  {latest.planted.negative()} ({latest.file})\n" + expected_faults(latest, rows)
+      } else if good.size < takes.size {
+        keep += "  {latest.planted.negative()}: keep {good[good.size - 1].file}\n"
+      }
+    }
+  }
+
+  for at, (kind, shown) in planted_dirt(rows) {
+    history += expected_history(at + 1, kind, shown, rows)
+    strays -= shown.size
+  }
+
+  // A scratch is listed when its last line is found.
+  strays += rows.count(row => scratched[row.planted.strip])
+  for row in rows {
+    strip = row.planted.strip
+    on_strip = rows.filter(each => each.planted.strip == strip)
+    for (name, shown) in [
+      ("a light scratch near y {40 + 8 * strip}", on_strip.filter(_ => scratched[strip])),
+      ("a dark scratch near x 80", on_strip.filter(each => passes_for_a_scratch(each, rows))),
+    ] {
+      frames = shown.map(each => each.planted.frame)
+      if shown.last() == row and frames.any(frame => frame != frames[0]) {
+        damage += "  Strip {strip}, frames {listed(frames)}: {name}\n"
+        strays -= shown.size
+      }
+    }
+  }
+
+  if strays > 0 {
+    unjudged += "  {strays.with_noun("mark", "marks")} can't be traced to the scanner,"
+      + " and may be on the film or part of a picture.\n"
+  }
+
+  for slot in Set.of(rows.map(row => row.planted.slot())) {
+    if Set.of(rows.filter(row => row.planted.slot() == slot).map(row => row.planted.strip)).size
+        == 1 {
+      unjudged += "  Slot {slot} has scans of 120 x 80 pixels from just one strip."
+        + " Finding dirt there takes two.\n"
+    }
+  }
+
+  var text = "Checked {rows.size.with_noun("scan", "scans")}"
+    + " of {negatives.with_noun("negative", "negatives")} on {strips.with_noun("strip", "strips")}."
+    + if to_rescan == 0 { " Nothing to rescan.\n" } else { " Rescan {to_rescan}.\n" }
+  for (title, lines) in [
+    ("Worth rescanning", rescan),
+    ("Already scanned well", keep),
+    ("Dirt on the scanner", history),
+    ("Damage on the negatives, which another scan won't mend", damage),
+    ("Not judged", unjudged),
+  ] {
+    if not lines.is_empty() { text += "\n{title}\n{lines}" }
+  }
+
+  text
+}
