@@ -9,7 +9,7 @@ pub data Advice {
   keep: List<Size>,    // the latest good scan of each negative that also has a flawed one
 }
 
-spec fn is_flawed(at: Int, scans: [Scan], all_dirt: [Dirt], limit: Limit) -> Bool {
+pub spec fn is_flawed(at: Int, scans: [Scan], all_dirt: [Dirt], limit: Limit) -> Bool {
   scan = scans[at]
   pixels = (scan.picture.right - scan.picture.left) * (scan.picture.bottom - scan.picture.top)
   scan.clipped.shadows * 10_000 > limit.units * pixels
@@ -19,7 +19,7 @@ spec fn is_flawed(at: Int, scans: [Scan], all_dirt: [Dirt], limit: Limit) -> Boo
     }
 }
 
-spec fn is_one_negative(a: Scan, b: Scan) -> Bool {
+pub spec fn is_one_negative(a: Scan, b: Scan) -> Bool {
   a.entry.strip == b.entry.strip and a.entry.frame == b.entry.frame
 }
 
@@ -39,14 +39,32 @@ pub fn advise(scans: [Scan], all_dirt: [Dirt], limit: Limit) -> Advice {
     }
   }
 
+  claim every scan in scans {
+    (any listed in result.rescan { is_one_negative(scans[listed], scan) })
+      or any at, other in scans {
+        is_one_negative(other, scan) and not is_flawed(at, scans, all_dirt, limit)
+      }
+  } by {
+    has_a_latest_scan(scan, scans)
+  }
+
   claim every kept in result.keep {
     kept < scans.size and not is_flawed(kept, scans, all_dirt, limit)
+  }
+
+  // No negative is listed twice, so the list's length is the number to rescan.
+  claim result.rescan.all_distinct(listed => listed)
+  claim every listed in result.rescan {
+    every at in listed + 1..scans.size { not is_one_negative(scans[at], scans[listed]) }
   }
 
   flawed = List.filled_by(scans.size, at => has_flaw(at, scans, all_dirt, limit))
   places: List<Size> = List.filled_by(scans.size, at => at)
   var advice = Advice { rescan: [], keep: [] }
   for at, scan in scans {
+    invariant advice.rescan.all_distinct(listed => listed)
+      and every listed in advice.rescan { listed < at }
+
     takes = places.filter(other => scans[other].is_same_negative(scan))
     if takes.all(other => flawed[other] and other <= at) { advice.rescan.push(at) }
     if not flawed[at]
@@ -67,4 +85,15 @@ fn has_flaw(at: Size, scans: [Scan], all_dirt: [Dirt], limit: Limit) -> Bool {
   clipping.is_over(limit, scan.clipped.shadows, scan.picture)
     or clipping.is_over(limit, scan.clipped.highlights, scan.picture)
     or all_dirt.any(piece => piece.is_in(at))
+}
+
+proof fn has_a_latest_scan(scan: Scan, scans: [Scan]) {
+  require scans.has(scan)
+  claim any latest in 0..scans.size {
+    is_one_negative(scans[latest], scan)
+      and every at in latest + 1..scans.size { not is_one_negative(scans[at], scan) }
+  }
+
+  prove scans.find_last_where(other => is_one_negative(other, scan)) is some(latest)
+    and is_one_negative(scans[latest], scan)
 }

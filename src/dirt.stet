@@ -19,6 +19,7 @@ pub fn Dirt.is_in(self, scan: Int) -> Bool {
 // Returns the scanner's dirt, in the order that it appeared.
 pub fn find(scans: [Scan], tolerance: u16) -> List<Dirt> {
   claim every dirt in result { is_at_one_position(dirt, scans, tolerance) }
+  claim every dirt in result { dirt.is_in_order(scans) }
   claim every dirt in result {
     any again in dirt.later {
       scans[again.scan].entry.strip != scans[dirt.first.scan].entry.strip

@@ -47,6 +47,12 @@ spec fn is_at_one_position(dirt: Dirt, scans: [Scan], tolerance: Int) -> Bool {
     and every again in dirt.later { again.scan <= dirt.later[dirt.later.size - 1].scan }
 }
 
+pub spec fn Dirt.is_in_order(self, scans: [Scan]) -> Bool {
+  @first.scan < scans.size and every again in @later {
+    @first.scan < again.scan <= @later[@later.size - 1].scan < scans.size
+  }
+}
+
 pub spec fn spans_strips(group: Dirt, scans: [Scan]) -> Bool {
   group.first.scan < scans.size and any again in group.later {
     again.scan < scans.size and scans[again.scan].entry.strip != scans[group.first.scan].entry.strip

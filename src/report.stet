@@ -1,25 +1,27 @@
 // Words the findings for the person who does the scanning.
 import printf
 import unicode
-import ./advice
 import ./clipping { Limit, Percent }
 import ./dirt { Dirt }
+import ./findings { History, Rescan, Share }
 import ./mark { Mark }
 import ./scan { Scan, View }
+import ./scan_list { Entry }
 import ./scratches { Scratch }
 
 pub fn write(scans: [Scan], tolerance: u16, limit: Limit) -> Text {
+  proved require scan.are_in_session_order(scans)
+
   all_dirt = dirt.find(scans, tolerance)
   all_scratches = scratches.find(scans, all_dirt, tolerance)
-  chosen = advice.advise(scans, all_dirt, limit)
-  to_rescan = in_film_order(chosen.rescan, scans)
-  to_keep = in_film_order(chosen.keep, scans)
-  rescans = to_rescan.flat_map(at => rescan_lines(at, scans, all_dirt, limit))
+  found = findings.gather(scans, all_dirt, limit)
+  to_rescan = found.rescans.sorted_by(rescan => film_order(rescan.entry))
+  to_keep = found.keep.sorted_by(entry => film_order(entry))
   damage = all_scratches.map(scratch => scratch_line(scratch, scans))
   heading(scans, to_rescan.size)
-    + section("Worth rescanning", rescans)
-    + section("Already scanned well", to_keep.map(at => keep_line(scans[at])))
-    + section("Dirt on the scanner", dirt_lines(all_dirt, scans))
+    + section("Worth rescanning", to_rescan.flat_map(rescan => rescan_lines(rescan)))
+    + section("Already scanned well", to_keep.map(entry => keep_line(entry)))
+    + section("Dirt on the scanner", dirt_lines(found.histories))
     + section("Damage on the negatives, which another scan won't mend", damage)
     + section("Not judged", stray_lines(scans, all_dirt, all_scratches) + lone_view_lines(scans))
 }
@@ -38,10 +40,10 @@ fn heading(scans: [Scan], to_rescan: Size) -> Text {
     + " on {strips.with_noun("strip", "strips")}. {verdict}.\n"
 }
 
-fn negative(scan: Scan) -> Text { "Strip {scan.entry.strip}, frame {scan.entry.frame}" }
+fn negative(entry: Entry) -> Text { "Strip {entry.strip}, frame {entry.frame}" }
 
-fn in_film_order(places: [Size], scans: [Scan]) -> List<Size> {
-  places.sorted_by(at => (name_order(scans[at].entry.strip), name_order(scans[at].entry.frame)))
+fn film_order(entry: Entry) -> ((Text, Int, Text), (Text, Int, Text)) {
+  (name_order(entry.strip), name_order(entry.frame))
 }
 
 // Puts "9" before "10", and "12A" before "13".
@@ -51,45 +53,35 @@ fn name_order(name: Str) -> (Text, Int, Text) {
   (unicode.lower(name[..start]), digits, name[start..])
 }
 
-fn rescan_lines(at: Size, scans: [Scan], all_dirt: [Dirt], limit: Limit) -> List<Text> {
-  scan = scans[at]
-  var lines: List<Text> = ["{negative(scan)} ({scan.entry.file})"], numbers = List<Text>()
-  for index, piece in all_dirt {
-    if piece.is_in(at) { numbers.push("#{index + 1}") }
-  }
-
+fn rescan_lines(rescan: Rescan) -> List<Text> {
+  var lines: List<Text> = ["{negative(rescan.entry)} ({rescan.entry.file})"]
+  numbers = rescan.dirt_numbers.map(number => "#{number}")
   if not numbers.is_empty() { lines.push("  scanner dirt {numbers.join(", ")}") }
-  if clipping.is_over(limit, scan.clipped.shadows, scan.picture) {
-    lines.push("  shadows cut off: {share(scan.clipped.shadows, scan.picture.pixels())}")
-  }
-
-  if clipping.is_over(limit, scan.clipped.highlights, scan.picture) {
-    lines.push("  highlights cut off: {share(scan.clipped.highlights, scan.picture.pixels())}")
-  }
-
+  if rescan.shadows is some(share) { lines.push("  shadows cut off: {amount(share)}") }
+  if rescan.highlights is some(share) { lines.push("  highlights cut off: {amount(share)}") }
   lines
 }
 
-fn share(clipped: Size, pixels: Size) -> Text {
+fn amount(share: Share) -> Text {
+  Share { clipped, pixels } = share
   percent = Percent.from_ratio(100 * clipped, pixels, :half_up) else panic("it's at most 100%")
   "{clipped.with_commas()} of {pixels.with_commas()} pixels ({percent}%)"
 }
 
-fn keep_line(scan: Scan) -> Text { "{negative(scan)}: keep {scan.entry.file}" }
+fn keep_line(entry: Entry) -> Text { "{negative(entry)}: keep {entry.file}" }
 
-fn dirt_lines(all_dirt: [Dirt], scans: [Scan]) -> List<Text> {
+fn dirt_lines(histories: [History]) -> List<Text> {
   var lines = List<Text>()
-  for index, piece in all_dirt {
-    slot = scans[piece.first.scan].entry.slot
-    strips = name_list(piece.sightings().map(seen => scans[seen.scan].entry.strip))
-    lines.push("#{index + 1} in slot {slot}: {describe(piece.first.mark)}, on strips {strips}")
-    lines.push("  {arrival(piece.first.scan, scans)}")
-    missed = missed_between(piece, scans)
-    if not missed.is_empty() {
-      lines.push("  may be hidden by the picture in {missed.join(", ")}")
+  for index, history in histories {
+    (slot, strips) = (history.first.slot, name_list(history.strips))
+    lines.push("#{index + 1} in slot {slot}: {describe(history.mark)}, on strips {strips}")
+    lines.push("  {arrival(history)}")
+    hidden = history.hidden_in.map(entry => entry.file)
+    if not hidden.is_empty() {
+      lines.push("  may be hidden by the picture in {hidden.join(", ")}")
     }
 
-    lines.push("  {departure(piece.last().scan, scans)}")
+    lines.push("  {departure(history)}")
   }
 
   lines
@@ -99,34 +91,18 @@ fn name_list(names: [Text]) -> Text {
   Set.of(names).keys().sorted_by(name => name_order(name)).join(", ")
 }
 
-fn arrival(at: Size, scans: [Scan]) -> Text {
-  first = scans[at]
-  earlier = scans[..at].last_where(scan => scan.view() == first.view())
-    else return "first appeared in {when(first)}, the slot's first scan"
-  "first appeared in {when(first)}, not seen in {when(earlier)}"
+fn arrival(history: History) -> Text {
+  earlier =
+    history.before else return "first appeared in {when(history.first)}, the slot's first scan"
+  "first appeared in {when(history.first)}, not seen in {when(earlier)}"
 }
 
-// The files that were scanned while the dirt was there, but don't show it.
-fn missed_between(piece: Dirt, scans: [Scan]) -> List<Text> {
-  view = scans[piece.first.scan].view()
-  var files = List<Text>()
-  for at in piece.first.scan..piece.last().scan {
-    if scans[at].view() == view and not piece.is_in(at) { files.push(scans[at].entry.file) }
-  }
-
-  files
+fn departure(history: History) -> Text {
+  if not history.is_still_there { return "not seen after {when(history.last)}" }
+  "still there in {when(history.last)}, so clean it before you rescan"
 }
 
-fn departure(at: Size, scans: [Scan]) -> Text {
-  last = scans[at]
-  if scans[at + 1..].any(scan => scan.view() == last.view()) {
-    return "not seen after {when(last)}"
-  }
-
-  "still there in {when(last)}, so clean it before you rescan"
-}
-
-fn when(scan: Scan) -> Text { "session {scan.entry.session} ({scan.entry.file})" }
+fn when(entry: Entry) -> Text { "session {entry.session} ({entry.file})" }
 
 fn describe(mark: Mark) -> Text {
   size = if mark.is_line() { "" } else { " of {mark.area.width()} x {mark.area.height()} pixels" }

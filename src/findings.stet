@@ -1,0 +1,188 @@
+// Gathers the files, numbers and sessions that the report gives, so that claims can cover them.
+import ./advice { is_flawed, is_one_negative }
+import ./clipping { Limit }
+import ./dirt { Dirt }
+import ./mark { Mark }
+import ./scan { Scan }
+import ./scan_list { Entry, is_no_later }
+
+pub data Share { clipped: Size, pixels: Size }
+
+// A negative's latest scan, and what's wrong with it. Clipping is given only if it's too much.
+pub data Rescan { entry: Entry, dirt_numbers: List<Size>, shadows: Share?, highlights: Share? }
+
+// When a piece of dirt came and went. All of these scans have one view.
+pub data History {
+  mark: Mark,
+  strips: List<Text>,
+  before: Entry?,  // the scan just before the first that shows it
+  first: Entry,
+  hidden_in: List<Entry>,  // the scans between the first and the last that don't show it
+  last: Entry,
+  is_still_there: Bool,
+}
+
+// Dirt is numbered from 1, by its place in `histories`.
+pub data Findings { rescans: List<Rescan>, keep: List<Entry>, histories: List<History> }
+
+spec fn shows(at: Int, piece: Dirt) -> Bool {
+  piece.first.scan == at or any seen in piece.later { seen.scan == at }
+}
+
+spec fn is_share(given: Share?, clipped: Int, scan: Scan, limit: Limit) -> Bool {
+  pixels = (scan.picture.right - scan.picture.left) * (scan.picture.bottom - scan.picture.top)
+  share = given else return clipped * 10_000 <= limit.units * pixels
+  clipped * 10_000 > limit.units * pixels and share.clipped == clipped and share.pixels == pixels
+}
+
+spec fn describes(rescan: Rescan, at: Int, scans: [Scan], all_dirt: [Dirt], limit: Limit) -> Bool {
+  0 <= at < scans.size
+    and rescan.entry == scans[at].entry
+    and is_share(rescan.shadows, scans[at].clipped.shadows, scans[at], limit)
+    and is_share(rescan.highlights, scans[at].clipped.highlights, scans[at], limit)
+    and (every number in rescan.dirt_numbers { 1 <= number <= all_dirt.size })
+    and every index, piece in all_dirt { rescan.dirt_numbers.has(index + 1) == shows(at, piece) }
+}
+
+spec fn has_one_view(a: Scan, b: Scan) -> Bool {
+  a.entry.slot == b.entry.slot and a.width == b.width and a.height == b.height
+}
+
+// The history begins with a scan that shows the dirt, and no session before that one does.
+spec fn is_dated(history: History, piece: Dirt, scans: [Scan]) -> Bool {
+  piece.first.scan < scans.size
+    and history.mark == piece.first.mark
+    and history.first == scans[piece.first.scan].entry
+    and every at, scan in scans {
+      if shows(at, piece) { is_no_later(history.first.session, scan.entry.session) }
+    }
+}
+
+// The history ends with the last scan that shows the dirt, and says if any came after it.
+spec fn is_closed(history: History, piece: Dirt, scans: [Scan]) -> Bool {
+  any end, last in scans {
+    shows(end, piece)
+      and history.last == last.entry
+      and (every at in end + 1..scans.size { not shows(at, piece) })
+      and history.is_still_there
+        == every at in end + 1..scans.size { not has_one_view(scans[at], last) }
+  }
+}
+
+// The scan that's said to lack the dirt is the last one before it, and there's none only if it's in
+// the view's first scan.
+spec fn is_opened(history: History, piece: Dirt, scans: [Scan]) -> Bool {
+  start = piece.first.scan
+  if start >= scans.size { return false }
+  before = history.before
+    else return every at in 0..start { not has_one_view(scans[at], scans[start]) }
+  any last in 0..start {
+    scans[last].entry == before
+      and has_one_view(scans[last], scans[start])
+      and not shows(last, piece)
+      and every at in last + 1..start { not has_one_view(scans[at], scans[start]) }
+  }
+}
+
+pub spec fn tells(history: History, piece: Dirt, scans: [Scan]) -> Bool {
+  is_dated(history, piece, scans)
+    and is_opened(history, piece, scans)
+    and is_closed(history, piece, scans)
+}
+
+pub fn gather(scans: [Scan], all_dirt: [Dirt], limit: Limit) -> Findings {
+  proved require scan.are_in_session_order(scans)
+  proved require every piece in all_dirt { piece.is_in_order(scans) }
+
+  // A negative is listed just when it has no good scan, and then once.
+  claim every scan in scans {
+    (any rescan in result.rescans {
+      rescan.entry.strip == scan.entry.strip and rescan.entry.frame == scan.entry.frame
+    })
+      == every at, other in scans {
+        if is_one_negative(other, scan) { is_flawed(at, scans, all_dirt, limit) }
+      }
+  }
+
+  claim result.rescans.all_distinct(rescan => (rescan.entry.strip, rescan.entry.frame))
+  claim every rescan in result.rescans {
+    any at in 0..scans.size { describes(rescan, at, scans, all_dirt, limit) }
+  }
+
+  claim every kept in result.keep {
+    any at, scan in scans {
+      scan.entry == kept and not is_flawed(at, scans, all_dirt, limit)
+    }
+  }
+
+  claim result.histories.size == all_dirt.size
+    and every index, history in result.histories { tells(history, all_dirt[index], scans) }
+
+  chosen = advice.advise(scans, all_dirt, limit)
+  var found = Findings { rescans: [], keep: chosen.keep.map(at => scans[at].entry), histories: [] }
+  for done, at in chosen.rescan {
+    invariant found.rescans.size == done and every index, rescan in found.rescans {
+      describes(rescan, chosen.rescan[index], scans, all_dirt, limit)
+    }
+
+    found.rescans.push(rescan_of(at, scans, all_dirt, limit))
+  }
+
+  for done, piece in all_dirt {
+    invariant found.histories.size == done
+      and every index, history in found.histories { tells(history, all_dirt[index], scans) }
+
+    found.histories.push(history_of(piece, scans))
+  }
+
+  prove every index, at in chosen.rescan { found.rescans[index].entry == scans[at].entry }
+  found
+}
+
+fn rescan_of(at: Size, scans: [Scan], all_dirt: [Dirt], limit: Limit) -> Rescan {
+  claim describes(result, at, scans, all_dirt, limit)
+
+  scan = scans[at]
+  var dirt_numbers = List<Size>()
+  for index, piece in all_dirt {
+    if piece.is_in(at) { dirt_numbers.push(index + 1) }
+  }
+
+  Rescan {
+    entry: scan.entry,
+    dirt_numbers,
+    shadows: excess(scan.clipped.shadows, scan, limit),
+    highlights: excess(scan.clipped.highlights, scan, limit),
+  }
+}
+
+fn excess(clipped: Size, scan: Scan, limit: Limit) -> Share? {
+  claim is_share(result, clipped, scan, limit)
+
+  if not clipping.is_over(limit, clipped, scan.picture) { return none }
+  Share { clipped, pixels: scan.picture.pixels() }
+}
+
+fn history_of(piece: Dirt, scans: [Scan]) -> History {
+  proved require scan.are_in_session_order(scans), piece.is_in_order(scans)
+  claim is_dated(result, piece, scans)
+  claim is_opened(result, piece, scans)
+  claim is_closed(result, piece, scans)
+
+  (start, end) = (piece.first.scan, piece.last().scan)
+  view = scans[start].view()
+  var hidden_in = List<Entry>()
+  for at in start..end {
+    if scans[at].view() == view and not piece.is_in(at) { hidden_in.push(scans[at].entry) }
+  }
+
+  History {
+    mark: piece.first.mark,
+    strips: piece.sightings().map(seen => scans[seen.scan].entry.strip),
+    before: scans[..start].last_where(scan => scan.view() == view)?.entry,
+    first: scans[start].entry,
+    hidden_in,
+    last: scans[end].entry,
+    is_still_there: not scans[end + 1..].any(scan => scan.view() == scans[end].view()),
+  }
+}
