@@ -27,6 +27,19 @@ Options is cli.Cli {
 }
 
 fn main() -> u8 {
+  claim never uses files except [files.read]
+
+  // What's printed is the report on the scans that were loaded, with the options that were given.
+  claim result != 0
+    or batch.load never called
+    or (last cli.read<Options>(_, _, _, _, _) returned options
+      and last batch.load(_, margins) returned scans
+      and margins == options.border
+      and io.printed() is some(out)
+      and out
+        == report.write(scans, options.tolerance, options.clip_limit).bytes
+          + if options.counts { "\n".bytes + report.scan_table(scans).bytes } else { [] })
+
   options = cli.read<Options>("rescan") catch e { return cli.report(e) }
   scans = batch.load(options.folder.path(), options.border) catch e {
     return io.report(1, "rescan: {system.unquoted_line(e.message)}")

@@ -9,21 +9,49 @@ import ./scan { Scan, View }
 import ./scan_list { Entry }
 import ./scratches { Scratch }
 
+// The lines of each part of the report.
+data Parts {
+  heading: Text,
+  rescan: List<Text>,
+  keep: List<Text>,
+  dirt: List<Text>,
+  damage: List<Text>,
+  not_judged: List<Text>,
+}
+
 pub fn write(scans: [Scan], tolerance: u16, limit: Limit) -> Text {
   proved require scan.are_in_session_order(scans)
+
+  parts = compose(scans, tolerance, limit)
+  parts.heading
+    + section("Worth rescanning", parts.rescan)
+    + section("Already scanned well", parts.keep)
+    + section("Dirt on the scanner", parts.dirt)
+    + section("Damage on the negatives, which another scan won't mend", parts.damage)
+    + section("Not judged", parts.not_judged)
+}
+
+fn compose(scans: [Scan], tolerance: u16, limit: Limit) -> Parts {
+  proved require scan.are_in_session_order(scans)
+  spec facts = findings.gather(scans, dirt.find(scans, tolerance), limit)
+  claim result.rescan == rescan_list(facts.rescans)
+  claim every line in result.keep {
+    any entry in facts.keep { line == keep_line(entry) }
+  }
+
+  claim result.dirt == dirt_lines(facts.histories)
 
   all_dirt = dirt.find(scans, tolerance)
   all_scratches = scratches.find(scans, all_dirt, tolerance)
   found = findings.gather(scans, all_dirt, limit)
-  to_rescan = found.rescans.sorted_by(rescan => film_order(rescan.entry))
-  to_keep = found.keep.sorted_by(entry => film_order(entry))
-  damage = all_scratches.map(scratch => scratch_line(scratch, scans))
-  heading(scans, to_rescan.size)
-    + section("Worth rescanning", to_rescan.flat_map(rescan => rescan_lines(rescan)))
-    + section("Already scanned well", to_keep.map(entry => keep_line(entry)))
-    + section("Dirt on the scanner", dirt_lines(found.histories))
-    + section("Damage on the negatives, which another scan won't mend", damage)
-    + section("Not judged", stray_lines(scans, all_dirt, all_scratches) + lone_view_lines(scans))
+  Parts {
+    heading: heading(scans, found.rescans.size),
+    rescan: rescan_list(found.rescans),
+    keep: found.keep.sorted_by(entry => film_order(entry)).map(entry => keep_line(entry)),
+    dirt: dirt_lines(found.histories),
+    damage: all_scratches.map(scratch => scratch_line(scratch, scans)),
+    not_judged: stray_lines(scans, all_dirt, all_scratches) + lone_view_lines(scans),
+  }
 }
 
 fn section(title: Str, lines: [Text]) -> Text {
@@ -53,7 +81,46 @@ fn name_order(name: Str) -> (Text, Int, Text) {
   (unicode.lower(name[..start]), digits, name[start..])
 }
 
+fn rescan_list(rescans: [Rescan]) -> List<Text> {
+  claim every rescan in rescans {
+    every line in rescan_lines(rescan) { result.has(line) }
+  }
+
+  claim every line in result {
+    any rescan in rescans { rescan_lines(rescan).has(line) }
+  }
+
+  in_order = rescans.sorted_by(rescan => film_order(rescan.entry))
+  var lines = List<Text>()
+  for done, rescan in in_order {
+    invariant every each in in_order[..done] {
+      every line in rescan_lines(each) { lines.has(line) }
+    }
+
+    invariant every line in lines {
+      any each in rescans { rescan_lines(each).has(line) }
+    }
+
+    lines.append(rescan_lines(rescan))
+  }
+
+  lines
+}
+
 fn rescan_lines(rescan: Rescan) -> List<Text> {
+  claim result.size
+    == 1
+      + Int(not rescan.dirt_numbers.is_empty())
+      + Int(rescan.shadows is not none)
+      + Int(rescan.highlights is not none)
+  claim result[0] == "Strip {rescan.entry.strip}, frame {rescan.entry.frame} ({rescan.entry.file})"
+  claim if not rescan.dirt_numbers.is_empty() {
+    result[1] == "  scanner dirt " + rescan.dirt_numbers.map(number => "#{number}").join(", ")
+  }
+
+  claim if rescan.shadows is some(share) { result.has("  shadows cut off: {amount(share)}") }
+  claim if rescan.highlights is some(share) { result.has("  highlights cut off: {amount(share)}") }
+
   var lines: List<Text> = ["{negative(rescan.entry)} ({rescan.entry.file})"]
   numbers = rescan.dirt_numbers.map(number => "#{number}")
   if not numbers.is_empty() { lines.push("  scanner dirt {numbers.join(", ")}") }
@@ -63,27 +130,46 @@ fn rescan_lines(rescan: Rescan) -> List<Text> {
 }
 
 fn amount(share: Share) -> Text {
+  claim result.starts_with("{share.clipped.with_commas()} of {share.pixels.with_commas()} pixels")
+
   Share { clipped, pixels } = share
   percent = Percent.from_ratio(100 * clipped, pixels, :half_up) else panic("it's at most 100%")
   "{clipped.with_commas()} of {pixels.with_commas()} pixels ({percent}%)"
 }
 
-fn keep_line(entry: Entry) -> Text { "{negative(entry)}: keep {entry.file}" }
+fn keep_line(entry: Entry) -> Text {
+  claim result == "Strip {entry.strip}, frame {entry.frame}: keep {entry.file}"
+
+  "{negative(entry)}: keep {entry.file}"
+}
 
 fn dirt_lines(histories: [History]) -> List<Text> {
-  var lines = List<Text>()
-  for index, history in histories {
-    (slot, strips) = (history.first.slot, name_list(history.strips))
-    lines.push("#{index + 1} in slot {slot}: {describe(history.mark)}, on strips {strips}")
-    lines.push("  {arrival(history)}")
-    hidden = history.hidden_in.map(entry => entry.file)
-    if not hidden.is_empty() {
-      lines.push("  may be hidden by the picture in {hidden.join(", ")}")
-    }
-
-    lines.push("  {departure(history)}")
+  claim every index, history in histories {
+    every line in history_lines(index + 1, history) { result.has(line) }
   }
 
+  var lines = List<Text>()
+  for index, history in histories { lines.append(history_lines(index + 1, history)) }
+  lines
+}
+
+fn history_lines(number: Size, history: History) -> List<Text> {
+  claim result.size >= 2 and result[0].starts_with("#{number} in slot {history.first.slot}:")
+  claim result[1].starts_with(
+    "  first appeared in session {history.first.session} ({history.first.file})"
+  )
+
+  (slot, strips) = (history.first.slot, name_list(history.strips))
+  var lines: List<Text> = [
+    "#{number} in slot {slot}: {describe(history.mark)}, on strips {strips}",
+    "  {arrival(history)}",
+  ]
+  hidden = history.hidden_in.map(entry => entry.file)
+  if not hidden.is_empty() {
+    lines.push("  may be hidden by the picture in {hidden.join(", ")}")
+  }
+
+  lines.push("  {departure(history)}")
   lines
 }
 
