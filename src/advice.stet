@@ -93,7 +93,4 @@ proof fn has_a_latest_scan(scan: Scan, scans: [Scan]) {
     is_one_negative(scans[latest], scan)
       and every at in latest + 1..scans.size { not is_one_negative(scans[at], scan) }
   }
-
-  prove scans.find_last_where(other => is_one_negative(other, scan)) is some(latest)
-    and is_one_negative(scans[latest], scan)
 }

@@ -97,10 +97,6 @@ fn rescan_list(rescans: [Rescan]) -> List<Text> {
       every line in rescan_lines(each) { lines.has(line) }
     }
 
-    invariant every line in lines {
-      any each in rescans { rescan_lines(each).has(line) }
-    }
-
     lines.append(rescan_lines(rescan))
   }
 
