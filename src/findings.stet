@@ -17,7 +17,7 @@ pub data History {
   strips: List<Text>,
   before: Entry?,  // the scan just before the first that shows it
   first: Entry,
-  hidden_in: List<Entry>,  // the scans between the first and the last that don't show it
+  hidden_in: List<Text>,  // the files between the first and the last that don't show it
   last: Entry,
   is_still_there: Bool,
 }
@@ -171,9 +171,9 @@ fn history_of(piece: Dirt, scans: [Scan]) -> History {
 
   (start, end) = (piece.first.scan, piece.last().scan)
   view = scans[start].view()
-  var hidden_in = List<Entry>()
+  var hidden_in = List<Text>()
   for at in start..end {
-    if scans[at].view() == view and not piece.is_in(at) { hidden_in.push(scans[at].entry) }
+    if scans[at].view() == view and not piece.is_in(at) { hidden_in.push(scans[at].entry.file) }
   }
 
   History {

@@ -160,7 +160,7 @@ fn history_lines(number: Size, history: History) -> List<Text> {
     "#{number} in slot {slot}: {describe(history.mark)}, on strips {strips}",
     "  {arrival(history)}",
   ]
-  hidden = history.hidden_in.map(entry => entry.file)
+  hidden = history.hidden_in
   if not hidden.is_empty() {
     lines.push("  may be hidden by the picture in {hidden.join(", ")}")
   }
