@@ -29,7 +29,7 @@ Levels are on a scale of 0 to 255, whatever the scan's depth.
 - A speck that touches the picture's edge, or lies along a line of its own shade, isn't counted.
 - A line stands out by at least 3 levels along two fifths of the picture, and slopes by at most 1 in 50. It's at most 4 pixels thick, or a 300th of the picture if that's more. One within that thickness and 2 more pixels of the picture's edge isn't found.
 - Marks are one piece of dirt only if they have the same shade, and about the same size. Size and place are compared with the piece's first mark, so dirt that creeps past the tolerance starts a new piece. Of two marks in a scan that could be one piece, the nearer is.
-- A recurrence isn't blamed on the scanner if the slot's other marks would make one like it by luck in one batch of twenty. So heavily speckled film can need three strips or more.
+- A recurrence isn't blamed on the scanner if the slot's other marks would make one like it by luck in one batch of twenty. So heavily speckled film can need three strips or more. Those other marks are the ones on a single strip, and the ones that recur in under a quarter of the slot's first scans from their first sighting to their last.
 - Those odds are first weighed on each negative's first scan in the slot, so a rescan can't take back what those show. Second scans are only added for a mark that it takes one of them to show, and so on. Nothing is put down to luck if every mark like it in the slot is on two strips.
 - A scratch can move across the film by a fiftieth of the scan from frame to frame. It counts in a negative only if every scan of that negative shows it.
 - Dirt that can't be seen in a scan doesn't count against that scan.

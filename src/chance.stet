@@ -15,13 +15,18 @@ import ./scan { Scan, Sighting, View }
 // A recurrence is put down to luck if luck would make this many like it in its slot.
 const expected_by_luck = 0.05
 
+// Dirt stays put, so marks are a fluke if fewer than one in this many scans between them show them.
+const rarest_dirt = 4
+
 // A mark is a stray from the round that first shows it, until one shows it on a second strip.
 data Stray { look: Look, from: Size, until: Size? }
 
 pub type Odds {
   rounds: List<Size>,  // for each scan
+  places: List<Size>,  // for each scan, how many first scans came before it in its view
   strips: Map<View, Set<Text>>,
   strays: Map<View, Map<Stray, Int>>,
+  flukes: Map<View, Map<Look, Int>>,
 }
 
 // Whether the view has a mark with this look that never turned up on a second strip.
@@ -69,7 +74,44 @@ pub fn Odds.new(scans: [Scan], groups: [Dirt]) -> Odds {
       .increment(stray(group, scans, rounds))
   }
 
-  Odds { rounds, strips, strays }
+  places = places_of(scans, rounds)
+  Odds { rounds, places, strips, strays, flukes: count_flukes(scans, groups, rounds, places) }
+}
+
+fn places_of(scans: [Scan], rounds: [Size]) -> List<Size> {
+  var places = List<Size>(), counts = Map<View, Size>()
+  for at, scan in scans {
+    edit count = counts.get_or_insert(scan.view(), 0)
+    places.push(count)
+    if rounds[at] == 0 { count += 1 }
+  }
+
+  places
+}
+
+// Among hundreds of strips, most specks coincide with another, and few are left as strays. The film
+// would seem clean if those that coincide weren't counted too.
+fn count_flukes(
+  scans: [Scan],
+  groups: [Dirt],
+  rounds: [Size],
+  places: [Size],
+) -> Map<View, Map<Look, Int>> {
+  var flukes = Map<View, Map<Look, Int>>()
+  for group in groups {
+    edit looks = flukes.get_or_insert(scans[group.first.scan].view(), Map())
+    looks.get_or_insert(group.first.mark.look(), 0) += flukes_in(group, scans, rounds, places)
+  }
+
+  flukes
+}
+
+// Only first scans count, so that rescans don't change the answer.
+fn flukes_in(group: Dirt, scans: [Scan], rounds: [Size], places: [Size]) -> Size {
+  shown = group.sightings().filter(seen => rounds[seen.scan] == 0).map(seen => seen.scan)
+  if shown.all(at => scans[at].entry.strip == scans[shown[0]].entry.strip) { return 0 }
+  span = places[shown[shown.size - 1]] - places[shown[0]] + 1
+  if shown.size * rarest_dirt < span { shown.size } else { 0 }
 }
 
 fn rounds_of(scans: [Scan]) -> List<Size> {
@@ -142,7 +184,14 @@ fn Odds.could_explain_in(self, round: Size, scans: [Scan], group: Dirt, shown: [
 
   // Only a stray that looks like this mark could have been taken for it.
   counts = @strays.get(view) else panic("each group's view was counted")
-  var strays = 0, alike = 0
+  flukes = @flukes.get(view) else panic("each group's view was counted")
+  own = flukes_in(group, scans, @rounds, @places)
+  var strays = -own, alike = -own
+  for each, count in flukes {
+    if each.shape == look.shape { strays += count }
+    if each.is_like(look) { alike += count }
+  }
+
   for each, count in counts {
     if round < each.from or (each.until is some(until) and until <= round) { continue }
     if each.look.shape == look.shape { strays += count }

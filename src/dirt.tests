@@ -51,10 +51,10 @@ test "two specks side by side are two pieces of dirt" {
     == [[0, 1], [0, 1]]
 }
 
-// Twenty strips in one slot, each with forty specks of its own.
-fn speckled_strips(seed: Int) -> List<Scan> {
+// Strips in one slot, each with forty specks of its own.
+fn speckled_strips(seed: Int, strips: Size = 20) -> List<Scan> {
   var rng = random.new(seed), scans = List<Scan>()
-  for strip in 0..20 {
+  for strip in 0..strips {
     marks = List.filled_by(40, _ => speck(rng.between(20, 590), rng.below(390)))
     scans.push(examined("{strip} 1 left", marks))
   }
@@ -66,6 +66,22 @@ test "specks that coincide on speckled film aren't dirt" {
   scans = speckled_strips(each(0..5))
   expect group_by_position(scans, 3).count(group => not group.later.is_empty()) > 30
   expect find(scans, 3).size <= 1
+}
+
+test "film doesn't seem clean when most of its specks coincide with another" {
+  var scans = speckled_strips(1, 320)
+  for at in 300..304 { scans[at].marks.push(speck(5, 5 + at % 2)) }
+  groups = group_by_position(scans, 3)
+  expect 2 * groups.count(group => group.later.is_empty()) < groups.size
+
+  found = blamed(scans)
+  expect found.has([300, 301, 302, 303]) and found.size <= 3
+}
+
+test "a line that the pictures mostly hide isn't evidence against itself" {
+  var scans = List.filled_by(10, strip => examined("{strip} 1 left", []))
+  for (at, y) in [(0, 50), (4, 200), (9, 53)] { scans[at].marks.push(row_line(y)) }
+  expect blamed(scans) == [[0, 9]]
 }
 
 test "speckled film needs more strips than clean film" {
