@@ -137,6 +137,26 @@ test "dirt that has moved a little in a rescan is no less convincing" {
   expect blamed(scans + [with_mark(films[1], speck(5, 8))]) == [[0, 1, 2]]
 }
 
+test "a negative is one witness, even when it takes a rescan to show the dirt" {
+  [a, b] = speckled_strips(1, 2) else panic("there are two")
+  scans = [with_mark(a, speck(5, 5)), b, with_mark(a, speck(5, 8)), with_mark(b, speck(5, 5))]
+  expect blamed(scans) == [[0, 2, 3]]
+}
+
+test "a rescan that comes between two first scans doesn't weaken what they show" {
+  films = speckled_strips(1, 5)
+  (a, b) = (with_mark(films[3], speck(5, 5)), with_mark(films[4], speck(5, 5)))
+  expect blamed(films[..3] + [a, shifted(films[0], 7, 5), b]) == [[3, 5]]
+  expect blamed(films[..2] + [a, films[2], b]).is_empty()
+}
+
+test "a rescan of a third strip can settle what two strips left in doubt" {
+  [a, b, c] = speckled_strips(1, 3) else panic("there are three")
+  scans = [with_mark(a, speck(5, 5)), with_mark(b, speck(5, 6)), c]
+  expect blamed(scans).is_empty()
+  expect blamed(scans + [with_mark(shifted(c, 7, 5), speck(5, 5))]) == [[0, 1, 3]]
+}
+
 test "dirt that only rescans show is found, and outlasts more of them" {
   films = speckled_strips(1)[..3]
   var scans = copy films
