@@ -6,6 +6,7 @@
 - **What is "the same scanner position"?** It's taken as the same pixel, within a tolerance, in scans of the same size from the same slot. Nothing says how the slots lie on the glass, so different slots are never compared.
 - **A scratch along a whole roll,** such as a camera makes, is at the same position on several strips. By the spec's rule it's blamed on the scanner. If it's still there after cleaning, it's on the film.
 - **A line from the scanner that only one strip has met** follows that strip, so it's called a scratch until another strip shows it, or a rescan lacks it.
+- **How many false alarms are too many?** By the spec's rule, any two specks that coincide on two strips may be blamed. The program asks for longer odds on speckled film, but it weighs each recurrence by itself, so a heavily speckled batch can still have a false piece of dirt, against rule 4. Longer odds would miss more real dirt, against rule 5.
 - **Where does the border end** when a shadow that's cut off runs along the whole of a black border? The pixels can't say. The program makes a guess and shows it, and the user can give the border instead.
 
 ## Rules that must always hold

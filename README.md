@@ -63,15 +63,25 @@ Positions count from 0 at the scan's top left corner. The exit code is 0 after a
 
 ## What's proved
 
-- Each piece of dirt is made of marks that were found in one slot, in scans of one size, within the tolerance of its first mark, and on at least two different strips. So rescans of a negative, or of its strip, are never enough. Its first mark is in the earliest of those scans, and the list is put in order of session.
-- Each scratch is on one strip, and in at least two different frames.
-- The counts of clipped pixels are exact for the picture's rectangle, and take in nothing outside it. With `--border`, that rectangle is exactly what the border leaves.
-- A negative is chosen for a rescan if, and only if, each of its scans shows dirt that was found or is clipped beyond the limit. A scan that you're told to keep has neither fault.
+The proofs start from the rows that were read from `scans.csv`, and from the picture's rectangle and the marks that were found in each scan. They cover runs that finish.
+
+- **What's blamed does recur.** Each piece of dirt is made of marks that were found in one slot, in scans of one size, and on at least two different strips. So rescans of a negative, or of its strip, are never enough. Each mark has the shade of the piece's first, is about its size, and is within the tolerance of it.
+- **Plain dirt on clean film is never missed,** and nor is any scan that shows it. Plain dirt is a mark that recurs like that on another strip, with no other mark of its shape within twice the tolerance. Film is clean if every mark that looks like it in that slot is plain dirt too. This supposes that no scan has two marks with the very same shape, shade and rectangle.
+- **A scratch** is on one strip, and in at least two different frames. Its marks are lines that were found in those scans and aren't blamed on the scanner. Every scan of the negative has a line there too. They line up in an unbroken chain of one direction and shade, with gaps of at most a fiftieth of the scan.
+- **The counts of clipped pixels** are exact for the picture's rectangle, and take in nothing outside it. With `--border`, that rectangle is exactly what the border leaves.
+- **The list** is put in order of session. That keeps every row that was read, and the listed order within a session, and the scans are loaded in that order.
+- **A negative is listed for a rescan** if, and only if, each of its scans shows dirt that was found or is clipped beyond the limit. Its lines name one of those scans, the numbers of just the dirt that it shows, and its counts where they're beyond the limit. A scan that you're told to keep has neither fault.
+- **A piece of dirt is dated** by a scan that shows it, and none of its marks is in an earlier session. That's the session and file on its "first appeared" line.
+- **The program** prints that report, for the scans that it loaded and the options that you gave. It only ever reads files.
+
+The claims on the report stop at its lines. Putting them under their headings is only tested.
 
 ## What's only tested
 
-- Reading the files, finding the border, and finding specks and lines. The last two are estimates, and have been tried only on made-up scans.
-- That marks which do recur are blamed or called scratches, that coincidences on speckled film mostly aren't, and that a scanner's line isn't called a scratch.
-- The report's wording and the numbers that it prints.
+- Reading the list and the scans, finding the border, and finding specks and lines. The last two are estimates, and have been tried only on made-up scans.
+- Which recurrences are blamed when the film has look-alike marks of its own, or when marks are crowded. That's a matter of odds. On made-up film with 40 specks a frame, about one batch in five had a false piece of dirt, whether it had 20 strips or 320.
+- That rescans don't tip those odds. This is tried on generated batches in which the film shifts and the dirt moves.
+- That no scratch is missed, which is compared with a plain model, and that a scanner's line in a slot that held just one strip isn't called a scratch.
+- The rest of the report: its heading, order and percentages, where a mark is, its strips, the scans before, between and after its sightings as they're printed, the lines on scratches and on what's not judged, and the `--counts` table. The whole output is compared with a plain model's on generated batches of pictures.
 
 The limits in package.stet, which are enforced as it runs, let it read the given folder and write no file. NOTES.md has the open questions, and the rules for what counts as a mark or a border.
