@@ -163,6 +163,14 @@ test "a copy of a scan can't pass for another strip" with scenarios {
   })
 }
 
+test "a rescan that's listed with a leading zero isn't another strip" with scenarios {
+  scans = [("a", photo_with(1, [pinhole])), ("b", photo_with(2, [pinhole]))]
+  with_batch("a,Roll 7,3A,1,1\nb,Roll 07,03A,1,2", scans, () => {
+    expect run_command("batch").stdout
+      .starts_with("Checked 2 scans of 1 negative on 1 strip. Nothing to rescan.\n")
+  })
+}
+
 test "a wrong option is refused" with scenarios {
   with_batch("a,A,1,1,1", [("a", photo(1))], () => {
     expect run_command(
