@@ -171,6 +171,14 @@ test "a rescan that's listed with a leading zero isn't another strip" with scena
   })
 }
 
+test "frames are listed by their numbers, however they're padded" with scenarios {
+  scans = ["a", "b", "c"].map(name => (name, photo_with(1, [glare])))
+  with_batch("a,A,10,1,1\nb,A,2,1,1\nc,A,001,1,1", scans, () => {
+    expect run_command("batch").stdout.lines().filter(line => line.starts_with("  Strip"))
+      == ["  Strip A, frame 001 (c)", "  Strip A, frame 2 (b)", "  Strip A, frame 10 (a)"]
+  })
+}
+
 test "a wrong option is refused" with scenarios {
   with_batch("a,A,1,1,1", [("a", photo(1))], () => {
     expect run_command(

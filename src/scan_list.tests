@@ -21,6 +21,26 @@ test "two spellings of a name are one name" {
   expect entries[1] == Entry { ..entries[0], file: "b" }
 }
 
+type Zeros = Int where 0 <= it <= 2
+data Spelling { is_upper: Bool, zeros: [Zeros; 2] }
+
+fn Spelling.write(self, form: Str, roll: Int, strip: Int) -> Text {
+  name = form
+    .replace("#", "0".repeat(@zeros[0]) + "{roll}")
+    .replace("%", "0".repeat(@zeros[1]) + "{strip}")
+  if @is_upper { name.upper_ascii() } else { name }
+}
+
+test "names are one just when their words and numbers are" (a: Spelling, b: Spelling) {
+  form = each("#-%", "roll #/%a")
+  (roll, strip) = (each(0, 1, 10, 100), each(0, 11, 101))
+  (first, second) = (a.write(form, 10, 101), b.write(form, roll, strip))
+  [one, other] = parse(header + "a,{first},{first},{first},1\nb,{second},{second},{second},1")
+    else panic("there are two rows")
+  name = if roll == 10 and strip == 101 { first } else { second }
+  expect one.strip == first and other.strip == name and other.frame == name and other.slot == name
+}
+
 test "a list with a mistake is refused" {
   expect parse(each("", header)) fails :no_scans
   expect parse("file,strip,slot,session\na,A,1,1") fails :missing_column("frame")
