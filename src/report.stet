@@ -76,9 +76,10 @@ fn film_order(entry: Entry) -> ((Text, Int, Text), (Text, Int, Text)) {
 
 // Puts "9" before "10", and "12A" before "13".
 fn name_order(name: Str) -> (Text, Int, Text) {
-  start = name.bytes.find_where(byte => byte.is_digit()) else name.size
-  digits = name.bytes[start..].find_where(byte => not byte.is_digit()) else name.size - start
-  (unicode.lower(name[..start]), digits, name[start..])
+  key = scan_list.name_key(name)
+  start = key.bytes.find_where(byte => byte.is_digit()) else key.size
+  digits = key.bytes[start..].find_where(byte => not byte.is_digit()) else key.size - start
+  (key[..start], digits, key[start..])
 }
 
 fn rescan_list(rescans: [Rescan]) -> List<Text> {

@@ -130,6 +130,15 @@ fn Session.rank(self) -> Int {
 type Names { spellings: Map<Text, Text> = Map() }
 
 fn Names.first_spelling(edit self, name: Str) -> Text {
-  key = if name.parse_digits(10) is some(number) { "{number}" } else { unicode.name_key(name) }
-  @spellings.get_or_insert(key, name)
+  @spellings.get_or_insert(name_key(name), name)
+}
+
+// A name in lower case, with no leading zeros on any of its numbers.
+pub fn name_key(name: Str) -> Text {
+  runs = unicode.name_key(name).bytes.chunks_by(byte => byte.is_digit()).map(run => {
+    zeros = run.find_where(byte => byte != '0') else run.size - 1
+    copy run[zeros..]
+  })
+
+  runs.join([]).into_text() else panic("only zeros were left out")
 }
