@@ -7,6 +7,8 @@ test "each format gives the same grid" {
   expect parse("\u{feff}10, 32, 255\r\n\r\n0,35,9\r\n") == two_rows
 }
 
+test "a carriage return ends a row" { expect parse("10,32,255\r0,35,9\r") == two_rows }
+
 test "a file that can't be trusted is refused" {
   expect parse(each("", " \n", "P6 1 1 255\nabc", "II*")) fails :unknown_format
   expect parse(each("P2", "P2 0 1 255", "P2 1 1 0 0", "P5 1 1 65536\nab")) fails :bad_header
