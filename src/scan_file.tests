@@ -9,6 +9,15 @@ test "each format gives the same grid" {
 
 test "a carriage return ends a row" { expect parse("10,32,255\r0,35,9\r") == two_rows }
 
+test "a grid reads back in each format, however its lines end" (values: [u8; 12]) {
+  (width, end) = (each(1, 3, 12), each("\n", "\r\n", "\r"))
+  height = 12 / width
+  rows = values.chunks(width).map(row => row.map(value => "{value}").join(" ") + end).join("")
+  header = "{end}# scanner{end}{width} {height}{end}255"
+  file = each(concat([rows]), concat(["P2{header}{end}", rows]), concat(["P5{header}\n", values]))
+  expect parse(file) == Grid { width, height, white: 255, values: values.map(value => u16(value)) }
+}
+
 test "a file that can't be trusted is refused" {
   expect parse(each("", " \n", "P6 1 1 255\nabc", "II*")) fails :unknown_format
   expect parse(each("P2", "P2 0 1 255", "P2 1 1 0 0", "P5 1 1 65536\nab")) fails :bad_header
