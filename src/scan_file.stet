@@ -2,7 +2,8 @@
 import ./grid { Grid }
 
 const bare_white: u16 = 255
-const separators = ascii_set(" \t\r,")
+const separators = ascii_set(" \t,")
+const line_ends = ascii_set("\r\n")
 const byte_order_mark = "\u{feff}"
 
 pub type BadScan =
@@ -35,7 +36,7 @@ pub fn parse(bytes: [u8]) -> Grid {
 type Words { rest: [u8] }
 
 fn Words.skip_comment(edit self) {
-  if @rest.starts_with("#") { @rest = @rest[@rest.find_or_end('\n')..] }
+  if @rest.starts_with("#") { @rest = @rest[(@rest.find_in(line_ends) else @rest.size)..] }
 }
 
 fn Words.next_word(edit self) -> [u8]? {
@@ -115,7 +116,7 @@ fn parse_bare(bytes: [u8]) -> Grid {
   if not (text.get(0) is some(first) and first.is_digit()) { fail BadScan.unknown_format }
 
   var values = List<u16>(), width = 0, height = 0
-  for line in text.split('\n') {
+  for line in text.split_in(line_ends) {
     if line.is_blank() { continue }
     var x = 0
     for word in line.split_in(separators) {
