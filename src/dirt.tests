@@ -329,3 +329,20 @@ test "dirt that lands beside older dirt doesn't take its place, or its date" {
   expect find(scans, 3).map(dirt => dirt.sightings().map(seen => (seen.scan, seen.mark)))
     == [[(0, older), (1, older), (2, older)], [(1, newer), (2, newer)]]
 }
+
+fn clean_strips(count: Size) -> List<Scan> {
+  List.filled_by(count, strip => examined("{strip} 1 left", []))
+}
+
+test "a picture of a fence doesn't hide the line that two other strips show" {
+  var scans = clean_strips(3)
+  for at in 0..2 { scans[at].marks.push(row_line(24)) }
+  scans[2].marks = List.filled_by(20, at => row_line(40 + 12 * at))
+  expect blamed(scans) == [[0, 1]]
+}
+
+test "clean strips don't make a coincidence on two speckled ones convincing" {
+  var scans = clean_strips(100)
+  for at, film in speckled_strips(1, 2) { scans[at].marks = film.marks + [speck(5, 5 + 3 * at)] }
+  expect blamed(scans).is_empty()
+}
