@@ -346,3 +346,30 @@ test "clean strips don't make a coincidence on two speckled ones convincing" {
   for at, film in speckled_strips(1, 2) { scans[at].marks = film.marks + [speck(5, 5 + 3 * at)] }
   expect blamed(scans).is_empty()
 }
+
+type Many = Int where 0 <= it <= 300
+
+// Specks that keep clear of the left edge, where the tests put their dirt.
+fn scattered(count: Size, seed: Int) -> List<Mark> {
+  var rng = random.new(seed)
+  List.filled_by(count, _ => speck(rng.between(20, 590), rng.below(390)))
+}
+
+fn has_dirt_at_edge(scans: [Scan]) -> Bool {
+  find(scans, 3).any(dirt => dirt.first.mark.area.left < 20)
+}
+
+test "a recurrence is as convincing as its own strips are clean, whatever the others hold" (
+  others: [Many; 3],
+  clean: Many,
+  nudge: Nudge,
+) {
+  own = each(0, 200)
+  var scans = clean_strips(5 + clean)
+  for at in 0..2 {
+    scans[at].marks = scattered(own, at) + [speck(5, 5 + at * nudge)]
+  }
+
+  for at, count in others { scans[2 + at].marks = scattered(count, 2 + at) }
+  expect has_dirt_at_edge(scans) == (own == 0)
+}
