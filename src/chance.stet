@@ -1,7 +1,7 @@
 // Estimates whether marks on several strips could share a position by luck.
 //
 // Old negatives can have hundreds of specks each, and among dozens of strips some of those will
-// coincide. The marks that don't recur show how speckled the film is, and so how many strips it
+// coincide. The marks that don't recur show how speckled each strip is, and so how many strips it
 // takes to be convincing. For clean film, that's two.
 //
 // Film shifts when it's put back, so a rescan shows the same specks in new places. They mustn't
@@ -18,100 +18,46 @@ const expected_by_luck = 0.05
 // Dirt stays put, so marks are a fluke if fewer than one in this many scans between them show them.
 const rarest_dirt = 4
 
-// A mark is a stray from the round that first shows it, until one shows it on a second strip.
-data Stray { look: Look, from: Size, until: Size? }
+// The film's own marks, as far as one round of one view shows them.
+type Tally {
+  marks: Map<Text, Map<Look, Int>> = Map(),  // for each strip
+  holders: Map<Look, Int> = Map(),           // how many strips have a mark with each look
+}
 
 pub type Odds {
+  scans: [Scan],
   rounds: List<Size>,  // for each scan
   places: List<Size>,  // for each scan, how many first scans came before it in its view
-  strips: Map<View, Set<Text>>,
-  strays: Map<View, Map<Stray, Int>>,
-  flukes: Map<View, Map<Look, Int>>,
-}
-
-// Whether the view has a mark with this look that never turned up on a second strip.
-pub spec fn Odds.has_lone(self, view: View, look: Look) -> Bool { lists_lone(@strays, view, look) }
-
-spec fn lists_lone(strays: Map<View, Map<Stray, Int>>, view: View, look: Look) -> Bool {
-  strays.get(view) is some(counts) and any each: Stray {
-    counts.has(each) and each.until is none and each.look == look
-  }
-}
-
-pub spec fn is_lone(group: Dirt, scans: [Scan], view: View, look: Look) -> Bool {
-  group.first.scan < scans.size
-    and scans[group.first.scan].view() == view
-    and group.first.mark.look() == look
-    and not dirt.spans_strips(group, scans)
+  strips: Map<View, Set<Text>> = Map(),
+  tallies: Map<View, List<Tally>> = Map(),  // for each round
 }
 
 // `groups` has all of the scans' marks, by position.
 pub fn Odds.new(scans: [Scan], groups: [Dirt]) -> Odds {
-  claim every view: View {
-    every look: Look {
-      if result.has_lone(view, look) {
-        any group in groups { is_lone(group, scans, view, look) }
-      }
-    }
-  }
-
   rounds = rounds_of(scans)
-  var strips = Map<View, Set<Text>>(), strays = Map<View, Map<Stray, Int>>()
-  for scan in scans {
-    strips.get_or_insert(scan.view(), Set()).add(scan.entry.strip)
+  var odds = Odds { scans, rounds, places: places_of(scans, rounds) }
+  for at, scan in scans {
+    odds.strips.get_or_insert(scan.view(), Set()).add(scan.entry.strip)
+    odds.tallies.get_or_insert(scan.view(), []).grow_to(rounds[at] + 1, Tally {})
   }
 
   for group in groups {
-    invariant every view: View {
-      every look: Look {
-        if lists_lone(strays, view, look) {
-          any other in groups { is_lone(other, scans, view, look) }
-        }
+    view = scans[group.first.scan].view()
+    for round in 0..odds.tallies[view].size {
+      owners = odds.owners(group, round)
+      for strip in owners {
+        odds.tallies[view][round].add(strip, group.first.mark.look())
       }
     }
-
-    strays.get_or_insert(scans[group.first.scan].view(), Map())
-      .increment(stray(group, scans, rounds))
   }
 
-  places = places_of(scans, rounds)
-  Odds { rounds, places, strips, strays, flukes: count_flukes(scans, groups, rounds, places) }
+  odds
 }
 
-fn places_of(scans: [Scan], rounds: [Size]) -> List<Size> {
-  var places = List<Size>(), counts = Map<View, Size>()
-  for at, scan in scans {
-    edit count = counts.get_or_insert(scan.view(), 0)
-    places.push(count)
-    if rounds[at] == 0 { count += 1 }
-  }
-
-  places
-}
-
-// Among hundreds of strips, most specks coincide with another, and few are left as strays. The film
-// would seem clean if those that coincide weren't counted too.
-fn count_flukes(
-  scans: [Scan],
-  groups: [Dirt],
-  rounds: [Size],
-  places: [Size],
-) -> Map<View, Map<Look, Int>> {
-  var flukes = Map<View, Map<Look, Int>>()
-  for group in groups {
-    edit looks = flukes.get_or_insert(scans[group.first.scan].view(), Map())
-    looks.get_or_insert(group.first.mark.look(), 0) += flukes_in(group, scans, rounds, places)
-  }
-
-  flukes
-}
-
-// Only first scans count, so that rescans don't change the answer.
-fn flukes_in(group: Dirt, scans: [Scan], rounds: [Size], places: [Size]) -> Size {
-  shown = group.sightings().filter(seen => rounds[seen.scan] == 0).map(seen => seen.scan)
-  if shown.all(at => scans[at].entry.strip == scans[shown[0]].entry.strip) { return 0 }
-  span = places[shown[shown.size - 1]] - places[shown[0]] + 1
-  if shown.size * rarest_dirt < span { shown.size } else { 0 }
+fn Tally.add(edit self, strip: Text, look: Look) {
+  edit looks = @marks.get_or_insert(strip, Map())
+  if not looks.has(look) { @holders.increment(look) }
+  looks.increment(look)
 }
 
 fn rounds_of(scans: [Scan]) -> List<Size> {
@@ -126,94 +72,108 @@ fn rounds_of(scans: [Scan]) -> List<Size> {
   rounds
 }
 
-fn stray(group: Dirt, scans: [Scan], rounds: [Size]) -> Stray {
-  claim result.look == group.first.mark.look()
-  claim if dirt.spans_strips(group, scans) { result.until is not none }
-
-  sightings = group.sightings()
-  earliest = sightings.min_by(seen => rounds[seen.scan]) else panic("a group has a mark")
-  second = sightings
-    .filter(seen => scans[seen.scan].entry.strip != scans[earliest.scan].entry.strip)
-    .min_by(seen => rounds[seen.scan])
-  Stray {
-    look: group.first.mark.look(),
-    from: rounds[earliest.scan],
-    until: second.map(seen => rounds[seen.scan]),
+fn places_of(scans: [Scan], rounds: [Size]) -> List<Size> {
+  var places = List<Size>(), counts = Map<View, Size>()
+  for at, scan in scans {
+    edit count = counts.get_or_insert(scan.view(), 0)
+    places.push(count)
+    if rounds[at] == 0 { count += 1 }
   }
+
+  places
+}
+
+// The sightings that count in a round, which are the first on each negative.
+fn Odds.shown(self, group: Dirt, round: Size) -> List<Sighting> {
+  var negatives = Set<(Str, Str)>(), shown = List<Sighting>()
+  for seen in group.sightings() {
+    entry = @scans[seen.scan].entry
+    if @rounds[seen.scan] <= round and negatives.add((entry.strip, entry.frame)) {
+      shown.push(seen)
+    }
+  }
+
+  shown
+}
+
+fn Odds.strips_of(self, shown: [Sighting]) -> List<Text> {
+  Set.of(shown.map(seen => @scans[seen.scan].entry.strip)).keys()
+}
+
+// The strips on which a group is taken for one of the film's own marks.
+fn Odds.owners(self, group: Dirt, round: Size) -> List<Text> {
+  strips = @strips_of(@shown(group, round))
+  if strips.size < 2 { return strips }
+
+  // Among hundreds of strips, most specks coincide with another. The film would seem clean if those
+  // weren't counted too. Only first scans count, so that rescans don't change the answer.
+  shown = @shown(group, 0)
+  if @strips_of(shown).size < 2 { return [] }
+  span = @places[shown[shown.size - 1].scan] - @places[shown[0].scan] + 1
+  if shown.size * rarest_dirt < span { @strips_of(shown) } else { [] }
 }
 
 // A group is weighed in each round that shows it on a new negative, once it's on two strips. If
 // it's convincing in one round, no later scan takes that back.
-pub fn Odds.could_explain(self, scans: [Scan], group: Dirt) -> Bool {
-  claim if result and dirt.spans_strips(group, scans) {
-    any look: Look {
-      @has_lone(scans[group.first.scan].view(), look) and look.is_like(group.first.mark.look())
-    }
+pub fn Odds.could_explain(self, group: Dirt) -> Bool {
+  rounds = Set.of(@shown(group, @scans.size).map(seen => @rounds[seen.scan]))
+  rounds.all(round => @could_explain_in(round, group))
+}
+
+// Dirt stays put until it's cleaned, so sightings are less convincing the more they scatter, and
+// the more strips went through between them without showing it.
+fn Odds.could_explain_in(self, round: Size, group: Dirt) -> Bool {
+  shown = @shown(group, round)
+  marked = @strips_of(shown)
+  if marked.size < 2 { return true }
+
+  (view, look) = (@scans[group.first.scan].view(), group.first.mark.look())
+  (first, last) = (shown[0], shown[shown.size - 1])
+  var passed = Set<Str>(), scatter = 0
+  for at in first.scan..=last.scan {
+    if @rounds[at] <= round and @scans[at].view() == view { passed.add(@scans[at].entry.strip) }
   }
 
-  start = stray(group, scans, @rounds).until else return true
+  for seen in shown { scatter = max(scatter, seen.mark.distance(first.mark)) }
 
-  // If each mark like this one has turned up on a second strip, the film has none of its own.
-  look = group.first.mark.look()
-  counts = @strays.get(scans[group.first.scan].view()) else panic("each group's view was counted")
-  if not counts.any((each, _) => each.until is none and each.look.is_like(look)) { return false }
+  // Any mark of this shape could start such a run, on any strip. Any of the strips that passed
+  // could then add to it, but only with a mark that looks like it.
+  starts = @rivals(group, round, marked[..1], each => each.shape == look.shape)[0]
+  var expected = F64(@strips[view].size) * starts
+  for done, rivals in @rivals(group, round, marked[1..], each => each.is_like(look)) {
+    choices = F64(passed.size - 1 - done) / F64(done + 1)
+    expected *= choices * rivals / positions(view, look.shape, scatter)
+  }
 
-  witnesses = first_of_each_negative(group, scans)
-  later = Set.of(witnesses.map(seen => @rounds[seen.scan]).filter(round => round > start))
-  ([start] + later.keys()).all(round => {
-    shown = witnesses.filter(seen => @rounds[seen.scan] <= round)
-    @could_explain_in(round, scans, group, shown)
+  expected >= expected_by_luck
+}
+
+// How many marks of its own each of these strips has that pass a test, other than the group's. One
+// with none is given the share of the view's strips that have any, since it may just be lucky.
+fn Odds.rivals(
+  self,
+  group: Dirt,
+  round: Size,
+  strips: [Text],
+  counts: fn(Look) -> Bool,
+) -> List<F64> {
+  view = @scans[group.first.scan].view()
+  tally = @tallies[view][round]
+  owners = @owners(group, round)
+  share = F64(total(tally.holders, counts) - owners.size) / F64(@strips[view].size)
+  strips.map(strip => {
+    marks = if tally.marks.get(strip) is some(looks) { total(looks, counts) } else { 0 }
+    max(F64(marks - Int(owners.has(strip))), min(share, 1.0))
   })
 }
 
-fn first_of_each_negative(group: Dirt, scans: [Scan]) -> List<Sighting> {
-  var negatives = Set<(Text, Text)>(), witnesses = List<Sighting>()
-  for seen in group.sightings() {
-    entry = scans[seen.scan].entry
-    if negatives.add((entry.strip, entry.frame)) { witnesses.push(seen) }
+fn total(looks: Map<Look, Int>, counts: fn(Look) -> Bool) -> Int {
+  var sum = 0
+  for look, count in looks {
+    if counts(look) { sum += count }
   }
 
-  witnesses
-}
-
-// `shown` are the group's sightings that count, in the order of scanning. Dirt stays put until it's
-// cleaned, so they're less convincing the more they scatter, and the more strips went through
-// between them without showing it.
-fn Odds.could_explain_in(self, round: Size, scans: [Scan], group: Dirt, shown: [Sighting]) -> Bool {
-  (view, look) = (scans[group.first.scan].view(), group.first.mark.look())
-
-  // Only a stray that looks like this mark could have been taken for it.
-  counts = @strays.get(view) else panic("each group's view was counted")
-  flukes = @flukes.get(view) else panic("each group's view was counted")
-  own = flukes_in(group, scans, @rounds, @places)
-  var strays = -own, alike = -own
-  for each, count in flukes {
-    if each.shape == look.shape { strays += count }
-    if each.is_like(look) { alike += count }
-  }
-
-  for each, count in counts {
-    if round < each.from or (each.until is some(until) and until <= round) { continue }
-    if each.look.shape == look.shape { strays += count }
-    if each.look.is_like(look) { alike += count }
-  }
-
-  (first, last) = (shown[0], shown[shown.size - 1])
-  marked = Set.of(shown.map(seen => scans[seen.scan].entry.strip)).size
-  var passed = Set<Text>()
-  for at in first.scan..=last.scan {
-    if @rounds[at] <= round and scans[at].view() == view { passed.add(scans[at].entry.strip) }
-  }
-
-  strips = @strips.get(view) else panic("each scan's view was counted")
-  var scatter = 0
-  for seen in shown { scatter = max(scatter, seen.mark.distance(first.mark)) }
-  hit_rate = F64(alike) / F64(strips.size) / positions(view, look.shape, scatter)
-
-  // Any stray could start such a run, and any `marked - 1` of the other strips could complete it.
-  var expected = F64(strays)
-  for hit in 1..marked { expected *= hit_rate * F64(passed.size - hit) / F64(hit) }
-  expected >= expected_by_luck
+  sum
 }
 
 // How many positions a mark of this shape has, if those within `scatter` half pixels count as one.

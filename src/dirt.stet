@@ -37,10 +37,28 @@ pub fn find(scans: [Scan], tolerance: u16) -> List<Dirt> {
 
   groups = group_by_position(scans, tolerance)
   odds = chance.Odds.new(scans, groups)
-  proof plain_dirt_is_beyond_luck(groups, odds, scans, tolerance)
-  groups.filter(
-    group => is_on_several_strips(group, scans) and not odds.could_explain(scans, group)
-  )
+  doubts = doubtful_looks(groups, scans)
+  proof plain_dirt_is_beyond_doubt(groups, doubts, scans, tolerance)
+  groups.filter(group => {
+    is_on_several_strips(group, scans)
+      and not (is_in_doubt(group, doubts, scans) and odds.could_explain(group))
+  })
+}
+
+// The looks of the marks that may be the film's own, in each view.
+fn doubtful_looks(groups: [Dirt], scans: [Scan]) -> List<(View, Look)> {
+  claim every doubt in result {
+    any group in groups { raises(group, doubt, scans) }
+  }
+
+  doubtful = groups.filter(group => not is_on_several_strips(group, scans))
+  Set.of(doubtful.map(group => (scans[group.first.scan].view(), group.first.mark.look()))).keys()
+}
+
+// Nothing is put down to luck unless the film may have marks of its own that look like it.
+fn is_in_doubt(group: Dirt, doubts: [(View, Look)], scans: [Scan]) -> Bool {
+  (view, look) = (scans[group.first.scan].view(), group.first.mark.look())
+  doubts.any(doubt => doubt.1.is_like(look) and doubt.0 == view)
 }
 
 fn is_on_several_strips(group: Dirt, scans: [Scan]) -> Bool {

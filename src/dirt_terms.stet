@@ -53,7 +53,7 @@ pub spec fn Dirt.is_in_order(self, scans: [Scan]) -> Bool {
   }
 }
 
-pub spec fn spans_strips(group: Dirt, scans: [Scan]) -> Bool {
+spec fn spans_strips(group: Dirt, scans: [Scan]) -> Bool {
   group.first.scan < scans.size and any again in group.later {
     again.scan < scans.size and scans[again.scan].entry.strip != scans[group.first.scan].entry.strip
   }

@@ -89,19 +89,21 @@ proof fn clean_film_has_no_strays(seen: Sighting, groups: [Dirt], scans: [Scan],
   }
 }
 
-proof fn plain_dirt_is_beyond_luck(
+spec fn raises(group: Dirt, doubt: (View, Look), scans: [Scan]) -> Bool {
+  group.first.scan < scans.size
+    and doubt == (scans[group.first.scan].view(), group.first.mark.look())
+    and not spans_strips(group, scans)
+}
+
+proof fn plain_dirt_is_beyond_doubt(
   groups: [Dirt],
-  odds: chance.Odds,
+  doubts: [(View, Look)],
   scans: [Scan],
   tolerance: Int,
 ) {
   require if has_no_twins(scans) { is_grouping(groups, scans, tolerance) }
-  require every view: View {
-    every look: Look {
-      if odds.has_lone(view, look) {
-        any group in groups { chance.is_lone(group, scans, view, look) }
-      }
-    }
+  require every doubt in doubts {
+    any group in groups { raises(group, doubt, scans) }
   }
 
   claim every first: Sighting {
@@ -116,10 +118,7 @@ proof fn plain_dirt_is_beyond_luck(
 
   claim every group in groups {
     if has_no_twins(scans) and is_on_clean_film(group.first, scans, tolerance) {
-      every look: Look {
-        not (odds.has_lone(scans[group.first.scan].view(), look)
-          and look.is_like(group.first.mark.look()))
-      }
+      not is_in_doubt(group, doubts, scans)
     }
   } by {
     clean_film_has_no_strays(group.first, groups, scans, tolerance)
