@@ -373,3 +373,15 @@ test "a recurrence is as convincing as its own strips are clean, whatever the ot
   for at, count in others { scans[2 + at].marks = scattered(count, 2 + at) }
   expect has_dirt_at_edge(scans) == (own == 0)
 }
+
+// Strips that go through one slot a frame at a time, each frame with forty specks of its own.
+fn one_slot(seed: Int, strips: Size, frames: Size) -> List<Scan> {
+  List.filled_by(strips * frames, at => {
+    examined("{at / frames} {at % frames} left", scattered(40, 100 * seed + at))
+  })
+}
+
+test "dirt on every frame of two speckled strips is found" {
+  scans = one_slot(1, 2, 6).map(scan => with_mark(scan, speck(5, 5)))
+  expect blamed(scans) == [List.filled_by(12, at => at)]
+}
