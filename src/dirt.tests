@@ -385,3 +385,36 @@ test "dirt on every frame of two speckled strips is found" {
   scans = one_slot(1, 2, 6).map(scan => with_mark(scan, speck(5, 5)))
   expect blamed(scans) == [List.filled_by(12, at => at)]
 }
+
+type Frames = Int where 2 <= it <= 6
+
+test "dirt on several frames of each of two speckled strips is found in all that show it" (
+  seed: u8,
+  frames: Frames,
+  moves: [Bool?; 12],
+) {
+  var scans = one_slot(seed, 2, frames), shown = List<Size>()
+  for at in 0..scans.size {
+    if at % frames >= 2 and moves[at] is none { continue }
+    scans[at].marks.push(speck(5, 5 + Int(moves[at] == true)))
+    shown.push(at)
+  }
+
+  expect blamed(scans).has(shown)
+}
+
+test "marks that the film repeats in each frame are no more evidence for that" (frames: Frames) {
+  is_scratched = each(true, false)
+  scans = List.filled_by(2 * frames, at => {
+    strip = at / frames
+    marks = if is_scratched {
+      [3 * strip, 100 + 20 * strip, 200 + 20 * strip].map(y => row_line(y))
+    } else {
+      scattered(40, strip) + [speck(5, 5 + 3 * strip)]
+    }
+
+    examined("{strip} {at % frames} left", marks)
+  })
+
+  expect blamed(scans).is_empty()
+}
