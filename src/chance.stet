@@ -18,10 +18,13 @@ const expected_by_luck = 0.05
 // Dirt stays put, so marks are a fluke if fewer than one in this many scans between them show them.
 const rarest_dirt = 4
 
+// One of a strip's own marks, and how many of its frames have it in one place.
+data Stray { look: Look, frames: Size }
+
 // The film's own marks, as far as one round of one view shows them.
 type Tally {
-  marks: Map<Text, Map<Look, Int>> = Map(),  // for each strip
-  holders: Map<Look, Int> = Map(),           // how many strips have a mark with each look
+  strays: Map<Text, Map<Stray, Int>> = Map(),  // for each strip
+  holders: Map<Stray, Int> = Map(),            // how many strips have each kind
 }
 
 pub type Odds {
@@ -44,20 +47,18 @@ pub fn Odds.new(scans: [Scan], groups: [Dirt]) -> Odds {
   for group in groups {
     view = scans[group.first.scan].view()
     for round in 0..odds.tallies[view].size {
-      owners = odds.owners(group, round)
-      for strip in owners {
-        odds.tallies[view][round].add(strip, group.first.mark.look())
-      }
+      strays = odds.strays_in(group, round)
+      for strip, stray in strays { odds.tallies[view][round].add(strip, stray) }
     }
   }
 
   odds
 }
 
-fn Tally.add(edit self, strip: Text, look: Look) {
-  edit looks = @marks.get_or_insert(strip, Map())
-  if not looks.has(look) { @holders.increment(look) }
-  looks.increment(look)
+fn Tally.add(edit self, strip: Text, stray: Stray) {
+  edit counts = @strays.get_or_insert(strip, Map())
+  if not counts.has(stray) { @holders.increment(stray) }
+  counts.increment(stray)
 }
 
 fn rounds_of(scans: [Scan]) -> List<Size> {
@@ -96,21 +97,29 @@ fn Odds.shown(self, group: Dirt, round: Size) -> List<Sighting> {
   shown
 }
 
-fn Odds.strips_of(self, shown: [Sighting]) -> List<Text> {
-  Set.of(shown.map(seen => @scans[seen.scan].entry.strip)).keys()
+// How many of these sightings each strip has, in the order of the first on each.
+fn Odds.frames_by_strip(self, shown: [Sighting]) -> Map<Text, Int> {
+  var frames = Map<Text, Int>()
+  for seen in shown { frames.increment(@scans[seen.scan].entry.strip) }
+  frames
 }
 
 // The strips on which a group is taken for one of the film's own marks.
-fn Odds.owners(self, group: Dirt, round: Size) -> List<Text> {
-  strips = @strips_of(@shown(group, round))
-  if strips.size < 2 { return strips }
+fn Odds.strays_in(self, group: Dirt, round: Size) -> Map<Text, Stray> {
+  var frames = @frames_by_strip(@shown(group, round))
 
   // Among hundreds of strips, most specks coincide with another. The film would seem clean if those
   // weren't counted too. Only first scans count, so that rescans don't change the answer.
-  shown = @shown(group, 0)
-  if @strips_of(shown).size < 2 { return [] }
-  span = @places[shown[shown.size - 1].scan] - @places[shown[0].scan] + 1
-  if shown.size * rarest_dirt < span { @strips_of(shown) } else { [] }
+  if frames.size >= 2 {
+    shown = @shown(group, 0)
+    frames = @frames_by_strip(shown)
+    if frames.size < 2 { return Map() }
+    span = @places[shown[shown.size - 1].scan] - @places[shown[0].scan] + 1
+    if shown.size * rarest_dirt >= span { return Map() }
+  }
+
+  look = group.first.mark.look()
+  Map.of_pairs(frames.map((strip, count) => (strip, Stray { look, frames: count })))
 }
 
 // A group is weighed in each round that shows it on a new negative, once it's on two strips. If
@@ -124,7 +133,7 @@ pub fn Odds.could_explain(self, group: Dirt) -> Bool {
 // the more strips went through between them without showing it.
 fn Odds.could_explain_in(self, round: Size, group: Dirt) -> Bool {
   shown = @shown(group, round)
-  marked = @strips_of(shown)
+  marked = @frames_by_strip(shown)
   if marked.size < 2 { return true }
 
   (view, look) = (@scans[group.first.scan].view(), group.first.mark.look())
@@ -137,40 +146,45 @@ fn Odds.could_explain_in(self, round: Size, group: Dirt) -> Bool {
   for seen in shown { scatter = max(scatter, seen.mark.distance(first.mark)) }
 
   // Any mark of this shape could start such a run, on any strip. Any of the strips that passed
-  // could then add to it, but only with a mark that looks like it.
-  starts = @rivals(group, round, marked[..1], each => each.shape == look.shape)[0]
-  var expected = F64(@strips[view].size) * starts
-  for done, rivals in @rivals(group, round, marked[1..], each => each.is_like(look)) {
-    choices = F64(passed.size - 1 - done) / F64(done + 1)
-    expected *= choices * rivals / positions(view, look.shape, scatter)
+  // could then add to it, but only with a mark that looks like it. A mark that's in just a few
+  // frames can't pass for one that's in many.
+  (tally, own, strips) = (@tallies[view][round], @strays_in(group, round), @strips[view].size)
+  var expected = 1.0
+  for done, entry in marked.entry_list() {
+    rivals = tally.rivals(entry.key, own, strips, stray => {
+      2 * stray.frames > entry.value
+        and if done == 0 { stray.look.shape == look.shape } else { stray.look.is_like(look) }
+    })
+
+    expected *= if done == 0 {
+      rivals * F64(strips)
+    } else {
+      rivals * F64(passed.size - done) / F64(done) / positions(view, look.shape, scatter)
+    }
   }
 
   expected >= expected_by_luck
 }
 
-// How many marks of its own each of these strips has that pass a test, other than the group's. One
-// with none is given the share of the view's strips that have any, since it may just be lucky.
-fn Odds.rivals(
+// How many strays of a kind a strip has, apart from `own`, which are the marks being weighed. If it
+// has none, it may just be lucky, so it's given the share of all `strips` that have any.
+fn Tally.rivals(
   self,
-  group: Dirt,
-  round: Size,
-  strips: [Text],
-  counts: fn(Look) -> Bool,
-) -> List<F64> {
-  view = @scans[group.first.scan].view()
-  tally = @tallies[view][round]
-  owners = @owners(group, round)
-  share = F64(total(tally.holders, counts) - owners.size) / F64(@strips[view].size)
-  strips.map(strip => {
-    marks = if tally.marks.get(strip) is some(looks) { total(looks, counts) } else { 0 }
-    max(F64(marks - Int(owners.has(strip))), min(share, 1.0))
-  })
+  strip: Str,
+  own: Map<Text, Stray>,
+  strips: Size,
+  is_rival: fn(Stray) -> Bool,
+) -> F64 {
+  all_here = if @strays.get(strip) is some(counts) { total(counts, is_rival) } else { 0 }
+  here = all_here - Int(own.get(strip) is some(stray) and is_rival(stray))
+  holders = total(@holders, is_rival) - own.count((_, stray) => is_rival(stray))
+  if here > 0 { F64(here) } else { min(F64(holders) / F64(strips), 1.0) }
 }
 
-fn total(looks: Map<Look, Int>, counts: fn(Look) -> Bool) -> Int {
+fn total(counts: Map<Stray, Int>, is_rival: fn(Stray) -> Bool) -> Int {
   var sum = 0
-  for look, count in looks {
-    if counts(look) { sum += count }
+  for stray, count in counts {
+    if is_rival(stray) { sum += count }
   }
 
   sum
