@@ -418,3 +418,11 @@ test "marks that the film repeats in each frame are no more evidence for that" (
 
   expect blamed(scans).is_empty()
 }
+
+test "a speck of the film's, long before, doesn't hide the dirt or give it its date" {
+  last = each(32, 39)
+  var scans = speckled_strips(1, 40)
+  scans[2].marks.push(speck(8, 5))
+  for at in 30..=last { scans[at].marks.push(speck(5, 5)) }
+  expect blamed(scans).has(List.filled_by(last - 29, at => 30 + at))
+}
