@@ -426,3 +426,48 @@ test "a speck of the film's, long before, doesn't hide the dirt or give it its d
   for at in 30..=last { scans[at].marks.push(speck(5, 5)) }
   expect blamed(scans).has(List.filled_by(last - 29, at => 30 + at))
 }
+
+type Lasting = Int where 4 <= it <= 8
+type Early = Int where 0 <= it <= 9
+type Aside = Int where 2 <= it <= 3
+data Chance { is_later: Bool, strip: Early, right: Aside, down: Nudge }
+type Chances = List<Chance> where it.size <= 2
+
+test "dirt is listed just while it was there, whatever the film had there long before or after" (
+  seed: u8,
+  lasting: Lasting,
+  chances: Chances,
+  is_rescanned: Bool,
+) {
+  var scans = speckled_strips(seed, 80)
+  var shown: List<Size> = List.filled_by(lasting, at => 36 + at)
+  for at in shown { scans[at].marks.push(speck(5, 5)) }
+  for chance in chances {
+    at = chance.strip + if chance.is_later { 70 } else { 0 }
+    scans[at].marks.push_unique(speck(5 + chance.right, 5 + chance.down))
+  }
+
+  if is_rescanned {
+    shown.push(scans.size)
+    scans.push(scans[37])
+  }
+
+  at_edge = find(scans, 3).filter(dirt => dirt.sightings().any(seen => seen.mark == speck(5, 5)))
+  expect at_edge.map(dirt => dirt.sightings().map(seen => seen.scan)) == [shown]
+}
+
+test "dirt that the pictures hide for long keeps its date, if luck is unlikely to match it" {
+  (specks, nudge) = each((40, 0), (1, 3))
+  var scans = List.filled_by(40, at => examined("{at} 1 left", scattered(specks, at)))
+  scans[2].marks.push(speck(5 + nudge, 5))
+  for at in 30..36 { scans[at].marks.push(speck(5, 5)) }
+  expect blamed(scans).has([2, 30, 31, 32, 33, 34, 35])
+}
+
+test "dirt that only rescans show isn't dated by a speck in a first scan" {
+  films = speckled_strips(1, 40)
+  var scans = films + films
+  for at in [2, 42] { scans[at].marks.push(speck(8, 5)) }
+  for at in 70..76 { scans[at].marks.push(speck(5, 5)) }
+  expect blamed(scans).has([70, 71, 72, 73, 74, 75])
+}
