@@ -122,27 +122,71 @@ fn Odds.strays_in(self, group: Dirt, round: Size) -> Map<Text, Stray> {
   Map.of_pairs(frames.map((strip, count) => (strip, Stray { look, frames: count })))
 }
 
-// A group is weighed in each round that shows it on a new negative, once it's on two strips. If
-// it's convincing in one round, no later scan takes that back.
-pub fn Odds.could_explain(self, group: Dirt) -> Bool {
-  rounds = Set.of(@shown(group, @scans.size).map(seen => @rounds[seen.scan]))
-  rounds.all(round => @could_explain_in(round, group))
+// One of the film's own marks may lie where the dirt did, long before or after. So a group is split
+// into runs, wherever luck could have bridged a gap. Returns the run of each of its sightings.
+pub fn Odds.runs_in(self, group: Dirt) -> List<Size> {
+  sightings = group.sightings()
+  var runs = List<Size>(), latest = Map<(Str, Str), Size>()
+  for at, seen in sightings {
+    // It can follow an earlier scan of its negative, or the sighting before it. First scans only
+    // follow first scans, so that rescans don't change their runs.
+    (entry, round) = (@scans[seen.scan].entry, @rounds[seen.scan])
+    previous = sightings[..at].find_last_where(each => @rounds[each.scan] <= round) else at - 1
+    var leads = List<Size>()
+    if latest.get((entry.strip, entry.frame)) is some(earlier) { leads.push(earlier) }
+    if at > 0 and not @could_bridge(group, sightings[previous], seen) { leads.push(previous) }
+
+    lead = leads.min_by(each => sightings[each].mark.distance(seen.mark))
+    runs.push(lead.map(each => runs[each]) else at)
+    latest[(entry.strip, entry.frame)] = at
+  }
+
+  runs
+}
+
+// Whether enough strips went by between two sightings for one of them to be a coincidence.
+fn Odds.could_bridge(self, group: Dirt, from: Sighting, to: Sighting) -> Bool {
+  (view, look) = (@scans[from.scan].view(), group.first.mark.look())
+  ends = [@scans[from.scan].entry.strip, @scans[to.scan].entry.strip]
+  between = @strips_from(from, to, @rounds[to.scan]).count(strip => not ends.has(strip))
+  if between < rarest_dirt { return false }
+
+  (tally, own) = (@tallies[view][0], @strays_in(group, 0))
+  places = positions(view, look.shape, from.mark.distance(to.mark))
+  ends.any(strip => {
+    rivals = tally.rivals(strip, own, @strips[view].size, stray => stray.look.is_like(look))
+    F64(between) * rivals / places >= expected_by_luck
+  })
+}
+
+// The strips that went through a view from one sighting to another, in the scans of a round.
+fn Odds.strips_from(self, from: Sighting, to: Sighting, round: Size) -> Set<Str> {
+  view = @scans[from.scan].view()
+  var strips = Set<Str>()
+  for at in from.scan..=to.scan {
+    if @rounds[at] <= round and @scans[at].view() == view { strips.add(@scans[at].entry.strip) }
+  }
+
+  strips
+}
+
+// A run of a group is weighed in each round that shows it on a new negative, once it's on two
+// strips. If it's convincing in one round, no later scan takes that back.
+pub fn Odds.could_explain(self, run: Dirt, group: Dirt) -> Bool {
+  rounds = Set.of(@shown(run, @scans.size).map(seen => @rounds[seen.scan]))
+  rounds.all(round => @could_explain_in(round, @shown(run, round), group))
 }
 
 // Dirt stays put until it's cleaned, so sightings are less convincing the more they scatter, and
 // the more strips went through between them without showing it.
-fn Odds.could_explain_in(self, round: Size, group: Dirt) -> Bool {
-  shown = @shown(group, round)
+fn Odds.could_explain_in(self, round: Size, shown: [Sighting], group: Dirt) -> Bool {
   marked = @frames_by_strip(shown)
   if marked.size < 2 { return true }
 
-  (view, look) = (@scans[group.first.scan].view(), group.first.mark.look())
   (first, last) = (shown[0], shown[shown.size - 1])
-  var passed = Set<Str>(), scatter = 0
-  for at in first.scan..=last.scan {
-    if @rounds[at] <= round and @scans[at].view() == view { passed.add(@scans[at].entry.strip) }
-  }
-
+  (view, look) = (@scans[first.scan].view(), first.mark.look())
+  passed = @strips_from(first, last, round)
+  var scatter = 0
   for seen in shown { scatter = max(scatter, seen.mark.distance(first.mark)) }
 
   // Any mark of this shape could start such a run, on any strip. Any of the strips that passed

@@ -39,10 +39,33 @@ pub fn find(scans: [Scan], tolerance: u16) -> List<Dirt> {
   odds = chance.Odds.new(scans, groups)
   doubts = doubtful_looks(groups, scans)
   proof plain_dirt_is_beyond_doubt(groups, doubts, scans, tolerance)
-  groups.filter(group => {
-    is_on_several_strips(group, scans)
-      and not (is_in_doubt(group, doubts, scans) and odds.could_explain(group))
-  })
+  var found = List<Dirt>()
+  for group in groups {
+    if not is_on_several_strips(group, scans) { continue }
+    if is_in_doubt(group, doubts, scans) {
+      found.append(convincing_runs(group, odds, scans, tolerance))
+    } else {
+      found.push(group)
+    }
+  }
+
+  found.sorted_by(dirt => dirt.first.scan)
+}
+
+// The parts of a group that luck doesn't explain.
+fn convincing_runs(group: Dirt, odds: chance.Odds, scans: [Scan], tolerance: u16) -> List<Dirt> {
+  labels = odds.runs_in(group)
+  var runs = Map<Size, Dirt>()
+  for at, seen in group.sightings() {
+    if edit runs.get(labels[at]) is some(run) {
+      if can_join(run, seen, scans, tolerance) { run.later.push(seen) }
+    } else {
+      runs[labels[at]] = Dirt { first: seen, later: [] }
+    }
+  }
+
+  runs.values()
+    .filter(run => is_on_several_strips(run, scans) and not odds.could_explain(run, group))
 }
 
 // The looks of the marks that may be the film's own, in each view.
