@@ -471,3 +471,17 @@ test "dirt that only rescans show isn't dated by a speck in a first scan" {
   for at in 70..76 { scans[at].marks.push(speck(5, 5)) }
   expect blamed(scans).has([70, 71, 72, 73, 74, 75])
 }
+
+// Strips that each have a scratch of their own, somewhere in the first `rows` rows.
+fn scratched_strips(seed: Int, strips: Size, rows: Size) -> List<Scan> {
+  var rng = random.new(seed)
+  List.filled_by(strips, at => {
+    Scan { ..examined("{at} 1 left", [row_line(rng.below(rows))]), height: rows }
+  })
+}
+
+test "film doesn't seem clean when every scratch coincides with another" {
+  scans = scratched_strips(1, 800, 200)
+  expect group_by_position(scans, 3).all(group => not group.later.is_empty())
+  expect find(scans, 3).size <= 2
+}
