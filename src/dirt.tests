@@ -485,3 +485,21 @@ test "film doesn't seem clean when every scratch coincides with another" {
   expect group_by_position(scans, 3).all(group => not group.later.is_empty())
   expect find(scans, 3).size <= 2
 }
+
+test "the film's own marks get few negatives listed, however many strips there are" {
+  (strips, is_scratched) = (each(25, 100, 400, 800), each(true, false))
+  var rng = random.new(strips)
+  scans = if is_scratched {
+    scratched_strips(strips, strips, 200)
+  } else {
+    List.filled_by(strips, at => {
+      Scan {
+        ..examined("{at} 1 left", [speck(rng.below(30), rng.below(30))]),
+        width: 33,
+        height: 33,
+      }
+    })
+  }
+
+  expect find(scans, 3).sum(dirt => dirt.sightings().size) <= 4 + strips / 50
+}
