@@ -37,7 +37,7 @@ pub fn find(scans: [Scan], tolerance: u16) -> List<Dirt> {
 
   groups = group_by_position(scans, tolerance)
   odds = chance.Odds.new(scans, groups)
-  doubts = doubtful_looks(groups, scans)
+  doubts = doubtful_looks(groups, scans, tolerance)
   proof plain_dirt_is_beyond_doubt(groups, doubts, scans, tolerance)
   var found = List<Dirt>()
   for group in groups {
@@ -68,14 +68,34 @@ fn convincing_runs(group: Dirt, odds: chance.Odds, scans: [Scan], tolerance: u16
     .filter(run => is_on_several_strips(run, scans) and not odds.could_explain(run, group))
 }
 
-// The looks of the marks that may be the film's own, in each view.
-fn doubtful_looks(groups: [Dirt], scans: [Scan]) -> List<(View, Look)> {
+// The looks of the marks that may be the film's own, in each view. Those are the ones on a single
+// strip, and the crowded ones, since in a large enough batch every mark coincides with another.
+fn doubtful_looks(groups: [Dirt], scans: [Scan], tolerance: u16) -> List<(View, Look)> {
+  proved require every group in groups { is_real(group.first, scans) }
   claim every doubt in result {
-    any group in groups { raises(group, doubt, scans) }
+    any group in groups { raises(group, doubt, groups, scans, tolerance) }
   }
 
-  doubtful = groups.filter(group => not is_on_several_strips(group, scans))
+  var index = Index { cell_size: 4 * Int(tolerance) + 1 }
+  for id, group in groups {
+    index.add(scans[group.first.scan].view(), group.first.mark, id)
+  }
+
+  doubtful = groups.filter(group => {
+    not is_on_several_strips(group, scans)
+      or index.near(scans[group.first.scan].view(), group.first.mark)
+        .any(id => crowds(groups[id].first, group.first, scans, tolerance))
+  })
+
   Set.of(doubtful.map(group => (scans[group.first.scan].view(), group.first.mark.look()))).keys()
+}
+
+// Whether another mark of the same shape is within twice the tolerance.
+fn crowds(other: Sighting, seen: Sighting, scans: [Scan], tolerance: u16) -> Bool {
+  other != seen
+    and scans[other.scan].view() == scans[seen.scan].view()
+    and other.mark.shape == seen.mark.shape
+    and other.mark.distance(seen.mark) <= 4 * Int(tolerance)
 }
 
 // Nothing is put down to luck unless the film may have marks of its own that look like it.

@@ -73,7 +73,7 @@ proof fn clean_film_has_no_strays(seen: Sighting, groups: [Dirt], scans: [Scan],
   require is_grouping(groups, scans, tolerance), is_on_clean_film(seen, scans, tolerance)
   claim every group in groups {
     if share_a_view(seen, group.first, scans) and is_alike(seen.mark, group.first.mark) {
-      spans_strips(group, scans)
+      spans_strips(group, scans) and not is_crowded(group, groups, scans, tolerance)
     }
   }
 
@@ -89,10 +89,25 @@ proof fn clean_film_has_no_strays(seen: Sighting, groups: [Dirt], scans: [Scan],
   }
 }
 
-spec fn raises(group: Dirt, doubt: (View, Look), scans: [Scan]) -> Bool {
+spec fn is_crowded(group: Dirt, groups: [Dirt], scans: [Scan], tolerance: Int) -> Bool {
+  any other in groups {
+    other.first != group.first
+      and share_a_view(group.first, other.first, scans)
+      and other.first.mark.shape == group.first.mark.shape
+      and is_near(group.first.mark, other.first.mark, 2 * tolerance)
+  }
+}
+
+spec fn raises(
+  group: Dirt,
+  doubt: (View, Look),
+  groups: [Dirt],
+  scans: [Scan],
+  tolerance: Int,
+) -> Bool {
   group.first.scan < scans.size
     and doubt == (scans[group.first.scan].view(), group.first.mark.look())
-    and not spans_strips(group, scans)
+    and (not spans_strips(group, scans) or is_crowded(group, groups, scans, tolerance))
 }
 
 proof fn plain_dirt_is_beyond_doubt(
@@ -103,7 +118,7 @@ proof fn plain_dirt_is_beyond_doubt(
 ) {
   require if has_no_twins(scans) { is_grouping(groups, scans, tolerance) }
   require every doubt in doubts {
-    any group in groups { raises(group, doubt, scans) }
+    any group in groups { raises(group, doubt, groups, scans, tolerance) }
   }
 
   claim every first: Sighting {
