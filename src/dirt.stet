@@ -40,7 +40,15 @@ pub fn find(scans: [Scan], tolerance: u16) -> List<Dirt> {
   doubts = doubtful_looks(groups, scans, tolerance)
   proof plain_dirt_is_beyond_doubt(groups, doubts, scans, tolerance)
   var found = List<Dirt>()
-  for group in groups {
+  for done, group in groups {
+    invariant every dirt in found {
+      is_at_one_position(dirt, scans, tolerance) and spans_strips(dirt, scans)
+    }
+
+    invariant every each in groups[..done] {
+      if spans_strips(each, scans) and not is_in_doubt(each, doubts, scans) { found.has(each) }
+    }
+
     if not is_on_several_strips(group, scans) { continue }
     if is_in_doubt(group, doubts, scans) {
       found.append(convincing_runs(group, odds, scans, tolerance))
@@ -54,9 +62,16 @@ pub fn find(scans: [Scan], tolerance: u16) -> List<Dirt> {
 
 // The parts of a group that luck doesn't explain.
 fn convincing_runs(group: Dirt, odds: chance.Odds, scans: [Scan], tolerance: u16) -> List<Dirt> {
+  proved require is_at_one_position(group, scans, tolerance)
+  claim every run in result {
+    is_at_one_position(run, scans, tolerance) and spans_strips(run, scans)
+  }
+
   labels = odds.runs_in(group)
   var runs = Map<Size, Dirt>()
   for at, seen in group.sightings() {
+    invariant every _, run in runs { is_at_one_position(run, scans, tolerance) }
+
     if edit runs.get(labels[at]) is some(run) {
       if can_join(run, seen, scans, tolerance) { run.later.push(seen) }
     } else {
