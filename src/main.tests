@@ -179,6 +179,17 @@ test "frames are listed by their numbers, however they're padded" with scenarios
   })
 }
 
+test "a scratch that's pure black isn't a reason to rescan" with scenarios {
+  gouge: (Area, u16) = (area(10, 50, 100, 1), 0)
+  scans = [("a", photo_with(1, [gouge])), ("b", photo_with(2, [gouge]))]
+  with_batch("a,A,1,1,1\nb,A,2,2,1", scans, () => {
+    text = run_command("batch --counts").stdout
+    expect text.contains("Strip A, frames 1, 2: a dark scratch near y 50")
+    expect text.ends_with(" 6,000    100      0\n")
+    expect text.contains("Nothing to rescan.")
+  })
+}
+
 test "a wrong option is refused" with scenarios {
   with_batch("a,A,1,1,1", [("a", photo(1))], () => {
     expect run_command(
