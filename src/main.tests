@@ -190,6 +190,30 @@ test "a scratch that's pure black isn't a reason to rescan" with scenarios {
   })
 }
 
+type Thickness = Int where 1 <= it <= 4
+
+test "lines of any tone never change whether a scan is cut off, and are still counted" (
+  across: Thickness?,
+  down: Thickness?,
+  width: model.Wide,
+  is_white: Bool,
+  is_apart: Bool,
+) with scenarios {
+  value: u16 = if is_white { 255 } else { 0 }
+  var parts: List<(Area, u16)> = [(area(20, 20, width, 12), value)]
+  if across is some(rows) {
+    parts.push((area(10, if is_apart { 50 } else { 32 }, 100, rows), value))
+  }
+
+  if down is some(columns) { parts.push((area(80, 10, columns, 60), value)) }
+  (rows, columns) = (across else 0, down else 0)
+  count = 12 * width + 100 * rows + 60 * columns - rows * columns
+  with_batch("a,A,1,1,1", [("a", photo_with(1, parts))], () => {
+    expect run_command("batch --clip-limit 2.5").stdout.contains("cut off: {count} of 6,000 pixels")
+    expect run_command("batch --clip-limit 5").stdout.contains("Nothing to rescan.")
+  })
+}
+
 test "a wrong option is refused" with scenarios {
   with_batch("a,A,1,1,1", [("a", photo(1))], () => {
     expect run_command(
