@@ -12,8 +12,8 @@ pub data Advice {
 pub spec fn is_flawed(at: Int, scans: [Scan], all_dirt: [Dirt], limit: Limit) -> Bool {
   scan = scans[at]
   pixels = (scan.picture.right - scan.picture.left) * (scan.picture.bottom - scan.picture.top)
-  scan.clipped.shadows * 10_000 > limit.units * pixels
-    or scan.clipped.highlights * 10_000 > limit.units * pixels
+  (scan.clipped.shadows - scan.on_lines.shadows) * 10_000 > limit.units * pixels
+    or (scan.clipped.highlights - scan.on_lines.highlights) * 10_000 > limit.units * pixels
     or any piece in all_dirt {
       piece.first.scan == at or any seen in piece.later { seen.scan == at }
     }
@@ -82,8 +82,8 @@ fn has_flaw(at: Size, scans: [Scan], all_dirt: [Dirt], limit: Limit) -> Bool {
   claim result == is_flawed(at, scans, all_dirt, limit)
 
   scan = scans[at]
-  clipping.is_over(limit, scan.clipped.shadows, scan.picture)
-    or clipping.is_over(limit, scan.clipped.highlights, scan.picture)
+  clipping.is_over(limit, scan.clipped.shadows - scan.on_lines.shadows, scan.picture)
+    or clipping.is_over(limit, scan.clipped.highlights - scan.on_lines.highlights, scan.picture)
     or all_dirt.any(piece => piece.is_in(at))
 }
 

@@ -52,6 +52,7 @@ pub fn examined(label: Str, marks: [Mark]) -> Scan {
     height: 400,
     picture: area(0, 0, 600, 400),
     clipped: Clipping { shadows: 0, highlights: 0 },
+    on_lines: Clipping { shadows: 0, highlights: 0 },
     marks,
   }
 }

@@ -29,17 +29,30 @@ spec fn shows(at: Int, piece: Dirt) -> Bool {
   piece.first.scan == at or any seen in piece.later { seen.scan == at }
 }
 
-spec fn is_share(given: Share?, clipped: Int, scan: Scan, limit: Limit) -> Bool {
+spec fn is_share(given: Share?, clipped: Int, on_lines: Int, scan: Scan, limit: Limit) -> Bool {
   pixels = (scan.picture.right - scan.picture.left) * (scan.picture.bottom - scan.picture.top)
-  share = given else return clipped * 10_000 <= limit.units * pixels
-  clipped * 10_000 > limit.units * pixels and share.clipped == clipped and share.pixels == pixels
+  is_too_much = (clipped - on_lines) * 10_000 > limit.units * pixels
+  share = given else return not is_too_much
+  is_too_much and share.clipped == clipped and share.pixels == pixels
 }
 
 spec fn describes(rescan: Rescan, at: Int, scans: [Scan], all_dirt: [Dirt], limit: Limit) -> Bool {
   0 <= at < scans.size
     and rescan.entry == scans[at].entry
-    and is_share(rescan.shadows, scans[at].clipped.shadows, scans[at], limit)
-    and is_share(rescan.highlights, scans[at].clipped.highlights, scans[at], limit)
+    and is_share(
+      rescan.shadows,
+      scans[at].clipped.shadows,
+      scans[at].on_lines.shadows,
+      scans[at],
+      limit,
+    )
+    and is_share(
+      rescan.highlights,
+      scans[at].clipped.highlights,
+      scans[at].on_lines.highlights,
+      scans[at],
+      limit,
+    )
     and (every number in rescan.dirt_numbers { 1 <= number <= all_dirt.size })
     and every index, piece in all_dirt { rescan.dirt_numbers.has(index + 1) == shows(at, piece) }
 }
@@ -151,15 +164,15 @@ fn rescan_of(at: Size, scans: [Scan], all_dirt: [Dirt], limit: Limit) -> Rescan 
   Rescan {
     entry: scan.entry,
     dirt_numbers,
-    shadows: excess(scan.clipped.shadows, scan, limit),
-    highlights: excess(scan.clipped.highlights, scan, limit),
+    shadows: excess(scan.clipped.shadows, scan.on_lines.shadows, scan, limit),
+    highlights: excess(scan.clipped.highlights, scan.on_lines.highlights, scan, limit),
   }
 }
 
-fn excess(clipped: Size, scan: Scan, limit: Limit) -> Share? {
-  claim is_share(result, clipped, scan, limit)
+fn excess(clipped: Size, on_lines: Size, scan: Scan, limit: Limit) -> Share? {
+  claim is_share(result, clipped, on_lines, scan, limit)
 
-  if not clipping.is_over(limit, clipped, scan.picture) { return none }
+  if not clipping.is_over(limit, clipped - on_lines, scan.picture) { return none }
   Share { clipped, pixels: scan.picture.pixels() }
 }
 

@@ -13,8 +13,8 @@ const flank_rows = 3
 // A line rises or falls by at most 1 pixel in this many.
 const steepest = 50
 
-// The most rows that a line takes.
-pub fn max_thickness(plane: Plane) -> Size { max(4, plane.height / 300) }
+// The most rows that a line takes, in a picture of this height.
+pub fn max_thickness(height: Size) -> Size { max(4, height / 300) }
 
 data Ridge { stretch: Size, y: Size }
 
@@ -34,13 +34,13 @@ pub fn find(plane: Plane) -> List<Area> {
       plane.levels[start..start + length].sum(level => Int(level))
     })
 
-    for y in ridge_rows(sums, max_thickness(plane), min_contrast * length) {
+    for y in ridge_rows(sums, max_thickness(plane.height), min_contrast * length) {
       ridges.push(Ridge { stretch, y })
     }
   }
 
   // The best paths go first and use up their ridges, so each line is found once.
-  wander = max_thickness(plane) / 4
+  wander = max_thickness(plane.height) / 4
   var lines = List<Area>(), at_stretch = List.filled(stretches, Set<Int>())
   for ridge in ridges { at_stretch[ridge.stretch].add(ridge.y) }
   for path in likely_paths(plane, ridges, stretches, wander, needed) {

@@ -74,6 +74,6 @@ fn find_in(plane: Plane, shade: Shade) -> List<Mark> {
 
 // The brighter parts of a line look like specks.
 fn is_on_a_line(speck: Area, rows: [Area], plane: Plane) -> Bool {
-  reach = lines.max_thickness(plane)
+  reach = lines.max_thickness(plane.height)
   rows.any(line => line.top - reach <= speck.top and speck.bottom <= line.bottom + reach)
 }

@@ -11,6 +11,7 @@ pub data Scan {
   height: Size,
   picture: Area,
   clipped: Clipping,
+  on_lines: Clipping,  // the part of `clipped` that the settings aren't to blame for
   marks: List<Mark>,
 }
 
@@ -36,6 +37,10 @@ pub fn examine(entry: Entry, grid: Grid, margins: border.Margins?) -> Scan? {
     scan.entry == entry and scan.width == grid.width and scan.height == grid.height
   }
 
+  claim if result is some(scan) and scan.marks.all(each => each.shape is :speck) {
+    scan.on_lines == Clipping { shadows: 0, highlights: 0 }
+  }
+
   claim if margins is some(given) {
     result?.picture
       == given.inside(Area { left: 0, top: 0, right: grid.width, bottom: grid.height })
@@ -47,13 +52,15 @@ pub fn examine(entry: Entry, grid: Grid, margins: border.Margins?) -> Scan? {
     border.find_picture(grid)
   }
 
+  marks = mark.find_all(grid, picture)
   Scan {
     entry,
     width: grid.width,
     height: grid.height,
     picture,
     clipped: clipping.measure(grid, picture),
-    marks: mark.find_all(grid, picture),
+    on_lines: clipping.on_lines(grid, picture, marks),
+    marks,
   }
 }
 
