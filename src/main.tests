@@ -214,6 +214,14 @@ test "lines of any tone never change whether a scan is cut off, and are still co
   })
 }
 
+test "a slot's first scan at a new size isn't called its first scan" with scenarios {
+  scans = [("a", blank(60, 40, 128)), ("b", photo_with(1, [dust])), ("c", photo_with(2, [dust]))]
+  with_batch("a,A,1,1,1\nb,B,1,1,2\nc,C,1,1,2", scans, () => {
+    expect run_command("batch").stdout
+      .contains("first appeared in session 2 (b), the slot's first scan of that size\n")
+  })
+}
+
 test "a wrong option is refused" with scenarios {
   with_batch("a,A,1,1,1", [("a", photo(1))], () => {
     expect run_command(
