@@ -69,7 +69,7 @@ fn expected_history(number: Size, kind: Size, shown: [Row], rows: [Row]) -> Text
   hidden = slot.filter(row => first.at < row.at < last.at and not shown.has(row))
   var text = "  #{number} in slot {first.planted.slot()}: {dirt_names[kind]}"
     + ", on strips {listed(shown.map(row => row.planted.strip))}\n"
-    + "    first appeared in {first.when()}, {before else "the slot's first scan"}\n"
+    + "    first appeared in {first.when()}, {before else "the slot's first scan of that size"}\n"
   if not hidden.is_empty() {
     text += "    may be hidden by the picture in {hidden.map(row => row.file).join(", ")}\n"
   }

@@ -175,8 +175,8 @@ fn name_list(names: [Text]) -> Text {
 }
 
 fn arrival(history: History) -> Text {
-  earlier =
-    history.before else return "first appeared in {when(history.first)}, the slot's first scan"
+  earlier = history.before
+    else return "first appeared in {when(history.first)}, the slot's first scan of that size"
   "first appeared in {when(history.first)}, not seen in {when(earlier)}"
 }
 
