@@ -1,3 +1,4 @@
+import ./clipping
 import ./drawing { add_grain, area, blank, paint }
 
 const inner = area(10, 6, 180, 104)
@@ -109,6 +110,22 @@ test "no border is left in the picture of a skewed frame with round corners" {
   }
 
   expect picture.width() >= 560 and picture.height() >= 400
+}
+
+// A frame of 320 x 210 that's turned a little, and is off center by less than a pixel.
+fn turned(skew: F64, right: F64, down: F64) -> Grid {
+  var grid = blank(360, 250, 0)
+  for at in 0..grid.values.size {
+    (x, y) = (F64(at % 360 - 180) - right, F64(at / 360 - 125) - down)
+    if (x + skew * y).abs() <= 160.0 and (y - skew * x).abs() <= 105.0 { grid.values[at] = 128 }
+  }
+
+  grid
+}
+
+test "a frame that's barely askew has no border in its count" {
+  grid = turned(0.006, 0.3, 0.3)
+  expect clipping.measure(grid, find_picture(grid)).shadows == 0
 }
 
 test "any grid has a picture" (values: [u8; 36]) {
