@@ -128,6 +128,15 @@ test "a frame that's barely askew has no border in its count" {
   expect clipping.measure(grid, find_picture(grid)).shadows == 0
 }
 
+test "at any slight skew, no border is counted and little picture is lost" {
+  (thousandths, tenths) = (each(5, 6, 7, 8, 10, 13, 20, 30), each(1, 3, 5, 8))
+  grid = turned(F64(thousandths * each(1, -1)) / 1000.0, F64(tenths) / 10.0, F64(tenths % 4) / 4.0)
+  picture = find_picture(grid)
+  expect clipping.measure(grid, picture).shadows == 0
+  expect picture.width() >= 318 - 210 * thousandths / 1000
+  expect picture.height() >= 208 - 320 * thousandths / 1000
+}
+
 test "any grid has a picture" (values: [u8; 36]) {
   width = each(1, 3, 6, 36)
   grid = Grid { width, height: 36 / width, white: 255, values: values.map(value => u16(value)) }
