@@ -13,6 +13,9 @@ const max_grain = 24
 // Skewed film is taken to slope by at most 1 pixel in this many.
 const min_wedge_step = 30
 
+// A wedge that's deeper than this is found along with its band.
+const max_thin_wedge = 3
+
 // How many pixels the border takes on each side.
 pub data Margins { left: Size, top: Size, right: Size, bottom: Size }
 
@@ -73,7 +76,8 @@ pub fn find_picture(grid: Grid) -> Area {
   }
 
   innermost = peeled.last() else return picture
-  without_corners(grid, picture, innermost.tone)
+  picture = without_corners(grid, picture, innermost.tone)
+  without_thin_wedges(grid, picture, innermost.tone, peeled.any(band => band.is_askew))
 }
 
 type Side = left | top | right | bottom
@@ -88,7 +92,7 @@ table opposite(side: Side) -> Side {
 // An endless band runs on past a third of the way across, so most of it must be picture.
 type Ending = straight | ragged | endless
 
-data Band { side: Side, tone: Tone, depth: Size, ending: Ending, is_sliver: Bool }
+data Band { side: Side, tone: Tone, depth: Size, ending: Ending, is_sliver: Bool, is_askew: Bool }
 
 // A band on just one side could be the sky over a flat horizon, unless it's a sliver.
 fn is_surely_border(band: Band, bands: [Band]) -> Bool {
@@ -128,6 +132,7 @@ fn find_band(edge: Edge) -> Band? {
     depth: min(depth, reach),
     ending: :endless,
     is_sliver: false,
+    is_askew: false,
   }
 
   if depth > reach { return band }
@@ -137,6 +142,7 @@ fn find_band(edge: Edge) -> Band? {
     depth: end,
     ending: :straight,
     is_sliver: edge.is_outermost() and end * 16 <= edge.extent(),
+    is_askew: end - depth >= 2,
   }
 }
 
@@ -176,6 +182,46 @@ fn without_corners(grid: Grid, picture: Area, tone: Tone) -> Area {
 
   margins = Margins { left: inset, top: inset, right: inset, bottom: inset }
   margins.inside(picture) else panic("an inset is at most a fiftieth")
+}
+
+// Film that's barely askew leaves wedges too thin to tell from shadows, one at a time. But they all
+// start at the same end of their sides, going around the picture.
+fn without_thin_wedges(grid: Grid, picture: Area, tone: Tone, is_askew: Bool) -> Area {
+  if min(picture.width(), picture.height()) <= 4 * max_thin_wedge { return picture }
+
+  (left, top, right, bottom) = (picture.left, picture.top, picture.right - 1, picture.bottom - 1)
+  clockwise = Margins {
+    left: wedge_depth(grid, tone, (left, bottom), (0, -1), (1, 0)),
+    top: wedge_depth(grid, tone, (left, top), (1, 0), (0, 1)),
+    right: wedge_depth(grid, tone, (right, top), (0, 1), (-1, 0)),
+    bottom: wedge_depth(grid, tone, (right, bottom), (-1, 0), (0, -1)),
+  }
+
+  counterclockwise = Margins {
+    left: wedge_depth(grid, tone, (left, top), (0, 1), (1, 0)),
+    top: wedge_depth(grid, tone, (right, top), (-1, 0), (0, 1)),
+    right: wedge_depth(grid, tone, (right, bottom), (0, -1), (-1, 0)),
+    bottom: wedge_depth(grid, tone, (left, bottom), (1, 0), (0, -1)),
+  }
+
+  wedges = if clockwise.sides() >= counterclockwise.sides() { clockwise } else { counterclockwise }
+  if wedges.sides() < 2 and not is_askew { return picture }
+  wedges.inside(picture) else panic("a wedge takes under a quarter")
+}
+
+// How many sides have a margin.
+fn Margins.sides(self) -> Size { [@left, @top, @right, @bottom].count(size => size > 0) }
+
+// How deep the thin wedge is that starts at a corner and runs along one side, or 0 if there's none.
+fn wedge_depth(
+  grid: Grid,
+  tone: Tone,
+  corner: (Int, Int),
+  along: (Int, Int),
+  inward: (Int, Int),
+) -> Size {
+  depth = run_length(grid, tone, corner, inward, max_thin_wedge + 1) else return 0
+  if run_length(grid, tone, corner, along, 4 * depth) is none { depth } else { 0 }
 }
 
 // How many pixels in a straight run have this tone, or none if `limit` or more do.
