@@ -137,6 +137,13 @@ test "at any slight skew, no border is counted and little picture is lost" {
   expect picture.height() >= 208 - 320 * thousandths / 1000
 }
 
+test "the lettering on the film's edge doesn't end the border" {
+  var grid = blank(360, 280, 0)
+  paint(edit grid, area(20, 20, 320, 240), 128)
+  for x in 60..200 by 8 { paint(edit grid, area(x, 5, 4, 9), 200) }
+  expect find_picture(grid) == area(20, 20, 320, 240)
+}
+
 test "any grid has a picture" (values: [u8; 36]) {
   width = each(1, 3, 6, 36)
   grid = Grid { width, height: 36 / width, white: 255, values: values.map(value => u16(value)) }
