@@ -144,6 +144,34 @@ test "the lettering on the film's edge doesn't end the border" {
   expect find_picture(grid) == area(20, 20, 320, 240)
 }
 
+type Pitch = Int where 12 <= it <= 24
+type Outside = Int where 1 <= it <= 8
+
+test "a border is found to the pixel behind a row of holes" (
+  pitch: Pitch,
+  outside: Outside,
+  seed: u8,
+) {
+  (film, hole) = each((0, 255), (14, 0), (240, 255))
+  picture = area(6, 24, 168, 100)
+  var grid = blank(180, 148, u16(film))
+  paint(edit grid, picture, 128)
+  for x in seed % 8..170 by pitch {
+    for y in [outside, 136 - outside] { paint(edit grid, area(x, y, pitch * 2 / 5, 12), u16(hole)) }
+  }
+
+  add_grain(edit grid, 2, seed)
+  expect find_picture(grid) == picture
+}
+
+test "railings over a shadow aren't a row of holes" {
+  var grid = framed(0)
+  paint(edit grid, area(10, 84, 180, 26), 0)
+  for x in 10..190 by 10 { paint(edit grid, area(x, 100, 4, 10), 128) }
+  paint(edit grid, each(area(10, 84, 180, 16), area(10, 84, 20, 16)), 128)
+  expect find_picture(grid).bottom == inner.bottom
+}
+
 test "any grid has a picture" (values: [u8; 36]) {
   width = each(1, 3, 6, 36)
   grid = Grid { width, height: 36 / width, white: 255, values: values.map(value => u16(value)) }
