@@ -10,6 +10,9 @@ const darkest_middle_tone = 52
 const lightest_middle_tone = 203
 const max_grain = 24
 
+// The edge of the film, with its holes and lettering, takes at most one part in this many.
+const film_edge_parts = 5
+
 // Skewed film is taken to slope by at most 1 pixel in this many.
 const min_wedge_step = 30
 
@@ -59,9 +62,13 @@ pub fn Margins.inside(self, area: Area) -> Area? {
 pub fn find_picture(grid: Grid) -> Area {
   var picture = grid.whole(), peeled = List<Band>()
   for _ in 0..rounds {
-    bands = Side.all
+    var bands = Side.all
       .filter_map(side => find_band(Edge { grid, area: picture, side }))
       .filter(band => not peeled.any(gone => gone.side == band.side and gone.is_like(band)))
+
+    // A ragged band may have run into another's holes, so it waits until those are gone.
+    if bands.any(band => band.is_pierced) { bands.retain(band => band.ending is not :ragged) }
+
     known = copy bands + copy peeled
     sure = bands.filter(band => is_surely_border(band, known))
     margins = Margins {
@@ -92,7 +99,15 @@ table opposite(side: Side) -> Side {
 // An endless band runs on past a third of the way across, so most of it must be picture.
 type Ending = straight | ragged | endless
 
-data Band { side: Side, tone: Tone, depth: Size, ending: Ending, is_sliver: Bool, is_askew: Bool }
+data Band {
+  side: Side,
+  tone: Tone,
+  depth: Size,
+  ending: Ending,
+  is_sliver: Bool,
+  is_askew: Bool,
+  is_pierced: Bool,
+}
 
 // A band on just one side could be the sky over a flat horizon, unless it's a sliver.
 fn is_surely_border(band: Band, bands: [Band]) -> Bool {
@@ -119,11 +134,13 @@ fn find_band(edge: Edge) -> Band? {
   tones = List.filled_by(odd_lines + 1, at => Tone.of(edge.line(at)))
   tone = try tones.first_where(each => each.could_be_border())
 
+  // Nor do sprocket holes or lettering, if it goes on behind them and then ends in a straight edge.
   reach = edge.extent() / 3
-  var depth = 0
-  for at in 0..=reach {
-    if tone.fills(edge.line(at)) { depth = at + 1 } else if at - depth >= odd_lines { break }
-  }
+  plain = filled_depth(edge, tone, odd_lines, reach, _ => false)
+  pierced = filled_depth(edge, tone, odd_lines, reach, line => tone.is_pierced(line))
+  is_pierced = plain < pierced <= edge.extent() / film_edge_parts
+    and straight_end(edge, tone, pierced, reach) is not none
+  depth = if is_pierced { pierced } else { plain }
 
   if depth == 0 { return none }
   band = Band {
@@ -133,6 +150,7 @@ fn find_band(edge: Edge) -> Band? {
     ending: :endless,
     is_sliver: false,
     is_askew: false,
+    is_pierced,
   }
 
   if depth > reach { return band }
@@ -144,6 +162,28 @@ fn find_band(edge: Edge) -> Band? {
     is_sliver: edge.is_outermost() and end * 16 <= edge.extent(),
     is_askew: end - depth >= 2,
   }
+}
+
+// How many lines there are up to the last that the tone fills, before more than `odd_lines` in a
+// row that it doesn't. The search goes on through any line that `may_skip` accepts.
+fn filled_depth(
+  edge: Edge,
+  tone: Tone,
+  odd_lines: Size,
+  reach: Size,
+  may_skip: fn([u8]) -> Bool,
+) -> Size {
+  var depth = 0
+  for at in 0..=reach {
+    line = edge.line(at)
+    if tone.fills(line) {
+      depth = at + 1
+    } else if at - depth >= odd_lines and not may_skip(line) {
+      break
+    }
+  }
+
+  depth
 }
 
 // Returns where the border ends, if that's on a straight edge at `depth` or just past it. A blurred
@@ -252,6 +292,12 @@ fn Tone.count_in(self, line: [u8]) -> Size { line.count(level => @has(level)) }
 
 fn Tone.fills(self, line: [u8]) -> Bool {
   @count_in(line) * 10 >= line.size * 9 and (Tone.of(line).level - @level).abs() <= @grain / 2 + 2
+}
+
+// Whether at least half of a line has this tone, with no gap that's over an eighth of it.
+fn Tone.is_pierced(self, line: [u8]) -> Bool {
+  @count_in(line) * 2 >= line.size
+    and line.split_where(level => @has(level)).all(gap => gap.size * 8 <= line.size)
 }
 
 // One side of an area, from which its lines are counted inward.
