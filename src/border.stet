@@ -291,13 +291,18 @@ fn Tone.has(self, level: Int) -> Bool { (level - @level).abs() <= @grain + 2 }
 fn Tone.count_in(self, line: [u8]) -> Size { line.count(level => @has(level)) }
 
 fn Tone.fills(self, line: [u8]) -> Bool {
-  @count_in(line) * 10 >= line.size * 9 and (Tone.of(line).level - @level).abs() <= @grain / 2 + 2
+  @count_in(line) * 10 >= line.size * 9 and @is_middle_of(line)
 }
 
-// Whether at least half of a line has this tone, with no gap that's over an eighth of it.
+fn Tone.is_middle_of(self, line: [u8]) -> Bool {
+  (Tone.of(line).level - @level).abs() <= @grain / 2 + 2
+}
+
+// Whether at least half of a line has this tone, with no gap that's over a sixteenth of it.
 fn Tone.is_pierced(self, line: [u8]) -> Bool {
   @count_in(line) * 2 >= line.size
-    and line.split_where(level => @has(level)).all(gap => gap.size * 8 <= line.size)
+    and @is_middle_of(line)
+    and line.split_where(level => @has(level)).all(gap => gap.size * 16 <= line.size)
 }
 
 // One side of an area, from which its lines are counted inward.

@@ -172,6 +172,13 @@ test "railings over a shadow aren't a row of holes" {
   expect find_picture(grid).bottom == inner.bottom
 }
 
+test "a shadow that's nearly as wide as the picture isn't a row of holes" {
+  var grid = framed(0)
+  paint(edit grid, area(10, 6, 156, 10), 0)
+  paint(edit grid, area(10, 16, 180, 4), 0)
+  expect find_picture(grid) == inner
+}
+
 test "any grid has a picture" (values: [u8; 36]) {
   width = each(1, 3, 6, 36)
   grid = Grid { width, height: 36 / width, white: 255, values: values.map(value => u16(value)) }
