@@ -20,6 +20,10 @@ pub fn load(folder: Path, margins: Margins?) -> List<Scan> {
     any scan_list.parse(_) returned entries { result.map(each => each.entry) == entries }
   }
 
+  claim if succeeds {
+    every each in result { each.has_border(margins) }
+  }
+
   list = io.read_text("{folder}/{list_name}") catch e { fail BadBatch { message: e.unquoted() } }
   entries = scan_list.parse(list) catch e { fail bad_file(list_name, e.message()) }
   loaded = load_scans(folder, entries, margins)
@@ -58,11 +62,17 @@ fn load_scans(folder: Path, entries: [Entry], margins: Margins?) -> List<Loaded>
     result.size == entries.size and every at, entry in entries { result[at].scan.entry == entry }
   }
 
+  claim if succeeds {
+    every each in result { each.scan.has_border(margins) }
+  }
+
   cores.map(entries, entry => load_scan(folder, entry, margins))
 }
 
 fn load_scan(folder: Path, entry: Entry, margins: Margins?) -> Loaded {
-  claim if succeeds { result.scan.entry == entry }
+  claim if succeeds {
+    result.scan.entry == entry and result.scan.has_border(margins)
+  }
 
   path = folder.resolve_inside(entry.file) catch _ {
     fail bad_file(entry.file, "a scan has to be inside the folder")

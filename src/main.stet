@@ -29,11 +29,16 @@ Options is cli.Cli {
 fn main() -> u8 {
   claim never uses files except [files.read]
 
+  // Unless it was asked for help, or the options were wrong, it goes on to load the scans.
+  claim cli.read<Options>(_, _, _, _, _) called
+  claim after cli.read<Options>(_, _, _, _, _) returned _ { batch.load called }
+
   // What's printed is the report on the scans that were loaded, with the options that were given.
   claim result != 0
     or batch.load never called
     or (last cli.read<Options>(_, _, _, _, _) returned options
-      and last batch.load(_, margins) returned scans
+      and last batch.load(folder, margins) returned scans
+      and identical(folder, options.folder.path())
       and margins == options.border
       and io.printed() is some(out)
       and out

@@ -21,6 +21,7 @@ data Parts {
 
 pub fn write(scans: [Scan], tolerance: u16, limit: Limit) -> Text {
   proved require scan.are_in_session_order(scans)
+  claim compose(scans: scans, tolerance: tolerance, limit: limit) called
 
   parts = compose(scans, tolerance, limit)
   parts.heading

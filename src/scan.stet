@@ -30,6 +30,15 @@ pub spec fn are_in_session_order(scans: [Scan]) -> Bool {
   }
 }
 
+// Whether the picture is exactly what the given border leaves, if one was given.
+pub spec fn Scan.has_border(self, margins: border.Margins?) -> Bool {
+  given = margins else return true
+  @picture.left == given.left
+    and @picture.top == given.top
+    and @picture.right == @width - given.right
+    and @picture.bottom == @height - given.bottom
+}
+
 // Finds the border itself if no margins are given. Returns none if they leave no picture.
 pub fn examine(entry: Entry, grid: Grid, margins: border.Margins?) -> Scan? {
   claim if result is some(scan) { scan.clipped == clipping.measure(grid, scan.picture) }
