@@ -2,12 +2,16 @@
 
 ## Open questions about the spec
 - **What names a negative?** The spec gives a scan's strip, slot and session, but a strip can go back into other slots, so those can't say that two scans are of one negative. The list of scans also has to give a frame.
-- **Is a cut-off tone the fault of the settings?** A scan can't show whether the negative holds more detail there, so all clipping above the limit is taken to be.
+- **Is a cut-off tone the fault of the settings?** A scan can't show whether the negative holds more detail there, so all clipping above the limit is taken to be, except along a thin line. Pure white or black specks still count, since they may be highlights.
 - **What is "the same scanner position"?** It's taken as the same pixel, within a tolerance, in scans of the same size from the same slot. Nothing says how the slots lie on the glass, so different slots are never compared.
+- **Is a scan good if it couldn't be checked for dirt?** A rescan in a slot, or at a size, that only its own strip has used can show no dirt. It's taken as good, so its negative leaves the list even if the dirt is still in it. The report only says that the slot wasn't judged. The alternative is to keep the negative listed until another strip is scanned that way.
+- **Is dirt that creeps one piece?** Each mark is compared with the piece's first, so one that has crept past the tolerance needs two strips of its own, and until then the dirt seems to have gone. Following it from scan to scan would also chain the film's specks together.
+- **Should two files with the same pixels be refused?** They are, unless they have no marks, since a copy would make its damage recur. That also refuses made-up scans with no grain.
+- **Should more kinds of mark be found?** A wide smudge, a speck in the rows of a line, and two lines just 4 to 6 pixels apart are all missed, so dirt like that gets nothing listed. Finding them would also take more of each picture for marks.
 - **A scratch along a whole roll,** such as a camera makes, is at the same position on several strips. By the spec's rule it's blamed on the scanner. If it's still there after cleaning, it's on the film.
 - **A line from the scanner that only one strip has met** follows that strip, so it's called a scratch until another strip shows it, or a rescan lacks it.
 - **How many false alarms are too many?** By the spec's rule, any two specks that coincide on two strips may be blamed. The program asks for longer odds on speckled film, but it weighs each recurrence by itself, so a heavily speckled batch can still have a false piece of dirt, against rule 4. Longer odds would miss more real dirt, against rule 5.
-- **Where does the border end** when a shadow that's cut off runs along the whole of a black border? The pixels can't say. The program makes a guess and shows it, and the user can give the border instead.
+- **Where does the border end** when a shadow that's cut off runs along the whole of a black border? The pixels can't say. The program makes a guess, which `--counts` shows, and the user can give the border instead. A wrong guess breaks rule 3. A dark backdrop, or a flat white sky with snow opposite, is taken for border, so its clipping is missed. These borders are taken for picture, and counted: a wide one on just one side, one that shows inside the holder on two adjoining sides, one behind a holder of its own tone and a gap, and one that slopes by over 1 in 30 (or 1 in 50, on a tiny blurred scan). The alternative is to require `--border`.
 
 ## Rules that must always hold
 1. A mark is blamed on the scanner only if it's at the same position on different strips of film.
@@ -23,15 +27,17 @@ Levels are on a scale of 0 to 255, whatever the scan's depth.
 - Names of strips, frames and slots ignore case, spaces around them and a number's leading zeros.
 - If any scan can't be read, or is outside the folder, there's no report.
 - A file that's listed twice is refused. So are two files with the same pixels, unless they have no marks.
-- A clipped pixel is exactly 0, or exactly the file's white value. Dirt that's pure white counts too.
-- A border is a band within a fifth of black or white, at most a third of the way across, that ends in a straight edge. It needs a band opposite, unless it's within a sixteenth of the scan's edge. Once one is found, bands of its tone on other sides are border too.
-- The picture is a rectangle, which is drawn in to clear a skewed edge or round corners. A skew of just one row is left in it.
+- A clipped pixel is exactly 0, or exactly the file's white value. Dirt that's pure white counts too. A line's pixels are in the counts, but not held against the limit, even if the line is part of the picture.
+- A border is a band within a fifth of black or white, at most a third of the way across, that ends in a straight edge. It needs a band opposite, unless it starts at the scan's edge and takes at most a sixteenth. Once one is found, bands of its tone on other sides are border too.
+- A border goes on past sprocket holes or lettering, if it shows on both sides of them and ends within a fifth of the way across.
+- The picture is a rectangle, which is drawn in to clear a skewed edge or round corners. A thin wedge on just one side is left in it, since it may be a shadow.
 - A speck is at least 20 levels lighter or darker than what's around it, and stands well clear of the grain or detail there. It's narrower than a fortieth of the picture, or than 11 pixels if that's more, so a wide smudge isn't found.
 - A speck that touches the picture's edge, or lies along a line of its own shade, isn't counted.
-- A line stands out by at least 3 levels along two fifths of the picture, and slopes by at most 1 in 50. It's at most 4 pixels thick, or a 300th of the picture if that's more. One within that thickness and 2 more pixels of the picture's edge isn't found.
+- A line stands out by at least 3 levels along two fifths of the picture, and slopes by at most 1 in 50. It's at most 4 pixels thick, or a 300th of the picture if that's more. One within that thickness and 2 more pixels of the picture's edge isn't found, and two of one shade hide each other if they're from that thickness to 2 more pixels apart.
 - Marks are one piece of dirt only if they have the same shade, and about the same size. Size and place are compared with the piece's first mark, so dirt that creeps past the tolerance starts a new piece. Of two marks in a scan that could be one piece, the nearer is.
-- A recurrence isn't blamed on the scanner if the slot's other marks would make one like it by luck in one batch of twenty. So heavily speckled film can need three strips or more. Those other marks are the ones on a single strip, and the ones that recur in under a quarter of the slot's first scans from their first sighting to their last.
-- Those odds are first weighed on each negative's first scan in the slot, so a rescan can't take back what those show. Second scans are only added for a mark that it takes one of them to show, and so on. Nothing is put down to luck if every mark like it in the slot is on two strips.
+- A recurrence isn't blamed on the scanner if its strips' other marks would make one like it by luck in one batch of twenty. So heavily speckled film can need three strips or more. Those other marks are the ones on a single strip, and the ones that recur in under a quarter of the slot's first scans from their first sighting to their last. They count only if they're in over half as many of the strip's frames as the recurrence is. A strip with none is given the share of the slot's strips that have any.
+- A recurrence is split where four or more strips in a row lack it, if luck would bridge that gap one time in twenty. Each part is then weighed, and dated, by itself.
+- Those odds are first weighed on each negative's first scan in the slot, so a rescan can't take back what those show. Second scans are only added for a mark that it takes one of them to show, and so on. Nothing is put down to luck if every mark like it in the slot is on two strips, with no other of its shape within twice the tolerance.
 - A scratch can move across the film by a fiftieth of the scan from frame to frame. It counts in a negative only if every scan of that negative shows it.
 - Dirt that can't be seen in a scan doesn't count against that scan.
 - A speck that doesn't recur on another strip is never a reason to rescan, though it may be loose dust on the film.

@@ -55,9 +55,9 @@ A strip and a frame name a negative, so a rescan has the same two. Sessions are 
 | Option | What it does |
 |-|-|
 | `--counts` | Also lists each scan's border, and its counts of pure black and pure white pixels. |
-| `--border N`, or `LEFT,TOP,RIGHT,BOTTOM` | Gives the film border in pixels, for all scans. Otherwise it's found in each. Use this if `--counts` shows a wrong one, as it will if the scans include sprocket holes. |
-| `--clip-limit PERCENT` | A scan is flawed if more than this much of its picture is pure black, or more than this much is pure white. The default is 1. |
-| `--tolerance PIXELS` | How far a piece of dirt may move between scans. The default is 3. |
+| `--border N`, or `LEFT,TOP,RIGHT,BOTTOM` | Gives the film border in pixels, for all scans. Otherwise it's found in each. Use this if `--counts` shows a wrong one, as it may if the picture is black or white all along an edge. |
+| `--clip-limit PERCENT` | A scan is flawed if more than this much of its picture is pure black, or more than this much is pure white, apart from thin lines such as scratches. The default is 1. |
+| `--tolerance PIXELS` | How far a piece of dirt may move from where it was first seen. The default is 3. |
 
 Positions count from 0 at the scan's top left corner. The exit code is 0 after a report, whatever it says, 1 if the batch can't be read, 2 for a wrong option and 3 if output was lost.
 
@@ -70,16 +70,16 @@ The proofs start from the rows that were read from `scans.csv`, and from the pic
 - **A scratch** is on one strip, and in at least two different frames. Its marks are lines that were found in those scans and aren't blamed on the scanner. Every scan of the negative has a line there too. They line up in an unbroken chain of one direction and shade, with gaps of at most a fiftieth of the scan.
 - **The counts of clipped pixels** are exact for the picture's rectangle, and take in nothing outside it. With `--border`, that rectangle is exactly what the border leaves.
 - **The list** is put in order of session. That keeps every row that was read, and the listed order within a session, and the scans are loaded in that order.
-- **A negative is listed for a rescan** if, and only if, each of its scans shows dirt that was found or is clipped beyond the limit. Its lines name one of those scans, the numbers of just the dirt that it shows, and its counts where they're beyond the limit. A scan that you're told to keep has neither fault.
+- **A negative is listed for a rescan** if, and only if, each of its scans shows dirt that was found or is clipped beyond the limit. The pure pixels of a line don't count toward the limit, and none are left out of a scan with no line. Its lines name one of those scans, the numbers of just the dirt that it shows, and its full counts where they're beyond the limit. A scan that you're told to keep has neither fault.
 - **A piece of dirt is dated** by a scan that shows it, and none of its marks is in an earlier session. That's the session and file on its "first appeared" line.
-- **The program** prints that report, for the scans that it loaded and the options that you gave. It only ever reads files.
+- **The program** prints that report, for the scans that it loaded from your folder and the options that you gave. It only ever reads files.
 
 The claims on the report stop at its lines. Putting them under their headings is only tested.
 
 ## What's only tested
 
-- Reading the list and the scans, finding the border, and finding specks and lines. The last two are estimates, and have been tried only on made-up scans.
-- Which recurrences are blamed when the film has look-alike marks of its own, or when marks are crowded. That's a matter of odds. On made-up film with 40 specks a frame, about one batch in five had a false piece of dirt, whether it had 20 strips or 320.
+- Reading the list and the scans, finding the border, finding specks and lines, and telling which pure pixels are a line's. All but the reading are estimates, and have been tried only on made-up scans.
+- Which recurrences are blamed when the film has look-alike marks of its own, or when marks are crowded, and which sightings are left out of a piece of dirt as chance. That's a matter of odds. On made-up film with 40 specks a frame, between one batch in eight and one in four had a false piece of dirt, with 20 to 320 strips. Among 100 such strips, dirt that lasted 4 scans was found 94% of the time, with the right first and last scan 71% of the time.
 - That rescans don't tip those odds. This is tried on generated batches in which the film shifts and the dirt moves.
 - That no scratch is missed, which is compared with a plain model, and that a scanner's line in a slot that held just one strip isn't called a scratch.
 - The rest of the report: its heading, order and percentages, where a mark is, its strips, the scans before, between and after its sightings as they're printed, the lines on scratches and on what's not judged, and the `--counts` table. The whole output is compared with a plain model's on generated batches of pictures.

@@ -15,7 +15,7 @@ data Options {
   border: border.Margins?,  // the film border, as N or LEFT,TOP,RIGHT,BOTTOM, in place of a guess
   // the percentage of a picture that may be pure black, or pure white
   clip_limit: clipping.Limit = 1,
-  tolerance: u16 = 3,  // how many pixels a piece of dirt may move between scans
+  tolerance: u16 = 3,  // how many pixels a piece of dirt may move from where it was first seen
   counts: Bool,        // also list each scan's border and clipped pixels
 }
 
