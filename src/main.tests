@@ -222,6 +222,48 @@ test "a slot's first scan at a new size isn't called its first scan" with scenar
   })
 }
 
+// A scan with no border, 30 pixels high.
+fn small_photo(width: Size, seed: Int, parts: [(Area, u16)]) -> Grid {
+  var grid = blank(width, 30, 130)
+  add_grain(edit grid, 2, seed)
+  for (part, value) in parts { paint(edit grid, part, value) }
+  grid
+}
+
+const small_dust: (Area, u16) = (area(20, 12, 3, 3), 235)
+
+test "a rescan with a wider crop isn't called good, since the dirt may be in it" with scenarios {
+  scans = [
+    ("a.txt", small_photo(40, 1, [small_dust])),
+    ("b.txt", small_photo(40, 2, [small_dust])),
+    ("a2.txt", small_photo(41, 3, [small_dust])),
+  ]
+  with_batch("a.txt,A,1,1,1\nb.txt,B,1,1,1\na2.txt,A,1,1,2\n", scans, () => {
+    expect run_command("batch") == CommandResult {
+      stdout: """
+        Checked 3 scans of 2 negatives on 2 strips. Rescan 1. Check 1 by eye.
+
+        Worth rescanning
+          Strip B, frame 1 (b.txt)
+            scanner dirt #1
+
+        Check these by eye
+          Strip A, frame 1: a2.txt couldn't be checked for dirt
+
+        Dirt on the scanner
+          #1 in slot 1: a light speck of 3 x 3 pixels at x 21, y 13, on strips A, B
+            first appeared in session 1 (a.txt), the slot's first scan of that size
+            still there in session 1 (b.txt), so clean it before you rescan
+
+        Not judged
+          1 mark can't be traced to the scanner, and may be on the film or part of a picture.
+          Slot 1 has scans of 41 x 30 pixels from just one strip. Finding dirt there takes two.
+
+        """,
+    }
+  })
+}
+
 test "a wrong option is refused" with scenarios {
   with_batch("a,A,1,1,1", [("a", photo(1))], () => {
     expect run_command(
