@@ -23,6 +23,16 @@ pub spec fn is_one_negative(a: Scan, b: Scan) -> Bool {
   a.entry.strip == b.entry.strip and a.entry.frame == b.entry.frame
 }
 
+// Dirt can only be found in a scan if another strip has one of the same size in the same slot.
+pub spec fn is_checked(scan: Scan, scans: [Scan]) -> Bool {
+  any other in scans {
+    other.entry.strip != scan.entry.strip
+      and other.entry.slot == scan.entry.slot
+      and other.width == scan.width
+      and other.height == scan.height
+  }
+}
+
 pub fn advise(scans: [Scan], all_dirt: [Dirt], limit: Limit) -> Advice {
   // Nobody rescans a negative that they already have a good scan of.
   claim every listed in result.rescan {
@@ -51,6 +61,9 @@ pub fn advise(scans: [Scan], all_dirt: [Dirt], limit: Limit) -> Advice {
   claim every kept in result.keep {
     kept < scans.size and not is_flawed(kept, scans, all_dirt, limit)
   }
+
+  // Nobody is told to keep a scan that couldn't be compared with another strip's.
+  claim every kept in result.keep { is_checked(scans[kept], scans) }
 
   // No negative is listed twice, so the list's length is the number to rescan.
   claim result.rescan.all_distinct(listed => listed)

@@ -1,5 +1,5 @@
 // Gathers the files, numbers and sessions that the report gives, so that claims can cover them.
-import ./advice { is_flawed, is_one_negative }
+import ./advice { is_checked, is_flawed, is_one_negative }
 import ./clipping { Limit }
 import ./dirt { Dirt }
 import ./mark { Mark }
@@ -124,7 +124,7 @@ pub fn gather(scans: [Scan], all_dirt: [Dirt], limit: Limit) -> Findings {
 
   claim every kept in result.keep {
     any at, scan in scans {
-      scan.entry == kept and not is_flawed(at, scans, all_dirt, limit)
+      scan.entry == kept and not is_flawed(at, scans, all_dirt, limit) and is_checked(scan, scans)
     }
   }
 

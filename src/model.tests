@@ -88,10 +88,17 @@ fn passes_for_a_scratch(row: Row, rows: [Row]) -> Bool {
     })
 }
 
+// All the scans have one size, so it takes just another strip in the slot.
+fn is_checked(row: Row, rows: [Row]) -> Bool {
+  rows.any(
+    each => each.planted.slot() == row.planted.slot() and each.planted.strip != row.planted.strip
+  )
+}
+
 // Works out the report from what was planted. The rows are in the order of scanning.
 pub fn expected_report(rows: [Row], scratched: [Bool; 3]) -> Text {
-  var rescan = "", keep = "", history = "", damage = "", unjudged = ""
-  var negatives = 0, strips = 0, to_rescan = 0
+  var rescan = "", by_eye = "", keep = "", history = "", damage = "", unjudged = ""
+  var negatives = 0, strips = 0, to_rescan = 0, to_check = 0
   var strays = rows.sum(row => row.planted.has_dirt.count(has => has))
   for strip in 0..3 {
     on_strip = rows.filter(row => row.planted.strip == strip)
@@ -105,7 +112,13 @@ pub fn expected_report(rows: [Row], scratched: [Bool; 3]) -> Text {
         to_rescan += 1
         rescan += "  {latest.planted.negative()} ({latest.file})\n" + expected_faults(latest, rows)
       } else if good.size < takes.size {
-        keep += "  {latest.planted.negative()}: keep {good[good.size - 1].file}\n"
+        if good.last_where(row => is_checked(row, rows)) is some(kept) {
+          keep += "  {latest.planted.negative()}: keep {kept.file}\n"
+        } else {
+          to_check += 1
+          by_eye += "  {latest.planted.negative()}: {good[good.size - 1].file}"
+            + " couldn't be checked for dirt\n"
+        }
       }
     }
   }
@@ -147,9 +160,11 @@ pub fn expected_report(rows: [Row], scratched: [Bool; 3]) -> Text {
 
   var text = "Checked {rows.size.with_noun("scan", "scans")}"
     + " of {negatives.with_noun("negative", "negatives")} on {strips.with_noun("strip", "strips")}."
-    + if to_rescan == 0 { " Nothing to rescan.\n" } else { " Rescan {to_rescan}.\n" }
+    + if to_rescan == 0 { " Nothing to rescan." } else { " Rescan {to_rescan}." }
+  text += if to_check == 0 { "\n" } else { " Check {to_check} by eye.\n" }
   for (title, lines) in [
     ("Worth rescanning", rescan),
+    ("Check these by eye", by_eye),
     ("Already scanned well", keep),
     ("Dirt on the scanner", history),
     ("Damage on the negatives, which another scan won't mend", damage),

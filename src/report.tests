@@ -1,0 +1,71 @@
+import ./drawing { examined, speck }
+
+type Few = Int where 0 <= it <= 2
+type Crop = usual | wider | taller
+
+// A scan in a batch of few negatives, so that most have rescans.
+data Take { strip: Few, is_frame_10: Bool, is_in_slot_2: Bool, crop: Crop, fault: Fault? }
+type Fault = dust | glare
+type Takes = List<Take> where 2 <= it.size <= 10
+
+fn Take.frame(self) -> Int {
+  if @is_frame_10 { 10 } else { 9 }
+}
+
+fn Take.scan(self, at: Size) -> Scan {
+  marks: List<Mark> = if @fault == :dust { [speck(50, 50)] } else { [] }
+  var made = examined("{@strip} {@frame()} {1 + Int(@is_in_slot_2)}", marks)
+  made.entry.file = "f{at}"
+  made.width += Int(@crop is :wider)
+  made.height += Int(@crop is :taller)
+  if @fault == :glare { made.clipped.highlights = 9000 }
+  made
+}
+
+fn Take.is_compared_with(self, other: Take) -> Bool {
+  @strip != other.strip and @is_in_slot_2 == other.is_in_slot_2 and @crop == other.crop
+}
+
+// Dust is only found if another strip shows it too.
+fn Take.has_no_flaw(self, takes: [Take]) -> Bool {
+  fault = @fault else return true
+  fault is :dust and not takes.any(other => @is_compared_with(other) and other.fault == :dust)
+}
+
+fn negatives_under(title: Str, text: Str) -> List<Text> {
+  part = text.split_text("\n\n").first_where(each => each.starts_with("{title}\n")) else return []
+  part.lines().filter(line => line.starts_with("  Strip")).map(line => "{line.trim()}")
+}
+
+test "a negative with a flawed scan is under the one heading that its scans call for" (
+  takes: Takes,
+) {
+  var rescan = List<Text>(), by_eye = List<Text>(), keep = List<Text>()
+  for strip in 0..3 {
+    for frame in [9, 10] {
+      own = List
+        .filled_by(takes.size, at => at)
+        .filter(at => takes[at].strip == strip and takes[at].frame() == frame)
+      flawless = own.filter(at => takes[at].has_no_flaw(takes))
+      checked = flawless.filter(at => takes.any(other => takes[at].is_compared_with(other)))
+      if flawless.size == own.size { continue }
+      name = "Strip {strip}, frame {frame}"
+      if checked.last() is some(at) {
+        keep.push("{name}: keep f{at}")
+      } else if flawless.last() is some(at) {
+        by_eye.push("{name}: f{at} couldn't be checked for dirt")
+      } else {
+        rescan.push("{name} (f{own[own.size - 1]})")
+      }
+    }
+  }
+
+  text = write(List.filled_by(takes.size, at => takes[at].scan(at)), 3, 1)
+  expect negatives_under("Already scanned well", text) == keep
+  expect negatives_under("Check these by eye", text) == by_eye
+  expect negatives_under("Worth rescanning", text) == rescan
+
+  verdict = if rescan.is_empty() { "Nothing to rescan." } else { "Rescan {rescan.size}." }
+  reminder = if by_eye.is_empty() { "" } else { " Check {by_eye.size} by eye." }
+  expect text.lines()[0].ends_with(verdict + reminder)
+}
