@@ -4,7 +4,6 @@
 - **What names a negative?** The spec gives a scan's strip, slot and session, but a strip can go back into other slots, so those can't say that two scans are of one negative. The list of scans also has to give a frame.
 - **Is a cut-off tone the fault of the settings?** A scan can't show whether the negative holds more detail there, so all clipping above the limit is taken to be, except along a thin line. Pure white or black specks still count, since they may be highlights.
 - **What is "the same scanner position"?** It's taken as the same pixel, within a tolerance, in scans of the same size from the same slot. Nothing says how the slots lie on the glass, so different slots are never compared.
-- **Is a scan good if it couldn't be checked for dirt?** A rescan in a slot, or at a size, that only its own strip has used can show no dirt. It's taken as good, so its negative leaves the list even if the dirt is still in it. The report only says that the slot wasn't judged. The alternative is to keep the negative listed until another strip is scanned that way.
 - **Is dirt that creeps one piece?** Each mark is compared with the piece's first, so one that has crept past the tolerance needs two strips of its own, and until then the dirt seems to have gone. Following it from scan to scan would also chain the film's specks together.
 - **Should two files with the same pixels be refused?** They are, unless they have no marks, since a copy would make its damage recur. That also refuses made-up scans with no grain.
 - **Should more kinds of mark be found?** A wide smudge, a speck in the rows of a line, and two lines just 4 to 6 pixels apart are all missed, so dirt like that gets nothing listed. Finding them would also take more of each picture for marks.
@@ -17,10 +16,12 @@
 1. A mark is blamed on the scanner only if it's at the same position on different strips of film.
 2. Two scans of one negative never count as two pieces of evidence, for dirt or for a scratch.
 3. The counts of clipped pixels are exact, and the film border is never in them.
-4. I'm told to rescan a negative only if another scan could improve it: never for damage on the film, and never if I already have a good scan of it.
-5. A negative whose every scan has scanner dirt or clipping is never left off the list.
+4. I'm told to rescan a negative only if another scan could improve it: never for damage on the film, and never if I already have a scan of it with no flaw found.
+5. A negative that has scanner dirt or clipping found in every scan is never left off the list.
 6. A piece of dirt is dated by the earliest session that shows it, however my list is sorted.
 7. My scans are never changed.
+8. I'm never told to keep a scan that couldn't be compared with another strip's.
+9. A negative that has a flawed scan is under exactly one of the three headings on negatives.
 
 ## Other rules
 Levels are on a scale of 0 to 255, whatever the scan's depth.

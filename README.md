@@ -41,6 +41,16 @@ That prints:
     Not judged
       2 marks can't be traced to the scanner, and may be on the film or part of a picture.
 
+A scan is *flawed* if it shows scanner dirt or is cut off. It's *checked* if another strip has a scan of the same size in the same slot, in any session. A negative that has a flawed scan is under one of three headings:
+
+| Heading | When | The scan that's named |
+|-|-|-|
+| Worth rescanning | All of its scans are flawed. | Its latest. |
+| Check these by eye | It has scans with no flaw found, but none of those is checked, so dirt may still be in them. | The latest of those. |
+| Already scanned well | It has a checked scan with no flaw found. | The latest such scan. |
+
+Even in a checked scan, dirt that no other strip shows isn't found.
+
 ## Your own scans
 
 Put them in a folder, as positives, in gray PGM files (plain or binary, up to 16 bits) or as text with a row of numbers from 0 to 255 on each line. Scan each slot with the same resolution and crop every time, since only scans of one size from one slot are compared for dirt. Beside them, write `scans.csv`:

@@ -3,10 +3,12 @@ import ./clipping { Limit }
 import ./dirt { Dirt }
 import ./scan { Scan }
 
-// Scans are given by their place in the order of scanning.
+// Scans are given by their place in the order of scanning. A good scan is checked, and has no flaw.
+// A negative with no flawed scan is in none of these lists.
 pub data Advice {
-  rescan: List<Size>,  // the latest scan of each negative that has no good one
-  keep: List<Size>,    // the latest good scan of each negative that also has a flawed one
+  rescan: List<Size>,  // the latest scan of each negative that has only flawed ones
+  by_eye: List<Size>,  // the latest scan with no flaw, if none of those is checked
+  keep: List<Size>,    // the latest good scan
 }
 
 pub spec fn is_flawed(at: Int, scans: [Scan], all_dirt: [Dirt], limit: Limit) -> Bool {
@@ -34,14 +36,14 @@ pub spec fn is_checked(scan: Scan, scans: [Scan]) -> Bool {
 }
 
 pub fn advise(scans: [Scan], all_dirt: [Dirt], limit: Limit) -> Advice {
-  // Nobody rescans a negative that they already have a good scan of.
+  // Nobody rescans a negative that they already have a scan of with no flaw.
   claim every listed in result.rescan {
     listed < scans.size and every at in 0..scans.size {
       if is_one_negative(scans[at], scans[listed]) { is_flawed(at, scans, all_dirt, limit) }
     }
   }
 
-  // Every negative is listed, by its latest scan, unless it has a good scan.
+  // Every negative is listed, by its latest scan, unless it has a scan with no flaw.
   claim every latest in 0..scans.size {
     result.rescan.has(latest) or any at in 0..scans.size {
       is_one_negative(scans[at], scans[latest])
@@ -72,18 +74,22 @@ pub fn advise(scans: [Scan], all_dirt: [Dirt], limit: Limit) -> Advice {
   }
 
   flawed = List.filled_by(scans.size, at => has_flaw(at, scans, all_dirt, limit))
+  views = scan.checked_views(scans)
+  checked = scans.map(scan => views.has(scan.view()))
   places: List<Size> = List.filled_by(scans.size, at => at)
-  var advice = Advice { rescan: [], keep: [] }
+  var advice = Advice { rescan: [], by_eye: [], keep: [] }
   for at, scan in scans {
     invariant advice.rescan.all_distinct(listed => listed)
       and every listed in advice.rescan { listed < at }
 
     takes = places.filter(other => scans[other].is_same_negative(scan))
     if takes.all(other => flawed[other] and other <= at) { advice.rescan.push(at) }
-    if not flawed[at]
-        and takes.any(other => flawed[other])
-        and takes.all(other => flawed[other] or other <= at) {
-      advice.keep.push(at)
+    if flawed[at] or not takes.any(other => flawed[other]) { continue }
+
+    latest_good = takes.last_where(other => checked[other] and not flawed[other])
+    if latest_good == at { advice.keep.push(at) }
+    if latest_good is none and takes.all(other => flawed[other] or other <= at) {
+      advice.by_eye.push(at)
     }
   }
 

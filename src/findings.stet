@@ -23,7 +23,12 @@ pub data History {
 }
 
 // Dirt is numbered from 1, by its place in `histories`.
-pub data Findings { rescans: List<Rescan>, keep: List<Entry>, histories: List<History> }
+pub data Findings {
+  rescans: List<Rescan>,
+  by_eye: List<Entry>,
+  keep: List<Entry>,
+  histories: List<History>,
+}
 
 spec fn shows(at: Int, piece: Dirt) -> Bool {
   piece.first.scan == at or any seen in piece.later { seen.scan == at }
@@ -107,7 +112,7 @@ pub fn gather(scans: [Scan], all_dirt: [Dirt], limit: Limit) -> Findings {
   proved require scan.are_in_session_order(scans)
   proved require every piece in all_dirt { piece.is_in_order(scans) }
 
-  // A negative is listed just when it has no good scan, and then once.
+  // A negative is listed just when all of its scans are flawed, and then once.
   claim every scan in scans {
     (any rescan in result.rescans {
       rescan.entry.strip == scan.entry.strip and rescan.entry.frame == scan.entry.frame
@@ -132,7 +137,13 @@ pub fn gather(scans: [Scan], all_dirt: [Dirt], limit: Limit) -> Findings {
     and every index, history in result.histories { tells(history, all_dirt[index], scans) }
 
   chosen = advice.advise(scans, all_dirt, limit)
-  var found = Findings { rescans: [], keep: chosen.keep.map(at => scans[at].entry), histories: [] }
+  var found = Findings {
+    rescans: [],
+    by_eye: chosen.by_eye.map(at => scans[at].entry),
+    keep: chosen.keep.map(at => scans[at].entry),
+    histories: [],
+  }
+
   for done, at in chosen.rescan {
     invariant found.rescans.size == done and every index, rescan in found.rescans {
       describes(rescan, chosen.rescan[index], scans, all_dirt, limit)

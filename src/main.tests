@@ -264,6 +264,93 @@ test "a rescan with a wider crop isn't called good, since the dirt may be in it"
   })
 }
 
+const small_glare: (Area, u16) = (area(8, 8, 14, 12), 255)
+
+test "a scan is checked by a strip that's scanned in a later session" with scenarios {
+  scans = [
+    ("a.txt", small_photo(40, 1, [small_glare])),
+    ("a2.txt", small_photo(41, 2, [])),
+    ("b.txt", small_photo(41, 3, [])),
+  ]
+  with_batch("a.txt,A,1,1,1\na2.txt,A,1,1,2\nb.txt,B,1,1,3\n", scans, () => {
+    expect run_command("batch") == CommandResult {
+      stdout: """
+        Checked 3 scans of 2 negatives on 2 strips. Nothing to rescan.
+
+        Already scanned well
+          Strip A, frame 1: keep a2.txt
+
+        Not judged
+          Slot 1 has scans of 40 x 30 pixels from just one strip. Finding dirt there takes two.
+
+        """,
+    }
+  })
+}
+
+test "the scans to check by eye are the latest with no flaw, in film order" with scenarios {
+  rows = "a10.txt,A,10,1,1\na2.txt,A,2,1,1\na10-again.txt,A,10,1,2\na2-again.txt,A,2,1,2\n"
+    + "a10-third.txt,A,10,1,3\na3.txt,A,3,1,3\n"
+  scans = [
+    ("a10.txt", small_photo(40, 1, [small_glare])),
+    ("a2.txt", small_photo(40, 2, [])),
+    ("a10-again.txt", small_photo(40, 3, [])),
+    ("a2-again.txt", small_photo(40, 4, [small_glare])),
+    ("a10-third.txt", small_photo(40, 5, [])),
+    ("a3.txt", small_photo(40, 6, [])),
+  ]
+  with_batch(rows, scans, () => {
+    expect run_command("batch") == CommandResult {
+      stdout: """
+        Checked 6 scans of 3 negatives on 1 strip. Nothing to rescan. Check 2 by eye.
+
+        Check these by eye
+          Strip A, frame 2: a2.txt couldn't be checked for dirt
+          Strip A, frame 10: a10-third.txt couldn't be checked for dirt
+
+        Not judged
+          Slot 1 has scans of 40 x 30 pixels from just one strip. Finding dirt there takes two.
+
+        """,
+    }
+  })
+}
+
+test "a checked scan is kept, even if an unchecked one came after it" with scenarios {
+  rows = "a.txt,A,1,1,1\nb.txt,B,1,1,1\nc.txt,C,1,1,1\n"
+    + "a2.txt,A,1,1,2\na3.txt,A,1,2,3\nb2.txt,B,1,3,3\n"
+  scans = [
+    ("a.txt", small_photo(40, 1, [small_glare])),
+    ("b.txt", small_photo(40, 2, [small_glare])),
+    ("c.txt", small_photo(40, 3, [small_glare])),
+    ("a2.txt", small_photo(40, 4, [])),
+    ("a3.txt", small_photo(40, 5, [])),
+    ("b2.txt", small_photo(40, 6, [])),
+  ]
+  with_batch(rows, scans, () => {
+    expect run_command("batch") == CommandResult {
+      stdout: """
+        Checked 6 scans of 3 negatives on 3 strips. Rescan 1. Check 1 by eye.
+
+        Worth rescanning
+          Strip C, frame 1 (c.txt)
+            highlights cut off: 168 of 1,200 pixels (14.00%)
+
+        Check these by eye
+          Strip B, frame 1: b2.txt couldn't be checked for dirt
+
+        Already scanned well
+          Strip A, frame 1: keep a2.txt
+
+        Not judged
+          Slot 2 has scans of 40 x 30 pixels from just one strip. Finding dirt there takes two.
+          Slot 3 has scans of 40 x 30 pixels from just one strip. Finding dirt there takes two.
+
+        """,
+    }
+  })
+}
+
 test "a wrong option is refused" with scenarios {
   with_batch("a,A,1,1,1", [("a", photo(1))], () => {
     expect run_command(

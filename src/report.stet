@@ -5,7 +5,7 @@ import ./clipping { Limit, Percent }
 import ./dirt { Dirt }
 import ./findings { History, Rescan, Share }
 import ./mark { Mark }
-import ./scan { Scan, View }
+import ./scan { Scan }
 import ./scan_list { Entry }
 import ./scratches { Scratch }
 
@@ -13,6 +13,7 @@ import ./scratches { Scratch }
 data Parts {
   heading: Text,
   rescan: List<Text>,
+  by_eye: List<Text>,
   keep: List<Text>,
   dirt: List<Text>,
   damage: List<Text>,
@@ -26,6 +27,7 @@ pub fn write(scans: [Scan], tolerance: u16, limit: Limit) -> Text {
   parts = compose(scans, tolerance, limit)
   parts.heading
     + section("Worth rescanning", parts.rescan)
+    + section("Check these by eye", parts.by_eye)
     + section("Already scanned well", parts.keep)
     + section("Dirt on the scanner", parts.dirt)
     + section("Damage on the negatives, which another scan won't mend", parts.damage)
@@ -46,8 +48,9 @@ fn compose(scans: [Scan], tolerance: u16, limit: Limit) -> Parts {
   all_scratches = scratches.find(scans, all_dirt, tolerance)
   found = findings.gather(scans, all_dirt, limit)
   Parts {
-    heading: heading(scans, found.rescans.size),
+    heading: heading(scans, found.rescans.size, found.by_eye.size),
     rescan: rescan_list(found.rescans),
+    by_eye: found.by_eye.sorted_by(entry => film_order(entry)).map(entry => by_eye_line(entry)),
     keep: found.keep.sorted_by(entry => film_order(entry)).map(entry => keep_line(entry)),
     dirt: dirt_lines(found.histories),
     damage: all_scratches.map(scratch => scratch_line(scratch, scans)),
@@ -60,13 +63,14 @@ fn section(title: Str, lines: [Text]) -> Text {
   "\n{title}\n" + lines.map(line => "  {printf.replace_control_chars(line)}\n").join("")
 }
 
-fn heading(scans: [Scan], to_rescan: Size) -> Text {
+fn heading(scans: [Scan], to_rescan: Size, to_check: Size) -> Text {
   negatives = Set.of(scans.map(scan => (scan.entry.strip, scan.entry.frame))).size
   strips = Set.of(scans.map(scan => scan.entry.strip)).size
   verdict = if to_rescan == 0 { "Nothing to rescan" } else { "Rescan {to_rescan}" }
+  reminder = if to_check == 0 { "" } else { " Check {to_check} by eye." }
   "Checked {scans.size.with_noun("scan", "scans")}"
     + " of {negatives.with_noun("negative", "negatives")}"
-    + " on {strips.with_noun("strip", "strips")}. {verdict}.\n"
+    + " on {strips.with_noun("strip", "strips")}. {verdict}.{reminder}\n"
 }
 
 fn negative(entry: Entry) -> Text { "Strip {entry.strip}, frame {entry.frame}" }
@@ -133,6 +137,10 @@ fn amount(share: Share) -> Text {
   Share { clipped, pixels } = share
   percent = Percent.from_ratio(100 * clipped, pixels, :half_up) else panic("it's at most 100%")
   "{clipped.with_commas()} of {pixels.with_commas()} pixels ({percent}%)"
+}
+
+fn by_eye_line(entry: Entry) -> Text {
+  "{negative(entry)}: {entry.file} couldn't be checked for dirt"
 }
 
 fn keep_line(entry: Entry) -> Text {
@@ -220,13 +228,9 @@ fn stray_lines(scans: [Scan], all_dirt: [Dirt], all_scratches: [Scratch]) -> Lis
 }
 
 fn lone_view_lines(scans: [Scan]) -> List<Text> {
-  var strips = Map<View, Set<Text>>()
-  for scan in scans {
-    strips.get_or_insert(scan.view(), Set()).add(scan.entry.strip)
-  }
-
-  strips.filter_map((view, names) => {
-    if names.size > 1 { return none }
+  checked = scan.checked_views(scans)
+  Set.of(scans.map(scan => scan.view())).filter_map(view => {
+    if checked.has(view) { return none }
     "Slot {view.slot} has scans of {view.width} x {view.height} pixels from just one strip."
       + " Finding dirt there takes two."
   })

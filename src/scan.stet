@@ -87,3 +87,15 @@ pub fn Scan.view(self) -> View { View { slot: @entry.slot, width: @width, height
 pub fn Scan.is_same_negative(self, other: Scan) -> Bool {
   @entry.strip == other.entry.strip and @entry.frame == other.entry.frame
 }
+
+// The views that have held two strips or more, which are the only ones where dirt can be found.
+pub fn checked_views(scans: [Scan]) -> Set<View> {
+  var first_strips = Map<View, Text>(), views = Set<View>()
+  for scan in scans {
+    if first_strips.get_or_insert(scan.view(), scan.entry.strip) != scan.entry.strip {
+      views.add(scan.view())
+    }
+  }
+
+  views
+}
