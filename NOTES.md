@@ -1,44 +1,45 @@
 # Notes
 
 ## Open questions about the spec
-- **What names a negative?** The spec gives a scan's strip, slot and session, but a strip can go back into other slots, so those can't say that two scans are of one negative. The list of scans also has to give a frame.
-- **Is a cut-off tone the fault of the settings?** A scan can't show whether the negative holds more detail there, so all clipping above the limit is taken to be, except along a thin line. Pure white or black specks still count, since they may be highlights.
-- **What is "the same scanner position"?** It's taken as the same pixel, within a tolerance, in scans of the same size from the same slot. Nothing says how the slots lie on the glass, so different slots are never compared.
-- **Is dirt that creeps one piece?** Each mark is compared with the piece's first, so one that has crept past the tolerance needs two strips of its own, and until then the dirt seems to have gone. Following it from scan to scan would also chain the film's specks together.
-- **Should two files with the same pixels be refused?** They are, unless they have no marks, since a copy would make its damage recur. That also refuses made-up scans with no grain.
-- **Should more kinds of mark be found?** A wide smudge, a speck in the rows of a line, and two lines just 4 to 6 pixels apart are all missed, so dirt like that gets nothing listed. Finding them would also take more of each picture for marks.
-- **A scratch along a whole roll,** such as a camera makes, is at the same position on several strips. By the spec's rule it's blamed on the scanner. If it's still there after cleaning, it's on the film.
-- **A line from the scanner that only one strip has met** follows that strip, so it's called a scratch until another strip shows it, or a rescan lacks it.
-- **How many false alarms are too many?** By the spec's rule, any two specks that coincide on two strips may be blamed. The program asks for longer odds on speckled film, but it weighs each recurrence by itself, so a heavily speckled batch can still have a false piece of dirt, against rule 4. Longer odds would miss more real dirt, against rule 5.
-- **Where does the border end** when a shadow that's cut off runs along the whole of a black border? The pixels can't say. The program makes a guess, which `--counts` shows, and the user can give the border instead. A wrong guess breaks rule 3. A dark backdrop, or a flat white sky with snow opposite, is taken for border, so its clipping is missed. These borders are taken for picture, and counted: a wide one on just one side, one that shows inside the holder on two adjoining sides, one behind a holder of its own tone and a gap, and one that slopes by over 1 in 30 (or 1 in 50, on a tiny blurred scan). The alternative is to require `--border`.
+None.
 
 ## Rules that must always hold
 1. A mark is blamed on the scanner only if it's at the same position on different strips of film.
 2. Two scans of one negative never count as two pieces of evidence, for dirt or for a scratch.
-3. The counts of clipped pixels are exact, and the film border is never in them.
+3. The counts of clipped pixels are exact, and the film border is never in them. Where I give no border, that's the one that was guessed.
 4. I'm told to rescan a negative only if another scan could improve it: never for damage on the film, and never if I already have a scan of it with no flaw found.
 5. A negative that has scanner dirt or clipping found in every scan is never left off the list.
 6. A piece of dirt is dated by the earliest session that shows it, however my list is sorted.
 7. My scans are never changed.
 8. I'm never told to keep a scan that couldn't be compared with another strip's.
 9. A negative that has a flawed scan is under exactly one of the three headings on negatives.
+10. A scan's counts are exact for the border that I gave it, and that border changes no other scan's counts.
 
 ## Other rules
 Levels are on a scale of 0 to 255, whatever the scan's depth.
+- A negative is named by its strip and frame, since a strip can go back into other slots.
+- The same scanner position is the same pixel, within the tolerance, in scans of one size from one slot. Different slots are never compared.
 - Names of strips, frames and slots ignore case, spaces around them and a number's leading zeros.
 - If any scan can't be read, or is outside the folder, there's no report.
-- A file that's listed twice is refused. So are two files with the same pixels, unless they have no marks.
+- A file that's listed twice is refused. So are two files with the same pixels, unless neither has a mark. That includes made-up scans with no grain.
 - A clipped pixel is exactly 0, or exactly the file's white value. Dirt that's pure white counts too. A line's pixels are in the counts, but not held against the limit, even if the line is part of the picture.
-- A border is a band within a fifth of black or white, at most a third of the way across, that ends in a straight edge. It needs a band opposite, unless it starts at the scan's edge and takes at most a sixteenth. Once one is found, bands of its tone on other sides are border too.
+- All clipping above the limit is put down to the settings, since a scan can't show whether the negative holds more detail there.
+- A scan's border is its `border` cell in scans.csv, or if that's blank `--border`, or else a guess. It holds for finding marks as well as for the counts. It doesn't change the scan's size, or which scans it's compared with.
+- A `border` cell has the forms of `--border`, so it has no spaces inside. Any other is refused by its line's number, and one that leaves no picture by its scan's file.
+- A guessed border is a band within a fifth of black or white, at most a third of the way across, that ends in a straight edge. It needs a band opposite, unless it starts at the scan's edge and takes at most a sixteenth. Once one is found, bands of its tone on other sides are border too.
 - A border goes on past sprocket holes or lettering, if it shows on both sides of them and ends within a fifth of the way across.
 - The picture is a rectangle, which is drawn in to clear a skewed edge or round corners. A thin wedge on just one side is left in it, since it may be a shadow.
+- The guess can be wrong. A dark backdrop, or a flat white sky with snow opposite, is taken for border, so its clipping is missed. These borders are taken for picture, and counted: a wide one on just one side, one that shows inside the holder on two adjoining sides, one behind a holder of its own tone and a gap, and one that slopes by over 1 in 30 (or 1 in 50, on a tiny blurred scan).
 - A speck is at least 20 levels lighter or darker than what's around it, and stands well clear of the grain or detail there. It's narrower than a fortieth of the picture, or than 11 pixels if that's more, so a wide smudge isn't found.
 - A speck that touches the picture's edge, or lies along a line of its own shade, isn't counted.
 - A line stands out by at least 3 levels along two fifths of the picture, and slopes by at most 1 in 50. It's at most 4 pixels thick, or a 300th of the picture if that's more. One within that thickness and 2 more pixels of the picture's edge isn't found, and two of one shade hide each other if they're from that thickness to 2 more pixels apart.
-- Marks are one piece of dirt only if they have the same shade, and about the same size. Size and place are compared with the piece's first mark, so dirt that creeps past the tolerance starts a new piece. Of two marks in a scan that could be one piece, the nearer is.
+- Marks are one piece of dirt only if they have the same shade, and about the same size. Size and place are compared with the piece's first mark, so dirt that creeps past the tolerance starts a new piece, and seems to have gone until two strips show it there. Of two marks in a scan that could be one piece, the nearer is.
 - A recurrence isn't blamed on the scanner if its strips' other marks would make one like it by luck in one batch of twenty. So heavily speckled film can need three strips or more. Those other marks are the ones on a single strip, and the ones that recur in under a quarter of the slot's first scans from their first sighting to their last. They count only if they're in over half as many of the strip's frames as the recurrence is. A strip with none is given the share of the slot's strips that have any.
+- Each recurrence is weighed by itself, so a heavily speckled batch can still have a false piece of dirt. That's an accepted limit on rule 4, at the rate that README.md gives, since longer odds would miss more real dirt.
 - A recurrence is split where four or more strips in a row lack it, if luck would bridge that gap one time in twenty. Each part is then weighed, and dated, by itself.
 - Those odds are first weighed on each negative's first scan in the slot, so a rescan can't take back what those show. Second scans are only added for a mark that it takes one of them to show, and so on. Nothing is put down to luck if every mark like it in the slot is on two strips, with no other of its shape within twice the tolerance.
 - A scratch can move across the film by a fiftieth of the scan from frame to frame. It counts in a negative only if every scan of that negative shows it.
+- A scratch along a whole roll, such as a camera makes, is at one position on several strips, so it's blamed on the scanner. If it's still there after cleaning, it's on the film.
+- A line from the scanner that only one strip has met is called a scratch, until another strip shows it or a rescan lacks it.
 - Dirt that can't be seen in a scan doesn't count against that scan.
 - A speck that doesn't recur on another strip is never a reason to rescan, though it may be loose dust on the film.

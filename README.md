@@ -94,4 +94,4 @@ The claims on the report stop at its lines. Putting them under their headings is
 - That no scratch is missed, which is compared with a plain model, and that a scanner's line in a slot that held just one strip isn't called a scratch.
 - The rest of the report: its heading, order and percentages, where a mark is, its strips, the scans before, between and after its sightings as they're printed, the lines on scratches and on what's not judged, and the `--counts` table. The whole output is compared with a plain model's on generated batches of pictures.
 
-The limits in package.stet, which are enforced as it runs, let it read the given folder and write no file. NOTES.md has the open questions, and the rules for what counts as a mark or a border.
+The limits in package.stet, which are enforced as it runs, let it read the given folder and write no file. NOTES.md has the rules for what counts as a mark or a border, and their limits.
