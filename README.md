@@ -62,10 +62,19 @@ Put them in a folder, as positives, in gray PGM files (plain or binary, up to 16
 
 A strip and a frame name a negative, so a rescan has the same two. Sessions are all dates or all numbers. Within a session, list the scans in the order that you made them.
 
+The film border is guessed in each scan. The guess may be wrong if the picture is black or white all along an edge, or has a wide border on just one side. If `--counts` shows a wrong one, give the right one in an optional column, `border`:
+
+    file,strip,frame,slot,session,border
+    a1.pgm,A,1,1,2027-01-02,"30,0,0,0"
+    a2.pgm,A,2,2,2027-01-02,12
+    a3.pgm,A,3,3,2027-01-02,
+
+A cell is one number of pixels, or LEFT,TOP,RIGHT,BOTTOM, which needs quotes where commas separate the columns. 0 means that there's no border. It outranks `--border`, and a scan with a blank cell has `--border` if that's given, or else the guess.
+
 | Option | What it does |
 |-|-|
 | `--counts` | Also lists each scan's border, and its counts of pure black and pure white pixels. |
-| `--border N`, or `LEFT,TOP,RIGHT,BOTTOM` | Gives the film border in pixels, for all scans. Otherwise it's found in each. Use this if `--counts` shows a wrong one, as it may if the picture is black or white all along an edge. |
+| `--border N`, or `LEFT,TOP,RIGHT,BOTTOM` | Gives the film border in pixels, in place of the guess, for all scans that have none in `scans.csv`. |
 | `--clip-limit PERCENT` | A scan is flawed if more than this much of its picture is pure black, or more than this much is pure white, apart from thin lines such as scratches. The default is 1. |
 | `--tolerance PIXELS` | How far a piece of dirt may move from where it was first seen. The default is 3. |
 

@@ -80,8 +80,11 @@ fn load_scan(folder: Path, entry: Entry, margins: Margins?) -> Loaded {
 
   bytes = io.read(path) catch e { fail bad_file(entry.file, "{e.reason}") }
   grid = scan_file.parse(bytes) catch e { fail bad_file(entry.file, e.message()) }
-  examined =
-    scan.examine(entry, grid, margins) else fail bad_file(entry.file, "--border leaves no picture")
+  examined = scan.examine(entry, grid, margins) else {
+    culprit = if entry.border is none { "--border" } else { "its border in {list_name}" }
+    fail bad_file(entry.file, "{culprit} leaves no picture")
+  }
+
   Loaded { scan: examined, fingerprint: fingerprint(grid) }
 }
 

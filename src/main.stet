@@ -9,7 +9,8 @@ import ./report
 // Says which negatives are worth scanning again.
 //
 // FOLDER holds the scans, as gray PGM files or grids of numbers, and scans.csv, which lists them
-// under the columns file, strip, frame, slot and session.
+// under the columns file, strip, frame, slot and session. An optional column, border, gives one
+// scan's border in the forms of --border, and outranks it.
 data Options {
   folder: cli.File,
   border: border.Margins?,  // the film border, as N or LEFT,TOP,RIGHT,BOTTOM, in place of a guess

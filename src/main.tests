@@ -5,6 +5,7 @@ import ./grid { Area, Grid }
 import ./model { Planted, Row }
 
 const header = "file,strip,frame,slot,session\n"
+const border_header = "file,strip,frame,slot,session,border\n"
 
 // A picture of 100 x 60 inside a black border. Each seed gives other grain.
 fn photo(seed: Int) -> Grid {
@@ -15,7 +16,11 @@ fn photo(seed: Int) -> Grid {
 }
 
 fn with_batch(rows: Str, scans: [(Str, Grid)], scene: fn()) {
-  scenarios.run(main, autostart: false, files: [("batch/scans.csv", header + rows)], () => {
+  with_list(header + rows, scans, scene)
+}
+
+fn with_list(list: Str, scans: [(Str, Grid)], scene: fn()) {
+  scenarios.run(main, autostart: false, files: [("batch/scans.csv", list)], () => {
     for (name, grid) in scans { write_file("batch/{name}", pgm(grid)) }
     scene()
   })
@@ -348,6 +353,129 @@ test "a checked scan is kept, even if an unchecked one came after it" with scena
 
         """,
     }
+  })
+}
+
+// A scan of 40 x 30 that's pure black outside the area.
+fn black_around(inside: Area, seed: Int) -> Grid {
+  var grid = blank(40, 30, 0)
+  paint(edit grid, inside, 130)
+  add_grain(edit grid, 2, seed)
+  grid
+}
+
+test "a scan's own border puts a wrong guess right" with scenarios {
+  rows = "a.txt,A,1,1,1,\"6,0,0,0\"\nb.txt,B,1,1,1,2\nc.txt,C,1,1,1,\n"
+  scans = [
+    ("a.txt", black_around(area(6, 0, 34, 30), 1)),
+    ("b.txt", black_around(area(2, 2, 36, 18), 2)),
+    ("c.txt", black_around(area(3, 3, 34, 24), 3)),
+  ]
+  with_list(border_header + rows, scans, () => {
+    expect run_command("batch --counts") == CommandResult {
+      stdout: """
+        Checked 3 scans of 3 negatives on 3 strips. Rescan 1.
+
+        Worth rescanning
+          Strip B, frame 1 (b.txt)
+            shadows cut off: 288 of 936 pixels (30.77%)
+
+        File   Strip  Frame  Slot  Session  Border   Pixels  Black  White
+        a.txt  A      1      1     1        6,0,0,0   1,020      0      0
+        b.txt  B      1      1     1        2,2,2,2     936    288      0
+        c.txt  C      1      1     1        3,3,3,3     816      0      0
+
+        """,
+    }
+  })
+}
+
+test "a scan's own border outranks --border, unless it's blank" with scenarios {
+  list = "file;strip;frame;slot;session;border\n"
+    + "a.txt;A;1;1;2;0\nb.txt;B;1;1;1; \nc.txt;C;1;1;1; 6,0,0,0 \n"
+  scans = [
+    ("a.txt", black_around(area(2, 2, 36, 26), 1)),
+    ("b.txt", black_around(area(2, 2, 36, 26), 2)),
+    ("c.txt", black_around(area(6, 0, 34, 30), 3)),
+  ]
+  with_list(list, scans, () => {
+    expect run_command("batch --border 4 --counts") == CommandResult {
+      stdout: """
+        Checked 3 scans of 3 negatives on 3 strips. Rescan 1.
+
+        Worth rescanning
+          Strip A, frame 1 (a.txt)
+            shadows cut off: 264 of 1,200 pixels (22.00%)
+
+        File   Strip  Frame  Slot  Session  Border   Pixels  Black  White
+        b.txt  B      1      1     1        4,4,4,4     704      0      0
+        c.txt  C      1      1     1        6,0,0,0   1,020      0      0
+        a.txt  A      1      1     2        0,0,0,0   1,200    264      0
+
+        """,
+    }
+  })
+}
+
+test "a border that's wrong, or leaves no picture, gives no report" with scenarios {
+  scans = ["a.txt", "b.txt", "narrow.txt"].map(name => (name, small_photo(40, 1, [])))
+  with_list(border_header + "a.txt,A,1,1,1,2\nb.txt,B,1,1,1,\"2,2\"\n", scans, () => {
+    expect run_command("batch")
+      == refusal("scans.csv: line 3: a border is a number of pixels, or LEFT,TOP,RIGHT,BOTTOM")
+
+    write_file("batch/scans.csv", border_header + "a.txt,A,1,1,1,14\nnarrow.txt,B,1,1,1,15\n")
+    expect run_command(each("batch", "batch --border 2", "batch --border 15"))
+      == refusal("narrow.txt: its border in scans.csv leaves no picture")
+
+    write_file("batch/scans.csv", border_header + "a.txt,A,1,1,1,14\nb.txt,B,1,1,1,\n")
+    expect run_command("batch --border 15") == refusal("b.txt: --border leaves no picture")
+  })
+}
+
+test "dirt is found in one place whatever the borders, unless it's in one" with scenarios {
+  scans = [("a", photo_with(1, [dust])), ("b", photo_with(2, [dust])), ("c", photo_with(3, [dust]))]
+  rows = "a,A,1,1,1,17\nb,B,1,1,1,\nc,C,1,1,1,\"50,10,10,10\"\n"
+  with_list(border_header + rows, scans, () => {
+    expect run_command("batch").stdout.contains("3 x 3 pixels at x 41, y 26, on strips A, B\n")
+  })
+}
+
+type Side = Int where 0 <= it <= 14
+type Sides = [Side; 4]
+
+fn written(sides: Sides) -> Text { sides.map(side => "{side}").join(",") }
+
+// The last four columns of --counts, for a scan of 40 x 30.
+fn counted(grid: Grid, sides: Sides) -> Text {
+  [left, top, right, bottom] = sides
+  var inside = List<u16>()
+  for y in top..30 - bottom {
+    inside.extend(grid.values[40 * y + left..40 * y + 40 - right])
+  }
+
+  "{written(sides)} {inside.size.with_commas()}"
+    + " {inside.count(value => value == 0)} {inside.count(value => value == 255)}"
+}
+
+test "each scan is counted inside its own border, whatever the others have" (
+  cells: [Sides?; 3],
+  option: Sides?,
+) with scenarios {
+  // The sessions run backward, so the scans aren't loaded as they're listed.
+  var rows = "", scans = List<(Str, Grid)>(), expected = List<Text>()
+  for at, name in ["a", "b", "c"] {
+    var grid = black_around(area(3, 3, 34, 24), at)
+    paint(edit grid, area(8, 8, 12 + at, 12), 255)
+    rows += "{name},{name},1,1,{3 - at},\"{cells[at].map(sides => written(sides)) else ""}\"\n"
+    sides = (cells[at] else option) else [3, 3, 3, 3]
+    expected.insert(0, "{name} {name} 1 1 {3 - at} {counted(grid, sides)}")
+    scans.push((name, grid))
+  }
+
+  flag = option.map(sides => " --border {written(sides)}") else ""
+  with_list(border_header + rows, scans, () => {
+    lines = run_command("batch --counts{flag}").stdout.lines()
+    expect lines.last_items(3).map(line => line.words().list().join(" ")) == expected
   })
 }
 

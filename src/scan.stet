@@ -30,16 +30,17 @@ pub spec fn are_in_session_order(scans: [Scan]) -> Bool {
   }
 }
 
-// Whether the picture is exactly what the given border leaves, if one was given.
+// Whether the picture is exactly what the scan's own border leaves, or else what the batch's does.
 pub spec fn Scan.has_border(self, margins: border.Margins?) -> Bool {
-  given = margins else return true
+  given = (@entry.border else margins) else return true
   @picture.left == given.left
     and @picture.top == given.top
     and @picture.right == @width - given.right
     and @picture.bottom == @height - given.bottom
 }
 
-// Finds the border itself if no margins are given. Returns none if they leave no picture.
+// The entry's border outranks the margins, and with neither the border is guessed. Returns none if
+// the one that applies leaves no picture.
 pub fn examine(entry: Entry, grid: Grid, margins: border.Margins?) -> Scan? {
   claim if result is some(scan) { scan.clipped == clipping.measure(grid, scan.picture) }
   claim if result is some(scan) {
@@ -50,12 +51,12 @@ pub fn examine(entry: Entry, grid: Grid, margins: border.Margins?) -> Scan? {
     scan.on_lines == Clipping { shadows: 0, highlights: 0 }
   }
 
-  claim if margins is some(given) {
+  claim if (entry.border else margins) is some(given) {
     result?.picture
       == given.inside(Area { left: 0, top: 0, right: grid.width, bottom: grid.height })
   }
 
-  picture = if margins is some(given) {
+  picture = if (entry.border else margins) is some(given) {
     try given.inside(grid.whole())
   } else {
     border.find_picture(grid)

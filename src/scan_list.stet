@@ -2,6 +2,7 @@
 import csv
 import time
 import unicode
+import ./border { Margins }
 
 pub type Session = numbered(Int) | dated(time.Date)
 
@@ -15,7 +16,14 @@ pub Session is Shown {
 }
 
 // A name is spelled the same way in every entry of a list, so names can be compared with `==`.
-pub data Entry { file: Text, strip: Text, frame: Text, slot: Text, session: Session }
+pub data Entry {
+  file: Text,
+  strip: Text,
+  frame: Text,
+  slot: Text,
+  session: Session,
+  border: Margins? = none,
+}
 
 pub type BadList =
   | not_csv(csv.ParseError)
@@ -23,6 +31,7 @@ pub type BadList =
   | blank_cell(line: Int, column: Text)
   | bad_session(line: Int)
   | mixed_sessions(line: Int)
+  | bad_border(line: Int)
   | repeated_file(line: Int, file: Text)
   | no_scans
 
@@ -33,6 +42,7 @@ pub fn BadList.message(self) -> Text {
     :blank_cell(line, column) => "line {line}: the {column} is blank"
     :bad_session(line) => "line {line}: a session is a number, or a date such as 2027-01-09"
     :mixed_sessions(line) => "line {line}: the sessions have to be all numbers or all dates"
+    :bad_border(line) => "line {line}: a border is a number of pixels, or LEFT,TOP,RIGHT,BOTTOM"
     :repeated_file(line, file) => "line {line}: {file} is listed twice"
     :no_scans => "it lists no scans"
   }
@@ -93,6 +103,7 @@ fn parse_rows(text: Str) -> List<Entry> {
       slot: slots.first_spelling(filled_cell(reader, "slot")),
       session: parse_session(filled_cell(reader, "session"))
         else fail BadList.bad_session(reader.line),
+      border: border_cell(reader),
     }
 
     if not files.add(entry.file) { fail BadList.repeated_file(reader.line, entry.file) }
@@ -111,6 +122,14 @@ fn filled_cell(reader: csv.Reader, column: Str) -> Text {
   cell = unicode.trim(reader.get(column) else fail BadList.missing_column(column))
   if cell.is_empty() { fail BadList.blank_cell(reader.line, column) }
   cell
+}
+
+// Returns none if the cell is blank, or the list has no such column.
+fn border_cell(reader: csv.Reader) -> Margins? {
+  cell = unicode.trim(try reader.get("border"))
+  if cell.is_empty() { return none }
+  margins = Margins.read(cell) else fail BadList.bad_border(reader.line)
+  margins
 }
 
 fn parse_session(cell: Str) -> Session? {

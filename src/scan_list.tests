@@ -51,6 +51,45 @@ test "a list with a mistake is refused" {
   expect files_in("a,A,1,1,1\na,B,1,1,2") fails :repeated_file(3, "a")
 }
 
+const border_header = "file,strip,frame,slot,session,border\n"
+
+fn border_in(cell: Str) -> Text {
+  entries = parse(border_header + "a,A,1,1,1,9\nb,B,1,1,1,{cell}\n")
+  entries[1].border.map(margins => "{margins}") else "blank"
+}
+
+test "a border is one number or four, or is left blank" {
+  expect border_in(each("2", " 2\t", "02", `"2"`)) == "2,2,2,2"
+  expect border_in(each(`"1,2,3,4"`, `" 1,2,3,4 "`)) == "1,2,3,4"
+  expect border_in("0") == "0,0,0,0"
+  expect border_in(each("", "  ", `""`)) == "blank"
+}
+
+test "any other border is refused" {
+  cell = each(
+    "wide",
+    "-1",
+    "+1",
+    "1.5",
+    "1 2",
+    "2,2",
+    "1,2,3",
+    "1,2,3,",
+    "1,2,3,4,5",
+    "1, 2, 3, 4",
+    ",",
+    "99999999999999999999",
+  )
+  expect border_in("\"{cell}\"") fails :bad_border(3)
+}
+
+test "a border needs no quotes between other separators" {
+  text = " Border;file;strip;frame;slot;session\n1,2,3,4;a;A;1;1;1\n1,2,3,4;b;B;1;1;1\n"
+  entries = parse(text.replace(";", each(";", "\t", "|")))
+  expect entries.map(entry => entry.border == Margins { left: 1, top: 2, right: 3, bottom: 4 })
+    == [true, true]
+}
+
 type Day = Int where 0 <= it <= 3
 data Listed { day: Day, is_after_a_gap: Bool }
 
