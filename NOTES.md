@@ -20,6 +20,7 @@ Levels are on a scale of 0 to 255, whatever the scan's depth.
 - A negative is named by its strip and frame, since a strip can go back into other slots.
 - The same scanner position is the same pixel, within the tolerance, in scans of one size from one slot. Different slots are never compared.
 - Names of strips, frames and slots ignore case, spaces around them and a number's leading zeros.
+- Spaces around a cell of scans.csv are ignored, inside its quotes or outside them. Every row needs all of its cells, even a blank border.
 - If any scan can't be read, or is outside the folder, there's no report.
 - A file that's listed twice is refused. So are two files with the same pixels, unless neither has a mark. That includes made-up scans with no grain.
 - A clipped pixel is exactly 0, or exactly the file's white value. Dirt that's pure white counts too. A line's pixels are in the counts, but not held against the limit, even if the line is part of the picture.

@@ -32,6 +32,7 @@ pub type BadList =
   | bad_session(line: Int)
   | mixed_sessions(line: Int)
   | bad_border(line: Int)
+  | bad_row_with_border(csv.ParseError)
   | repeated_file(line: Int, file: Text)
   | no_scans
 
@@ -43,6 +44,8 @@ pub fn BadList.message(self) -> Text {
     :bad_session(line) => "line {line}: a session is a number, or a date such as 2027-01-09"
     :mixed_sessions(line) => "line {line}: the sessions have to be all numbers or all dates"
     :bad_border(line) => "line {line}: a border is a number of pixels, or LEFT,TOP,RIGHT,BOTTOM"
+    :bad_row_with_border(error) => "line {error.line}: {error.kind.message()}"
+      + " (each row needs a border cell, in quotes if its commas would split it)"
     :repeated_file(line, file) => "line {line}: {file} is listed twice"
     :no_scans => "it lists no scans"
   }
@@ -89,12 +92,14 @@ fn parse_rows(text: Str) -> List<Entry> {
   }
 
   if text.is_blank() { return [] }
-  var reader = csv.named_reader(text, csv.guess_separator(text))
+  separator = csv.guess_separator(text)
+  strict = csv.repair(text, separator, csv.Leniency { trim_around_quotes: true })
+  var reader = csv.named_reader(strict, separator)
   reader.rename_columns(name => name.trim().lower_ascii())
 
   var entries = List<Entry>(), files = Set<Text>()
   var strips = Names {}, frames = Names {}, slots = Names {}
-  while reader.next() {
+  while next_row(edit reader) {
     if reader.row.all(cell => cell.is_blank()) { continue }
     entry = Entry {
       file: filled_cell(reader, "file"),
@@ -116,6 +121,14 @@ fn parse_rows(text: Str) -> List<Entry> {
   }
 
   entries
+}
+
+// A border that lacks its quotes spoils the whole row, so it never gets as far as being a cell.
+fn next_row(edit reader: csv.Reader) -> Bool {
+  reader.next() catch error {
+    if reader.names.has("border") { fail BadList.bad_row_with_border(error) }
+    fail error
+  }
 }
 
 fn filled_cell(reader: csv.Reader, column: Str) -> Text {

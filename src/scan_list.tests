@@ -60,9 +60,9 @@ fn border_in(cell: Str) -> Text {
 
 test "a border is one number or four, or is left blank" {
   expect border_in(each("2", " 2\t", "02", `"2"`)) == "2,2,2,2"
-  expect border_in(each(`"1,2,3,4"`, `" 1,2,3,4 "`)) == "1,2,3,4"
+  expect border_in(each(`"1,2,3,4"`, `" 1,2,3,4 "`, ` "1,2,3,4" `)) == "1,2,3,4"
   expect border_in("0") == "0,0,0,0"
-  expect border_in(each("", "  ", `""`)) == "blank"
+  expect border_in(each("", "  ", `""`, ` "" `)) == "blank"
 }
 
 test "any other border is refused" {
@@ -81,6 +81,18 @@ test "any other border is refused" {
     "99999999999999999999",
   )
   expect border_in("\"{cell}\"") fails :bad_border(3)
+}
+
+test "a border that spoils its row is refused by its line, too" {
+  cell = each("1,2,3,4", "2,2", `"1,2,3,4`, `2"`, `"2"2`)
+  message = border_in(cell) catch e { e.message() }
+  expect message.starts_with("line 3: ") and message.contains("border")
+}
+
+test "a blank cell beside a quoted border is still a cell" {
+  text = "file;strip;frame;slot;session;note;border;other\na;A;1;1;1;; \"1,2,3,4\" ;\n"
+  entries = parse(text.replace(";", each(",", ";", "\t", "|")))
+  expect entries[0].border == Margins { left: 1, top: 2, right: 3, bottom: 4 }
 }
 
 test "a border needs no quotes between other separators" {
