@@ -36,9 +36,12 @@ data Loaded { scan: Scan, fingerprint: u64 }
 // No two real scans have the same pixels. If a copy were listed under another strip, each mark on
 // it would recur, and be blamed on the scanner. Scans with no marks, such as blanks, do no harm.
 fn refuse_copies(loaded: [Loaded]) {
+  // Each copy has its own border, so only one of them may show the marks.
+  marked =
+    Set.of(loaded.filter(each => not each.scan.marks.is_empty()).map(each => each.fingerprint))
   var files = Map<u64, Text>()
   for each in loaded {
-    if each.scan.marks.is_empty() { continue }
+    if not marked.has(each.fingerprint) { continue }
     file = each.scan.entry.file
     if files.get(each.fingerprint) is some(original) {
       fail bad_file(file, "it has the same pixels as {original}, so list only one of them")

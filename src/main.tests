@@ -168,6 +168,15 @@ test "a copy of a scan can't pass for another strip" with scenarios {
   })
 }
 
+test "a copy is still refused if its border hides its marks" with scenarios {
+  original = photo_with(1, [dust])
+  rows = each("a,A,1,1,1,\nb,B,1,1,1,30", "a,A,1,1,1,30\nb,B,1,1,1,")
+  with_list(border_header + rows, [("a", original), ("b", original)], () => {
+    expect run_command("batch")
+      == refusal("b: it has the same pixels as a, so list only one of them")
+  })
+}
+
 test "a rescan that's listed with a leading zero isn't another strip" with scenarios {
   scans = [("a", photo_with(1, [pinhole])), ("b", photo_with(2, [pinhole]))]
   with_batch("a,Roll 7,3A,1,1\nb,Roll 07,03A,1,2", scans, () => {
