@@ -89,11 +89,13 @@ The proofs start from the rows that were read from `scans.csv`, and from the pic
 - **A scratch** is on one strip, and in at least two different frames. Its marks are lines that were found in those scans and aren't blamed on the scanner. Every scan of the negative has a line there too. They line up in an unbroken chain of one direction and shade, with gaps of at most a fiftieth of the scan.
 - **The counts of clipped pixels** are exact for the picture's rectangle, and take in nothing outside it. With `--border`, that rectangle is exactly what the border leaves.
 - **The list** is put in order of session. That keeps every row that was read, and the listed order within a session, and the scans are loaded in that order.
-- **A negative is listed for a rescan** if, and only if, each of its scans shows dirt that was found or is clipped beyond the limit. The pure pixels of a line don't count toward the limit, and none are left out of a scan with no line. Its lines name one of those scans, the numbers of just the dirt that it shows, and its full counts where they're beyond the limit. A scan that you're told to keep has neither fault.
+- **A negative is listed for a rescan** if, and only if, each of its scans shows dirt that was found or is clipped beyond the limit. The pure pixels of a line don't count toward the limit, and none are left out of a scan with no line. Its lines name one of those scans, the numbers of just the dirt that it shows, and its full counts where they're beyond the limit.
+- **A scan that you're told to keep** has neither fault, and another strip has a scan of its size in its slot. It's the negative's latest such scan. One that you're told to check by eye is the negative's latest with neither fault, and none of those is checked.
+- **A negative that has a flawed scan** is in exactly one of the three lists, and any other is in none.
 - **A piece of dirt is dated** by a scan that shows it, and none of its marks is in an earlier session. That's the session and file on its "first appeared" line.
 - **The program** prints that report, for the scans that it loaded from your folder and the options that you gave. It only ever reads files.
 
-The claims on the report stop at its lines. Putting them under their headings is only tested.
+The claims on the report stop at its lines. Putting them under their headings, and the numbers on its first line, are only tested.
 
 ## What's only tested
 

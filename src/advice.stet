@@ -1,7 +1,7 @@
 // Decides which negatives another scan could improve.
 import ./clipping { Limit }
 import ./dirt { Dirt }
-import ./scan { Scan }
+import ./scan { Scan, is_checked }
 
 // Scans are given by their place in the order of scanning. A good scan is checked, and has no flaw.
 // A negative with no flawed scan is in none of these lists.
@@ -25,14 +25,35 @@ pub spec fn is_one_negative(a: Scan, b: Scan) -> Bool {
   a.entry.strip == b.entry.strip and a.entry.frame == b.entry.frame
 }
 
-// Dirt can only be found in a scan if another strip has one of the same size in the same slot.
-pub spec fn is_checked(scan: Scan, scans: [Scan]) -> Bool {
-  any other in scans {
-    other.entry.strip != scan.entry.strip
-      and other.entry.slot == scan.entry.slot
-      and other.width == scan.width
-      and other.height == scan.height
+pub spec fn has_a_flawed_scan(scan: Scan, scans: [Scan], all_dirt: [Dirt], limit: Limit) -> Bool {
+  any at, other in scans {
+    is_one_negative(other, scan) and is_flawed(at, scans, all_dirt, limit)
   }
+}
+
+// Whether it's the latest checked scan with no flaw, of a negative that also has a flawed one.
+pub spec fn is_to_keep(kept: Int, scans: [Scan], all_dirt: [Dirt], limit: Limit) -> Bool {
+  0 <= kept < scans.size
+    and not is_flawed(kept, scans, all_dirt, limit)
+    and is_checked(scans[kept], scans)
+    and has_a_flawed_scan(scans[kept], scans, all_dirt, limit)
+    and every at, other in scans {
+      if is_one_negative(other, scans[kept]) and not is_flawed(at, scans, all_dirt, limit) {
+        at <= kept or not is_checked(other, scans)
+      }
+    }
+}
+
+// Whether it's the latest scan with no flaw of such a negative, and none of those is checked.
+pub spec fn is_to_check(named: Int, scans: [Scan], all_dirt: [Dirt], limit: Limit) -> Bool {
+  0 <= named < scans.size
+    and not is_flawed(named, scans, all_dirt, limit)
+    and has_a_flawed_scan(scans[named], scans, all_dirt, limit)
+    and every at, other in scans {
+      if is_one_negative(other, scans[named]) and not is_flawed(at, scans, all_dirt, limit) {
+        at <= named and not is_checked(other, scans)
+      }
+    }
 }
 
 pub fn advise(scans: [Scan], all_dirt: [Dirt], limit: Limit) -> Advice {
@@ -67,6 +88,28 @@ pub fn advise(scans: [Scan], all_dirt: [Dirt], limit: Limit) -> Advice {
   // Nobody is told to keep a scan that couldn't be compared with another strip's.
   claim every kept in result.keep { is_checked(scans[kept], scans) }
 
+  claim every kept in result.keep { is_to_keep(kept, scans, all_dirt, limit) }
+  claim every named in result.by_eye { is_to_check(named, scans, all_dirt, limit) }
+  claim every at in 0..scans.size {
+    (if is_to_keep(at, scans, all_dirt, limit) { result.keep.has(at) })
+      and if is_to_check(at, scans, all_dirt, limit) { result.by_eye.has(at) }
+  }
+
+  claim every clean, scan in scans {
+    if not is_flawed(clean, scans, all_dirt, limit)
+        and has_a_flawed_scan(scan, scans, all_dirt, limit) {
+      (any kept in result.keep { is_one_negative(scans[kept], scan) })
+        or any named in result.by_eye { is_one_negative(scans[named], scan) }
+    }
+  } by {
+    if not is_flawed(clean, scans, all_dirt, limit)
+        and has_a_flawed_scan(scan, scans, all_dirt, limit) {
+      has_a_scan_to_name(clean, scans, all_dirt, limit)
+    }
+  }
+
+  claim result.keep.all_distinct(kept => kept) and result.by_eye.all_distinct(named => named)
+
   // No negative is listed twice, so the list's length is the number to rescan.
   claim result.rescan.all_distinct(listed => listed)
   claim every listed in result.rescan {
@@ -76,21 +119,47 @@ pub fn advise(scans: [Scan], all_dirt: [Dirt], limit: Limit) -> Advice {
   flawed = List.filled_by(scans.size, at => has_flaw(at, scans, all_dirt, limit))
   views = scan.checked_views(scans)
   checked = scans.map(scan => views.has(scan.view()))
+  prove every at, scan in scans { checked[at] == is_checked(scan, scans) }
   places: List<Size> = List.filled_by(scans.size, at => at)
   var advice = Advice { rescan: [], by_eye: [], keep: [] }
   for at, scan in scans {
     invariant advice.rescan.all_distinct(listed => listed)
       and every listed in advice.rescan { listed < at }
+    invariant advice.keep.all_distinct(kept => kept)
+      and every kept in advice.keep { kept < at and is_to_keep(kept, scans, all_dirt, limit) }
+    invariant advice.by_eye.all_distinct(named => named)
+      and every named in advice.by_eye { named < at and is_to_check(named, scans, all_dirt, limit) }
+    invariant every done in 0..at {
+      if is_to_keep(done, scans, all_dirt, limit) { advice.keep.has(done) }
+    }
+
+    invariant every done in 0..at {
+      if is_to_check(done, scans, all_dirt, limit) { advice.by_eye.has(done) }
+    }
+
+    invariant every done in 0..at {
+      advice.rescan.has(done) or any other in 0..scans.size {
+        is_one_negative(scans[other], scans[done]) and (other > done or not flawed[other])
+      }
+    }
 
     takes = places.filter(other => scans[other].is_same_negative(scan))
-    if takes.all(other => flawed[other] and other <= at) { advice.rescan.push(at) }
-    if flawed[at] or not takes.any(other => flawed[other]) { continue }
-
-    latest_good = takes.last_where(other => checked[other] and not flawed[other])
-    if latest_good == at { advice.keep.push(at) }
-    if latest_good is none and takes.all(other => flawed[other] or other <= at) {
-      advice.by_eye.push(at)
+    prove every other in 0..scans.size {
+      takes.has(places[other]) == is_one_negative(scans[other], scan)
     }
+
+    if takes.all(other => flawed[other] and other <= at) { advice.rescan.push(at) }
+
+    is_rescued = not flawed[at] and takes.any(other => flawed[other])
+    is_kept = is_rescued
+      and checked[at]
+      and takes.all(other => flawed[other] or other <= at or not checked[other])
+    is_unsure =
+      is_rescued and takes.all(other => flawed[other] or (other <= at and not checked[other]))
+    prove is_kept == is_to_keep(at, scans, all_dirt, limit)
+    prove is_unsure == is_to_check(at, scans, all_dirt, limit)
+    if is_kept { advice.keep.push(at) }
+    if is_unsure { advice.by_eye.push(at) }
   }
 
   advice
@@ -111,5 +180,37 @@ proof fn has_a_latest_scan(scan: Scan, scans: [Scan]) {
   claim any latest in 0..scans.size {
     is_one_negative(scans[latest], scan)
       and every at in latest + 1..scans.size { not is_one_negative(scans[at], scan) }
+  }
+}
+
+// A negative that has both kinds of scan has one to keep or one to check.
+proof fn has_a_scan_to_name(clean: Int, scans: [Scan], all_dirt: [Dirt], limit: Limit) {
+  require 0 <= clean < scans.size, not is_flawed(clean, scans, all_dirt, limit)
+  require has_a_flawed_scan(scans[clean], scans, all_dirt, limit)
+  claim any at, scan in scans {
+    is_one_negative(scan, scans[clean])
+      and (is_to_keep(at, scans, all_dirt, limit) or is_to_check(at, scans, all_dirt, limit))
+  }
+
+  places = range_list(0, scans.size)
+  good = places.find_last_where(
+    at => is_one_negative(scans[at], scans[clean])
+      and not is_flawed(at, scans, all_dirt, limit)
+      and is_checked(scans[at], scans)
+  )
+  flawless = places.find_last_where(
+    at => is_one_negative(scans[at], scans[clean]) and not is_flawed(at, scans, all_dirt, limit)
+  )
+  prove every at in 0..scans.size { places[at] == at }
+  if good is some(at) {
+    prove is_to_keep(at, scans, all_dirt, limit)
+  } else {
+    prove every at in 0..scans.size {
+      if is_one_negative(scans[at], scans[clean]) and not is_flawed(at, scans, all_dirt, limit) {
+        not is_checked(scans[places[at]], scans) and flawless is some(last) and places[at] <= last
+      }
+    }
+
+    prove flawless is some(at) and is_to_check(at, scans, all_dirt, limit)
   }
 }

@@ -1,9 +1,9 @@
 // Gathers the files, numbers and sessions that the report gives, so that claims can cover them.
-import ./advice { is_checked, is_flawed, is_one_negative }
+import ./advice { has_a_flawed_scan, is_flawed, is_one_negative, is_to_check, is_to_keep }
 import ./clipping { Limit }
 import ./dirt { Dirt }
 import ./mark { Mark }
-import ./scan { Scan }
+import ./scan { Scan, is_checked }
 import ./scan_list { Entry, is_no_later }
 
 pub data Share { clipped: Size, pixels: Size }
@@ -108,6 +108,12 @@ pub spec fn tells(history: History, piece: Dirt, scans: [Scan]) -> Bool {
     and is_closed(history, piece, scans)
 }
 
+spec fn names(entries: [Entry], scan: Scan) -> Bool {
+  any entry in entries {
+    entry.strip == scan.entry.strip and entry.frame == scan.entry.frame
+  }
+}
+
 pub fn gather(scans: [Scan], all_dirt: [Dirt], limit: Limit) -> Findings {
   proved require scan.are_in_session_order(scans)
   proved require every piece in all_dirt { piece.is_in_order(scans) }
@@ -132,6 +138,29 @@ pub fn gather(scans: [Scan], all_dirt: [Dirt], limit: Limit) -> Findings {
       scan.entry == kept and not is_flawed(at, scans, all_dirt, limit) and is_checked(scan, scans)
     }
   }
+
+  claim every kept in result.keep {
+    any at, scan in scans {
+      scan.entry == kept and is_to_keep(at, scans, all_dirt, limit)
+    }
+  }
+
+  claim every named in result.by_eye {
+    any at, scan in scans {
+      scan.entry == named and is_to_check(at, scans, all_dirt, limit)
+    }
+  }
+
+  // A negative with a flawed scan is in exactly one of the three lists, and any other is in none.
+  claim every scan in scans {
+    Int(names(result.rescans.map(rescan => rescan.entry), scan))
+        + Int(names(result.by_eye, scan))
+        + Int(names(result.keep, scan))
+      == Int(has_a_flawed_scan(scan, scans, all_dirt, limit))
+  }
+
+  claim result.by_eye.all_distinct(entry => (entry.strip, entry.frame))
+  claim result.keep.all_distinct(entry => (entry.strip, entry.frame))
 
   claim result.histories.size == all_dirt.size
     and every index, history in result.histories { tells(history, all_dirt[index], scans) }
@@ -160,6 +189,37 @@ pub fn gather(scans: [Scan], all_dirt: [Dirt], limit: Limit) -> Findings {
   }
 
   prove every index, at in chosen.rescan { found.rescans[index].entry == scans[at].entry }
+  prove every index, at in chosen.keep { found.keep[index] == scans[at].entry }
+  prove every index, at in chosen.by_eye { found.by_eye[index] == scans[at].entry }
+  prove every scan in scans {
+    names(found.keep, scan) == any at in chosen.keep { is_one_negative(scans[at], scan) }
+  }
+
+  prove every scan in scans {
+    names(found.by_eye, scan) == any at in chosen.by_eye { is_one_negative(scans[at], scan) }
+  }
+
+  prove every scan in scans {
+    names(found.rescans.map(rescan => rescan.entry), scan)
+      == any at in chosen.rescan { is_one_negative(scans[at], scan) }
+  }
+
+  prove every a in chosen.keep {
+    every b in chosen.keep {
+      if is_one_negative(scans[a], scans[b]) { a == b }
+    }
+  }
+
+  prove every a in chosen.by_eye {
+    every b in chosen.by_eye {
+      if is_one_negative(scans[a], scans[b]) { a == b }
+    }
+  }
+
+  prove every a in chosen.keep {
+    every b in chosen.by_eye { not is_one_negative(scans[a], scans[b]) }
+  }
+
   found
 }
 

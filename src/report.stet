@@ -42,6 +42,14 @@ fn compose(scans: [Scan], tolerance: u16, limit: Limit) -> Parts {
     any entry in facts.keep { line == keep_line(entry) }
   }
 
+  claim every line in result.by_eye {
+    any entry in facts.by_eye { line == by_eye_line(entry) }
+  }
+
+  claim every entry in facts.keep { result.keep.has(keep_line(entry)) }
+  claim every entry in facts.by_eye { result.by_eye.has(by_eye_line(entry)) }
+  claim result.keep.size == facts.keep.size and result.by_eye.size == facts.by_eye.size
+
   claim result.dirt == dirt_lines(facts.histories)
 
   all_dirt = dirt.find(scans, tolerance)
@@ -140,6 +148,9 @@ fn amount(share: Share) -> Text {
 }
 
 fn by_eye_line(entry: Entry) -> Text {
+  claim result
+    == "Strip {entry.strip}, frame {entry.frame}: {entry.file} couldn't be checked for dirt"
+
   "{negative(entry)}: {entry.file} couldn't be checked for dirt"
 }
 

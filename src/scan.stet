@@ -30,6 +30,16 @@ pub spec fn are_in_session_order(scans: [Scan]) -> Bool {
   }
 }
 
+// Dirt can only be found in a scan if another strip has one of the same size in the same slot.
+pub spec fn is_checked(scan: Scan, scans: [Scan]) -> Bool {
+  any other in scans {
+    other.entry.strip != scan.entry.strip
+      and other.entry.slot == scan.entry.slot
+      and other.width == scan.width
+      and other.height == scan.height
+  }
+}
+
 // Whether the picture is exactly what the scan's own border leaves, or else what the batch's does.
 pub spec fn Scan.has_border(self, margins: border.Margins?) -> Bool {
   given = (@entry.border else margins) else return true
@@ -91,8 +101,24 @@ pub fn Scan.is_same_negative(self, other: Scan) -> Bool {
 
 // The views that have held two strips or more, which are the only ones where dirt can be found.
 pub fn checked_views(scans: [Scan]) -> Set<View> {
+  claim every scan in scans { result.has(scan.view()) == is_checked(scan, scans) }
+
   var first_strips = Map<View, Text>(), views = Set<View>()
-  for scan in scans {
+  for done, scan in scans {
+    invariant every view, strip in first_strips {
+      any each in scans[..done] { each.view() == view and each.entry.strip == strip }
+    }
+
+    invariant every each in scans[..done] {
+      first_strips.get(each.view()) is some(strip)
+        and (strip == each.entry.strip or views.has(each.view()))
+    }
+
+    invariant every view in views {
+      first_strips.get(view) is some(strip)
+        and any each in scans[..done] { each.view() == view and each.entry.strip != strip }
+    }
+
     if first_strips.get_or_insert(scan.view(), scan.entry.strip) != scan.entry.strip {
       views.add(scan.view())
     }
