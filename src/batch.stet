@@ -77,6 +77,11 @@ fn load_scan(folder: Path, entry: Entry, margins: Margins?) -> Loaded {
     result.scan.entry == entry and result.scan.has_border(margins)
   }
 
+  // Nothing but its own row, its own pixels and --border goes into a scan.
+  claim if succeeds {
+    any scan_file.parse(_) returned pixels { scan.examine(entry, pixels, margins) == result.scan }
+  }
+
   path = folder.resolve_inside(entry.file) catch _ {
     fail bad_file(entry.file, "a scan has to be inside the folder")
   }

@@ -66,6 +66,8 @@ pub fn examine(entry: Entry, grid: Grid, margins: border.Margins?) -> Scan? {
       == given.inside(Area { left: 0, top: 0, right: grid.width, bottom: grid.height })
   }
 
+  claim if entry.border is none and margins is none { result?.picture == border.find_picture(grid) }
+
   picture = if (entry.border else margins) is some(given) {
     try given.inside(grid.whole())
   } else {
