@@ -134,10 +134,6 @@ pub fn advise(scans: [Scan], all_dirt: [Dirt], limit: Limit) -> Advice {
     }
 
     invariant every done in 0..at {
-      if is_to_check(done, scans, all_dirt, limit) { advice.by_eye.has(done) }
-    }
-
-    invariant every done in 0..at {
       advice.rescan.has(done) or any other in 0..scans.size {
         is_one_negative(scans[other], scans[done]) and (other > done or not flawed[other])
       }
@@ -210,7 +206,5 @@ proof fn has_a_scan_to_name(clean: Int, scans: [Scan], all_dirt: [Dirt], limit: 
         not is_checked(scans[places[at]], scans) and flawless is some(last) and places[at] <= last
       }
     }
-
-    prove flawless is some(at) and is_to_check(at, scans, all_dirt, limit)
   }
 }

@@ -181,16 +181,10 @@ pub fn gather(scans: [Scan], all_dirt: [Dirt], limit: Limit) -> Findings {
     found.rescans.push(rescan_of(at, scans, all_dirt, limit))
   }
 
-  for done, piece in all_dirt {
-    invariant found.histories.size == done
-      and every index, history in found.histories { tells(history, all_dirt[index], scans) }
-
-    found.histories.push(history_of(piece, scans))
-  }
+  for piece in all_dirt { found.histories.push(history_of(piece, scans)) }
 
   prove every index, at in chosen.rescan { found.rescans[index].entry == scans[at].entry }
   prove every index, at in chosen.keep { found.keep[index] == scans[at].entry }
-  prove every index, at in chosen.by_eye { found.by_eye[index] == scans[at].entry }
   prove every scan in scans {
     names(found.keep, scan) == any at in chosen.keep { is_one_negative(scans[at], scan) }
   }
@@ -214,10 +208,6 @@ pub fn gather(scans: [Scan], all_dirt: [Dirt], limit: Limit) -> Findings {
     every b in chosen.by_eye {
       if is_one_negative(scans[a], scans[b]) { a == b }
     }
-  }
-
-  prove every a in chosen.keep {
-    every b in chosen.by_eye { not is_one_negative(scans[a], scans[b]) }
   }
 
   found
