@@ -1,4 +1,6 @@
 // Decides which negatives another scan could improve.
+part proofs/advice
+
 import ./clipping { Limit }
 import ./dirt { Dirt }
 import ./scan { Scan, is_checked }
@@ -88,6 +90,7 @@ pub fn advise(scans: [Scan], all_dirt: [Dirt], limit: Limit) -> Advice {
   // Nobody is told to keep a scan that couldn't be compared with another strip's.
   claim every kept in result.keep { is_checked(scans[kept], scans) }
 
+  // The scans to keep, and those to check by eye, are just the ones that the rules name.
   claim every kept in result.keep { is_to_keep(kept, scans, all_dirt, limit) }
   claim every named in result.by_eye { is_to_check(named, scans, all_dirt, limit) }
   claim every at in 0..scans.size {
@@ -95,6 +98,7 @@ pub fn advise(scans: [Scan], all_dirt: [Dirt], limit: Limit) -> Advice {
       and if is_to_check(at, scans, all_dirt, limit) { result.by_eye.has(at) }
   }
 
+  // A flawed scan's negative that's left off the list to rescan is always on one of the others.
   claim every clean, scan in scans {
     if not is_flawed(clean, scans, all_dirt, limit)
         and has_a_flawed_scan(scan, scans, all_dirt, limit) {
@@ -146,12 +150,12 @@ pub fn advise(scans: [Scan], all_dirt: [Dirt], limit: Limit) -> Advice {
 
     if takes.all(other => flawed[other] and other <= at) { advice.rescan.push(at) }
 
-    is_rescued = not flawed[at] and takes.any(other => flawed[other])
-    is_kept = is_rescued
+    could_be_named = not flawed[at] and takes.any(other => flawed[other])
+    is_kept = could_be_named
       and checked[at]
       and takes.all(other => flawed[other] or other <= at or not checked[other])
     is_unsure =
-      is_rescued and takes.all(other => flawed[other] or (other <= at and not checked[other]))
+      could_be_named and takes.all(other => flawed[other] or (other <= at and not checked[other]))
     prove is_kept == is_to_keep(at, scans, all_dirt, limit)
     prove is_unsure == is_to_check(at, scans, all_dirt, limit)
     if is_kept { advice.keep.push(at) }
@@ -169,42 +173,4 @@ fn has_flaw(at: Size, scans: [Scan], all_dirt: [Dirt], limit: Limit) -> Bool {
   clipping.is_over(limit, scan.clipped.shadows - scan.on_lines.shadows, scan.picture)
     or clipping.is_over(limit, scan.clipped.highlights - scan.on_lines.highlights, scan.picture)
     or all_dirt.any(piece => piece.is_in(at))
-}
-
-proof fn has_a_latest_scan(scan: Scan, scans: [Scan]) {
-  require scans.has(scan)
-  claim any latest in 0..scans.size {
-    is_one_negative(scans[latest], scan)
-      and every at in latest + 1..scans.size { not is_one_negative(scans[at], scan) }
-  }
-}
-
-// A negative that has both kinds of scan has one to keep or one to check.
-proof fn has_a_scan_to_name(clean: Int, scans: [Scan], all_dirt: [Dirt], limit: Limit) {
-  require 0 <= clean < scans.size, not is_flawed(clean, scans, all_dirt, limit)
-  require has_a_flawed_scan(scans[clean], scans, all_dirt, limit)
-  claim any at, scan in scans {
-    is_one_negative(scan, scans[clean])
-      and (is_to_keep(at, scans, all_dirt, limit) or is_to_check(at, scans, all_dirt, limit))
-  }
-
-  places = range_list(0, scans.size)
-  good = places.find_last_where(
-    at => is_one_negative(scans[at], scans[clean])
-      and not is_flawed(at, scans, all_dirt, limit)
-      and is_checked(scans[at], scans)
-  )
-  flawless = places.find_last_where(
-    at => is_one_negative(scans[at], scans[clean]) and not is_flawed(at, scans, all_dirt, limit)
-  )
-  prove every at in 0..scans.size { places[at] == at }
-  if good is some(at) {
-    prove is_to_keep(at, scans, all_dirt, limit)
-  } else {
-    prove every at in 0..scans.size {
-      if is_one_negative(scans[at], scans[clean]) and not is_flawed(at, scans, all_dirt, limit) {
-        not is_checked(scans[places[at]], scans) and flawless is some(last) and places[at] <= last
-      }
-    }
-  }
 }
