@@ -87,7 +87,7 @@ The proofs start from the rows that were read from `scans.csv`, and from the pic
 - **What's blamed does recur.** Each piece of dirt is made of marks that were found in one slot, in scans of one size, and on at least two different strips. So rescans of a negative, or of its strip, are never enough. Each mark has the shade of the piece's first, is about its size, and is within the tolerance of it.
 - **Plain dirt on clean film is never missed,** and nor is any scan that shows it. Plain dirt is a mark that recurs like that on another strip, with no other mark of its shape within twice the tolerance. Film is clean if every mark that looks like it in that slot is plain dirt too. This supposes that no scan has two marks with the very same shape, shade and rectangle.
 - **A scratch** is on one strip, and in at least two different frames. Its marks are lines that were found in those scans and aren't blamed on the scanner. Every scan of the negative has a line there too. They line up in an unbroken chain of one direction and shade, with gaps of at most a fiftieth of the scan.
-- **The counts of clipped pixels** are exact for the picture's rectangle, and take in nothing outside it. That rectangle is exactly what the scan's own border leaves, or if it has none what `--border` leaves, or else the guess from its own pixels. So one scan's border changes no other's counts.
+- **The counts of clipped pixels** are exact for the picture's rectangle, and take in nothing outside it. That rectangle is exactly what the scan's own border leaves, or if it has none what `--border` leaves, or else the guess from its own pixels. A scan is examined with nothing but its own row, its pixels and `--border`.
 - **The list** is put in order of session. That keeps every row that was read, and the listed order within a session, and the scans are loaded in that order.
 - **A negative is listed for a rescan** if, and only if, each of its scans shows dirt that was found or is clipped beyond the limit. The pure pixels of a line don't count toward the limit, and none are left out of a scan with no line. Its lines name one of those scans, the numbers of just the dirt that it shows, and its full counts where they're beyond the limit.
 - **A scan that you're told to keep** has neither fault, and another strip has a scan of its size in its slot. It's the negative's latest such scan. One that you're told to check by eye is the negative's latest with neither fault, and none of those is checked.
@@ -101,6 +101,7 @@ The claims on the report stop at its lines. Putting them under their headings, a
 
 - Reading the list, with its borders, and the scans, guessing the border, finding specks and lines, and telling which pure pixels are a line's. All but the reading are estimates, and have been tried only on made-up scans.
 - Which recurrences are blamed when the film has look-alike marks of its own, or when marks are crowded, and which sightings are left out of a piece of dirt as chance. That's a matter of odds. On made-up film with 40 specks a frame, between one batch in eight and one in four had a false piece of dirt, with 20 to 320 strips. Among 100 such strips, dirt that lasted 4 scans was found 94% of the time, with the right first and last scan 71% of the time.
+- That one scan's border changes no other's counts in the `--counts` table. This is tried on generated batches with any mix of borders, blank cells and `--border`.
 - That rescans don't tip those odds. This is tried on generated batches in which the film shifts and the dirt moves.
 - That no scratch is missed, which is compared with a plain model, and that a scanner's line in a slot that held just one strip isn't called a scratch.
 - The rest of the report: its heading, order and percentages, where a mark is, its strips, the scans before, between and after its sightings as they're printed, the lines on scratches and on what's not judged, and the `--counts` table. The whole output is compared with a plain model's on generated batches of pictures.
