@@ -14,11 +14,15 @@ None.
 8. I'm never told to keep a scan that couldn't be compared with another strip's.
 9. A negative that has a flawed scan is under exactly one of the three headings on negatives.
 10. A scan's counts are exact for the border that I gave it, and that border changes no other scan's counts.
+11. Placed marks are blamed on the scanner only if they recur at one spot of the glass on different strips. Recropped rescans of one strip are never enough.
+12. A placed scan that doesn't cover a piece of dirt is never taken as a sign that it had gone, or hadn't come.
+13. Moving every corner by the same amount changes only the printed glass positions. If no scan is placed, the columns `glass_x`, `glass_y` and `dpi` change nothing.
 
 ## Other rules
 Levels are on a scale of 0 to 255, whatever the scan's depth.
 - A negative is named by its strip and frame, since a strip can go back into other slots.
-- The same scanner position is the same pixel, within the tolerance, in scans of one size from one slot. Different slots are never compared.
+- The same scanner position is the same pixel, within the tolerance, in unplaced scans of one size from one slot. In placed scans of one dpi from one slot, it's the same pixel of the glass. Different slots are never compared, and nor is a placed scan with an unplaced one.
+- `glass_x`, `glass_y` and `dpi` are plain digits, with no sign or point. For a placed scan, a column that's missing is as bad as a blank cell.
 - Names of strips, frames and slots ignore case, spaces around them and a number's leading zeros.
 - Spaces around a cell of scans.csv are ignored, inside its quotes or outside them. Every row needs all of its cells, even a blank border.
 - If any scan can't be read, or is outside the folder, there's no report.
@@ -36,11 +40,13 @@ Levels are on a scale of 0 to 255, whatever the scan's depth.
 - A line stands out by at least 3 levels along two fifths of the picture, and slopes by at most 1 in 50. It's at most 4 pixels thick, or a 300th of the picture if that's more. One within that thickness and 2 more pixels of the picture's edge isn't found, and two of one shade hide each other if they're from that thickness to 2 more pixels apart.
 - Marks are one piece of dirt only if they have the same shade, and about the same size. Size and place are compared with the piece's first mark, so dirt that creeps past the tolerance starts a new piece, and seems to have gone until two strips show it there. Of two marks in a scan that could be one piece, the nearer is.
 - A recurrence isn't blamed on the scanner if its strips' other marks would make one like it by luck in one batch of twenty. So heavily speckled film can need three strips or more. Those other marks are the ones on a single strip, and the ones that recur in under a quarter of the slot's first scans from their first sighting to their last. They count only if they're in over half as many of the strip's frames as the recurrence is. A strip with none is given the share of the slot's strips that have any.
+- A placed scan that doesn't cover a recurrence doesn't count as lacking it: not in those odds, not in that quarter, and not in a gap.
 - Each recurrence is weighed by itself, so a heavily speckled batch can still have a false piece of dirt. That's an accepted limit on rule 4, at the rate that README.md gives, since longer odds would miss more real dirt.
 - A recurrence is split where four or more strips in a row lack it, if luck would bridge that gap one time in twenty. Each part is then weighed, and dated, by itself.
 - Those odds are first weighed on each negative's first scan in the slot, so a rescan can't take back what those show. Second scans are only added for a mark that it takes one of them to show, and so on. Nothing is put down to luck if every mark like it in the slot is on two strips, with no other of its shape within twice the tolerance.
 - A scratch can move across the film by a fiftieth of the scan from frame to frame. It counts in a negative only if every scan of that negative shows it.
 - A scratch along a whole roll, such as a camera makes, is at one position on several strips, so it's blamed on the scanner. If it's still there after cleaning, it's on the film.
 - A line from the scanner that only one strip has met is called a scratch, until another strip shows it or a rescan lacks it.
+- A line isn't called a scratch where its strip shows a scanner's line in that session, in any slot. That goes by the glass if both scans are placed at one dpi, and else by their own pixels. Scratches, borders and counts are otherwise always in a scan's own pixels.
 - Dirt that can't be seen in a scan doesn't count against that scan.
 - A speck that doesn't recur on another strip is never a reason to rescan, though it may be loose dust on the film.
