@@ -6,6 +6,7 @@ import ./model { Planted, Row }
 
 const header = "file,strip,frame,slot,session\n"
 const border_header = "file,strip,frame,slot,session,border\n"
+const glass_header = "file,strip,frame,slot,session,glass_x,glass_y,dpi\n"
 
 // A picture of 100 x 60 inside a black border. Each seed gives other grain.
 fn photo(seed: Int) -> Grid {
@@ -485,6 +486,17 @@ test "each scan is counted inside its own border, whatever the others have" (
   with_list(border_header + rows, scans, () => {
     lines = run_command("batch --counts{flag}").stdout.lines()
     expect lines.last_items(3).map(line => line.words().list().join(" ")) == expected
+  })
+}
+
+test "a placed scan with a bad cell gives no report" with scenarios {
+  (cells, need) = each(
+    ("100,,2400", "a glass_y that's a whole number from 0 to 1000000"),
+    ("100,200,0", "a dpi that's a whole number from 1 to 100000"),
+  )
+  scans = [("a.txt", small_photo(40, 1, [])), ("b.txt", small_photo(40, 2, []))]
+  with_list(glass_header + "a.txt,A,1,1,1,100,200,2400\nb.txt,B,1,1,1,{cells}\n", scans, () => {
+    expect run_command("batch") == refusal("scans.csv: line 3: a placed scan needs {need}")
   })
 }
 

@@ -15,6 +15,12 @@ pub Session is Shown {
   }
 }
 
+pub type Offset = Int where 0 <= it <= 1_000_000
+pub type Dpi = Int where 1 <= it <= 100_000
+
+// Where a scan's top left corner lay on the glass, in its own pixels. It's taken on trust.
+pub data Placement { x: Offset, y: Offset, dpi: Dpi }
+
 // A name is spelled the same way in every entry of a list, so names can be compared with `==`.
 pub data Entry {
   file: Text,
@@ -23,6 +29,7 @@ pub data Entry {
   slot: Text,
   session: Session,
   border: Margins? = none,
+  placement: Placement? = none,
 }
 
 pub type BadList =
@@ -33,6 +40,8 @@ pub type BadList =
   | mixed_sessions(line: Int)
   | bad_border(line: Int)
   | bad_row_with_border(csv.ParseError)
+  | bad_corner(line: Int, column: Text)
+  | bad_dpi(line: Int)
   | repeated_file(line: Int, file: Text)
   | no_scans
 
@@ -46,6 +55,10 @@ pub fn BadList.message(self) -> Text {
     :bad_border(line) => "line {line}: a border is a number of pixels, or LEFT,TOP,RIGHT,BOTTOM"
     :bad_row_with_border(error) => "line {error.line}: {error.kind.message()}"
       + " (each row needs a border cell, in quotes if its commas would split it)"
+    :bad_corner(line, column) =>
+      "line {line}: a placed scan needs a {column} that's a whole number from 0 to 1000000"
+    :bad_dpi(line) =>
+      "line {line}: a placed scan needs a dpi that's a whole number from 1 to 100000"
     :repeated_file(line, file) => "line {line}: {file} is listed twice"
     :no_scans => "it lists no scans"
   }
@@ -109,6 +122,7 @@ fn parse_rows(text: Str) -> List<Entry> {
       session: parse_session(filled_cell(reader, "session"))
         else fail BadList.bad_session(reader.line),
       border: border_cell(reader),
+      placement: placement_cells(reader),
     }
 
     if not files.add(entry.file) { fail BadList.repeated_file(reader.line, entry.file) }
@@ -143,6 +157,33 @@ fn border_cell(reader: csv.Reader) -> Margins? {
   if cell.is_empty() { return none }
   margins = Margins.read(cell) else fail BadList.bad_border(reader.line)
   margins
+}
+
+// Returns none if neither of the corner's cells is filled, whatever the dpi.
+fn placement_cells(reader: csv.Reader) -> Placement? {
+  if ["glass_x", "glass_y"].all(column => unicode.trim(reader.get(column) else "").is_empty()) {
+    return none
+  }
+
+  Placement {
+    x: corner_cell(reader, "glass_x"),
+    y: corner_cell(reader, "glass_y"),
+    dpi: dpi_cell(reader),
+  }
+}
+
+fn corner_cell(reader: csv.Reader, column: Str) -> Offset {
+  number = number_cell(reader, column) else fail BadList.bad_corner(reader.line, column)
+  Offset.of(number) else fail BadList.bad_corner(reader.line, column)
+}
+
+fn dpi_cell(reader: csv.Reader) -> Dpi {
+  number = number_cell(reader, "dpi") else fail BadList.bad_dpi(reader.line)
+  Dpi.of(number) else fail BadList.bad_dpi(reader.line)
+}
+
+fn number_cell(reader: csv.Reader, column: Str) -> Int? {
+  unicode.trim(try reader.get(column)).parse_digits(10)
 }
 
 fn parse_session(cell: Str) -> Session? {

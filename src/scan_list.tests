@@ -102,6 +102,42 @@ test "a border needs no quotes between other separators" {
     == [true, true]
 }
 
+const glass_header = "file,strip,frame,slot,session,glass_x,glass_y,dpi\n"
+
+fn placement_in(cells: Str) -> Placement? {
+  parse(glass_header + "a,A,1,1,1,1,2,3\nb,B,1,1,1,{cells}\n")[1].placement
+}
+
+test "a corner and a dpi place a scan" (x: Offset, y: Offset, dpi: Dpi) {
+  expect placement_in(each("{x},{y},{dpi}", " {x} , \"{y}\",0{dpi}")) == Placement { x, y, dpi }
+}
+
+test "a scan can be placed at either end of each range" {
+  (x, y, dpi) = (each(0, 1_000_000), each(0, 1_000_000), each(1, 100_000))
+  expect placement_in("{x},{y},{dpi}") == Placement { x, y, dpi }
+}
+
+test "a scan with no corner isn't placed, whatever its dpi" {
+  dpi = each("", "2400", "0", "high")
+  expect placement_in(each(",,", " , ,") + dpi) is none
+  expect parse("file,strip,frame,slot,session,dpi\na,A,1,1,1,{dpi}")[0].placement is none
+}
+
+test "a placed scan is refused for the first of its three cells that's bad" {
+  bad = each("", "left", "-1", "+1", "1.0", "1 0", "1000001", "99999999999999999999")
+  expect placement_in("{bad},5,{each("300", "0")}") fails :bad_corner(3, "glass_x")
+  expect placement_in("{bad},low,300") fails :bad_corner(3, "glass_x")
+  expect placement_in("5,{bad},{each("300", "0")}") fails :bad_corner(3, "glass_y")
+  expect placement_in("0,0,{each(bad, "0", "100001")}") fails :bad_dpi(3)
+}
+
+test "a placed scan needs all three columns" {
+  (start, row) = ("file,strip,frame,slot,session", "a,A,1,1,1,5,5")
+  expect parse("{start},glass_y,dpi\n{row}") fails :bad_corner(2, "glass_x")
+  expect parse("{start},dpi,glass_x\n{row}") fails :bad_corner(2, "glass_y")
+  expect parse("{start},Glass_Y,Glass_X\n{row}") fails :bad_dpi(2)
+}
+
 type Day = Int where 0 <= it <= 3
 data Listed { day: Day, is_after_a_gap: Bool }
 
