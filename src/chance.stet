@@ -136,7 +136,7 @@ pub fn Odds.runs_in(self, group: Dirt) -> List<Size> {
     if latest.get((entry.strip, entry.frame)) is some(earlier) { leads.push(earlier) }
     if at > 0 and not @could_bridge(group, sightings[previous], seen) { leads.push(previous) }
 
-    lead = leads.min_by(each => sightings[each].mark.distance(seen.mark))
+    lead = leads.min_by(each => sightings[each].distance(seen, @scans))
     runs.push(lead.map(each => runs[each]) else at)
     latest[(entry.strip, entry.frame)] = at
   }
@@ -152,10 +152,11 @@ fn Odds.could_bridge(self, group: Dirt, from: Sighting, to: Sighting) -> Bool {
   if between < rarest_dirt { return false }
 
   (tally, own) = (@tallies[view][0], @strays_in(group, 0))
-  places = positions(view, look.shape, from.mark.distance(to.mark))
-  ends.any(strip => {
+  scatter = from.distance(to, @scans)
+  [from.scan, to.scan].any(at => {
+    strip = @scans[at].entry.strip
     rivals = tally.rivals(strip, own, @strips[view].size, stray => stray.look.is_like(look))
-    F64(between) * rivals / places >= expected_by_luck
+    F64(between) * rivals / positions(@scans[at], look.shape, scatter) >= expected_by_luck
   })
 }
 
@@ -186,8 +187,11 @@ fn Odds.could_explain_in(self, round: Size, shown: [Sighting], group: Dirt) -> B
   (first, last) = (shown[0], shown[shown.size - 1])
   (view, look) = (@scans[first.scan].view(), first.mark.look())
   passed = @strips_from(first, last, round)
-  var scatter = 0
-  for seen in shown { scatter = max(scatter, seen.mark.distance(first.mark)) }
+  var scatter = 0, witnesses = Map<Str, Size>()  // a scan of each strip that shows it
+  for seen in shown {
+    scatter = max(scatter, seen.distance(first, @scans))
+    witnesses[@scans[seen.scan].entry.strip] = seen.scan
+  }
 
   // Any mark of this shape could start such a run, on any strip. Any of the strips that passed
   // could then add to it, but only with a mark that looks like it. A mark that's in just a few
@@ -203,7 +207,8 @@ fn Odds.could_explain_in(self, round: Size, shown: [Sighting], group: Dirt) -> B
     expected *= if done == 0 {
       rivals * F64(strips)
     } else {
-      rivals * F64(passed.size - done) / F64(done) / positions(view, look.shape, scatter)
+      places = positions(@scans[witnesses[entry.key]], look.shape, scatter)
+      rivals * F64(passed.size - done) / F64(done) / places
     }
   }
 
@@ -234,10 +239,12 @@ fn total(counts: Map<Stray, Int>, is_rival: fn(Stray) -> Bool) -> Int {
   sum
 }
 
-// How many positions a mark of this shape has, if those within `scatter` half pixels count as one.
-fn positions(view: View, shape: Shape, scatter: Int) -> F64 {
+// How many positions a mark of this shape has in a scan, if those within `scatter` half pixels
+// count as one. A strip's own marks are spread over its crop, however much of the glass the others
+// take.
+fn positions(scan: Scan, shape: Shape, scatter: Int) -> F64 {
   step = F64(scatter + 1)
-  (columns, rows) = (F64(view.width) / step, F64(view.height) / step)
+  (columns, rows) = (F64(scan.width) / step, F64(scan.height) / step)
   match shape {
     :speck => columns * rows
     :row_line => rows

@@ -93,12 +93,12 @@ fn doubtful_looks(groups: [Dirt], scans: [Scan], tolerance: u16) -> List<(View, 
 
   var index = Index { cell_size: 4 * Int(tolerance) + 1 }
   for id, group in groups {
-    index.add(scans[group.first.scan].view(), group.first.mark, id)
+    index.add(scans[group.first.scan].view(), group.first.on_glass(scans), id)
   }
 
   doubtful = groups.filter(group => {
     not is_on_several_strips(group, scans)
-      or index.near(scans[group.first.scan].view(), group.first.mark)
+      or index.near(scans[group.first.scan].view(), group.first.on_glass(scans))
         .any(id => crowds(groups[id].first, group.first, scans, tolerance))
   })
 
@@ -110,7 +110,7 @@ fn crowds(other: Sighting, seen: Sighting, scans: [Scan], tolerance: u16) -> Boo
   other != seen
     and scans[other.scan].view() == scans[seen.scan].view()
     and other.mark.shape == seen.mark.shape
-    and other.mark.distance(seen.mark) <= 4 * Int(tolerance)
+    and other.distance(seen, scans) <= 4 * Int(tolerance)
 }
 
 // Nothing is put down to luck unless the film may have marks of its own that look like it.
@@ -150,14 +150,14 @@ fn group_by_position(scans: [Scan], tolerance: u16) -> List<Dirt> {
 
     // The closest matches go first, so that a mark that's beside some dirt can't take its place.
     marks = scan.marks.sorted_by(mark => {
-      id = nearest(Sighting { scan: at, mark }, groups, index, scans, tolerance)
-        else return Int.max_value()
-      mark.distance(groups[id].first.mark)
+      seen = Sighting { scan: at, mark }
+      id = nearest(seen, groups, index, scans, tolerance) else return Int.max_value()
+      seen.distance(groups[id].first, scans)
     })
 
     for done, mark in marks {
       invariant every id, group in groups {
-        index.has(scans[group.first.scan].view(), group.first.mark, id)
+        index.has(scans[group.first.scan].view(), group.first.on_glass(scans), id)
       }
 
       invariant every group in groups {
@@ -183,7 +183,7 @@ fn group_by_position(scans: [Scan], tolerance: u16) -> List<Dirt> {
       if nearest(seen, groups, index, scans, tolerance) is some(id) {
         groups[id].later.push(seen)
       } else {
-        index.add(scan.view(), mark, groups.size)
+        index.add(scan.view(), seen.on_glass(scans), groups.size)
         groups.push(Dirt { first: seen, later: [] })
         proof starting_keeps_apart(before, groups[before.size], scans, tolerance)
       }
@@ -203,15 +203,15 @@ fn nearest(seen: Sighting, groups: [Dirt], index: Index, scans: [Scan], toleranc
     every id, group in groups {
       if is_at_one_position(group, scans, tolerance)
           and recurs(group.first, seen, scans, tolerance)
-          and index.has(scans[group.first.scan].view(), group.first.mark, id) {
+          and index.has(scans[group.first.scan].view(), group.first.on_glass(scans), id) {
         any rival in group.later { rival.scan >= seen.scan }
       }
     }
   }
 
-  index.near(scans[seen.scan].view(), seen.mark)
+  index.near(scans[seen.scan].view(), seen.on_glass(scans))
     .filter(id => can_join(groups[id], seen, scans, tolerance))
-    .min_by(id => seen.mark.distance(groups[id].first.mark))
+    .min_by(id => seen.distance(groups[id].first, scans))
 }
 
 // A piece of dirt makes just one mark in each scan.
@@ -219,7 +219,7 @@ fn can_join(group: Dirt, seen: Sighting, scans: [Scan], tolerance: u16) -> Bool 
   group.first.scan <= group.last().scan < seen.scan
     and scans[group.first.scan].view() == scans[seen.scan].view()
     and seen.mark.look().is_like(group.first.mark.look())
-    and seen.mark.distance(group.first.mark) <= 2 * Int(tolerance)
+    and seen.distance(group.first, scans) <= 2 * Int(tolerance)
 }
 
 type CellSize = Int where it > 0

@@ -1,5 +1,5 @@
 import random
-import ./drawing { area, examined, row_line, speck }
+import ./drawing { area, column_line, cropped, examined, placed, row_line, speck }
 
 // The scans that show each piece of dirt.
 fn blamed(scans: [Scan], tolerance: u16 = 3) -> List<List<Size>> {
@@ -502,4 +502,42 @@ test "the film's own marks get few negatives listed, however many strips there a
   }
 
   expect find(scans, 3).sum(dirt => dirt.sightings().size) <= 4 + strips / 50
+}
+
+test "placed scans of any size are compared by the glass, within the tolerance" {
+  (x, y) = (each(145..156), each(245..256))
+  (first, again, is_near) = each(
+    (speck(150, 250), speck(x, y), 147 <= x <= 153 and 247 <= y <= 253),
+    (row_line(250), row_line(y), 247 <= y <= 253),
+    (column_line(150), column_line(x), 147 <= x <= 153),
+  )
+  scans = [
+    cropped("A 1 left", area(100, 200, 600, 400), [first]),
+    cropped("B 1 left", area(120, 170, 300, 500), [again]),
+  ]
+  expect scans[0].marks.size == 1 and blamed(scans).size == Int(is_near)
+}
+
+test "the same pixel of two crops isn't one spot of the glass" {
+  (a, b) = (examined("A 1 left", [speck(50, 50)]), examined("B 1 left", [speck(50, 50)]))
+  expect blamed([placed(a, 0, 0), each(placed(b, 4, 0), placed(b, 0, 4))]).is_empty()
+}
+
+test "recropped rescans, other slots, another dpi and unplaced scans are no evidence" {
+  (marks, crop) = ([speck(50, 50), row_line(90)], area(7, 9, 590, 390))
+  other = each(
+    cropped("A 1 left", crop, marks),
+    cropped("A 2 left", crop, marks),
+    cropped("B 1 right", crop, marks),
+    placed(examined("B 1 left", marks), 0, 0, dpi: 1200),
+    examined("B 1 left", marks),
+  )
+  expect blamed([placed(examined("A 1 left", marks), 0, 0), other, other]).is_empty()
+}
+
+test "a crop that's far away on the glass doesn't make a coincidence convincing" {
+  [a, b] = speckled_strips(1, 2) else panic("there are two")
+  scans = [with_mark(a, speck(5, 5)), with_mark(b, speck(5, 8))].map(scan => placed(scan, 0, 0))
+  far = cropped("C 1 left", area(900_000, 900_000, 6000, 4000), [])
+  expect blamed(each([far] + scans, scans + [far])).is_empty()
 }

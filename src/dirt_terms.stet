@@ -1,13 +1,15 @@
 // The terms that the claims on dirt are stated in. They share no helper with the code.
 part of dirt
 
-// Whether the middles of two marks are at most `tolerance` pixels apart, across and down. A line
-// has no position along itself.
-spec fn is_near(a: Mark, b: Mark, tolerance: Int) -> Bool {
-  across = (a.area.left + a.area.right) - (b.area.left + b.area.right)
-  down = (a.area.top + a.area.bottom) - (b.area.top + b.area.bottom)
-  (a.shape is :row_line or -2 * tolerance <= across <= 2 * tolerance)
-    and (a.shape is :column_line or -2 * tolerance <= down <= 2 * tolerance)
+// Whether the middles of two marks are at most `tolerance` pixels apart, across and down, once
+// each has its scan's corner added. A line has no position along itself.
+spec fn is_near(a: Sighting, b: Sighting, scans: [Scan], tolerance: Int) -> Bool {
+  across = (a.mark.area.left + a.mark.area.right + 2 * scans[a.scan].glass_x())
+    - (b.mark.area.left + b.mark.area.right + 2 * scans[b.scan].glass_x())
+  down = (a.mark.area.top + a.mark.area.bottom + 2 * scans[a.scan].glass_y())
+    - (b.mark.area.top + b.mark.area.bottom + 2 * scans[b.scan].glass_y())
+  (a.mark.shape is :row_line or -2 * tolerance <= across <= 2 * tolerance)
+    and (a.mark.shape is :column_line or -2 * tolerance <= down <= 2 * tolerance)
 }
 
 spec fn is_real(seen: Sighting, scans: [Scan]) -> Bool {
@@ -25,20 +27,16 @@ spec fn is_alike(a: Mark, b: Mark) -> Bool {
       or is_about(a.area.bottom - a.area.top, b.area.bottom - b.area.top))
 }
 
-// Whether two marks were found in scans of one size from one slot.
+// Whether two marks were found in scans that are compared for dirt.
 spec fn share_a_view(a: Sighting, b: Sighting, scans: [Scan]) -> Bool {
-  is_real(a, scans)
-    and is_real(b, scans)
-    and scans[a.scan].entry.slot == scans[b.scan].entry.slot
-    and scans[a.scan].width == scans[b.scan].width
-    and scans[a.scan].height == scans[b.scan].height
+  is_real(a, scans) and is_real(b, scans) and scan.are_compared(scans[a.scan], scans[b.scan])
 }
 
 spec fn recurs(first: Sighting, again: Sighting, scans: [Scan], tolerance: Int) -> Bool {
   share_a_view(first, again, scans)
     and first.scan < again.scan
     and is_alike(first.mark, again.mark)
-    and is_near(first.mark, again.mark, tolerance)
+    and is_near(first, again, scans, tolerance)
 }
 
 spec fn is_at_one_position(dirt: Dirt, scans: [Scan], tolerance: Int) -> Bool {
@@ -88,7 +86,7 @@ spec fn is_plain_dirt(first: Sighting, scans: [Scan], tolerance: Int) -> Bool {
     and (every other: Sighting {
       if share_a_view(first, other, scans)
           and other.mark.shape == first.mark.shape
-          and is_near(first.mark, other.mark, 2 * tolerance) {
+          and is_near(first, other, scans, 2 * tolerance) {
         other == first or recurs(first, other, scans, tolerance)
       }
     })

@@ -4,7 +4,7 @@ import ./clipping { Clipping }
 import ./grid { Area, Grid }
 import ./mark { Mark }
 import ./scan { Scan }
-import ./scan_list { Entry }
+import ./scan_list { Dpi, Entry, Offset, Placement }
 
 pub fn area(left: Size, top: Size, width: Size, height: Size) -> Area {
   Area { left, top, right: left + width, bottom: top + height }
@@ -39,6 +39,10 @@ pub fn speck(x: Size, y: Size) -> Mark {
   Mark { shape: :speck, shade: :light, area: area(x, y, 3, 3) }
 }
 
+pub fn column_line(x: Size) -> Mark {
+  Mark { shape: :column_line, shade: :light, area: area(x, 0, 1, 400) }
+}
+
 pub fn row_line(y: Size) -> Mark {
   Mark { shape: :row_line, shade: :light, area: area(0, y, 600, 1) }
 }
@@ -55,4 +59,36 @@ pub fn examined(label: Str, marks: [Mark]) -> Scan {
     on_lines: Clipping { shadows: 0, highlights: 0 },
     marks,
   }
+}
+
+// The scan with its top left corner at this spot of the glass. Its marks stay in its own pixels.
+pub fn placed(scan: Scan, x: Offset, y: Offset, dpi: Dpi = 2400) -> Scan {
+  Scan { ..scan, entry: Entry { ..scan.entry, placement: Placement { x, y, dpi } } }
+}
+
+// A placed scan of this part of the glass. The marks are given on the glass. It has the specks that
+// are clear of its edges, and its stretch of each line that is.
+pub fn cropped(label: Str, crop: Area, on_glass: [Mark]) -> Scan {
+  marks = on_glass.filter_map(mark => {
+    part = mark.area
+    (left, right) = if mark.shape is :row_line {
+      (crop.left, crop.right)
+    } else {
+      if part.left <= crop.left or part.right >= crop.right { return none }
+      (part.left, part.right)
+    }
+
+    (top, bottom) = if mark.shape is :column_line {
+      (crop.top, crop.bottom)
+    } else {
+      if part.top <= crop.top or part.bottom >= crop.bottom { return none }
+      (part.top, part.bottom)
+    }
+
+    Mark { ..mark, area: area(left - crop.left, top - crop.top, right - left, bottom - top) }
+  })
+
+  (width, height) = (crop.width(), crop.height())
+  whole = Scan { ..examined(label, marks), width, height, picture: area(0, 0, width, height) }
+  placed(whole, crop.left, crop.top)
 }

@@ -3,7 +3,7 @@ import ./advice { has_a_flawed_scan, is_flawed, is_one_negative, is_to_check, is
 import ./clipping { Limit }
 import ./dirt { Dirt }
 import ./mark { Mark }
-import ./scan { Scan, is_checked }
+import ./scan { Scan, are_compared, is_checked }
 import ./scan_list { Entry, is_no_later }
 
 pub data Share { clipped: Size, pixels: Size }
@@ -13,7 +13,7 @@ pub data Rescan { entry: Entry, dirt_numbers: List<Size>, shadows: Share?, highl
 
 // When a piece of dirt came and went. All of these scans have one view.
 pub data History {
-  mark: Mark,
+  mark: Mark,  // its first, in that scan's own pixels
   strips: List<Text>,
   before: Entry?,  // the scan just before the first that shows it
   first: Entry,
@@ -62,10 +62,6 @@ spec fn describes(rescan: Rescan, at: Int, scans: [Scan], all_dirt: [Dirt], limi
     and every index, piece in all_dirt { rescan.dirt_numbers.has(index + 1) == shows(at, piece) }
 }
 
-spec fn has_one_view(a: Scan, b: Scan) -> Bool {
-  a.entry.slot == b.entry.slot and a.width == b.width and a.height == b.height
-}
-
 // The history begins with a scan that shows the dirt, and no session before that one does.
 spec fn is_dated(history: History, piece: Dirt, scans: [Scan]) -> Bool {
   piece.first.scan < scans.size
@@ -83,7 +79,7 @@ spec fn is_closed(history: History, piece: Dirt, scans: [Scan]) -> Bool {
       and history.last == last.entry
       and (every at in end + 1..scans.size { not shows(at, piece) })
       and history.is_still_there
-        == every at in end + 1..scans.size { not has_one_view(scans[at], last) }
+        == every at in end + 1..scans.size { not are_compared(scans[at], last) }
   }
 }
 
@@ -93,12 +89,12 @@ spec fn is_opened(history: History, piece: Dirt, scans: [Scan]) -> Bool {
   start = piece.first.scan
   if start >= scans.size { return false }
   before = history.before
-    else return every at in 0..start { not has_one_view(scans[at], scans[start]) }
+    else return every at in 0..start { not are_compared(scans[at], scans[start]) }
   any last in 0..start {
     scans[last].entry == before
-      and has_one_view(scans[last], scans[start])
+      and are_compared(scans[last], scans[start])
       and not shows(last, piece)
-      and every at in last + 1..start { not has_one_view(scans[at], scans[start]) }
+      and every at in last + 1..start { not are_compared(scans[at], scans[start]) }
   }
 }
 

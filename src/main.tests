@@ -489,6 +489,21 @@ test "each scan is counted inside its own border, whatever the others have" (
   })
 }
 
+// A light speck of 3 x 3 pixels, by its middle.
+fn dust_at(x: Size, y: Size) -> (Area, u16) { (area(x - 1, y - 1, 3, 3), 235) }
+
+test "dirt in placed scans is given on the glass" with scenarios {
+  rows = "a.txt,A,1,1,1,100,200,2400\nb.txt,B,1,1,2,108,204,2400\n"
+  scans = [
+    ("a.txt", small_photo(40, 1, [dust_at(21, 13)])),
+    ("b.txt", small_photo(39, 2, [dust_at(13, 9)])),
+  ]
+  with_list(glass_header + rows, scans, () => {
+    expect run_command("batch").stdout
+      .contains("3 x 3 pixels at x 121, y 213 on the glass at 2400 dpi, on strips A, B\n")
+  })
+}
+
 test "a placed scan with a bad cell gives no report" with scenarios {
   (cells, need) = each(
     ("100,,2400", "a glass_y that's a whole number from 0 to 1000000"),

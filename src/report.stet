@@ -178,7 +178,7 @@ fn history_lines(number: Size, history: History) -> List<Text> {
 
   (slot, strips) = (history.first.slot, name_list(history.strips))
   var lines: List<Text> = [
-    "#{number} in slot {slot}: {describe(history.mark)}, on strips {strips}",
+    "#{number} in slot {slot}: {describe(history)}, on strips {strips}",
     "  {arrival(history)}",
   ]
   hidden = history.hidden_in
@@ -207,9 +207,16 @@ fn departure(history: History) -> Text {
 
 fn when(entry: Entry) -> Text { "session {entry.session} ({entry.file})" }
 
-fn describe(mark: Mark) -> Text {
+fn describe(history: History) -> Text {
+  mark = history.mark
   size = if mark.is_line() { "" } else { " of {mark.area.width()} x {mark.area.height()} pixels" }
-  "a {mark.shade.name} {mark.shape.noun}{size} at {place(mark)}"
+  "a {mark.shade.name} {mark.shape.noun}{size} at {place_on_scanner(mark, history.first)}"
+}
+
+fn place_on_scanner(mark: Mark, entry: Entry) -> Text {
+  corner = entry.placement else return place(mark)
+  on_glass = Mark { ..mark, area: mark.area.shifted(corner.x, corner.y) }
+  "{place(on_glass)} on the glass at {corner.dpi} dpi"
 }
 
 fn place(mark: Mark) -> Text {
@@ -242,7 +249,8 @@ fn lone_view_lines(scans: [Scan]) -> List<Text> {
   checked = scan.checked_views(scans)
   Set.of(scans.map(scan => scan.view())).filter_map(view => {
     if checked.has(view) { return none }
-    "Slot {view.slot} has scans of {view.width} x {view.height} pixels from just one strip."
+    :unplaced(width, height) = view.crop else return none
+    "Slot {view.slot} has scans of {width} x {height} pixels from just one strip."
       + " Finding dirt there takes two."
   })
 }

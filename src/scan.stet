@@ -3,7 +3,7 @@ import ./border
 import ./clipping { Clipping }
 import ./grid { Area, Grid }
 import ./mark { Mark }
-import ./scan_list { Entry }
+import ./scan_list { Dpi, Entry }
 
 pub data Scan {
   entry: Entry,
@@ -15,9 +15,10 @@ pub data Scan {
   marks: List<Mark>,
 }
 
-// A pixel is over the same spot of the scanner only in scans with the same view. Another size means
-// another resolution or crop.
-pub data View { slot: Text, width: Size, height: Size }
+// Only scans with the same view are compared for dirt. Unless scans are placed, another size may
+// mean another resolution or crop, and so that their pixels are over other spots of the scanner.
+pub data View { slot: Text, crop: Crop }
+pub type Crop = unplaced(width: Size, height: Size) | placed(Dpi)
 
 // A mark in one scan, which is given by its place in the order of scanning.
 pub data Sighting { scan: Size, mark: Mark }
@@ -30,13 +31,23 @@ pub spec fn are_in_session_order(scans: [Scan]) -> Bool {
   }
 }
 
-// Dirt can only be found in a scan if another strip has one of the same size in the same slot.
+// Whether two scans are from one slot, and are either placed at one dpi or unplaced and of one
+// size.
+pub spec fn are_compared(a: Scan, b: Scan) -> Bool {
+  a.entry.slot == b.entry.slot
+    and a.entry.placement?.dpi == b.entry.placement?.dpi
+    and (a.entry.placement is not none or (a.width == b.width and a.height == b.height))
+}
+
+// What's added to a scan's own x and y to compare them with another's.
+pub spec fn Scan.glass_x(self) -> Int { @entry.placement?.x else 0 }
+
+pub spec fn Scan.glass_y(self) -> Int { @entry.placement?.y else 0 }
+
+// Dirt can only be found in a scan that's compared with one of another strip.
 pub spec fn is_checked(scan: Scan, scans: [Scan]) -> Bool {
   any other in scans {
-    other.entry.strip != scan.entry.strip
-      and other.entry.slot == scan.entry.slot
-      and other.width == scan.width
-      and other.height == scan.height
+    other.entry.strip != scan.entry.strip and are_compared(scan, other)
   }
 }
 
@@ -95,7 +106,31 @@ pub fn Scan.margins(self) -> border.Margins {
   }
 }
 
-pub fn Scan.view(self) -> View { View { slot: @entry.slot, width: @width, height: @height } }
+pub fn Scan.view(self) -> View {
+  crop: Crop = if @entry.placement is some(at) {
+    :placed(at.dpi)
+  } else {
+    :unplaced(@width, @height)
+  }
+
+  View { slot: @entry.slot, crop }
+}
+
+// Where a part of the scan is in its view. An unplaced scan's view goes by its own pixels.
+pub fn Scan.on_glass(self, part: Area) -> Area {
+  corner = @entry.placement else return part
+  part.shifted(corner.x, corner.y)
+}
+
+// The mark as it's compared with those of other scans.
+pub fn Sighting.on_glass(self, scans: [Scan]) -> Mark {
+  Mark { ..@mark, area: scans[@scan].on_glass(@mark.area) }
+}
+
+// How far apart two marks are on the glass, in half pixels, across or down.
+pub fn Sighting.distance(self, other: Sighting, scans: [Scan]) -> Int {
+  @on_glass(scans).distance(other.on_glass(scans))
+}
 
 pub fn Scan.is_same_negative(self, other: Scan) -> Bool {
   @entry.strip == other.entry.strip and @entry.frame == other.entry.frame

@@ -94,7 +94,7 @@ spec fn is_crowded(group: Dirt, groups: [Dirt], scans: [Scan], tolerance: Int) -
     other.first != group.first
       and share_a_view(group.first, other.first, scans)
       and other.first.mark.shape == group.first.mark.shape
-      and is_near(group.first.mark, other.first.mark, 2 * tolerance)
+      and is_near(group.first, other.first, scans, 2 * tolerance)
   }
 }
 
