@@ -16,6 +16,11 @@ pub fn Dirt.is_in(self, scan: Int) -> Bool {
   @first.scan == scan or @later.any(seen => seen.scan == scan)
 }
 
+pub fn Dirt.mark_in(self, scan: Int) -> Mark? {
+  if @first.scan == scan { return @first.mark }
+  @later.first_where(seen => seen.scan == scan)?.mark
+}
+
 // Returns the scanner's dirt, in the order that it appeared.
 pub fn find(scans: [Scan], tolerance: u16) -> List<Dirt> {
   claim every dirt in result { is_at_one_position(dirt, scans, tolerance) }

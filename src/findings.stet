@@ -8,8 +8,11 @@ import ./scan_list { Entry, is_no_later }
 
 pub data Share { clipped: Size, pixels: Size }
 
+// A piece of dirt, and its mark in one scan's own pixels.
+pub data Spot { number: Size, mark: Mark }
+
 // A negative's latest scan, and what's wrong with it. Clipping is given only if it's too much.
-pub data Rescan { entry: Entry, dirt_numbers: List<Size>, shadows: Share?, highlights: Share? }
+pub data Rescan { entry: Entry, spots: List<Spot>, shadows: Share?, highlights: Share? }
 
 // When a piece of dirt came and went. All of these scans have one view.
 pub data History {
@@ -32,6 +35,13 @@ pub data Findings {
 
 spec fn shows(at: Int, piece: Dirt) -> Bool {
   piece.first.scan == at or any seen in piece.later { seen.scan == at }
+}
+
+spec fn is_spot(spot: Spot, at: Int, all_dirt: [Dirt]) -> Bool {
+  if not (1 <= spot.number <= all_dirt.size) { return false }
+  piece = all_dirt[spot.number - 1]
+  (piece.first.scan == at and piece.first.mark == spot.mark)
+    or any seen in piece.later { seen.scan == at and seen.mark == spot.mark }
 }
 
 spec fn is_share(given: Share?, clipped: Int, on_lines: Int, scan: Scan, limit: Limit) -> Bool {
@@ -58,8 +68,10 @@ spec fn describes(rescan: Rescan, at: Int, scans: [Scan], all_dirt: [Dirt], limi
       scans[at],
       limit,
     )
-    and (every number in rescan.dirt_numbers { 1 <= number <= all_dirt.size })
-    and every index, piece in all_dirt { rescan.dirt_numbers.has(index + 1) == shows(at, piece) }
+    and (every spot in rescan.spots { is_spot(spot, at, all_dirt) })
+    and every index, piece in all_dirt {
+      (any spot in rescan.spots { spot.number == index + 1 }) == shows(at, piece)
+    }
 }
 
 // The history begins with a scan that shows the dirt, and no session before that one does.
@@ -213,14 +225,14 @@ fn rescan_of(at: Size, scans: [Scan], all_dirt: [Dirt], limit: Limit) -> Rescan 
   claim describes(result, at, scans, all_dirt, limit)
 
   scan = scans[at]
-  var dirt_numbers = List<Size>()
+  var spots = List<Spot>()
   for index, piece in all_dirt {
-    if piece.is_in(at) { dirt_numbers.push(index + 1) }
+    if piece.mark_in(at) is some(mark) { spots.push(Spot { number: index + 1, mark }) }
   }
 
   Rescan {
     entry: scan.entry,
-    dirt_numbers,
+    spots,
     shadows: excess(scan.clipped.shadows, scan.on_lines.shadows, scan, limit),
     highlights: excess(scan.clipped.highlights, scan.on_lines.highlights, scan, limit),
   }

@@ -504,6 +504,28 @@ test "dirt in placed scans is given on the glass" with scenarios {
   })
 }
 
+fn dark_column(x: Size) -> (Area, u16) { (area(x, 0, 1, 30), 25) }
+
+fn light_row(y: Size) -> (Area, u16) { (area(0, y, 40, 1), 235) }
+
+test "a placed scan to rescan gives each mark in its own pixels" with scenarios {
+  rows = "a.txt,A,1,1,1,100,200,2400\nb.txt,B,1,1,2,102,202,2400\n"
+  scans = [
+    ("a.txt", small_photo(40, 1, [dust_at(13, 11), light_row(22), dark_column(28)])),
+    ("b.txt", small_photo(40, 2, [dust_at(12, 9), light_row(20), dark_column(26)])),
+  ]
+  with_list(glass_header + rows, scans, () => {
+    expect run_command("batch").stdout.contains("""
+      Worth rescanning
+        Strip A, frame 1 (a.txt)
+          scanner dirt #1 (x 13, y 11), #2 (y 22), #3 (x 28)
+        Strip B, frame 1 (b.txt)
+          scanner dirt #1 (x 12, y 9), #2 (y 20), #3 (x 26)
+
+      """)
+  })
+}
+
 test "a placed scan with a bad cell gives no report" with scenarios {
   (cells, need) = each(
     ("100,,2400", "a glass_y that's a whole number from 0 to 1000000"),

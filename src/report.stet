@@ -3,7 +3,7 @@ import printf
 import unicode
 import ./clipping { Limit, Percent }
 import ./dirt { Dirt }
-import ./findings { History, Rescan, Share }
+import ./findings { History, Rescan, Share, Spot }
 import ./mark { Mark }
 import ./scan { Scan }
 import ./scan_list { Entry }
@@ -120,23 +120,32 @@ fn rescan_list(rescans: [Rescan]) -> List<Text> {
 fn rescan_lines(rescan: Rescan) -> List<Text> {
   claim result.size
     == 1
-      + Int(not rescan.dirt_numbers.is_empty())
+      + Int(not rescan.spots.is_empty())
       + Int(rescan.shadows is not none)
       + Int(rescan.highlights is not none)
   claim result[0] == "Strip {rescan.entry.strip}, frame {rescan.entry.frame} ({rescan.entry.file})"
-  claim if not rescan.dirt_numbers.is_empty() {
-    result[1] == "  scanner dirt " + rescan.dirt_numbers.map(number => "#{number}").join(", ")
+  claim if not rescan.spots.is_empty() {
+    result[1]
+      == "  scanner dirt " + rescan.spots.map(spot => spot_name(spot, rescan.entry)).join(", ")
   }
 
   claim if rescan.shadows is some(share) { result.has("  shadows cut off: {amount(share)}") }
   claim if rescan.highlights is some(share) { result.has("  highlights cut off: {amount(share)}") }
 
   var lines: List<Text> = ["{negative(rescan.entry)} ({rescan.entry.file})"]
-  numbers = rescan.dirt_numbers.map(number => "#{number}")
-  if not numbers.is_empty() { lines.push("  scanner dirt {numbers.join(", ")}") }
+  names = rescan.spots.map(spot => spot_name(spot, rescan.entry))
+  if not names.is_empty() { lines.push("  scanner dirt {names.join(", ")}") }
   if rescan.shadows is some(share) { lines.push("  shadows cut off: {amount(share)}") }
   if rescan.highlights is some(share) { lines.push("  highlights cut off: {amount(share)}") }
   lines
+}
+
+// A position on the glass is no help in finding the mark in a placed scan.
+fn spot_name(spot: Spot, entry: Entry) -> Text {
+  claim if entry.placement is none { result == "#{spot.number}" }
+  claim if entry.placement is not none { result == "#{spot.number} ({place(spot.mark)})" }
+
+  if entry.placement is none { "#{spot.number}" } else { "#{spot.number} ({place(spot.mark)})" }
 }
 
 fn amount(share: Share) -> Text {
