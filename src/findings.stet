@@ -3,7 +3,7 @@ import ./advice { has_a_flawed_scan, is_flawed, is_one_negative, is_to_check, is
 import ./clipping { Limit }
 import ./dirt { Dirt }
 import ./mark { Mark }
-import ./scan { Scan, are_compared, is_checked }
+import ./scan { Scan, View, are_compared, is_checked }
 import ./scan_list { Entry, is_no_later }
 
 pub data Share { clipped: Size, pixels: Size }
@@ -14,11 +14,11 @@ pub data Spot { number: Size, mark: Mark }
 // A negative's latest scan, and what's wrong with it. Clipping is given only if it's too much.
 pub data Rescan { entry: Entry, spots: List<Spot>, shadows: Share?, highlights: Share? }
 
-// When a piece of dirt came and went. All of these scans have one view.
+// When a piece of dirt came and went. All of these scans cover it.
 pub data History {
   mark: Mark,  // its first, in that scan's own pixels
   strips: List<Text>,
-  before: Entry?,  // the scan just before the first that shows it
+  before: Entry?,  // the last scan before the first that shows it
   first: Entry,
   hidden_in: List<Text>,  // the files between the first and the last that don't show it
   last: Entry,
@@ -74,6 +74,25 @@ spec fn describes(rescan: Rescan, at: Int, scans: [Scan], all_dirt: [Dirt], limi
     }
 }
 
+// Whether a piece's first mark is inside a scan's picture, with more than the tolerance to spare.
+spec fn has_room(scan: Scan, mark: Mark, home: Scan, tolerance: Int) -> Bool {
+  (x, y) = (home.glass_x() - scan.glass_x(), home.glass_y() - scan.glass_y())
+  (mark.shape is :row_line
+      or (mark.area.left + x - scan.picture.left > tolerance
+        and scan.picture.right - (mark.area.right + x) > tolerance))
+    and (mark.shape is :column_line
+      or (mark.area.top + y - scan.picture.top > tolerance
+        and scan.picture.bottom - (mark.area.bottom + y) > tolerance))
+}
+
+// An unplaced scan covers all the dirt in the scans that it's compared with.
+spec fn covers(at: Int, piece: Dirt, scans: [Scan], tolerance: Int) -> Bool {
+  (scan, home) = (scans[at], scans[piece.first.scan])
+  shows(at, piece)
+    or (are_compared(scan, home)
+      and (scan.entry.placement is none or has_room(scan, piece.first.mark, home, tolerance)))
+}
+
 // The history begins with a scan that shows the dirt, and no session before that one does.
 spec fn is_dated(history: History, piece: Dirt, scans: [Scan]) -> Bool {
   piece.first.scan < scans.size
@@ -84,36 +103,44 @@ spec fn is_dated(history: History, piece: Dirt, scans: [Scan]) -> Bool {
     }
 }
 
-// The history ends with the last scan that shows the dirt, and says if any came after it.
-spec fn is_closed(history: History, piece: Dirt, scans: [Scan]) -> Bool {
-  any end, last in scans {
+// The history ends with the last scan that shows the dirt, and says if any after it covers it.
+spec fn is_closed(history: History, piece: Dirt, scans: [Scan], tolerance: Int) -> Bool {
+  piece.first.scan < scans.size and any end, last in scans {
     shows(end, piece)
       and history.last == last.entry
       and (every at in end + 1..scans.size { not shows(at, piece) })
       and history.is_still_there
-        == every at in end + 1..scans.size { not are_compared(scans[at], last) }
+        == every at in end + 1..scans.size { not covers(at, piece, scans, tolerance) }
   }
 }
 
-// The scan that's said to lack the dirt is the last one before it, and there's none only if it's in
-// the view's first scan.
-spec fn is_opened(history: History, piece: Dirt, scans: [Scan]) -> Bool {
+// The scan that's said to lack the dirt is the last one before it that covers it, and there's none
+// only if no earlier scan does.
+spec fn is_opened(history: History, piece: Dirt, scans: [Scan], tolerance: Int) -> Bool {
   start = piece.first.scan
   if start >= scans.size { return false }
   before = history.before
-    else return every at in 0..start { not are_compared(scans[at], scans[start]) }
+    else return every at in 0..start { not covers(at, piece, scans, tolerance) }
   any last in 0..start {
     scans[last].entry == before
-      and are_compared(scans[last], scans[start])
+      and covers(last, piece, scans, tolerance)
       and not shows(last, piece)
-      and every at in last + 1..start { not are_compared(scans[at], scans[start]) }
+      and every at in last + 1..start { not covers(at, piece, scans, tolerance) }
   }
 }
 
-pub spec fn tells(history: History, piece: Dirt, scans: [Scan]) -> Bool {
+// A scan is only said to hide the dirt if it covers it, and doesn't show it.
+spec fn is_hidden_in(file: Text, piece: Dirt, scans: [Scan], tolerance: Int) -> Bool {
+  piece.first.scan < scans.size and any at, scan in scans {
+    scan.entry.file == file and covers(at, piece, scans, tolerance) and not shows(at, piece)
+  }
+}
+
+pub spec fn tells(history: History, piece: Dirt, scans: [Scan], tolerance: Int) -> Bool {
   is_dated(history, piece, scans)
-    and is_opened(history, piece, scans)
-    and is_closed(history, piece, scans)
+    and is_opened(history, piece, scans, tolerance)
+    and is_closed(history, piece, scans, tolerance)
+    and every file in history.hidden_in { is_hidden_in(file, piece, scans, tolerance) }
 }
 
 spec fn names(entries: [Entry], scan: Scan) -> Bool {
@@ -122,7 +149,7 @@ spec fn names(entries: [Entry], scan: Scan) -> Bool {
   }
 }
 
-pub fn gather(scans: [Scan], all_dirt: [Dirt], limit: Limit) -> Findings {
+pub fn gather(scans: [Scan], all_dirt: [Dirt], tolerance: u16, limit: Limit) -> Findings {
   proved require scan.are_in_session_order(scans)
   proved require every piece in all_dirt { piece.is_in_order(scans) }
 
@@ -170,8 +197,9 @@ pub fn gather(scans: [Scan], all_dirt: [Dirt], limit: Limit) -> Findings {
   claim result.by_eye.all_distinct(entry => (entry.strip, entry.frame))
   claim result.keep.all_distinct(entry => (entry.strip, entry.frame))
 
-  claim result.histories.size == all_dirt.size
-    and every index, history in result.histories { tells(history, all_dirt[index], scans) }
+  claim result.histories.size == all_dirt.size and every index, history in result.histories {
+    tells(history, all_dirt[index], scans, tolerance)
+  }
 
   chosen = advice.advise(scans, all_dirt, limit)
   var found = Findings {
@@ -189,7 +217,7 @@ pub fn gather(scans: [Scan], all_dirt: [Dirt], limit: Limit) -> Findings {
     found.rescans.push(rescan_of(at, scans, all_dirt, limit))
   }
 
-  for piece in all_dirt { found.histories.push(history_of(piece, scans)) }
+  for piece in all_dirt { found.histories.push(history_of(piece, scans, tolerance)) }
 
   prove every index, at in chosen.rescan { found.rescans[index].entry == scans[at].entry }
   prove every index, at in chosen.keep { found.keep[index] == scans[at].entry }
@@ -245,26 +273,33 @@ fn excess(clipped: Size, on_lines: Size, scan: Scan, limit: Limit) -> Share? {
   Share { clipped, pixels: scan.picture.pixels() }
 }
 
-fn history_of(piece: Dirt, scans: [Scan]) -> History {
+fn history_of(piece: Dirt, scans: [Scan], tolerance: u16) -> History {
   proved require scan.are_in_session_order(scans), piece.is_in_order(scans)
   claim is_dated(result, piece, scans)
-  claim is_opened(result, piece, scans)
-  claim is_closed(result, piece, scans)
+  claim is_opened(result, piece, scans, tolerance)
+  claim is_closed(result, piece, scans, tolerance)
+  claim every file in result.hidden_in { is_hidden_in(file, piece, scans, tolerance) }
 
   (start, end) = (piece.first.scan, piece.last().scan)
-  view = scans[start].view()
+  (view, mark) = (scans[start].view(), piece.first.on_glass(scans))
   var hidden_in = List<Text>()
   for at in start..end {
-    if scans[at].view() == view and not piece.is_in(at) { hidden_in.push(scans[at].entry.file) }
+    if could_show(scans[at], view, mark, tolerance) and not piece.is_in(at) {
+      hidden_in.push(scans[at].entry.file)
+    }
   }
 
   History {
     mark: piece.first.mark,
     strips: piece.sightings().map(seen => scans[seen.scan].entry.strip),
-    before: scans[..start].last_where(scan => scan.view() == view)?.entry,
+    before: scans[..start].last_where(scan => could_show(scan, view, mark, tolerance))?.entry,
     first: scans[start].entry,
     hidden_in,
     last: scans[end].entry,
-    is_still_there: not scans[end + 1..].any(scan => scan.view() == scans[end].view()),
+    is_still_there: not scans[end + 1..].any(scan => could_show(scan, view, mark, tolerance)),
   }
+}
+
+fn could_show(scan: Scan, view: View, mark: Mark, tolerance: u16) -> Bool {
+  scan.view() == view and scan.covers(mark, tolerance)
 }

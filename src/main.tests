@@ -237,9 +237,9 @@ test "a slot's first scan at a new size isn't called its first scan" with scenar
   })
 }
 
-// A scan with no border, 30 pixels high.
-fn small_photo(width: Size, seed: Int, parts: [(Area, u16)]) -> Grid {
-  var grid = blank(width, 30, 130)
+// A scan with no border.
+fn small_photo(width: Size, seed: Int, parts: [(Area, u16)], height: Size = 30) -> Grid {
+  var grid = blank(width, height, 130)
   add_grain(edit grid, 2, seed)
   for (part, value) in parts { paint(edit grid, part, value) }
   grid
@@ -523,6 +523,88 @@ test "a placed scan to rescan gives each mark in its own pixels" with scenarios 
           scanner dirt #1 (x 12, y 9), #2 (y 20), #3 (x 26)
 
       """)
+  })
+}
+
+const small_pinhole: (Area, u16) = (area(7, 20, 3, 3), 25)
+
+test "dirt is found across crops, and marks at one pixel of two crops aren't dirt" with scenarios {
+  list = """
+    file,strip,frame,slot,session,glass_x,glass_y,dpi
+    a.txt,A,1,1,1,100,200,2400
+    b.txt,B,1,1,2,102,201,2400
+    c.txt,C,1,1,3,104,200,2400
+    """
+  scans = [
+    ("a.txt", small_photo(40, 1, [dust_at(21, 13), small_pinhole])),
+    ("b.txt", small_photo(39, 2, [dust_at(19, 12)])),
+    ("c.txt", small_photo(38, 3, [dust_at(20, 13), small_pinhole], height: 31)),
+  ]
+  with_list(list, scans, () => {
+    expect run_command("batch") == CommandResult {
+      stdout: """
+        Checked 3 scans of 3 negatives on 3 strips. Rescan 3.
+
+        Worth rescanning
+          Strip A, frame 1 (a.txt)
+            scanner dirt #1 (x 21, y 13)
+          Strip B, frame 1 (b.txt)
+            scanner dirt #1 (x 19, y 12)
+          Strip C, frame 1 (c.txt)
+            scanner dirt #1 (x 20, y 13)
+
+        Dirt on the scanner
+          #1 in slot 1: a light speck of 3 x 3 pixels at x 121, y 213 on the glass at 2400 dpi, on strips A, B, C
+            first appeared in session 1 (a.txt), the first scan that covers it
+            still there in session 3 (c.txt), so clean it before you rescan
+
+        Not judged
+          2 marks can't be traced to the scanner, and may be on the film or part of a picture.
+
+        """,
+    }
+  })
+}
+
+test "scans that don't cover the dirt are passed over in its dates" with scenarios {
+  list = """
+    file,strip,frame,slot,session,glass_x,glass_y,dpi,border
+    a.txt,A,1,1,1,100,200,2400,
+    b.txt,B,1,1,2,100,200,2400,
+    c.txt,C,1,1,3,100,200,2400,
+    d.txt,D,1,1,4,100,200,2400,
+    e.txt,E,1,1,5,101,200,2400,
+    f.txt,F,1,1,6,102,200,2400,
+    g.txt,G,1,1,7,100,200,2400,"0,0,12,0"
+    """
+  scans = [
+    ("a.txt", small_photo(37, 1, [])),
+    ("b.txt", small_photo(36, 2, [])),
+    ("c.txt", small_photo(40, 3, [dust_at(31, 13)])),
+    ("d.txt", small_photo(28, 4, [])),
+    ("e.txt", small_photo(40, 5, [])),
+    ("f.txt", small_photo(40, 6, [dust_at(29, 13)])),
+    ("g.txt", small_photo(40, 7, [])),
+  ]
+  with_list(list, scans, () => {
+    expect run_command("batch") == CommandResult {
+      stdout: """
+        Checked 7 scans of 7 negatives on 7 strips. Rescan 2.
+
+        Worth rescanning
+          Strip C, frame 1 (c.txt)
+            scanner dirt #1 (x 31, y 13)
+          Strip F, frame 1 (f.txt)
+            scanner dirt #1 (x 29, y 13)
+
+        Dirt on the scanner
+          #1 in slot 1: a light speck of 3 x 3 pixels at x 131, y 213 on the glass at 2400 dpi, on strips C, F
+            first appeared in session 3 (c.txt), not seen in session 1 (a.txt)
+            may be hidden by the picture in e.txt
+            still there in session 6 (f.txt), so clean it before you rescan
+
+        """,
+    }
   })
 }
 

@@ -36,7 +36,7 @@ pub fn write(scans: [Scan], tolerance: u16, limit: Limit) -> Text {
 
 fn compose(scans: [Scan], tolerance: u16, limit: Limit) -> Parts {
   proved require scan.are_in_session_order(scans)
-  spec facts = findings.gather(scans, dirt.find(scans, tolerance), limit)
+  spec facts = findings.gather(scans, dirt.find(scans, tolerance), tolerance, limit)
   claim result.rescan == rescan_list(facts.rescans)
   claim every line in result.keep {
     any entry in facts.keep { line == keep_line(entry) }
@@ -54,7 +54,7 @@ fn compose(scans: [Scan], tolerance: u16, limit: Limit) -> Parts {
 
   all_dirt = dirt.find(scans, tolerance)
   all_scratches = scratches.find(scans, all_dirt, tolerance)
-  found = findings.gather(scans, all_dirt, limit)
+  found = findings.gather(scans, all_dirt, tolerance, limit)
   Parts {
     heading: heading(scans, found.rescans.size, found.by_eye.size),
     rescan: rescan_list(found.rescans),
@@ -204,9 +204,15 @@ fn name_list(names: [Text]) -> Text {
 }
 
 fn arrival(history: History) -> Text {
-  earlier = history.before
-    else return "first appeared in {when(history.first)}, the slot's first scan of that size"
-  "first appeared in {when(history.first)}, not seen in {when(earlier)}"
+  ending = if history.before is some(earlier) {
+    "not seen in {when(earlier)}"
+  } else if history.first.placement is none {
+    "the slot's first scan of that size"
+  } else {
+    "the first scan that covers it"
+  }
+
+  "first appeared in {when(history.first)}, {ending}"
 }
 
 fn departure(history: History) -> Text {

@@ -1,4 +1,4 @@
-import ./drawing { examined, speck }
+import ./drawing { area, column_line, cropped, examined, row_line, speck }
 
 type Few = Int where 0 <= it <= 2
 type Crop = usual | wider | taller
@@ -68,4 +68,31 @@ test "a negative with a flawed scan is under the one heading that its scans call
   verdict = if rescan.is_empty() { "Nothing to rescan." } else { "Rescan {rescan.size}." }
   reminder = if by_eye.is_empty() { "" } else { " Check {by_eye.size} by eye." }
   expect text.lines()[0].ends_with(verdict + reminder)
+}
+
+test "a scan covers dirt just when it has more than the tolerance to spare on each side that counts" {
+  mark = each(speck(200, 200), row_line(200), column_line(200))
+  (side, spare, tolerance) = (each(0..4), each(-1..7), each(0, 3))
+  var margins = [50; 4]
+  margins[side] = spare
+  thickness = if mark.is_line() { 1 } else { 3 }
+  [left, top, right, bottom] = margins
+  picture = area(200 - left, 200 - top, left + thickness + right, top + thickness + bottom)
+
+  // Either the crop ends there, or the border begins.
+  glass = area(0, 0, 600, 400)
+  lacking = each(cropped("X 1 1", picture, []), Scan { ..cropped("X 1 1", glass, []), picture })
+  [a, b] =
+    ["A 1 1", "B 1 1"].map(label => cropped(label, glass, [mark])) else panic("there are two")
+  text = write([lacking, a, lacking, b, lacking], u16(tolerance), 1)
+
+  is_along_it = mark.shape == if side % 2 == 0 { :row_line } else { :column_line }
+  expect text.contains(
+    if is_along_it or spare > tolerance {
+      "(A 1 1), not seen in session 1 (X 1 1)\n    may be hidden by the picture in X 1 1\n"
+        + "    not seen after session 1 (B 1 1)\n"
+    } else {
+      "(A 1 1), the first scan that covers it\n    still there in session 1 (B 1 1), so clean"
+    }
+  )
 }

@@ -122,6 +122,25 @@ pub fn Scan.on_glass(self, part: Area) -> Area {
   part.shifted(corner.x, corner.y)
 }
 
+// How far a mark on the glass is inside the picture, on its closest side. It's negative if the mark
+// isn't all inside. A line has no sides along itself.
+pub fn Scan.room_around(self, mark: Mark) -> Int {
+  (picture, area) = (@on_glass(@picture), mark.area)
+  across = min(area.left - picture.left, picture.right - area.right)
+  down = min(area.top - picture.top, picture.bottom - area.bottom)
+  match mark.shape {
+    :speck => min(across, down)
+    :row_line => down
+    :column_line => across
+  }
+}
+
+// Whether a scan in the mark's view had room to show it, wherever it had moved within the
+// tolerance. Only then does lacking it mean anything. An unplaced scan is taken to cover its view.
+pub fn Scan.covers(self, mark: Mark, tolerance: u16) -> Bool {
+  @entry.placement is none or @room_around(mark) > tolerance
+}
+
 // The mark as it's compared with those of other scans.
 pub fn Sighting.on_glass(self, scans: [Scan]) -> Mark {
   Mark { ..@mark, area: scans[@scan].on_glass(@mark.area) }
