@@ -121,9 +121,7 @@ pub fn advise(scans: [Scan], all_dirt: [Dirt], limit: Limit) -> Advice {
   }
 
   flawed = List.filled_by(scans.size, at => has_flaw(at, scans, all_dirt, limit))
-  views = scan.checked_views(scans)
-  checked = scans.map(scan => views.has(scan.view()))
-  prove every at, scan in scans { checked[at] == is_checked(scan, scans) }
+  checked = scan.checked(scans)
   places: List<Size> = List.filled_by(scans.size, at => at)
   var advice = Advice { rescan: [], by_eye: [], keep: [] }
   for at, scan in scans {

@@ -608,6 +608,127 @@ test "scans that don't cover the dirt are passed over in its dates" with scenari
   })
 }
 
+test "a rescan is checked if nine tenths of it lie in another strip's scan" with scenarios {
+  list = """
+    file,strip,frame,slot,session,glass_x,glass_y,dpi
+    a.txt,A,1,1,1,100,200,2400
+    b.txt,B,1,1,1,100,200,2400
+    a2.txt,A,1,1,2,104,200,2400
+    b2.txt,B,1,1,2,95,200,2400
+    """
+  scans = [
+    ("a.txt", small_photo(40, 1, [dust_at(21, 13)])),
+    ("b.txt", small_photo(40, 2, [dust_at(21, 13)])),
+    ("a2.txt", small_photo(40, 3, [])),
+    ("b2.txt", small_photo(40, 4, [])),
+  ]
+  with_list(list, scans, () => {
+    expect run_command("batch") == CommandResult {
+      stdout: """
+        Checked 4 scans of 2 negatives on 2 strips. Nothing to rescan. Check 1 by eye.
+
+        Check these by eye
+          Strip B, frame 1: b2.txt couldn't be checked for dirt
+
+        Already scanned well
+          Strip A, frame 1: keep a2.txt
+
+        Dirt on the scanner
+          #1 in slot 1: a light speck of 3 x 3 pixels at x 121, y 213 on the glass at 2400 dpi, on strips A, B
+            first appeared in session 1 (a.txt), the first scan that covers it
+            not seen after session 1 (b.txt)
+
+        Not judged
+          No other strip's scan overlaps these enough to check them for dirt: b2.txt
+
+        """,
+    }
+  })
+}
+
+test "placed scans that have nothing to be compared with are named" with scenarios {
+  list = """
+    file,strip,frame,slot,session,glass_x,glass_y,dpi
+    a2.txt,A,1,1,2,2,1,2400
+    a.txt,A,1,1,1,0,0,2400
+    b.txt,B,1,1,1,0,0,1200
+    c.txt,C,1,2,1,0,0,2400
+    d.txt,D,1,1,1,,,high
+    """
+  scans = [
+    ("a2.txt", small_photo(41, 1, [dust_at(19, 12)])),
+    ("a.txt", small_photo(40, 2, [dust_at(21, 13)])),
+    ("b.txt", small_photo(40, 3, [dust_at(21, 13)])),
+    ("c.txt", small_photo(40, 4, [dust_at(21, 13)])),
+    ("d.txt", small_photo(40, 5, [dust_at(21, 13)])),
+  ]
+  with_list(list, scans, () => {
+    expect run_command("batch") == CommandResult {
+      stdout: """
+        Checked 5 scans of 4 negatives on 4 strips. Nothing to rescan.
+
+        Not judged
+          5 marks can't be traced to the scanner, and may be on the film or part of a picture.
+          Slot 1 has scans of 40 x 30 pixels from just one strip. Finding dirt there takes two.
+          No other strip's scan overlaps these enough to check them for dirt: a.txt, b.txt, c.txt, a2.txt
+
+        """,
+    }
+  })
+}
+
+test "placed and unplaced scans can share a slot, and are counted in their own pixels"
+    with scenarios {
+  list = """
+    file,strip,frame,slot,session,glass_x,glass_y,dpi,border
+    a.txt,A,1,1,1,,,,
+    b.txt,B,1,1,2,,,2400,
+    c.txt,C,1,1,3,1000000,1000000,100000,"2,2,2,2"
+    d.txt,D,1,1,4,999998,1000000,100000,
+    """
+  scans = [
+    ("a.txt", small_photo(40, 1, [dust_at(21, 13)])),
+    ("b.txt", small_photo(40, 2, [dust_at(21, 13)])),
+    ("c.txt", small_photo(40, 3, [dust_at(21, 13)])),
+    ("d.txt", small_photo(42, 4, [dust_at(23, 13)])),
+  ]
+  with_list(list, scans, () => {
+    expect run_command("batch --counts") == CommandResult {
+      stdout: """
+        Checked 4 scans of 4 negatives on 4 strips. Rescan 4.
+
+        Worth rescanning
+          Strip A, frame 1 (a.txt)
+            scanner dirt #1
+          Strip B, frame 1 (b.txt)
+            scanner dirt #1
+          Strip C, frame 1 (c.txt)
+            scanner dirt #2 (x 21, y 13)
+          Strip D, frame 1 (d.txt)
+            scanner dirt #2 (x 23, y 13)
+
+        Dirt on the scanner
+          #1 in slot 1: a light speck of 3 x 3 pixels at x 21, y 13, on strips A, B
+            first appeared in session 1 (a.txt), the slot's first scan of that size
+            still there in session 2 (b.txt), so clean it before you rescan
+          #2 in slot 1: a light speck of 3 x 3 pixels at x 1000021, y 1000013 on the glass at 100000 dpi, on strips C, D
+            first appeared in session 3 (c.txt), the first scan that covers it
+            still there in session 4 (d.txt), so clean it before you rescan
+
+        Not judged
+          No other strip's scan overlaps these enough to check them for dirt: d.txt
+
+        File   Strip  Frame  Slot  Session  Border   Pixels  Black  White
+        a.txt  A      1      1     1        0,0,0,0   1,200      0      0
+        b.txt  B      1      1     2        0,0,0,0   1,200      0      0
+        c.txt  C      1      1     3        2,2,2,2     936      0      0
+        d.txt  D      1      1     4        0,0,0,0   1,260      0      0
+
+        """,
+    }
+  })
+}
+
 test "a placed scan with a bad cell gives no report" with scenarios {
   (cells, need) = each(
     ("100,,2400", "a glass_y that's a whole number from 0 to 1000000"),

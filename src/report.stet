@@ -62,7 +62,7 @@ fn compose(scans: [Scan], tolerance: u16, limit: Limit) -> Parts {
     keep: found.keep.sorted_by(entry => film_order(entry)).map(entry => keep_line(entry)),
     dirt: dirt_lines(found.histories),
     damage: all_scratches.map(scratch => scratch_line(scratch, scans)),
-    not_judged: stray_lines(scans, all_dirt, all_scratches) + lone_view_lines(scans),
+    not_judged: stray_lines(scans, all_dirt, all_scratches) + unchecked_lines(scans),
   }
 }
 
@@ -260,14 +260,24 @@ fn stray_lines(scans: [Scan], all_dirt: [Dirt], all_scratches: [Scratch]) -> Lis
   ["{marks} can't be traced to the scanner, and may be on the film or part of a picture."]
 }
 
-fn lone_view_lines(scans: [Scan]) -> List<Text> {
-  checked = scan.checked_views(scans)
-  Set.of(scans.map(scan => scan.view())).filter_map(view => {
-    if checked.has(view) { return none }
-    :unplaced(width, height) = view.crop else return none
-    "Slot {view.slot} has scans of {width} x {height} pixels from just one strip."
-      + " Finding dirt there takes two."
-  })
+fn unchecked_lines(scans: [Scan]) -> List<Text> {
+  var lone_views = Set<Text>(), placed_files = List<Text>()
+  for at, is_checked in scan.checked(scans) {
+    if is_checked { continue }
+    view = scans[at].view()
+    match view.crop {
+      :placed(_) => placed_files.push(scans[at].entry.file)
+      :unplaced(width, height) => lone_views.add(
+        "Slot {view.slot} has scans of {width} x {height} pixels from just one strip."
+          + " Finding dirt there takes two."
+      )
+    }
+  }
+
+  if placed_files.is_empty() { return lone_views.keys() }
+  files = placed_files.join(", ")
+  lone_views.keys()
+    + ["No other strip's scan overlaps these enough to check them for dirt: {files}"]
 }
 
 pub fn scan_table(scans: [Scan]) -> Text {

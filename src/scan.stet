@@ -44,10 +44,21 @@ pub spec fn Scan.glass_x(self) -> Int { @entry.placement?.x else 0 }
 
 pub spec fn Scan.glass_y(self) -> Int { @entry.placement?.y else 0 }
 
-// Dirt can only be found in a scan that's compared with one of another strip.
+// Whether nine tenths of a scan's picture lie inside another's, on the glass.
+spec fn is_mostly_inside(scan: Scan, other: Scan) -> Bool {
+  (a, b) = (scan.picture, other.picture)
+  (x, y) = (other.glass_x() - scan.glass_x(), other.glass_y() - scan.glass_y())
+  across = min(a.right, b.right + x) - max(a.left, b.left + x)
+  down = min(a.bottom, b.bottom + y) - max(a.top, b.top + y)
+  across > 0 and down > 0 and 10 * (across * down) >= 9 * ((a.right - a.left) * (a.bottom - a.top))
+}
+
+// Dirt can only be found in a scan that's compared with one of another strip, where they overlap.
 pub spec fn is_checked(scan: Scan, scans: [Scan]) -> Bool {
   any other in scans {
-    other.entry.strip != scan.entry.strip and are_compared(scan, other)
+    other.entry.strip != scan.entry.strip
+      and are_compared(scan, other)
+      and (scan.entry.placement is none or is_mostly_inside(scan, other))
   }
 }
 
@@ -155,9 +166,39 @@ pub fn Scan.is_same_negative(self, other: Scan) -> Bool {
   @entry.strip == other.entry.strip and @entry.frame == other.entry.frame
 }
 
+// Whether each scan could be checked for dirt.
+pub fn checked(scans: [Scan]) -> List<Bool> {
+  claim result.size == scans.size
+    and every at, scan in scans { result[at] == is_checked(scan, scans) }
+
+  views = shared_views(scans)
+  scans.map(scan => {
+    view = scan.view()
+    views.has(view)
+      and (scan.entry.placement is none or scans.any(other => {
+        scan.lies_mostly_in(other)
+          and other.entry.strip != scan.entry.strip
+          and other.view() == view
+      }))
+  })
+}
+
+fn Scan.lies_mostly_in(self, other: Scan) -> Bool {
+  claim result == is_mostly_inside(self, other)
+
+  (own, others) = (@on_glass(@picture), other.on_glass(other.picture))
+  across = min(own.right, others.right) - max(own.left, others.left)
+  down = min(own.bottom, others.bottom) - max(own.top, others.top)
+  across > 0 and down > 0 and 10 * (across * down) >= 9 * @picture.pixels()
+}
+
 // The views that have held two strips or more, which are the only ones where dirt can be found.
-pub fn checked_views(scans: [Scan]) -> Set<View> {
-  claim every scan in scans { result.has(scan.view()) == is_checked(scan, scans) }
+fn shared_views(scans: [Scan]) -> Set<View> {
+  claim every scan in scans {
+    result.has(scan.view()) == any other in scans {
+      other.entry.strip != scan.entry.strip and are_compared(scan, other)
+    }
+  }
 
   var first_strips = Map<View, Text>(), views = Set<View>()
   for done, scan in scans {
