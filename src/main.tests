@@ -729,6 +729,57 @@ test "placed and unplaced scans can share a slot, and are counted in their own p
   })
 }
 
+test "the scanner's line is told from a scratch by the glass, in any slot" with scenarios {
+  list = """
+    file,strip,frame,slot,session,glass_x,glass_y,dpi
+    a1.txt,A,1,1,1,100,200,2400
+    a2.txt,A,2,2,1,106,300,2400
+    a3.txt,A,3,3,1,106,400,2400
+    b1.txt,B,1,1,2,102,200,2400
+    b2.txt,B,2,4,2,100,500,2400
+    c1.txt,C,1,1,3,101,201,2400
+    """
+  scans = [
+    ("a1.txt", small_photo(40, 1, [dark_column(28)])),
+    ("a2.txt", small_photo(40, 2, [dark_column(22)])),
+    ("a3.txt", small_photo(40, 3, [dark_column(22)])),
+    ("b1.txt", small_photo(40, 4, [dust_at(11, 9), light_row(20), dark_column(26)])),
+    ("b2.txt", small_photo(40, 5, [light_row(20)])),
+    ("c1.txt", small_photo(40, 6, [dust_at(12, 8), dark_column(27)])),
+  ]
+  with_list(list, scans, () => {
+    expect run_command("batch") == CommandResult {
+      stdout: """
+        Checked 6 scans of 6 negatives on 3 strips. Rescan 3.
+
+        Worth rescanning
+          Strip A, frame 1 (a1.txt)
+            scanner dirt #1 (x 28)
+          Strip B, frame 1 (b1.txt)
+            scanner dirt #1 (x 26), #2 (x 11, y 9)
+          Strip C, frame 1 (c1.txt)
+            scanner dirt #1 (x 27), #2 (x 12, y 8)
+
+        Dirt on the scanner
+          #1 in slot 1: a dark vertical line at x 128 on the glass at 2400 dpi, on strips A, B, C
+            first appeared in session 1 (a1.txt), the first scan that covers it
+            still there in session 3 (c1.txt), so clean it before you rescan
+          #2 in slot 1: a light speck of 3 x 3 pixels at x 113, y 209 on the glass at 2400 dpi, on strips B, C
+            first appeared in session 2 (b1.txt), not seen in session 1 (a1.txt)
+            still there in session 3 (c1.txt), so clean it before you rescan
+
+        Damage on the negatives, which another scan won't mend
+          Strip B, frames 1, 2: a light scratch near y 20
+
+        Not judged
+          2 marks can't be traced to the scanner, and may be on the film or part of a picture.
+          No other strip's scan overlaps these enough to check them for dirt: a2.txt, a3.txt, b2.txt
+
+        """,
+    }
+  })
+}
+
 test "a placed scan with a bad cell gives no report" with scenarios {
   (cells, need) = each(
     ("100,,2400", "a glass_y that's a whole number from 0 to 1000000"),

@@ -114,7 +114,14 @@ fn may_be_one_line(line: Sighting, known: Sighting, scans: [Scan], tolerance: u1
     and here.session == there.session
     and line.mark.shape == known.mark.shape
     and line.mark.shade == known.mark.shade
-    and line.mark.distance(known.mark) <= 2 * Int(tolerance)
+    and distance_between(line, known, scans) <= 2 * Int(tolerance)
+}
+
+// Unless both scans are placed at one dpi, their own pixels are all there is to go by.
+fn distance_between(a: Sighting, b: Sighting, scans: [Scan]) -> Int {
+  (here, there) = (scans[a.scan].entry.placement, scans[b.scan].entry.placement)
+  if here is not none and here?.dpi == there?.dpi { return a.distance(b, scans) }
+  a.mark.distance(b.mark)
 }
 
 // A line that another scan of the negative lacks isn't on the film.

@@ -1,4 +1,4 @@
-import ./drawing { area, examined, row_line, speck }
+import ./drawing { area, examined, placed, row_line, speck }
 
 // The scans that show each scratch.
 fn scratched(scans: [Scan]) -> List<List<Size>> {
@@ -41,6 +41,31 @@ test "the scanner's line isn't a scratch, even in slots that held just one strip
   scans =
     ["A 1 one", "A 2 two", "A 3 three", "B 1 one"].map(label => examined(label, [row_line(100)]))
   expect scratched(scans).is_empty()
+}
+
+test "the scanner's line is matched by the glass just if both scans are placed at one dpi" {
+  (dirt_dpi, dpi, top) = (each(0, 2400), each(0, 1200, 2400), each(0, 20))
+  y = each(80, 100, 120)
+
+  // A dpi of 0 stands for a scan that isn't placed.
+  scans = [
+    ("A 1 one", 100, 0, dirt_dpi),
+    ("B 1 one", 100, 0, dirt_dpi),
+    ("A 2 two", y, top, dpi),
+    ("A 3 three", y, top, dpi),
+  ].map(((label, row, corner, resolution)) => {
+    scan = examined(label, [row_line(row)])
+    if resolution == 0 { scan } else { placed(scan, 0, corner, resolution) }
+  })
+
+  compared = if dpi == 2400 and dirt_dpi == 2400 { y + top } else { y }
+  expect scratched(scans).size == Int(compared != 100)
+}
+
+test "a scratch lines up in the scans' own pixels, wherever they lay on the glass" {
+  a = placed(examined("A 1 left", [row_line(100)]), 0, 50)
+  expect scratched([a, placed(examined("A 2 right", [row_line(100)]), 700, 0)]) == [[0, 1]]
+  expect scratched([a, placed(examined("A 2 right", [row_line(150)]), 700, 0)]).is_empty()
 }
 
 test "a line that a rescan lacks isn't a scratch" {
