@@ -8,8 +8,10 @@
 // count twice, so the odds are weighed in rounds. Round 0 has only the first scan of each negative
 // in each view. Round 1 adds the second scans, for the marks that it takes one of those to show,
 // and so on.
+//
+// A placed scan that doesn't cover a mark says nothing by lacking it, so it's passed over.
 import ./dirt { Dirt }
-import ./mark { Look, Shape }
+import ./mark { Look, Mark, Shape }
 import ./scan { Scan, Sighting, View }
 
 // A recurrence is put down to luck if luck would make this many like it in its slot.
@@ -29,17 +31,22 @@ type Tally {
 
 pub type Odds {
   scans: [Scan],
-  rounds: List<Size>,  // for each scan
-  places: List<Size>,  // for each scan, how many first scans came before it in its view
+  tolerance: u16,
+  rounds: List<Size>,                      // for each scan
+  members: Map<View, List<Size>> = Map(),  // the scans of each view
+  places: List<Size> = [],                 // for each scan, where it is among those
   strips: Map<View, Set<Text>> = Map(),
   tallies: Map<View, List<Tally>> = Map(),  // for each round
 }
 
 // `groups` has all of the scans' marks, by position.
-pub fn Odds.new(scans: [Scan], groups: [Dirt]) -> Odds {
+pub fn Odds.new(scans: [Scan], groups: [Dirt], tolerance: u16) -> Odds {
   rounds = rounds_of(scans)
-  var odds = Odds { scans, rounds, places: places_of(scans, rounds) }
+  var odds = Odds { scans, tolerance, rounds }
   for at, scan in scans {
+    edit members = odds.members.get_or_insert(scan.view(), [])
+    odds.places.push(members.size)
+    members.push(at)
     odds.strips.get_or_insert(scan.view(), Set()).add(scan.entry.strip)
     odds.tallies.get_or_insert(scan.view(), []).grow_to(rounds[at] + 1, Tally {})
   }
@@ -73,15 +80,21 @@ fn rounds_of(scans: [Scan]) -> List<Size> {
   rounds
 }
 
-fn places_of(scans: [Scan], rounds: [Size]) -> List<Size> {
-  var places = List<Size>(), counts = Map<View, Size>()
-  for at, scan in scans {
-    edit count = counts.get_or_insert(scan.view(), 0)
-    places.push(count)
-    if rounds[at] == 0 { count += 1 }
+// The scans that went through a view from one sighting to another, including both.
+fn Odds.scans_from(self, from: Sighting, to: Sighting) -> [Size] {
+  @members[@scans[from.scan].view()][@places[from.scan]..@places[to.scan] + 1]
+}
+
+fn Odds.covers(self, at: Size, mark: Mark) -> Bool { @scans[at].covers(mark, @tolerance) }
+
+// The strips that have a scan among these which counts in the round, and passes a test.
+fn Odds.strips_among(self, scans: [Size], round: Size, is_wanted: fn(Size) -> Bool) -> Set<Str> {
+  var strips = Set<Str>()
+  for at in scans {
+    if @rounds[at] <= round and is_wanted(at) { strips.add(@scans[at].entry.strip) }
   }
 
-  places
+  strips
 }
 
 // The sightings that count in a round, which are the first on each negative.
@@ -113,13 +126,23 @@ fn Odds.strays_in(self, group: Dirt, round: Size) -> Map<Text, Stray> {
   if frames.size >= 2 {
     shown = @shown(group, 0)
     frames = @frames_by_strip(shown)
-    if frames.size < 2 { return Map() }
-    span = @places[shown[shown.size - 1].scan] - @places[shown[0].scan] + 1
-    if shown.size * rarest_dirt >= span { return Map() }
+    if frames.size < 2 or not @is_fluke(shown, group.first.on_glass(@scans)) { return Map() }
   }
 
   look = group.first.mark.look()
   Map.of_pairs(frames.map((strip, count) => (strip, Stray { look, frames: count })))
+}
+
+// Whether these sightings are too few for the first scans that cover the mark between them.
+fn Odds.is_fluke(self, shown: [Sighting], mark: Mark) -> Bool {
+  // A scan that shows a mark covers it, even with no room to spare.
+  var span = shown.count(seen => not @covers(seen.scan, mark))
+  for at in @scans_from(shown[0], shown[shown.size - 1]) {
+    if @rounds[at] == 0 and @covers(at, mark) { span += 1 }
+    if span > shown.size * rarest_dirt { return true }
+  }
+
+  false
 }
 
 // One of the film's own marks may lie where the dirt did, long before or after. So a group is split
@@ -134,7 +157,9 @@ pub fn Odds.runs_in(self, group: Dirt) -> List<Size> {
     previous = sightings[..at].find_last_where(each => @rounds[each.scan] <= round) else at - 1
     var leads = List<Size>()
     if latest.get((entry.strip, entry.frame)) is some(earlier) { leads.push(earlier) }
-    if at > 0 and not @could_bridge(group, sightings[previous], seen) { leads.push(previous) }
+    if at > 0 and not @could_bridge(group, sightings[runs[previous]], sightings[previous], seen) {
+      leads.push(previous)
+    }
 
     lead = leads.min_by(each => sightings[each].distance(seen, @scans))
     runs.push(lead.map(each => runs[each]) else at)
@@ -144,11 +169,18 @@ pub fn Odds.runs_in(self, group: Dirt) -> List<Size> {
   runs
 }
 
-// Whether enough strips went by between two sightings for one of them to be a coincidence.
-fn Odds.could_bridge(self, group: Dirt, from: Sighting, to: Sighting) -> Bool {
+// Whether enough strips went by between two sightings for one of them to be a coincidence. A
+// split says that the run which began at `start` had gone, and that `to` hadn't come, so a strip
+// has to cover both to count.
+fn Odds.could_bridge(self, group: Dirt, start: Sighting, from: Sighting, to: Sighting) -> Bool {
   (view, look) = (@scans[from.scan].view(), group.first.mark.look())
   ends = [@scans[from.scan].entry.strip, @scans[to.scan].entry.strip]
-  between = @strips_from(from, to, @rounds[to.scan]).count(strip => not ends.has(strip))
+  (earlier, later) = (start.on_glass(@scans), to.on_glass(@scans))
+  passed = @strips_among(@scans_from(from, to), @rounds[to.scan], at => {
+    @covers(at, earlier) and @covers(at, later)
+  })
+
+  between = passed.count(strip => not ends.has(strip))
   if between < rarest_dirt { return false }
 
   (tally, own) = (@tallies[view][0], @strays_in(group, 0))
@@ -160,42 +192,41 @@ fn Odds.could_bridge(self, group: Dirt, from: Sighting, to: Sighting) -> Bool {
   })
 }
 
-// The strips that went through a view from one sighting to another, in the scans of a round.
-fn Odds.strips_from(self, from: Sighting, to: Sighting, round: Size) -> Set<Str> {
-  view = @scans[from.scan].view()
-  var strips = Set<Str>()
-  for at in from.scan..=to.scan {
-    if @rounds[at] <= round and @scans[at].view() == view { strips.add(@scans[at].entry.strip) }
-  }
-
-  strips
+// How many strips cover a mark in a round, whenever they were scanned.
+fn Odds.strips_covering(self, mark: Mark, view: View, round: Size, marked: Map<Text, Int>) -> Size {
+  if view.crop is :unplaced(_, _) { return @strips[view].size }
+  covering = @strips_among(@members[view], round, at => @covers(at, mark))
+  covering.size + marked.count((strip, _) => not covering.has(strip))
 }
 
 // A run of a group is weighed in each round that shows it on a new negative, once it's on two
 // strips. If it's convincing in one round, no later scan takes that back.
 pub fn Odds.could_explain(self, run: Dirt, group: Dirt) -> Bool {
   rounds = Set.of(@shown(run, @scans.size).map(seen => @rounds[seen.scan]))
-  rounds.all(round => @could_explain_in(round, @shown(run, round), group))
+  rounds.all(round => @could_explain_in(round, run, group))
 }
 
 // Dirt stays put until it's cleaned, so sightings are less convincing the more they scatter, and
 // the more strips went through between them without showing it.
-fn Odds.could_explain_in(self, round: Size, shown: [Sighting], group: Dirt) -> Bool {
+fn Odds.could_explain_in(self, round: Size, run: Dirt, group: Dirt) -> Bool {
+  shown = @shown(run, round)
   marked = @frames_by_strip(shown)
   if marked.size < 2 { return true }
 
   (first, last) = (shown[0], shown[shown.size - 1])
   (view, look) = (@scans[first.scan].view(), first.mark.look())
-  passed = @strips_from(first, last, round)
+  mark = run.first.on_glass(@scans)
+  var passed = @strips_among(@scans_from(first, last), round, at => @covers(at, mark))
+  for strip, _ in marked { passed.add(strip) }
   var scatter = 0, witnesses = Map<Str, Size>()  // a scan of each strip that shows it
   for seen in shown {
     scatter = max(scatter, seen.distance(first, @scans))
     witnesses[@scans[seen.scan].entry.strip] = seen.scan
   }
 
-  // Any mark of this shape could start such a run, on any strip. Any of the strips that passed
-  // could then add to it, but only with a mark that looks like it. A mark that's in just a few
-  // frames can't pass for one that's in many.
+  // Any mark of this shape could start such a run, on any strip that covers it. Any of those that
+  // passed could then add to it, but only with a mark that looks like it. A mark that's in just a
+  // few frames can't pass for one that's in many.
   (tally, own, strips) = (@tallies[view][round], @strays_in(group, round), @strips[view].size)
   var expected = 1.0
   for done, entry in marked.entry_list() {
@@ -205,7 +236,7 @@ fn Odds.could_explain_in(self, round: Size, shown: [Sighting], group: Dirt) -> B
     })
 
     expected *= if done == 0 {
-      rivals * F64(strips)
+      rivals * F64(@strips_covering(mark, view, round, marked))
     } else {
       places = positions(@scans[witnesses[entry.key]], look.shape, scatter)
       rivals * F64(passed.size - done) / F64(done) / places

@@ -41,7 +41,7 @@ pub fn find(scans: [Scan], tolerance: u16) -> List<Dirt> {
   }
 
   groups = group_by_position(scans, tolerance)
-  odds = chance.Odds.new(scans, groups)
+  odds = chance.Odds.new(scans, groups, tolerance)
   doubts = doubtful_looks(groups, scans, tolerance)
   proof plain_dirt_is_beyond_doubt(groups, doubts, scans, tolerance)
   var found = List<Dirt>()

@@ -541,3 +541,55 @@ test "a crop that's far away on the glass doesn't make a coincidence convincing"
   far = cropped("C 1 left", area(900_000, 900_000, 6000, 4000), [])
   expect blamed(each([far] + scans, scans + [far])).is_empty()
 }
+
+// Strips whose crops begin at `left`, each with forty specks of its own.
+fn cropped_strips(name: Str, count: Size, left: Size) -> List<Scan> {
+  List.filled_by(count, at => {
+    cropped("{name}{at} 1 left", area(left, 0, 600 - left, 400), scattered(40, 1000 + at))
+  })
+}
+
+// Placed strips with specks of their own, and dirt at x 10 to 12.
+fn dirty_strips(count: Size) -> List<Scan> {
+  speckled_strips(1, count).map(scan => placed(with_mark(scan, speck(10, 50)), 0, 0))
+}
+
+test "scans that don't cover the dirt don't make it less convincing" {
+  [a, b] = dirty_strips(2) else panic("there are two")
+  left = each(6, 7, 9, 11, 15)
+  others = cropped_strips("x", each(2, 5, 30), left)
+  expect has_dirt_at_edge([a] + others + [b]) == (left > 6)
+}
+
+test "scans that don't cover the dirt don't split it, or give it a later date" {
+  var dirty = dirty_strips(8)
+  for at in 4..8 { dirty[at].marks = scattered(40, at) + [speck(10, 53)] }
+  left = each(6, 7, 15)
+  scans = dirty[..4] + cropped_strips("x", 30, left) + dirty[4..]
+  at_edge = find(scans, 3).filter(dirt => dirt.first.mark.area.left < 20)
+  expect at_edge.map(dirt => dirt.first.scan) == if left == 6 { [0, 34] } else { [0] }
+}
+
+test "a gap counts only if its scans cover the marks on both sides of it" {
+  (early, late) = each((10, 13), (13, 10))
+  var dirty = dirty_strips(8)
+  for at in 0..8 {
+    dirty[at].marks = scattered(40, at) + [speck(if at < 4 { early } else { late }, 50)]
+  }
+
+  scans = dirty[..4] + cropped_strips("x", 30, 8) + dirty[4..]
+  expect blamed(scans).has([0, 1, 2, 3, 34, 35, 36, 37])
+}
+
+test "lines that few scans cover don't make the film seem scratched" {
+  left = each(0, 300)
+  lines = List.filled_by(6, at => column_line(20 + 40 * at))
+  moved = lines.map(line => Mark { ..line, area: line.area.shifted(3, 0) })
+  whole = area(0, 0, 600, 400)
+  between = List.filled_by(10, at => cropped("x{at} 1 left", area(left, 0, 600 - left, 400), []))
+  var scans = [cropped("A 1 left", whole, lines)] + between + [cropped("B 1 left", whole, moved)]
+
+  // One line that doesn't recur is enough for the odds to be weighed.
+  scans.push(cropped("C 1 left", whole, [column_line(500)]))
+  expect blamed(scans).size == if left == 0 { 0 } else { 6 }
+}
