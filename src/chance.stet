@@ -9,7 +9,10 @@
 // in each view. Round 1 adds the second scans, for the marks that it takes one of those to show,
 // and so on.
 //
-// A placed scan that doesn't cover a mark says nothing by lacking it, so it's passed over.
+// A placed scan that doesn't cover a mark says nothing by lacking it, so it's passed over. But
+// it can still show one, at the very edge of its picture. Those scans then count when they hit and
+// not when they miss, and the film's own marks would pass for dirt all along the edges. So such a
+// sighting is taken as the pick of all the scans that reach its spot, whenever they were made.
 import ./dirt { Dirt }
 import ./mark { Look, Mark, Shape }
 import ./scan { Scan, Sighting, View }
@@ -80,12 +83,18 @@ fn rounds_of(scans: [Scan]) -> List<Size> {
   rounds
 }
 
+// All the scans in a sighting's view.
+fn Odds.scans_beside(self, seen: Sighting) -> [Size] { @members[@scans[seen.scan].view()] }
+
 // The scans that went through a view from one sighting to another, including both.
 fn Odds.scans_from(self, from: Sighting, to: Sighting) -> [Size] {
-  @members[@scans[from.scan].view()][@places[from.scan]..@places[to.scan] + 1]
+  @scans_beside(from)[@places[from.scan]..@places[to.scan] + 1]
 }
 
 fn Odds.covers(self, at: Size, mark: Mark) -> Bool { @scans[at].covers(mark, @tolerance) }
+
+// Whether a mark is inside a scan's picture, however little room there is to spare.
+fn Odds.reaches(self, at: Size, mark: Mark) -> Bool { @scans[at].room_around(mark) > 0 }
 
 // The strips that have a scan among these which counts in the round, and passes a test.
 fn Odds.strips_among(self, scans: [Size], round: Size, is_wanted: fn(Size) -> Bool) -> Set<Str> {
@@ -133,12 +142,14 @@ fn Odds.strays_in(self, group: Dirt, round: Size) -> Map<Text, Stray> {
   Map.of_pairs(frames.map((strip, count) => (strip, Stray { look, frames: count })))
 }
 
-// Whether these sightings are too few for the first scans that cover the mark between them.
+// Whether these sightings are too few for the first scans that they're the pick of.
 fn Odds.is_fluke(self, shown: [Sighting], mark: Mark) -> Bool {
-  // A scan that shows a mark covers it, even with no room to spare.
-  var span = shown.count(seen => not @covers(seen.scan, mark))
-  for at in @scans_from(shown[0], shown[shown.size - 1]) {
-    if @rounds[at] == 0 and @covers(at, mark) { span += 1 }
+  (first, last) = (shown[0], shown[shown.size - 1])
+  is_at_edge = shown.any(seen => not @covers(seen.scan, mark))
+  var span = 0
+  for at in if is_at_edge { @scans_beside(first) } else { @scans_from(first, last) } {
+    could_show = if is_at_edge { @reaches(at, mark) } else { @covers(at, mark) }
+    if @rounds[at] == 0 and could_show { span += 1 }
     if span > shown.size * rarest_dirt { return true }
   }
 
@@ -192,11 +203,38 @@ fn Odds.could_bridge(self, group: Dirt, start: Sighting, from: Sighting, to: Sig
   })
 }
 
-// How many strips cover a mark in a round, whenever they were scanned.
-fn Odds.strips_covering(self, mark: Mark, view: View, round: Size, marked: Map<Text, Int>) -> Size {
-  if view.crop is :unplaced(_, _) { return @strips[view].size }
-  covering = @strips_among(@members[view], round, at => @covers(at, mark))
-  covering.size + marked.count((strip, _) => not covering.has(strip))
+// The strips that luck could have drawn a run's marks from: `all` for the first, and those that
+// `passed` from one end of the run to the other for the rest.
+type Pool { all: Size, passed: Size, drawn: Size = 0 }
+
+// Draws one more strip. That multiplies the number of possible runs by the fraction that's
+// returned.
+fn Pool.draw(edit self) -> (F64, F64) {
+  fraction = if @drawn == 0 { (F64(@all), 1.0) } else { (F64(@passed - @drawn), F64(@drawn)) }
+  @drawn += 1
+  fraction
+}
+
+// The strips that cover a mark.
+fn Odds.covering_pool(self, mark: Mark, shown: [Sighting], round: Size) -> Pool {
+  (first, last) = (shown[0], shown[shown.size - 1])
+  view = @scans[first.scan].view()
+  all = match view.crop {
+    :unplaced(_, _) => @strips[view].size
+    :placed(_) => @strips_among(@scans_beside(first), round, at => @covers(at, mark)).size
+  }
+
+  passed = @strips_among(@scans_from(first, last), round, at => @covers(at, mark))
+  Pool { all, passed: passed.size }
+}
+
+// The strips that a sighting at the very edge of a picture is the pick of.
+fn Odds.edge_pool(self, mark: Mark, shown: [Sighting], round: Size) -> Pool {
+  at_edge = Set.of(shown.map(seen => seen.scan).filter(at => not @covers(at, mark)))
+  if at_edge.is_empty() { return Pool { all: 0, passed: 0 } }
+  strips =
+    @strips_among(@scans_beside(shown[0]), round, at => @reaches(at, mark) or at_edge.has(at))
+  Pool { all: strips.size, passed: strips.size }
 }
 
 // A run of a group is weighed in each round that shows it on a new negative, once it's on two
@@ -213,16 +251,16 @@ fn Odds.could_explain_in(self, round: Size, run: Dirt, group: Dirt) -> Bool {
   marked = @frames_by_strip(shown)
   if marked.size < 2 { return true }
 
-  (first, last) = (shown[0], shown[shown.size - 1])
+  (first, mark) = (shown[0], run.first.on_glass(@scans))
   (view, look) = (@scans[first.scan].view(), first.mark.look())
-  mark = run.first.on_glass(@scans)
-  var passed = @strips_among(@scans_from(first, last), round, at => @covers(at, mark))
-  for strip, _ in marked { passed.add(strip) }
-  var scatter = 0, witnesses = Map<Str, Size>()  // a scan of each strip that shows it
+  var scatter = 0, witnesses = Map<Str, Size>()  // for each strip, a scan that shows it
   for seen in shown {
     scatter = max(scatter, seen.distance(first, @scans))
-    witnesses[@scans[seen.scan].entry.strip] = seen.scan
+    strip = @scans[seen.scan].entry.strip
+    if @covers(seen.scan, mark) or not witnesses.has(strip) { witnesses[strip] = seen.scan }
   }
+
+  var covering = @covering_pool(mark, shown, round), edge = @edge_pool(mark, shown, round)
 
   // Any mark of this shape could start such a run, on any strip that covers it. Any of those that
   // passed could then add to it, but only with a mark that looks like it. A mark that's in just a
@@ -235,12 +273,10 @@ fn Odds.could_explain_in(self, round: Size, run: Dirt, group: Dirt) -> Bool {
         and if done == 0 { stray.look.shape == look.shape } else { stray.look.is_like(look) }
     })
 
-    expected *= if done == 0 {
-      rivals * F64(@strips_covering(mark, view, round, marked))
-    } else {
-      places = positions(@scans[witnesses[entry.key]], look.shape, scatter)
-      rivals * F64(passed.size - done) / F64(done) / places
-    }
+    witness = witnesses[entry.key]
+    (choices, orders) = if @covers(witness, mark) { covering.draw() } else { edge.draw() }
+    places = if done == 0 { 1.0 } else { positions(@scans[witness], look.shape, scatter) }
+    expected *= rivals * choices / orders / places
   }
 
   expected >= expected_by_luck

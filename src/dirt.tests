@@ -1,5 +1,6 @@
 import random
 import ./drawing { area, column_line, cropped, examined, placed, row_line, speck }
+import ./grid { Area }
 
 // The scans that show each piece of dirt.
 fn blamed(scans: [Scan], tolerance: u16 = 3) -> List<List<Size>> {
@@ -592,4 +593,46 @@ test "lines that few scans cover don't make the film seem scratched" {
   // One line that doesn't recur is enough for the odds to be weighed.
   scans.push(cropped("C 1 left", whole, [column_line(500)]))
   expect blamed(scans).size == if left == 0 { 0 } else { 6 }
+}
+
+// The same strips of speckled film, with each edge of each crop up to `play` pixels out.
+fn recropped_strips(seed: Int, strips: Size, play: Size) -> List<Scan> {
+  var film = random.new(seed), scanner = random.new(seed + 1000)
+  List.filled_by(strips, at => {
+    marks = List.filled_by(40, _ => speck(film.below(620), film.below(420)))
+    [left, top, right, bottom] = [10, 10, 610, 410].map(edge => edge + scanner.between(-play, play))
+      else panic("there are four")
+    cropped("{at} 1 left", Area { left, top, right, bottom }, marks)
+  })
+}
+
+test "specks that coincide along the edges of placed scans aren't dirt" {
+  (seed, play) = (each(0..2), each(0, 4))
+  expect find(recropped_strips(seed, 320, play), 3).size <= 1
+}
+
+test "small placed scans get no more false dirt than unplaced ones, though much of them is edge" {
+  var unplaced = 0, on_glass = 0
+  for seed in 0..40 {
+    var rng = random.new(seed)
+    scans = List.filled_by(100, at => {
+      marks = List.filled_by(3, _ => speck(rng.below(38), rng.below(28)))
+      cropped("{at} 1 left", area(0, 0, 40, 30), marks)
+    })
+
+    on_glass += find(scans, 3).size
+    unplaced += find(
+      scans.map(scan => Scan { ..scan, entry: examined(scan.entry.file, []).entry }),
+      3,
+    ).size
+  }
+
+  expect on_glass <= unplaced
+}
+
+test "dirt at the very edge of placed scans is found, whenever the others there were scanned" {
+  dirty = speckled_strips(1, 4).map(scan => placed(with_mark(scan, speck(2, 50)), 0, 0))
+  (others, split) = (cropped_strips("x", 30, 0), each(0..=4))
+  scans = dirty[..split] + others + dirty[split..]
+  expect blamed(scans).has(List.filled_by(4, at => if at < split { at } else { at + 30 }))
 }
