@@ -2,7 +2,7 @@
 import server/scenarios { CommandResult, run_command, write_file }
 import ./drawing { add_grain, area, blank, paint, pgm }
 import ./grid { Area, Grid }
-import ./model { Planted, Row }
+import ./model { Crop, Placing, Planted, Row }
 
 const header = "file,strip,frame,slot,session\n"
 const border_header = "file,strip,frame,slot,session,border\n"
@@ -810,17 +810,41 @@ type Plan = List<Planted> where 1 <= it.size <= 7
 fn draw(plan: Planted, seed: Int, is_scratched: Bool) -> Grid {
   var parts = List<(Area, u16)>()
   if is_scratched { parts.push((area(10, 40 + 8 * plan.strip, 100, 1), 200)) }
-  if plan.has_dirt[0] { parts.push((area(95, 20, 3, 3), 250)) }
-  if plan.has_dirt[1] { parts.push(streak) }
+  if plan.has_dirt[0] { parts.push((area(95 + plan.shift(), 20, 3, 3), 250)) }
+  if plan.has_dirt[1] { parts.push((streak.0.shifted(plan.shift(), 0), streak.1)) }
   if plan.shadow is some(width) { parts.push((area(20, 16, width, 12), 0)) }
   if plan.glare is some(width) { parts.push((area(50, 16, width, 12), 255)) }
   photo_with(seed, parts)
 }
 
 test "the report says just what was planted" (plan: Plan, scratched: [Bool; 3]) with scenarios {
-  var list = "", scans = List<(Text, Grid)>(), rows = List<Row>()
+  check_report(plan.map(each => Planted { ..each, placing: none }), scratched)
+}
+
+test "so it does if some scans are placed" (plan: Plan, scratched: [Bool; 3]) with scenarios {
+  check_report(plan, scratched)
+}
+
+test "so it does if all are placed in one slot" (plan: Plan, scratched: [Bool; 3]) with scenarios {
+  in_one_view = plan.map(each => {
+    placing = Placing { crop: each.placing?.crop else Crop.far, is_fine: false }
+    Planted { ..each, is_in_slot_2: false, placing }
+  })
+
+  check_report(in_one_view, scratched)
+}
+
+fn check_report(plan: [Planted], scratched: [Bool; 3]) {
+  has_glass_columns = plan.any(each => each.placing is not none)
+  var list: Text = if has_glass_columns { glass_header } else { header }
+  var scans = List<(Text, Grid)>(), rows = List<Row>()
   for at, each in plan {
-    list += "f{at},{each.strip},{each.frame},{each.slot()},{each.session + 9}\n"
+    list += "f{at},{each.strip},{each.frame},{each.slot()},{each.session + 9}"
+    if has_glass_columns {
+      list += each.dpi().map(dpi => ",{100 - each.shift()},200,{dpi}") else ",,,"
+    }
+
+    list += "\n"
     scans.push(("f{at}", draw(each, at, scratched[each.strip])))
   }
 
@@ -830,7 +854,7 @@ test "the report says just what was planted" (plan: Plan, scratched: [Bool; 3]) 
     }
   }
 
-  with_batch(list, scans.map(((name, grid)) => (name[..], grid)), () => {
+  with_list(list, scans.map(((name, grid)) => (name[..], grid)), () => {
     expect run_command("batch --clip-limit 3")
       == CommandResult { stdout: model.expected_report(rows, scratched) }
     table = run_command("batch --counts").stdout.lines().map(line => line.words().list().join(" "))

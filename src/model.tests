@@ -3,6 +3,16 @@
 pub type Few = Int where 0 <= it <= 2
 pub type Wide = Int where 14 <= it <= 17
 
+// How far left of x 100 a placed scan begins on the glass. Its picture is 100 pixels wide. The last
+// leaves the speck just 1 pixel to spare, and has under nine tenths in common with the first.
+pub table Crop | shift: Size {
+  usual        | 0
+  near         | 6
+  far          | 11
+}
+
+pub data Placing { crop: Crop, is_fine: Bool }
+
 // A row of the list, and what's planted in its scan. A patch is 12 pixels high, so with a
 // limit of 3% it's too much if it's over 15 wide.
 pub data Planted {
@@ -13,16 +23,35 @@ pub data Planted {
   has_dirt: [Bool; 2],
   shadow: Wide?,
   glare: Wide?,
+  placing: Placing?,
 }
 
 pub data Row { file: Text, at: Size, planted: Planted }
 
-const dirt_names: List<Text> = [
-  "a light speck of 3 x 3 pixels at x 96, y 21",
-  "a dark vertical line at x 80",
-]
-
 pub fn Planted.slot(self) -> Int { 1 + Int(@is_in_slot_2) }
+
+pub fn Planted.shift(self) -> Size { @placing?.crop.shift else 0 }
+
+pub fn Planted.dpi(self) -> Int? {
+  @placing.map(each => if each.is_fine { 4800 } else { 2400 })
+}
+
+fn Planted.is_compared_with(self, other: Planted) -> Bool {
+  @slot() == other.slot() and @dpi() == other.dpi()
+}
+
+fn Planted.covers(self, kind: Size) -> Bool { @has_dirt[kind] or kind == 1 or @shift() < 11 }
+
+fn Planted.dirt_name(self, kind: Size) -> Text {
+  name = ["a light speck of 3 x 3 pixels", "a dark vertical line"][kind]
+  dpi = @dpi() else return "{name} at {["x 96, y 21", "x 80"][kind]}"
+  "{name} at {["x 196, y 221", "x 180"][kind]} on the glass at {dpi} dpi"
+}
+
+fn Planted.own_place(self, kind: Size) -> Text {
+  if @placing is none { return "" }
+  if kind == 0 { " (x {96 + @shift()}, y 21)" } else { " (x {80 + @shift()})" }
+}
 
 fn Planted.negative(self) -> Text { "Strip {@strip}, frame {@frame}" }
 
@@ -36,7 +65,7 @@ fn planted_dirt(rows: [Row]) -> List<(Size, List<Row>)> {
   for row in rows {
     for kind in 0..2 {
       shown = rows.filter(
-        each => each.planted.slot() == row.planted.slot() and each.planted.has_dirt[kind]
+        each => each.planted.is_compared_with(row.planted) and each.planted.has_dirt[kind]
       )
       if shown.first() == row and shown.any(each => each.planted.strip != row.planted.strip) {
         pieces.push((kind, shown))
@@ -49,8 +78,8 @@ fn planted_dirt(rows: [Row]) -> List<(Size, List<Row>)> {
 
 fn expected_faults(row: Row, rows: [Row]) -> Text {
   var text = "", numbers = List<Text>()
-  for at, (_, shown) in planted_dirt(rows) {
-    if shown.has(row) { numbers.push("#{at + 1}") }
+  for at, (kind, shown) in planted_dirt(rows) {
+    if shown.has(row) { numbers.push("#{at + 1}{row.planted.own_place(kind)}") }
   }
 
   if not numbers.is_empty() { text += "    scanner dirt {numbers.join(", ")}\n" }
@@ -64,35 +93,50 @@ fn expected_faults(row: Row, rows: [Row]) -> Text {
 
 fn expected_history(number: Size, kind: Size, shown: [Row], rows: [Row]) -> Text {
   (first, last) = (shown[0], shown[shown.size - 1])
-  slot = rows.filter(row => row.planted.slot() == first.planted.slot())
-  before = slot.last_where(row => row.at < first.at).map(row => "not seen in {row.when()}")
-  hidden = slot.filter(row => first.at < row.at < last.at and not shown.has(row))
-  var text = "  #{number} in slot {first.planted.slot()}: {dirt_names[kind]}"
+  covering =
+    rows.filter(row => row.planted.is_compared_with(first.planted) and row.planted.covers(kind))
+  opening = if first.planted.placing is none {
+    "the slot's first scan of that size"
+  } else {
+    "the first scan that covers it"
+  }
+
+  before = covering.last_where(row => row.at < first.at).map(row => "not seen in {row.when()}")
+  hidden = covering.filter(row => first.at < row.at < last.at and not shown.has(row))
+  var text = "  #{number} in slot {first.planted.slot()}: {first.planted.dirt_name(kind)}"
     + ", on strips {listed(shown.map(row => row.planted.strip))}\n"
-    + "    first appeared in {first.when()}, {before else "the slot's first scan of that size"}\n"
+    + "    first appeared in {first.when()}, {before else opening}\n"
   if not hidden.is_empty() {
     text += "    may be hidden by the picture in {hidden.map(row => row.file).join(", ")}\n"
   }
 
-  if slot.last() != last { return text + "    not seen after {last.when()}\n" }
+  if covering.last() != last { return text + "    not seen after {last.when()}\n" }
   text + "    still there in {last.when()}, so clean it before you rescan\n"
 }
 
-// The scanner's line does so if all of a negative's scans show it, and it wasn't blamed on the
-// scanner in that session of that strip.
+// The scanner's line does so if all of a negative's scans show it in one column of their own, and
+// it wasn't blamed on the scanner in that session of that strip. It's always at one spot of the
+// glass.
 fn passes_for_a_scratch(row: Row, rows: [Row]) -> Bool {
+  own = row.planted
   blamed = planted_dirt(rows).filter(piece => piece.0 == 1).flat_map(piece => piece.1)
-  rows.all(each => each.planted.negative() != row.planted.negative() or each.planted.has_dirt[1])
-    and not blamed.any(each => {
-      each.planted.strip == row.planted.strip and each.planted.session == row.planted.session
+  takes = rows.map(each => each.planted).filter(each => each.negative() == own.negative())
+  takes.all(each => each.has_dirt[1] and each.shift() == own.shift())
+    and not blamed.map(each => each.planted).any(each => {
+      goes_by_glass = own.placing is not none and each.dpi() == own.dpi()
+      each.strip == own.strip
+        and each.session == own.session
+        and (goes_by_glass or each.shift() == own.shift())
     })
 }
 
-// All the scans have one size, so it takes just another strip in the slot.
+// All the scans have one size, so it takes just another strip that's compared, and not too far off.
 fn is_checked(row: Row, rows: [Row]) -> Bool {
-  rows.any(
-    each => each.planted.slot() == row.planted.slot() and each.planted.strip != row.planted.strip
-  )
+  rows.any(each => {
+    each.planted.is_compared_with(row.planted)
+      and each.planted.strip != row.planted.strip
+      and (each.planted.shift() - row.planted.shift()).abs() <= 10
+  })
 }
 
 // Works out the report from what was planted. The rows are in the order of scanning.
@@ -133,9 +177,14 @@ pub fn expected_report(rows: [Row], scratched: [Bool; 3]) -> Text {
   for row in rows {
     strip = row.planted.strip
     on_strip = rows.filter(each => each.planted.strip == strip)
+    shift = row.planted.shift()
+    in_line = on_strip.filter(each => each.planted.shift() == shift)
     for (name, shown) in [
       ("a light scratch near y {40 + 8 * strip}", on_strip.filter(_ => scratched[strip])),
-      ("a dark scratch near x 80", on_strip.filter(each => passes_for_a_scratch(each, rows))),
+      (
+        "a dark scratch near x {80 + shift}",
+        in_line.filter(each => passes_for_a_scratch(each, rows)),
+      ),
     ] {
       frames = shown.map(each => each.planted.frame)
       if shown.last() == row and frames.any(frame => frame != frames[0]) {
@@ -150,12 +199,18 @@ pub fn expected_report(rows: [Row], scratched: [Bool; 3]) -> Text {
       + " and may be on the film or part of a picture.\n"
   }
 
-  for slot in Set.of(rows.map(row => row.planted.slot())) {
-    if Set.of(rows.filter(row => row.planted.slot() == slot).map(row => row.planted.strip)).size
-        == 1 {
+  unplaced = rows.map(row => row.planted).filter(each => each.placing is none)
+  for slot in Set.of(unplaced.map(each => each.slot())) {
+    if Set.of(unplaced.filter(each => each.slot() == slot).map(each => each.strip)).size == 1 {
       unjudged += "  Slot {slot} has scans of 120 x 80 pixels from just one strip."
         + " Finding dirt there takes two.\n"
     }
+  }
+
+  unchecked = rows.filter(row => row.planted.placing is not none and not is_checked(row, rows))
+  if not unchecked.is_empty() {
+    unjudged += "  No other strip's scan overlaps these enough to check them for dirt:"
+      + " {unchecked.map(row => row.file).join(", ")}\n"
   }
 
   var text = "Checked {rows.size.with_noun("scan", "scans")}"
