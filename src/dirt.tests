@@ -636,3 +636,58 @@ test "dirt at the very edge of placed scans is found, whenever the others there 
   scans = dirty[..split] + others + dirty[split..]
   expect blamed(scans).has(List.filled_by(4, at => if at < split { at } else { at + 30 }))
 }
+
+type Inset = Int where 0 <= it <= 9
+data Showed { left: Inset, down: Nudge }
+type Showings = List<Showed> where 2 <= it.size <= 5
+
+// A crop that begins too far right to cover dirt at x 10, and where it comes among those that do.
+// It ends before the film's own specks, since its place does count for the marks that it covers.
+type Miss = Int where 7 <= it <= 16
+data Missing { left: Miss, after: u8 }
+
+test "it makes no difference to dirt when the scans that don't cover it were made" (
+  seed: u8,
+  showings: Showings,
+  others: [Missing; 20],
+) {
+  dirty = List.filled_by(showings.size, at => {
+    Showed { left, down } = showings[at]
+    marks = scattered(40, 100 * seed + at) + [speck(10, 50 + down)]
+    cropped("{at} 1 left", area(left, 0, 600 - left, 400), marks)
+  })
+
+  var mixed = copy dirty, last = copy dirty
+  for at, other in others {
+    scan = cropped("x{at} 1 left", area(other.left, 0, 20 - other.left, 400), [])
+    mixed.insert(other.after % (mixed.size + 1), scan)
+    last.push(scan)
+  }
+
+  expect files_with_dirt_at_edge(mixed) == files_with_dirt_at_edge(last)
+}
+
+fn files_with_dirt_at_edge(scans: [Scan]) -> List<List<Text>> {
+  find(scans, 3)
+    .filter(dirt => dirt.first.on_glass(scans).area.left == 10)
+    .map(dirt => dirt.sightings().map(seen => scans[seen.scan].entry.file))
+}
+
+test "a rescan with another crop doesn't take back what the first scans show" (
+  seed: u8,
+  showings: Showings,
+  rescans: [Showed?; 5],
+) {
+  var scans = List<Scan>(), again = List<Scan>()
+  for at, first in showings {
+    film = scattered(40, 100 * seed + at)
+    scans.push(
+      cropped("{at} 1 left", area(first.left, 0, 590, 400), film + [speck(10, 50 + first.down)])
+    )
+    Showed { left, down } = rescans[at] else continue
+    again.push(cropped("{at} 1 left", area(2 * left, 0, 580, 400), film + [speck(10, 50 + down)]))
+  }
+
+  after = find(scans + again, 3)
+  expect find(scans, 3).all(dirt => after.any(kept => kept.first == dirt.first))
+}

@@ -1,3 +1,4 @@
+import random
 import ./drawing { area, column_line, cropped, examined, row_line, speck }
 
 type Few = Int where 0 <= it <= 2
@@ -95,4 +96,55 @@ test "a scan covers dirt just when it has more than the tolerance to spare on ea
       "(A 1 1), the first scan that covers it\n    still there in session 1 (B 1 1), so clean"
     }
   )
+}
+
+type Edge = Int where 0 <= it <= 8
+
+// One of a few strips, with each edge of its crop a few pixels in.
+data Cut { strip: Few, frame: Few, is_in_slot_2: Bool, edges: [Edge; 4], is_dirty: Bool }
+type Cuts = List<Cut> where 2 <= it.size <= 12
+type Move = Int where 0 <= it <= 999_000
+
+// The film has specks and a scratch of its own, and some of the dirt is near the edges.
+fn Cut.scan(self, at: Size, x: Move, y: Move) -> Scan {
+  var rng = random.new(3 * @strip + @frame)
+  var marks = List.filled_by(4, _ => speck(rng.below(120), rng.below(80)))
+  marks.push(row_line(20 + 15 * @strip))
+  if @is_dirty {
+    marks.extend([speck(7, 40), speck(60 + at % 2, 30), column_line(113)])
+  }
+
+  [left, top, right, bottom] = @edges
+  var made = cropped(
+    "{@strip} {@frame} {@is_in_slot_2}",
+    area(x + left, y + top, 120 - left - right, 80 - top - bottom),
+    marks.map(mark => Mark { ..mark, area: mark.area.shifted(x, y) }),
+  )
+  made.entry.file = "f{at}"
+  made
+}
+
+// Takes a move back off the positions on a line that gives them on the glass.
+fn moved_back(line: Str, x: Move, y: Move) -> Text {
+  if not line.contains("on the glass") { return line }
+  var words = line.split(' ').map(word => copy word)
+  for at in 2..words.size {
+    if words[at - 1] is not "x" | "y" or words[at + 1] == "pixels" { continue }
+    digits = copy words[at].trim_suffix(",")
+    number = digits.to_int() else panic("a position is a number")
+    words[at] = words[at].replace(digits, "{number - if words[at - 1] == "x" { x } else { y }}")
+  }
+
+  words.join(" ")
+}
+
+test "moving every corner changes only the positions on the glass" (cuts: Cuts, x: Move, y: Move) {
+  here = write(List.filled_by(cuts.size, at => cuts[at].scan(at, 0, 0)), 3, 1)
+  there = write(List.filled_by(cuts.size, at => cuts[at].scan(at, x, y)), 3, 1)
+  expect there.lines().map(line => moved_back(line, x, y)) == here.lines().map(line => copy line)
+}
+
+test "recropped scans of one strip never show dirt" (cuts: Cuts) {
+  scans = List.filled_by(cuts.size, at => Cut { ..cuts[at], strip: 0 }.scan(at, 0, 0))
+  expect not write(scans, 3, 1).contains("scanner dirt")
 }
