@@ -14,7 +14,7 @@
 // not when they miss, and the film's own marks would pass for dirt all along the edges. So such a
 // sighting is taken as the pick of all the scans that reach its spot, whenever they were made.
 import ./dirt { Dirt }
-import ./mark { Look, Mark, Shape }
+import ./mark { Look, Shape }
 import ./scan { Scan, Sighting, View }
 
 // A recurrence is put down to luck if luck would make this many like it in its slot.
@@ -91,10 +91,14 @@ fn Odds.scans_from(self, from: Sighting, to: Sighting) -> [Size] {
   @scans_beside(from)[@places[from.scan]..@places[to.scan] + 1]
 }
 
-fn Odds.covers(self, at: Size, mark: Mark) -> Bool { @scans[at].covers(mark, @tolerance) }
+fn Odds.covers(self, at: Size, spot: Sighting) -> Bool {
+  @scans[at].covers(spot.mark, @scans[spot.scan], @tolerance)
+}
 
 // Whether a mark is inside a scan's picture, however little room there is to spare.
-fn Odds.reaches(self, at: Size, mark: Mark) -> Bool { @scans[at].room_around(mark) > 0 }
+fn Odds.reaches(self, at: Size, spot: Sighting) -> Bool {
+  @scans[at].room_around(spot.mark, @scans[spot.scan]) > 0
+}
 
 // The strips that have a scan among these which counts in the round, and passes a test.
 fn Odds.strips_among(self, scans: [Size], round: Size, is_wanted: fn(Size) -> Bool) -> Set<Str> {
@@ -135,7 +139,7 @@ fn Odds.strays_in(self, group: Dirt, round: Size) -> Map<Text, Stray> {
   if frames.size >= 2 {
     shown = @shown(group, 0)
     frames = @frames_by_strip(shown)
-    if frames.size < 2 or not @is_fluke(shown, group.first.on_glass(@scans)) { return Map() }
+    if frames.size < 2 or not @is_fluke(shown, group.first) { return Map() }
   }
 
   look = group.first.mark.look()
@@ -143,12 +147,12 @@ fn Odds.strays_in(self, group: Dirt, round: Size) -> Map<Text, Stray> {
 }
 
 // Whether these sightings are too few for the first scans that they're the pick of.
-fn Odds.is_fluke(self, shown: [Sighting], mark: Mark) -> Bool {
+fn Odds.is_fluke(self, shown: [Sighting], spot: Sighting) -> Bool {
   (first, last) = (shown[0], shown[shown.size - 1])
-  is_at_edge = shown.any(seen => not @covers(seen.scan, mark))
+  is_at_edge = shown.any(seen => not @covers(seen.scan, spot))
   var span = 0
   for at in if is_at_edge { @scans_beside(first) } else { @scans_from(first, last) } {
-    could_show = if is_at_edge { @reaches(at, mark) } else { @covers(at, mark) }
+    could_show = if is_at_edge { @reaches(at, spot) } else { @covers(at, spot) }
     if @rounds[at] == 0 and could_show { span += 1 }
     if span > shown.size * rarest_dirt { return true }
   }
@@ -186,9 +190,8 @@ pub fn Odds.runs_in(self, group: Dirt) -> List<Size> {
 fn Odds.could_bridge(self, group: Dirt, start: Sighting, from: Sighting, to: Sighting) -> Bool {
   (view, look) = (@scans[from.scan].view(), group.first.mark.look())
   ends = [@scans[from.scan].entry.strip, @scans[to.scan].entry.strip]
-  (earlier, later) = (start.on_glass(@scans), to.on_glass(@scans))
   passed = @strips_among(@scans_from(from, to), @rounds[to.scan], at => {
-    @covers(at, earlier) and @covers(at, later)
+    @covers(at, start) and @covers(at, to)
   })
 
   between = passed.count(strip => not ends.has(strip))
@@ -216,24 +219,24 @@ fn Pool.draw(edit self) -> (F64, F64) {
 }
 
 // The strips that cover a mark.
-fn Odds.covering_pool(self, mark: Mark, shown: [Sighting], round: Size) -> Pool {
+fn Odds.covering_pool(self, spot: Sighting, shown: [Sighting], round: Size) -> Pool {
   (first, last) = (shown[0], shown[shown.size - 1])
   view = @scans[first.scan].view()
   all = match view.crop {
     :unplaced(_, _) => @strips[view].size
-    :placed(_) => @strips_among(@scans_beside(first), round, at => @covers(at, mark)).size
+    :placed(_) => @strips_among(@scans_beside(first), round, at => @covers(at, spot)).size
   }
 
-  passed = @strips_among(@scans_from(first, last), round, at => @covers(at, mark))
+  passed = @strips_among(@scans_from(first, last), round, at => @covers(at, spot))
   Pool { all, passed: passed.size }
 }
 
 // The strips that a sighting at the very edge of a picture is the pick of.
-fn Odds.edge_pool(self, mark: Mark, shown: [Sighting], round: Size) -> Pool {
-  at_edge = Set.of(shown.map(seen => seen.scan).filter(at => not @covers(at, mark)))
+fn Odds.edge_pool(self, spot: Sighting, shown: [Sighting], round: Size) -> Pool {
+  at_edge = Set.of(shown.map(seen => seen.scan).filter(at => not @covers(at, spot)))
   if at_edge.is_empty() { return Pool { all: 0, passed: 0 } }
   strips =
-    @strips_among(@scans_beside(shown[0]), round, at => @reaches(at, mark) or at_edge.has(at))
+    @strips_among(@scans_beside(shown[0]), round, at => @reaches(at, spot) or at_edge.has(at))
   Pool { all: strips.size, passed: strips.size }
 }
 
@@ -251,16 +254,16 @@ fn Odds.could_explain_in(self, round: Size, run: Dirt, group: Dirt) -> Bool {
   marked = @frames_by_strip(shown)
   if marked.size < 2 { return true }
 
-  (first, mark) = (shown[0], run.first.on_glass(@scans))
+  (first, spot) = (shown[0], run.first)
   (view, look) = (@scans[first.scan].view(), first.mark.look())
   var scatter = 0, witnesses = Map<Str, Size>()  // for each strip, a scan that shows it
   for seen in shown {
     scatter = max(scatter, seen.distance(first, @scans))
     strip = @scans[seen.scan].entry.strip
-    if @covers(seen.scan, mark) or not witnesses.has(strip) { witnesses[strip] = seen.scan }
+    if @covers(seen.scan, spot) or not witnesses.has(strip) { witnesses[strip] = seen.scan }
   }
 
-  var covering = @covering_pool(mark, shown, round), edge = @edge_pool(mark, shown, round)
+  var covering = @covering_pool(spot, shown, round), edge = @edge_pool(spot, shown, round)
 
   // Any mark of this shape could start such a run, on any strip that covers it. Any of those that
   // passed could then add to it, but only with a mark that looks like it. A mark that's in just a
@@ -274,7 +277,7 @@ fn Odds.could_explain_in(self, round: Size, run: Dirt, group: Dirt) -> Bool {
     })
 
     witness = witnesses[entry.key]
-    (choices, orders) = if @covers(witness, mark) { covering.draw() } else { edge.draw() }
+    (choices, orders) = if @covers(witness, spot) { covering.draw() } else { edge.draw() }
     places = if done == 0 { 1.0 } else { positions(@scans[witness], look.shape, scatter) }
     expected *= rivals * choices / orders / places
   }

@@ -2,7 +2,7 @@
 part dirt_terms, proofs/dirt
 
 import ./chance
-import ./mark { Look, Mark }
+import ./mark { Look, Mark, Position }
 import ./scan { Scan, Sighting, View }
 
 // The marks at one position of the scanner, in the order of scanning.
@@ -98,20 +98,29 @@ fn doubtful_looks(groups: [Dirt], scans: [Scan], tolerance: u16) -> List<(View, 
 
   var index = Index { cell_size: 4 * Int(tolerance) + 1 }
   for id, group in groups {
-    index.add(scans[group.first.scan].view(), group.first.on_glass(scans), id)
+    index.add(scans[group.first.scan].view(), group.first.position(scans), id)
   }
 
   doubtful = groups.filter(group => {
     not is_on_several_strips(group, scans)
-      or index.near(scans[group.first.scan].view(), group.first.on_glass(scans))
+      or index.near(scans[group.first.scan].view(), group.first.position(scans))
         .any(id => crowds(groups[id].first, group.first, scans, tolerance))
   })
+
+  prove every group in doubtful {
+    groups.has(group)
+      and (not spans_strips(group, scans) or is_crowded(group, groups, scans, tolerance))
+  }
 
   Set.of(doubtful.map(group => (scans[group.first.scan].view(), group.first.mark.look()))).keys()
 }
 
 // Whether another mark of the same shape is within twice the tolerance.
 fn crowds(other: Sighting, seen: Sighting, scans: [Scan], tolerance: u16) -> Bool {
+  claim if result and is_real(other, scans) and is_real(seen, scans) {
+    share_a_view(seen, other, scans) and is_near(seen, other, scans, 2 * tolerance)
+  }
+
   other != seen
     and scans[other.scan].view() == scans[seen.scan].view()
     and other.mark.shape == seen.mark.shape
@@ -162,7 +171,7 @@ fn group_by_position(scans: [Scan], tolerance: u16) -> List<Dirt> {
 
     for done, mark in marks {
       invariant every id, group in groups {
-        index.has(scans[group.first.scan].view(), group.first.on_glass(scans), id)
+        index.has(scans[group.first.scan].view(), group.first.position(scans), id)
       }
 
       invariant every group in groups {
@@ -188,7 +197,7 @@ fn group_by_position(scans: [Scan], tolerance: u16) -> List<Dirt> {
       if nearest(seen, groups, index, scans, tolerance) is some(id) {
         groups[id].later.push(seen)
       } else {
-        index.add(scan.view(), seen.on_glass(scans), groups.size)
+        index.add(scan.view(), seen.position(scans), groups.size)
         groups.push(Dirt { first: seen, later: [] })
         proof starting_keeps_apart(before, groups[before.size], scans, tolerance)
       }
@@ -208,13 +217,13 @@ fn nearest(seen: Sighting, groups: [Dirt], index: Index, scans: [Scan], toleranc
     every id, group in groups {
       if is_at_one_position(group, scans, tolerance)
           and recurs(group.first, seen, scans, tolerance)
-          and index.has(scans[group.first.scan].view(), group.first.on_glass(scans), id) {
+          and index.has(scans[group.first.scan].view(), group.first.position(scans), id) {
         any rival in group.later { rival.scan >= seen.scan }
       }
     }
   }
 
-  index.near(scans[seen.scan].view(), seen.on_glass(scans))
+  index.near(scans[seen.scan].view(), seen.position(scans))
     .filter(id => can_join(groups[id], seen, scans, tolerance))
     .min_by(id => seen.distance(groups[id].first, scans))
 }
@@ -232,34 +241,31 @@ type CellSize = Int where it > 0
 // The groups in each cell of a coarse grid, so that a mark is compared with few of them.
 type Index { cell_size: CellSize, views: Map<View, Map<(Int, Int), List<Size>>> = Map() }
 
-fn Index.cell(self, mark: Mark) -> (Int, Int) {
-  (x, y) = mark.position()
-  (x / @cell_size, y / @cell_size)
-}
+fn Index.cell(self, at: Position) -> (Int, Int) { (at.x / @cell_size, at.y / @cell_size) }
 
-fn Index.add(edit self, view: View, mark: Mark, id: Size) {
-  claim @cell_size == old @cell_size and @has(view, mark, id)
+fn Index.add(edit self, view: View, at: Position, id: Size) {
+  claim @cell_size == old @cell_size and @has(view, at, id)
   claim every v: View {
-    every m: Mark {
+    every p: Position {
       every i: Size {
-        if (old self).has(v, m, i) { @has(v, m, i) }
+        if (old self).has(v, p, i) { @has(v, p, i) }
       }
     }
   }
 
-  cell = @cell(mark)
+  cell = @cell(at)
   @views.get_or_insert(view, Map()).get_or_insert(cell, []).push(id)
 }
 
-fn Index.near(self, view: View, mark: Mark) -> List<Size> {
-  claim every other: Mark {
+fn Index.near(self, view: View, at: Position) -> List<Size> {
+  claim every other: Position {
     every id: Size {
-      if @has(view, other, id) and mark.distance(other) < @cell_size { result.has(id) }
+      if @has(view, other, id) and at.distance(other) < @cell_size { result.has(id) }
     }
   }
 
   cells = @views.get(view) else return []
-  (column, row) = @cell(mark)
+  (column, row) = @cell(at)
   var ids = List<Size>()
   for x in column - 1..column + 2 {
     invariant every cell: (Int, Int) {
@@ -287,13 +293,13 @@ fn Index.near(self, view: View, mark: Mark) -> List<Size> {
     }
   }
 
-  prove every other: Mark {
-    if mark.distance(other) < @cell_size {
+  prove every other: Position {
+    if at.distance(other) < @cell_size {
       column - 1 <= @cell(other).0 <= column + 1 and row - 1 <= @cell(other).1 <= row + 1
     }
   } by {
-    cells_touch(mark.position().0, other.position().0, @cell_size)
-    cells_touch(mark.position().1, other.position().1, @cell_size)
+    cells_touch(at.x, other.x, @cell_size)
+    cells_touch(at.y, other.y, @cell_size)
   }
 
   ids.sorted()

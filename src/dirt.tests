@@ -669,7 +669,7 @@ test "it makes no difference to dirt when the scans that don't cover it were mad
 
 fn files_with_dirt_at_edge(scans: [Scan]) -> List<List<Text>> {
   find(scans, 3)
-    .filter(dirt => dirt.first.on_glass(scans).area.left == 10)
+    .filter(dirt => dirt.first.position(scans).x == speck(10, 50).position().x)
     .map(dirt => dirt.sightings().map(seen => scans[seen.scan].entry.file))
 }
 

@@ -3,7 +3,7 @@ import ./advice { has_a_flawed_scan, is_flawed, is_one_negative, is_to_check, is
 import ./clipping { Limit }
 import ./dirt { Dirt }
 import ./mark { Mark }
-import ./scan { Scan, View, are_compared, is_checked }
+import ./scan { Scan, are_compared, is_checked }
 import ./scan_list { Entry, is_no_later }
 
 pub data Share { clipped: Size, pixels: Size }
@@ -281,25 +281,25 @@ fn history_of(piece: Dirt, scans: [Scan], tolerance: u16) -> History {
   claim every file in result.hidden_in { is_hidden_in(file, piece, scans, tolerance) }
 
   (start, end) = (piece.first.scan, piece.last().scan)
-  (view, mark) = (scans[start].view(), piece.first.on_glass(scans))
+  (home, mark) = (scans[start], piece.first.mark)
   var hidden_in = List<Text>()
   for at in start..end {
-    if could_show(scans[at], view, mark, tolerance) and not piece.is_in(at) {
+    if could_show(scans[at], mark, home, tolerance) and not piece.is_in(at) {
       hidden_in.push(scans[at].entry.file)
     }
   }
 
   History {
-    mark: piece.first.mark,
+    mark,
     strips: piece.sightings().map(seen => scans[seen.scan].entry.strip),
-    before: scans[..start].last_where(scan => could_show(scan, view, mark, tolerance))?.entry,
+    before: scans[..start].last_where(scan => could_show(scan, mark, home, tolerance))?.entry,
     first: scans[start].entry,
     hidden_in,
     last: scans[end].entry,
-    is_still_there: not scans[end + 1..].any(scan => could_show(scan, view, mark, tolerance)),
+    is_still_there: not scans[end + 1..].any(scan => could_show(scan, mark, home, tolerance)),
   }
 }
 
-fn could_show(scan: Scan, view: View, mark: Mark, tolerance: u16) -> Bool {
-  scan.view() == view and scan.covers(mark, tolerance)
+fn could_show(scan: Scan, mark: Mark, home: Scan, tolerance: u16) -> Bool {
+  scan.view() == home.view() and scan.covers(mark, home, tolerance)
 }

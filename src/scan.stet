@@ -2,8 +2,8 @@
 import ./border
 import ./clipping { Clipping }
 import ./grid { Area, Grid }
-import ./mark { Mark }
-import ./scan_list { Dpi, Entry }
+import ./mark { Mark, Position }
+import ./scan_list { Dpi, Entry, Offset }
 
 pub data Scan {
   entry: Entry,
@@ -127,18 +127,24 @@ pub fn Scan.view(self) -> View {
   View { slot: @entry.slot, crop }
 }
 
-// Where a part of the scan is in its view. An unplaced scan's view goes by its own pixels.
-pub fn Scan.on_glass(self, part: Area) -> Area {
-  corner = @entry.placement else return part
-  part.shifted(corner.x, corner.y)
+// Where the scan begins in its view. An unplaced scan's view goes by its own pixels.
+fn Scan.corner(self) -> (Offset, Offset) {
+  at = @entry.placement else return (0, 0)
+  (at.x, at.y)
 }
 
-// How far a mark on the glass is inside the picture, on its closest side. It's negative if the mark
-// isn't all inside. A line has no sides along itself.
-pub fn Scan.room_around(self, mark: Mark) -> Int {
-  (picture, area) = (@on_glass(@picture), mark.area)
-  across = min(area.left - picture.left, picture.right - area.right)
-  down = min(area.top - picture.top, picture.bottom - area.bottom)
+// What turns another scan's x and y into this one's.
+fn Scan.shift_from(self, other: Scan) -> (Int, Int) {
+  ((x, y), (other_x, other_y)) = (@corner(), other.corner())
+  (other_x - x, other_y - y)
+}
+
+// How far a mark of the scan `home` is inside this one's picture, on its closest side. It's
+// negative if the mark isn't all inside. A line has no sides along itself.
+pub fn Scan.room_around(self, mark: Mark, home: Scan) -> Int {
+  ((x, y), area) = (@shift_from(home), mark.area)
+  across = min(area.left + x - @picture.left, @picture.right - (area.right + x))
+  down = min(area.top + y - @picture.top, @picture.bottom - (area.bottom + y))
   match mark.shape {
     :speck => min(across, down)
     :row_line => down
@@ -148,18 +154,19 @@ pub fn Scan.room_around(self, mark: Mark) -> Int {
 
 // Whether a scan in the mark's view had room to show it, wherever it had moved within the
 // tolerance. Only then does lacking it mean anything. An unplaced scan is taken to cover its view.
-pub fn Scan.covers(self, mark: Mark, tolerance: u16) -> Bool {
-  @entry.placement is none or @room_around(mark) > tolerance
+pub fn Scan.covers(self, mark: Mark, home: Scan, tolerance: u16) -> Bool {
+  @entry.placement is none or @room_around(mark, home) > tolerance
 }
 
-// The mark as it's compared with those of other scans.
-pub fn Sighting.on_glass(self, scans: [Scan]) -> Mark {
-  Mark { ..@mark, area: scans[@scan].on_glass(@mark.area) }
+// Where a mark is in its view, which for a placed scan is on the glass.
+pub fn Sighting.position(self, scans: [Scan]) -> Position {
+  (left, top) = scans[@scan].corner()
+  @mark.position(left, top)
 }
 
-// How far apart two marks are on the glass, in half pixels, across or down.
+// How far apart two marks are there, in half pixels, across or down.
 pub fn Sighting.distance(self, other: Sighting, scans: [Scan]) -> Int {
-  @on_glass(scans).distance(other.on_glass(scans))
+  @position(scans).distance(other.position(scans))
 }
 
 pub fn Scan.is_same_negative(self, other: Scan) -> Bool {
@@ -186,10 +193,14 @@ pub fn checked(scans: [Scan]) -> List<Bool> {
 fn Scan.lies_mostly_in(self, other: Scan) -> Bool {
   claim result == is_mostly_inside(self, other)
 
-  (own, others) = (@on_glass(@picture), other.on_glass(other.picture))
-  across = min(own.right, others.right) - max(own.left, others.left)
-  down = min(own.bottom, others.bottom) - max(own.top, others.top)
-  across > 0 and down > 0 and 10 * (across * down) >= 9 * @picture.pixels()
+  ((x, y), theirs) = (@shift_from(other), other.picture)
+  across = min(@picture.right, theirs.right + x) - max(@picture.left, theirs.left + x)
+  down = min(@picture.bottom, theirs.bottom + y) - max(@picture.top, theirs.top + y)
+  across > 0 and down > 0 and is_nine_tenths(across, down, @picture)
+}
+
+fn is_nine_tenths(across: Size, down: Size, whole: Area) -> Bool {
+  10 * (i128(across) * down) >= 9 * (i128(whole.width()) * whole.height())
 }
 
 // The views that have held two strips or more, which are the only ones where dirt can be found.

@@ -121,7 +121,7 @@ fn may_be_one_line(line: Sighting, known: Sighting, scans: [Scan], tolerance: u1
 fn distance_between(a: Sighting, b: Sighting, scans: [Scan]) -> Int {
   (here, there) = (scans[a.scan].entry.placement, scans[b.scan].entry.placement)
   if here is not none and here?.dpi == there?.dpi { return a.distance(b, scans) }
-  a.mark.distance(b.mark)
+  a.mark.position().distance(b.mark.position())
 }
 
 // A line that another scan of the negative lacks isn't on the film.

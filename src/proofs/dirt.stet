@@ -6,8 +6,8 @@ spec fn is_done(seen: Sighting, at: Int, marks: [Mark]) -> Bool {
   seen.scan < at or (seen.scan == at and marks.has(seen.mark))
 }
 
-spec fn Index.has(self, view: View, mark: Mark, id: Int) -> Bool {
-  @views.get(view) is some(cells) and is_in_cell(id, @cell(mark), cells)
+spec fn Index.has(self, view: View, at: Position, id: Int) -> Bool {
+  @views.get(view) is some(cells) and is_in_cell(id, @cell(at), cells)
 }
 
 spec fn is_in_cell(id: Int, cell: (Int, Int), cells: Map<(Int, Int), List<Size>>) -> Bool {
