@@ -30,3 +30,14 @@ for (file, *_), line in zip(SCANS, lines[-len(SCANS) :]):
     )
     expected = [f"{count:,}" for count in (len(picture), picture.count(0), picture.count(255))]
     assert line.split()[0] == file and line.split()[-3:] == expected, (line, expected)
+
+# The same scans, placed as far out on the glass as they can be.
+header, *rows = (folder / "scans.csv").read_text().splitlines()
+placed = [f"{header},glass_x,glass_y,dpi"] + [f"{row},1000000,1000000,100000" for row in rows]
+(folder / "scans.csv").write_text("\n".join(placed))
+report = subprocess.run(command, capture_output=True, text=True, check=True).stdout
+assert "Strip B, frame 1 (b1.pgm)\n    scanner dirt #1 (x 2501, y 401)\n" in report
+assert "at x 1002501, y 1000401 on the glass at 100000 dpi, on strips B, C, D" in report
+assert "line at x 1001000 on the glass at 100000 dpi, on strips C, D" in report
+assert "Strip C, frame 2: keep c2-again.pgm" in report
+assert report.splitlines()[-len(SCANS) :] == lines[-len(SCANS) :]
