@@ -41,7 +41,7 @@ That prints:
     Not judged
       2 marks can't be traced to the scanner, and may be on the film or part of a picture.
 
-A scan is *flawed* if it shows scanner dirt or is cut off. It's *checked* if another strip has a scan of the same size in the same slot, in any session. A negative that has a flawed scan is under one of three headings:
+A scan is *flawed* if it shows scanner dirt or is cut off. It's *checked* if another strip has a scan of the same size in the same slot, in any session. A scan that's [placed on the glass](#crops-that-differ) has to overlap the other's instead. A negative that has a flawed scan is under one of three headings:
 
 | Heading | When | The scan that's named |
 |-|-|-|
@@ -53,7 +53,7 @@ Even in a checked scan, dirt that no other strip shows isn't found.
 
 ## Your own scans
 
-Put them in a folder, as positives, in gray PGM files (plain or binary, up to 16 bits) or as text with a row of numbers from 0 to 255 on each line. Scan each slot with the same resolution and crop every time, since only scans of one size from one slot are compared for dirt. Beside them, write `scans.csv`:
+Put them in a folder, as positives, in gray PGM files (plain or binary, up to 16 bits) or as text with a row of numbers from 0 to 255 on each line. Only scans of one size from one slot are compared for dirt, so scan each slot with the same resolution and crop every time, or else [say where each crop lay](#crops-that-differ). Beside them, write `scans.csv`:
 
     file,strip,frame,slot,session
     a1.pgm,A,1,1,2027-01-02
@@ -78,32 +78,52 @@ A cell is one number of pixels, or LEFT,TOP,RIGHT,BOTTOM, which needs quotes whe
 | `--clip-limit PERCENT` | A scan is flawed if more than this much of its picture is pure black, or more than this much is pure white, apart from thin lines such as scratches. The default is 1. |
 | `--tolerance PIXELS` | How far a piece of dirt may move from where it was first seen. The default is 3. |
 
-Positions count from 0 at the scan's top left corner. The exit code is 0 after a report, whatever it says, 1 if the batch can't be read, 2 for a wrong option and 3 if output was lost.
+Positions count from 0 at the scan's top left corner, unless they're said to be on the glass. The exit code is 0 after a report, whatever it says, 1 if the batch can't be read, 2 for a wrong option and 3 if output was lost.
+
+## Crops that differ
+
+A scanner that crops each frame gives sizes a few pixels apart. To have those compared, say where each crop lay in three optional columns:
+
+    file,strip,frame,slot,session,glass_x,glass_y,dpi
+    a1.pgm,A,1,1,2027-01-02,100,200,2400
+    b1.pgm,B,1,1,2027-01-05,102,201,2400
+    c1.pgm,C,1,1,2027-01-07,,,
+
+`glass_x` and `glass_y` give the scan's top left corner on the glass, in its own pixels, from 0 to 1000000. `dpi` runs from 1 to 100000. A scan is *placed* if either of its corner's cells is filled, and then all three have to be whole numbers in those ranges. An unplaced scan's `dpi` is ignored.
+
+**Corners are taken on trust.** Nothing checks them against the pixels, so a wrong one can hide dirt, put it at the wrong date, or have a scan pass for checked.
+
+- **Dirt.** Placed scans of one slot and dpi are compared by the glass, whatever their sizes. Unplaced scans are only compared with one another. Such dirt reads `at x 121, y 213 on the glass at 2400 dpi`, and "Worth rescanning" gives each mark in the scan's own pixels, as in `scanner dirt #1 (x 26), #2 (x 11, y 9)`.
+- **Dates.** A placed scan *covers* a piece of dirt if it shows it, or if the piece's first mark is inside its picture (the crop less the border) with more than the tolerance to spare on every side. For a vertical line only left and right count, and for a horizontal one top and bottom. Other scans are passed over for "not seen in", "may be hidden" and "still there".
+- **Checked.** A placed scan is checked if at least nine tenths of its picture lies inside the picture of one scan of another strip that it's compared with, from any session. The last line of "Not judged" names those that aren't.
+- Scratches, borders and counts stay in each scan's own pixels.
 
 ## What's proved
 
 The proofs start from the rows that were read from `scans.csv`, and from the picture's rectangle and the marks that were found in each scan. They cover runs that finish.
 
-- **What's blamed does recur.** Each piece of dirt is made of marks that were found in one slot, in scans of one size, and on at least two different strips. So rescans of a negative, or of its strip, are never enough. Each mark has the shade of the piece's first, is about its size, and is within the tolerance of it.
+- **What's blamed does recur.** Each piece of dirt is made of marks that were found in one slot, and on at least two different strips. Their scans are all placed at one dpi, or all unplaced and of one size. So rescans of a negative, or of its strip, are never enough, however they're cropped. Each mark has the shade of the piece's first, is about its size, and is within the tolerance of it, on the glass if they're placed.
 - **Plain dirt on clean film is never missed,** and nor is any scan that shows it. Plain dirt is a mark that recurs like that on another strip, with no other mark of its shape within twice the tolerance. Film is clean if every mark that looks like it in that slot is plain dirt too. This supposes that no scan has two marks with the very same shape, shade and rectangle.
 - **A scratch** is on one strip, and in at least two different frames. Its marks are lines that were found in those scans and aren't blamed on the scanner. Every scan of the negative has a line there too. They line up in an unbroken chain of one direction and shade, with gaps of at most a fiftieth of the scan.
 - **The counts of clipped pixels** are exact for the picture's rectangle, and take in nothing outside it. That rectangle is exactly what the scan's own border leaves, or if it has none what `--border` leaves, or else the guess from its own pixels. A scan is examined with nothing but its own row, its pixels and `--border`.
 - **The list** is put in order of session. That keeps every row that was read, and the listed order within a session, and the scans are loaded in that order.
-- **A negative is listed for a rescan** if, and only if, each of its scans shows dirt that was found or is clipped beyond the limit. The pure pixels of a line don't count toward the limit, and none are left out of a scan with no line. Its lines name one of those scans, the numbers of just the dirt that it shows, and its full counts where they're beyond the limit.
-- **A scan that you're told to keep** has neither fault, and another strip has a scan of its size in its slot. It's the negative's latest such scan. One that you're told to check by eye is the negative's latest with neither fault, and none of those is checked.
+- **A negative is listed for a rescan** if, and only if, each of its scans shows dirt that was found or is clipped beyond the limit. The pure pixels of a line don't count toward the limit, and none are left out of a scan with no line. Its lines name one of those scans, the numbers of just the dirt that it shows, each with that scan's own mark if it's placed, and its full counts where they're beyond the limit.
+- **A scan that you're told to keep** has neither fault, and is checked: another strip has a scan that it's compared with, and if it's placed, that one's picture holds nine tenths of its own. It's the negative's latest such scan. One that you're told to check by eye is the negative's latest with neither fault, and none of those is checked.
 - **A negative that has a flawed scan** is in exactly one of the three lists, and any other is in none.
 - **A piece of dirt is dated** by a scan that shows it, and none of its marks is in an earlier session. That's the session and file on its "first appeared" line.
+- **A scan that doesn't cover a piece of dirt** is never picked as the one before it, or as one that may hide it. The one before is the last that does cover it, and the dirt is still there just if no later scan covers it. Printing those is only tested, and so is passing over such scans when luck is weighed.
 - **The program** prints that report, for the scans that it loaded from your folder and the options that you gave. It only ever reads files.
 
 The claims on the report stop at its lines. Putting them under their headings, and the numbers on its first line, are only tested.
 
 ## What's only tested
 
-- Reading the list, with its borders, and the scans, guessing the border, finding specks and lines, and telling which pure pixels are a line's. All but the reading are estimates, and have been tried only on made-up scans.
+- Reading the list, with its borders and corners, and the scans, guessing the border, finding specks and lines, and telling which pure pixels are a line's. All but the reading are estimates, and have been tried only on made-up scans.
 - Which recurrences are blamed when the film has look-alike marks of its own, or when marks are crowded, and which sightings are left out of a piece of dirt as chance. That's a matter of odds. On made-up film with 40 specks a frame, between one batch in eight and one in four had a false piece of dirt, with 20 to 320 strips. Among 100 such strips, dirt that lasted 4 scans was found 94% of the time, with the right first and last scan 71% of the time.
 - That one scan's border changes no other's counts in the `--counts` table. This is tried on generated batches with any mix of borders, blank cells and `--border`.
 - That rescans don't tip those odds. This is tried on generated batches in which the film shifts and the dirt moves.
-- That no scratch is missed, which is compared with a plain model, and that a scanner's line in a slot that held just one strip isn't called a scratch.
-- The rest of the report: its heading, order and percentages, where a mark is, its strips, the scans before, between and after its sightings as they're printed, the lines on scratches and on what's not judged, and the `--counts` table. The whole output is compared with a plain model's on generated batches of pictures.
+- That moving every corner by the same amount changes only the positions on the glass, and that it makes no difference to a piece of dirt when the scans that don't cover it were made. Both are tried on generated batches of speckled film.
+- That no scratch is missed, which is compared with a plain model, and that a scanner's line in a slot that held just one strip isn't called a scratch, whether that goes by the glass or not.
+- The rest of the report: its heading, order and percentages, where a mark is, its strips, the scans before, between and after its sightings as they're printed, the lines on scratches and on what's not judged, and the `--counts` table. The whole output is compared with a plain model's on generated batches of pictures, placed and unplaced.
 
 The limits in package.stet, which are enforced as it runs, let it read the given folder and write no file. NOTES.md has the rules for what counts as a mark or a border, and their limits.

@@ -11,6 +11,11 @@ import ./report
 // FOLDER holds the scans, as gray PGM files or grids of numbers, and scans.csv, which lists them
 // under the columns file, strip, frame, slot and session. An optional column, border, gives one
 // scan's border in the forms of --border, and outranks it.
+//
+// Scans of one slot are compared for dirt if they have one size. To compare crops that differ,
+// place them with the optional columns glass_x and glass_y, which give a scan's top left corner on
+// the glass in its own pixels (0 to 1000000), and dpi (1 to 100000). Placed scans of one slot and
+// dpi are compared with one another, whatever their sizes. Corners are taken on trust.
 data Options {
   folder: cli.File,
   border: border.Margins?,  // the film border, as N or LEFT,TOP,RIGHT,BOTTOM, in place of a guess
