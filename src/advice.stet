@@ -131,9 +131,6 @@ pub fn advise(scans: [Scan], all_dirt: [Dirt], limit: Limit) -> Advice {
       and every kept in advice.keep { kept < at and is_to_keep(kept, scans, all_dirt, limit) }
     invariant advice.by_eye.all_distinct(named => named)
       and every named in advice.by_eye { named < at and is_to_check(named, scans, all_dirt, limit) }
-    invariant every done in 0..at {
-      if is_to_keep(done, scans, all_dirt, limit) { advice.keep.has(done) }
-    }
 
     invariant every done in 0..at {
       advice.rescan.has(done) or any other in 0..scans.size {

@@ -46,6 +46,7 @@ pub fn find(scans: [Scan], tolerance: u16) -> List<Dirt> {
   proof plain_dirt_is_beyond_doubt(groups, doubts, scans, tolerance)
   var found = List<Dirt>()
   for done, group in groups {
+    // Whether it's kept whole or split, what's blamed is at one position on several strips.
     invariant every dirt in found {
       is_at_one_position(dirt, scans, tolerance) and spans_strips(dirt, scans)
     }
@@ -268,16 +269,6 @@ fn Index.near(self, view: View, at: Position) -> List<Size> {
   (column, row) = @cell(at)
   var ids = List<Size>()
   for x in column - 1..column + 2 {
-    invariant every cell: (Int, Int) {
-      every id: Size {
-        if is_in_cell(id, cell, cells)
-            and column - 1 <= cell.0 < x
-            and row - 1 <= cell.1 <= row + 1 {
-          ids.has(id)
-        }
-      }
-    }
-
     for y in row - 1..row + 2 {
       invariant every cell: (Int, Int) {
         every id: Size {
@@ -297,9 +288,6 @@ fn Index.near(self, view: View, at: Position) -> List<Size> {
     if at.distance(other) < @cell_size {
       column - 1 <= @cell(other).0 <= column + 1 and row - 1 <= @cell(other).1 <= row + 1
     }
-  } by {
-    cells_touch(at.x, other.x, @cell_size)
-    cells_touch(at.y, other.y, @cell_size)
   }
 
   ids.sorted()

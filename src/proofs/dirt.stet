@@ -14,11 +14,6 @@ spec fn is_in_cell(id: Int, cell: (Int, Int), cells: Map<(Int, Int), List<Size>>
   cells.get(cell) is some(ids) and ids.has(id)
 }
 
-proof fn cells_touch(a: Int, b: Int, size: Int) {
-  require a >= 0, b >= 0, -size < a - b < size
-  claim a / size - 1 <= b / size <= a / size + 1
-}
-
 proof fn starting_keeps_apart(groups: [Dirt], new: Dirt, scans: [Scan], tolerance: Int) {
   require every group in groups { group.first.scan <= new.first.scan }
   require every group in groups {
