@@ -98,6 +98,16 @@ A scanner that crops each frame gives sizes a few pixels apart. To have those co
 - **Checked.** A placed scan is checked if at least nine tenths of its picture lies inside the picture of one scan of another strip that it's compared with, from any session. The last line of "Not judged" names those that aren't.
 - Scratches, borders and counts stay in each scan's own pixels.
 
+On made-up speckled film, crops with corners found nearly as much real dirt as one crop, and the same amount of false dirt to within chance: 494 pieces against 489 in 3,000 batches, where chance moves the difference by about 8. Each cell has the share of the dirty scans that were listed for their dirt, and the false pieces in 1,000 batches:
+
+| Strips | One crop | Crops differ, no corners | Crops differ, with corners |
+|-|-|-|-|
+| 20 | 99%, 105 false | 0%, 9 false | 98%, 103 false |
+| 100 | 96%, 221 false | 0%, 168 false | 94%, 215 false |
+| 320 | 88%, 163 false | 0%, 1604 false | 85%, 176 false |
+
+The scans were 600 x 400 pixels, with 40 specks each, and each edge of a crop was up to 4 pixels out. A batch had three pieces of dirt that each lasted 4 scans. Dirt near an edge is missed more often, since a crop may cut it off, and a sighting with no room to spare counts for less. `slow/crops.py tmp/rescan` repeats this, in about 15 minutes.
+
 ## What's proved
 
 The proofs start from the rows that were read from `scans.csv`, and from the picture's rectangle and the marks that were found in each scan. They cover runs that finish.
