@@ -1,7 +1,8 @@
 # Notes
 
 ## Open questions about the spec
-- How should a mark at the very edge of a placed scan be weighed? The ticket has such a scan count when it shows the mark, but not when it lacks it. With no more than that, 320 speckled strips gave over ten times the false dirt of one crop, which the ticket also rules out. So such a sighting counts for less, as the rule below says. Scans that reach the spot without covering it can then weaken it, by their number alone.
+- Which files should `--save` refuse to replace? The ticket replaces any file, but rule 7 says that scans are never changed. So it refuses every scan that's listed in scans.csv, and scans.csv too, which couldn't be made again from the scans. A scan that isn't listed there isn't known to be one, and is replaced like any other file.
+- Should a control character in a name be saved as it is? The ticket spells names as the report does, which shows one as U+FFFD, but it also quotes a cell that holds a line break. So the saved list keeps them.
 
 ## Rules that must always hold
 1. A mark is blamed on the scanner only if it's at the same position on different strips of film.
@@ -10,13 +11,16 @@
 4. I'm told to rescan a negative only if another scan could improve it: never for damage on the film, and never if I already have a scan of it with no flaw found.
 5. A negative that has scanner dirt or clipping found in every scan is never left off the list.
 6. A piece of dirt is dated by the earliest session that shows it, however my list is sorted.
-7. My scans are never changed.
+7. My scans are never changed, and nor is scans.csv, even if `--save` names one of them.
 8. I'm never told to keep a scan that couldn't be compared with another strip's.
 9. A negative that has a flawed scan is under exactly one of the three headings on negatives.
 10. A scan's counts are exact for the border that I gave it, and that border changes no other scan's counts.
 11. Placed marks are blamed on the scanner only if they recur at one spot of the glass on different strips. Recropped rescans of one strip are never enough.
 12. A placed scan that doesn't cover a piece of dirt is never taken as a sign that it had gone, or hadn't come.
 13. Moving every corner by the same amount changes only the printed glass positions. If no scan is placed, the columns `glass_x`, `glass_y` and `dpi` change nothing.
+14. The saved list has exactly the negatives under "Worth rescanning", each once.
+15. The file that `--save` names is never left half written.
+16. The report is the same with `--save` as without, and without it no file is written.
 
 ## Other rules
 Levels are on a scale of 0 to 255, whatever the scan's depth.
@@ -51,3 +55,6 @@ Levels are on a scale of 0 to 255, whatever the scan's depth.
 - A line isn't called a scratch where its strip shows a scanner's line in that session, in any slot. That goes by the glass if both scans are placed at one dpi, and else by their own pixels. Scratches, borders and counts are otherwise always in a scan's own pixels.
 - Dirt that can't be seen in a scan doesn't count against that scan.
 - A speck that doesn't recur on another strip is never a reason to rescan, though it may be loose dust on the film.
+- The saved list is UTF-8, with no byte-order mark. Nothing is added to a name that a spreadsheet would take for a formula, a number or a date.
+- If `--save` names a symbolic link, the file that it leads to is replaced. Any path or link to a listed scan or to scans.csv is refused as a list that can't be saved.
+- The list is saved before the report is printed, so it stays saved if the report is then lost.
