@@ -48,7 +48,7 @@ fn main() -> u8 {
       and margins == options.border
       and io.printed() is some(out)
       and out
-        == report.write(scans, options.tolerance, options.clip_limit).bytes
+        == report.write(scans, options.tolerance, options.clip_limit).text.bytes
           + if options.counts { "\n".bytes + report.scan_table(scans).bytes } else { [] })
 
   options = cli.read<Options>("rescan") catch e { return cli.report(e) }
@@ -56,7 +56,7 @@ fn main() -> u8 {
     return io.report(1, "rescan: {system.unquoted_line(e.message)}")
   }
 
-  var text = report.write(scans, options.tolerance, options.clip_limit)
+  var text = report.write(scans, options.tolerance, options.clip_limit).text
   if options.counts { text += "\n" + report.scan_table(scans) }
   io.with_stdout(add => add(text)) catch e { return io.report(3, "rescan: output was lost: {e}") }
   0

@@ -9,8 +9,12 @@ import ./scan { Scan }
 import ./scan_list { Entry }
 import ./scratches { Scratch }
 
+// `rescans` has the negatives that the text gives under "Worth rescanning", in that order.
+pub data Report { text: Text, rescans: List<Rescan> }
+
 // The lines of each part of the report.
 data Parts {
+  rescans: List<Rescan>,  // what the lines in `rescan` are about
   heading: Text,
   rescan: List<Text>,
   by_eye: List<Text>,
@@ -20,24 +24,27 @@ data Parts {
   not_judged: List<Text>,
 }
 
-pub fn write(scans: [Scan], tolerance: u16, limit: Limit) -> Text {
+pub fn write(scans: [Scan], tolerance: u16, limit: Limit) -> Report {
   proved require scan.are_in_session_order(scans)
   claim compose(scans: scans, tolerance: tolerance, limit: limit) called
+  claim result.rescans == compose(scans, tolerance, limit).rescans
 
   parts = compose(scans, tolerance, limit)
-  parts.heading
+  text = parts.heading
     + section("Worth rescanning", parts.rescan)
     + section("Check these by eye", parts.by_eye)
     + section("Already scanned well", parts.keep)
     + section("Dirt on the scanner", parts.dirt)
     + section("Damage on the negatives, which another scan won't mend", parts.damage)
     + section("Not judged", parts.not_judged)
+  Report { text, rescans: parts.rescans }
 }
 
 fn compose(scans: [Scan], tolerance: u16, limit: Limit) -> Parts {
   proved require scan.are_in_session_order(scans)
   spec facts = findings.gather(scans, dirt.find(scans, tolerance), tolerance, limit)
-  claim result.rescan == rescan_list(facts.rescans)
+  claim is_permutation(result.rescans, facts.rescans)
+  claim result.rescan == rescan_list(result.rescans)
   claim every line in result.keep {
     any entry in facts.keep { line == keep_line(entry) }
   }
@@ -55,9 +62,11 @@ fn compose(scans: [Scan], tolerance: u16, limit: Limit) -> Parts {
   all_dirt = dirt.find(scans, tolerance)
   all_scratches = scratches.find(scans, all_dirt, tolerance)
   found = findings.gather(scans, all_dirt, tolerance, limit)
+  rescans = found.rescans.sorted_by(rescan => film_order(rescan.entry))
   Parts {
+    rescans,
     heading: heading(scans, found.rescans.size, found.by_eye.size),
-    rescan: rescan_list(found.rescans),
+    rescan: rescan_list(rescans),
     by_eye: found.by_eye.sorted_by(entry => film_order(entry)).map(entry => by_eye_line(entry)),
     keep: found.keep.sorted_by(entry => film_order(entry)).map(entry => keep_line(entry)),
     dirt: dirt_lines(found.histories),
@@ -104,10 +113,9 @@ fn rescan_list(rescans: [Rescan]) -> List<Text> {
     any rescan in rescans { rescan_lines(rescan).has(line) }
   }
 
-  in_order = rescans.sorted_by(rescan => film_order(rescan.entry))
   var lines = List<Text>()
-  for done, rescan in in_order {
-    invariant every each in in_order[..done] {
+  for done, rescan in rescans {
+    invariant every each in rescans[..done] {
       every line in rescan_lines(each) { lines.has(line) }
     }
 

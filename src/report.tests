@@ -61,10 +61,11 @@ test "a negative with a flawed scan is under the one heading that its scans call
     }
   }
 
-  text = write(List.filled_by(takes.size, at => takes[at].scan(at)), 3, 1)
+  Report { text, rescans } = write(List.filled_by(takes.size, at => takes[at].scan(at)), 3, 1)
   expect negatives_under("Already scanned well", text) == keep
   expect negatives_under("Check these by eye", text) == by_eye
   expect negatives_under("Worth rescanning", text) == rescan
+  expect rescans.map(each => "{negative(each.entry)} ({each.entry.file})") == rescan
 
   verdict = if rescan.is_empty() { "Nothing to rescan." } else { "Rescan {rescan.size}." }
   reminder = if by_eye.is_empty() { "" } else { " Check {by_eye.size} by eye." }
@@ -85,7 +86,7 @@ test "a scan covers dirt just when it has more than the tolerance to spare on ea
   lacking = each(cropped("X 1 1", picture, []), Scan { ..cropped("X 1 1", glass, []), picture })
   [a, b] =
     ["A 1 1", "B 1 1"].map(label => cropped(label, glass, [mark])) else panic("there are two")
-  text = write([lacking, a, lacking, b, lacking], u16(tolerance), 1)
+  text = write([lacking, a, lacking, b, lacking], u16(tolerance), 1).text
 
   is_along_it = mark.shape == if side % 2 == 0 { :row_line } else { :column_line }
   expect text.contains(
@@ -139,12 +140,12 @@ fn moved_back(line: Str, x: Move, y: Move) -> Text {
 }
 
 test "moving every corner changes only the positions on the glass" (cuts: Cuts, x: Move, y: Move) {
-  here = write(List.filled_by(cuts.size, at => cuts[at].scan(at, 0, 0)), 3, 1)
-  there = write(List.filled_by(cuts.size, at => cuts[at].scan(at, x, y)), 3, 1)
+  here = write(List.filled_by(cuts.size, at => cuts[at].scan(at, 0, 0)), 3, 1).text
+  there = write(List.filled_by(cuts.size, at => cuts[at].scan(at, x, y)), 3, 1).text
   expect there.lines().map(line => moved_back(line, x, y)) == here.lines().map(line => copy line)
 }
 
 test "recropped scans of one strip never show dirt" (cuts: Cuts) {
   scans = List.filled_by(cuts.size, at => Cut { ..cuts[at], strip: 0 }.scan(at, 0, 0))
-  expect not write(scans, 3, 1).contains("scanner dirt")
+  expect not write(scans, 3, 1).text.contains("scanner dirt")
 }
