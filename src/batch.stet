@@ -1,4 +1,4 @@
-// Reads a folder of scans. No other module uses files.
+// Reads a folder of scans, and saves a file without harming them. No other module uses files.
 import cores
 import io
 import xxh
@@ -97,3 +97,24 @@ fn load_scan(folder: Path, entry: Entry, margins: Margins?) -> Loaded {
 }
 
 fn bad_file(name: Str, problem: Str) -> BadBatch { BadBatch { message: "{name}: {problem}" } }
+
+pub data NotSaved { reason: Text }
+
+// Replaces the file all at once, unless it's one of those that the scans were loaded from.
+pub fn save_apart(file: Path, text: Str, folder: Path, scans: [Scan]) {
+  refuse_input(file, folder, list_name)
+  for each in scans { refuse_input(file, folder, each.entry.file) }
+  io.save(file, text) catch e { fail NotSaved { reason: "{e.reason}" } }
+}
+
+// This goes by the file itself, so no link or other spelling of its path gets past.
+fn refuse_input(file: Path, folder: Path, name: Str) {
+  input = folder.resolve_inside(name) catch _ {
+    fail NotSaved { reason: "{name} is no longer inside the folder" }
+  }
+
+  is_input = io.is_same_file(file, input) catch e { fail NotSaved { reason: "{e.reason}" } }
+  if is_input {
+    fail NotSaved { reason: "it would replace the batch's {name}" }
+  }
+}

@@ -5,6 +5,7 @@ import ./batch
 import ./border
 import ./clipping
 import ./report
+import ./rescan_csv
 
 // Says which negatives are worth scanning again.
 //
@@ -16,6 +17,10 @@ import ./report
 // place them with the optional columns glass_x and glass_y, which give a scan's top left corner on
 // the glass in its own pixels (0 to 1000000), and dpi (1 to 100000). Placed scans of one slot and
 // dpi are compared with one another, whatever their sizes. Corners are taken on trust.
+//
+// --save writes a row for each negative under "Worth rescanning", with the columns strip, frame,
+// slot, file and reasons. It replaces FILE without asking, unless that's scans.csv or a scan that's
+// listed there. FILE is relative to where you run the command, and its folder has to exist.
 data Options {
   folder: cli.File,
   border: border.Margins?,  // the film border, as N or LEFT,TOP,RIGHT,BOTTOM, in place of a guess
@@ -23,17 +28,27 @@ data Options {
   clip_limit: clipping.Limit = 1,
   tolerance: u16 = 3,  // how many pixels a piece of dirt may move from where it was first seen
   counts: Bool,        // also list each scan's border and clipped pixels
+  save: cli.File?,     // also save the negatives to rescan in FILE, as CSV
 }
 
 Options is cli.Cli {
   folder as "FOLDER",
   border as "--border PIXELS",
   clip_limit as "--clip-limit PERCENT",
-  tolerance as "--tolerance PIXELS"
+  tolerance as "--tolerance PIXELS",
+  save as "--save FILE"
 }
 
 fn main() -> u8 {
-  claim never uses files except [files.read]
+  claim never uses files except [files.read, io.save]
+
+  // The only file that's written is the one that --save names, and only once the batch is loaded.
+  claim before io.save(path, _, _) {
+    last cli.read<Options>(_, _, _, _, _) returned options
+      and options.save is some(file)
+      and identical(path, file.path())
+      and batch.load returned _
+  }
 
   // Unless it was asked for help, or the options were wrong, it goes on to load the scans.
   claim cli.read<Options>(_, _, _, _, _) called
@@ -56,7 +71,16 @@ fn main() -> u8 {
     return io.report(1, "rescan: {system.unquoted_line(e.message)}")
   }
 
-  var text = report.write(scans, options.tolerance, options.clip_limit).text
+  written = report.write(scans, options.tolerance, options.clip_limit)
+  if options.save is some(file) {
+    list = rescan_csv.write(written.rescans)
+    batch.save_apart(file.path(), list, options.folder.path(), scans) catch e {
+      problem = "can't save {file.text()}: {e.reason}"
+      return io.report(3, "rescan: {system.unquoted_line(problem)}")
+    }
+  }
+
+  var text = written.text
   if options.counts { text += "\n" + report.scan_table(scans) }
   io.with_stdout(add => add(text)) catch e { return io.report(3, "rescan: output was lost: {e}") }
   0
