@@ -933,6 +933,40 @@ test "a batch that can't be read leaves the saved list as it was" with scenarios
   })
 }
 
+fn with_list_to_replace(scene: fn()) {
+  scans = [("a.txt", small_photo(40, 1, [small_glare])), ("b.txt", small_photo(40, 2, []))]
+  with_batch("a.txt,A,1,1,1\nb.txt,B,1,1,1\n", scans, () => {
+    write_file("batch/todo.csv", old_list)
+    scene()
+  })
+}
+
+test "a full or failing disk leaves the old list, and gives no report" with scenarios {
+  fault: scenarios.DiskFault = each(:full, :error)
+  with_list_to_replace(() => {
+    scenarios.set_disk_fault(fault)
+    outcome = run_command("batch --save batch/todo.csv")
+    expect outcome.exit_code == 3 and outcome.stdout == ""
+    expect outcome.stderr.starts_with("rescan: can't save batch/todo.csv: ")
+    expect read_file("batch/todo.csv") == old_list
+  })
+}
+
+test "a kill, a power cut or a disk error never leaves half a list" with scenarios {
+  with_list_to_replace(() => {
+    scenarios.check_all_or_nothing("batch --save {each("batch/todo.csv", "new.csv")}")
+  })
+}
+
+test "two runs that save at once leave one whole list" with scenarios {
+  with_list_to_replace(() => {
+    scenarios.check_concurrent(
+      "batch --save batch/todo.csv",
+      "batch --clip-limit 50 --save batch/todo.csv",
+    )
+  })
+}
+
 test "--save needs a file" with scenarios {
   with_clean_batch(() => {
     outcome = run_command(each("batch --save", "batch --save --counts", "batch --save="))
@@ -1004,8 +1038,10 @@ fn check_report(plan: [Planted], scratched: [Bool; 3]) {
   }
 
   with_list(list, scans.map(((name, grid)) => (name[..], grid)), () => {
-    expect run_command("batch --clip-limit 3")
-      == CommandResult { stdout: model.expected_report(rows, scratched) }
+    expected = CommandResult { stdout: model.expected_report(rows, scratched) }
+    expect run_command("batch --clip-limit 3") == expected
+    expect run_command("batch --clip-limit 3 --save todo.csv") == expected
+    expect read_file("todo.csv") == model.expected_list(rows)
     table = run_command("batch --counts").stdout.lines().map(line => line.words().list().join(" "))
     expect table.last_items(rows.size) == rows.map(row => {
       Planted { strip, frame, session, .. } = row.planted

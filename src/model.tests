@@ -230,3 +230,20 @@ pub fn expected_report(rows: [Row], scratched: [Bool; 3]) -> Text {
 
   text
 }
+
+// Works out the saved list from what was planted. No name here needs quotes.
+pub fn expected_list(rows: [Row]) -> Text {
+  var text = "strip,frame,slot,file,reasons\n"
+  for strip in 0..3 {
+    for frame in 0..3 {
+      takes = rows.filter(row => row.planted.strip == strip and row.planted.frame == frame)
+      latest = takes.last() else continue
+      if takes.any(row => expected_faults(row, rows).is_empty()) { continue }
+      faults = expected_faults(latest, rows)
+      reasons = ["dirt", "shadows", "highlights"].filter(word => faults.contains(word))
+      text += "{strip},{frame},{latest.planted.slot()},{latest.file},{reasons.join(" ")}\n"
+    }
+  }
+
+  text
+}

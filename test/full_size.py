@@ -31,6 +31,10 @@ for (file, *_), line in zip(SCANS, lines[-len(SCANS) :]):
     expected = [f"{count:,}" for count in (len(picture), picture.count(0), picture.count(255))]
     assert line.split()[0] == file and line.split()[-3:] == expected, (line, expected)
 
+saving = subprocess.run(command + ["--save", "todo.csv"], capture_output=True, text=True, check=True)
+assert saving.stdout == report
+assert [row.split(",")[3] for row in pathlib.Path("todo.csv").read_text().splitlines()[1:]] == listed
+
 # The same scans, placed as far out on the glass as they can be.
 header, *rows = (folder / "scans.csv").read_text().splitlines()
 placed = [f"{header},glass_x,glass_y,dpi"] + [f"{row},1000000,1000000,100000" for row in rows]
