@@ -102,6 +102,13 @@ pub data NotSaved { reason: Text }
 
 // Replaces the file all at once, unless it's one of those that the scans were loaded from.
 pub fn save_apart(file: Path, text: Str, folder: Path, scans: [Scan]) {
+  claim if succeeds { io.save returned _ }
+  claim before io.save(path, _, _) {
+    identical(path, file)
+      and refuse_input(file, folder, list_name) returned _
+      and every each in scans { refuse_input(file, folder, each.entry.file) returned _ }
+  }
+
   refuse_input(file, folder, list_name)
   for each in scans { refuse_input(file, folder, each.entry.file) }
   io.save(file, text) catch e { fail NotSaved { reason: "{e.reason}" } }
@@ -109,6 +116,12 @@ pub fn save_apart(file: Path, text: Str, folder: Path, scans: [Scan]) {
 
 // This goes by the file itself, so no link or other spelling of its path gets past.
 fn refuse_input(file: Path, folder: Path, name: Str) {
+  claim if succeeds {
+    any Path.resolve_inside(parent, child) returned path {
+      identical(parent, folder) and child == name and io.is_same_file(file, path) returned false
+    }
+  }
+
   input = folder.resolve_inside(name) catch _ {
     fail NotSaved { reason: "{name} is no longer inside the folder" }
   }

@@ -42,12 +42,30 @@ Options is cli.Cli {
 fn main() -> u8 {
   claim never uses files except [files.read, io.save]
 
-  // The only file that's written is the one that --save names, and only once the batch is loaded.
-  claim before io.save(path, _, _) {
+  // All that's written is the list for the batch that was loaded, in the file that --save names.
+  claim before io.save(path, list, _) {
     last cli.read<Options>(_, _, _, _, _) returned options
       and options.save is some(file)
       and identical(path, file.path())
-      and batch.load returned _
+      and last batch.load returned scans
+      and list
+        == rescan_csv.write(
+          report.write(scans, options.tolerance, options.clip_limit).rescans
+        ).bytes
+  }
+
+  // It's only saved by way of the check on the files that were loaded.
+  claim never uses io.save except [batch.save_apart]
+  claim before batch.save_apart(_, _, folder, scans) {
+    last batch.load(loaded_from, _) returned loaded
+      and identical(folder, loaded_from)
+      and scans == loaded
+  }
+
+  // With --save, there's no report unless the list has been saved.
+  claim before io.with_stdout(_) {
+    last cli.read<Options>(_, _, _, _, _) returned options
+      and (options.save is none or io.save returned _)
   }
 
   // Unless it was asked for help, or the options were wrong, it goes on to load the scans.

@@ -44,6 +44,7 @@ fn compose(scans: [Scan], tolerance: u16, limit: Limit) -> Parts {
   proved require scan.are_in_session_order(scans)
   spec facts = findings.gather(scans, dirt.find(scans, tolerance), tolerance, limit)
   claim is_permutation(result.rescans, facts.rescans)
+  claim result.rescans.all_distinct(rescan => (rescan.entry.strip, rescan.entry.frame))
   claim result.rescan == rescan_list(result.rescans)
   claim every line in result.keep {
     any entry in facts.keep { line == keep_line(entry) }
