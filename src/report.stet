@@ -106,6 +106,7 @@ fn name_order(name: Str) -> (Text, Int, Text) {
 }
 
 fn rescan_list(rescans: [Rescan]) -> List<Text> {
+  claim result == rescans.flat_map(rescan => rescan_lines(rescan))
   claim every rescan in rescans {
     every line in rescan_lines(rescan) { result.has(line) }
   }

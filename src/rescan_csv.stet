@@ -32,6 +32,13 @@ fn reasons(rescan: Rescan) -> List<Text> {
 
 // The csv library would also quote a name that starts with a byte-order mark.
 fn cell(name: Str) -> Text {
+  // Nothing that would end a cell or a row is left outside quotes, and a plain name is untouched.
+  claim if every byte in name.bytes { not ",\"\r\n".bytes.has(byte) } {
+    result == name
+  } else {
+    result.starts_with("\"") and result.ends_with("\"")
+  }
+
   if not name.bytes.any(byte => byte is ',' | '"' | '\r' | '\n') { return name }
   "\"{name.replace("\"", "\"\"")}\""
 }
