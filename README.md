@@ -1,6 +1,6 @@
 # Which Negatives to Rescan
 
-`rescan` compares a batch of film scans. It tells scanner dirt and bad settings from damage on the negatives, lists the frames that another scan could improve, and says when each piece of dirt first appeared. It only reads your files.
+`rescan` compares a batch of film scans. It tells scanner dirt and bad settings from damage on the negatives, lists the frames that another scan could improve, and says when each piece of dirt first appeared. It never changes your scans, and writes no file unless you ask it to [save the list](#saving-the-list).
 
 ## Try it
 
@@ -77,8 +77,27 @@ A cell is one number of pixels, or LEFT,TOP,RIGHT,BOTTOM, which needs quotes whe
 | `--border N`, or `LEFT,TOP,RIGHT,BOTTOM` | Gives the film border in pixels, in place of the guess, for all scans that have none in `scans.csv`. |
 | `--clip-limit PERCENT` | A scan is flawed if more than this much of its picture is pure black, or more than this much is pure white, apart from thin lines such as scratches. The default is 1. |
 | `--tolerance PIXELS` | How far a piece of dirt may move from where it was first seen. The default is 3. |
+| `--save FILE` | Also [saves the negatives to rescan](#saving-the-list) in FILE, as CSV. |
 
-Positions count from 0 at the scan's top left corner, unless they're said to be on the glass. The exit code is 0 after a report, whatever it says, 1 if the batch can't be read, 2 for a wrong option and 3 if output was lost.
+Positions count from 0 at the scan's top left corner, unless they're said to be on the glass. The exit code is 0 after a report, whatever it says, 1 if the batch can't be read, 2 for a wrong option and 3 if output was lost or the list can't be saved.
+
+## Saving the list
+
+To tick off your rescans in a spreadsheet, run `tmp/rescan tmp/batch --save tmp/todo.csv`. It prints the same report, and the file holds:
+
+    strip,frame,slot,file,reasons
+    B,1,1,b1.pgm,dirt
+    B,3,3,b3.pgm,highlights
+    C,1,1,c1.pgm,dirt
+    D,1,1,d1.pgm,dirt
+    D,2,2,d2.pgm,dirt
+
+There's a row for each negative under "Worth rescanning", in that order, for the scan that's named there. With nothing to rescan, there's only the first line. `reasons` has those of `dirt`, `shadows` and `highlights` that apply, in that order, with a space between. Names are spelled as in the report, except that a control character, such as a line break, is kept as it is. A cell is quoted only if it holds a comma, a quote or a line break, and its quotes are doubled. Every line ends in a line feed.
+
+- FILE is relative to where you run the command, and may be beside the scans. No folder is created.
+- **A file that's already there is replaced without asking,** along with any ticks that you saved in it. It's replaced all at once, so it's never left half written.
+- `scans.csv` and the scans that it lists are never replaced, by any path or link. A scan that isn't listed has no such protection.
+- If the list can't be saved, there's no report, the exit code is 3 and the message names FILE. If the batch can't be read, FILE stays as it was.
 
 ## Crops that differ
 
@@ -122,7 +141,9 @@ The proofs start from the rows that were read from `scans.csv`, and from the pic
 - **A negative that has a flawed scan** is in exactly one of the three lists, and any other is in none.
 - **A piece of dirt is dated** by a scan that shows it, and none of its marks is in an earlier session. That's the session and file on its "first appeared" line.
 - **A scan that doesn't cover a piece of dirt** is never picked as the one before it, or as one that may hide it. The one before is the last that does cover it, and the dirt is still there just if no later scan covers it. Printing those is only tested, and so is passing over such scans when luck is weighed.
-- **The program** prints that report, for the scans that it loaded from your folder and the options that you gave. It only ever reads files.
+- **The program** prints that report, for the scans that it loaded from your folder and the options that you gave, with or without `--save`.
+- **The saved list** has one row for each negative that's listed for a rescan, and no other, in the order of their lines in the report. A row is made from that scan's strip, frame, slot and file, and just the reasons that apply. A name with no comma, quote or line break is written as it is, and any other begins and ends with a quote.
+- **No file is written** but the one that `--save` names, and that only with this list, after the whole batch has been loaded. It's first compared with `scans.csv` and each listed scan, and isn't written if the system says that it's one of them. With `--save`, no report is printed until the list has been saved.
 
 The claims on the report stop at its lines. Putting them under their headings, and the numbers on its first line, are only tested.
 
@@ -135,5 +156,7 @@ The claims on the report stop at its lines. Putting them under their headings, a
 - That moving every corner by the same amount changes only the positions on the glass, and that it makes no difference to a piece of dirt when the scans that don't cover it were made. Both are tried on generated batches of speckled film.
 - That no scratch is missed, which is compared with a plain model, and that a scanner's line in a slot that held just one strip isn't called a scratch, whether that goes by the glass or not.
 - The rest of the report: its heading, order and percentages, where a mark is, its strips, the scans before, between and after its sightings as they're printed, the lines on scratches and on what's not judged, and the `--counts` table. The whole output is compared with a plain model's on generated batches of pictures, placed and unplaced.
+- What's inside a quoted cell of the saved list, and the order of the reasons. Generated names are read back by a CSV reader, and the whole file is compared with that model's.
+- That the saved file is never half written, which rests on the standard library's way of saving. It's tried with a simulated kill, power cut and disk error at each step, and with two runs at once. Links to the scans are tried on a real disk.
 
-The limits in package.stet, which are enforced as it runs, let it read the given folder and write no file. NOTES.md has the rules for what counts as a mark or a border, and their limits.
+The limits in package.stet, which are enforced as it runs, let it read the given folder and write only where `--save` says. NOTES.md has the rules for what counts as a mark or a border, and their limits.
