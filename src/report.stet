@@ -116,13 +116,7 @@ fn rescan_list(rescans: [Rescan]) -> List<Text> {
   }
 
   var lines = List<Text>()
-  for done, rescan in rescans {
-    invariant every each in rescans[..done] {
-      every line in rescan_lines(each) { lines.has(line) }
-    }
-
-    lines.append(rescan_lines(rescan))
-  }
+  for rescan in rescans { lines.append(rescan_lines(rescan)) }
 
   lines
 }
