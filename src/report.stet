@@ -44,6 +44,7 @@ fn compose(scans: [Scan], tolerance: u16, limit: Limit) -> Parts {
   proved require scan.are_in_session_order(scans)
   spec facts = findings.gather(scans, dirt.find(scans, tolerance), tolerance, limit)
   claim is_permutation(result.rescans, facts.rescans)
+  claim result.rescans == in_film_order(facts.rescans)
   claim result.rescans.all_distinct(rescan => (rescan.entry.strip, rescan.entry.frame))
   claim result.rescan == rescan_list(result.rescans)
   claim every line in result.keep {
@@ -63,7 +64,7 @@ fn compose(scans: [Scan], tolerance: u16, limit: Limit) -> Parts {
   all_dirt = dirt.find(scans, tolerance)
   all_scratches = scratches.find(scans, all_dirt, tolerance)
   found = findings.gather(scans, all_dirt, tolerance, limit)
-  rescans = found.rescans.sorted_by(rescan => film_order(rescan.entry))
+  rescans = in_film_order(found.rescans)
   Parts {
     rescans,
     heading: heading(scans, found.rescans.size, found.by_eye.size),
@@ -103,6 +104,10 @@ fn name_order(name: Str) -> (Text, Int, Text) {
   start = key.bytes.find_where(byte => byte.is_digit()) else key.size
   digits = key.bytes[start..].find_where(byte => not byte.is_digit()) else key.size - start
   (key[..start], digits, key[start..])
+}
+
+fn in_film_order(rescans: [Rescan]) -> List<Rescan> {
+  rescans.sorted_by(rescan => film_order(rescan.entry))
 }
 
 fn rescan_list(rescans: [Rescan]) -> List<Text> {

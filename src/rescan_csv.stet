@@ -22,6 +22,8 @@ fn reasons(rescan: Rescan) -> List<Text> {
   claim result.has("dirt") == not rescan.spots.is_empty()
   claim result.has("shadows") == (rescan.shadows is not none)
   claim result.has("highlights") == (rescan.highlights is not none)
+  claim result.size
+    == Int(result.has("dirt")) + Int(result.has("shadows")) + Int(result.has("highlights"))
 
   var words = List<Text>()
   if not rescan.spots.is_empty() { words.push("dirt") }
