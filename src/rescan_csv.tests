@@ -1,4 +1,3 @@
-import arrays
 import csv
 import ./drawing { speck }
 import ./findings { Share, Spot }
@@ -7,8 +6,8 @@ import ./scan_list { Entry }
 const first_line = "strip,frame,slot,file,reasons\n"
 
 // The faults are dirt, shadows and highlights.
-fn rescan(names: [Text; 4], faults: [Bool; 3]) -> Rescan {
-  [strip, frame, slot, file] = names
+fn rescan(names: [Text], faults: [Bool; 3]) -> Rescan {
+  [strip, frame, slot, file] = names else panic("a row has four names")
   share = Share { clipped: 36, pixels: 1200 }
   Rescan {
     entry: Entry { file, strip, frame, slot, session: :numbered(1) },
@@ -58,7 +57,7 @@ table Piece       | spelling: Str {
 }
 
 test "no name can add a row, lose one or spill into another cell" (rows: List<[List<Piece>; 4]>) {
-  names = rows.map(cells => arrays.map(cells, pieces => pieces.map(each => each.spelling).join("")))
+  names = rows.map(cells => cells.map(pieces => pieces.map(each => each.spelling).join("")))
   saved = write(names.map(cells => rescan(cells, [false, true, false])))
-  expect csv.rows(saved, ',')[1..] == names.map(cells => cells[..] + ["shadows"])
+  expect csv.rows(saved, ',')[1..] == names.map(cells => cells + ["shadows"])
 }
