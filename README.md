@@ -129,23 +129,29 @@ The scans were 600 x 400 pixels, with 40 specks each, and each edge of a crop wa
 
 ## What's proved
 
-The proofs start from the rows that were read from `scans.csv`, and from the picture's rectangle and the marks that were found in each scan. They cover runs that finish.
+The proofs start from the rows that were read from `scans.csv`, and from the border and the marks that were found in each scan. They cover runs that finish. Two gaps apply to all of the rules on dirt:
 
-- **What's blamed does recur.** Each piece of dirt is made of marks that were found in one slot, and on at least two different strips. Their scans are all placed at one dpi, or all unplaced and of one size. So rescans of a negative, or of its strip, are never enough, however they're cropped. Each mark has the shade of the piece's first, is about its size, and is within the tolerance of it, on the glass if they're placed.
-- **Plain dirt on clean film is never missed,** and nor is any scan that shows it. Plain dirt is a mark that recurs like that on another strip, with no other mark of its shape within twice the tolerance. Film is clean if every mark that looks like it in that slot is plain dirt too. This supposes that no scan has two marks with the very same shape, shade and rectangle.
-- **A scratch** is on one strip, and in at least two different frames. Its marks are lines that were found in those scans and aren't blamed on the scanner. Every scan of the negative has a line there too. They line up in an unbroken chain of one direction and shade, with gaps of at most a fiftieth of the scan.
-- **The counts of clipped pixels** are exact for the picture's rectangle, and take in nothing outside it. That rectangle is exactly what the scan's own border leaves, or if it has none what `--border` leaves, or else the guess from its own pixels. A scan is examined with nothing but its own row, its pixels and `--border`.
-- **The list** is put in order of session. That keeps every row that was read, and the listed order within a session, and the scans are loaded in that order.
-- **A negative is listed for a rescan** if, and only if, each of its scans shows dirt that was found or is clipped beyond the limit. The pure pixels of a line don't count toward the limit, and none are left out of a scan with no line. Its lines name one of those scans, the numbers of just the dirt that it shows, each with that scan's own mark if it's placed, and its full counts where they're beyond the limit.
-- **A scan that you're told to keep** has neither fault, and is checked: another strip has a scan that it's compared with, and if it's placed, that one's picture holds nine tenths of its own. It's the negative's latest such scan. One that you're told to check by eye is the negative's latest with neither fault, and none of those is checked.
+- Finding marks is only tested. One that's plain to the eye can be missed, and a few specks in a row can pass for a line.
+- Where the film has look-alike marks of its own, a mark that was found can be put down to chance, and left out of its piece of dirt.
+
+Below, a scan *shows* dirt only if its mark was found and counted in that piece. So a scan that you're told to keep may still have dirt in it, and dirt may be older than its date. REVIEWS.md has examples.
+
+- **What's blamed does recur.** Each piece of dirt is made of marks in one slot, on at least two different strips. So rescans of a negative, or of its strip, are never enough, however they're cropped. The scans are all placed at one dpi, or all unplaced and of one size. Each mark has the shade of the piece's first, is about its size, and is within the tolerance of it, on the glass if they're placed.
+- **On clean film, a mark that recurs like that is always blamed,** in every scan where it was found. That holds if no other mark of its shape is within twice the tolerance, and every mark that looks like it in that slot recurs just as plainly. One stray look-alike is enough to make it a matter of odds. The proof supposes that no mark was found twice in one scan.
+- **A scratch** is on one strip, and in at least two different frames. It's made of lines of one direction and shade, which line up with gaps of at most a fiftieth of the scan. Every scan of those frames has a line there. None of the scratch's own lines is blamed on the scanner, though the same line in another scan of the negative may be.
+- **The counts of clipped pixels** are exact for what's inside the border, and take in nothing else. The border is the scan's own, or if it has none `--border`, or else the guess from its own pixels. A scan is examined with nothing but its own row, its pixels and `--border`. Passing its counts and marks on to the report unchanged is only tested.
+- **The scans are put in order of session.** That keeps every row that was read, and the listed order within a session.
+- **A negative is listed for a rescan** if, and only if, each of its scans shows dirt or is clipped beyond the limit. In a scan with no line, every pure pixel counts toward the limit. How many are excused as a line's is only tested.
+- **A negative's lines under "Worth rescanning"** name one of its scans, and give just the dirt that this scan shows, and its full counts where they're beyond the limit. That it's the latest scan is only tested.
+- **A scan that you're told to keep** is the negative's latest that's checked and has no flaw found. One that you're told to check by eye is its latest with no flaw found, and none of those is checked.
 - **A negative that has a flawed scan** is in exactly one of the three lists, and any other is in none.
-- **A piece of dirt is dated** by a scan that shows it, and none of its marks is in an earlier session. That's the session and file on its "first appeared" line.
-- **A scan that doesn't cover a piece of dirt** is never picked as the one before it, or as one that may hide it. The one before is the last that does cover it, and the dirt is still there just if no later scan covers it. Printing those is only tested, and so is passing over such scans when luck is weighed.
-- **The program** prints that report, for the scans that it loaded from your folder and the options that you gave, with or without `--save`.
-- **The saved list** has one row for each negative that's listed for a rescan, and no other, in the order of their lines in the report. A row is made from that scan's strip, frame, slot and file, and just the reasons that apply. A name with no comma, quote or line break is written as it is, and any other begins and ends with a quote.
-- **No file is written** but the one that `--save` names, and that only with this list, after the whole batch has been loaded. It's first compared with `scans.csv` and each listed scan, and isn't written if the system says that it's one of them. With `--save`, no report is printed until the list has been saved.
+- **A piece of dirt is dated** by a scan that shows it, and no scan from an earlier session does. That's the session and file on its "first appeared" line.
+- **A scan that doesn't cover a piece of dirt** is never picked for "not seen in" or "may be hidden". The scan for "not seen in" is the last earlier one that does cover it. The dirt is "still there" just if no scan after its last sighting covers it. Printing those is only tested, and so is passing over such scans when luck is weighed.
+- **The report** is made from the scans that were loaded from your folder and the options that you gave, and is the same with or without `--save`.
+- **The saved list** has one row for each negative that's listed for a rescan, and no other, in the order of their lines in the report. A row has that scan's strip, frame, slot and file, and just the reasons that apply. A name is quoted if it has a comma, a quote or a line break, and is otherwise written as it is.
+- **No file is saved** but the one that `--save` names, and that only with this list, after the whole batch has been loaded. It isn't saved if the system says that it's `scans.csv` or a listed scan. With `--save`, no report is printed until the list has been saved. Saving goes by way of a hidden file in the same folder, which a crash may leave behind.
 
-The claims on the report stop at its lines. Putting them under their headings, and the numbers on its first line, are only tested.
+The proofs stop at the report's separate lines. Joining them under their headings, and the numbers on its first line, are only tested.
 
 ## What's only tested
 
@@ -154,7 +160,7 @@ The claims on the report stop at its lines. Putting them under their headings, a
 - That one scan's border changes no other's counts in the `--counts` table. This is tried on generated batches with any mix of borders, blank cells and `--border`.
 - That rescans don't tip those odds. This is tried on generated batches in which the film shifts and the dirt moves.
 - That moving every corner by the same amount changes only the positions on the glass, and that it makes no difference to a piece of dirt when the scans that don't cover it were made. Both are tried on generated batches of speckled film.
-- That no scratch is missed, which is compared with a plain model, and that a scanner's line in a slot that held just one strip isn't called a scratch, whether that goes by the glass or not.
+- That no scratch is missed, which is compared with a plain model, and that a scanner's line in a slot that held just one strip isn't called a scratch if another slot shows it on that strip in the same session, whether that goes by the glass or not.
 - The rest of the report: its heading, order and percentages, where a mark is, its strips, the scans before, between and after its sightings as they're printed, the lines on scratches and on what's not judged, and the `--counts` table. The whole output is compared with a plain model's on generated batches of pictures, placed and unplaced.
 - What's inside a quoted cell of the saved list, and the order of the reasons. Generated names are read back by a CSV reader, and the whole file is compared with that model's.
 - That the saved file is never half written, which rests on the standard library's way of saving. It's tried with a simulated kill, power cut and disk error at each step, and with two runs at once. Links to the scans are tried on a real disk.
