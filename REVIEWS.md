@@ -53,3 +53,58 @@ NOTES.md or README.md allows each of these, and I saw each. The report warns of 
 - **16-bit scans whose white is 65280** (8 bits times 256) never have highlights cut off. A bare grid that's cut short at a row's end is read as a smaller scan.
 - A camera's scratch on two strips is blamed on the scanner. So is the damage on a scan whose slightly brightened copy is listed under another strip. A corner that's 10 pixels out hides dirt.
 - `--save` replaces a scan that's in the folder but not yet in scans.csv, with exit code 0. That's already an open question in NOTES.md. It's the only way that I found to lose a scan.
+
+## 2027-01-09, again, of fab33b5
+
+The code is the same as above, so those five bugs still stand.
+
+**Tried,** all through the built program, where the first review didn't look: scratched film; dirt that wobbles, after many earlier strips; soft specks, soft lines and hairs, up to 3600 x 2400; lines near an edge; crops that take in the next frame; real frame numbers; scans.csv as spreadsheets write it; odd PGM headers and shapes. There was no panic, and nothing slow: 300 scans of 1800 x 1200 with 1,000 specks each took 4 s, or 16 s at the largest tolerance. I found no bug in reading. All the pictures were made up, and I didn't try `--save` again.
+
+### Bugs, worst first
+
+Scans, lines and specks are as above, unless it says otherwise.
+
+**6. An old mark on the film gets a dirty scan left off the list, with no rescans involved.**
+- Input: in session 1, strips S0 to S14 each have one scratch, a line at y 97 on S0, and at y 130 + 7n on each other Sn. In session 2, strips W, X, Y and Z have just the scanner's line, at y 100, 100, 100 and 101.
+- Right: "Rescan 4", and "still there … so clean it before you rescan" (rule 5). Z's line is 1 pixel from the piece's first mark, and the tolerance is 3. That's the answer if S0's scratch is at y 150.
+- Got: "Rescan 3", without Z, and "not seen after session 2 (Y.pgm)", so I'm not told to clean it either. S0's scratch is rightly in no piece of dirt.
+- With the line at y 100, 101, 100 and 101, it's W that's left off, and the dirt is "not seen in session 2 (W.pgm)".
+- Specks that fall at random are enough. Each of 60 batches had 100 strips of 600 x 400 with 40 specks each, and then 10 more that also had one piece of dirt. It was up to 1 pixel either way from (300, 200), and over 15 from their own specks. 32 of the 600 dirty scans were left off, in 18 batches. In 8 the dirt was two pieces, and in 4 it wasn't "still there". None of that happened if the first 100 strips' specks were also kept 15 pixels from that spot.
+
+**7. On scratched film, most of the negatives can be listed for dirt that a clean scanner never had.**
+- Input: each strip has a few scratches, which are lines at random rows, at least 10 apart and 12 from the edge. There's nothing else in any scan.
+- Right: "Nothing to rescan" (rule 4), apart from a rare coincidence. NOTES.md puts a recurrence down to luck if luck would make one like it in one batch of twenty. It accepts false dirt "at the rate that README.md gives", which is at most one batch in four, measured on specks.
+- Got, with one frame a strip:
+
+| Size | Strips | Scratches a strip | Batches with false dirt | Negatives listed, on average |
+|-|-|-|-|-|
+| 360 x 240 | 10 | 3 | 64 of 100 | 3.1 |
+| 360 x 240 | 10 | 5 | 99 of 100 | 7.0 |
+| 1200 x 800 | 20 | 5 | 58 of 100 | 2.9 |
+| 1200 x 800 | 20 | 10 | 83 of 100 | 7.2 |
+| 3600 x 2400 | 20 | 10 | 7 of 10 | 3.0 |
+
+- If the second row's scratches run through four frames, in slots 1 to 4, it lists 26 of the 40 negatives on average, for 12 false pieces. Those scratches are then missing from "Damage on the negatives".
+
+**8. If a crop takes in a sliver of the next frame, the border is counted as cut-off shadows.**
+- Input: a black border of 12 at the top, right and bottom. On the left, x 0 to 5 is the next frame, gray like the picture, and x 6 to 17 is the black film between the frames.
+- Right: a border of `18,12,12,12`, no black pixels and "Nothing to rescan". SPEC.md says that the counts exclude the film border. This band is black, ends in a straight edge and has one opposite, and it's none of the wrong guesses that NOTES.md lists. With a sliver of 5 pixels, the guess is right.
+- Got: `0,12,12,12`, and the negative is listed for "shadows cut off: 2,592 of 75,168 pixels (3.45%)".
+- The same happens at 3900 x 2500, with a sliver of 61 and a gap of 190 (5.12%), and with slivers on both sides. A gray holder of 8 all around a black border of 12 gives `0,0,0,0` and 15.11%.
+
+**9. A strong scanner line near an edge is taken for border, with all the picture outside it.**
+- Input: strips A and B, at 3600 x 2400 with no border, each have two whole columns of 215 (or of 30), at x 50 and 51.
+- Right: "Rescan 2", as it says if the line is a fainter 200, or starts at x 57. NOTES.md gives up on a line only within 14 pixels of this edge, and 50 columns of mid gray are no band of black or white.
+- Got: "Nothing to rescan", with a border of `52,0,0,0` and no line under "Not judged". A black line 50 pixels inside a black border of 100 goes the same way.
+- If the line is 255, it hides a blown sky too. With the top 590 to 610 rows at 255, in a wavy skyline, the guess is `52,610,0,0`, with 0 white pixels. With the line at x 60, it reports the dirt and 25.05% cut off.
+
+### More gaps that could hurt, for the owner to decide
+
+NOTES.md or README.md allows each of these, and I saw each.
+- **Frames 00 and 0 are one negative,** since leading zeros are ignored, but 35 mm film can have both. With frame 00 cut off and frame 0 good, it says "Nothing to rescan" and "frame 00: keep a0.pgm", which is another picture. Strips 1.05 and 1.5 are one too.
+- **`Box 1` is another strip if it's typed with two spaces, or a no-break space.** A rescan then counts as evidence, and the film's own speck is blamed on the scanner.
+- **A crushed foreground is taken for part of a black border,** even with an uneven skyline. With a border of 12 and the bottom 75 to 81 rows at 0, the guess is `12,12,12,81`, with "Nothing to rescan". With `--border 12`, 30.54% is cut off.
+- **Dirt seems to have gone if the last scan is too pale to show it.** After two strips with a speck, one of gray 240 that still has it turns "clean it before you rescan" into "not seen after", with no "may be hidden".
+- **A hair on the glass is missed where part of it crosses a pale patch,** though the rest is plain. That scan isn't listed, and if it's the last, the hair is "not seen after" the one before.
+- **Grain hides more in a large scan.** A soft speck about 24 pixels wide, 80 levels above grain of deviation 5, was found in 12 of 12 scans at 1200 x 800, and in none at 3600 x 2400.
+- **"Keep" is said of a rescan in another slot that still has the scanner's line,** in the same row and session as the scan that it's blamed in, if that slot's other strip was scanned before the line came.
