@@ -924,6 +924,19 @@ test "the list is never saved over a scan, or over scans.csv" with scenarios {
   })
 }
 
+test "the list is never saved over a scan that isn't listed yet" with scenarios {
+  with_clean_batch(() => {
+    write_file("batch/new/scans.csv", header + "spare.pgm,C,1,1,2\nd.txt,D,1,1,2\n")
+    write_file("batch/new/spare.pgm", pgm(small_photo(40, 3, [])))
+    write_file("batch/new/d.txt", pgm(small_photo(40, 4, [])))
+    expect run_command("batch --save batch/new/spare.pgm")
+      == not_saved("batch/new/spare.pgm: it would replace a scan")
+    expect run_command("batch/new") == CommandResult {
+      stdout: "Checked 2 scans of 2 negatives on 2 strips. Nothing to rescan.\n",
+    }
+  })
+}
+
 test "a batch that can't be read leaves the saved list as it was" with scenarios {
   with_batch("a.txt,A,1,1,1\nb.txt,B,1,1,1\n", [("a.txt", small_photo(40, 1, []))], () => {
     write_file("todo.csv", old_list)
