@@ -98,6 +98,14 @@ fn load_scan(folder: Path, entry: Entry, margins: Margins?) -> Loaded {
 
 fn bad_file(name: Str, problem: Str) -> BadBatch { BadBatch { message: "{name}: {problem}" } }
 
+// Whether the path was seen to lead to no file, or to one whose contents aren't a scan.
+pub spec fn holds_no_scan(file: Path) -> Bool {
+  (any io.stat(path) returned stat { identical(path, file) and stat?.kind != :file })
+    or any io.read(path, _) returned contents {
+      identical(path, file) and scan_file.parse(contents) fails
+    }
+}
+
 pub data NotSaved { reason: Text }
 
 // Replaces the file all at once, unless it's one of those that the scans were loaded from.

@@ -54,6 +54,9 @@ fn main() -> u8 {
         ).bytes
   }
 
+  // No scan is ever replaced, whether or not it's listed.
+  claim before io.save(path, _, _) { batch.holds_no_scan(path) }
+
   // It's only saved by way of the check on the files that were loaded.
   claim never uses io.save except [batch.save_apart]
   claim before batch.save_apart(_, _, folder, scans) {

@@ -1,4 +1,5 @@
 // These tests run the real main on a simulated machine.
+import file_details
 import server/scenarios { CommandResult, read_file, read_file_bytes, run_command, write_file }
 import ./drawing { add_grain, area, blank, paint, pgm }
 import ./grid { Area, Grid }
@@ -934,6 +935,53 @@ test "the list is never saved over a scan that isn't listed yet" with scenarios 
     expect run_command("batch/new") == CommandResult {
       stdout: "Checked 2 scans of 2 negatives on 2 strips. Nothing to rescan.\n",
     }
+  })
+}
+
+type Format = bare | with_commas | plain | binary | deep
+
+fn in_format(values: [u8; 6], format: Format) -> List<u8> {
+  rows = values.chunks(3).map(row => row.map(value => "{value}").join(" ") + "\n").join("")
+  match format {
+    :bare => concat([rows])
+    :with_commas => concat(["\u{feff}", rows.replace(" ", ",")])
+    :plain => concat(["# scanner\nP2 3 2 255\n", rows])
+    :binary => concat(["P5 3 2 255\n", values])
+    :deep => concat(["P5 3 2 65535\n", values, values])
+  }
+}
+
+test "a file is replaced only if it wouldn't be read as a scan, whatever its name" (
+  values: [u8; 6],
+  format: Format,
+  cut_at: u8?,
+  is_beside_scans: Bool,
+) with scenarios {
+  whole = in_format(values, format)
+  contents = whole.first_items(cut_at else whole.size)
+  path = if is_beside_scans { "batch/todo.csv" } else { "todo.csv" }
+  with_clean_batch(() => {
+    write_file("trial/scans.csv", header + "it,A,1,1,1")
+    write_file("trial/it", contents)
+    is_scan = run_command("trial").exit_code == 0
+
+    write_file(path, contents)
+    outcome = run_command("batch --save {path}")
+    if is_scan {
+      expect outcome == not_saved("{path}: it would replace a scan")
+      expect read_file_bytes(path) == contents
+    } else {
+      expect outcome.exit_code == 0 and read_file(path) == saved_header
+    }
+  })
+}
+
+test "a file that can't be read isn't replaced, since it may be a scan" with scenarios {
+  with_clean_batch(() => {
+    write_file("todo.csv", old_list)
+    file_details.chmod("todo.csv", 0o200)
+    expect run_command("batch --save todo.csv") == not_saved("todo.csv: permission denied")
+    expect read_file("todo.csv") == old_list
   })
 }
 

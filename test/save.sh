@@ -32,6 +32,20 @@ for path in soft hard alias/b1.pgm alias/scans.csv "$PWD/batch/c2-again.pgm"; do
 done
 cksum batch/* | diff ../before -
 
+mkdir elsewhere
+cp batch/a1.pgm elsewhere/spare
+ln -s elsewhere/spare soft-spare
+ln elsewhere/spare hard-spare
+for path in soft-spare hard-spare batch/../elsewhere/spare "$PWD/elsewhere/spare"; do
+  refuses "$path" "it would replace a scan"
+  cmp batch/a1.pgm "$path"
+done
+
+# A pipe or a device is no scan, and reading one might never end.
+mkfifo pipe
+refuses pipe ''
+"$PROGRAM" batch --save /dev/zero | diff "$example/report.txt" -
+
 cat > ../expected <<END
 strip,frame,slot,file,reasons
 B,1,1,b1.pgm,dirt
