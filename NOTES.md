@@ -1,8 +1,7 @@
 # Notes
 
 ## Open questions about the spec
-- Which files should `--save` refuse to replace? The ticket replaces any file, but rule 7 says that scans are never changed. So it refuses every scan that's listed in scans.csv, and scans.csv too, which couldn't be made again from the scans. A scan that isn't listed there isn't known to be one, and is replaced like any other file.
-- Should a control character in a name be saved as it is? The ticket spells names as the report does, which shows one as U+FFFD, but it also quotes a cell that holds a line break. So the saved list keeps them.
+None.
 
 ## Rules that must always hold
 1. A mark is blamed on the scanner only if it's at the same position on different strips of film.
@@ -11,7 +10,7 @@
 4. I'm told to rescan a negative only if another scan could improve it: never for damage on the film, and never if I already have a scan of it with no flaw found.
 5. A negative that has scanner dirt or clipping found in every scan is never left off the list.
 6. A piece of dirt is dated by the earliest session that shows it, however my list is sorted.
-7. My scans are never changed, and nor is scans.csv, even if `--save` names one of them.
+7. No scan is ever changed or replaced, listed or not, and nor is the batch's scans.csv, even if `--save` names one of them.
 8. I'm never told to keep a scan that couldn't be compared with another strip's.
 9. A negative that has a flawed scan is under exactly one of the three headings on negatives.
 10. A scan's counts are exact for the border that I gave it, and that border changes no other scan's counts.
@@ -56,5 +55,6 @@ Levels are on a scale of 0 to 255, whatever the scan's depth.
 - Dirt that can't be seen in a scan doesn't count against that scan.
 - A speck that doesn't recur on another strip is never a reason to rescan, though it may be loose dust on the film.
 - The saved list is UTF-8, with no byte-order mark. Nothing is added to a name that a spreadsheet would take for a formula, a number or a date.
-- If `--save` names a symbolic link, the file that it leads to is replaced. Any path or link to a listed scan or to scans.csv is refused as a list that can't be saved.
+- If `--save` names a symbolic link, the file that it leads to is replaced. A pipe or a device isn't read to see if it's a scan.
+- For `--save`, even a file of one number is a scan, and a PGM file that's cut short isn't, since that's how they'd be read if they were listed.
 - The list is saved before the report is printed, so it stays saved if the report is then lost.

@@ -96,7 +96,7 @@ There's a row for each negative under "Worth rescanning", in that order, for the
 
 - FILE is relative to where you run the command, and may be beside the scans. No folder is created.
 - **A file that's already there is replaced without asking,** along with any ticks that you saved in it. It's replaced all at once, so it's never left half written.
-- `scans.csv` and the scans that it lists are never replaced, by any path or link. A scan that isn't listed has no such protection.
+- The batch's `scans.csv` is never replaced, by any path or link. Nor is any file that would be read as a scan if it were listed, in whatever folder, or a file that can't be read to tell.
 - If the list can't be saved, there's no report, the exit code is 3 and the message names FILE. If the batch can't be read, FILE stays as it was.
 
 ## Crops that differ
@@ -149,7 +149,7 @@ Below, a scan *shows* dirt only if its mark was found and counted in that piece.
 - **A scan that doesn't cover a piece of dirt** is never picked for "not seen in" or "may be hidden". The scan for "not seen in" is the last earlier one that does cover it. The dirt is "still there" just if no scan after its last sighting covers it. Printing those is only tested, and so is passing over such scans when luck is weighed.
 - **The report** is made from the scans that were loaded from your folder and the options that you gave, and is the same with or without `--save`.
 - **The saved list** has one row for each negative that's listed for a rescan, and no other, in the order of their lines in the report. A row has that scan's strip, frame, slot and file, and just the reasons that apply. A name is quoted if it has a comma, a quote or a line break, and is otherwise written as it is.
-- **No file is saved** but the one that `--save` names, and that only with this list, after the whole batch has been loaded. It isn't saved if the system says that it's `scans.csv` or a listed scan. With `--save`, no report is printed until the list has been saved. Saving goes by way of a hidden file in the same folder, which a crash may leave behind.
+- **No file is saved** but the one that `--save` names, and that only with this list, after the whole batch has been loaded. It isn't saved if the system says that it's `scans.csv` or a listed scan. Nor is a file replaced until it has been read and found not to be a scan, though another program could put one there in the moment after. With `--save`, no report is printed until the list has been saved. Saving goes by way of a hidden file in the same folder, which a crash may leave behind.
 
 The proofs stop at the report's separate lines. Joining them under their headings, and the numbers on its first line, are only tested.
 
@@ -165,4 +165,4 @@ The proofs stop at the report's separate lines. Joining them under their heading
 - What's inside a quoted cell of the saved list, and the order of the reasons. Generated names are read back by a CSV reader, and the whole file is compared with that model's.
 - That the saved file is never half written, which rests on the standard library's way of saving. It's tried with a simulated kill, power cut and disk error at each step, and with two runs at once. Links to the scans are tried on a real disk.
 
-The limits in package.stet, which are enforced as it runs, let it read the given folder and write only where `--save` says. NOTES.md has the rules for what counts as a mark or a border, and their limits.
+The limits in package.stet, which are enforced as it runs, let it read only the given folder and the file that `--save` names, and write only that file. NOTES.md has the rules for what counts as a mark or a border, and their limits.

@@ -108,7 +108,7 @@ pub spec fn holds_no_scan(file: Path) -> Bool {
 
 pub data NotSaved { reason: Text }
 
-// Replaces the file all at once, unless it's one of those that the scans were loaded from.
+// Replaces the file all at once, unless it's a scan or the batch's scans.csv.
 pub fn save_apart(file: Path, text: Str, folder: Path, scans: [Scan]) {
   claim if succeeds { io.save returned _ }
   claim before io.save(path, _, _) {
@@ -119,7 +119,17 @@ pub fn save_apart(file: Path, text: Str, folder: Path, scans: [Scan]) {
 
   refuse_input(file, folder, list_name)
   for each in scans { refuse_input(file, folder, each.entry.file) }
+  has_scan = holds_scan(file) catch e { fail NotSaved { reason: "{e.reason}" } }
+  if has_scan { fail NotSaved { reason: "it would replace a scan" } }
   io.save(file, text) catch e { fail NotSaved { reason: "{e.reason}" } }
+}
+
+// A pipe or a device isn't read, since that might never end.
+fn holds_scan(file: Path) -> Bool {
+  if io.stat(file)?.kind != :file { return false }
+  contents = io.read(file)
+  _ = scan_file.parse(contents) catch _ { return false }
+  true
 }
 
 // This goes by the file itself, so no link or other spelling of its path gets past.

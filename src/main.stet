@@ -19,8 +19,8 @@ import ./rescan_csv
 // dpi are compared with one another, whatever their sizes. Corners are taken on trust.
 //
 // --save writes a row for each negative under "Worth rescanning", with the columns strip, frame,
-// slot, file and reasons. It replaces FILE without asking, unless that's scans.csv or a scan that's
-// listed there. FILE is relative to where you run the command, and its folder has to exist.
+// slot, file and reasons. It replaces FILE without asking, unless that's scans.csv or any scan,
+// listed or not. FILE is relative to where you run the command, and its folder has to exist.
 data Options {
   folder: cli.File,
   border: border.Margins?,  // the film border, as N or LEFT,TOP,RIGHT,BOTTOM, in place of a guess

@@ -980,7 +980,7 @@ test "a file that can't be read isn't replaced, since it may be a scan" with sce
   with_clean_batch(() => {
     write_file("todo.csv", old_list)
     file_details.chmod("todo.csv", 0o200)
-    expect run_command("batch --save todo.csv") == not_saved("todo.csv: permission denied")
+    expect run_command("batch --save todo.csv") == not_saved("todo.csv: access is denied")
     expect read_file("todo.csv") == old_list
   })
 }
