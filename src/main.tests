@@ -179,6 +179,24 @@ test "a copy is still refused if its border hides its marks" with scenarios {
   })
 }
 
+test "an unmarked scan can't be checked against itself by another path" with scenarios {
+  scans = [("a.txt", small_photo(40, 1, [small_glare])), ("a2.txt", small_photo(40, 2, []))]
+  with_batch("a.txt,A,1,1,1\na2.txt,A,1,1,2\n./a2.txt,B,1,1,2\n", scans, () => {
+    expect run_command("batch")
+      == refusal("./a2.txt: it's the same file as a2.txt, so list only one of them")
+  })
+}
+
+test "a scan's 16-bit file can't pass for another strip" with scenarios {
+  original = small_photo(40, 1, [small_dust])
+  with_batch("a.txt,A,1,1,1\ndeep.pgm,B,1,1,1\n", [("a.txt", original)], () => {
+    values = original.values.map(value => "{257 * value + value % 200 - 100}")
+    write_file("batch/deep.pgm", "P2 40 30 65535 " + values.join(" "))
+    expect run_command("batch")
+      == refusal("deep.pgm: it has the same pixels as a.txt, so list only one of them")
+  })
+}
+
 test "a rescan that's listed with a leading zero isn't another strip" with scenarios {
   scans = [("a", photo_with(1, [pinhole])), ("b", photo_with(2, [pinhole]))]
   with_batch("a,Roll 7,3A,1,1\nb,Roll 07,03A,1,2", scans, () => {
