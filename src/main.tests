@@ -1,5 +1,6 @@
 // These tests run the real main on a simulated machine.
 import file_details
+import io
 import server/scenarios { CommandResult, read_file, read_file_bytes, run_command, write_file }
 import ./drawing { add_grain, area, blank, paint, pgm }
 import ./grid { Area, Grid }
@@ -194,6 +195,73 @@ test "a scan's 16-bit file can't pass for another strip" with scenarios {
     write_file("batch/deep.pgm", "P2 40 30 65535 " + values.join(" "))
     expect run_command("batch")
       == refusal("deep.pgm: it has the same pixels as a.txt, so list only one of them")
+  })
+}
+
+// The ways to name the file batch/N. A path with .. in it is always refused.
+table Route   | prefix: Str {
+  direct      | ""
+  dotted      | "./"
+  doubled     | ".//"
+  soft_link   | "sub/soft"
+  hard_link   | "sub/hard"
+  folder_link | "alias/hard"
+}
+
+data Listing { file: model.Few, route: Route }
+type Listings = List<Listing> where 1 <= it.size <= 4
+
+test "a batch is refused just if it lists a file twice, by any path or link" (
+  listings: Listings,
+  are_copies: Bool,
+) with scenarios {
+  names = listings.map(listing => "{listing.route.prefix}{listing.file}")
+  rows = List.filled_by(names.size, at => "{names[at]},{at},1,1,1\n").join("")
+  with_batch(rows, [], () => {
+    io.make_folders("batch/sub")
+    file_details.make_symlink("sub", "batch/alias")
+    top = io.Folder.open_to_edit("batch")
+    for file in 0..3 {
+      write_file("batch/{file}", pgm(small_photo(40, if are_copies { 0 } else { file }, [])))
+      file_details.make_symlink_below(top, "sub/soft{file}", "../{file}")
+      file_details.make_hard_link("batch/{file}", "batch/sub/hard{file}")
+    }
+
+    outcome = run_command("batch")
+    repeats = names.filter(name => names.count(other => other.ends_with(name.last_bytes(1))) > 1)
+    if repeats.is_empty() {
+      expect outcome.exit_code == 0
+    } else {
+      expect outcome.exit_code == 1 and outcome.stdout == ""
+      expect repeats.any(name => outcome.stderr.contains(" {name}"))
+    }
+  })
+}
+
+type White = Int where 255 <= it <= 65535
+
+// The lowest value that's nearer to a level than to the one below, in a file with this white.
+fn lowest_value(level: Int, white: White) -> Int { ((2 * level - 1) * white).ceil_div(510) }
+
+test "files of any depths are copies just if all their pixels round to the same levels" (
+  whites: [White; 2],
+  odd_pixel: u16?,
+) with scenarios {
+  levels = small_photo(40, 1, [small_dust]).values
+  var low = levels.map(level => lowest_value(level, whites[0]))
+  high = levels.map(level => lowest_value(level + 1, whites[1]) - 1)
+  if odd_pixel is some(at) { low[at % low.size] -= 1 }
+  with_batch("a,A,1,1,1\nb,B,1,1,1", [], () => {
+    for (name, white, values) in [("a", whites[0], low), ("b", whites[1], high)] {
+      write_file("batch/{name}", "P2 40 30 {white} " + values.map(value => "{value}").join(" "))
+    }
+
+    if odd_pixel is none {
+      expect run_command("batch")
+        == refusal("b: it has the same pixels as a, so list only one of them")
+    } else {
+      expect run_command("batch").exit_code == 0
+    }
   })
 }
 
