@@ -20,6 +20,7 @@ None.
 14. The saved list has exactly the negatives under "Worth rescanning", each once.
 15. The file that `--save` names is never left half written.
 16. The report is the same with `--save` as without, and without it no file is written.
+17. One file is never counted as two scans.
 
 ## Other rules
 Levels are on a scale of 0 to 255, whatever the scan's depth.
@@ -29,7 +30,7 @@ Levels are on a scale of 0 to 255, whatever the scan's depth.
 - Names of strips, frames and slots ignore case, spaces around them and a number's leading zeros.
 - Spaces around a cell of scans.csv are ignored, inside its quotes or outside them. Every row needs all of its cells, even a blank border.
 - If any scan can't be read, or is outside the folder, there's no report.
-- A file that's listed twice is refused. So are two files with the same pixels, unless neither has a mark. That includes made-up scans with no grain.
+- A file that's listed twice, by any path or link, is refused. So are two files whose pixels are the same once they're rounded to the nearest level, unless neither has a mark. That includes made-up scans with no grain.
 - A clipped pixel is exactly 0, or exactly the file's white value. Dirt that's pure white counts too. A line's pixels are in the counts, but not held against the limit, even if the line is part of the picture.
 - All clipping above the limit is put down to the settings, since a scan can't show whether the negative holds more detail there.
 - A scan's border is its `border` cell in scans.csv, or if that's blank `--border`, or else a guess. It holds for finding marks as well as for the counts. It doesn't change the scan's size, or which scans it's compared with.

@@ -60,7 +60,7 @@ Put them in a folder, as positives, in gray PGM files (plain or binary, up to 16
     b1.pgm,B,1,1,2027-01-05
     a1-again.pgm,A,1,2,2027-01-09
 
-A strip and a frame name a negative, so a rescan has the same two. Sessions are all dates or all numbers. Within a session, list the scans in the order that you made them.
+A strip and a frame name a negative, so a rescan has the same two. Sessions are all dates or all numbers. Within a session, list the scans in the order that you made them. List each scan once: a second path or link to its file is refused, and so is a copy that has marks, even at another depth.
 
 The film border is guessed in each scan. The guess may be wrong if the picture is black or white all along an edge, or has a wide border on just one side. If `--counts` shows a wrong one, give the right one in an optional column, `border`:
 
@@ -140,6 +140,7 @@ Below, a scan *shows* dirt only if its mark was found and counted in that piece.
 - **On clean film, a mark that recurs like that is always blamed,** in every scan where it was found. That holds if no other mark of its shape is within twice the tolerance, and every mark that looks like it in that slot recurs just as plainly. One stray look-alike is enough to make it a matter of odds. The proof supposes that no mark was found twice in one scan.
 - **A scratch** is on one strip, and in at least two different frames. It's made of lines of one direction and shade, which line up with gaps of at most a fiftieth of the scan. Every scan of those frames has a line there. None of the scratch's own lines is blamed on the scanner, though the same line in another scan of the negative may be.
 - **The counts of clipped pixels** are exact for what's inside the border, and take in nothing else. The border is the scan's own, or if it has none `--border`, or else the guess from its own pixels. A scan is examined with nothing but its own row, its pixels and `--border`. Passing its counts and marks on to the report unchanged is only tested.
+- **No file is counted as two scans,** going by the device and number that the system gives each file. Taking those from the right file, and spotting copies, are only tested.
 - **The scans are put in order of session.** That keeps every row that was read, and the listed order within a session.
 - **A negative is listed for a rescan** if, and only if, each of its scans shows dirt or is clipped beyond the limit. In a scan with no line, every pure pixel counts toward the limit. How many are excused as a line's is only tested.
 - **A negative's lines under "Worth rescanning"** name one of its scans, and give just the dirt that this scan shows, and its full counts where they're beyond the limit. That it's the latest scan is only tested.

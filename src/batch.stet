@@ -4,6 +4,7 @@ import io
 import xxh
 import ./border { Margins }
 import ./grid { Grid }
+import ./plane { Plane }
 import ./scan { Scan }
 import ./scan_file
 import ./scan_list { Entry }
@@ -24,14 +25,44 @@ pub fn load(folder: Path, margins: Margins?) -> List<Scan> {
     every each in result { each.has_border(margins) }
   }
 
+  // No two of the scans came from one file.
+  claim if succeeds {
+    any load_scans(_, _, _) returned loaded {
+      loaded.all_distinct(each => each.id) and result == loaded.map(each => each.scan)
+    }
+  }
+
   list = io.read_text("{folder}/{list_name}") catch e { fail BadBatch { message: e.unquoted() } }
   entries = scan_list.parse(list) catch e { fail bad_file(list_name, e.message()) }
   loaded = load_scans(folder, entries, margins)
+  refuse_repeats(loaded)
   refuse_copies(loaded)
   loaded.map(each => each.scan)
 }
 
-data Loaded { scan: Scan, fingerprint: u64 }
+// What the system knows a file by, whatever path or link led to it.
+data FileId { device: Int, inode: Int }
+
+data Loaded { scan: Scan, id: FileId, fingerprint: u64 }
+
+// A file that was listed under two strips would be checked against itself.
+fn refuse_repeats(loaded: [Loaded]) {
+  claim succeeds == loaded.all_distinct(each => each.id)
+
+  var files = Map<FileId, Text>()
+  for done, each in loaded {
+    invariant every id, _ in files {
+      any earlier in loaded[..done] { earlier.id == id }
+    }
+
+    file = each.scan.entry.file
+    if files.get(each.id) is some(original) {
+      fail bad_file(file, "it's the same file as {original}, so list only one of them")
+    }
+
+    files[each.id] = file
+  }
+}
 
 // No two real scans have the same pixels. If a copy were listed under another strip, each mark on
 // it would recur, and be blamed on the scanner. Scans with no marks, such as blanks, do no harm.
@@ -51,12 +82,10 @@ fn refuse_copies(loaded: [Loaded]) {
   }
 }
 
+// This goes by levels, so that a copy at another depth has the same one.
 fn fingerprint(grid: Grid) -> u64 {
   var hash = xxh.Xxh64.new(seed: u64(grid.width))
-  for values in grid.values.chunks(4096) {
-    hash.add(List.filled_by(2 * values.size, at => values[at / 2].le_bytes()[at % 2]))
-  }
-
+  hash.add(Plane.of(grid, grid.whole()).levels)
   hash.digest()
 }
 
@@ -86,14 +115,20 @@ fn load_scan(folder: Path, entry: Entry, margins: Margins?) -> Loaded {
     fail bad_file(entry.file, "a scan has to be inside the folder")
   }
 
-  bytes = io.read(path) catch e { fail bad_file(entry.file, "{e.reason}") }
+  (id, bytes) = read_file(path) catch e { fail bad_file(entry.file, "{e.reason}") }
   grid = scan_file.parse(bytes) catch e { fail bad_file(entry.file, e.message()) }
   examined = scan.examine(entry, grid, margins) else {
     culprit = if entry.border is none { "--border" } else { "its border in {list_name}" }
     fail bad_file(entry.file, "{culprit} leaves no picture")
   }
 
-  Loaded { scan: examined, fingerprint: fingerprint(grid) }
+  Loaded { scan: examined, id, fingerprint: fingerprint(grid) }
+}
+
+fn read_file(path: Path) -> (FileId, List<u8>) {
+  bytes = io.read(path)
+  stat = io.stat(path) else fail io.error(path, :missing)
+  (FileId { device: stat.device, inode: stat.inode }, bytes)
 }
 
 fn bad_file(name: Str, problem: Str) -> BadBatch { BadBatch { message: "{name}: {problem}" } }
