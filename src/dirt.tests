@@ -691,3 +691,15 @@ test "a rescan with another crop doesn't take back what the first scans show" (
   after = find(scans + again, 3)
   expect find(scans, 3).all(dirt => after.any(kept => kept.first == dirt.first))
 }
+
+test "the specks of a hundred earlier strips don't get a dirty scan left off" {
+  var rng = random.new(each(0..20))
+  var scans = List.filled_by(110, at => examined("{at} 1 left", scattered(40, rng.below(1 << 30))))
+  scans[rng.below(90)].marks.push(speck(rng.between(4, 12), rng.between(4, 12)))
+  for at in 100..110 {
+    scans[at].marks.push(speck(rng.between(7, 9), rng.between(7, 9)))
+  }
+
+  dirty = List.filled_by(10, at => 100 + at)
+  expect blamed(scans).any(piece => piece.last_items(10) == dirty)
+}

@@ -878,6 +878,65 @@ test "a placed scan with a bad cell gives no report" with scenarios {
   })
 }
 
+// A scan of slot 1 with light lines in these rows. Its strip has just one frame.
+data Lined { file: Text, strip: Text, session: Int, rows: List<Size>, has_glare: Bool = false }
+
+fn lined(strip: Str, session: Int, rows: [Size]) -> Lined {
+  Lined { file: "{strip.lower_ascii()}.pgm", strip, session, rows }
+}
+
+fn with_lined_scans(plans: [Lined], scene: fn()) {
+  list = plans.map(plan => "{plan.file},{plan.strip},1,1,{plan.session}\n").join("")
+  with_batch(list, [], () => {
+    for at, plan in plans {
+      var parts = plan.rows.map(y => light_row(y))
+      if plan.has_glare { parts.push((area(12, 20, 16, 20), 255)) }
+      write_file("batch/{plan.file}", pgm(small_photo(40, at, parts, height: 240)))
+    }
+
+    scene()
+  })
+}
+
+// S0 has scratches in these rows, and S1 to S14 have one each, further down.
+fn fifteen_strips(first: [Size]) -> List<Lined> {
+  List.filled_by(15, n => lined("S{n}", 1, if n == 0 { copy first } else { [130 + 7 * n] }))
+}
+
+test "an old scratch beside the scanner's line doesn't get a scan left off" with scenarios {
+  (scratch_y, second_y) = (each(97, 150), each(100, 101))
+  dirty = [("W", 100), ("X", second_y), ("Y", 100), ("Z", 101)]
+  with_lined_scans(
+    fifteen_strips([scratch_y]) + dirty.map(((strip, y)) => lined(strip, 2, [y])),
+    () => {
+      expect run_command("batch") == CommandResult {
+        stdout: """
+          Checked 19 scans of 19 negatives on 19 strips. Rescan 4.
+
+          Worth rescanning
+            Strip W, frame 1 (w.pgm)
+              scanner dirt #1
+            Strip X, frame 1 (x.pgm)
+              scanner dirt #1
+            Strip Y, frame 1 (y.pgm)
+              scanner dirt #1
+            Strip Z, frame 1 (z.pgm)
+              scanner dirt #1
+
+          Dirt on the scanner
+            #1 in slot 1: a light horizontal line at y 100, on strips W, X, Y, Z
+              first appeared in session 2 (w.pgm), not seen in session 1 (s14.pgm)
+              still there in session 2 (z.pgm), so clean it before you rescan
+
+          Not judged
+            15 marks can't be traced to the scanner, and may be on the film or part of a picture.
+
+          """,
+      }
+    },
+  )
+}
+
 const saved_header = "strip,frame,slot,file,reasons\n"
 
 const old_list =
