@@ -703,3 +703,22 @@ test "the specks of a hundred earlier strips don't get a dirty scan left off" {
   dirty = List.filled_by(10, at => 100 + at)
   expect blamed(scans).any(piece => piece.last_items(10) == dirty)
 }
+
+// Scans of 240 rows, each from its strip and the rows of its lines.
+fn lined(plans: [(Int, List<Size>)]) -> List<Scan> {
+  plans.map(((strip, rows)) => {
+    Scan { ..examined("{strip} 1 left", rows.map(y => row_line(y))), height: 240 }
+  })
+}
+
+// Strip 0 has scratches in these rows, and strips 1 to 14 have one each, further down.
+fn fifteen_strips(first: [Size]) -> List<Scan> {
+  lined(List.filled_by(15, n => (n, if n == 0 { copy first } else { [130 + 7 * n] })))
+}
+
+test "a line that rescans show first is one piece of dirt, whatever was there long before" {
+  (films, count) = (each(fifteen_strips([100]), fifteen_strips([100, 130])), each(1, 3))
+  rescans = films[5..5 + count].map(film => with_mark(film, row_line(100)))
+  scans = films + rescans + lined([(20, [100]), (21, [100]), (22, [100])])
+  expect blamed(scans) == [List.filled_by(count + 3, at => 15 + at)]
+}

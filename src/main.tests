@@ -937,6 +937,38 @@ test "an old scratch beside the scanner's line doesn't get a scan left off" with
   )
 }
 
+test "a rescan that's the first to show the dirt isn't kept, and dates it" with scenarios {
+  var plans = fifteen_strips([100, 130])
+  plans[5].has_glare = true
+  plans.push(Lined { ..lined("S5", 2, [100, 165]), file: "again.pgm" })
+  with_lined_scans(plans + ["X", "Y", "Z"].map(strip => lined(strip, 3, [100])), () => {
+    expect run_command("batch") == CommandResult {
+      stdout: """
+        Checked 19 scans of 18 negatives on 18 strips. Rescan 4.
+
+        Worth rescanning
+          Strip S5, frame 1 (again.pgm)
+            scanner dirt #1
+          Strip X, frame 1 (x.pgm)
+            scanner dirt #1
+          Strip Y, frame 1 (y.pgm)
+            scanner dirt #1
+          Strip Z, frame 1 (z.pgm)
+            scanner dirt #1
+
+        Dirt on the scanner
+          #1 in slot 1: a light horizontal line at y 100, on strips S5, X, Y, Z
+            first appeared in session 2 (again.pgm), not seen in session 1 (s14.pgm)
+            still there in session 3 (z.pgm), so clean it before you rescan
+
+        Not judged
+          17 marks can't be traced to the scanner, and may be on the film or part of a picture.
+
+        """,
+    }
+  })
+}
+
 const saved_header = "strip,frame,slot,file,reasons\n"
 
 const old_list =
