@@ -722,3 +722,89 @@ test "a line that rescans show first is one piece of dirt, whatever was there lo
   scans = films + rescans + lined([(20, [100]), (21, [100]), (22, [100])])
   expect blamed(scans) == [List.filled_by(count + 3, at => 15 + at)]
 }
+
+// How the film itself is marked, well away from x 12, y 12, where the dirt lands.
+type Film = clean | lightly_marked | heavily_marked
+
+fn mark_at(is_line: Bool, x: Size, y: Size) -> Mark {
+  if is_line { row_line(y) } else { speck(x, y) }
+}
+
+fn marked_strips(count: Size, film: Film, is_line: Bool, seed: Int) -> List<Scan> {
+  marks = match film {
+    :clean => 0
+    :lightly_marked => 1
+    :heavily_marked => if is_line { 3 } else { 40 }
+  }
+
+  var rng = random.new(seed)
+  List.filled_by(count, at => {
+    own = List.filled_by(marks, _ => mark_at(is_line, rng.between(30, 590), rng.between(30, 390)))
+    examined("{at} 1 left", Set.of(own).keys())
+  })
+}
+
+// The pieces of dirt around x 12, y 12, each by the scans that show it.
+fn blamed_in_corner(scans: [Scan]) -> List<List<Size>> {
+  find(scans, 3)
+    .filter(dirt => dirt.first.mark.area.top < 20)
+    .map(dirt => dirt.sightings().map(seen => seen.scan))
+}
+
+type Around = Int where 6 <= it <= 18
+type Age = Int where 0 <= it <= 29
+
+// One of the film's marks, and how many strips came between it and the dirt.
+data OldMark { x: Around, y: Around, age: Age }
+type OldMarks = List<OldMark> where 1 <= it.size <= 2
+type Wobbles = List<(Bool, Bool)> where 4 <= it.size <= 7
+
+test "old marks on the film never hide dirt that lands near them, or split it" (
+  seed: u8,
+  film: Film,
+  is_line: Bool,
+  old_marks: OldMarks,
+  wobbles: Wobbles,
+  is_placed: Bool,
+) {
+  var scans = marked_strips(30 + wobbles.size, film, is_line, seed)
+  for each in old_marks {
+    scans[29 - each.age].marks.push_unique(mark_at(is_line, each.x, each.y))
+  }
+
+  for at, (right, down) in wobbles {
+    scans[30 + at].marks.push(mark_at(is_line, 12 + Int(right), 12 + Int(down)))
+  }
+
+  pieces = blamed_in_corner(scans.map(scan => if is_placed { placed(scan, 70, 90) } else { scan }))
+  dirty = List.filled_by(wobbles.size, at => 30 + at)
+  expect dirty.all(at => pieces.any(piece => piece.has(at)))
+
+  // It's only split if it may have crept from the very strip before, or if spotless film has two
+  // marks that each match a part of it, so that nothing is in doubt.
+  if old_marks.all(each => each.age > 0) and (film != :clean or old_marks.size == 1) {
+    expect pieces.any(piece => piece.last_items(dirty.size) == dirty)
+  }
+}
+
+// Which negative each scan of the dirt is of: a new one, or the one from so many strips before.
+type Takes = List<Age?> where 4 <= it.size <= 7
+
+test "nor do they hide it in rescans, wherever those come" (
+  seed: u8,
+  film: Film,
+  is_line: Bool,
+  old_mark: OldMark,
+  takes: Takes,
+) {
+  var scans = marked_strips(30 + takes.size, film, is_line, seed)
+  var rescanned = Set.of([old_mark.age])
+  scans[29 - old_mark.age].marks.push(mark_at(is_line, old_mark.x, old_mark.y))
+  for at, age in takes {
+    if age is some(known) and rescanned.add(known) { scans[30 + at] = scans[29 - known] }
+    scans[30 + at].marks.push(mark_at(is_line, 12, 12))
+  }
+
+  dirty = List.filled_by(takes.size, at => 30 + at)
+  expect blamed_in_corner(scans).any(piece => piece.last_items(dirty.size) == dirty)
+}
