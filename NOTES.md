@@ -1,7 +1,10 @@
 # Notes
 
 ## Open questions about the spec
-None.
+Rule 18 says "never", but in three cases the scans don't show whether a mark is the film's or the scanner's. Each keeps the answer that it had.
+- Is a mark on the very strip before some dirt an old one, or has the dirt crept? Lines at y 100, 103 and 106 on three strips running could be either. It's taken for creep unless the dirt is steadier without that mark, so the third scan isn't listed.
+- Does a rescan show dirt that lies exactly on its negative's own mark? It's taken to if scans before and after it show the dirt. If it's the first or the last, the mark is taken for the film's, by rule 4.
+- Does rule 18 reach to finding marks? A scratch within 6 pixels of the scanner's line in the same scan can still keep the line from being found there. That's taken for one of the reviews' gaps, which the ticket leaves.
 
 ## Rules that must always hold
 1. A mark is blamed on the scanner only if it's at the same position on different strips of film.
@@ -21,6 +24,7 @@ None.
 15. The file that `--save` names is never left half written.
 16. The report is the same with `--save` as without, and without it no file is written.
 17. One file is never counted as two scans.
+18. An old film mark where dirt later lands never hides that dirt in a scan.
 
 ## Other rules
 Levels are on a scale of 0 to 255, whatever the scan's depth.
@@ -47,8 +51,11 @@ Levels are on a scale of 0 to 255, whatever the scan's depth.
 - A placed scan that doesn't cover a recurrence doesn't count as lacking it: not in those odds, not in that quarter, and not in a gap. It only counts as the next rule says.
 - A sighting in a placed scan that has no more than the tolerance to spare is weighed as the pick of all the strips whose pictures reach that spot, whenever they were scanned. So on speckled film, dirt at the very edge takes more strips to be found. If it's in under a quarter of the first scans that reach it, it counts among the film's own marks when other recurrences are weighed.
 - Each recurrence is weighed by itself, so a heavily speckled batch can still have a false piece of dirt. That's an accepted limit on rule 4, at the rate that README.md gives, since longer odds would miss more real dirt.
-- A recurrence is split where four or more strips in a row lack it, if luck would bridge that gap one time in twenty. Each part is then weighed, and dated, by itself.
-- Those odds are first weighed on each negative's first scan in the slot, so a rescan can't take back what those show. Second scans are only added for a mark that it takes one of them to show, and so on. Nothing is put down to luck if every mark like it in the slot is on two strips, with no other of its shape within twice the tolerance.
+- A recurrence is split where four or more strips in a row lack it, if luck would bridge that gap one time in twenty. Each part is then weighed, and dated, by itself, and measured from its own first mark. It's also split at two marks running that are so far off that their strips would likely have one as near to any spot.
+- Any mark can be the first of a piece of dirt. It's enough if the marks nearest to it are convincing, and the looser ones within the tolerance are then counted too, so a strip's own mark can be blamed along with the dirt.
+- A mark on one of a piece's first three strips is left out if the rest reach more scans without it, and a scan after it lacks the mark. With no such gap, the rest must also be longer or steadier, and be on four scans, or on as many as before if the film has look-alikes.
+- A mark that's blamed in one scan of a negative is blamed in its later scans too, after any gap.
+- Those odds are first weighed on each negative's first scan in the slot, so a rescan can't take back what those show. Second scans are only added for a mark that it takes one of them to show, and so on. They aren't added if the first had a mark near that spot during the recurrence, or shortly before it. Nothing is put down to luck if every mark like it in the slot is on two strips, with no other of its shape within twice the tolerance.
 - A scratch can move across the film by a fiftieth of the scan from frame to frame. It counts in a negative only if every scan of that negative shows it.
 - A scratch along a whole roll, such as a camera makes, is at one position on several strips, so it's blamed on the scanner. If it's still there after cleaning, it's on the film.
 - A line from the scanner that only one strip has met is called a scratch, until another strip shows it or a rescan lacks it.

@@ -35,34 +35,55 @@ type Tally {
 pub type Odds {
   scans: [Scan],
   tolerance: u16,
-  rounds: List<Size>,                      // for each scan
-  members: Map<View, List<Size>> = Map(),  // the scans of each view
-  places: List<Size> = [],                 // for each scan, where it is among those
+  groups: [Dirt],
+  homes: Map<Sighting, Size> = Map(),                  // the group that each mark is in
+  coincidences: Map<Size, Map<Text, Stray>> = Map(),   // the strays of each group that's luck
+  takes: Map<(View, Text, Text), List<Size>> = Map(),  // the scans of each negative in each view
+  rounds: List<Size> = [],                             // for each scan, where it is among those
+  members: Map<View, List<Size>> = Map(),              // the scans of each view
+  places: List<Size> = [],                             // for each scan, where it is among those
   strips: Map<View, Set<Text>> = Map(),
   tallies: Map<View, List<Tally>> = Map(),  // for each round
 }
 
 // `groups` has all of the scans' marks, by position.
 pub fn Odds.new(scans: [Scan], groups: [Dirt], tolerance: u16) -> Odds {
-  rounds = rounds_of(scans)
-  var odds = Odds { scans, tolerance, rounds }
+  var odds = Odds { scans, tolerance, groups }
   for at, scan in scans {
+    edit takes = odds.takes.get_or_insert(negative_in_view(scan), [])
+    odds.rounds.push(takes.size)
+    takes.push(at)
     edit members = odds.members.get_or_insert(scan.view(), [])
     odds.places.push(members.size)
     members.push(at)
     odds.strips.get_or_insert(scan.view(), Set()).add(scan.entry.strip)
-    odds.tallies.get_or_insert(scan.view(), []).grow_to(rounds[at] + 1, Tally {})
+    odds.tallies.get_or_insert(scan.view(), []).grow_to(odds.rounds[at] + 1, Tally {})
   }
 
-  for group in groups {
-    view = scans[group.first.scan].view()
-    for round in 0..odds.tallies[view].size {
-      strays = odds.strays_in(group, round)
-      for strip, stray in strays { odds.tallies[view][round].add(strip, stray) }
+  // Among hundreds of strips, most specks coincide with another. The film would seem clean if those
+  // weren't counted too. Only first scans count, so that rescans don't change the answer.
+  for id, group in groups {
+    for seen in group.sightings() { odds.homes[seen] = id }
+    if not odds.is_shared(group, 0) {
+      odds.count_strays(id)
+    } else if odds.is_fluke(odds.shown(group, 0), group.first) {
+      odds.count_coincidence(id)
     }
   }
 
   odds
+}
+
+fn Odds.count_coincidence(edit self, id: Size) {
+  @coincidences[id] = @as_strays(@groups[id], 0)
+  @count_strays(id)
+}
+
+fn Odds.count_strays(edit self, id: Size) {
+  view = @scans[@groups[id].first.scan].view()
+  for round in 0..@tallies[view].size {
+    for strip, stray in @strays_in(id, round) { @tallies[view][round].add(strip, stray) }
+  }
 }
 
 fn Tally.add(edit self, strip: Text, stray: Stray) {
@@ -71,17 +92,14 @@ fn Tally.add(edit self, strip: Text, stray: Stray) {
   counts.increment(stray)
 }
 
-fn rounds_of(scans: [Scan]) -> List<Size> {
-  var rounds = List<Size>(), times = Map<(View, Text, Text), Size>()
-  for scan in scans {
-    key = (scan.view(), scan.entry.strip, scan.entry.frame)
-    round = times.get(key) else 0
-    rounds.push(round)
-    times[key] = round + 1
-  }
-
-  rounds
+fn negative_in_view(scan: Scan) -> (View, Text, Text) {
+  (scan.view(), scan.entry.strip, scan.entry.frame)
 }
+
+// All the scans of one scan's negative in its view.
+pub fn Odds.takes_of(self, at: Size) -> [Size] { @takes[negative_in_view(@scans[at])] }
+
+pub fn Odds.is_first_scan(self, at: Size) -> Bool { @rounds[at] == 0 }
 
 // All the scans in a sighting's view.
 fn Odds.scans_beside(self, seen: Sighting) -> [Size] { @members[@scans[seen.scan].view()] }
@@ -130,20 +148,67 @@ fn Odds.frames_by_strip(self, shown: [Sighting]) -> Map<Text, Int> {
   frames
 }
 
-// The strips on which a group is taken for one of the film's own marks.
-fn Odds.strays_in(self, group: Dirt, round: Size) -> Map<Text, Stray> {
-  var frames = @frames_by_strip(@shown(group, round))
-
-  // Among hundreds of strips, most specks coincide with another. The film would seem clean if those
-  // weren't counted too. Only first scans count, so that rescans don't change the answer.
-  if frames.size >= 2 {
-    shown = @shown(group, 0)
-    frames = @frames_by_strip(shown)
-    if frames.size < 2 or not @is_fluke(shown, group.first) { return Map() }
+// Whether a group is on two strips or more in a round.
+fn Odds.is_shared(self, group: Dirt, round: Size) -> Bool {
+  first = if @rounds[group.first.scan] <= round {
+    group.first
+  } else {
+    group.later.first_where(seen => @rounds[seen.scan] <= round) else return false
   }
 
-  look = group.first.mark.look()
+  group.later.any(seen => {
+    @rounds[seen.scan] <= round and @scans[seen.scan].entry.strip != @scans[first.scan].entry.strip
+  })
+}
+
+// The strips on which a group is taken for one of the film's own marks.
+fn Odds.strays_in(self, id: Size, round: Size) -> Map<Text, Stray> {
+  if @coincidences.get(id) is some(strays) { return strays }
+  if @is_shared(@groups[id], round) { Map() } else { @as_strays(@groups[id], round) }
+}
+
+fn Odds.as_strays(self, group: Dirt, round: Size) -> Map<Text, Stray> {
+  (look, frames) = (group.first.mark.look(), @frames_by_strip(@shown(group, round)))
   Map.of_pairs(frames.map((strip, count) => (strip, Stray { look, frames: count })))
+}
+
+// Those of these sightings that were counted as strays, by strip. They can't be their own rivals.
+fn Odds.strays_among(self, sightings: [Sighting], round: Size) -> Map<Text, Stray> {
+  var strays = Map<Text, Stray>()
+  for seen in sightings {
+    (id, strip) = (@homes[seen], @scans[seen.scan].entry.strip)
+    stray = if @coincidences.get(id) is some(counted) {
+      counted.get(strip)
+    } else {
+      @strays_in(id, round).get(strip)
+    }
+
+    strays[strip] = stray else continue
+  }
+
+  strays
+}
+
+// Whether the film has marks of its own that look like the first of these, apart from them.
+pub fn Odds.has_lookalikes(self, sightings: [Sighting]) -> Bool {
+  (scan, look) = (@scans[sightings[0].scan], sightings[0].mark.look())
+  (tally, own) = (@tallies[scan.view()][0], @strays_among(sightings, 0))
+  tally.rivals(scan.entry.strip, own, @strips[scan.view()].size, stray => stray.look.is_like(look))
+    > 0.0
+}
+
+// Whether a mark belongs to dirt that has been seen side by side with another mark's.
+pub fn Odds.is_other_dirt(self, seen: Sighting, other: Sighting) -> Bool {
+  (id, other_id) = (@homes[seen], @homes[other])
+  if id == other_id or @coincidences.has(id) { return false }
+  (earlier, later) = (@groups[min(id, other_id)], @groups[max(id, other_id)])
+  if not @is_shared(@groups[id], @scans.size) or not earlier.is_in(later.first.scan) {
+    return false
+  }
+
+  // If that was just once, before the other mark, it may have been two of the film's own marks.
+  later.first.scan >= other.scan
+    or (later.later.first() is some(again) and earlier.is_in(again.scan))
 }
 
 // Whether these sightings are too few for the first scans that they're the pick of.
@@ -160,50 +225,50 @@ fn Odds.is_fluke(self, shown: [Sighting], spot: Sighting) -> Bool {
   false
 }
 
-// One of the film's own marks may lie where the dirt did, long before or after. So a group is split
-// into runs, wherever luck could have bridged a gap. Returns the run of each of its sightings.
-pub fn Odds.runs_in(self, group: Dirt) -> List<Size> {
-  sightings = group.sightings()
-  var runs = List<Size>(), latest = Map<(Str, Str), Size>()
-  for at, seen in sightings {
-    // It can follow an earlier scan of its negative, or the sighting before it. First scans only
-    // follow first scans, so that rescans don't change their runs.
-    (entry, round) = (@scans[seen.scan].entry, @rounds[seen.scan])
-    previous = sightings[..at].find_last_where(each => @rounds[each.scan] <= round) else at - 1
-    var leads = List<Size>()
-    if latest.get((entry.strip, entry.frame)) is some(earlier) { leads.push(earlier) }
-    if at > 0 and not @could_bridge(group, sightings[runs[previous]], sightings[previous], seen) {
-      leads.push(previous)
-    }
+// Whether a scan between two sightings covers both.
+pub fn Odds.has_gap(self, from: Sighting, to: Sighting) -> Bool {
+  @scans_from(from, to)
+    .any(at => from.scan < at < to.scan and @covers(at, from) and @covers(at, to))
+}
 
-    lead = leads.min_by(each => sightings[each].distance(seen, @scans))
-    runs.push(lead.map(each => runs[each]) else at)
-    latest[(entry.strip, entry.frame)] = at
-  }
-
-  runs
+// Whether a sighting is so far from a run's first that it's no evidence, since its strip is likely
+// to have a look-alike that near to any spot.
+pub fn Odds.is_too_loose(self, run: Dirt, seen: Sighting) -> Bool {
+  (scan, look) = (@scans[seen.scan], run.first.mark.look())
+  others = @tallies[scan.view()][0].count(scan.entry.strip, stray => stray.look.is_like(look)) - 1
+  F64(others) >= positions(scan, look.shape, seen.distance(run.first, @scans))
 }
 
 // Whether enough strips went by between two sightings for one of them to be a coincidence. A
-// split says that the run which began at `start` had gone, and that `to` hadn't come, so a strip
-// has to cover both to count.
-fn Odds.could_bridge(self, group: Dirt, start: Sighting, from: Sighting, to: Sighting) -> Bool {
-  (view, look) = (@scans[from.scan].view(), group.first.mark.look())
-  ends = [@scans[from.scan].entry.strip, @scans[to.scan].entry.strip]
-  passed = @strips_among(@scans_from(from, to), @rounds[to.scan], at => {
-    @covers(at, start) and @covers(at, to)
-  })
+// split says that the run had gone, and that `to` hadn't come, so a strip has to cover both to
+// count.
+pub fn Odds.could_bridge(self, run: Dirt, from: Sighting, to: Sighting) -> Bool {
+  passed = @scans_from(from, to)
+  if passed.size - 2 < rarest_dirt { return false }
 
-  between = passed.count(strip => not ends.has(strip))
-  if between < rarest_dirt { return false }
+  (view, look) = (@scans[from.scan].view(), run.first.mark.look())
+  (tally, own, strips) = (@tallies[view][0], @strays_among([from, to], 0), @strips[view].size)
+  ends = [from.scan, to.scan]
+  var per_strip = 0.0, between = Set<Str>()
+  for end in ends {
+    rivals = tally.rivals(@scans[end].entry.strip, own, strips, stray => stray.look.is_like(look))
+    per_strip =
+      max(per_strip, rivals / positions(@scans[end], look.shape, from.distance(to, @scans)))
+  }
 
-  (tally, own) = (@tallies[view][0], @strays_in(group, 0))
-  scatter = from.distance(to, @scans)
-  [from.scan, to.scan].any(at => {
+  for at in passed {
     strip = @scans[at].entry.strip
-    rivals = tally.rivals(strip, own, @strips[view].size, stray => stray.look.is_like(look))
-    F64(between) * rivals / positions(@scans[at], look.shape, scatter) >= expected_by_luck
-  })
+    if @rounds[at] > @rounds[to.scan] or ends.any(end => @scans[end].entry.strip == strip) {
+      continue
+    }
+
+    if @covers(at, run.first) and @covers(at, to) { between.add(strip) }
+    if between.size >= rarest_dirt and F64(between.size) * per_strip >= expected_by_luck {
+      return true
+    }
+  }
+
+  false
 }
 
 // The strips that luck could have drawn a run's marks from: `all` for the first, and those that
@@ -240,16 +305,19 @@ fn Odds.edge_pool(self, spot: Sighting, shown: [Sighting], round: Size) -> Pool 
   Pool { all: strips.size, passed: strips.size }
 }
 
-// A run of a group is weighed in each round that shows it on a new negative, once it's on two
-// strips. If it's convincing in one round, no later scan takes that back.
-pub fn Odds.could_explain(self, run: Dirt, group: Dirt) -> Bool {
-  rounds = Set.of(@shown(run, @scans.size).map(seen => @rounds[seen.scan]))
-  rounds.all(round => @could_explain_in(round, run, group))
+// A run's first sighting on each negative, since only those are evidence.
+pub fn Odds.witnesses(self, run: Dirt) -> List<Sighting> { @shown(run, @scans.size) }
+
+// A run is weighed in each round that shows it on a new negative, once it's on two strips. If
+// it's convincing in one round, no later scan takes that back.
+pub fn Odds.could_explain(self, run: Dirt) -> Bool {
+  rounds = Set.of(@witnesses(run).map(seen => @rounds[seen.scan]))
+  rounds.all(round => @could_explain_in(round, run))
 }
 
 // Dirt stays put until it's cleaned, so sightings are less convincing the more they scatter, and
 // the more strips went through between them without showing it.
-fn Odds.could_explain_in(self, round: Size, run: Dirt, group: Dirt) -> Bool {
+fn Odds.could_explain_in(self, round: Size, run: Dirt) -> Bool {
   shown = @shown(run, round)
   marked = @frames_by_strip(shown)
   if marked.size < 2 { return true }
@@ -268,7 +336,7 @@ fn Odds.could_explain_in(self, round: Size, run: Dirt, group: Dirt) -> Bool {
   // Any mark of this shape could start such a run, on any strip that covers it. Any of those that
   // passed could then add to it, but only with a mark that looks like it. A mark that's in just a
   // few frames can't pass for one that's in many.
-  (tally, own, strips) = (@tallies[view][round], @strays_in(group, round), @strips[view].size)
+  (tally, own, strips) = (@tallies[view][round], @strays_among(shown, round), @strips[view].size)
   var expected = 1.0
   for done, entry in marked.entry_list() {
     rivals = tally.rivals(entry.key, own, strips, stray => {
@@ -294,10 +362,14 @@ fn Tally.rivals(
   strips: Size,
   is_rival: fn(Stray) -> Bool,
 ) -> F64 {
-  all_here = if @strays.get(strip) is some(counts) { total(counts, is_rival) } else { 0 }
-  here = all_here - Int(own.get(strip) is some(stray) and is_rival(stray))
-  holders = total(@holders, is_rival) - own.count((_, stray) => is_rival(stray))
-  if here > 0 { F64(here) } else { min(F64(holders) / F64(strips), 1.0) }
+  here = @count(strip, is_rival) - Int(own.get(strip) is some(stray) and is_rival(stray))
+  if here > 0 { return F64(here) }
+  emptied = own.count((holder, stray) => is_rival(stray) and @strays[holder][stray] == 1)
+  min(F64(total(@holders, is_rival) - emptied) / F64(strips), 1.0)
+}
+
+fn Tally.count(self, strip: Str, is_rival: fn(Stray) -> Bool) -> Int {
+  if @strays.get(strip) is some(counts) { total(counts, is_rival) } else { 0 }
 }
 
 fn total(counts: Map<Stray, Int>, is_rival: fn(Stray) -> Bool) -> Int {

@@ -1,5 +1,5 @@
 // Decides which marks are the scanner's.
-part dirt_terms, proofs/dirt
+part dirt_runs, dirt_terms, proofs/dirt
 
 import ./chance
 import ./mark { Look, Mark, Position }
@@ -41,52 +41,19 @@ pub fn find(scans: [Scan], tolerance: u16) -> List<Dirt> {
   }
 
   groups = group_by_position(scans, tolerance)
-  odds = chance.Odds.new(scans, groups, tolerance)
   doubts = doubtful_looks(groups, scans, tolerance)
   proof plain_dirt_is_beyond_doubt(groups, doubts, scans, tolerance)
-  var found = List<Dirt>()
-  for done, group in groups {
-    // Whether it's kept whole or split, what's blamed is at one position on several strips.
-    invariant every dirt in found {
-      is_at_one_position(dirt, scans, tolerance) and spans_strips(dirt, scans)
-    }
+  plain = groups.filter(group => {
+    is_on_several_strips(group, scans) and not is_in_doubt(group, doubts, scans)
+  })
 
-    invariant every each in groups[..done] {
-      if spans_strips(each, scans) and not is_in_doubt(each, doubts, scans) { found.has(each) }
-    }
-
-    if not is_on_several_strips(group, scans) { continue }
-    if is_in_doubt(group, doubts, scans) {
-      found.append(convincing_runs(group, odds, scans, tolerance))
-    } else {
-      found.push(group)
-    }
-  }
-
-  found.sorted_by(dirt => dirt.first.scan)
+  doubtful = groups.filter(group => is_in_doubt(group, doubts, scans))
+  found = plain + convincing_runs(doubtful, groups, scans, tolerance)
+  found.sorted_by(dirt => order_of_finding(dirt.first, scans))
 }
 
-// The parts of a group that luck doesn't explain.
-fn convincing_runs(group: Dirt, odds: chance.Odds, scans: [Scan], tolerance: u16) -> List<Dirt> {
-  proved require is_at_one_position(group, scans, tolerance)
-  claim every run in result {
-    is_at_one_position(run, scans, tolerance) and spans_strips(run, scans)
-  }
-
-  labels = odds.runs_in(group)
-  var runs = Map<Size, Dirt>()
-  for at, seen in group.sightings() {
-    invariant every _, run in runs { is_at_one_position(run, scans, tolerance) }
-
-    if edit runs.get(labels[at]) is some(run) {
-      if can_join(run, seen, scans, tolerance) { run.later.push(seen) }
-    } else {
-      runs[labels[at]] = Dirt { first: seen, later: [] }
-    }
-  }
-
-  runs.values()
-    .filter(run => is_on_several_strips(run, scans) and not odds.could_explain(run, group))
+fn order_of_finding(seen: Sighting, scans: [Scan]) -> (Size, Int) {
+  (seen.scan, scans[seen.scan].marks.find(seen.mark) else panic("it was found in that scan"))
 }
 
 // The looks of the marks that may be the film's own, in each view. Those are the ones on a single
@@ -291,4 +258,20 @@ fn Index.near(self, view: View, at: Position) -> List<Size> {
   }
 
   ids.sorted()
+}
+
+// The ids in each of the cells around a position, in the order that they were added.
+fn Index.cells_near(self, view: View, at: Position) -> List<[Size]> {
+  from self
+
+  cells = @views.get(view) else return []
+  (column, row) = @cell(at)
+  var near = List<[Size]>()
+  for x in column - 1..column + 2 {
+    for y in row - 1..row + 2 {
+      if cells.get((x, y)) is some(ids) { near.push(ids) }
+    }
+  }
+
+  near
 }

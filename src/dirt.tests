@@ -213,7 +213,9 @@ test "rescans of shifted film don't tip the odds either way" (
 
   all_scans = scans + again
   (before, after) = (find(scans, 3), find(all_scans, 3))
-  expect before.all(dirt => after.any(kept => kept.first == dirt.first))
+  expect before.all(
+    dirt => after.any(kept => dirt.sightings().all(seen => kept.sightings().has(seen)))
+  )
 
   // A rescan can only convince by showing the mark on a strip whose first scan didn't.
   for dirt in after {
@@ -296,7 +298,17 @@ test "specks and lines that move and swell are found in every scan that shows th
   })
 
   found = find(scans, tolerance).map(dirt => dirt.sightings())
-  expect found.all(sightings => recurring.values().has(sightings))
+  for piece in found {
+    whole = recurring.values().first_where(each => each.has(piece[0])) else panic("it's not dirt")
+    expect piece.all(seen => whole.has(seen))
+
+    // Its earliest marks may be taken for the film's, and then so may their negatives' later ones.
+    early = whole.filter(seen => seen.scan < piece[0].scan)
+    expect whole.all(seen => {
+      piece.has(seen) or early.any(each => scans[each.scan].is_same_negative(scans[seen.scan]))
+    })
+  }
+
   expect Set.of(found).size == found.size
 
   // A look-alike that's on just one strip may be the film's own, and then luck could explain this.
@@ -807,4 +819,83 @@ test "nor do they hide it in rescans, wherever those come" (
 
   dirty = List.filled_by(takes.size, at => 30 + at)
   expect blamed_in_corner(scans).any(piece => piece.last_items(dirty.size) == dirty)
+}
+
+test "a negative's own scratch counts as the dirt only in a rescan that's amid the dirt" {
+  (films, before) = (fifteen_strips([each(98, 100), 130]), each(0..=3))
+  var scans = films + lined([(20, [100]), (21, [100]), (22, [100])])
+  scans.insert(15 + before, films[0])
+  all_four: List<Size> = [15, 16, 17, 18]
+  expected = all_four.filter(at => at != 15 + before or 0 < before < 3)
+  expect blamed(scans) == [expected]
+}
+
+test "a rescan in a gap doesn't break what the first scans show" {
+  films = fifteen_strips([130])
+  (early, late) = (lined([(20, [100]), (21, [100])]), lined([(22, [100])]))
+  expect blamed(films + early + films[..6] + [with_mark(films[6], row_line(103))] + late)
+    == [[15, 16, 23, 24]]
+}
+
+test "on speckled film, dirt that's been cleaned off doesn't take over the dirt beside it" {
+  var scans = speckled_strips(1, 10)
+  for at in 0..6 { scans[at].marks.push(speck(8, 5)) }
+  for at in 3..10 { scans[at].marks.push(speck(5, 5)) }
+  expect blamed(scans) == [[0, 1, 2, 3, 4, 5], [3, 4, 5, 6, 7, 8, 9]]
+}
+
+test "dirt stays one piece if a far speck stands in for it, at a wide tolerance" {
+  var scans = List.filled_by(9, at => examined("{at} 1 left", scattered(40, at)
+    .map(mark => Mark { ..mark, area: mark.area.shifted(100, 0) })))
+  for at in 0..9 {
+    scans[at].marks.push(speck(if at == 4 { 35 } else { 5 }, 5))
+  }
+
+  expect blamed(scans, 30).has(List.filled_by(9, at => at))
+}
+
+test "a rescan gets no second chance at a match that its first scan was too far off for" {
+  [a, b] = speckled_strips(1, 2) else panic("there are two")
+  scans = [with_mark(a, speck(5, 5)), with_mark(b, speck(5, 8))]
+  expect blamed(scans + [with_mark(a, speck(5, 8))]).is_empty()
+}
+
+test "nor does a speck that has shifted in a rescan break up what the first scans show" {
+  films = speckled_strips(157, 8)
+  expect blamed(films + [shifted(films[6], 0, 3)])[0][..3] == blamed(films)[0]
+}
+
+// The pieces of dirt in strips that each have a line in one of these rows, and no other mark.
+fn blamed_rows(rows: [Size]) -> List<List<Size>> {
+  blamed(lined(List.filled_by(rows.size, at => (at, [rows[at]]))))
+}
+
+test "a mark on the strip just before the dirt gives way, if the dirt is steadier without it" {
+  expect blamed_rows([97, 100, 100, 100, 101]) == [[1, 2, 3, 4]]
+  expect blamed_rows([97, 100, 101, 100, 101]) == [[1, 2, 3, 4]]
+  expect blamed_rows([97, 94, 100, 100, 100, 101]).has([2, 3, 4, 5])
+  scans = fifteen_strips([130]) + lined([(20, [97]), (21, [100]), (22, [100]), (23, [101])])
+  expect blamed(scans) == [[16, 17, 18]]
+}
+
+test "dirt that creeps is still measured from its first mark" {
+  expect blamed_rows([100, 103, each(104, 106)]) == [[0, 1]]
+  expect blamed_rows([100, 101, 102, 103, 104]) == [[0, 1, 2, 3]]
+  expect blamed_rows([100, 102, 104, 104, 104]) == [[0, 1], [2, 3, 4]]
+}
+
+test "a scratch through many frames doesn't hide the dirt, even on its own strip" {
+  rows = [97, 97, 97, 97, 97, 97, 100, 100, 100, 101]
+  (frames, strip) = each((6, 1), (1, 0))
+  scratched = List.filled_by(frames, at => examined("0 {at} left", [row_line(rows[at])]))
+  dirty = List.filled_by(4, at => examined("{strip + at} 9 left", [row_line(rows[6 + at])]))
+  scans = scratched + [examined("0 8 left", [])] + dirty
+  expect blamed(scans) == [List.filled_by(4, at => frames + 1 + at)]
+}
+
+test "two old specks in one scan don't share out the dirt that lands between them" {
+  var scans = marked_strips(10, :lightly_marked, false, 1)
+  scans[4].marks.extend([speck(5, 8), speck(12, 8)])
+  for at in 6..10 { scans[at].marks.push(speck(8 + at % 2, 8)) }
+  expect blamed(scans) == [[6, 7, 8, 9]]
 }

@@ -14,6 +14,13 @@ spec fn is_in_cell(id: Int, cell: (Int, Int), cells: Map<(Int, Int), List<Size>>
   cells.get(cell) is some(ids) and ids.has(id)
 }
 
+// Unlike `is_at_one_position`, this still holds when the last mark is dropped.
+spec fn is_run(run: Dirt, scans: [Scan], tolerance: Int) -> Bool {
+  is_at_one_position(run, scans, tolerance) and every later in 0..run.later.size {
+    every at in 0..later { run.later[at].scan < run.later[later].scan }
+  }
+}
+
 proof fn starting_keeps_apart(groups: [Dirt], new: Dirt, scans: [Scan], tolerance: Int) {
   require every group in groups { group.first.scan <= new.first.scan }
   require every group in groups {

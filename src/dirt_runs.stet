@@ -1,0 +1,282 @@
+// Picks the scanner's dirt out from among marks that may be the film's own.
+//
+// Their groups won't do for that. A group is measured from its first mark, and if that's an old one
+// on the film, dirt that later lands there is cut in two, or weighed along with it. So each mark in
+// turn is tried as the first of a run, and one that starts nothing convincing is left behind.
+part of dirt
+
+// How many of the strips at the start of a run may be left out for being in the dirt's way.
+const longest_false_start = 3
+
+// Dirt on this many scans can be told from an old mark just before it, even on spotless film.
+const fewest_settled = 4
+
+type Search {
+  scans: [Scan],
+  tolerance: u16,
+  odds: chance.Odds,
+  marks: List<Sighting>,  // in the order of scanning
+  starts: List<Size>,     // where each scan's marks start, and where the last one's end
+  index: Index,           // of those marks
+  blamed: Set<Sighting> = Set(),
+}
+  claim every seen in @marks { is_real(seen, @scans) }
+
+// The runs that luck doesn't explain, among the marks of the `doubtful` groups.
+fn convincing_runs(doubtful: [Dirt], groups: [Dirt], scans: [Scan], tolerance: u16) -> List<Dirt> {
+  proved require every group in doubtful { is_at_one_position(group, scans, tolerance) }
+  claim every run in result {
+    is_at_one_position(run, scans, tolerance) and spans_strips(run, scans)
+  }
+
+  marks = doubtful.flat_map(group => group.sightings()).sorted_by(seen => seen.scan)
+  starts: List<Size> =
+    List.filled_by(scans.size + 1, at => marks.partition_point(seen => seen.scan < at))
+  var index = Index { cell_size: 2 * Int(tolerance) + 1 }
+  for id, seen in marks { index.add(scans[seen.scan].view(), seen.position(scans), id) }
+  odds = chance.Odds.new(scans, groups, tolerance)
+
+  var search = Search { scans, tolerance, odds, marks, starts, index }
+  var runs = List<Dirt>(), put_off = List<Sighting>()
+  for first in marks {
+    invariant search.scans == scans and search.tolerance == tolerance
+    invariant every run in runs { is_run(run, scans, tolerance) and spans_strips(run, scans) }
+    invariant every seen in put_off { is_real(seen, scans) }
+
+    run = search.run_from(first) else continue
+    if search.is_false_start(run) {
+      put_off.push(first)
+    } else {
+      search.blamed.extend(run.sightings())
+      runs.push(run)
+    }
+  }
+
+  // Those get what's left, since they may be older dirt.
+  for first in put_off {
+    invariant search.scans == scans and search.tolerance == tolerance
+    invariant every run in runs { is_run(run, scans, tolerance) and spans_strips(run, scans) }
+
+    run = search.run_from(first) else continue
+    search.blamed.extend(run.sightings())
+    runs.push(run)
+  }
+
+  var found = List<Dirt>()
+  for run in runs {
+    invariant search.scans == scans and search.tolerance == tolerance
+    invariant every each in found { is_run(each, scans, tolerance) and spans_strips(each, scans) }
+
+    whole = search.with_rescans(run)
+    search.blamed.extend(whole.later)
+    found.push(whole)
+  }
+
+  found
+}
+
+// The run that starts with a mark, if it's convincing.
+fn Search.run_from(self, first: Sighting) -> Dirt? {
+  claim if result is some(run) and is_real(first, @scans) {
+    is_run(run, @scans, @tolerance) and spans_strips(run, @scans)
+  }
+
+  if @blamed.has(first) { return none }
+  var run = Dirt { first, later: [] }
+  @follow(edit run)
+  while is_on_several_strips(run, @scans) and @is_old_mark(run.last(), run) { _ = run.later.pop() }
+  if not is_on_several_strips(run, @scans) or @is_old_mark(first, run) { return none }
+  if @is_convincing(run) { run } else { none }
+}
+
+// Follows a run on through the scans, until luck could have made its next mark.
+fn Search.follow(self, edit run: Dirt) {
+  claim if is_run(old run, @scans, @tolerance) { is_run(run, @scans, @tolerance) }
+  claim if spans_strips(old run, @scans) { spans_strips(run, @scans) }
+
+  while @next_mark(run, _ => true) is some(seen) {
+    if not @leads_on(run, run.last(), seen) and not @goes_on_in_first_scans(run, seen) { return }
+    run.later.push(seen)
+  }
+}
+
+// One loose mark may just stand in for dirt that the picture hides, so it takes two to end a run.
+fn Search.leads_on(self, run: Dirt, from: Sighting, to: Sighting) -> Bool {
+  is_lost = @odds.is_too_loose(run, to) and @odds.is_too_loose(run, from)
+  not is_lost and not @odds.could_bridge(run, from, to)
+}
+
+// Rescans can't break a run that the first scans around them would keep whole.
+fn Search.goes_on_in_first_scans(self, run: Dirt, next: Sighting) -> Bool {
+  if @odds.is_first_scan(run.last().scan) and @odds.is_first_scan(next.scan) { return false }
+  from = run.sightings().last_where(seen => @odds.is_first_scan(seen.scan)) else return false
+  to = @next_mark(run, at => @odds.is_first_scan(at)) else return false
+  @leads_on(run, from, to)
+}
+
+// A mark that was blamed in one scan of a negative is blamed in its rescans, after any gap, unless
+// another run has it.
+fn Search.with_rescans(self, take run: Dirt) -> Dirt {
+  claim if is_run(old run, @scans, @tolerance) { is_run(result, @scans, @tolerance) }
+  claim if spans_strips(old run, @scans) { spans_strips(result, @scans) }
+
+  loop {
+    takes = Set.of(run.sightings().flat_map(seen => copy @odds.takes_of(seen.scan)))
+    seen = @next_mark(run, at => takes.has(at)) else return run
+    run.later.push(seen)
+    @follow(edit run)
+  }
+}
+
+// The nearest mark that can join a run, in the next of the wanted scans that has one.
+fn Search.next_mark(self, run: Dirt, is_wanted: fn(Size) -> Bool) -> Sighting? {
+  claim if result is some(seen) {
+    is_real(seen, @scans) and can_join(run, seen, @scans, @tolerance)
+  }
+
+  cells = @cells_near(run.first)
+  var at = run.last().scan
+  loop {
+    at = @marks[try cells.filter_map(ids => @since(ids, at + 1).first()).min()].scan
+    if not is_wanted(at) { continue }
+
+    var nearest: Sighting? = none, reach = 2 * Int(@tolerance) + 1
+    for ids in cells {
+      for id in @since(ids, at) {
+        seen = @marks[id]
+        if seen.scan > at { break }
+        distance = seen.distance(run.first, @scans)
+        if distance < reach and @is_free_for(run, seen) { (nearest, reach) = (seen, distance) }
+      }
+    }
+
+    if nearest is not none { return nearest }
+  }
+}
+
+// The part of a cell that's in one scan or later.
+fn Search.since(self, ids: [Size], at: Size) -> [Size] {
+  start = @starts[at]
+  ids[ids.partition_point(id => id < start)..]
+}
+
+fn Search.is_free_for(self, run: Dirt, seen: Sighting) -> Bool {
+  not @blamed.has(seen)
+    and can_join(run, seen, @scans, @tolerance)
+    and not @odds.is_other_dirt(seen, run.first)
+}
+
+// A run's loosest marks may be the film's own, so it's enough if its closer ones are convincing.
+fn Search.is_convincing(self, run: Dirt) -> Bool {
+  witnesses = @odds.witnesses(run).filter(seen => not @is_second_chance(seen, run))
+  first = witnesses.first() else return false
+  var core = Dirt { first, later: witnesses[1..] }, reach = 2 * Int(@tolerance)
+  while is_on_several_strips(core, @scans) {
+    if not @odds.could_explain(core) { return true }
+    farthest = core.later.map(seen => seen.distance(first, @scans)).max() else 0
+    if farthest == 0 { break }
+    while reach >= farthest { reach /= 2 }
+    core.later.retain(seen => seen.distance(first, @scans) <= reach)
+  }
+
+  false
+}
+
+// A rescan is no new evidence if its negative had such a mark during the run, or just before it.
+fn Search.is_second_chance(self, seen: Sighting, run: Dirt) -> Bool {
+  @forerunners(seen, run).any(earlier => {
+    earlier.scan >= run.first.scan or not @odds.could_bridge(run, earlier, run.first)
+  })
+}
+
+// Whether a rescan's mark is one that the negative had before the dirt came. That's only asked at
+// the ends of a run, since between them the dirt is there in any case.
+fn Search.is_old_mark(self, seen: Sighting, run: Dirt) -> Bool {
+  forerunners = @forerunners(seen, run)
+  from_film = forerunners.map(earlier => @difference(seen, earlier)).min() else return false
+  from_film == 0 or run.sightings().all(other => {
+    @scans[other.scan].entry.strip == @scans[seen.scan].entry.strip
+      or from_film < @difference(seen, other)
+  })
+}
+
+// The marks that match a sighting in its negative's earlier scans, apart from those in the run.
+fn Search.forerunners(self, seen: Sighting, run: Dirt) -> List<Sighting> {
+  var found = List<Sighting>()
+  for at in @odds.takes_of(seen.scan) {
+    if at >= seen.scan or run.is_in(at) { continue }
+    for mark in @scans[at].marks {
+      earlier = Sighting { scan: at, mark }
+      if @matches(earlier, seen) { found.push(earlier) }
+    }
+  }
+
+  found
+}
+
+// The distance is tested first, since it's much the quickest way to rule a mark out.
+fn Search.matches(self, first: Sighting, seen: Sighting) -> Bool {
+  seen.distance(first, @scans) <= 2 * Int(@tolerance)
+    and can_join(Dirt { first, later: [] }, seen, @scans, @tolerance)
+}
+
+// One of the film's own marks can start a convincing run, with part of the dirt that follows it.
+// That dirt's own run starts at one of the next few marks, or in the gap before one.
+fn Search.is_false_start(self, run: Dirt) -> Bool {
+  var previous = run.first, strips = Set.of([@scans[run.first.scan].entry.strip])
+  for seen in run.later {
+    if strips.add(@scans[seen.scan].entry.strip) or previous == run.first {
+      for start in @leading_to(seen, previous.scan + 1) + [seen] {
+        rest = @run_from(start) else continue
+        if @gives_way(run, rest, @odds.has_gap(previous, start)) { return true }
+      }
+    }
+
+    if strips.size > longest_false_start { break }
+    previous = seen
+  }
+
+  false
+}
+
+// The marks that a sighting could follow, from one scan on.
+fn Search.leading_to(self, seen: Sighting, at: Size) -> List<Sighting> {
+  var found = List<Sighting>()
+  for ids in @cells_near(seen) {
+    for id in @since(ids, at) {
+      first = @marks[id]
+      if first.scan >= seen.scan { break }
+      if @matches(first, seen) { found.push(first) }
+    }
+  }
+
+  found
+}
+
+// Whether a run should leave its marks to `rest`, which starts later.
+fn Search.gives_way(self, run: Dirt, rest: Dirt, is_after_gap: Bool) -> Bool {
+  shown = Set.of(run.sightings().map(seen => seen.scan))
+  missed = rest.sightings().first_where(seen => not shown.has(seen.scan)) else return false
+  if is_after_gap { return true }
+
+  // With no gap it may all be dirt that creeps, which loses nothing if it goes on as a new piece.
+  if missed.scan > run.last().scan and @run_from(missed) is not none { return false }
+  (size, rest_size) = (run.later.size + 1, rest.later.size + 1)
+  is_settled = rest_size >= fewest_settled
+    or (rest_size >= size and @odds.has_lookalikes(run.sightings() + rest.sightings()))
+  is_settled and (rest_size > size or @spread(rest) < @spread(run))
+}
+
+fn Search.spread(self, run: Dirt) -> Int { run.later.sum(seen => @difference(seen, run.first)) }
+
+// How much two marks differ in place and size, as a sum of squares.
+fn Search.difference(self, a: Sighting, b: Sighting) -> Int {
+  (one, other) = (a.mark.look(), b.mark.look())
+  a.distance(b, @scans).pow(2)
+    + (one.width - other.width).pow(2)
+    + (one.height - other.height).pow(2)
+}
+
+fn Search.cells_near(self, seen: Sighting) -> List<[Size]> {
+  @index.cells_near(@scans[seen.scan].view(), seen.position(@scans))
+}
