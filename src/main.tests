@@ -969,6 +969,67 @@ test "a rescan that's the first to show the dirt isn't kept, and dates it" with 
   })
 }
 
+// Ten strips, on which many scratches are within the tolerance of another.
+fn scratched_film() -> List<Lined> {
+  [
+    lined("A", 1, [26, 104, 225]),
+    lined("B", 1, [46, 135, 186]),
+    lined("C", 1, [12, 186, 214]),
+    lined("D", 1, [27, 49, 154]),
+    lined("E", 1, [78, 146, 193]),
+    lined("F", 1, [37, 139, 154]),
+    lined("G", 2, [55, 79, 101]),
+    lined("H", 2, [93, 164, 193]),
+    lined("I", 2, [16, 108, 214]),
+    lined("J", 2, [132, 163, 179]),
+  ]
+}
+
+test "scratched film isn't blamed on a clean scanner" with scenarios {
+  with_lined_scans(scratched_film(), () => {
+    expect run_command("batch") == CommandResult {
+      stdout: """
+        Checked 10 scans of 10 negatives on 10 strips. Nothing to rescan.
+
+        Not judged
+          30 marks can't be traced to the scanner, and may be on the film or part of a picture.
+
+        """,
+    }
+  })
+}
+
+test "the scanner's line is all that's blamed on scratched film" with scenarios {
+  var plans = scratched_film()
+  for at in 6..10 { plans[at].rows.push(120) }
+  with_lined_scans(plans, () => {
+    expect run_command("batch") == CommandResult {
+      stdout: """
+        Checked 10 scans of 10 negatives on 10 strips. Rescan 4.
+
+        Worth rescanning
+          Strip G, frame 1 (g.pgm)
+            scanner dirt #1
+          Strip H, frame 1 (h.pgm)
+            scanner dirt #1
+          Strip I, frame 1 (i.pgm)
+            scanner dirt #1
+          Strip J, frame 1 (j.pgm)
+            scanner dirt #1
+
+        Dirt on the scanner
+          #1 in slot 1: a light horizontal line at y 120, on strips G, H, I, J
+            first appeared in session 2 (g.pgm), not seen in session 1 (f.pgm)
+            still there in session 2 (j.pgm), so clean it before you rescan
+
+        Not judged
+          30 marks can't be traced to the scanner, and may be on the film or part of a picture.
+
+        """,
+    }
+  })
+}
+
 const saved_header = "strip,frame,slot,file,reasons\n"
 
 const old_list =
