@@ -899,3 +899,37 @@ test "two old specks in one scan don't share out the dirt that lands between the
   for at in 6..10 { scans[at].marks.push(speck(8 + at % 2, 8)) }
   expect blamed(scans) == [[6, 7, 8, 9]]
 }
+
+// Ten strips with scratches at least 10 rows apart. The `dirty` ones also have a line at `y`.
+fn ten_scratched_strips(seed: Int, scratches: Size, y: Size, dirty: [Int]) -> List<Scan> {
+  var rng = random.new(seed), plans = List<(Int, List<Size>)>()
+  for strip in 0..10 {
+    var rows: List<Size> = if dirty.has(strip) { [y] } else { [] }
+    while rows.size < scratches + Int(dirty.has(strip)) {
+      row = rng.between(12, 227)
+      if rows.all(other => (other - row).abs() >= 10) { rows.push(row) }
+    }
+
+    plans.push((strip, rows))
+  }
+
+  lined(plans)
+}
+
+test "scratched film has false dirt in at most one batch in four" {
+  scratches = each(3, 4, 5)
+  batches = List.filled_by(100, seed => ten_scratched_strips(seed, scratches, 0, []))
+  expect batches.count(scans => not blamed(scans).is_empty()) <= 25
+}
+
+test "a line on four strips running is found in nine scratched batches of ten" {
+  scratches = each(3, 4, 5)
+  var found = 0
+  for seed in 0..100 {
+    (y, dirty) = (15 + 2 * seed, List.filled_by(4, at => seed % 7 + at))
+    pieces = find(ten_scratched_strips(seed, scratches, y, dirty), 3)
+    found += Int(pieces.any(piece => dirty.all(at => piece.mark_in(at) == row_line(y))))
+  }
+
+  expect found >= 90
+}
