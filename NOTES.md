@@ -47,11 +47,11 @@ Levels are on a scale of 0 to 255, whatever the scan's depth.
 - A speck that touches the picture's edge, or lies along a line of its own shade, isn't counted.
 - A line stands out by at least 3 levels along two fifths of the picture, and slopes by at most 1 in 50. It's at most 4 pixels thick, or a 300th of the picture if that's more. One within that thickness and 2 more pixels of the picture's edge isn't found, and two of one shade hide each other if they're from that thickness to 2 more pixels apart.
 - Marks are one piece of dirt only if they have the same shade, and about the same size. Size and place are compared with the piece's first mark, so dirt that creeps past the tolerance starts a new piece, and seems to have gone until two strips show it there. Of two marks in a scan that could be one piece, the nearer is.
-- A recurrence isn't blamed on the scanner if its strips' other marks would make one like it by luck in one batch of twenty. So heavily speckled film can need three strips or more. Those other marks are the ones on a single strip, and the ones that recur in under a quarter of the slot's first scans from their first sighting to their last. They count only if they're in over half as many of the strip's frames as the recurrence is. A strip with none is given the share of the slot's strips that have any.
+- A recurrence isn't blamed on the scanner if its strips' other marks would make one like it by luck in one batch of twenty, or of forty if it's on three strips, of eighty on four, and so on. So heavily speckled or scratched film can need three strips or more. Those other marks are the ones on a single strip, the ones that recur in under a quarter of the slot's first scans from their first sighting to their last, and the ones whose own recurrence is put down to luck. They count only if they're in over half as many of the strip's frames as the recurrence is. A strip with none is given the share of the slot's strips that have any.
 - A placed scan that doesn't cover a recurrence doesn't count as lacking it: not in those odds, not in that quarter, and not in a gap. It only counts as the next rule says.
 - A sighting in a placed scan that has no more than the tolerance to spare is weighed as the pick of all the strips whose pictures reach that spot, whenever they were scanned. So on speckled film, dirt at the very edge takes more strips to be found. If it's in under a quarter of the first scans that reach it, it counts among the film's own marks when other recurrences are weighed.
-- Each recurrence is weighed by itself, so a heavily speckled batch can still have a false piece of dirt. That's an accepted limit on rule 4, at the rate that README.md gives, since longer odds would miss more real dirt.
-- A recurrence is split where four or more strips in a row lack it, if luck would bridge that gap one time in twenty. Each part is then weighed, and dated, by itself, and measured from its own first mark. It's also split at two marks running that are so far off that their strips would likely have one as near to any spot.
+- Each recurrence is weighed by itself, so a speckled or scratched batch can still have a false piece of dirt. That's an accepted limit on rule 4, at the rate that README.md gives, since longer odds would miss more real dirt.
+- A recurrence is split where four or more strips in a row lack it, if luck would bridge that gap one time in twenty. Each part is then weighed, and dated, by itself, and measured from its own first mark. It's also split at two marks running that are so far off that their strips would have one as near to half of all spots.
 - Any mark can be the first of a piece of dirt. It's enough if the marks nearest to it are convincing, and the looser ones within the tolerance are then counted too, so a strip's own mark can be blamed along with the dirt.
 - A mark on one of a piece's first three strips is left out if the rest reach more scans without it, and a scan after it lacks the mark. With no such gap, the rest must also be longer or steadier, and be on four scans, or on as many as before if the film has look-alikes.
 - A mark that's blamed in one scan of a negative is blamed in its later scans too, after any gap.

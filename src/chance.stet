@@ -20,6 +20,10 @@ import ./scan { Scan, Sighting, View }
 // A recurrence is put down to luck if luck would make this many like it in its slot.
 const expected_by_luck = 0.05
 
+// A longer run has more ways to seem convincing, by its length, its gaps and its scatter. So that
+// they don't add up, each strip after the second makes luck this many times as likely.
+const ways_to_go_on = 2.0
+
 // Dirt stays put, so marks are a fluke if fewer than one in this many scans between them show them.
 const rarest_dirt = 4
 
@@ -60,18 +64,28 @@ pub fn Odds.new(scans: [Scan], groups: [Dirt], tolerance: u16) -> Odds {
     odds.tallies.get_or_insert(scan.view(), []).grow_to(odds.rounds[at] + 1, Tally {})
   }
 
-  // Among hundreds of strips, most specks coincide with another. The film would seem clean if those
-  // weren't counted too. Only first scans count, so that rescans don't change the answer.
+  // Among hundreds of strips, most specks coincide with another, and so do most scratches among
+  // ten. The film would seem clean if those weren't counted too. Only first scans count, so that
+  // rescans don't change the answer.
+  var open = List<Size>()
   for id, group in groups {
     for seen in group.sightings() { odds.homes[seen] = id }
     if not odds.is_shared(group, 0) {
       odds.count_strays(id)
     } else if odds.is_fluke(odds.shown(group, 0), group.first) {
       odds.count_coincidence(id)
+    } else {
+      open.push(id)
     }
   }
 
-  odds
+  // Each coincidence that's counted makes the others likelier.
+  loop {
+    explained = open.filter(id => odds.could_explain_in(0, groups[id]))
+    if explained.is_empty() { return odds }
+    for id in explained { odds.count_coincidence(id) }
+    open.retain(id => not odds.coincidences.has(id))
+  }
 }
 
 fn Odds.count_coincidence(edit self, id: Size) {
@@ -236,7 +250,7 @@ pub fn Odds.has_gap(self, from: Sighting, to: Sighting) -> Bool {
 pub fn Odds.is_too_loose(self, run: Dirt, seen: Sighting) -> Bool {
   (scan, look) = (@scans[seen.scan], run.first.mark.look())
   others = @tallies[scan.view()][0].count(scan.entry.strip, stray => stray.look.is_like(look)) - 1
-  F64(others) >= positions(scan, look.shape, seen.distance(run.first, @scans))
+  ways_to_go_on * F64(others) >= positions(scan, look.shape, seen.distance(run.first, @scans))
 }
 
 // Whether enough strips went by between two sightings for one of them to be a coincidence. A
@@ -348,6 +362,7 @@ fn Odds.could_explain_in(self, round: Size, run: Dirt) -> Bool {
     (choices, orders) = if @covers(witness, spot) { covering.draw() } else { edge.draw() }
     places = if done == 0 { 1.0 } else { positions(@scans[witness], look.shape, scatter) }
     expected *= rivals * choices / orders / places
+    if done >= 2 { expected *= ways_to_go_on }
   }
 
   expected >= expected_by_luck
