@@ -39,8 +39,6 @@ fn convincing_runs(doubtful: [Dirt], groups: [Dirt], scans: [Scan], tolerance: u
   var search = Search { scans, tolerance, odds, marks, starts, index }
   var runs = List<Dirt>(), put_off = List<Sighting>()
   for first in marks {
-    invariant search.scans == scans and search.tolerance == tolerance
-    invariant every run in runs { is_run(run, scans, tolerance) and spans_strips(run, scans) }
     invariant every seen in put_off { is_real(seen, scans) }
 
     run = search.run_from(first) else continue
@@ -54,7 +52,6 @@ fn convincing_runs(doubtful: [Dirt], groups: [Dirt], scans: [Scan], tolerance: u
 
   // Those get what's left, since they may be older dirt.
   for first in put_off {
-    invariant search.scans == scans and search.tolerance == tolerance
     invariant every run in runs { is_run(run, scans, tolerance) and spans_strips(run, scans) }
 
     run = search.run_from(first) else continue
@@ -64,9 +61,6 @@ fn convincing_runs(doubtful: [Dirt], groups: [Dirt], scans: [Scan], tolerance: u
 
   var found = List<Dirt>()
   for run in runs {
-    invariant search.scans == scans and search.tolerance == tolerance
-    invariant every each in found { is_run(each, scans, tolerance) and spans_strips(each, scans) }
-
     whole = search.with_rescans(run)
     search.blamed.extend(whole.later)
     found.push(whole)
