@@ -1,5 +1,7 @@
 # Reviews
 
+Bugs 1, 5, 6 and 7 have been fixed since, and so has the gap in `--save`. README.md gives the rest as limits.
+
 ## 2027-01-09, of 0f8e954
 
 **Tried,** all through the built program: `--save` by links, odd paths, devices and eight runs at once; odd names, sessions and separators in scans.csv; scans cut short or rewritten during a run; borders, the limit on clipping and the tolerance at their edges; rescans among first scans; grain and speckled film. About 50,000 random small batches gave no panic. 3,000 scans took at most 17 s, and one of 33 megapixels at most 10 s. I found no bug in saving, or in the counts for a given border.
