@@ -1,8 +1,8 @@
 # Notes
 
 ## Open questions about the spec
-Rule 18 says "never", but in three cases the scans don't show whether a mark is the film's or the scanner's. Each keeps the answer that it had.
-- Is a mark on the very strip before some dirt an old one, or has the dirt crept? Lines at y 100, 103 and 106 on three strips running could be either. It's taken for creep unless the dirt is steadier without that mark, so the third scan isn't listed.
+Rule 18 says "never", but in three cases the scans don't show whether a mark is the film's or the scanner's.
+- Is a mark on the very strip before some dirt an old one, or has the dirt crept? Lines at y 100, 103 and 106 on three strips running could be either. It's taken for creep unless the dirt is steadier without that mark, so here the third scan isn't listed.
 - Does a rescan show dirt that lies exactly on its negative's own mark? It's taken to if scans before and after it show the dirt. If it's the first or the last, the mark is taken for the film's, by rule 4.
 - Does rule 18 reach to finding marks? A scratch within 6 pixels of the scanner's line in the same scan can still keep the line from being found there. That's taken for one of the reviews' gaps, which the ticket leaves.
 
@@ -55,7 +55,7 @@ Levels are on a scale of 0 to 255, whatever the scan's depth.
 - Any mark can be the first of a piece of dirt. It's enough if the marks nearest to it are convincing, and the looser ones within the tolerance are then counted too, so a strip's own mark can be blamed along with the dirt.
 - A mark on one of a piece's first three strips is left out if the rest reach more scans without it, and a scan after it lacks the mark. With no such gap, the rest must also be longer or steadier, and be on four scans, or on as many as before if the film has look-alikes.
 - A mark that's blamed in one scan of a negative is blamed in its later scans too, after any gap.
-- Those odds are first weighed on each negative's first scan in the slot, so a rescan can't take back what those show. Second scans are only added for a mark that it takes one of them to show, and so on. They aren't added if the first had a mark near that spot during the recurrence, or shortly before it. Nothing is put down to luck if every mark like it in the slot is on two strips, with no other of its shape within twice the tolerance.
+- The odds on a recurrence are first weighed on each negative's first scan in the slot, so a rescan can't take back what those show. Second scans are only added for a mark that it takes one of them to show, and so on. They aren't added if the first had a mark near that spot during the recurrence, or shortly before it. Nothing is put down to luck if every mark like it in the slot is on two strips, with no other of its shape within twice the tolerance.
 - A scratch can move across the film by a fiftieth of the scan from frame to frame. It counts in a negative only if every scan of that negative shows it.
 - A scratch along a whole roll, such as a camera makes, is at one position on several strips, so it's blamed on the scanner. If it's still there after cleaning, it's on the film.
 - A line from the scanner that only one strip has met is called a scratch, until another strip shows it or a rescan lacks it.
