@@ -969,6 +969,194 @@ test "a rescan that's the first to show the dirt isn't kept, and dates it" with 
   })
 }
 
+// Strips A, B, C and so on, each from its session and the rows of its lines.
+fn lettered(plans: [(Int, List<Size>)]) -> List<Lined> {
+  List.filled_by(plans.size, at => lined("{Char(u8('A' + at))}", plans[at].0, plans[at].1))
+}
+
+// The report's lines on the negatives to rescan, if each is a lettered strip with dirt #1.
+fn listed(strips: Str) -> Text {
+  strips.words()
+    .map(strip => "  Strip {strip}, frame 1 ({strip.lower_ascii()}.pgm)\n    scanner dirt #1")
+    .join("\n")
+}
+
+const one_not_judged = "Not judged\n  1 mark can't be traced to the scanner, and may be on the film or part of a picture."
+
+test "a later scratch doesn't get the dirt's first scan left off" with scenarios {
+  dirty: List<(Int, List<Size>)> = [(1, [100]), (2, [101]), (2, [102]), (2, [102]), (2, [102])]
+  with_lined_scans(lettered(dirty + [(3, []), (3, []), (3, []), (4, [105])]), () => {
+    expect run_command("batch") == CommandResult {
+      stdout: """
+        Checked 9 scans of 9 negatives on 9 strips. Rescan 5.
+
+        Worth rescanning
+        {listed("A B C D E")}
+
+        Dirt on the scanner
+          #1 in slot 1: a light horizontal line at y 100, on strips A, B, C, D, E
+            first appeared in session 1 (a.pgm), the slot's first scan of that size
+            not seen after session 2 (e.pgm)
+
+        {one_not_judged}
+
+        """,
+    }
+  })
+}
+
+test "a later scratch isn't listed in place of the dirt's first scan" with scenarios {
+  plans = lettered([(1, [100]), (2, [102]), (2, [101]), (2, [102]), (3, []), (4, [104])])
+  with_lined_scans(plans, () => {
+    expect run_command("batch") == CommandResult {
+      stdout: """
+        Checked 6 scans of 6 negatives on 6 strips. Rescan 4.
+
+        Worth rescanning
+        {listed("A B C D")}
+
+        Dirt on the scanner
+          #1 in slot 1: a light horizontal line at y 100, on strips A, B, C, D
+            first appeared in session 1 (a.pgm), the slot's first scan of that size
+            not seen after session 2 (d.pgm)
+
+        {one_not_judged}
+
+        """,
+    }
+  })
+}
+
+test "a later scratch doesn't get a dirty rescan kept" with scenarios {
+  cut_off = Lined { ..lined("A", 1, []), file: "old.pgm", has_glare: true }
+  dirty: List<(Int, List<Size>)> = [(2, [100]), (3, [101]), (3, [102]), (3, [102]), (3, [102])]
+  with_lined_scans([cut_off] + lettered(dirty + [(4, []), (5, [105])]), () => {
+    expect run_command("batch") == CommandResult {
+      stdout: """
+        Checked 8 scans of 7 negatives on 7 strips. Rescan 5.
+
+        Worth rescanning
+        {listed("A B C D E")}
+
+        Dirt on the scanner
+          #1 in slot 1: a light horizontal line at y 100, on strips A, B, C, D, E
+            first appeared in session 2 (a.pgm), not seen in session 1 (old.pgm)
+            not seen after session 3 (e.pgm)
+
+        {one_not_judged}
+
+        """,
+    }
+  })
+}
+
+test "a later speck doesn't split the dirt in two" with scenarios {
+  dirty = [(31, 19), (30, 19), (31, 21), (31, 21), (30, 21), (31, 21), (31, 21)]
+  specks: List<List<(Area, u16)>> =
+    dirty.map(((x, y)) => [dust_at(x, y)]) + [[], [], [dust_at(31, 24)]]
+  plans = lettered([1, 1, 2, 2, 2, 2, 2, 3, 3, 4].map(session => (session, [])))
+  with_lined_scans(plans, () => {
+    for at, plan in plans {
+      write_file("batch/{plan.file}", pgm(small_photo(60, at, specks[at], height: 40)))
+    }
+
+    expect run_command("batch") == CommandResult {
+      stdout: """
+        Checked 10 scans of 10 negatives on 10 strips. Rescan 7.
+
+        Worth rescanning
+        {listed("A B C D E F G")}
+
+        Dirt on the scanner
+          #1 in slot 1: a light speck of 3 x 3 pixels at x 31, y 19, on strips A, B, C, D, E, F, G
+            first appeared in session 1 (a.pgm), the slot's first scan of that size
+            not seen after session 2 (g.pgm)
+
+        {one_not_judged}
+
+        """,
+    }
+  })
+}
+
+test "a later scratch takes no placed scan out of the dirt" with scenarios {
+  list = """
+    a.pgm,A,1,1,1,50,200,2400
+    b.pgm,B,1,1,2,50,203,2400
+    c.pgm,C,1,1,2,50,198,2400
+    d.pgm,D,1,1,2,50,201,2400
+    e.pgm,E,1,1,3,50,200,2400
+    f.pgm,F,1,1,4,50,199,2400
+    """
+  plans = lettered([(1, [100]), (2, [99]), (2, [103]), (2, [101]), (3, []), (4, [105])])
+  with_lined_scans(plans, () => {
+    write_file("batch/scans.csv", glass_header + list)
+    expect run_command("batch") == CommandResult {
+      stdout: """
+        Checked 6 scans of 6 negatives on 6 strips. Rescan 4.
+
+        Worth rescanning
+        {listed("A")} (y 100)
+        {listed("B")} (y 99)
+        {listed("C")} (y 103)
+        {listed("D")} (y 101)
+
+        Dirt on the scanner
+          #1 in slot 1: a light horizontal line at y 300 on the glass at 2400 dpi, on strips A, B, C, D
+            first appeared in session 1 (a.pgm), the first scan that covers it
+            not seen after session 2 (d.pgm)
+
+        {one_not_judged}
+
+        """,
+    }
+  })
+}
+
+test "a scratch on the strip before is left out of dirt that's steadier without it" with scenarios {
+  with_lined_scans(lettered([(1, [97]), (2, [100]), (2, [100]), (2, [100]), (2, [101])]), () => {
+    expect run_command("batch") == CommandResult {
+      stdout: """
+        Checked 5 scans of 5 negatives on 5 strips. Rescan 4.
+
+        Worth rescanning
+        {listed("B C D E")}
+
+        Dirt on the scanner
+          #1 in slot 1: a light horizontal line at y 100, on strips B, C, D, E
+            first appeared in session 2 (b.pgm), not seen in session 1 (a.pgm)
+            still there in session 2 (e.pgm), so clean it before you rescan
+
+        {one_not_judged}
+
+        """,
+    }
+  })
+}
+
+test "an old scratch before a gap doesn't hide the dirt's last scan, after another" with scenarios {
+  plans = lettered([(1, [97]), (1, []), (2, [100]), (2, [100]), (2, [100]), (2, []), (3, [101])])
+  with_lined_scans(plans, () => {
+    expect run_command("batch") == CommandResult {
+      stdout: """
+        Checked 7 scans of 7 negatives on 7 strips. Rescan 4.
+
+        Worth rescanning
+        {listed("C D E G")}
+
+        Dirt on the scanner
+          #1 in slot 1: a light horizontal line at y 100, on strips C, D, E, G
+            first appeared in session 2 (c.pgm), not seen in session 1 (b.pgm)
+            may be hidden by the picture in f.pgm
+            still there in session 3 (g.pgm), so clean it before you rescan
+
+        {one_not_judged}
+
+        """,
+    }
+  })
+}
+
 // Ten strips, on which many scratches are within the tolerance of another.
 fn scratched_film() -> List<Lined> {
   [
