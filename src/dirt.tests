@@ -933,3 +933,88 @@ test "a line on four strips running is found in nine scratched batches of ten" {
 
   expect found >= 90
 }
+
+// Within the tolerance of x 12, y 12, where the dirt is first seen.
+type Close = Int where 9 <= it <= 15
+data Spot { x: Close, y: Close }
+type Spots = List<Spot> where 1 <= it.size <= 6
+type Gap = Int where 1 <= it <= 6
+
+// Dirt that shows in scans running, then some strips that lack it, and then a last strip.
+data Visit {
+  is_line: Bool,
+  is_first_a_rescan: Bool,
+  spots: Spots,          // where the dirt is after its first scan
+  hidden_before: Gap?,   // a scan that lacks it may come before any of those but the first
+  gap: Gap,              // how many strips lack it
+  gap_top: Close?,       // the scans may be placed, and the gap's crops then begin near the dirt
+  has_two_frames: Bool,  // whether the last strip has, so that a scratch can run through both
+}
+
+// Adds the dirt and the gap to some earlier scans. Returns the scans that show the dirt.
+fn Visit.add_to(self, edit scans: List<Scan>) -> List<Size> {
+  if @is_first_a_rescan { scans.insert(0, examined("first 1 left", [])) }
+  var dirty: List<Size> = [scans.size]
+  scans.push(examined("first 1 left", [mark_at(@is_line, 12, 12)]))
+  for at, spot in @spots {
+    if @hidden_before == at { scans.push(examined("hidden 1 left", [])) }
+    dirty.push(scans.size)
+    scans.push(examined("dirty{at} 1 left", [mark_at(@is_line, spot.x, spot.y)]))
+  }
+
+  scans = scans.map(scan => @on_glass(scan))
+  for at in 0..@gap {
+    // Of placed scans only the first covers the dirt, and it may have no room to spare.
+    label = "gap{at} 1 left"
+    scans.push(match @gap_top {
+      some(top) => cropped(label, area(0, if at == 0 { top - 7 } else { top }, 600, 380), [])
+      none => examined(label, [])
+    })
+  }
+
+  dirty
+}
+
+fn Visit.on_glass(self, scan: Scan) -> Scan {
+  if @gap_top is none { scan } else { placed(scan, 0, 0) }
+}
+
+fn Visit.last_strip(self, marks: [Mark]) -> List<Scan> {
+  List.filled_by(1 + Int(@has_two_frames), frame => @on_glass(examined("last {frame} left", marks)))
+}
+
+test "a lone mark after the dirt has gone joins it if it's near its first, and changes no more" (
+  visit: Visit,
+  x: Around,
+) {
+  var scans = List<Scan>()
+  dirty = visit.add_to(edit scans)
+  for y in 6..=18 {
+    last = visit.last_strip([mark_at(visit.is_line, x, y)])
+    is_near = 9 <= y <= 15 and (visit.is_line or 9 <= x <= 15)
+    joined: List<Size> = List.filled_by(if is_near { last.size } else { 0 }, at => scans.size + at)
+    expect blamed(scans + last) == [dirty + joined]
+  }
+}
+
+// Expects each piece of dirt that has gone to keep its scans running, if the last strip has a mark.
+fn Visit.check_lone_mark(self, scans: [Scan], mark: Mark) {
+  after = blamed(scans + @last_strip([mark]))
+  for dirt in find(scans + @last_strip([]), 3) {
+    has_gone = scans[scans.size - @gap].covers(dirt.first.mark, scans[dirt.first.scan], 3)
+    running =
+      dirt.sightings().map(seen => seen.scan).filter(at => dirt.is_in(at - 1) or dirt.is_in(at + 1))
+    expect not has_gone or after.any(piece => running.all(at => piece.has(at)))
+  }
+}
+
+test "nor does a lone mark take a scan out of dirt that has an old mark before it" (
+  visit: Visit,
+  old_mark: OldMark,
+  x: Around,
+) {
+  var scans = clean_strips(1 + old_mark.age % 3)
+  scans[0].marks.push(mark_at(visit.is_line, old_mark.x, old_mark.y))
+  _ = visit.add_to(edit scans)
+  for y in 6..=18 { visit.check_lone_mark(scans, mark_at(visit.is_line, x, y)) }
+}
