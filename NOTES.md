@@ -25,6 +25,7 @@ Rule 18 says "never", but in three cases the scans don't show whether a mark is 
 16. The report is the same with `--save` as without, and without it no file is written.
 17. One file is never counted as two scans.
 18. An old film mark where dirt later lands never hides that dirt in a scan.
+19. A lone film mark that comes after the dirt has gone never gets one of its unbroken run of scans left off, or makes its date later.
 
 ## Other rules
 Levels are on a scale of 0 to 255, whatever the scan's depth.
@@ -53,7 +54,9 @@ Levels are on a scale of 0 to 255, whatever the scan's depth.
 - Each recurrence is weighed by itself, so a speckled or scratched batch can still have a false piece of dirt. That's an accepted limit on rule 4, at the rate that README.md gives, since longer odds would miss more real dirt.
 - A recurrence is split where four or more strips in a row lack it, if luck would bridge that gap one time in twenty. Each part is then weighed, and dated, by itself, and measured from its own first mark. It's also split at two marks running that are so far off that their strips would have one as near to half of all spots.
 - Any mark can be the first of a piece of dirt. It's enough if the marks nearest to it are convincing, and the looser ones within the tolerance are then counted too, so a strip's own mark can be blamed along with the dirt.
-- A mark on one of a piece's first three strips is left out if the rest reach more scans without it, and a scan after it lacks the mark. With no such gap, the rest must also be longer or steadier, and be on four scans, or on as many as before if the film has look-alikes.
+- A mark on one of a piece's first three strips is left out if the rest reach more scans without it, and a scan after it lacks the mark. With no such gap, the rest must also be longer or steadier, and be on four scans, or on as many as before if the film has had look-alikes by then.
+- Once a piece has shown in scans running, and a scan that covers it lacks it, a lone mark never takes one of those scans out of the piece, even if the first could be an old mark. It's blamed with the piece only if it's within the tolerance of the piece's first. If that's so of two pieces, the older may get it.
+- Scans running are those of two negatives or more, with no scan between that covers the piece and lacks it. A later mark is lone unless it's in scans running on two strips, so a scratch through several frames of one strip is lone.
 - A mark that's blamed in one scan of a negative is blamed in its later scans too, after any gap.
 - The odds on a recurrence are first weighed on each negative's first scan in the slot, so a rescan can't take back what those show. Second scans are only added for a mark that it takes one of them to show, and so on. They aren't added if the first had a mark near that spot during the recurrence, or shortly before it. Nothing is put down to luck if every mark like it in the slot is on two strips, with no other of its shape within twice the tolerance.
 - A scratch can move across the film by a fiftieth of the scan from frame to frame. It counts in a negative only if every scan of that negative shows it.

@@ -203,12 +203,29 @@ fn Odds.strays_among(self, sightings: [Sighting], round: Size) -> Map<Text, Stra
   strays
 }
 
-// Whether the film has marks of its own that look like the first of these, apart from them.
-pub fn Odds.has_lookalikes(self, sightings: [Sighting]) -> Bool {
-  (scan, look) = (@scans[sightings[0].scan], sightings[0].mark.look())
-  (tally, own) = (@tallies[scan.view()][0], @strays_among(sightings, 0))
-  tally.rivals(scan.entry.strip, own, @strips[scan.view()].size, stray => stray.look.is_like(look))
-    > 0.0
+// Sightings that are in one group and on one strip count as one mark of the film's.
+fn Odds.film_mark(self, seen: Sighting) -> (Size, Text) {
+  (@homes[seen], @scans[seen.scan].entry.strip)
+}
+
+// Whether the film has had marks of its own that look like the first of these, apart from them, by
+// the scan that has `end`.
+pub fn Odds.has_had_lookalikes(self, sightings: [Sighting], end: Sighting) -> Bool {
+  (look, own) = (sightings[0].mark.look(), Set.of(sightings.map(seen => @film_mark(seen))))
+  @scans_beside(end)[..@places[end.scan] + 1].any(at => {
+    @is_first_scan(at) and @scans[at].marks.any(mark => {
+      seen = Sighting { scan: at, mark }
+      mark.look().is_like(look) and @was_stray(seen, end.scan) and not own.has(@film_mark(seen))
+    })
+  })
+}
+
+// Whether a mark recurs only by luck, or was on no other strip's first scan by the scan `end`.
+fn Odds.was_stray(self, seen: Sighting, end: Size) -> Bool {
+  (id, strip) = @film_mark(seen)
+  @coincidences.has(id) or @groups[id].sightings().all(other => {
+    other.scan > end or not @is_first_scan(other.scan) or @scans[other.scan].entry.strip == strip
+  })
 }
 
 // Whether a mark belongs to dirt that has been seen side by side with another mark's.
@@ -243,6 +260,11 @@ fn Odds.is_fluke(self, shown: [Sighting], spot: Sighting) -> Bool {
 pub fn Odds.has_gap(self, from: Sighting, to: Sighting) -> Bool {
   @scans_from(from, to)
     .any(at => from.scan < at < to.scan and @covers(at, from) and @covers(at, to))
+}
+
+// Whether a scan between two sightings covers a spot.
+pub fn Odds.is_covered_between(self, from: Sighting, to: Sighting, spot: Sighting) -> Bool {
+  @scans_from(from, to).any(at => from.scan < at < to.scan and @covers(at, spot))
 }
 
 // Whether a sighting is so far from a run's first that it's no evidence, since its strip is likely

@@ -1,5 +1,5 @@
 // Decides which marks are the scanner's.
-part dirt_runs, dirt_terms, proofs/dirt
+part dirt_runs, dirt_stretches, dirt_terms, proofs/dirt
 
 import ./chance
 import ./mark { Look, Mark, Position }

@@ -1018,3 +1018,60 @@ test "nor does a lone mark take a scan out of dirt that has an old mark before i
   _ = visit.add_to(edit scans)
   for y in 6..=18 { visit.check_lone_mark(scans, mark_at(visit.is_line, x, y)) }
 }
+
+// Strips that each have a line in one of these rows, or none if it's 0.
+fn with_gaps(rows: [Size]) -> List<Scan> {
+  lined(List.filled_by(rows.size, at => (at, [rows[at]].filter(y => y > 0))))
+}
+
+fn blamed_with_gaps(rows: [Size]) -> List<List<Size>> { blamed(with_gaps(rows)) }
+
+test "a lone mark takes no scan out of the dirt, even if the first could be an old mark" {
+  expect blamed_with_gaps([97, 100, 100, 100, 0, 101]) == [[0, 1, 2, 3]]
+  expect blamed_with_gaps([97, 100, 100, 100, 0, 101, 0, 106]) == [[0, 1, 2, 3]]
+  expect blamed_with_gaps([100, 100, 0, 102, 102, 102, 0, 105]) == [[0, 1, 3, 4, 5]]
+  expect blamed_with_gaps([100, 101, 102, 102, 102, 0, 105, 0, 102, 102]) == [[0, 1, 2, 3, 4, 8, 9]]
+  expect blamed_with_gaps([100, 0, 97, 100, 103, 0, 96]) == [[0, 2, 3, 4]]
+}
+
+test "two strips running aren't a lone mark, so an old mark still gives way for them" {
+  expect blamed_with_gaps([97, 100, 100, 100, 0, 100, 101]) == [[1, 2, 3, 5, 6]]
+  expect blamed_with_gaps([97, 100, 100, 100, 101, 100]) == [[1, 2, 3, 4, 5]]
+}
+
+test "a lone mark doesn't change whether dirt has crept, near it or far off" {
+  y = each(95, 101, 107, 200)
+  expect blamed_with_gaps([100, 103, 104, 0, y])[0][..2] == [0, 1]
+  expect blamed_with_gaps([97, 100, 100, 100, 101, 0, y])
+    .any(piece => piece.starts_with([1, 2, 3, 4]))
+}
+
+test "nor does it by matching an old mark, which was all that the film had like the dirt" {
+  expect blamed_with_gaps([105, 0, 97, 100, 101, 0, each(0, 106)]).has([3, 4])
+}
+
+test "a lone mark takes no scan out of the earlier of two pieces" {
+  expect blamed_with_gaps([100, 102, 0, 104, 104, 0, 101]) == [[0, 1, 6], [3, 4]]
+  expect blamed_with_gaps([100, 102, 0, 102, 0, 105, 105]) == [[0, 1, 3], [5, 6]]
+  expect blamed_with_gaps([100, 99, 98, 0, 102, 102, 0, 97, 0, 105, 105, 105])[0][..3] == [0, 1, 2]
+}
+
+test "a lone mark doesn't get an old scratch blamed in place of the dirt" {
+  scratched = List.filled_by(3, at => examined("old {at} left", [row_line(97)]))
+  scans = scratched + with_gaps([0, 101, 101, 101, 0, 100])
+  expect blamed(scans) == [[4, 5, 6, 8]]
+}
+
+test "a placed scan that doesn't cover the dirt doesn't make its next mark a lone one" {
+  top = each(93, 99)
+  var scans = with_gaps([97, 100, 100, 100, 101]).map(scan => placed(scan, 0, 0))
+  scans.insert(4, cropped("gap 1 left", area(0, top, 600, 200), []))
+  expect blamed(scans) == if top == 93 { [[0, 1, 2, 3]] } else { [[1, 2, 3, 5]] }
+}
+
+test "a placed scan shows that the dirt has gone if it covers just its first mark" {
+  scans = with_gaps([103, 102, 103, 101, 103, 0, 102, 101, 99]).map(scan => placed(scan, 0, 0))
+  gap = cropped("gap 1 left", area(0, 98, 600, 200), [])
+  last = [1, 2].map(frame => placed(examined("last {frame} left", [row_line(102)]), 0, 0))
+  expect blamed(scans + [gap] + last) == [[1, 2, 3, 4, 6, 7, 8, 10, 11]]
+}

@@ -38,15 +38,19 @@ fn convincing_runs(doubtful: [Dirt], groups: [Dirt], scans: [Scan], tolerance: u
 
   var search = Search { scans, tolerance, odds, marks, starts, index }
   var runs = List<Dirt>(), put_off = List<Sighting>()
+  var held = Set<Sighting>()  // the marks in scans running of the runs that were put off
   for first in marks {
     invariant every seen in put_off { is_real(seen, scans) }
 
     run = search.run_from(first) else continue
-    if search.is_false_start(run) {
-      put_off.push(first)
+    is_held = held.has(first) and search.running_marks(run).is_empty()
+    kept = if is_held { none } else { search.from_true_start(run) }
+    if kept?.first != first { put_off.push(first) }
+    if kept is some(piece) {
+      search.blamed.extend(piece.sightings())
+      runs.push(piece)
     } else {
-      search.blamed.extend(run.sightings())
-      runs.push(run)
+      held.extend(search.running_marks(run))
     }
   }
 
@@ -214,6 +218,27 @@ fn Search.matches(self, first: Sighting, seen: Sighting) -> Bool {
     and can_join(Dirt { first, later: [] }, seen, @scans, @tolerance)
 }
 
+// A run, unless it's a false start. Marks from before its scans running may be old ones, so they're
+// left out if the rest reach more scans without them, and lose none of those.
+fn Search.from_true_start(self, run: Dirt) -> Dirt? {
+  claim if result is some(rest) and is_run(run, @scans, @tolerance) and spans_strips(run, @scans) {
+    is_run(rest, @scans, @tolerance) and spans_strips(rest, @scans)
+  }
+
+  if @is_false_start(run) { return none }
+  running = @running_marks(run)
+  for start in run.later.first_items(longest_false_start) {
+    if running.is_empty() or start.scan > running[0].scan { break }
+    rest = @run_from(start) else continue
+    if rest.sightings().any(seen => not run.is_in(seen.scan))
+        and running.all(seen => rest.is_in(seen.scan)) {
+      return @from_true_start(rest)
+    }
+  }
+
+  run
+}
+
 // One of the film's own marks can start a convincing run, with part of the dirt that follows it.
 // That dirt's own run starts at one of the next few marks, or in the gap before one.
 fn Search.is_false_start(self, run: Dirt) -> Bool {
@@ -222,7 +247,7 @@ fn Search.is_false_start(self, run: Dirt) -> Bool {
     if strips.add(@scans[seen.scan].entry.strip) or previous == run.first {
       for start in @leading_to(seen, previous.scan + 1) + [seen] {
         rest = @run_from(start) else continue
-        if @gives_way(run, rest, @odds.has_gap(previous, start)) { return true }
+        if @gives_way(run, rest, seen, @odds.has_gap(previous, start)) { return true }
       }
     }
 
@@ -247,17 +272,29 @@ fn Search.leading_to(self, seen: Sighting, at: Size) -> List<Sighting> {
   found
 }
 
-// Whether a run should leave its marks to `rest`, which starts later.
-fn Search.gives_way(self, run: Dirt, rest: Dirt, is_after_gap: Bool) -> Bool {
+// Whether a run should leave its marks to a rival, which starts later and leads to its mark `met`.
+// That's decided as if neither had any lone marks.
+fn Search.gives_way(self, whole: Dirt, rival: Dirt, met: Sighting, is_after_gap: Bool) -> Bool {
+  lone = @lone_marks([whole, rival])
+  (run, rest) = (without(whole, lone), without(rival, lone))
   shown = Set.of(run.sightings().map(seen => seen.scan))
   missed = rest.sightings().first_where(seen => not shown.has(seen.scan)) else return false
+  if lone.has(rest.first) or (rest != rival and not @is_convincing(rest)) { return false }
+  if run != whole and not @is_convincing(run) { return true }
+  if lone.has(met) { return false }
   if is_after_gap { return true }
 
   // With no gap it may all be dirt that creeps, which loses nothing if it goes on as a new piece.
-  if missed.scan > run.last().scan and @run_from(missed) is not none { return false }
+  if missed.scan > run.last().scan
+      and @run_from(missed) is some(next)
+      and @is_convincing(without(next, @lone_marks([run, rest, next]))) {
+    return false
+  }
+
   (size, rest_size) = (run.later.size + 1, rest.later.size + 1)
+  end = @stretches(rest, [run.first, rest.first])[0].last()
   is_settled = rest_size >= fewest_settled
-    or (rest_size >= size and @odds.has_lookalikes(run.sightings() + rest.sightings()))
+    or (rest_size >= size and @odds.has_had_lookalikes(run.sightings() + rest.sightings(), end))
   is_settled and (rest_size > size or @spread(rest) < @spread(run))
 }
 

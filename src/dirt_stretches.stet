@@ -1,0 +1,55 @@
+// Tells the scans running that show some dirt from the lone marks that come after them.
+//
+// A lone mark may be the dirt again, or the film's own. So it can join a run, but it has no say in
+// where that run starts.
+part of dirt
+
+// Splits a run at each scan that lacks it, if that scan covers one of the spots.
+fn Search.stretches(self, run: Dirt, spots: [Sighting]) -> List<Dirt> {
+  var done = List<Dirt>(), stretch = Dirt { first: run.first, later: [] }
+  for seen in run.later {
+    if spots.any(spot => @odds.is_covered_between(stretch.last(), seen, spot)) {
+      done.push(replace(edit stretch, Dirt { first: seen, later: [] }))
+    } else {
+      stretch.later.push(seen)
+    }
+  }
+
+  done + [stretch]
+}
+
+// Whether a stretch is in scans running. Those of one negative count as one.
+fn Search.is_running(self, stretch: Dirt) -> Bool {
+  stretch.later.any(seen => not @scans[seen.scan].is_same_negative(@scans[stretch.first.scan]))
+}
+
+fn Search.running_marks(self, run: Dirt) -> List<Sighting> {
+  @stretches(run, [run.first])
+    .filter(stretch => @is_running(stretch))
+    .flat_map(stretch => stretch.sightings())
+}
+
+// The marks that have a stretch to their own strip, after some that are in scans running. Of runs
+// that vie for the same marks, any may turn out to be the dirt, so they're judged together.
+fn Search.lone_marks(self, runs: [Dirt]) -> List<Sighting> {
+  firsts = runs.map(run => run.first)
+  stretches = runs.flat_map(run => @stretches(run, firsts))
+  end = stretches.filter(each => @is_running(each)).map(each => each.last().scan).min()
+    else return []
+
+  var later = List<Sighting>(), shared = Set<Sighting>()
+  for stretch in stretches {
+    if is_on_several_strips(stretch, @scans) {
+      shared.extend(stretch.sightings())
+    } else if stretch.first.scan > end {
+      later.extend(stretch.sightings())
+    }
+  }
+
+  later.filter(seen => not shared.has(seen))
+}
+
+// A run keeps its first mark in any case.
+fn without(run: Dirt, marks: [Sighting]) -> Dirt {
+  Dirt { first: run.first, later: run.later.filter(seen => not marks.has(seen)) }
+}
