@@ -1113,6 +1113,13 @@ test "a later scratch takes no placed scan out of the dirt" with scenarios {
   })
 }
 
+test "a later scratch doesn't get the dirt put down to luck" with scenarios {
+  with_lined_scans(lettered([(1, [100]), (1, [130]), (2, []), (3, [140])]), () => {
+    expect run_command("batch --tolerance 30").stdout
+      .contains("Rescan 2.\n\nWorth rescanning\n{listed("A B")}")
+  })
+}
+
 test "a scratch on the strip before is left out of dirt that's steadier without it" with scenarios {
   with_lined_scans(lettered([(1, [97]), (2, [100]), (2, [100]), (2, [100]), (2, [101])]), () => {
     expect run_command("batch") == CommandResult {
