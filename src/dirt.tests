@@ -1075,3 +1075,23 @@ test "a placed scan shows that the dirt has gone if it covers just its first mar
   last = [1, 2].map(frame => placed(examined("last {frame} left", [row_line(102)]), 0, 0))
   expect blamed(scans + [gap] + last) == [[1, 2, 3, 4, 6, 7, 8, 10, 11]]
 }
+
+// No two of the film's marks coincide here, so there's no other recurrence to weigh.
+test "nor does a lone mark tip the odds against the dirt, however marked the film was before" (
+  visit: Visit,
+  is_dirty_film_marked: Bool,
+  x: Around,
+  y: Around,
+) {
+  for strips in 0..=15 {
+    var scans = clean_strips(strips)
+    dirty = visit.add_to(edit scans)
+    for at in 0..scans.size - visit.gap {
+      if is_dirty_film_marked or not dirty.has(at) {
+        scans[at].marks.push(mark_at(visit.is_line, 50, 40 + 10 * at))
+      }
+    }
+
+    visit.check_lone_mark(scans, mark_at(visit.is_line, x, y))
+  }
+}
