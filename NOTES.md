@@ -57,6 +57,7 @@ Levels are on a scale of 0 to 255, whatever the scan's depth.
 - A mark on one of a piece's first three strips is left out if the rest reach more scans without it, and a scan after it lacks the mark. With no such gap, the rest must also be longer or steadier, and be on four scans, or on as many as before if the film has had look-alikes by then.
 - Once a piece has shown in scans running, and a scan that covers it lacks it, a lone mark never takes one of those scans out of the piece, even if the first could be an old mark. It's blamed with the piece only if it's within the tolerance of the piece's first. If that's so of two pieces, the older may get it.
 - Scans running are those of two negatives or more, with no scan between that covers the piece and lacks it. A later mark is lone unless it's in scans running on two strips, so a scratch through several frames of one strip is lone.
+- If a recurrence is on two strips running, it's enough that it's convincing without the lone marks at its end. Those, and later marks on a single strip within twice the tolerance, aren't counted among its strips' other marks, or in the slot's share.
 - A mark that's blamed in one scan of a negative is blamed in its later scans too, after any gap.
 - The odds on a recurrence are first weighed on each negative's first scan in the slot, so a rescan can't take back what those show. Second scans are only added for a mark that it takes one of them to show, and so on. They aren't added if the first had a mark near that spot during the recurrence, or shortly before it. Nothing is put down to luck if every mark like it in the slot is on two strips, with no other of its shape within twice the tolerance.
 - A scratch can move across the film by a fiftieth of the scan from frame to frame. It counts in a negative only if every scan of that negative shows it.

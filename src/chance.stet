@@ -81,7 +81,7 @@ pub fn Odds.new(scans: [Scan], groups: [Dirt], tolerance: u16) -> Odds {
 
   // Each coincidence that's counted makes the others likelier.
   loop {
-    explained = open.filter(id => odds.could_explain_in(0, groups[id]))
+    explained = open.filter(id => odds.could_explain_in(0, groups[id], []))
     if explained.is_empty() { return odds }
     for id in explained { odds.count_coincidence(id) }
     open.retain(id => not odds.coincidences.has(id))
@@ -186,21 +186,24 @@ fn Odds.as_strays(self, group: Dirt, round: Size) -> Map<Text, Stray> {
   Map.of_pairs(frames.map((strip, count) => (strip, Stray { look, frames: count })))
 }
 
-// Those of these sightings that were counted as strays, by strip. They can't be their own rivals.
-fn Odds.strays_among(self, sightings: [Sighting], round: Size) -> Map<Text, Stray> {
-  var strays = Map<Text, Stray>()
-  for seen in sightings {
-    (id, strip) = (@homes[seen], @scans[seen.scan].entry.strip)
+// Those of these sightings that were counted as strays. They can't be their own rivals.
+fn Odds.strays_among(self, sightings: [Sighting], round: Size) -> Tally {
+  var strays = Tally {}
+  for (id, strip) in Set.of(sightings.map(seen => @film_mark(seen))) {
     stray = if @coincidences.get(id) is some(counted) {
       counted.get(strip)
     } else {
       @strays_in(id, round).get(strip)
     }
 
-    strays[strip] = stray else continue
+    strays.add(strip, stray else continue)
   }
 
   strays
+}
+
+pub fn Odds.is_on_one_strip(self, seen: Sighting) -> Bool {
+  not @is_shared(@groups[@homes[seen]], @scans.size)
 }
 
 // Sightings that are in one group and on one strip count as one mark of the film's.
@@ -345,15 +348,16 @@ fn Odds.edge_pool(self, spot: Sighting, shown: [Sighting], round: Size) -> Pool 
 pub fn Odds.witnesses(self, run: Dirt) -> List<Sighting> { @shown(run, @scans.size) }
 
 // A run is weighed in each round that shows it on a new negative, once it's on two strips. If
-// it's convincing in one round, no later scan takes that back.
-pub fn Odds.could_explain(self, run: Dirt) -> Bool {
+// it's convincing in one round, no later scan takes that back. The `ignored` sightings aren't
+// counted among the film's own marks.
+pub fn Odds.could_explain(self, run: Dirt, ignored: [Sighting]) -> Bool {
   rounds = Set.of(@witnesses(run).map(seen => @rounds[seen.scan]))
-  rounds.all(round => @could_explain_in(round, run))
+  rounds.all(round => @could_explain_in(round, run, ignored))
 }
 
 // Dirt stays put until it's cleaned, so sightings are less convincing the more they scatter, and
 // the more strips went through between them without showing it.
-fn Odds.could_explain_in(self, round: Size, run: Dirt) -> Bool {
+fn Odds.could_explain_in(self, round: Size, run: Dirt, ignored: [Sighting]) -> Bool {
   shown = @shown(run, round)
   marked = @frames_by_strip(shown)
   if marked.size < 2 { return true }
@@ -372,7 +376,8 @@ fn Odds.could_explain_in(self, round: Size, run: Dirt) -> Bool {
   // Any mark of this shape could start such a run, on any strip that covers it. Any of those that
   // passed could then add to it, but only with a mark that looks like it. A mark that's in just a
   // few frames can't pass for one that's in many.
-  (tally, own, strips) = (@tallies[view][round], @strays_among(shown, round), @strips[view].size)
+  (tally, strips) = (@tallies[view][round], @strips[view].size)
+  own = @strays_among(shown + ignored, round)
   var expected = 1.0
   for done, entry in marked.entry_list() {
     rivals = tally.rivals(entry.key, own, strips, stray => {
@@ -392,16 +397,14 @@ fn Odds.could_explain_in(self, round: Size, run: Dirt) -> Bool {
 
 // How many strays of a kind a strip has, apart from `own`, which are the marks being weighed. If it
 // has none, it may just be lucky, so it's given the share of all `strips` that have any.
-fn Tally.rivals(
-  self,
-  strip: Str,
-  own: Map<Text, Stray>,
-  strips: Size,
-  is_rival: fn(Stray) -> Bool,
-) -> F64 {
-  here = @count(strip, is_rival) - Int(own.get(strip) is some(stray) and is_rival(stray))
+fn Tally.rivals(self, strip: Str, own: Tally, strips: Size, is_rival: fn(Stray) -> Bool) -> F64 {
+  here = @count(strip, is_rival) - own.count(strip, is_rival)
   if here > 0 { return F64(here) }
-  emptied = own.count((holder, stray) => is_rival(stray) and @strays[holder][stray] == 1)
+  var emptied = 0
+  for holder, counts in own.strays {
+    emptied += counts.count((stray, count) => is_rival(stray) and @strays[holder][stray] == count)
+  }
+
   min(F64(total(@holders, is_rival) - emptied) / F64(strips), 1.0)
 }
 

@@ -1095,3 +1095,14 @@ test "nor does a lone mark tip the odds against the dirt, however marked the fil
     visit.check_lone_mark(scans, mark_at(visit.is_line, x, y))
   }
 }
+
+test "a lone mark that's too late to join the dirt doesn't tip the odds against it" {
+  scratched = List.filled_by(each(0..16), n => examined("old{n} 1 left", [row_line(40 + 10 * n)]))
+  dirty = each(with_gaps([12, 13]), with_gaps([12, 14]), with_gaps([12, 14, 0, 14]))
+  own = List.filled_by(dirty.size, at => with_mark(dirty[at], row_line(300 + 10 * at)))
+  clean = List.filled_by(6, n => examined("clean{n} 1 left", []))
+  scans = scratched + each(dirty, own).map(scan => Scan { ..scan, height: 400 }) + clean
+  after = blamed(scans + [examined("last 1 left", [row_line(each(9, 15))])])
+  expect blamed(scans + [examined("last 1 left", [])])
+    .all(piece => after.any(kept => kept.starts_with(piece)))
+}

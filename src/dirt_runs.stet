@@ -18,6 +18,7 @@ type Search {
   marks: List<Sighting>,  // in the order of scanning
   starts: List<Size>,     // where each scan's marks start, and where the last one's end
   index: Index,           // of those marks
+  singles: Index,         // of those whose group is on a single strip, to twice the tolerance
   blamed: Set<Sighting> = Set(),
 }
   claim every seen in @marks { is_real(seen, @scans) }
@@ -32,11 +33,16 @@ fn convincing_runs(doubtful: [Dirt], groups: [Dirt], scans: [Scan], tolerance: u
   marks = doubtful.flat_map(group => group.sightings()).sorted_by(seen => seen.scan)
   starts: List<Size> =
     List.filled_by(scans.size + 1, at => marks.partition_point(seen => seen.scan < at))
-  var index = Index { cell_size: 2 * Int(tolerance) + 1 }
-  for id, seen in marks { index.add(scans[seen.scan].view(), seen.position(scans), id) }
   odds = chance.Odds.new(scans, groups, tolerance)
+  var index = Index { cell_size: 2 * Int(tolerance) + 1 }
+  var singles = Index { cell_size: 4 * Int(tolerance) + 1 }
+  for id, seen in marks {
+    (view, at) = (scans[seen.scan].view(), seen.position(scans))
+    index.add(view, at, id)
+    if odds.is_on_one_strip(seen) { singles.add(view, at, id) }
+  }
 
-  var search = Search { scans, tolerance, odds, marks, starts, index }
+  var search = Search { scans, tolerance, odds, marks, starts, index, singles }
   var runs = List<Dirt>(), put_off = List<Sighting>()
   var held = Set<Sighting>()  // the marks in scans running of the runs that were put off
   for first in marks {
@@ -164,13 +170,29 @@ fn Search.is_free_for(self, run: Dirt, seen: Sighting) -> Bool {
     and not @odds.is_other_dirt(seen, run.first)
 }
 
-// A run's loosest marks may be the film's own, so it's enough if its closer ones are convincing.
+// Lone marks can add to the evidence of strips running, but can't take it back.
 fn Search.is_convincing(self, run: Dirt) -> Bool {
+  shared = @stretches(run, [run.first]).first_where(each => is_on_several_strips(each, @scans))
+    else return @has_convincing_core(run, [])
+  var head = run, ignored = @lone_marks_beside(run, shared.last())
+  if @has_convincing_core(head, ignored) { return true }
+
+  lone = @lone_marks([run])
+  while lone.has(head.last()) {
+    ignored.push(head.later.pop() else panic("a lone mark isn't the first"))
+    if @has_convincing_core(head, ignored) { return true }
+  }
+
+  false
+}
+
+// A run's loosest marks may be the film's own, so it's enough if its closer ones are convincing.
+fn Search.has_convincing_core(self, run: Dirt, ignored: [Sighting]) -> Bool {
   witnesses = @odds.witnesses(run).filter(seen => not @is_second_chance(seen, run))
   first = witnesses.first() else return false
   var core = Dirt { first, later: witnesses[1..] }, reach = 2 * Int(@tolerance)
   while is_on_several_strips(core, @scans) {
-    if not @odds.could_explain(core) { return true }
+    if not @odds.could_explain(core, ignored) { return true }
     farthest = core.later.map(seen => seen.distance(first, @scans)).max() else 0
     if farthest == 0 { break }
     while reach >= farthest { reach /= 2 }

@@ -1,7 +1,7 @@
 // Tells the scans running that show some dirt from the lone marks that come after them.
 //
 // A lone mark may be the dirt again, or the film's own. So it can join a run, but it has no say in
-// where that run starts.
+// where that run starts, and never counts against it.
 part of dirt
 
 // Splits a run at each scan that lacks it, if that scan covers one of the spots.
@@ -47,6 +47,19 @@ fn Search.lone_marks(self, runs: [Dirt]) -> List<Sighting> {
   }
 
   later.filter(seen => not shared.has(seen))
+}
+
+// The marks that come near a run, but aren't in it, once a scan after `end` has lacked it. They're
+// those on a single strip within twice the tolerance, and one that was too late to join it.
+fn Search.lone_marks_beside(self, run: Dirt, end: Sighting) -> List<Sighting> {
+  var near =
+    @singles.near(@scans[end.scan].view(), run.first.position(@scans)).map(id => @marks[id])
+  if @next_mark(run, _ => true) is some(too_late) { near.push(too_late) }
+  near.filter(seen => {
+    seen.scan > end.scan
+      and crowds(seen, run.first, @scans, @tolerance)
+      and @odds.is_covered_between(end, seen, run.first)
+  })
 }
 
 // A run keeps its first mark in any case.
