@@ -1062,18 +1062,25 @@ test "a lone mark doesn't get an old scratch blamed in place of the dirt" {
   expect blamed(scans) == [[4, 5, 6, 8]]
 }
 
+// Placed strips with lines in these rows, one with none that begins at `top`, and one with `last`.
+fn blamed_past_crop(rows: [Size], top: Size, last: Size) -> List<List<Size>> {
+  var scans = with_gaps(rows + [last]).map(scan => placed(scan, 0, 0))
+  scans.insert(rows.size, cropped("gap 1 left", area(0, top, 600, 200), []))
+  blamed(scans)
+}
+
 test "a placed scan that doesn't cover the dirt doesn't make its next mark a lone one" {
-  top = each(93, 99)
-  var scans = with_gaps([97, 100, 100, 100, 101]).map(scan => placed(scan, 0, 0))
-  scans.insert(4, cropped("gap 1 left", area(0, top, 600, 200), []))
-  expect blamed(scans) == if top == 93 { [[0, 1, 2, 3]] } else { [[1, 2, 3, 5]] }
+  top = each(93..=99)
+  expect blamed_past_crop([97, 100, 100, 100], top, 101)
+    == if top == 93 { [[0, 1, 2, 3]] } else { [[1, 2, 3, 5]] }
 }
 
 test "a placed scan shows that the dirt has gone if it covers just its first mark" {
-  scans = with_gaps([103, 102, 103, 101, 103, 0, 102, 101, 99]).map(scan => placed(scan, 0, 0))
-  gap = cropped("gap 1 left", area(0, 98, 600, 200), [])
-  last = [1, 2].map(frame => placed(examined("last {frame} left", [row_line(102)]), 0, 0))
-  expect blamed(scans + [gap] + last) == [[1, 2, 3, 4, 6, 7, 8, 10, 11]]
+  expect blamed_past_crop([97, 100, 100, 100, 101], 96, 101) == [[1, 2, 3, 4, 6]]
+  expect blamed_past_crop([103, 102, 103, 101, 103, 0, 102, 101, 99], 98, 102)
+    == [[1, 2, 3, 4, 6, 7, 8, 10]]
+  expect blamed_past_crop([100, 102, 100, 101, 102, 0, 104, 102, 100], 98, 99)
+    == [[1, 2, 3, 4, 6, 7, 8, 10]]
 }
 
 // No two of the film's marks coincide here, so there's no other recurrence to weigh.
