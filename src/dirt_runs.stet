@@ -23,6 +23,9 @@ type Search {
 }
   claim every seen in @marks { is_real(seen, @scans) }
 
+// A run that starts after another, and leads to that one's mark `met`.
+data Rival { run: Dirt, met: Sighting, is_after_gap: Bool }
+
 // The runs that luck doesn't explain, among the marks of the `doubtful` groups.
 fn convincing_runs(doubtful: [Dirt], groups: [Dirt], scans: [Scan], tolerance: u16) -> List<Dirt> {
   proved require every group in doubtful { is_at_one_position(group, scans, tolerance) }
@@ -177,7 +180,7 @@ fn Search.is_convincing(self, run: Dirt) -> Bool {
   var head = run, ignored = @lone_marks_beside(run, shared.last())
   if @has_convincing_core(head, ignored) { return true }
 
-  lone = @lone_marks([run])
+  lone = @lone_marks([run], [run.first])
   while lone.has(head.last()) {
     ignored.push(head.later.pop() else panic("a lone mark isn't the first"))
     if @has_convincing_core(head, ignored) { return true }
@@ -269,7 +272,8 @@ fn Search.is_false_start(self, run: Dirt) -> Bool {
     if strips.add(@scans[seen.scan].entry.strip) or previous == run.first {
       for start in @leading_to(seen, previous.scan + 1) + [seen] {
         rest = @run_from(start) else continue
-        if @gives_way(run, rest, seen, @odds.has_gap(previous, start)) { return true }
+        rival = Rival { run: rest, met: seen, is_after_gap: @odds.has_gap(previous, start) }
+        if @gives_way(run, rival) { return true }
       }
     }
 
@@ -294,27 +298,34 @@ fn Search.leading_to(self, seen: Sighting, at: Size) -> List<Sighting> {
   found
 }
 
-// Whether a run should leave its marks to a rival, which starts later and leads to its mark `met`.
-// That's decided as if neither had any lone marks.
-fn Search.gives_way(self, whole: Dirt, rival: Dirt, met: Sighting, is_after_gap: Bool) -> Bool {
-  lone = @lone_marks([whole, rival])
-  (run, rest) = (without(whole, lone), without(rival, lone))
+// Whether a run should leave its marks to a rival. It can only keep them for a gap that covers its
+// own first mark, but if it gives way, any mark up to the rival's first may be the dirt's first.
+fn Search.gives_way(self, run: Dirt, rival: Rival) -> Bool {
+  if rival.run.sightings().all(seen => run.is_in(seen.scan)) { return false }
+  firsts = run.sightings().filter(seen => seen.scan < rival.run.first.scan) + [rival.run.first]
+  @is_outdone(run, rival, [run.first]) or @is_outdone(run, rival, firsts)
+}
+
+// That's decided as if neither had any lone marks, going by the scans that cover one of the spots.
+fn Search.is_outdone(self, whole: Dirt, rival: Rival, spots: [Sighting]) -> Bool {
+  lone = @lone_marks([whole, rival.run], spots)
+  (run, rest) = (without(whole, lone), without(rival.run, lone))
   shown = Set.of(run.sightings().map(seen => seen.scan))
   missed = rest.sightings().first_where(seen => not shown.has(seen.scan)) else return false
-  if lone.has(rest.first) or (rest != rival and not @is_convincing(rest)) { return false }
+  if lone.has(rest.first) or (rest != rival.run and not @is_convincing(rest)) { return false }
   if run != whole and not @is_convincing(run) { return true }
-  if lone.has(met) { return false }
-  if is_after_gap { return true }
+  if lone.has(rival.met) { return false }
+  if rival.is_after_gap { return true }
 
   // With no gap it may all be dirt that creeps, which loses nothing if it goes on as a new piece.
   if missed.scan > run.last().scan
       and @run_from(missed) is some(next)
-      and @is_convincing(without(next, @lone_marks([run, rest, next]))) {
+      and @is_convincing(without(next, @lone_marks([run, rest, next], spots))) {
     return false
   }
 
   (size, rest_size) = (run.later.size + 1, rest.later.size + 1)
-  end = @stretches(rest, [run.first, rest.first])[0].last()
+  end = @stretches(rest, spots)[0].last()
   is_settled = rest_size >= fewest_settled
     or (rest_size >= size and @odds.has_had_lookalikes(run.sightings() + rest.sightings(), end))
   is_settled and (rest_size > size or @spread(rest) < @spread(run))

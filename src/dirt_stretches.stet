@@ -31,9 +31,8 @@ fn Search.running_marks(self, run: Dirt) -> List<Sighting> {
 
 // The marks that have a stretch to their own strip, after some that are in scans running. Of runs
 // that vie for the same marks, any may turn out to be the dirt, so they're judged together.
-fn Search.lone_marks(self, runs: [Dirt]) -> List<Sighting> {
-  firsts = runs.map(run => run.first)
-  stretches = runs.flat_map(run => @stretches(run, firsts))
+fn Search.lone_marks(self, runs: [Dirt], spots: [Sighting]) -> List<Sighting> {
+  stretches = runs.flat_map(run => @stretches(run, spots))
   end = stretches.filter(each => @is_running(each)).map(each => each.last().scan).min()
     else return []
 
