@@ -298,27 +298,43 @@ test "specks and lines that move and swell are found in every scan that shows th
   })
 
   found = find(scans, tolerance).map(dirt => dirt.sightings())
-  for piece in found {
-    whole = recurring.values().first_where(each => each.has(piece[0])) else panic("it's not dirt")
-    expect piece.all(seen => whole.has(seen))
-
-    // Its earliest marks may be taken for the film's, and then so may their negatives' later ones.
-    early = whole.filter(seen => seen.scan < piece[0].scan)
-    expect whole.all(seen => {
-      piece.has(seen) or early.any(each => scans[each.scan].is_same_negative(scans[seen.scan]))
-    })
-  }
-
+  expect found.all(piece => recurring.values().any(whole => whole.has(piece[0])))
   expect Set.of(found).size == found.size
 
-  // A look-alike that's on just one strip may be the film's own, and then luck could explain this.
-  for (is_left, spot), sightings in recurring {
+  odds = chance.Odds.new(scans, group_by_position(scans, tolerance), tolerance)
+  for (is_left, spot), whole in recurring {
+    // A look-alike on just one strip may be the film's own, and then luck could explain this.
     is_doubtful = planted.keys().any(other => {
       other.0 == is_left and pieces[other.1] == pieces[spot] and not recurring.has(other)
     })
 
-    expect found.has(sightings) or is_doubtful
+    expect found.has(whole) or is_doubtful
+
+    // It's found whole or not at all, unless its first mark may be one of those look-alikes: the
+    // rest aren't all in its place, and luck could have put it as near to them as it is.
+    may_start_with_old_mark = is_doubtful
+      and whole.any(seen => seen.distance(whole[0], scans) > 0)
+      and odds.could_explain(Dirt { first: whole[0], later: whole[1..] }, [])
+    for piece in found.filter(each => whole.has(each[0])) {
+      expect piece == whole or may_start_with_old_mark
+
+      // Even then it lacks only its earliest marks, and those negatives' later ones.
+      early = whole.filter(seen => seen.scan < piece[0].scan)
+      expect piece.all(seen => whole.has(seen)) and whole.all(seen => {
+        piece.has(seen) or early.any(each => scans[each.scan].is_same_negative(scans[seen.scan]))
+      })
+    }
   }
+}
+
+test "on scratched film, a first mark that luck could have put there may be an old one" {
+  (first, scratches) = (each(200, 202), [20, 100, 300].map(y => row_line(y)))
+  scans = [
+    with_mark(examined("A 1 left", scratches), row_line(first)),
+    with_mark(examined("A 2 left", scratches), row_line(202)),
+    examined("B 1 left", [row_line(203)]),
+  ]
+  expect blamed(scans) == if first == 200 { [[1, 2]] } else { [[0, 1, 2]] }
 }
 
 test "lines coincide more easily the fewer places they have" {
