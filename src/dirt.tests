@@ -1073,9 +1073,26 @@ test "a lone mark takes no scan out of the earlier of two pieces" {
 }
 
 test "a lone mark doesn't get an old scratch blamed in place of the dirt" {
-  scratched = List.filled_by(3, at => examined("old {at} left", [row_line(97)]))
+  scratched = List
+    .filled_by(3, at => examined("old {at} left", [row_line(97)]))
+    .map(scan => Scan { ..scan, height: 240 })
   scans = scratched + with_gaps([0, 101, 101, 101, 0, 100])
   expect blamed(scans) == [[4, 5, 6, 8]]
+}
+
+test "a lone mark doesn't start a piece of its own with the dirt's later scans" {
+  expect blamed_with_gaps([100, 100, 0, 104, 0, 102, 102]) == [[0, 1, 5, 6]]
+}
+
+test "a lone mark doesn't make one strip's frames a rival to the dirt" {
+  rows = [103, 104, 104, 104]
+  frames = List.filled_by(4, at => examined("B {at} left", [row_line(rows[at])]))
+  (first, last) = (examined("A 1 left", [row_line(100)]), examined("D 1 left", [row_line(105)]))
+  expect blamed([first] + frames + [examined("C 1 left", []), last])[0] == [0, 1]
+}
+
+test "old marks that each have a gap after them are all left out for the dirt's last scans" {
+  expect blamed_with_gaps([97, 0, 98, 0, 100, 100, 100, 0, 101, 0, 102]).has([4, 5, 6, 8, 10])
 }
 
 // Placed strips with lines in these rows, one with none that begins at `top`, and one with `last`.

@@ -52,6 +52,8 @@ fn convincing_runs(doubtful: [Dirt], groups: [Dirt], scans: [Scan], tolerance: u
     invariant every seen in put_off { is_real(seen, scans) }
 
     run = search.run_from(first) else continue
+
+    // Lone marks don't get to take one of those away while its run waits.
     is_held = held.has(first) and search.running_marks(run).is_empty()
     kept = if is_held { none } else { search.from_true_start(run) }
     if kept?.first != first { put_off.push(first) }
@@ -298,8 +300,8 @@ fn Search.leading_to(self, seen: Sighting, at: Size) -> List<Sighting> {
   found
 }
 
-// Whether a run should leave its marks to a rival. It can only keep them for a gap that covers its
-// own first mark, but if it gives way, any mark up to the rival's first may be the dirt's first.
+// Whether a run should leave its marks to a rival. A placed scan is only a gap in dirt whose first
+// mark it covers. That's the run's own if it stays, and may be any up to the rival's if it doesn't.
 fn Search.gives_way(self, run: Dirt, rival: Rival) -> Bool {
   if rival.run.sightings().all(seen => run.is_in(seen.scan)) { return false }
   firsts = run.sightings().filter(seen => seen.scan < rival.run.first.scan) + [rival.run.first]
@@ -312,6 +314,8 @@ fn Search.is_outdone(self, whole: Dirt, rival: Rival, spots: [Sighting]) -> Bool
   (run, rest) = (without(whole, lone), without(rival.run, lone))
   shown = Set.of(run.sightings().map(seen => seen.scan))
   missed = rest.sightings().first_where(seen => not shown.has(seen.scan)) else return false
+
+  // Lone marks can't make a rival, hold a run up against one, or be all that they vie for.
   if lone.has(rest.first) or (rest != rival.run and not @is_convincing(rest)) { return false }
   if run != whole and not @is_convincing(run) { return true }
   if lone.has(rival.met) { return false }
