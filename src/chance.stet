@@ -202,6 +202,11 @@ fn Odds.strays_among(self, sightings: [Sighting], round: Size) -> Tally {
   strays
 }
 
+pub fn Odds.next_in_group(self, seen: Sighting) -> Sighting? {
+  later = @groups[@homes[seen]].later
+  later.get(later.partition_point(other => other.scan <= seen.scan))
+}
+
 pub fn Odds.is_on_one_strip(self, seen: Sighting) -> Bool {
   not @is_shared(@groups[@homes[seen]], @scans.size)
 }
