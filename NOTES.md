@@ -1,10 +1,9 @@
 # Notes
 
 ## Open questions about the spec
-Rule 18 says "never", but in three cases the scans don't show whether a mark is the film's or the scanner's.
-- Is a mark on the very strip before some dirt an old one, or has the dirt crept? Lines at y 100, 103 and 106 on three strips running could be either. It's taken for creep unless the dirt is steadier without that mark, so here the third scan isn't listed.
-- Does a rescan show dirt that lies exactly on its negative's own mark? It's taken to if scans before and after it show the dirt. If it's the first or the last, the mark is taken for the film's, by rule 4.
-- Does rule 18 reach to finding marks? A scratch within 6 pixels of the scanner's line in the same scan can still keep the line from being found there. That's taken for one of the reviews' gaps, which the ticket leaves.
+- Does rule 19 reach to the odds? A lone mark near the dirt never counts against it directly. But a mark anywhere is evidence of how marked the film is, so it can get other recurrences put down to luck, and with them dirt that was only just convincing. That's left as it is, since the bounds on scratched film rest on that evidence.
+- Does rule 19 reach to a spot where old marks or a second piece crowd the dirt? A lone mark can still change how those are shared out, and so move a scan to another piece, or out of both. README.md says how often.
+- Are two frames of one strip "scans running"? They're taken to be. So an old scratch through several frames, if it's blamed with later dirt, stays in the piece though the dirt then has a lone last sighting that's too far from it.
 
 ## Rules that must always hold
 1. A mark is blamed on the scanner only if it's at the same position on different strips of film.
@@ -24,7 +23,10 @@ Rule 18 says "never", but in three cases the scans don't show whether a mark is 
 15. The file that `--save` names is never left half written.
 16. The report is the same with `--save` as without, and without it no file is written.
 17. One file is never counted as two scans.
-18. An old film mark where dirt later lands never hides that dirt in a scan.
+18. An old film mark where dirt later lands never hides that dirt in a scan. Rule 19 comes first if the dirt shows there as a lone mark, and there are three exceptions:
+    - A mark on the very strip before is taken for dirt that creeps, unless the dirt is steadier without it. So of lines at y 100, 103 and 106 on three strips running, the third isn't listed.
+    - Dirt that lies exactly on a negative's own mark is taken for the film's, if that rescan is the first or the last scan to have it.
+    - A scratch within 6 pixels of the scanner's line, in the same scan, can keep the line from being found there.
 19. A lone film mark that comes after the dirt has gone never gets one of its unbroken run of scans left off, or makes its date later.
 
 ## Other rules
@@ -55,7 +57,7 @@ Levels are on a scale of 0 to 255, whatever the scan's depth.
 - A recurrence is split where four or more strips in a row lack it, if luck would bridge that gap one time in twenty. Each part is then weighed, and dated, by itself, and measured from its own first mark. It's also split at two marks running that are so far off that their strips would have one as near to half of all spots.
 - Any mark can be the first of a piece of dirt. It's enough if the marks nearest to it are convincing, and the looser ones within the tolerance are then counted too, so a strip's own mark can be blamed along with the dirt.
 - A mark on one of a piece's first three strips is left out if the rest reach more scans without it, and a scan after it lacks the mark. With no such gap, the rest must also be longer or steadier, and be on four scans, or on as many as before if the film has had look-alikes by then.
-- Once a piece has shown in scans running, and a scan that covers it lacks it, a lone mark never takes one of those scans out of the piece, even if the first could be an old mark. It's blamed with the piece only if it's within the tolerance of the piece's first. If that's so of two pieces, the older may get it.
+- Once a piece has shown in scans running, and a scan that covers it lacks it, a lone mark never takes one of those scans out of the piece, even if the first could be an old mark. It's blamed with the piece only if it's within the tolerance of the piece's first. If that's so of two pieces, the older may get it. A mark from before a gap isn't one of those scans, so it's still left out if the piece then reaches the lone mark, and the piece is dated by its scans running.
 - Scans running are those of two negatives or more, with no scan between that covers the piece and lacks it. A later mark is lone unless it's in scans running on two strips, so a scratch through several frames of one strip is lone.
 - If a recurrence is on two strips running, it's enough that it's convincing without the lone marks at its end. Those, and later marks on a single strip within twice the tolerance, aren't counted among its strips' other marks, or in the slot's share.
 - A mark that's blamed in one scan of a negative is blamed in its later scans too, after any gap.

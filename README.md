@@ -150,13 +150,14 @@ Scratches on different strips can share a row by luck, and that can't always be 
 REVIEWS.md has an example of most of these.
 
 - **Dirt can be missed,** so a scan that you're told to keep may still have it. That happens if it's large, has crept past the tolerance, touches another speck or lies on a pale patch, or if it's a soft speck in a large, grainy scan. A line can be hidden by another, light or dark, a few pixels away. A rescan in another slot isn't checked against the first slot's dirt. Dirt seems to have gone if the last scan is too pale to show it.
-- **An old mark on the film** can't be told from dirt that creeps if it's on the very strip before, or from dirt that lies exactly on it in the first or last scan to have that dirt. NOTES.md says what's done then. An old mark that matches the dirt closely can also be blamed with it, and give it too early a date.
+- **An old mark on the film** can't be told from dirt that creeps if it's on the very strip before, or from dirt that lies exactly on it in the first or last scan to have that dirt. Rule 18 in NOTES.md says what's done then. An old mark that matches the dirt closely can also be blamed with it, and give it too early a date.
+- **A later mark on the film** can still cost dirt a scan in two ways. It can tip the odds against dirt that was only just convincing, and it can change how marks are shared out where old ones or a second piece crowd the same spot. With a lone mark put within 6 pixels of dirt that had gone, each happened in at most 1 of 200 made-up batches. With just the dirt on clean film, it happened in none.
 - **Four specks in a row or column can pass for a line,** which hides dirt and invents scratches.
 - **A line can be both blamed on the scanner and called a scratch,** if its strip is rescanned at another size or in other slots. A camera's scratch on two strips is blamed on the scanner.
 - **The guessed border can be wrong.** It can take in a sky or a foreground that's cut off, or a strong scanner line near an edge, which are then missed. It can leave out a wide border on one side, or one behind a sliver of the next frame, which is then counted as cut off. Check it with `--counts`.
 - **Clipping** is missed in 16-bit scans whose white is 65280, and a thick or steep black scratch counts as shadows cut off.
 - **Names and files.** Frames 00 and 0 are one negative, and so are strips 1.05 and 1.5. A name with a doubled or no-break space is another strip. A brightened copy passes for another scan, and a bare grid that's cut short at a row's end is read as a smaller one.
-- **A tolerance that's wide enough for most specks to meet another** gives mostly false dirt, and is slow. 300 scans of 1800 x 1200 with 1,000 specks each took 3 s at the default, and 15 to 26 s at 50 pixels or more.
+- **A tolerance that's wide enough for most specks to meet another** gives mostly false dirt, and is slow. 300 scans of 1800 x 1200 with 1,000 specks each took 3 s at the default, and 15 to 26 s at 50 pixels or more, or several minutes with six frames a strip.
 
 ## What's proved
 
@@ -190,6 +191,8 @@ The proofs stop at the report's separate lines. Joining them under their heading
 - Reading the list, with its borders and corners, and the scans, guessing the border, finding specks and lines, and telling which pure pixels are a line's. All but the reading are estimates, and have been tried only on made-up scans.
 - Which recurrences are blamed when the film has look-alike marks of its own, or when marks are crowded, and which sightings are left out of a piece of dirt as chance. That's a matter of odds. On made-up film with 40 specks a frame, at most one batch in ten had a false piece of dirt, with 20 to 320 strips. The tables above have the rates, for specks and for scratches.
 - That an old mark on the film doesn't hide dirt that later lands near it. This is tried on generated batches with one or two old marks, and dirt on four scans or more that wobbles or is in rescans.
+- That a lone mark after the dirt has gone takes none of its scans running out of it. This is tried on generated batches, placed and unplaced, with an old mark before the dirt, or with marks on the film that don't coincide.
+- That a piece whose marks are all within the tolerance of one another is found whole or not at all. It may lack its earliest marks if the film has look-alikes that luck could have put there.
 - That one scan's border changes no other's counts in the `--counts` table. This is tried on generated batches with any mix of borders, blank cells and `--border`.
 - That rescans don't tip those odds. This is tried on generated batches in which the film shifts and the dirt moves.
 - That moving every corner by the same amount changes only the positions on the glass, and that it makes no difference to a piece of dirt when the scans that don't cover it were made. Both are tried on generated batches of speckled film.
