@@ -117,13 +117,13 @@ A scanner that crops each frame gives sizes a few pixels apart. To have those co
 - **Checked.** A placed scan is checked if at least nine tenths of its picture lies inside the picture of one scan of another strip that it's compared with, from any session. The last line of "Not judged" names those that aren't.
 - Scratches, borders and counts stay in each scan's own pixels.
 
-On made-up speckled film, crops with corners found nearly as much real dirt as one crop, and the same amount of false dirt to within chance: 195 pieces against 193 in 3,000 batches, where chance moves the difference by about 5. Each cell has the share of the dirty scans that were listed for their dirt, and the false pieces in 1,000 batches:
+On made-up speckled film, crops with corners found nearly as much real dirt as one crop, and the same amount of false dirt to within chance: 198 pieces against 195 in 3,000 batches, where chance moves the difference by about 5. Each cell has the share of the dirty scans that were listed for their dirt, and the false pieces in 1,000 batches:
 
 | Strips | One crop | Crops differ, no corners | Crops differ, with corners |
 |-|-|-|-|
 | 20 | 100%, 22 false | 0%, 9 false | 98%, 22 false |
-| 100 | 100%, 78 false | 0%, 167 false | 98%, 77 false |
-| 320 | 99%, 93 false | 0%, 1484 false | 96%, 96 false |
+| 100 | 100%, 80 false | 0%, 167 false | 98%, 79 false |
+| 320 | 100%, 93 false | 0%, 1484 false | 97%, 97 false |
 
 The scans were 600 x 400 pixels, with 40 specks each, and each edge of a crop was up to 4 pixels out. A batch had three pieces of dirt that each lasted 4 scans. Dirt near an edge is missed more often, since a crop may cut it off, and a sighting with no room to spare counts for less. `slow/crops.py tmp/rescan` repeats this, in about 15 minutes.
 
