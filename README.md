@@ -150,7 +150,7 @@ Scratches on different strips can share a row by luck, and that can't always be 
 REVIEWS.md has an example of most of these.
 
 - **Dirt can be missed,** so a scan that you're told to keep may still have it. That happens if it's large, has crept past the tolerance, touches another speck or lies on a pale patch, or if it's a soft speck in a large, grainy scan. A line can be hidden by another, light or dark, a few pixels away. A rescan in another slot isn't checked against the first slot's dirt. Dirt seems to have gone if the last scan is too pale to show it.
-- **An old mark on the film** can't be told from dirt that creeps if it's on the very strip before, or from dirt that lies exactly on it in the first or last scan to have that dirt. Rule 18 in NOTES.md says what's done then. An old mark that matches the dirt closely can also be blamed with it, and give it too early a date.
+- **An old mark on the film** can't be told from dirt that creeps if it's on the very strip before, or from dirt that lies exactly on it in the first or last scan to have that dirt. The rule on old marks in NOTES.md says what's done then. An old mark that matches the dirt closely can also be blamed with it, and give it too early a date.
 - **A later mark on the film** can still cost dirt a scan in two ways. It can tip the odds against dirt that was only just convincing, and it can change how marks are shared out where old ones or a second piece crowd the same spot. With a lone mark put within 6 pixels of dirt that had gone, each happened in at most 1 of 200 made-up batches. With just the dirt on clean film, it happened in none.
 - **Four specks in a row or column can pass for a line,** which hides dirt and invents scratches.
 - **A line can be both blamed on the scanner and called a scratch,** if its strip is rescanned at another size or in other slots. A camera's scratch on two strips is blamed on the scanner.
