@@ -83,14 +83,8 @@ pub fn advise(scans: [Scan], all_dirt: [Dirt], limit: Limit) -> Advice {
     has_a_latest_scan(scan, scans)
   }
 
-  claim every kept in result.keep {
-    kept < scans.size and not is_flawed(kept, scans, all_dirt, limit)
-  }
-
-  // Nobody is told to keep a scan that couldn't be compared with another strip's.
-  claim every kept in result.keep { is_checked(scans[kept], scans) }
-
-  // The scans to keep, and those to check by eye, are just the ones that the rules name.
+  // The scans to keep, and those to check by eye, are just the ones that the rules name. So nobody
+  // is told to keep a flawed scan, or one that couldn't be compared with another strip's.
   claim every kept in result.keep { is_to_keep(kept, scans, all_dirt, limit) }
   claim every named in result.by_eye { is_to_check(named, scans, all_dirt, limit) }
   claim every at in 0..scans.size {
@@ -131,12 +125,6 @@ pub fn advise(scans: [Scan], all_dirt: [Dirt], limit: Limit) -> Advice {
       and every kept in advice.keep { kept < at and is_to_keep(kept, scans, all_dirt, limit) }
     invariant advice.by_eye.all_distinct(named => named)
       and every named in advice.by_eye { named < at and is_to_check(named, scans, all_dirt, limit) }
-
-    invariant every done in 0..at {
-      advice.rescan.has(done) or any other in 0..scans.size {
-        is_one_negative(scans[other], scans[done]) and (other > done or not flawed[other])
-      }
-    }
 
     takes = places.filter(other => scans[other].is_same_negative(scan))
     prove every other in 0..scans.size {

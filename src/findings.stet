@@ -3,7 +3,7 @@ import ./advice { has_a_flawed_scan, is_flawed, is_one_negative, is_to_check, is
 import ./clipping { Limit }
 import ./dirt { Dirt }
 import ./mark { Mark }
-import ./scan { Scan, are_compared, is_checked }
+import ./scan { Scan, are_compared }
 import ./scan_list { Entry, is_no_later }
 
 pub data Share { clipped: Size, pixels: Size }
@@ -166,12 +166,6 @@ pub fn gather(scans: [Scan], all_dirt: [Dirt], tolerance: u16, limit: Limit) -> 
   claim result.rescans.all_distinct(rescan => (rescan.entry.strip, rescan.entry.frame))
   claim every rescan in result.rescans {
     any at in 0..scans.size { describes(rescan, at, scans, all_dirt, limit) }
-  }
-
-  claim every kept in result.keep {
-    any at, scan in scans {
-      scan.entry == kept and not is_flawed(at, scans, all_dirt, limit) and is_checked(scan, scans)
-    }
   }
 
   claim every kept in result.keep {

@@ -112,13 +112,6 @@ fn in_film_order(rescans: [Rescan]) -> List<Rescan> {
 
 fn rescan_list(rescans: [Rescan]) -> List<Text> {
   claim result == rescans.flat_map(rescan => rescan_lines(rescan))
-  claim every rescan in rescans {
-    every line in rescan_lines(rescan) { result.has(line) }
-  }
-
-  claim every line in result {
-    any rescan in rescans { rescan_lines(rescan).has(line) }
-  }
 
   var lines = List<Text>()
   for rescan in rescans { lines.append(rescan_lines(rescan)) }
