@@ -152,8 +152,8 @@ fn has_flaw(at: Size, scans: [Scan], all_dirt: [Dirt], limit: Limit) -> Bool {
   require at < scans.size
   claim result == is_flawed(at, scans, all_dirt, limit)
 
-  scan = scans[at]
-  clipping.is_over(limit, scan.clipped.shadows - scan.on_lines.shadows, scan.picture)
-    or clipping.is_over(limit, scan.clipped.highlights - scan.on_lines.highlights, scan.picture)
+  excess = scans[at].excess(limit)
+  excess.shadows is not none
+    or excess.highlights is not none
     or all_dirt.any(piece => piece.is_in(at))
 }

@@ -3,10 +3,8 @@ import ./advice { has_a_flawed_scan, is_flawed, is_one_negative, is_to_check, is
 import ./clipping { Limit }
 import ./dirt { Dirt }
 import ./mark { Mark }
-import ./scan { Scan, are_compared }
+import ./scan { Excess, Scan, Share, are_compared, is_share }
 import ./scan_list { Entry, is_no_later }
-
-pub data Share { clipped: Size, pixels: Size }
 
 // A piece of dirt, and its mark in one scan's own pixels.
 pub data Spot { number: Size, mark: Mark }
@@ -42,13 +40,6 @@ spec fn is_spot(spot: Spot, at: Int, all_dirt: [Dirt]) -> Bool {
   piece = all_dirt[spot.number - 1]
   (piece.first.scan == at and piece.first.mark == spot.mark)
     or any seen in piece.later { seen.scan == at and seen.mark == spot.mark }
-}
-
-spec fn is_share(given: Share?, clipped: Int, on_lines: Int, scan: Scan, limit: Limit) -> Bool {
-  pixels = (scan.picture.right - scan.picture.left) * (scan.picture.bottom - scan.picture.top)
-  is_too_much = (clipped - on_lines) * 10_000 > limit.units * pixels
-  share = given else return not is_too_much
-  is_too_much and share.clipped == clipped and share.pixels == pixels
 }
 
 spec fn describes(rescan: Rescan, at: Int, scans: [Scan], all_dirt: [Dirt], limit: Limit) -> Bool {
@@ -252,19 +243,8 @@ fn rescan_of(at: Size, scans: [Scan], all_dirt: [Dirt], limit: Limit) -> Rescan 
     if piece.mark_in(at) is some(mark) { spots.push(Spot { number: index + 1, mark }) }
   }
 
-  Rescan {
-    entry: scan.entry,
-    spots,
-    shadows: excess(scan.clipped.shadows, scan.on_lines.shadows, scan, limit),
-    highlights: excess(scan.clipped.highlights, scan.on_lines.highlights, scan, limit),
-  }
-}
-
-fn excess(clipped: Size, on_lines: Size, scan: Scan, limit: Limit) -> Share? {
-  claim is_share(result, clipped, on_lines, scan, limit)
-
-  if not clipping.is_over(limit, clipped - on_lines, scan.picture) { return none }
-  Share { clipped, pixels: scan.picture.pixels() }
+  Excess { shadows, highlights } = scan.excess(limit)
+  Rescan { entry: scan.entry, spots, shadows, highlights }
 }
 
 fn history_of(piece: Dirt, scans: [Scan], tolerance: u16) -> History {

@@ -3,9 +3,9 @@ import printf
 import unicode
 import ./clipping { Limit, Percent }
 import ./dirt { Dirt }
-import ./findings { History, Rescan, Share, Spot }
+import ./findings { History, Rescan, Spot }
 import ./mark { Mark }
-import ./scan { Scan }
+import ./scan { Scan, Share }
 import ./scan_list { Entry }
 import ./scratches { Scratch }
 

@@ -1,6 +1,7 @@
 import csv
 import ./drawing { speck }
-import ./findings { Share, Spot }
+import ./findings { Spot }
+import ./scan { Share }
 import ./scan_list { Entry }
 
 const first_line = "strip,frame,slot,file,reasons\n"

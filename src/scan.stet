@@ -1,6 +1,6 @@
 // What's kept of a scan once its pixels have been examined.
 import ./border
-import ./clipping { Clipping }
+import ./clipping { Clipping, Limit }
 import ./grid { Area, Grid }
 import ./mark { Mark, Position }
 import ./scan_list { Dpi, Entry, Offset }
@@ -22,6 +22,12 @@ pub type Crop = unplaced(width: Size, height: Size) | placed(Dpi)
 
 // A mark in one scan, which is given by its place in the order of scanning.
 pub data Sighting { scan: Size, mark: Mark }
+
+// How many of a picture's pixels are clipped at one end of the scale.
+pub data Share { clipped: Size, pixels: Size }
+
+// A scan's clipping at each end of the scale, where that's too much.
+pub data Excess { shadows: Share?, highlights: Share? }
 
 pub spec fn are_in_session_order(scans: [Scan]) -> Bool {
   every later in 0..scans.size {
@@ -71,6 +77,13 @@ pub spec fn Scan.has_border(self, margins: border.Margins?) -> Bool {
     and @picture.bottom == @height - given.bottom
 }
 
+pub spec fn is_share(given: Share?, clipped: Int, on_lines: Int, scan: Scan, limit: Limit) -> Bool {
+  pixels = (scan.picture.right - scan.picture.left) * (scan.picture.bottom - scan.picture.top)
+  is_too_much = (clipped - on_lines) * 10_000 > limit.units * pixels
+  share = given else return not is_too_much
+  is_too_much and share.clipped == clipped and share.pixels == pixels
+}
+
 // The entry's border outranks the margins, and with neither the border is guessed. Returns none if
 // the one that applies leaves no picture.
 pub fn examine(entry: Entry, grid: Grid, margins: border.Margins?) -> Scan? {
@@ -115,6 +128,21 @@ pub fn Scan.margins(self) -> border.Margins {
     right: @width - @picture.right,
     bottom: @height - @picture.bottom,
   }
+}
+
+pub fn Scan.excess(self, limit: Limit) -> Excess {
+  Excess {
+    shadows: @share_over(limit, @clipped.shadows, @on_lines.shadows),
+    highlights: @share_over(limit, @clipped.highlights, @on_lines.highlights),
+  }
+}
+
+// A line's pixels aren't held against the limit, but they're in the share.
+fn Scan.share_over(self, limit: Limit, clipped: Size, on_lines: Size) -> Share? {
+  claim is_share(result, clipped, on_lines, self, limit)
+
+  if not clipping.is_over(limit, clipped - on_lines, @picture) { return none }
+  Share { clipped, pixels: @picture.pixels() }
 }
 
 pub fn Scan.view(self) -> View {
