@@ -45,7 +45,8 @@ data FileId { device: Int, inode: Int }
 
 data Loaded { scan: Scan, id: FileId, fingerprint: u64 }
 
-// A file that was listed under two strips would be checked against itself.
+// A file that was listed under two strips would be checked against itself. scan_list.stet has
+// already refused a name that's repeated, by its line. This catches another path or a link.
 fn refuse_repeats(loaded: [Loaded]) {
   claim succeeds == loaded.all_distinct(each => each.id)
 

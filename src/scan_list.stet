@@ -125,6 +125,8 @@ fn parse_rows(text: Str) -> List<Entry> {
       placement: placement_cells(reader),
     }
 
+    // A name that's repeated as it stands is a slip in the list, so it's refused by its line before
+    // any scan is read. Other paths to one file take the disk to spot, and batch.stet does that.
     if not files.add(entry.file) { fail BadList.repeated_file(reader.line, entry.file) }
     if entries.first() is some(first)
         and (first.session is :dated(_)) != (entry.session is :dated(_)) {
