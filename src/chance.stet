@@ -123,14 +123,8 @@ fn Odds.scans_from(self, from: Sighting, to: Sighting) -> [Size] {
   @scans_beside(from)[@places[from.scan]..@places[to.scan] + 1]
 }
 
-fn Odds.covers(self, at: Size, spot: Sighting) -> Bool {
-  @scans[at].covers(spot.mark, @scans[spot.scan], @tolerance)
-}
-
 // Whether a mark is inside a scan's picture, however little room there is to spare.
-fn Odds.reaches(self, at: Size, spot: Sighting) -> Bool {
-  @scans[at].room_around(spot.mark, @scans[spot.scan]) > 0
-}
+fn Odds.reaches(self, at: Size, spot: Sighting) -> Bool { @scans[at].room_around(spot, @scans) > 0 }
 
 // The strips that have a scan among these which counts in the round, and passes a test.
 fn Odds.strips_among(self, scans: [Size], round: Size, is_wanted: fn(Size) -> Bool) -> Set<Str> {
@@ -253,11 +247,16 @@ pub fn Odds.is_other_dirt(self, seen: Sighting, other: Sighting) -> Bool {
 // Whether these sightings are too few for the first scans that they're the pick of.
 fn Odds.is_fluke(self, shown: [Sighting], spot: Sighting) -> Bool {
   (first, last) = (shown[0], shown[shown.size - 1])
-  is_at_edge = shown.any(seen => not @covers(seen.scan, spot))
+  is_at_edge = shown.any(seen => not @scans[seen.scan].covers(spot, @scans, @tolerance))
   var span = 0
   for at in if is_at_edge { @scans_beside(first) } else { @scans_from(first, last) } {
-    could_show = if is_at_edge { @reaches(at, spot) } else { @covers(at, spot) }
-    if @rounds[at] == 0 and could_show { span += 1 }
+    is_candidate = if is_at_edge {
+      @reaches(at, spot)
+    } else {
+      @scans[at].covers(spot, @scans, @tolerance)
+    }
+
+    if @rounds[at] == 0 and is_candidate { span += 1 }
     if span > shown.size * rarest_dirt { return true }
   }
 
@@ -266,13 +265,17 @@ fn Odds.is_fluke(self, shown: [Sighting], spot: Sighting) -> Bool {
 
 // Whether a scan between two sightings covers both.
 pub fn Odds.has_gap(self, from: Sighting, to: Sighting) -> Bool {
-  @scans_from(from, to)
-    .any(at => from.scan < at < to.scan and @covers(at, from) and @covers(at, to))
+  @scans_from(from, to).any(
+    at => from.scan < at < to.scan
+      and @scans[at].covers(from, @scans, @tolerance)
+      and @scans[at].covers(to, @scans, @tolerance)
+  )
 }
 
 // Whether a scan between two sightings covers a spot.
 pub fn Odds.is_covered_between(self, from: Sighting, to: Sighting, spot: Sighting) -> Bool {
-  @scans_from(from, to).any(at => from.scan < at < to.scan and @covers(at, spot))
+  @scans_from(from, to)
+    .any(at => from.scan < at < to.scan and @scans[at].covers(spot, @scans, @tolerance))
 }
 
 // Whether a sighting is so far from a run's first that it's no evidence, since its strip is likely
@@ -306,7 +309,11 @@ pub fn Odds.could_bridge(self, run: Dirt, from: Sighting, to: Sighting) -> Bool 
       continue
     }
 
-    if @covers(at, run.first) and @covers(at, to) { between.add(strip) }
+    if @scans[at].covers(run.first, @scans, @tolerance)
+        and @scans[at].covers(to, @scans, @tolerance) {
+      between.add(strip)
+    }
+
     if between.size >= rarest_dirt and F64(between.size) * per_strip >= expected_by_luck {
       return true
     }
@@ -333,16 +340,26 @@ fn Odds.covering_pool(self, spot: Sighting, shown: [Sighting], round: Size) -> P
   view = @scans[first.scan].view()
   all = match view.crop {
     :unplaced(_, _) => @strips[view].size
-    :placed(_) => @strips_among(@scans_beside(first), round, at => @covers(at, spot)).size
+    :placed(_) => @strips_among(
+      @scans_beside(first),
+      round,
+      at => @scans[at].covers(spot, @scans, @tolerance),
+    ).size
   }
 
-  passed = @strips_among(@scans_from(first, last), round, at => @covers(at, spot))
+  passed = @strips_among(
+    @scans_from(first, last),
+    round,
+    at => @scans[at].covers(spot, @scans, @tolerance),
+  )
   Pool { all, passed: passed.size }
 }
 
 // The strips that a sighting at the very edge of a picture is the pick of.
 fn Odds.edge_pool(self, spot: Sighting, shown: [Sighting], round: Size) -> Pool {
-  at_edge = Set.of(shown.map(seen => seen.scan).filter(at => not @covers(at, spot)))
+  at_edge = Set.of(
+    shown.map(seen => seen.scan).filter(at => not @scans[at].covers(spot, @scans, @tolerance))
+  )
   if at_edge.is_empty() { return Pool { all: 0, passed: 0 } }
   strips =
     @strips_among(@scans_beside(shown[0]), round, at => @reaches(at, spot) or at_edge.has(at))
@@ -373,7 +390,9 @@ fn Odds.could_explain_in(self, round: Size, run: Dirt, ignored: [Sighting]) -> B
   for seen in shown {
     scatter = max(scatter, seen.distance(first, @scans))
     strip = @scans[seen.scan].entry.strip
-    if @covers(seen.scan, spot) or not witnesses.has(strip) { witnesses[strip] = seen.scan }
+    if @scans[seen.scan].covers(spot, @scans, @tolerance) or not witnesses.has(strip) {
+      witnesses[strip] = seen.scan
+    }
   }
 
   var covering = @covering_pool(spot, shown, round), edge = @edge_pool(spot, shown, round)
@@ -391,7 +410,12 @@ fn Odds.could_explain_in(self, round: Size, run: Dirt, ignored: [Sighting]) -> B
     })
 
     witness = witnesses[entry.key]
-    (choices, orders) = if @covers(witness, spot) { covering.draw() } else { edge.draw() }
+    (choices, orders) = if @scans[witness].covers(spot, @scans, @tolerance) {
+      covering.draw()
+    } else {
+      edge.draw()
+    }
+
     places = if done == 0 { 1.0 } else { positions(@scans[witness], look.shape, scatter) }
     expected *= rivals * choices / orders / places
     if done >= 2 { expected *= ways_to_go_on }

@@ -90,7 +90,7 @@ fn crowds(other: Sighting, seen: Sighting, scans: [Scan], tolerance: u16) -> Boo
   }
 
   other != seen
-    and scans[other.scan].view() == scans[seen.scan].view()
+    and scans[other.scan].shares_view(scans[seen.scan])
     and other.mark.shape == seen.mark.shape
     and other.distance(seen, scans) <= 4 * Int(tolerance)
 }
@@ -199,7 +199,7 @@ fn nearest(seen: Sighting, groups: [Dirt], index: Index, scans: [Scan], toleranc
 // A piece of dirt makes just one mark in each scan.
 fn can_join(group: Dirt, seen: Sighting, scans: [Scan], tolerance: u16) -> Bool {
   group.first.scan <= group.last().scan < seen.scan
-    and scans[group.first.scan].view() == scans[seen.scan].view()
+    and scans[group.first.scan].shares_view(scans[seen.scan])
     and seen.mark.look().is_like(group.first.mark.look())
     and seen.distance(group.first, scans) <= 2 * Int(tolerance)
 }

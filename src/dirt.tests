@@ -1017,7 +1017,7 @@ test "a lone mark after the dirt has gone joins it if it's near its first, and c
 fn Visit.check_lone_mark(self, scans: [Scan], mark: Mark) {
   after = blamed(scans + @last_strip([mark]))
   for dirt in find(scans + @last_strip([]), 3) {
-    has_gone = scans[scans.size - @gap].covers(dirt.first.mark, scans[dirt.first.scan], 3)
+    has_gone = scans[scans.size - @gap].covers(dirt.first, scans, 3)
     running =
       dirt.sightings().map(seen => seen.scan).filter(at => dirt.is_in(at - 1) or dirt.is_in(at + 1))
     expect not has_gone or after.any(piece => running.all(at => piece.has(at)))

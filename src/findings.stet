@@ -255,25 +255,20 @@ fn history_of(piece: Dirt, scans: [Scan], tolerance: u16) -> History {
   claim every file in result.hidden_in { is_hidden_in(file, piece, scans, tolerance) }
 
   (start, end) = (piece.first.scan, piece.last().scan)
-  (home, mark) = (scans[start], piece.first.mark)
   var hidden_in = List<Text>()
   for at in start..end {
-    if could_show(scans[at], mark, home, tolerance) and not piece.is_in(at) {
+    if scans[at].covers(piece.first, scans, tolerance) and not piece.is_in(at) {
       hidden_in.push(scans[at].entry.file)
     }
   }
 
   History {
-    mark,
+    mark: piece.first.mark,
     strips: piece.sightings().map(seen => scans[seen.scan].entry.strip),
-    before: scans[..start].last_where(scan => could_show(scan, mark, home, tolerance))?.entry,
+    before: scans[..start].last_where(scan => scan.covers(piece.first, scans, tolerance))?.entry,
     first: scans[start].entry,
     hidden_in,
     last: scans[end].entry,
-    is_still_there: not scans[end + 1..].any(scan => could_show(scan, mark, home, tolerance)),
+    is_still_there: not scans[end + 1..].any(scan => scan.covers(piece.first, scans, tolerance)),
   }
-}
-
-fn could_show(scan: Scan, mark: Mark, home: Scan, tolerance: u16) -> Bool {
-  scan.view() == home.view() and scan.covers(mark, home, tolerance)
 }

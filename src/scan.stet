@@ -145,14 +145,15 @@ fn Scan.share_over(self, limit: Limit, clipped: Size, on_lines: Size) -> Share? 
   Share { clipped, pixels: @picture.pixels() }
 }
 
-pub fn Scan.view(self) -> View {
-  crop: Crop = if @entry.placement is some(at) {
-    :placed(at.dpi)
-  } else {
-    :unplaced(@width, @height)
-  }
+fn Scan.crop(self) -> Crop {
+  at = @entry.placement else return :unplaced(@width, @height)
+  :placed(at.dpi)
+}
 
-  View { slot: @entry.slot, crop }
+pub fn Scan.view(self) -> View { View { slot: @entry.slot, crop: @crop() } }
+
+pub fn Scan.shares_view(self, other: Scan) -> Bool {
+  @crop() == other.crop() and @entry.slot == other.entry.slot
 }
 
 // Where the scan begins in its view. An unplaced scan's view goes by its own pixels.
@@ -167,23 +168,24 @@ fn Scan.shift_from(self, other: Scan) -> (Int, Int) {
   (other_x - x, other_y - y)
 }
 
-// How far a mark of the scan `home` is inside this one's picture, on its closest side. It's
-// negative if the mark isn't all inside. A line has no sides along itself.
-pub fn Scan.room_around(self, mark: Mark, home: Scan) -> Int {
-  ((x, y), area) = (@shift_from(home), mark.area)
+// How far another scan's mark is inside this one's picture, on its closest side. It's negative if
+// the mark isn't all inside. A line has no sides along itself.
+pub fn Scan.room_around(self, seen: Sighting, scans: [Scan]) -> Int {
+  ((x, y), area) = (@shift_from(scans[seen.scan]), seen.mark.area)
   across = min(area.left + x - @picture.left, @picture.right - (area.right + x))
   down = min(area.top + y - @picture.top, @picture.bottom - (area.bottom + y))
-  match mark.shape {
+  match seen.mark.shape {
     :speck => min(across, down)
     :row_line => down
     :column_line => across
   }
 }
 
-// Whether a scan in the mark's view had room to show it, wherever it had moved within the
-// tolerance. Only then does lacking it mean anything. An unplaced scan is taken to cover its view.
-pub fn Scan.covers(self, mark: Mark, home: Scan, tolerance: u16) -> Bool {
-  @entry.placement is none or @room_around(mark, home) > tolerance
+// Whether this scan had room to show another's mark, wherever it had moved within the tolerance.
+// Only then does lacking it mean anything. An unplaced scan is taken to cover all of its view.
+pub fn Scan.covers(self, seen: Sighting, scans: [Scan], tolerance: u16) -> Bool {
+  @shares_view(scans[seen.scan])
+    and (@entry.placement is none or @room_around(seen, scans) > tolerance)
 }
 
 // Where a mark is in its view, which for a placed scan is on the glass.
@@ -208,12 +210,11 @@ pub fn checked(scans: [Scan]) -> List<Bool> {
 
   views = shared_views(scans)
   scans.map(scan => {
-    view = scan.view()
-    views.has(view)
+    views.has(scan.view())
       and (scan.entry.placement is none or scans.any(other => {
         scan.lies_mostly_in(other)
           and other.entry.strip != scan.entry.strip
-          and other.view() == view
+          and other.shares_view(scan)
       }))
   })
 }
