@@ -2,7 +2,8 @@
 part dirt_runs, dirt_stretches, dirt_terms, proofs/dirt
 
 import ./chance
-import ./mark { Look, Mark, Position }
+import ./index { Index }
+import ./mark { Look, Mark }
 import ./scan { Scan, Sighting, View }
 
 // The marks at one position of the scanner, in the order of scanning.
@@ -64,7 +65,7 @@ fn doubtful_looks(groups: [Dirt], scans: [Scan], tolerance: u16) -> List<(View, 
     any group in groups { raises(group, doubt, groups, scans, tolerance) }
   }
 
-  var index = Index { cell_size: 4 * Int(tolerance) + 1 }
+  var index = Index(4 * Int(tolerance) + 1)
   for id, group in groups {
     index.add(scans[group.first.scan].view(), group.first.position(scans), id)
   }
@@ -116,7 +117,7 @@ fn group_by_position(scans: [Scan], tolerance: u16) -> List<Dirt> {
 
   claim if has_no_twins(scans) { are_kept_apart(result, scans, tolerance) }
 
-  var groups = List<Dirt>(), index = Index { cell_size: 2 * Int(tolerance) + 1 }
+  var groups = List<Dirt>(), index = Index(2 * Int(tolerance) + 1)
   for at, scan in scans {
     invariant every group in groups { is_at_one_position(group, scans, tolerance) }
 
@@ -175,7 +176,7 @@ fn group_by_position(scans: [Scan], tolerance: u16) -> List<Dirt> {
   groups
 }
 
-// The nearest group that a mark can join.
+// The nearest group that a mark can join, or the oldest of those that are equally near.
 fn nearest(seen: Sighting, groups: [Dirt], index: Index, scans: [Scan], tolerance: u16) -> Size? {
   claim if result is some(id) {
     id < groups.size and can_join(groups[id], seen, scans, tolerance)
@@ -193,7 +194,7 @@ fn nearest(seen: Sighting, groups: [Dirt], index: Index, scans: [Scan], toleranc
 
   index.near(scans[seen.scan].view(), seen.position(scans))
     .filter(id => can_join(groups[id], seen, scans, tolerance))
-    .min_by(id => seen.distance(groups[id].first, scans))
+    .min_by(id => (seen.distance(groups[id].first, scans), id))
 }
 
 // A piece of dirt makes just one mark in each scan.
@@ -202,76 +203,4 @@ fn can_join(group: Dirt, seen: Sighting, scans: [Scan], tolerance: u16) -> Bool 
     and scans[group.first.scan].shares_view(scans[seen.scan])
     and seen.mark.look().is_like(group.first.mark.look())
     and seen.distance(group.first, scans) <= 2 * Int(tolerance)
-}
-
-type CellSize = Int where it > 0
-
-// The groups in each cell of a coarse grid, so that a mark is compared with few of them.
-type Index { cell_size: CellSize, views: Map<View, Map<(Int, Int), List<Size>>> = Map() }
-
-fn Index.cell(self, at: Position) -> (Int, Int) { (at.x / @cell_size, at.y / @cell_size) }
-
-fn Index.add(edit self, view: View, at: Position, id: Size) {
-  claim @cell_size == old @cell_size and @has(view, at, id)
-  claim every v: View {
-    every p: Position {
-      every i: Size {
-        if (old self).has(v, p, i) { @has(v, p, i) }
-      }
-    }
-  }
-
-  cell = @cell(at)
-  @views.get_or_insert(view, Map()).get_or_insert(cell, []).push(id)
-}
-
-fn Index.near(self, view: View, at: Position) -> List<Size> {
-  claim every other: Position {
-    every id: Size {
-      if @has(view, other, id) and at.distance(other) < @cell_size { result.has(id) }
-    }
-  }
-
-  cells = @views.get(view) else return []
-  (column, row) = @cell(at)
-  var ids = List<Size>()
-  for x in column - 1..column + 2 {
-    for y in row - 1..row + 2 {
-      invariant every cell: (Int, Int) {
-        every id: Size {
-          if is_in_cell(id, cell, cells)
-              and column - 1 <= cell.0 <= x
-              and row - 1 <= cell.1 < if cell.0 < x { row + 2 } else { y } {
-            ids.has(id)
-          }
-        }
-      }
-
-      if cells.get((x, y)) is some(found) { ids.extend(found) }
-    }
-  }
-
-  prove every other: Position {
-    if at.distance(other) < @cell_size {
-      column - 1 <= @cell(other).0 <= column + 1 and row - 1 <= @cell(other).1 <= row + 1
-    }
-  }
-
-  ids.sorted()
-}
-
-// The ids in each of the cells around a position, in the order that they were added.
-fn Index.cells_near(self, view: View, at: Position) -> List<[Size]> {
-  from self
-
-  cells = @views.get(view) else return []
-  (column, row) = @cell(at)
-  var near = List<[Size]>()
-  for x in column - 1..column + 2 {
-    for y in row - 1..row + 2 {
-      if cells.get((x, y)) is some(ids) { near.push(ids) }
-    }
-  }
-
-  near
 }

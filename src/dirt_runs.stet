@@ -37,8 +37,8 @@ fn convincing_runs(doubtful: [Dirt], groups: [Dirt], scans: [Scan], tolerance: u
   starts: List<Size> =
     List.filled_by(scans.size + 1, at => marks.partition_point(seen => seen.scan < at))
   odds = chance.Odds.new(scans, groups, tolerance)
-  var index = Index { cell_size: 2 * Int(tolerance) + 1 }
-  var singles = Index { cell_size: 4 * Int(tolerance) + 1 }
+  var index = Index(2 * Int(tolerance) + 1)
+  var singles = Index(4 * Int(tolerance) + 1)
   for id, seen in marks {
     (view, at) = (scans[seen.scan].view(), seen.position(scans))
     index.add(view, at, id)

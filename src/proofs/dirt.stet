@@ -6,14 +6,6 @@ spec fn is_done(seen: Sighting, at: Int, marks: [Mark]) -> Bool {
   seen.scan < at or (seen.scan == at and marks.has(seen.mark))
 }
 
-spec fn Index.has(self, view: View, at: Position, id: Int) -> Bool {
-  @views.get(view) is some(cells) and is_in_cell(id, @cell(at), cells)
-}
-
-spec fn is_in_cell(id: Int, cell: (Int, Int), cells: Map<(Int, Int), List<Size>>) -> Bool {
-  cells.get(cell) is some(ids) and ids.has(id)
-}
-
 // Unlike `is_at_one_position`, this still holds when the last mark is dropped.
 spec fn is_run(run: Dirt, scans: [Scan], tolerance: Int) -> Bool {
   is_at_one_position(run, scans, tolerance) and every later in 0..run.later.size {
