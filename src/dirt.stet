@@ -3,7 +3,7 @@ part dirt_runs, dirt_stretches, dirt_terms, proofs/dirt
 
 import ./chance
 import ./index { Index }
-import ./mark { Look, Mark }
+import ./mark { Look, Mark, half_pixels }
 import ./scan { Scan, Sighting, View }
 
 // The marks at one position of the scanner, in the order of scanning.
@@ -65,7 +65,7 @@ fn doubtful_looks(groups: [Dirt], scans: [Scan], tolerance: u16) -> List<(View, 
     any group in groups { raises(group, doubt, groups, scans, tolerance) }
   }
 
-  var index = Index(4 * Int(tolerance) + 1)
+  var index = Index(pixels: 2 * tolerance)
   for id, group in groups {
     index.add(scans[group.first.scan].view(), group.first.position(scans), id)
   }
@@ -93,7 +93,7 @@ fn crowds(other: Sighting, seen: Sighting, scans: [Scan], tolerance: u16) -> Boo
   other != seen
     and scans[other.scan].shares_view(scans[seen.scan])
     and other.mark.shape == seen.mark.shape
-    and other.distance(seen, scans) <= 4 * Int(tolerance)
+    and other.is_within(2 * tolerance, seen, scans)
 }
 
 // Nothing is put down to luck unless the film may have marks of its own that look like it.
@@ -117,7 +117,7 @@ fn group_by_position(scans: [Scan], tolerance: u16) -> List<Dirt> {
 
   claim if has_no_twins(scans) { are_kept_apart(result, scans, tolerance) }
 
-  var groups = List<Dirt>(), index = Index(2 * Int(tolerance) + 1)
+  var groups = List<Dirt>(), index = Index(pixels: tolerance)
   for at, scan in scans {
     invariant every group in groups { is_at_one_position(group, scans, tolerance) }
 
@@ -182,7 +182,7 @@ fn nearest(seen: Sighting, groups: [Dirt], index: Index, scans: [Scan], toleranc
     id < groups.size and can_join(groups[id], seen, scans, tolerance)
   }
 
-  claim if result is none and index.cell_size > 2 * tolerance {
+  claim if result is none and index.cell_size > half_pixels(tolerance) {
     every id, group in groups {
       if is_at_one_position(group, scans, tolerance)
           and recurs(group.first, seen, scans, tolerance)
@@ -202,5 +202,5 @@ fn can_join(group: Dirt, seen: Sighting, scans: [Scan], tolerance: u16) -> Bool 
   group.first.scan <= group.last().scan < seen.scan
     and scans[group.first.scan].shares_view(scans[seen.scan])
     and seen.mark.look().is_like(group.first.mark.look())
-    and seen.distance(group.first, scans) <= 2 * Int(tolerance)
+    and seen.is_within(tolerance, group.first, scans)
 }

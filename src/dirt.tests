@@ -40,6 +40,11 @@ test "a mark may move by the tolerance, and no more" {
     == (47 <= y <= 53)
 }
 
+test "the widest tolerance can be doubled" {
+  scans = [examined("A 1 left", [speck(5, 5)]), examined("B 1 left", [speck(590, 390)])]
+  expect blamed(scans, 65535) == [[0, 1]]
+}
+
 test "marks that don't look alike aren't one piece of dirt" {
   expect not is_blamed(speck(50, 50), Mark { ..speck(50, 50), shade: :dark })
   expect not is_blamed(speck(50, 50), Mark { ..speck(50, 50), area: area(47, 50, 9, 3) })

@@ -37,8 +37,8 @@ fn convincing_runs(doubtful: [Dirt], groups: [Dirt], scans: [Scan], tolerance: u
   starts: List<Size> =
     List.filled_by(scans.size + 1, at => marks.partition_point(seen => seen.scan < at))
   odds = chance.Odds.new(scans, groups, tolerance)
-  var index = Index(2 * Int(tolerance) + 1)
-  var singles = Index(4 * Int(tolerance) + 1)
+  var index = Index(pixels: tolerance)
+  var singles = Index(pixels: 2 * tolerance)
   for id, seen in marks {
     (view, at) = (scans[seen.scan].view(), seen.position(scans))
     index.add(view, at, id)
@@ -149,7 +149,7 @@ fn Search.next_mark(self, run: Dirt, is_wanted: fn(Size) -> Bool) -> Sighting? {
     at = @marks[try cells.filter_map(ids => @since(ids, at + 1).first()).min()].scan
     if not is_wanted(at) { continue }
 
-    var nearest: Sighting? = none, reach = 2 * Int(@tolerance) + 1
+    var nearest: Sighting? = none, reach = half_pixels(@tolerance) + 1
     for ids in cells {
       for id in @since(ids, at) {
         seen = @marks[id]
@@ -195,7 +195,7 @@ fn Search.is_convincing(self, run: Dirt) -> Bool {
 fn Search.has_convincing_core(self, run: Dirt, ignored: [Sighting]) -> Bool {
   witnesses = @odds.witnesses(run).filter(seen => not @is_second_chance(seen, run))
   first = witnesses.first() else return false
-  var core = Dirt { first, later: witnesses[1..] }, reach = 2 * Int(@tolerance)
+  var core = Dirt { first, later: witnesses[1..] }, reach = half_pixels(@tolerance)
   while is_on_several_strips(core, @scans) {
     if not @odds.could_explain(core, ignored) { return true }
     farthest = core.later.map(seen => seen.distance(first, @scans)).max() else 0
@@ -241,7 +241,7 @@ fn Search.forerunners(self, seen: Sighting, run: Dirt) -> List<Sighting> {
 
 // The distance is tested first, since it's much the quickest way to rule a mark out.
 fn Search.matches(self, first: Sighting, seen: Sighting) -> Bool {
-  seen.distance(first, @scans) <= 2 * Int(@tolerance)
+  seen.is_within(@tolerance, first, @scans)
     and can_join(Dirt { first, later: [] }, seen, @scans, @tolerance)
 }
 

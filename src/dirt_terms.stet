@@ -2,7 +2,8 @@
 part of dirt
 
 // Whether the middles of two marks are at most `tolerance` pixels apart, across and down, once
-// each has its scan's corner added. A line has no position along itself.
+// each has its scan's corner added. A line has no position along itself. The sum of two edges is
+// twice the middle, so the corners and the tolerance are doubled too.
 spec fn is_near(a: Sighting, b: Sighting, scans: [Scan], tolerance: Int) -> Bool {
   across = (a.mark.area.left + a.mark.area.right + 2 * scans[a.scan].glass_x())
     - (b.mark.area.left + b.mark.area.right + 2 * scans[b.scan].glass_x())

@@ -1,8 +1,8 @@
 // Files ids by the cells of a coarse grid, so that a mark is compared with few others.
-import ./mark { Position }
+import ./mark { Position, half_pixels }
 import ./scan { View }
 
-pub type CellSize = Int where it > 0
+type CellSize = Int where it > 0
 type Cells = Map<(Int, Int), List<Size>>
 
 pub type Index { pub readonly cell_size: CellSize, views: Map<View, Cells> = Map() }
@@ -15,7 +15,8 @@ spec fn is_in_cell(id: Int, cell: (Int, Int), cells: Cells) -> Bool {
   cells.get(cell) is some(ids) and ids.has(id)
 }
 
-pub fn Index.new(cell_size: CellSize) -> Index { Index { cell_size } }
+// An index that finds all that's within this many pixels of a position, and some that isn't.
+pub fn Index.new(pixels: Size) -> Index { Index { cell_size: half_pixels(pixels) + 1 } }
 
 fn Index.cell(self, at: Position) -> (Int, Int) { (at.x / @cell_size, at.y / @cell_size) }
 

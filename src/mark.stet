@@ -18,20 +18,27 @@ pub data Mark { shape: Shape, shade: Shade, area: Area }
 
 pub fn Mark.is_line(self) -> Bool { @shape is not :speck }
 
+// A mark's middle can fall between two pixels, so positions and distances are in half pixels.
 type HalfPixels = Int where 0 <= it <= 1 << 58
 pub data Position { x: HalfPixels, y: HalfPixels }
+
+pub fn half_pixels(pixels: Size) -> Int { 2 * pixels }
 
 // A mark's middle, if its scan's corner is at `left` and `top`. How much of a line shows depends on
 // the picture, so its place along itself is left at 0.
 pub fn Mark.position(self, left: Size = 0, top: Size = 0) -> Position {
-  x = if @shape is :row_line { 0 } else { @area.left + @area.right + 2 * left }
-  y = if @shape is :column_line { 0 } else { @area.top + @area.bottom + 2 * top }
+  x = if @shape is :row_line { 0 } else { @area.left + @area.right + half_pixels(left) }
+  y = if @shape is :column_line { 0 } else { @area.top + @area.bottom + half_pixels(top) }
   Position { x, y }
 }
 
 // How far apart two positions are, in half pixels, across or down.
 pub fn Position.distance(self, other: Position) -> Int {
   max((@x - other.x).abs(), (@y - other.y).abs())
+}
+
+pub fn Position.is_within(self, pixels: Size, other: Position) -> Bool {
+  @distance(other) <= half_pixels(pixels)
 }
 
 // What a mark looks like, wherever it is. A line's length is left at 0, like its place along

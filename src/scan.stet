@@ -199,6 +199,10 @@ pub fn Sighting.distance(self, other: Sighting, scans: [Scan]) -> Int {
   @position(scans).distance(other.position(scans))
 }
 
+pub fn Sighting.is_within(self, pixels: Size, other: Sighting, scans: [Scan]) -> Bool {
+  @position(scans).is_within(pixels, other.position(scans))
+}
+
 pub fn Scan.is_same_negative(self, other: Scan) -> Bool {
   @entry.strip == other.entry.strip and @entry.frame == other.entry.frame
 }

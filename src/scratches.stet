@@ -114,14 +114,14 @@ fn may_be_one_line(line: Sighting, known: Sighting, scans: [Scan], tolerance: u1
     and here.session == there.session
     and line.mark.shape == known.mark.shape
     and line.mark.shade == known.mark.shade
-    and distance_between(line, known, scans) <= 2 * Int(tolerance)
+    and are_within(tolerance, line, known, scans)
 }
 
 // Unless both scans are placed at one dpi, their own pixels are all there is to go by.
-fn distance_between(a: Sighting, b: Sighting, scans: [Scan]) -> Int {
+fn are_within(pixels: Size, a: Sighting, b: Sighting, scans: [Scan]) -> Bool {
   (here, there) = (scans[a.scan].entry.placement, scans[b.scan].entry.placement)
-  if here is not none and here?.dpi == there?.dpi { return a.distance(b, scans) }
-  a.mark.position().distance(b.mark.position())
+  if here is not none and here?.dpi == there?.dpi { return a.is_within(pixels, b, scans) }
+  a.mark.position().is_within(pixels, b.mark.position())
 }
 
 // A line that another scan of the negative lacks isn't on the film.
