@@ -13,9 +13,9 @@
 // it can still show one, at the very edge of its picture. Those scans then count when they hit and
 // not when they miss, and the film's own marks would pass for dirt all along the edges. So such a
 // sighting is taken as the pick of all the scans that reach its spot, whenever they were made.
-import ./dirt { Dirt }
 import ./mark { Look, Shape }
 import ./scan { Scan, Sighting, View }
+import ./trail { Group, Run, Trail }
 
 // A recurrence is put down to luck if luck would make this many like it in its slot.
 const expected_by_luck = 0.05
@@ -39,7 +39,7 @@ type Tally {
 pub type Odds {
   scans: [Scan],
   tolerance: u16,
-  groups: [Dirt],
+  groups: [Group],
   homes: Map<Sighting, Size> = Map(),                  // the group that each mark is in
   coincidences: Map<Size, Map<Text, Stray>> = Map(),   // the strays of each group that's luck
   takes: Map<(View, Text, Text), List<Size>> = Map(),  // the scans of each negative in each view
@@ -51,7 +51,7 @@ pub type Odds {
 }
 
 // `groups` has all of the scans' marks, by position.
-pub fn Odds.new(scans: [Scan], groups: [Dirt], tolerance: u16) -> Odds {
+pub fn Odds.new(scans: [Scan], groups: [Group], tolerance: u16) -> Odds {
   var odds = Odds { scans, tolerance, groups }
   for at, scan in scans {
     edit takes = odds.takes.get_or_insert(negative_in_view(scan), [])
@@ -137,9 +137,9 @@ fn Odds.strips_among(self, scans: [Size], round: Size, is_wanted: fn(Size) -> Bo
 }
 
 // The sightings that count in a round, which are the first on each negative.
-fn Odds.shown(self, group: Dirt, round: Size) -> List<Sighting> {
+fn Odds.shown(self, trail: Trail, round: Size) -> List<Sighting> {
   var negatives = Set<(Str, Str)>(), shown = List<Sighting>()
-  for seen in group.sightings() {
+  for seen in trail.sightings() {
     entry = @scans[seen.scan].entry
     if @rounds[seen.scan] <= round and negatives.add((entry.strip, entry.frame)) {
       shown.push(seen)
@@ -157,7 +157,7 @@ fn Odds.frames_by_strip(self, shown: [Sighting]) -> Map<Text, Int> {
 }
 
 // Whether a group is on two strips or more in a round.
-fn Odds.is_shared(self, group: Dirt, round: Size) -> Bool {
+fn Odds.is_shared(self, group: Group, round: Size) -> Bool {
   first = if @rounds[group.first.scan] <= round {
     group.first
   } else {
@@ -175,7 +175,7 @@ fn Odds.strays_in(self, id: Size, round: Size) -> Map<Text, Stray> {
   if @is_shared(@groups[id], round) { Map() } else { @as_strays(@groups[id], round) }
 }
 
-fn Odds.as_strays(self, group: Dirt, round: Size) -> Map<Text, Stray> {
+fn Odds.as_strays(self, group: Group, round: Size) -> Map<Text, Stray> {
   (look, frames) = (group.first.mark.look(), @frames_by_strip(@shown(group, round)))
   Map.of_pairs(frames.map((strip, count) => (strip, Stray { look, frames: count })))
 }
@@ -280,7 +280,7 @@ pub fn Odds.is_covered_between(self, from: Sighting, to: Sighting, spot: Sightin
 
 // Whether a sighting is so far from a run's first that it's no evidence, since its strip is likely
 // to have a look-alike that near to any spot.
-pub fn Odds.is_too_loose(self, run: Dirt, seen: Sighting) -> Bool {
+pub fn Odds.is_too_loose(self, run: Run, seen: Sighting) -> Bool {
   (scan, look) = (@scans[seen.scan], run.first.mark.look())
   others = @tallies[scan.view()][0].count(scan.entry.strip, stray => stray.look.is_like(look)) - 1
   ways_to_go_on * F64(others) >= positions(scan, look.shape, seen.distance(run.first, @scans))
@@ -289,7 +289,7 @@ pub fn Odds.is_too_loose(self, run: Dirt, seen: Sighting) -> Bool {
 // Whether enough strips went by between two sightings for one of them to be a coincidence. A
 // split says that the run had gone, and that `to` hadn't come, so a strip has to cover both to
 // count.
-pub fn Odds.could_bridge(self, run: Dirt, from: Sighting, to: Sighting) -> Bool {
+pub fn Odds.could_bridge(self, run: Run, from: Sighting, to: Sighting) -> Bool {
   passed = @scans_from(from, to)
   if passed.size - 2 < rarest_dirt { return false }
 
@@ -367,19 +367,19 @@ fn Odds.edge_pool(self, spot: Sighting, shown: [Sighting], round: Size) -> Pool 
 }
 
 // A run's first sighting on each negative, since only those are evidence.
-pub fn Odds.witnesses(self, run: Dirt) -> List<Sighting> { @shown(run, @scans.size) }
+pub fn Odds.witnesses(self, run: Run) -> List<Sighting> { @shown(run, @scans.size) }
 
 // A run is weighed in each round that shows it on a new negative, once it's on two strips. If
 // it's convincing in one round, no later scan takes that back. The `ignored` sightings aren't
 // counted among the film's own marks.
-pub fn Odds.could_explain(self, run: Dirt, ignored: [Sighting]) -> Bool {
+pub fn Odds.could_explain(self, run: Run, ignored: [Sighting]) -> Bool {
   rounds = Set.of(@witnesses(run).map(seen => @rounds[seen.scan]))
   rounds.all(round => @could_explain_in(round, run, ignored))
 }
 
 // Dirt stays put until it's cleaned, so sightings are less convincing the more they scatter, and
 // the more strips went through between them without showing it.
-fn Odds.could_explain_in(self, round: Size, run: Dirt, ignored: [Sighting]) -> Bool {
+fn Odds.could_explain_in(self, round: Size, run: Run, ignored: [Sighting]) -> Bool {
   shown = @shown(run, round)
   marked = @frames_by_strip(shown)
   if marked.size < 2 { return true }

@@ -5,22 +5,10 @@ import ./chance
 import ./index { Index }
 import ./mark { Look, Mark, half_pixels }
 import ./scan { Scan, Sighting, View }
+import ./trail { Group, Run, Stretch, Trail }
 
-// The marks at one position of the scanner, in the order of scanning.
-pub data Dirt { first: Sighting, later: List<Sighting> }
-
-pub fn Dirt.sightings(self) -> List<Sighting> { [@first] + @later }
-
-pub fn Dirt.last(self) -> Sighting { @later.last() else @first }
-
-pub fn Dirt.is_in(self, scan: Int) -> Bool {
-  @first.scan == scan or @later.any(seen => seen.scan == scan)
-}
-
-pub fn Dirt.mark_in(self, scan: Int) -> Mark? {
-  if @first.scan == scan { return @first.mark }
-  @later.first_where(seen => seen.scan == scan)?.mark
-}
+// A piece of dirt: marks that are blamed on the scanner.
+pub type Dirt = Trail
 
 // Returns the scanner's dirt, in the order that it appeared.
 pub fn find(scans: [Scan], tolerance: u16) -> List<Dirt> {
@@ -45,7 +33,7 @@ pub fn find(scans: [Scan], tolerance: u16) -> List<Dirt> {
   doubts = doubtful_looks(groups, scans, tolerance)
   proof plain_dirt_is_beyond_doubt(groups, doubts, scans, tolerance)
   plain = groups.filter(group => {
-    is_on_several_strips(group, scans) and not is_in_doubt(group, doubts, scans)
+    group.is_on_several_strips(scans) and not is_in_doubt(group, doubts, scans)
   })
 
   doubtful = groups.filter(group => is_in_doubt(group, doubts, scans))
@@ -59,7 +47,7 @@ fn order_of_finding(seen: Sighting, scans: [Scan]) -> (Size, Int) {
 
 // The looks of the marks that may be the film's own, in each view. Those are the ones on a single
 // strip, and the crowded ones, since in a large enough batch every mark coincides with another.
-fn doubtful_looks(groups: [Dirt], scans: [Scan], tolerance: u16) -> List<(View, Look)> {
+fn doubtful_looks(groups: [Group], scans: [Scan], tolerance: u16) -> List<(View, Look)> {
   proved require every group in groups { is_real(group.first, scans) }
   claim every doubt in result {
     any group in groups { raises(group, doubt, groups, scans, tolerance) }
@@ -71,7 +59,7 @@ fn doubtful_looks(groups: [Dirt], scans: [Scan], tolerance: u16) -> List<(View, 
   }
 
   doubtful = groups.filter(group => {
-    not is_on_several_strips(group, scans)
+    not group.is_on_several_strips(scans)
       or index.near(scans[group.first.scan].view(), group.first.position(scans))
         .any(id => crowds(groups[id].first, group.first, scans, tolerance))
   })
@@ -97,17 +85,13 @@ fn crowds(other: Sighting, seen: Sighting, scans: [Scan], tolerance: u16) -> Boo
 }
 
 // Nothing is put down to luck unless the film may have marks of its own that look like it.
-fn is_in_doubt(group: Dirt, doubts: [(View, Look)], scans: [Scan]) -> Bool {
+fn is_in_doubt(group: Group, doubts: [(View, Look)], scans: [Scan]) -> Bool {
   (view, look) = (scans[group.first.scan].view(), group.first.mark.look())
   doubts.any(doubt => doubt.1.is_like(look) and doubt.0 == view)
 }
 
-fn is_on_several_strips(group: Dirt, scans: [Scan]) -> Bool {
-  group.later.any(again => scans[again.scan].entry.strip != scans[group.first.scan].entry.strip)
-}
-
 // Puts each mark with the nearest earlier one that it matches, or else in a group of its own.
-fn group_by_position(scans: [Scan], tolerance: u16) -> List<Dirt> {
+fn group_by_position(scans: [Scan], tolerance: u16) -> List<Group> {
   claim every group in result { is_at_one_position(group, scans, tolerance) }
   claim every seen: Sighting {
     if is_real(seen, scans) {
@@ -117,7 +101,7 @@ fn group_by_position(scans: [Scan], tolerance: u16) -> List<Dirt> {
 
   claim if has_no_twins(scans) { are_kept_apart(result, scans, tolerance) }
 
-  var groups = List<Dirt>(), index = Index(pixels: tolerance)
+  var groups = List<Group>(), index = Index(pixels: tolerance)
   for at, scan in scans {
     invariant every group in groups { is_at_one_position(group, scans, tolerance) }
 
@@ -167,7 +151,7 @@ fn group_by_position(scans: [Scan], tolerance: u16) -> List<Dirt> {
         groups[id].later.push(seen)
       } else {
         index.add(scan.view(), seen.position(scans), groups.size)
-        groups.push(Dirt { first: seen, later: [] })
+        groups.push(Group { first: seen, later: [] })
         proof starting_keeps_apart(before, groups[before.size], scans, tolerance)
       }
     }
@@ -177,7 +161,7 @@ fn group_by_position(scans: [Scan], tolerance: u16) -> List<Dirt> {
 }
 
 // The nearest group that a mark can join, or the oldest of those that are equally near.
-fn nearest(seen: Sighting, groups: [Dirt], index: Index, scans: [Scan], tolerance: u16) -> Size? {
+fn nearest(seen: Sighting, groups: [Group], index: Index, scans: [Scan], tolerance: u16) -> Size? {
   claim if result is some(id) {
     id < groups.size and can_join(groups[id], seen, scans, tolerance)
   }
@@ -198,7 +182,7 @@ fn nearest(seen: Sighting, groups: [Dirt], index: Index, scans: [Scan], toleranc
 }
 
 // A piece of dirt makes just one mark in each scan.
-fn can_join(group: Dirt, seen: Sighting, scans: [Scan], tolerance: u16) -> Bool {
+fn can_join(group: Group, seen: Sighting, scans: [Scan], tolerance: u16) -> Bool {
   group.first.scan <= group.last().scan < seen.scan
     and scans[group.first.scan].shares_view(scans[seen.scan])
     and seen.mark.look().is_like(group.first.mark.look())

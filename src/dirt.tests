@@ -319,7 +319,7 @@ test "specks and lines that move and swell are found in every scan that shows th
     // rest aren't all in its place, and luck could have put it as near to them as it is.
     may_start_with_old_mark = is_doubtful
       and whole.any(seen => seen.distance(whole[0], scans) > 0)
-      and odds.could_explain(Dirt { first: whole[0], later: whole[1..] }, [])
+      and odds.could_explain(Run { first: whole[0], later: whole[1..] }, [])
     for piece in found.filter(each => whole.has(each[0])) {
       expect piece == whole or may_start_with_old_mark
 

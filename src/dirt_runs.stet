@@ -24,10 +24,15 @@ type Search {
   claim every seen in @marks { is_real(seen, @scans) }
 
 // A run that starts after another, and leads to that one's mark `met`.
-data Rival { run: Dirt, met: Sighting, is_after_gap: Bool }
+data Rival { run: Run, met: Sighting, is_after_gap: Bool }
 
 // The runs that luck doesn't explain, among the marks of the `doubtful` groups.
-fn convincing_runs(doubtful: [Dirt], groups: [Dirt], scans: [Scan], tolerance: u16) -> List<Dirt> {
+fn convincing_runs(
+  doubtful: [Group],
+  groups: [Group],
+  scans: [Scan],
+  tolerance: u16,
+) -> List<Dirt> {
   proved require every group in doubtful { is_at_one_position(group, scans, tolerance) }
   claim every run in result {
     is_at_one_position(run, scans, tolerance) and spans_strips(run, scans)
@@ -46,7 +51,7 @@ fn convincing_runs(doubtful: [Dirt], groups: [Dirt], scans: [Scan], tolerance: u
   }
 
   var search = Search { scans, tolerance, odds, marks, starts, index, singles }
-  var runs = List<Dirt>(), put_off = List<Sighting>()
+  var runs = List<Run>(), put_off = List<Sighting>()
   var held = Set<Sighting>()  // the marks in scans running of the runs that were put off
   for first in marks {
     invariant every seen in put_off { is_real(seen, scans) }
@@ -85,21 +90,21 @@ fn convincing_runs(doubtful: [Dirt], groups: [Dirt], scans: [Scan], tolerance: u
 }
 
 // The run that starts with a mark, if it's convincing.
-fn Search.run_from(self, first: Sighting) -> Dirt? {
+fn Search.run_from(self, first: Sighting) -> Run? {
   claim if result is some(run) and is_real(first, @scans) {
     is_run(run, @scans, @tolerance) and spans_strips(run, @scans)
   }
 
   if @blamed.has(first) { return none }
-  var run = Dirt { first, later: [] }
+  var run = Run { first, later: [] }
   @follow(edit run)
-  while is_on_several_strips(run, @scans) and @is_old_mark(run.last(), run) { _ = run.later.pop() }
-  if not is_on_several_strips(run, @scans) or @is_old_mark(first, run) { return none }
+  while run.is_on_several_strips(@scans) and @is_old_mark(run.last(), run) { _ = run.later.pop() }
+  if not run.is_on_several_strips(@scans) or @is_old_mark(first, run) { return none }
   if @is_convincing(run) { run } else { none }
 }
 
 // Follows a run on through the scans, until luck could have made its next mark.
-fn Search.follow(self, edit run: Dirt) {
+fn Search.follow(self, edit run: Run) {
   claim if is_run(old run, @scans, @tolerance) { is_run(run, @scans, @tolerance) }
   claim if spans_strips(old run, @scans) { spans_strips(run, @scans) }
 
@@ -110,13 +115,13 @@ fn Search.follow(self, edit run: Dirt) {
 }
 
 // One loose mark may just stand in for dirt that the picture hides, so it takes two to end a run.
-fn Search.leads_on(self, run: Dirt, from: Sighting, to: Sighting) -> Bool {
+fn Search.leads_on(self, run: Run, from: Sighting, to: Sighting) -> Bool {
   is_lost = @odds.is_too_loose(run, to) and @odds.is_too_loose(run, from)
   not is_lost and not @odds.could_bridge(run, from, to)
 }
 
 // Rescans can't break a run that the first scans around them would keep whole.
-fn Search.goes_on_in_first_scans(self, run: Dirt, next: Sighting) -> Bool {
+fn Search.goes_on_in_first_scans(self, run: Run, next: Sighting) -> Bool {
   if @odds.is_first_scan(run.last().scan) and @odds.is_first_scan(next.scan) { return false }
   from = run.sightings().last_where(seen => @odds.is_first_scan(seen.scan)) else return false
   to = @next_mark(run, at => @odds.is_first_scan(at)) else return false
@@ -125,7 +130,7 @@ fn Search.goes_on_in_first_scans(self, run: Dirt, next: Sighting) -> Bool {
 
 // A mark that was blamed in one scan of a negative is blamed in its rescans, after any gap, unless
 // another run has it.
-fn Search.with_rescans(self, take run: Dirt) -> Dirt {
+fn Search.with_rescans(self, take run: Run) -> Run {
   claim if is_run(old run, @scans, @tolerance) { is_run(result, @scans, @tolerance) }
   claim if spans_strips(old run, @scans) { spans_strips(result, @scans) }
 
@@ -138,7 +143,7 @@ fn Search.with_rescans(self, take run: Dirt) -> Dirt {
 }
 
 // The nearest mark that can join a run, in the next of the wanted scans that has one.
-fn Search.next_mark(self, run: Dirt, is_wanted: fn(Size) -> Bool) -> Sighting? {
+fn Search.next_mark(self, run: Run, is_wanted: fn(Size) -> Bool) -> Sighting? {
   claim if result is some(seen) {
     is_real(seen, @scans) and can_join(run, seen, @scans, @tolerance)
   }
@@ -169,15 +174,15 @@ fn Search.since(self, ids: [Size], at: Size) -> [Size] {
   ids[ids.partition_point(id => id < start)..]
 }
 
-fn Search.is_free_for(self, run: Dirt, seen: Sighting) -> Bool {
+fn Search.is_free_for(self, run: Run, seen: Sighting) -> Bool {
   not @blamed.has(seen)
     and can_join(run, seen, @scans, @tolerance)
     and not @odds.is_other_dirt(seen, run.first)
 }
 
 // Lone marks can add to the evidence of strips running, but can't take it back.
-fn Search.is_convincing(self, run: Dirt) -> Bool {
-  shared = @stretches(run, [run.first]).first_where(each => is_on_several_strips(each, @scans))
+fn Search.is_convincing(self, run: Run) -> Bool {
+  shared = @stretches(run, [run.first]).first_where(each => each.is_on_several_strips(@scans))
     else return @has_convincing_core(run, [])
   var head = run, ignored = @lone_marks_beside(run, shared.last())
   if @has_convincing_core(head, ignored) { return true }
@@ -192,11 +197,11 @@ fn Search.is_convincing(self, run: Dirt) -> Bool {
 }
 
 // A run's loosest marks may be the film's own, so it's enough if its closer ones are convincing.
-fn Search.has_convincing_core(self, run: Dirt, ignored: [Sighting]) -> Bool {
+fn Search.has_convincing_core(self, run: Run, ignored: [Sighting]) -> Bool {
   witnesses = @odds.witnesses(run).filter(seen => not @is_second_chance(seen, run))
   first = witnesses.first() else return false
-  var core = Dirt { first, later: witnesses[1..] }, reach = half_pixels(@tolerance)
-  while is_on_several_strips(core, @scans) {
+  var core = Run { first, later: witnesses[1..] }, reach = half_pixels(@tolerance)
+  while core.is_on_several_strips(@scans) {
     if not @odds.could_explain(core, ignored) { return true }
     farthest = core.later.map(seen => seen.distance(first, @scans)).max() else 0
     if farthest == 0 { break }
@@ -208,7 +213,7 @@ fn Search.has_convincing_core(self, run: Dirt, ignored: [Sighting]) -> Bool {
 }
 
 // A rescan is no new evidence if its negative had such a mark during the run, or just before it.
-fn Search.is_second_chance(self, seen: Sighting, run: Dirt) -> Bool {
+fn Search.is_second_chance(self, seen: Sighting, run: Run) -> Bool {
   @forerunners(seen, run).any(earlier => {
     earlier.scan >= run.first.scan or not @odds.could_bridge(run, earlier, run.first)
   })
@@ -216,7 +221,7 @@ fn Search.is_second_chance(self, seen: Sighting, run: Dirt) -> Bool {
 
 // Whether a rescan's mark is one that the negative had before the dirt came. That's only asked at
 // the ends of a run, since between them the dirt is there in any case.
-fn Search.is_old_mark(self, seen: Sighting, run: Dirt) -> Bool {
+fn Search.is_old_mark(self, seen: Sighting, run: Run) -> Bool {
   forerunners = @forerunners(seen, run)
   from_film = forerunners.map(earlier => @difference(seen, earlier)).min() else return false
   from_film == 0 or run.sightings().all(other => {
@@ -226,7 +231,7 @@ fn Search.is_old_mark(self, seen: Sighting, run: Dirt) -> Bool {
 }
 
 // The marks that match a sighting in its negative's earlier scans, apart from those in the run.
-fn Search.forerunners(self, seen: Sighting, run: Dirt) -> List<Sighting> {
+fn Search.forerunners(self, seen: Sighting, run: Run) -> List<Sighting> {
   var found = List<Sighting>()
   for at in @odds.takes_of(seen.scan) {
     if at >= seen.scan or run.is_in(at) { continue }
@@ -242,12 +247,12 @@ fn Search.forerunners(self, seen: Sighting, run: Dirt) -> List<Sighting> {
 // The distance is tested first, since it's much the quickest way to rule a mark out.
 fn Search.matches(self, first: Sighting, seen: Sighting) -> Bool {
   seen.is_within(@tolerance, first, @scans)
-    and can_join(Dirt { first, later: [] }, seen, @scans, @tolerance)
+    and can_join(Run { first, later: [] }, seen, @scans, @tolerance)
 }
 
 // A run, unless it's a false start. Marks from before its scans running may be old ones, so they're
 // left out if the rest reach more scans without them, and lose none of those.
-fn Search.from_true_start(self, run: Dirt) -> Dirt? {
+fn Search.from_true_start(self, run: Run) -> Run? {
   claim if result is some(rest) and is_run(run, @scans, @tolerance) and spans_strips(run, @scans) {
     is_run(rest, @scans, @tolerance) and spans_strips(rest, @scans)
   }
@@ -268,7 +273,7 @@ fn Search.from_true_start(self, run: Dirt) -> Dirt? {
 
 // One of the film's own marks can start a convincing run, with part of the dirt that follows it.
 // That dirt's own run starts at one of the next few marks, or in the gap before one.
-fn Search.is_false_start(self, run: Dirt) -> Bool {
+fn Search.is_false_start(self, run: Run) -> Bool {
   var previous = run.first, strips = Set.of([@scans[run.first.scan].entry.strip])
   for seen in run.later {
     if strips.add(@scans[seen.scan].entry.strip) or previous == run.first {
@@ -302,16 +307,16 @@ fn Search.leading_to(self, seen: Sighting, at: Size) -> List<Sighting> {
 
 // Whether a run should leave its marks to a rival. A placed scan is only a gap in dirt whose first
 // mark it covers. That's the run's own if it stays, and may be any up to the rival's if it doesn't.
-fn Search.gives_way(self, run: Dirt, rival: Rival) -> Bool {
+fn Search.gives_way(self, run: Run, rival: Rival) -> Bool {
   if rival.run.sightings().all(seen => run.is_in(seen.scan)) { return false }
   firsts = run.sightings().filter(seen => seen.scan < rival.run.first.scan) + [rival.run.first]
   @is_outdone(run, rival, [run.first]) or @is_outdone(run, rival, firsts)
 }
 
 // That's decided as if neither had any lone marks, going by the scans that cover one of the spots.
-fn Search.is_outdone(self, whole: Dirt, rival: Rival, spots: [Sighting]) -> Bool {
+fn Search.is_outdone(self, whole: Run, rival: Rival, spots: [Sighting]) -> Bool {
   lone = @lone_marks([whole, rival.run], spots)
-  (run, rest) = (without(whole, lone), without(rival.run, lone))
+  (run, rest) = (whole.without(lone), rival.run.without(lone))
   shown = Set.of(run.sightings().map(seen => seen.scan))
   missed = rest.sightings().first_where(seen => not shown.has(seen.scan)) else return false
 
@@ -324,7 +329,7 @@ fn Search.is_outdone(self, whole: Dirt, rival: Rival, spots: [Sighting]) -> Bool
   // With no gap it may all be dirt that creeps, which loses nothing if it goes on as a new piece.
   if missed.scan > run.last().scan
       and @run_from(missed) is some(next)
-      and @is_convincing(without(next, @lone_marks([run, rest, next], spots))) {
+      and @is_convincing(next.without(@lone_marks([run, rest, next], spots))) {
     return false
   }
 
@@ -335,7 +340,7 @@ fn Search.is_outdone(self, whole: Dirt, rival: Rival, spots: [Sighting]) -> Bool
   is_settled and (rest_size > size or @spread(rest) < @spread(run))
 }
 
-fn Search.spread(self, run: Dirt) -> Int { run.later.sum(seen => @difference(seen, run.first)) }
+fn Search.spread(self, run: Run) -> Int { run.later.sum(seen => @difference(seen, run.first)) }
 
 // How much two marks differ in place and size, as a sum of squares.
 fn Search.difference(self, a: Sighting, b: Sighting) -> Int {

@@ -5,11 +5,11 @@
 part of dirt
 
 // Splits a run at each scan that lacks it, if that scan covers one of the spots.
-fn Search.stretches(self, run: Dirt, spots: [Sighting]) -> List<Dirt> {
-  var done = List<Dirt>(), stretch = Dirt { first: run.first, later: [] }
+fn Search.stretches(self, run: Run, spots: [Sighting]) -> List<Stretch> {
+  var done = List<Stretch>(), stretch = Stretch { first: run.first, later: [] }
   for seen in run.later {
     if spots.any(spot => @odds.is_covered_between(stretch.last(), seen, spot)) {
-      done.push(replace(edit stretch, Dirt { first: seen, later: [] }))
+      done.push(replace(edit stretch, Stretch { first: seen, later: [] }))
     } else {
       stretch.later.push(seen)
     }
@@ -19,11 +19,11 @@ fn Search.stretches(self, run: Dirt, spots: [Sighting]) -> List<Dirt> {
 }
 
 // Whether a stretch is in scans running. Those of one negative count as one.
-fn Search.is_running(self, stretch: Dirt) -> Bool {
+fn Search.is_running(self, stretch: Stretch) -> Bool {
   stretch.later.any(seen => not @scans[seen.scan].is_same_negative(@scans[stretch.first.scan]))
 }
 
-fn Search.running_marks(self, run: Dirt) -> List<Sighting> {
+fn Search.running_marks(self, run: Run) -> List<Sighting> {
   @stretches(run, [run.first])
     .filter(stretch => @is_running(stretch))
     .flat_map(stretch => stretch.sightings())
@@ -31,14 +31,14 @@ fn Search.running_marks(self, run: Dirt) -> List<Sighting> {
 
 // The marks that have a stretch to their own strip, after some that are in scans running. Of runs
 // that vie for the same marks, any may turn out to be the dirt, so they're judged together.
-fn Search.lone_marks(self, runs: [Dirt], spots: [Sighting]) -> List<Sighting> {
+fn Search.lone_marks(self, runs: [Run], spots: [Sighting]) -> List<Sighting> {
   stretches = runs.flat_map(run => @stretches(run, spots))
   end = stretches.filter(each => @is_running(each)).map(each => each.last().scan).min()
     else return []
 
   var later = List<Sighting>(), shared = Set<Sighting>()
   for stretch in stretches {
-    if is_on_several_strips(stretch, @scans) {
+    if stretch.is_on_several_strips(@scans) {
       shared.extend(stretch.sightings())
     } else if stretch.first.scan > end {
       later.extend(stretch.sightings())
@@ -50,7 +50,7 @@ fn Search.lone_marks(self, runs: [Dirt], spots: [Sighting]) -> List<Sighting> {
 
 // The marks that come near a run, but aren't in it, once a scan after `end` has lacked it. They're
 // those on a single strip within twice the tolerance, and one that was too late to join it.
-fn Search.lone_marks_beside(self, run: Dirt, end: Sighting) -> List<Sighting> {
+fn Search.lone_marks_beside(self, run: Run, end: Sighting) -> List<Sighting> {
   var near =
     @singles.near(@scans[end.scan].view(), run.first.position(@scans)).map(id => @marks[id])
   if @odds.next_in_group(run.last()) is some(too_late) { near.push(too_late) }
@@ -59,9 +59,4 @@ fn Search.lone_marks_beside(self, run: Dirt, end: Sighting) -> List<Sighting> {
       and crowds(seen, run.first, @scans, @tolerance)
       and @odds.is_covered_between(end, seen, run.first)
   })
-}
-
-// A run keeps its first mark in any case.
-fn without(run: Dirt, marks: [Sighting]) -> Dirt {
-  Dirt { first: run.first, later: run.later.filter(seen => not marks.has(seen)) }
 }

@@ -40,25 +40,19 @@ spec fn recurs(first: Sighting, again: Sighting, scans: [Scan], tolerance: Int) 
     and is_near(first, again, scans, tolerance)
 }
 
-spec fn is_at_one_position(dirt: Dirt, scans: [Scan], tolerance: Int) -> Bool {
-  is_real(dirt.first, scans)
-    and (every again in dirt.later { recurs(dirt.first, again, scans, tolerance) })
-    and every again in dirt.later { again.scan <= dirt.later[dirt.later.size - 1].scan }
+spec fn is_at_one_position(trail: Trail, scans: [Scan], tolerance: Int) -> Bool {
+  is_real(trail.first, scans)
+    and (every again in trail.later { recurs(trail.first, again, scans, tolerance) })
+    and every again in trail.later { again.scan <= trail.later[trail.later.size - 1].scan }
 }
 
-pub spec fn Dirt.is_in_order(self, scans: [Scan]) -> Bool {
-  @first.scan < scans.size and every again in @later {
-    @first.scan < again.scan <= @later[@later.size - 1].scan < scans.size
+spec fn spans_strips(trail: Trail, scans: [Scan]) -> Bool {
+  trail.first.scan < scans.size and any again in trail.later {
+    again.scan < scans.size and scans[again.scan].entry.strip != scans[trail.first.scan].entry.strip
   }
 }
 
-spec fn spans_strips(group: Dirt, scans: [Scan]) -> Bool {
-  group.first.scan < scans.size and any again in group.later {
-    again.scan < scans.size and scans[again.scan].entry.strip != scans[group.first.scan].entry.strip
-  }
-}
-
-spec fn is_member(seen: Sighting, group: Dirt) -> Bool {
+spec fn is_member(seen: Sighting, group: Group) -> Bool {
   group.first == seen or group.later.has(seen)
 }
 
@@ -68,7 +62,7 @@ spec fn has_no_twins(scans: [Scan]) -> Bool {
 }
 
 // A mark that recurs only starts a group of its own if another mark in its scan took its place.
-spec fn are_kept_apart(groups: [Dirt], scans: [Scan], tolerance: Int) -> Bool {
+spec fn are_kept_apart(groups: [Group], scans: [Scan], tolerance: Int) -> Bool {
   groups.all_distinct(group => group.first) and every a in groups {
     every b in groups {
       if recurs(a.first, b.first, scans, tolerance) {
@@ -114,8 +108,8 @@ spec fn is_on_clean_film(seen: Sighting, scans: [Scan], tolerance: Int) -> Bool 
   }
 }
 
-spec fn is_whole(group: Dirt, first: Sighting, scans: [Scan], tolerance: Int) -> Bool {
-  group.first == first and every again: Sighting {
-    if recurs(first, again, scans, tolerance) { group.later.has(again) }
+spec fn is_whole(trail: Trail, first: Sighting, scans: [Scan], tolerance: Int) -> Bool {
+  trail.first == first and every again: Sighting {
+    if recurs(first, again, scans, tolerance) { trail.later.has(again) }
   }
 }

@@ -7,13 +7,13 @@ spec fn is_done(seen: Sighting, at: Int, marks: [Mark]) -> Bool {
 }
 
 // Unlike `is_at_one_position`, this still holds when the last mark is dropped.
-spec fn is_run(run: Dirt, scans: [Scan], tolerance: Int) -> Bool {
+spec fn is_run(run: Run, scans: [Scan], tolerance: Int) -> Bool {
   is_at_one_position(run, scans, tolerance) and every later in 0..run.later.size {
     every at in 0..later { run.later[at].scan < run.later[later].scan }
   }
 }
 
-proof fn starting_keeps_apart(groups: [Dirt], new: Dirt, scans: [Scan], tolerance: Int) {
+proof fn starting_keeps_apart(groups: [Group], new: Group, scans: [Scan], tolerance: Int) {
   require every group in groups { group.first.scan <= new.first.scan }
   require every group in groups {
     if recurs(group.first, new.first, scans, tolerance) {
@@ -27,7 +27,7 @@ proof fn starting_keeps_apart(groups: [Dirt], new: Dirt, scans: [Scan], toleranc
   }
 }
 
-spec fn is_grouping(groups: [Dirt], scans: [Scan], tolerance: Int) -> Bool {
+spec fn is_grouping(groups: [Group], scans: [Scan], tolerance: Int) -> Bool {
   tolerance >= 0
     and (every group in groups { is_at_one_position(group, scans, tolerance) })
     and (every seen: Sighting {
@@ -40,7 +40,7 @@ spec fn is_grouping(groups: [Dirt], scans: [Scan], tolerance: Int) -> Bool {
 
 proof fn plain_dirt_starts_no_other_group(
   first: Sighting,
-  groups: [Dirt],
+  groups: [Group],
   scans: [Scan],
   tolerance: Int,
 ) {
@@ -49,7 +49,7 @@ proof fn plain_dirt_starts_no_other_group(
   claim every group in groups { not recurs(first, group.first, scans, tolerance) }
 }
 
-proof fn plain_dirt_is_one_group(first: Sighting, groups: [Dirt], scans: [Scan], tolerance: Int) {
+proof fn plain_dirt_is_one_group(first: Sighting, groups: [Group], scans: [Scan], tolerance: Int) {
   require is_grouping(groups, scans, tolerance), is_plain_dirt(first, scans, tolerance)
   claim any group in groups {
     is_whole(group, first, scans, tolerance) and spans_strips(group, scans)
@@ -63,7 +63,7 @@ proof fn plain_dirt_is_one_group(first: Sighting, groups: [Dirt], scans: [Scan],
   }
 }
 
-proof fn clean_film_has_no_strays(seen: Sighting, groups: [Dirt], scans: [Scan], tolerance: Int) {
+proof fn clean_film_has_no_strays(seen: Sighting, groups: [Group], scans: [Scan], tolerance: Int) {
   require is_grouping(groups, scans, tolerance), is_on_clean_film(seen, scans, tolerance)
   claim every group in groups {
     if share_a_view(seen, group.first, scans) and is_alike(seen.mark, group.first.mark) {
@@ -83,7 +83,7 @@ proof fn clean_film_has_no_strays(seen: Sighting, groups: [Dirt], scans: [Scan],
   }
 }
 
-spec fn is_crowded(group: Dirt, groups: [Dirt], scans: [Scan], tolerance: Int) -> Bool {
+spec fn is_crowded(group: Group, groups: [Group], scans: [Scan], tolerance: Int) -> Bool {
   any other in groups {
     other.first != group.first
       and share_a_view(group.first, other.first, scans)
@@ -93,9 +93,9 @@ spec fn is_crowded(group: Dirt, groups: [Dirt], scans: [Scan], tolerance: Int) -
 }
 
 spec fn raises(
-  group: Dirt,
+  group: Group,
   doubt: (View, Look),
-  groups: [Dirt],
+  groups: [Group],
   scans: [Scan],
   tolerance: Int,
 ) -> Bool {
@@ -105,7 +105,7 @@ spec fn raises(
 }
 
 proof fn plain_dirt_is_beyond_doubt(
-  groups: [Dirt],
+  groups: [Group],
   doubts: [(View, Look)],
   scans: [Scan],
   tolerance: Int,
