@@ -4,10 +4,8 @@
 // coincide. The marks that don't recur show how speckled each strip is, and so how many strips it
 // takes to be convincing. For clean film, that's two.
 //
-// Film shifts when it's put back, so a rescan shows the same specks in new places. They mustn't
-// count twice, so the odds are weighed in rounds. Round 0 has only the first scan of each negative
-// in each view. Round 1 adds the second scans, for the marks that it takes one of those to show,
-// and so on.
+// The odds are weighed in the timeline's rounds, so second scans are only added for the marks that
+// it takes one of those to show.
 //
 // A placed scan that doesn't cover a mark says nothing by lacking it, so it's passed over. But
 // it can still show one, at the very edge of its picture. Those scans then count when they hit and
@@ -15,7 +13,8 @@
 // sighting is taken as the pick of all the scans that reach its spot, whenever they were made.
 import ./mark { Look, Shape }
 import ./scan { Scan, Sighting, View }
-import ./trail { Group, Run, Trail }
+import ./timeline { Timeline }
+import ./trail { Group, Run }
 
 // A recurrence is put down to luck if luck would make this many like it in its slot.
 const expected_by_luck = 0.05
@@ -39,29 +38,18 @@ type Tally {
 pub type Odds {
   scans: [Scan],
   tolerance: u16,
+  timeline: read Timeline,
   groups: [Group],
-  homes: Map<Sighting, Size> = Map(),                  // the group that each mark is in
-  coincidences: Map<Size, Map<Text, Stray>> = Map(),   // the strays of each group that's luck
-  takes: Map<(View, Text, Text), List<Size>> = Map(),  // the scans of each negative in each view
-  rounds: List<Size> = [],                             // for each scan, where it is among those
-  members: Map<View, List<Size>> = Map(),              // the scans of each view
-  places: List<Size> = [],                             // for each scan, where it is among those
-  strips: Map<View, Set<Text>> = Map(),
-  tallies: Map<View, List<Tally>> = Map(),  // for each round
+  homes: Map<Sighting, Size> = Map(),                 // the group that each mark is in
+  coincidences: Map<Size, Map<Text, Stray>> = Map(),  // the strays of each group that's luck
+  tallies: Map<View, List<Tally>> = Map(),            // for each round
 }
 
 // `groups` has all of the scans' marks, by position.
-pub fn Odds.new(scans: [Scan], groups: [Group], tolerance: u16) -> Odds {
-  var odds = Odds { scans, tolerance, groups }
+pub fn Odds.new(scans: [Scan], timeline: Timeline, groups: [Group], tolerance: u16) -> Odds {
+  var odds = Odds { scans, tolerance, timeline, groups }
   for at, scan in scans {
-    edit takes = odds.takes.get_or_insert(negative_in_view(scan), [])
-    odds.rounds.push(takes.size)
-    takes.push(at)
-    edit members = odds.members.get_or_insert(scan.view(), [])
-    odds.places.push(members.size)
-    members.push(at)
-    odds.strips.get_or_insert(scan.view(), Set()).add(scan.entry.strip)
-    odds.tallies.get_or_insert(scan.view(), []).grow_to(odds.rounds[at] + 1, Tally {})
+    odds.tallies.get_or_insert(scan.view(), []).grow_to(timeline.round_of(at) + 1, Tally {})
   }
 
   // Among hundreds of strips, most specks coincide with another, and so do most scratches among
@@ -70,9 +58,9 @@ pub fn Odds.new(scans: [Scan], groups: [Group], tolerance: u16) -> Odds {
   var open = List<Size>()
   for id, group in groups {
     for seen in group.sightings() { odds.homes[seen] = id }
-    if not odds.is_shared(group, 0) {
+    if not timeline.is_shared(group, 0) {
       odds.count_strays(id)
-    } else if odds.is_fluke(odds.shown(group, 0), group.first) {
+    } else if odds.is_fluke(timeline.witnesses(group, 0), group.first) {
       odds.count_coincidence(id)
     } else {
       open.push(id)
@@ -106,77 +94,24 @@ fn Tally.add(edit self, strip: Text, stray: Stray) {
   counts.increment(stray)
 }
 
-fn negative_in_view(scan: Scan) -> (View, Text, Text) {
-  (scan.view(), scan.entry.strip, scan.entry.frame)
-}
-
-// All the scans of one scan's negative in its view.
-pub fn Odds.takes_of(self, at: Size) -> [Size] { @takes[negative_in_view(@scans[at])] }
-
-pub fn Odds.is_first_scan(self, at: Size) -> Bool { @rounds[at] == 0 }
-
-// All the scans in a sighting's view.
-fn Odds.scans_beside(self, seen: Sighting) -> [Size] { @members[@scans[seen.scan].view()] }
-
-// The scans that went through a view from one sighting to another, including both.
-fn Odds.scans_from(self, from: Sighting, to: Sighting) -> [Size] {
-  @scans_beside(from)[@places[from.scan]..@places[to.scan] + 1]
-}
-
 // Whether a mark is inside a scan's picture, however little room there is to spare.
 fn Odds.reaches(self, at: Size, spot: Sighting) -> Bool { @scans[at].room_around(spot, @scans) > 0 }
 
-// The strips that have a scan among these which counts in the round, and passes a test.
-fn Odds.strips_among(self, scans: [Size], round: Size, is_wanted: fn(Size) -> Bool) -> Set<Str> {
-  var strips = Set<Str>()
-  for at in scans {
-    if @rounds[at] <= round and is_wanted(at) { strips.add(@scans[at].entry.strip) }
-  }
-
-  strips
-}
-
-// The sightings that count in a round, which are the first on each negative.
-fn Odds.shown(self, trail: Trail, round: Size) -> List<Sighting> {
-  var negatives = Set<(Str, Str)>(), shown = List<Sighting>()
-  for seen in trail.sightings() {
-    entry = @scans[seen.scan].entry
-    if @rounds[seen.scan] <= round and negatives.add((entry.strip, entry.frame)) {
-      shown.push(seen)
-    }
-  }
-
-  shown
-}
-
 // How many of these sightings each strip has, in the order of the first on each.
-fn Odds.frames_by_strip(self, shown: [Sighting]) -> Map<Text, Int> {
+fn Odds.frames_by_strip(self, witnesses: [Sighting]) -> Map<Text, Int> {
   var frames = Map<Text, Int>()
-  for seen in shown { frames.increment(@scans[seen.scan].entry.strip) }
+  for seen in witnesses { frames.increment(@scans[seen.scan].entry.strip) }
   frames
-}
-
-// Whether a group is on two strips or more in a round.
-fn Odds.is_shared(self, group: Group, round: Size) -> Bool {
-  first = if @rounds[group.first.scan] <= round {
-    group.first
-  } else {
-    group.later.first_where(seen => @rounds[seen.scan] <= round) else return false
-  }
-
-  group.later.any(seen => {
-    @rounds[seen.scan] <= round and @scans[seen.scan].entry.strip != @scans[first.scan].entry.strip
-  })
 }
 
 // The strips on which a group is taken for one of the film's own marks.
 fn Odds.strays_in(self, id: Size, round: Size) -> Map<Text, Stray> {
   if @coincidences.get(id) is some(strays) { return strays }
-  if @is_shared(@groups[id], round) { Map() } else { @as_strays(@groups[id], round) }
+  if @timeline.is_shared(@groups[id], round) { Map() } else { @as_strays(@groups[id], round) }
 }
 
 fn Odds.as_strays(self, group: Group, round: Size) -> Map<Text, Stray> {
-  (look, frames) = (group.first.mark.look(), @frames_by_strip(@shown(group, round)))
+  (look, frames) = (group.first.mark.look(), @frames_by_strip(@timeline.witnesses(group, round)))
   Map.of_pairs(frames.map((strip, count) => (strip, Stray { look, frames: count })))
 }
 
@@ -202,7 +137,7 @@ pub fn Odds.next_in_group(self, seen: Sighting) -> Sighting? {
 }
 
 pub fn Odds.is_on_one_strip(self, seen: Sighting) -> Bool {
-  not @is_shared(@groups[@homes[seen]], @scans.size)
+  not @groups[@homes[seen]].is_on_several_strips(@scans)
 }
 
 // Sightings that are in one group and on one strip count as one mark of the film's.
@@ -214,8 +149,8 @@ fn Odds.film_mark(self, seen: Sighting) -> (Size, Text) {
 // the scan that has `end`.
 pub fn Odds.has_had_lookalikes(self, sightings: [Sighting], end: Sighting) -> Bool {
   (look, own) = (sightings[0].mark.look(), Set.of(sightings.map(seen => @film_mark(seen))))
-  @scans_beside(end)[..@places[end.scan] + 1].any(at => {
-    @is_first_scan(at) and @scans[at].marks.any(mark => {
+  @timeline.scans_until(end).any(at => {
+    @timeline.is_first_scan(at) and @scans[at].marks.any(mark => {
       seen = Sighting { scan: at, mark }
       mark.look().is_like(look) and @was_stray(seen, end.scan) and not own.has(@film_mark(seen))
     })
@@ -226,7 +161,9 @@ pub fn Odds.has_had_lookalikes(self, sightings: [Sighting], end: Sighting) -> Bo
 fn Odds.was_stray(self, seen: Sighting, end: Size) -> Bool {
   (id, strip) = @film_mark(seen)
   @coincidences.has(id) or @groups[id].sightings().all(other => {
-    other.scan > end or not @is_first_scan(other.scan) or @scans[other.scan].entry.strip == strip
+    other.scan > end
+      or not @timeline.is_first_scan(other.scan)
+      or @scans[other.scan].entry.strip == strip
   })
 }
 
@@ -235,7 +172,7 @@ pub fn Odds.is_other_dirt(self, seen: Sighting, other: Sighting) -> Bool {
   (id, other_id) = (@homes[seen], @homes[other])
   if id == other_id or @coincidences.has(id) { return false }
   (earlier, later) = (@groups[min(id, other_id)], @groups[max(id, other_id)])
-  if not @is_shared(@groups[id], @scans.size) or not earlier.is_in(later.first.scan) {
+  if not @groups[id].is_on_several_strips(@scans) or not earlier.is_in(later.first.scan) {
     return false
   }
 
@@ -245,37 +182,26 @@ pub fn Odds.is_other_dirt(self, seen: Sighting, other: Sighting) -> Bool {
 }
 
 // Whether these sightings are too few for the first scans that they're the pick of.
-fn Odds.is_fluke(self, shown: [Sighting], spot: Sighting) -> Bool {
-  (first, last) = (shown[0], shown[shown.size - 1])
-  is_at_edge = shown.any(seen => not @scans[seen.scan].covers(spot, @scans, @tolerance))
+fn Odds.is_fluke(self, witnesses: [Sighting], spot: Sighting) -> Bool {
+  (first, last) = (witnesses[0], witnesses[witnesses.size - 1])
+  is_at_edge = witnesses.any(seen => not @scans[seen.scan].covers(spot, @scans, @tolerance))
   var span = 0
-  for at in if is_at_edge { @scans_beside(first) } else { @scans_from(first, last) } {
+  for at in if is_at_edge {
+    @timeline.scans_beside(first)
+  } else {
+    @timeline.scans_from(first, last)
+  } {
     is_candidate = if is_at_edge {
       @reaches(at, spot)
     } else {
       @scans[at].covers(spot, @scans, @tolerance)
     }
 
-    if @rounds[at] == 0 and is_candidate { span += 1 }
-    if span > shown.size * rarest_dirt { return true }
+    if @timeline.is_first_scan(at) and is_candidate { span += 1 }
+    if span > witnesses.size * rarest_dirt { return true }
   }
 
   false
-}
-
-// Whether a scan between two sightings covers both.
-pub fn Odds.has_gap(self, from: Sighting, to: Sighting) -> Bool {
-  @scans_from(from, to).any(
-    at => from.scan < at < to.scan
-      and @scans[at].covers(from, @scans, @tolerance)
-      and @scans[at].covers(to, @scans, @tolerance)
-  )
-}
-
-// Whether a scan between two sightings covers a spot.
-pub fn Odds.is_covered_between(self, from: Sighting, to: Sighting, spot: Sighting) -> Bool {
-  @scans_from(from, to)
-    .any(at => from.scan < at < to.scan and @scans[at].covers(spot, @scans, @tolerance))
 }
 
 // Whether a sighting is so far from a run's first that it's no evidence, since its strip is likely
@@ -290,11 +216,12 @@ pub fn Odds.is_too_loose(self, run: Run, seen: Sighting) -> Bool {
 // split says that the run had gone, and that `to` hadn't come, so a strip has to cover both to
 // count.
 pub fn Odds.could_bridge(self, run: Run, from: Sighting, to: Sighting) -> Bool {
-  passed = @scans_from(from, to)
+  passed = @timeline.scans_from(from, to)
   if passed.size - 2 < rarest_dirt { return false }
 
   (view, look) = (@scans[from.scan].view(), run.first.mark.look())
-  (tally, own, strips) = (@tallies[view][0], @strays_among([from, to], 0), @strips[view].size)
+  (tally, own, strips) =
+    (@tallies[view][0], @strays_among([from, to], 0), @timeline.strip_count(view))
   ends = [from.scan, to.scan]
   var per_strip = 0.0, between = Set<Str>()
   for end in ends {
@@ -305,7 +232,8 @@ pub fn Odds.could_bridge(self, run: Run, from: Sighting, to: Sighting) -> Bool {
 
   for at in passed {
     strip = @scans[at].entry.strip
-    if @rounds[at] > @rounds[to.scan] or ends.any(end => @scans[end].entry.strip == strip) {
+    if @timeline.round_of(at) > @timeline.round_of(to.scan)
+        or ends.any(end => @scans[end].entry.strip == strip) {
       continue
     }
 
@@ -335,73 +263,73 @@ fn Pool.draw(edit self) -> (F64, F64) {
 }
 
 // The strips that cover a mark.
-fn Odds.covering_pool(self, spot: Sighting, shown: [Sighting], round: Size) -> Pool {
-  (first, last) = (shown[0], shown[shown.size - 1])
+fn Odds.covering_pool(self, spot: Sighting, witnesses: [Sighting], round: Size) -> Pool {
+  (first, last) = (witnesses[0], witnesses[witnesses.size - 1])
   view = @scans[first.scan].view()
   all = match view.crop {
-    :unplaced(_, _) => @strips[view].size
-    :placed(_) => @strips_among(
-      @scans_beside(first),
+    :unplaced(_, _) => @timeline.strip_count(view)
+    :placed(_) => @timeline.strips_among(
+      @timeline.scans_beside(first),
       round,
       at => @scans[at].covers(spot, @scans, @tolerance),
-    ).size
+    )
   }
 
-  passed = @strips_among(
-    @scans_from(first, last),
+  passed = @timeline.strips_among(
+    @timeline.scans_from(first, last),
     round,
     at => @scans[at].covers(spot, @scans, @tolerance),
   )
-  Pool { all, passed: passed.size }
+  Pool { all, passed }
 }
 
 // The strips that a sighting at the very edge of a picture is the pick of.
-fn Odds.edge_pool(self, spot: Sighting, shown: [Sighting], round: Size) -> Pool {
+fn Odds.edge_pool(self, spot: Sighting, witnesses: [Sighting], round: Size) -> Pool {
   at_edge = Set.of(
-    shown.map(seen => seen.scan).filter(at => not @scans[at].covers(spot, @scans, @tolerance))
+    witnesses.map(seen => seen.scan).filter(at => not @scans[at].covers(spot, @scans, @tolerance))
   )
   if at_edge.is_empty() { return Pool { all: 0, passed: 0 } }
-  strips =
-    @strips_among(@scans_beside(shown[0]), round, at => @reaches(at, spot) or at_edge.has(at))
-  Pool { all: strips.size, passed: strips.size }
+  strips = @timeline.strips_among(
+    @timeline.scans_beside(witnesses[0]),
+    round,
+    at => @reaches(at, spot) or at_edge.has(at),
+  )
+  Pool { all: strips, passed: strips }
 }
-
-// A run's first sighting on each negative, since only those are evidence.
-pub fn Odds.witnesses(self, run: Run) -> List<Sighting> { @shown(run, @scans.size) }
 
 // A run is weighed in each round that shows it on a new negative, once it's on two strips. If
 // it's convincing in one round, no later scan takes that back. The `ignored` sightings aren't
 // counted among the film's own marks.
 pub fn Odds.could_explain(self, run: Run, ignored: [Sighting]) -> Bool {
-  rounds = Set.of(@witnesses(run).map(seen => @rounds[seen.scan]))
+  rounds = Set.of(@timeline.witnesses(run).map(seen => @timeline.round_of(seen.scan)))
   rounds.all(round => @could_explain_in(round, run, ignored))
 }
 
 // Dirt stays put until it's cleaned, so sightings are less convincing the more they scatter, and
 // the more strips went through between them without showing it.
 fn Odds.could_explain_in(self, round: Size, run: Run, ignored: [Sighting]) -> Bool {
-  shown = @shown(run, round)
-  marked = @frames_by_strip(shown)
+  witnesses = @timeline.witnesses(run, round)
+  marked = @frames_by_strip(witnesses)
   if marked.size < 2 { return true }
 
-  (first, spot) = (shown[0], run.first)
+  (first, spot) = (witnesses[0], run.first)
   (view, look) = (@scans[first.scan].view(), first.mark.look())
-  var scatter = 0, witnesses = Map<Str, Size>()  // for each strip, a scan that shows it
-  for seen in shown {
+  var scatter = 0, scan_of_strip = Map<Str, Size>()  // for each strip, a scan that shows it
+  for seen in witnesses {
     scatter = max(scatter, seen.distance(first, @scans))
     strip = @scans[seen.scan].entry.strip
-    if @scans[seen.scan].covers(spot, @scans, @tolerance) or not witnesses.has(strip) {
-      witnesses[strip] = seen.scan
+    if @scans[seen.scan].covers(spot, @scans, @tolerance) or not scan_of_strip.has(strip) {
+      scan_of_strip[strip] = seen.scan
     }
   }
 
-  var covering = @covering_pool(spot, shown, round), edge = @edge_pool(spot, shown, round)
+  var covering = @covering_pool(spot, witnesses, round), edge = @edge_pool(spot, witnesses, round)
 
   // Any mark of this shape could start such a run, on any strip that covers it. Any of those that
   // passed could then add to it, but only with a mark that looks like it. A mark that's in just a
   // few frames can't pass for one that's in many.
-  (tally, strips) = (@tallies[view][round], @strips[view].size)
-  own = @strays_among(shown + ignored, round)
+  (tally, strips) = (@tallies[view][round], @timeline.strip_count(view))
+  own = @strays_among(witnesses + ignored, round)
   var expected = 1.0
   for done, entry in marked.entry_list() {
     rivals = tally.rivals(entry.key, own, strips, stray => {
@@ -409,14 +337,14 @@ fn Odds.could_explain_in(self, round: Size, run: Run, ignored: [Sighting]) -> Bo
         and if done == 0 { stray.look.shape == look.shape } else { stray.look.is_like(look) }
     })
 
-    witness = witnesses[entry.key]
-    (choices, orders) = if @scans[witness].covers(spot, @scans, @tolerance) {
+    at = scan_of_strip[entry.key]
+    (choices, orders) = if @scans[at].covers(spot, @scans, @tolerance) {
       covering.draw()
     } else {
       edge.draw()
     }
 
-    places = if done == 0 { 1.0 } else { positions(@scans[witness], look.shape, scatter) }
+    places = if done == 0 { 1.0 } else { positions(@scans[at], look.shape, scatter) }
     expected *= rivals * choices / orders / places
     if done >= 2 { expected *= ways_to_go_on }
   }

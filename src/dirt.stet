@@ -5,6 +5,7 @@ import ./chance
 import ./index { Index }
 import ./mark { Look, Mark, half_pixels }
 import ./scan { Scan, Sighting, View }
+import ./timeline { Timeline }
 import ./trail { Group, Run, Stretch, Trail }
 
 // A piece of dirt: marks that are blamed on the scanner.

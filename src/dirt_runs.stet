@@ -14,6 +14,7 @@ const fewest_settled = 4
 type Search {
   scans: [Scan],
   tolerance: u16,
+  timeline: read Timeline,
   odds: chance.Odds,
   marks: List<Sighting>,  // in the order of scanning
   starts: List<Size>,     // where each scan's marks start, and where the last one's end
@@ -41,7 +42,8 @@ fn convincing_runs(
   marks = doubtful.flat_map(group => group.sightings()).sorted_by(seen => seen.scan)
   starts: List<Size> =
     List.filled_by(scans.size + 1, at => marks.partition_point(seen => seen.scan < at))
-  odds = chance.Odds.new(scans, groups, tolerance)
+  timeline = Timeline(scans)
+  odds = chance.Odds.new(scans, timeline, groups, tolerance)
   var index = Index(pixels: tolerance)
   var singles = Index(pixels: 2 * tolerance)
   for id, seen in marks {
@@ -50,7 +52,7 @@ fn convincing_runs(
     if odds.is_on_one_strip(seen) { singles.add(view, at, id) }
   }
 
-  var search = Search { scans, tolerance, odds, marks, starts, index, singles }
+  var search = Search { scans, tolerance, timeline, odds, marks, starts, index, singles }
   var runs = List<Run>(), put_off = List<Sighting>()
   var held = Set<Sighting>()  // the marks in scans running of the runs that were put off
   for first in marks {
@@ -122,9 +124,12 @@ fn Search.leads_on(self, run: Run, from: Sighting, to: Sighting) -> Bool {
 
 // Rescans can't break a run that the first scans around them would keep whole.
 fn Search.goes_on_in_first_scans(self, run: Run, next: Sighting) -> Bool {
-  if @odds.is_first_scan(run.last().scan) and @odds.is_first_scan(next.scan) { return false }
-  from = run.sightings().last_where(seen => @odds.is_first_scan(seen.scan)) else return false
-  to = @next_mark(run, at => @odds.is_first_scan(at)) else return false
+  if @timeline.is_first_scan(run.last().scan) and @timeline.is_first_scan(next.scan) {
+    return false
+  }
+
+  from = run.sightings().last_where(seen => @timeline.is_first_scan(seen.scan)) else return false
+  to = @next_mark(run, at => @timeline.is_first_scan(at)) else return false
   @leads_on(run, from, to)
 }
 
@@ -135,7 +140,7 @@ fn Search.with_rescans(self, take run: Run) -> Run {
   claim if spans_strips(old run, @scans) { spans_strips(result, @scans) }
 
   loop {
-    takes = Set.of(run.sightings().flat_map(seen => copy @odds.takes_of(seen.scan)))
+    takes = Set.of(run.sightings().flat_map(seen => copy @timeline.takes_of(seen.scan)))
     seen = @next_mark(run, at => takes.has(at)) else return run
     run.later.push(seen)
     @follow(edit run)
@@ -198,7 +203,7 @@ fn Search.is_convincing(self, run: Run) -> Bool {
 
 // A run's loosest marks may be the film's own, so it's enough if its closer ones are convincing.
 fn Search.has_convincing_core(self, run: Run, ignored: [Sighting]) -> Bool {
-  witnesses = @odds.witnesses(run).filter(seen => not @is_second_chance(seen, run))
+  witnesses = @timeline.witnesses(run).filter(seen => not @is_second_chance(seen, run))
   first = witnesses.first() else return false
   var core = Run { first, later: witnesses[1..] }, reach = half_pixels(@tolerance)
   while core.is_on_several_strips(@scans) {
@@ -233,7 +238,7 @@ fn Search.is_old_mark(self, seen: Sighting, run: Run) -> Bool {
 // The marks that match a sighting in its negative's earlier scans, apart from those in the run.
 fn Search.forerunners(self, seen: Sighting, run: Run) -> List<Sighting> {
   var found = List<Sighting>()
-  for at in @odds.takes_of(seen.scan) {
+  for at in @timeline.takes_of(seen.scan) {
     if at >= seen.scan or run.is_in(at) { continue }
     for mark in @scans[at].marks {
       earlier = Sighting { scan: at, mark }
@@ -279,7 +284,12 @@ fn Search.is_false_start(self, run: Run) -> Bool {
     if strips.add(@scans[seen.scan].entry.strip) or previous == run.first {
       for start in @leading_to(seen, previous.scan + 1) + [seen] {
         rest = @run_from(start) else continue
-        rival = Rival { run: rest, met: seen, is_after_gap: @odds.has_gap(previous, start) }
+        rival = Rival {
+          run: rest,
+          met: seen,
+          is_after_gap: @has_gap(previous, start, [previous, start]),
+        }
+
         if @gives_way(run, rival) { return true }
       }
     }

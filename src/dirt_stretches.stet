@@ -4,11 +4,18 @@
 // where that run starts, and never counts against it.
 part of dirt
 
+// Whether a scan between two sightings covers all of these spots.
+fn Search.has_gap(self, from: Sighting, to: Sighting, spots: [Sighting]) -> Bool {
+  @timeline.scans_from(from, to).any(at => {
+    from.scan < at < to.scan and spots.all(spot => @scans[at].covers(spot, @scans, @tolerance))
+  })
+}
+
 // Splits a run at each scan that lacks it, if that scan covers one of the spots.
 fn Search.stretches(self, run: Run, spots: [Sighting]) -> List<Stretch> {
   var done = List<Stretch>(), stretch = Stretch { first: run.first, later: [] }
   for seen in run.later {
-    if spots.any(spot => @odds.is_covered_between(stretch.last(), seen, spot)) {
+    if spots.any(spot => @has_gap(stretch.last(), seen, [spot])) {
       done.push(replace(edit stretch, Stretch { first: seen, later: [] }))
     } else {
       stretch.later.push(seen)
@@ -57,6 +64,6 @@ fn Search.lone_marks_beside(self, run: Run, end: Sighting) -> List<Sighting> {
   near.filter(seen => {
     seen.scan > end.scan
       and crowds(seen, run.first, @scans, @tolerance)
-      and @odds.is_covered_between(end, seen, run.first)
+      and @has_gap(end, seen, [run.first])
   })
 }
