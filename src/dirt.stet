@@ -2,6 +2,7 @@
 part dirt_runs, dirt_stretches, dirt_terms, proofs/dirt
 
 import ./chance
+import ./grouping { Grouping }
 import ./index { Index }
 import ./mark { Look, Mark, half_pixels }
 import ./scan { Scan, Sighting, View }

@@ -306,8 +306,9 @@ test "specks and lines that move and swell are found in every scan that shows th
   expect found.all(piece => recurring.values().any(whole => whole.has(piece[0])))
   expect Set.of(found).size == found.size
 
-  (timeline, groups) = (Timeline(scans), group_by_position(scans, tolerance))
-  odds = chance.Odds.new(scans, timeline, groups, tolerance)
+  groups = group_by_position(scans, tolerance)
+  (timeline, grouping) = (Timeline(scans), Grouping(groups))
+  odds = chance.Odds.new(scans, timeline, grouping, tolerance)
   for (is_left, spot), whole in recurring {
     // A look-alike on just one strip may be the film's own, and then luck could explain this.
     is_doubtful = planted.keys().any(other => {

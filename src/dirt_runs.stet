@@ -15,6 +15,7 @@ type Search {
   scans: [Scan],
   tolerance: u16,
   timeline: read Timeline,
+  grouping: read Grouping,
   odds: chance.Odds,
   marks: List<Sighting>,  // in the order of scanning
   starts: List<Size>,     // where each scan's marks start, and where the last one's end
@@ -42,17 +43,17 @@ fn convincing_runs(
   marks = doubtful.flat_map(group => group.sightings()).sorted_by(seen => seen.scan)
   starts: List<Size> =
     List.filled_by(scans.size + 1, at => marks.partition_point(seen => seen.scan < at))
-  timeline = Timeline(scans)
-  odds = chance.Odds.new(scans, timeline, groups, tolerance)
+  (timeline, grouping) = (Timeline(scans), Grouping(groups))
+  odds = chance.Odds.new(scans, timeline, grouping, tolerance)
   var index = Index(pixels: tolerance)
   var singles = Index(pixels: 2 * tolerance)
   for id, seen in marks {
     (view, at) = (scans[seen.scan].view(), seen.position(scans))
     index.add(view, at, id)
-    if odds.is_on_one_strip(seen) { singles.add(view, at, id) }
+    if not grouping.group_of(seen).is_on_several_strips(scans) { singles.add(view, at, id) }
   }
 
-  var search = Search { scans, tolerance, timeline, odds, marks, starts, index, singles }
+  var search = Search { scans, tolerance, timeline, grouping, odds, marks, starts, index, singles }
   var runs = List<Run>(), put_off = List<Sighting>()
   var held = Set<Sighting>()  // the marks in scans running of the runs that were put off
   for first in marks {
@@ -182,7 +183,21 @@ fn Search.since(self, ids: [Size], at: Size) -> [Size] {
 fn Search.is_free_for(self, run: Run, seen: Sighting) -> Bool {
   not @blamed.has(seen)
     and can_join(run, seen, @scans, @tolerance)
-    and not @odds.is_other_dirt(seen, run.first)
+    and not @is_other_dirt(seen, run.first)
+}
+
+// Whether a mark belongs to dirt that has been seen side by side with another mark's.
+fn Search.is_other_dirt(self, seen: Sighting, other: Sighting) -> Bool {
+  (groups, id, other_id) = (@grouping.groups, @grouping.id_of(seen), @grouping.id_of(other))
+  if id == other_id or @odds.strays.is_coincidence(id) { return false }
+  (earlier, later) = (groups[min(id, other_id)], groups[max(id, other_id)])
+  if not groups[id].is_on_several_strips(@scans) or not earlier.is_in(later.first.scan) {
+    return false
+  }
+
+  // If that was just once, before the other mark, it may have been two of the film's own marks.
+  later.first.scan >= other.scan
+    or (later.later.first() is some(again) and earlier.is_in(again.scan))
 }
 
 // Lone marks can add to the evidence of strips running, but can't take it back.
@@ -346,7 +361,8 @@ fn Search.is_outdone(self, whole: Run, rival: Rival, spots: [Sighting]) -> Bool 
   (size, rest_size) = (run.later.size + 1, rest.later.size + 1)
   end = @stretches(rest, spots)[0].last()
   is_settled = rest_size >= fewest_settled
-    or (rest_size >= size and @odds.has_had_lookalikes(run.sightings() + rest.sightings(), end))
+    or (rest_size >= size
+      and @odds.strays.has_had_lookalikes(run.sightings() + rest.sightings(), end))
   is_settled and (rest_size > size or @spread(rest) < @spread(run))
 }
 

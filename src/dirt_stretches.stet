@@ -60,7 +60,7 @@ fn Search.lone_marks(self, runs: [Run], spots: [Sighting]) -> List<Sighting> {
 fn Search.lone_marks_beside(self, run: Run, end: Sighting) -> List<Sighting> {
   var near =
     @singles.near(@scans[end.scan].view(), run.first.position(@scans)).map(id => @marks[id])
-  if @odds.next_in_group(run.last()) is some(too_late) { near.push(too_late) }
+  if @grouping.next_in_group(run.last()) is some(too_late) { near.push(too_late) }
   near.filter(seen => {
     seen.scan > end.scan
       and crowds(seen, run.first, @scans, @tolerance)

@@ -203,6 +203,13 @@ pub fn Sighting.is_within(self, pixels: Size, other: Sighting, scans: [Scan]) ->
   @position(scans).is_within(pixels, other.position(scans))
 }
 
+// How many of these sightings each strip has, in the order of the first on each.
+pub fn count_by_strip(sightings: [Sighting], scans: [Scan]) -> Map<Text, Int> {
+  var counts = Map<Text, Int>()
+  for seen in sightings { counts.increment(scans[seen.scan].entry.strip) }
+  counts
+}
+
 pub fn Scan.is_same_negative(self, other: Scan) -> Bool {
   @entry.strip == other.entry.strip and @entry.frame == other.entry.frame
 }
