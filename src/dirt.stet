@@ -1,7 +1,10 @@
 // Decides which marks are the scanner's.
-part dirt_runs, dirt_stretches, dirt_terms, proofs/dirt
+//
+// The marks are first grouped by position. A group on several strips is plain dirt if the film has
+// nothing that could pass for it. The other marks are in doubt, and dirt_search.stet weighs those.
+part dirt_search, dirt_runs, dirt_evidence, dirt_starts, dirt_stretches, dirt_terms, proofs/dirt
 
-import ./chance
+import ./chance { Odds }
 import ./grouping { Grouping }
 import ./index { Index }
 import ./mark { Look, Mark, half_pixels }
@@ -39,7 +42,7 @@ pub fn find(scans: [Scan], tolerance: u16) -> List<Dirt> {
   })
 
   doubtful = groups.filter(group => is_in_doubt(group, doubts, scans))
-  found = plain + convincing_runs(doubtful, groups, scans, tolerance)
+  found = plain + search_for_dirt(doubtful, groups, scans, tolerance)
   found.sorted_by(dirt => order_of_finding(dirt.first, scans))
 }
 

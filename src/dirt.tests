@@ -308,7 +308,7 @@ test "specks and lines that move and swell are found in every scan that shows th
 
   groups = group_by_position(scans, tolerance)
   (timeline, grouping) = (Timeline(scans), Grouping(groups))
-  odds = chance.Odds.new(scans, timeline, grouping, tolerance)
+  odds = Odds(scans, timeline, grouping, tolerance)
   for (is_left, spot), whole in recurring {
     // A look-alike on just one strip may be the film's own, and then luck could explain this.
     is_doubtful = planted.keys().any(other => {
