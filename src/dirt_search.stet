@@ -84,11 +84,7 @@ fn Search.blame_from_true_starts(edit self) -> (List<Run>, List<Sighting>) {
     invariant every seen in left_out { is_real(seen, @scans) }
 
     run = @run_from(first) else continue
-
-    // Lone marks don't get to take one of those away while its run waits.
-    is_held = reserved.has(first) and @running_marks(run).is_empty()
-    kept = if is_held { none } else { @from_true_start(run) }
-    if kept is some(piece) {
+    if @from_true_start(run, reserved) is some(piece) {
       if piece.first != first { left_out.push(first) }
       @blamed.extend(piece.sightings())
       runs.push(piece)

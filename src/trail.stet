@@ -23,6 +23,8 @@ pub spec fn Trail.is_in_order(self, scans: [Scan]) -> Bool {
 
 pub fn Trail.sightings(self) -> List<Sighting> { [@first] + @later }
 
+pub fn Trail.size(self) -> Size { @later.size + 1 }
+
 pub fn Trail.last(self) -> Sighting { @later.last() else @first }
 
 pub fn Trail.is_in(self, scan: Int) -> Bool {
@@ -36,6 +38,12 @@ pub fn Trail.mark_in(self, scan: Int) -> Mark? {
 
 pub fn Trail.is_on_several_strips(self, scans: [Scan]) -> Bool {
   @later.any(again => scans[again.scan].entry.strip != scans[@first.scan].entry.strip)
+}
+
+// This trail's first mark in a scan that another trail lacks.
+pub fn Trail.first_beyond(self, other: Trail) -> Sighting? {
+  if not other.is_in(@first.scan) { return @first }
+  @later.first_where(seen => not other.is_in(seen.scan))
 }
 
 // A trail keeps its first mark in any case.
