@@ -254,21 +254,28 @@ fn history_of(piece: Dirt, scans: [Scan], tolerance: u16) -> History {
   claim is_closed(result, piece, scans, tolerance)
   claim every file in result.hidden_in { is_hidden_in(file, piece, scans, tolerance) }
 
-  (start, end) = (piece.first.scan, piece.last().scan)
+  (first, start, end) = (piece.first, piece.first.scan, piece.last().scan)
+  home = scans[start]
   var hidden_in = List<Text>()
   for at in start..end {
-    if scans[at].covers(piece.first, scans, tolerance) and not piece.is_in(at) {
-      hidden_in.push(scans[at].entry.file)
+    scan = scans[at]
+    if scan.shares_view(home) and scan.covers(first, scans, tolerance) and not piece.is_in(at) {
+      hidden_in.push(scan.entry.file)
     }
   }
 
+  before = scans[..start].last_where(
+    scan => scan.shares_view(home) and scan.covers(first, scans, tolerance)
+  )
+  has_gone =
+    scans[end + 1..].any(scan => scan.shares_view(home) and scan.covers(first, scans, tolerance))
   History {
-    mark: piece.first.mark,
+    mark: first.mark,
     strips: piece.sightings().map(seen => scans[seen.scan].entry.strip),
-    before: scans[..start].last_where(scan => scan.covers(piece.first, scans, tolerance))?.entry,
-    first: scans[start].entry,
+    before: before?.entry,
+    first: home.entry,
     hidden_in,
     last: scans[end].entry,
-    is_still_there: not scans[end + 1..].any(scan => scan.covers(piece.first, scans, tolerance)),
+    is_still_there: not has_gone,
   }
 }

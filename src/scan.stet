@@ -181,11 +181,11 @@ pub fn Scan.room_around(self, seen: Sighting, scans: [Scan]) -> Int {
   }
 }
 
-// Whether this scan had room to show another's mark, wherever it had moved within the tolerance.
-// Only then does lacking it mean anything. An unplaced scan is taken to cover all of its view.
+// Whether this scan had room to show a mark from its view, wherever that had moved within the
+// tolerance. Only then does lacking it mean anything. An unplaced scan is taken to cover its view.
+// The caller tests the view, since the search asks this in its inner loops and knows it already.
 pub fn Scan.covers(self, seen: Sighting, scans: [Scan], tolerance: u16) -> Bool {
-  @shares_view(scans[seen.scan])
-    and (@entry.placement is none or @room_around(seen, scans) > tolerance)
+  @entry.placement is none or @room_around(seen, scans) > tolerance
 }
 
 // Where a mark is in its view, which for a placed scan is on the glass.
