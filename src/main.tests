@@ -2,21 +2,17 @@
 import file_details
 import io
 import server/scenarios { CommandResult, read_file, read_file_bytes, run_command, write_file }
-import ./drawing { add_grain, area, blank, paint, pgm }
-import ./grid { Area, Grid }
+import ./drawing { area, blank, paint, pgm }
+import ./grid { Grid }
 import ./model { Crop, Placing, Planted, Row }
+import ./photos {
+  Part, black_around, dark_column, dust, dust_at, framed, glare, light_row, pinhole, scratch, sized,
+  small, small_dust, small_glare, small_pinhole, small_shadow, streak,
+}
 
 const header = "file,strip,frame,slot,session\n"
 const border_header = "file,strip,frame,slot,session,border\n"
 const glass_header = "file,strip,frame,slot,session,glass_x,glass_y,dpi\n"
-
-// A picture of 100 x 60 inside a black border. Each seed gives other grain.
-fn photo(seed: Int) -> Grid {
-  var grid = blank(120, 80, 0)
-  paint(edit grid, area(10, 10, 100, 60), 120)
-  add_grain(edit grid, 4, seed)
-  grid
-}
 
 fn with_batch(rows: Str, scans: [(Str, Grid)], scene: fn()) {
   with_list(header + rows, scans, scene)
@@ -33,18 +29,6 @@ fn refusal(message: Str) -> CommandResult {
   CommandResult { exit_code: 1, stderr: "rescan: {message}\n" }
 }
 
-fn photo_with(seed: Int, parts: [(Area, u16)]) -> Grid {
-  var grid = photo(seed)
-  for (part, value) in parts { paint(edit grid, part, value) }
-  grid
-}
-
-const dust: (Area, u16) = (area(40, 25, 3, 3), 250)
-const streak: (Area, u16) = (area(80, 0, 1, 80), 60)
-const scratch: (Area, u16) = (area(10, 50, 100, 1), 200)
-const pinhole: (Area, u16) = (area(60, 30, 2, 2), 20)
-const glare: (Area, u16) = (area(20, 20, 25, 20), 255)
-
 test "the whole report, however the sessions are listed" with scenarios {
   sessions = [
     "a1,A,1,1,2027-01-02\na2,A,2,2,2027-01-02\n",
@@ -52,14 +36,14 @@ test "the whole report, however the sessions are listed" with scenarios {
     "c2-again,C,2,2,2027-01-09\nd1,D,1,3,2027-01-09\n",
   ]
   scans = [
-    ("a1", photo_with(1, [scratch])),
-    ("a2", photo_with(2, [scratch])),
-    ("b9", photo_with(3, [dust])),
-    ("b10", photo_with(4, [streak, glare])),
-    ("c1", photo_with(5, [dust])),
-    ("c2", photo_with(6, [streak, pinhole])),
-    ("c2-again", photo_with(7, [pinhole])),
-    ("d1", photo_with(8, [dust])),
+    ("a1", framed.photo(1, [scratch])),
+    ("a2", framed.photo(2, [scratch])),
+    ("b9", framed.photo(3, [dust])),
+    ("b10", framed.photo(4, [streak, glare])),
+    ("c1", framed.photo(5, [dust])),
+    ("c2", framed.photo(6, [streak, pinhole])),
+    ("c2-again", framed.photo(7, [pinhole])),
+    ("d1", framed.photo(8, [dust])),
   ]
   order = each([0, 1, 2], [2, 0, 1])
   with_batch(order.map(at => sessions[at]).join(""), scans, () => {
@@ -100,11 +84,11 @@ test "the whole report, however the sessions are listed" with scenarios {
 }
 
 test "a scan that hides the dirt is named, but isn't listed for a rescan" with scenarios {
-  wall: (Area, u16) = (area(30, 15, 30, 30), 245)
+  wall: Part = (area(30, 15, 30, 30), 245)
   scans = [
-    ("a", photo_with(1, [dust])),
-    ("b", photo_with(2, [wall, dust])),
-    ("c", photo_with(3, [dust])),
+    ("a", framed.photo(1, [dust])),
+    ("b", framed.photo(2, [wall, dust])),
+    ("c", framed.photo(3, [dust])),
   ]
   with_batch("a,A,1,1,1\nb,B,1,1,1\nc,C,1,1,1", scans, () => {
     text = run_command("batch").stdout
@@ -113,7 +97,7 @@ test "a scan that hides the dirt is named, but isn't listed for a rescan" with s
 }
 
 test "the tolerance and the limit on clipping can be changed" with scenarios {
-  scans = [("a", photo_with(1, [dust])), ("b", photo_with(2, [(area(45, 25, 3, 3), 255)]))]
+  scans = [("a", framed.photo(1, [dust])), ("b", framed.photo(2, [(area(45, 25, 3, 3), 255)]))]
   with_batch("a,A,1,1,1\nb,B,1,1,1", scans, () => {
     expect run_command("batch").stdout.contains("Nothing to rescan.")
     expect run_command("batch --tolerance 5").stdout
@@ -124,10 +108,10 @@ test "the tolerance and the limit on clipping can be changed" with scenarios {
 }
 
 test "each scan's clipped pixels are counted inside its border" with scenarios {
-  var harsh = photo(1)
+  var harsh = framed.photo(1)
   paint(edit harsh, area(10, 10, 40, 30), 0)
   paint(edit harsh, area(60, 30, 25, 20), 255)
-  with_batch("b,A,2,2,2\na,A,1,1,1", [("a", harsh), ("b", photo(2))], () => {
+  with_batch("b,A,2,2,2\na,A,1,1,1", [("a", harsh), ("b", framed.photo(2))], () => {
     expect run_command("batch --counts").stdout.ends_with("""
       File  Strip  Frame  Slot  Session  Border       Pixels  Black  White
       a     A      1      1     1        10,10,10,10   6,000  1,200    500
@@ -149,7 +133,7 @@ test "a batch that can't be read gives no report" with scenarios {
     write_file("batch/a", "P2 2 2 255 1 2 3")
     expect run_command("batch")
       == refusal("a: it doesn't hold the 2 x 2 values that its header gives")
-    write_file("batch/a", pgm(photo(1)))
+    write_file("batch/a", pgm(framed.photo(1)))
     expect run_command("batch --border 40") == refusal("a: --border leaves no picture")
     write_file("batch/scans.csv", header + "../a,A,1,1,1")
     expect run_command("batch") == refusal("../a: a scan has to be inside the folder")
@@ -159,7 +143,7 @@ test "a batch that can't be read gives no report" with scenarios {
 }
 
 test "a copy of a scan can't pass for another strip" with scenarios {
-  original = photo_with(1, [dust])
+  original = framed.photo(1, [dust])
   with_batch("a,A,1,1,1\nb,B,1,1,1", [("a", original)], () => {
     write_file("batch/b", "P2 120 80 255 " + original.values.map(value => "{value}").join(" "))
     expect run_command("batch")
@@ -172,7 +156,7 @@ test "a copy of a scan can't pass for another strip" with scenarios {
 }
 
 test "a copy is still refused if its border hides its marks" with scenarios {
-  original = photo_with(1, [dust])
+  original = framed.photo(1, [dust])
   rows = each("a,A,1,1,1,\nb,B,1,1,1,30", "a,A,1,1,1,30\nb,B,1,1,1,")
   with_list(border_header + rows, [("a", original), ("b", original)], () => {
     expect run_command("batch")
@@ -181,7 +165,7 @@ test "a copy is still refused if its border hides its marks" with scenarios {
 }
 
 test "an unmarked scan can't be checked against itself by another path" with scenarios {
-  scans = [("a.txt", small_photo(40, 1, [small_glare])), ("a2.txt", small_photo(40, 2, []))]
+  scans = [("a.txt", small.photo(1, [small_glare])), ("a2.txt", small.photo(2))]
   with_batch("a.txt,A,1,1,1\na2.txt,A,1,1,2\n./a2.txt,B,1,1,2\n", scans, () => {
     expect run_command("batch")
       == refusal("./a2.txt: it's the same file as a2.txt, so list only one of them")
@@ -189,7 +173,7 @@ test "an unmarked scan can't be checked against itself by another path" with sce
 }
 
 test "a scan's 16-bit file can't pass for another strip" with scenarios {
-  original = small_photo(40, 1, [small_dust])
+  original = small.photo(1, [small_dust])
   with_batch("a.txt,A,1,1,1\ndeep.pgm,B,1,1,1\n", [("a.txt", original)], () => {
     values = original.values.map(value => "{257 * value + value % 200 - 100}")
     write_file("batch/deep.pgm", "P2 40 30 65535 " + values.join(" "))
@@ -222,7 +206,7 @@ test "a batch is refused just if it lists a file twice, by any path or link" (
     file_details.make_symlink("sub", "batch/alias")
     top = io.Folder.open_to_edit("batch")
     for file in 0..3 {
-      write_file("batch/{file}", pgm(small_photo(40, if are_copies { 0 } else { file }, [])))
+      write_file("batch/{file}", pgm(small.photo(if are_copies { 0 } else { file })))
       file_details.make_symlink_below(top, "sub/soft{file}", "../{file}")
       file_details.make_hard_link("batch/{file}", "batch/sub/hard{file}")
     }
@@ -247,7 +231,7 @@ test "files of any depths are copies just if all their pixels round to the same 
   whites: [White; 2],
   odd_pixel: u16?,
 ) with scenarios {
-  levels = small_photo(40, 1, [small_dust]).values
+  levels = small.photo(1, [small_dust]).values
   var low = levels.map(level => lowest_value(level, whites[0]))
   high = levels.map(level => lowest_value(level + 1, whites[1]) - 1)
   if odd_pixel is some(at) { low[at % low.size] -= 1 }
@@ -266,7 +250,7 @@ test "files of any depths are copies just if all their pixels round to the same 
 }
 
 test "a rescan that's listed with a leading zero isn't another strip" with scenarios {
-  scans = [("a", photo_with(1, [pinhole])), ("b", photo_with(2, [pinhole]))]
+  scans = [("a", framed.photo(1, [pinhole])), ("b", framed.photo(2, [pinhole]))]
   with_batch("a,Roll 7,3A,1,1\nb,Roll 07,03A,1,2", scans, () => {
     expect run_command("batch").stdout
       .starts_with("Checked 2 scans of 1 negative on 1 strip. Nothing to rescan.\n")
@@ -274,7 +258,7 @@ test "a rescan that's listed with a leading zero isn't another strip" with scena
 }
 
 test "frames are listed by their numbers, however they're padded" with scenarios {
-  scans = ["a", "b", "c"].map(name => (name, photo_with(1, [glare])))
+  scans = ["a", "b", "c"].map(name => (name, framed.photo(1, [glare])))
   with_batch("a,A,10,1,1\nb,A,2,1,1\nc,A,001,1,1", scans, () => {
     expect run_command("batch").stdout.lines().filter(line => line.starts_with("  Strip"))
       == ["  Strip A, frame 001 (c)", "  Strip A, frame 2 (b)", "  Strip A, frame 10 (a)"]
@@ -282,8 +266,8 @@ test "frames are listed by their numbers, however they're padded" with scenarios
 }
 
 test "a scratch that's pure black isn't a reason to rescan" with scenarios {
-  gouge: (Area, u16) = (area(10, 50, 100, 1), 0)
-  scans = [("a", photo_with(1, [gouge])), ("b", photo_with(2, [gouge]))]
+  gouge: Part = (area(10, 50, 100, 1), 0)
+  scans = [("a", framed.photo(1, [gouge])), ("b", framed.photo(2, [gouge]))]
   with_batch("a,A,1,1,1\nb,A,2,2,1", scans, () => {
     text = run_command("batch --counts").stdout
     expect text.contains("Strip A, frames 1, 2: a dark scratch near y 50")
@@ -302,7 +286,7 @@ test "lines of any tone never change whether a scan is cut off, and are still co
   is_apart: Bool,
 ) with scenarios {
   value: u16 = if is_white { 255 } else { 0 }
-  var parts: List<(Area, u16)> = [(area(20, 20, width, 12), value)]
+  var parts: List<Part> = [(area(20, 20, width, 12), value)]
   if across is some(rows) {
     parts.push((area(10, if is_apart { 50 } else { 32 }, 100, rows), value))
   }
@@ -310,35 +294,29 @@ test "lines of any tone never change whether a scan is cut off, and are still co
   if down is some(columns) { parts.push((area(80, 10, columns, 60), value)) }
   (rows, columns) = (across else 0, down else 0)
   count = 12 * width + 100 * rows + 60 * columns - rows * columns
-  with_batch("a,A,1,1,1", [("a", photo_with(1, parts))], () => {
+  with_batch("a,A,1,1,1", [("a", framed.photo(1, parts))], () => {
     expect run_command("batch --clip-limit 2.5").stdout.contains("cut off: {count} of 6,000 pixels")
     expect run_command("batch --clip-limit 5").stdout.contains("Nothing to rescan.")
   })
 }
 
 test "a slot's first scan at a new size isn't called its first scan" with scenarios {
-  scans = [("a", blank(60, 40, 128)), ("b", photo_with(1, [dust])), ("c", photo_with(2, [dust]))]
+  scans = [
+    ("a", blank(60, 40, 128)),
+    ("b", framed.photo(1, [dust])),
+    ("c", framed.photo(2, [dust])),
+  ]
   with_batch("a,A,1,1,1\nb,B,1,1,2\nc,C,1,1,2", scans, () => {
     expect run_command("batch").stdout
       .contains("first appeared in session 2 (b), the slot's first scan of that size\n")
   })
 }
 
-// A scan with no border.
-fn small_photo(width: Size, seed: Int, parts: [(Area, u16)], height: Size = 30) -> Grid {
-  var grid = blank(width, height, 130)
-  add_grain(edit grid, 2, seed)
-  for (part, value) in parts { paint(edit grid, part, value) }
-  grid
-}
-
-const small_dust: (Area, u16) = (area(20, 12, 3, 3), 235)
-
 test "a rescan with a wider crop isn't called good, since the dirt may be in it" with scenarios {
   scans = [
-    ("a.txt", small_photo(40, 1, [small_dust])),
-    ("b.txt", small_photo(40, 2, [small_dust])),
-    ("a2.txt", small_photo(41, 3, [small_dust])),
+    ("a.txt", small.photo(1, [small_dust])),
+    ("b.txt", small.photo(2, [small_dust])),
+    ("a2.txt", sized(41, 30).photo(3, [small_dust])),
   ]
   with_batch("a.txt,A,1,1,1\nb.txt,B,1,1,1\na2.txt,A,1,1,2\n", scans, () => {
     expect run_command("batch") == CommandResult {
@@ -366,13 +344,11 @@ test "a rescan with a wider crop isn't called good, since the dirt may be in it"
   })
 }
 
-const small_glare: (Area, u16) = (area(8, 8, 14, 12), 255)
-
 test "a scan is checked by a strip that's scanned in a later session" with scenarios {
   scans = [
-    ("a.txt", small_photo(40, 1, [small_glare])),
-    ("a2.txt", small_photo(41, 2, [])),
-    ("b.txt", small_photo(41, 3, [])),
+    ("a.txt", small.photo(1, [small_glare])),
+    ("a2.txt", sized(41, 30).photo(2)),
+    ("b.txt", sized(41, 30).photo(3)),
   ]
   with_batch("a.txt,A,1,1,1\na2.txt,A,1,1,2\nb.txt,B,1,1,3\n", scans, () => {
     expect run_command("batch") == CommandResult {
@@ -394,12 +370,12 @@ test "the scans to check by eye are the latest with no flaw, in film order" with
   rows = "a10.txt,A,10,1,1\na2.txt,A,2,1,1\na10-again.txt,A,10,1,2\na2-again.txt,A,2,1,2\n"
     + "a10-third.txt,A,10,1,3\na3.txt,A,3,1,3\n"
   scans = [
-    ("a10.txt", small_photo(40, 1, [small_glare])),
-    ("a2.txt", small_photo(40, 2, [])),
-    ("a10-again.txt", small_photo(40, 3, [])),
-    ("a2-again.txt", small_photo(40, 4, [small_glare])),
-    ("a10-third.txt", small_photo(40, 5, [])),
-    ("a3.txt", small_photo(40, 6, [])),
+    ("a10.txt", small.photo(1, [small_glare])),
+    ("a2.txt", small.photo(2)),
+    ("a10-again.txt", small.photo(3)),
+    ("a2-again.txt", small.photo(4, [small_glare])),
+    ("a10-third.txt", small.photo(5)),
+    ("a3.txt", small.photo(6)),
   ]
   with_batch(rows, scans, () => {
     expect run_command("batch") == CommandResult {
@@ -422,12 +398,12 @@ test "a checked scan is kept, even if an unchecked one came after it" with scena
   rows = "a.txt,A,1,1,1\nb.txt,B,1,1,1\nc.txt,C,1,1,1\n"
     + "a2.txt,A,1,1,2\na3.txt,A,1,2,3\nb2.txt,B,1,3,3\n"
   scans = [
-    ("a.txt", small_photo(40, 1, [small_glare])),
-    ("b.txt", small_photo(40, 2, [small_glare])),
-    ("c.txt", small_photo(40, 3, [small_glare])),
-    ("a2.txt", small_photo(40, 4, [])),
-    ("a3.txt", small_photo(40, 5, [])),
-    ("b2.txt", small_photo(40, 6, [])),
+    ("a.txt", small.photo(1, [small_glare])),
+    ("b.txt", small.photo(2, [small_glare])),
+    ("c.txt", small.photo(3, [small_glare])),
+    ("a2.txt", small.photo(4)),
+    ("a3.txt", small.photo(5)),
+    ("b2.txt", small.photo(6)),
   ]
   with_batch(rows, scans, () => {
     expect run_command("batch") == CommandResult {
@@ -453,20 +429,12 @@ test "a checked scan is kept, even if an unchecked one came after it" with scena
   })
 }
 
-// A scan of 40 x 30 that's pure black outside the area.
-fn black_around(inside: Area, seed: Int) -> Grid {
-  var grid = blank(40, 30, 0)
-  paint(edit grid, inside, 130)
-  add_grain(edit grid, 2, seed)
-  grid
-}
-
 test "a scan's own border puts a wrong guess right" with scenarios {
   rows = "a.txt,A,1,1,1,\"6,0,0,0\"\nb.txt,B,1,1,1,2\nc.txt,C,1,1,1,\n"
   scans = [
-    ("a.txt", black_around(area(6, 0, 34, 30), 1)),
-    ("b.txt", black_around(area(2, 2, 36, 18), 2)),
-    ("c.txt", black_around(area(3, 3, 34, 24), 3)),
+    ("a.txt", black_around(area(6, 0, 34, 30)).photo(1)),
+    ("b.txt", black_around(area(2, 2, 36, 18)).photo(2)),
+    ("c.txt", black_around(area(3, 3, 34, 24)).photo(3)),
   ]
   with_list(border_header + rows, scans, () => {
     expect run_command("batch --counts") == CommandResult {
@@ -491,9 +459,9 @@ test "a scan's own border outranks --border, unless it's blank" with scenarios {
   list = "file;strip;frame;slot;session;border\n"
     + "a.txt;A;1;1;2;0\nb.txt;B;1;1;1; \nc.txt;C;1;1;1; 6,0,0,0 \n"
   scans = [
-    ("a.txt", black_around(area(2, 2, 36, 26), 1)),
-    ("b.txt", black_around(area(2, 2, 36, 26), 2)),
-    ("c.txt", black_around(area(6, 0, 34, 30), 3)),
+    ("a.txt", black_around(area(2, 2, 36, 26)).photo(1)),
+    ("b.txt", black_around(area(2, 2, 36, 26)).photo(2)),
+    ("c.txt", black_around(area(6, 0, 34, 30)).photo(3)),
   ]
   with_list(list, scans, () => {
     expect run_command("batch --border 4 --counts") == CommandResult {
@@ -515,7 +483,7 @@ test "a scan's own border outranks --border, unless it's blank" with scenarios {
 }
 
 test "a border that's wrong, or leaves no picture, gives no report" with scenarios {
-  scans = ["a.txt", "b.txt", "narrow.txt"].map(name => (name, small_photo(40, 1, [])))
+  scans = ["a.txt", "b.txt", "narrow.txt"].map(name => (name, small.photo(1)))
   with_list(border_header + "a.txt,A,1,1,1,2\nb.txt,B,1,1,1,\"2,2\"\n", scans, () => {
     expect run_command("batch")
       == refusal("scans.csv: line 3: a border is a number of pixels, or LEFT,TOP,RIGHT,BOTTOM")
@@ -530,7 +498,11 @@ test "a border that's wrong, or leaves no picture, gives no report" with scenari
 }
 
 test "dirt is found in one place whatever the borders, unless it's in one" with scenarios {
-  scans = [("a", photo_with(1, [dust])), ("b", photo_with(2, [dust])), ("c", photo_with(3, [dust]))]
+  scans = [
+    ("a", framed.photo(1, [dust])),
+    ("b", framed.photo(2, [dust])),
+    ("c", framed.photo(3, [dust])),
+  ]
   rows = "a,A,1,1,1,17\nb,B,1,1,1,\nc,C,1,1,1,\"50,10,10,10\"\n"
   with_list(border_header + rows, scans, () => {
     expect run_command("batch").stdout.contains("3 x 3 pixels at x 41, y 26, on strips A, B\n")
@@ -561,7 +533,7 @@ test "each scan is counted inside its own border, whatever the others have" (
   // The sessions run backward, so the scans aren't loaded as they're listed.
   var rows = "", scans = List<(Str, Grid)>(), expected = List<Text>()
   for at, name in ["a", "b", "c"] {
-    var grid = black_around(area(3, 3, 34, 24), at)
+    var grid = black_around(area(3, 3, 34, 24)).photo(at)
     paint(edit grid, area(8, 8, 12 + at, 12), 255)
     rows += "{name},{name},1,1,{3 - at},\"{cells[at].map(sides => written(sides)) else ""}\"\n"
     sides = (cells[at] else option) else [3, 3, 3, 3]
@@ -576,14 +548,11 @@ test "each scan is counted inside its own border, whatever the others have" (
   })
 }
 
-// A light speck of 3 x 3 pixels, by its middle.
-fn dust_at(x: Size, y: Size) -> (Area, u16) { (area(x - 1, y - 1, 3, 3), 235) }
-
 test "dirt in placed scans is given on the glass" with scenarios {
   rows = "a.txt,A,1,1,1,100,200,2400\nb.txt,B,1,1,2,108,204,2400\n"
   scans = [
-    ("a.txt", small_photo(40, 1, [dust_at(21, 13)])),
-    ("b.txt", small_photo(39, 2, [dust_at(13, 9)])),
+    ("a.txt", small.photo(1, [dust_at(21, 13)])),
+    ("b.txt", sized(39, 30).photo(2, [dust_at(13, 9)])),
   ]
   with_list(glass_header + rows, scans, () => {
     expect run_command("batch").stdout
@@ -591,15 +560,11 @@ test "dirt in placed scans is given on the glass" with scenarios {
   })
 }
 
-fn dark_column(x: Size) -> (Area, u16) { (area(x, 0, 1, 30), 25) }
-
-fn light_row(y: Size) -> (Area, u16) { (area(0, y, 40, 1), 235) }
-
 test "a placed scan to rescan gives each mark in its own pixels" with scenarios {
   rows = "a.txt,A,1,1,1,100,200,2400\nb.txt,B,1,1,2,102,202,2400\n"
   scans = [
-    ("a.txt", small_photo(40, 1, [dust_at(13, 11), light_row(22), dark_column(28)])),
-    ("b.txt", small_photo(40, 2, [dust_at(12, 9), light_row(20), dark_column(26)])),
+    ("a.txt", small.photo(1, [dust_at(13, 11), light_row(22), dark_column(28)])),
+    ("b.txt", small.photo(2, [dust_at(12, 9), light_row(20), dark_column(26)])),
   ]
   with_list(glass_header + rows, scans, () => {
     expect run_command("batch").stdout.contains("""
@@ -613,8 +578,6 @@ test "a placed scan to rescan gives each mark in its own pixels" with scenarios 
   })
 }
 
-const small_pinhole: (Area, u16) = (area(7, 20, 3, 3), 25)
-
 test "dirt is found across crops, and marks at one pixel of two crops aren't dirt" with scenarios {
   list = """
     file,strip,frame,slot,session,glass_x,glass_y,dpi
@@ -623,9 +586,9 @@ test "dirt is found across crops, and marks at one pixel of two crops aren't dir
     c.txt,C,1,1,3,104,200,2400
     """
   scans = [
-    ("a.txt", small_photo(40, 1, [dust_at(21, 13), small_pinhole])),
-    ("b.txt", small_photo(39, 2, [dust_at(19, 12)])),
-    ("c.txt", small_photo(38, 3, [dust_at(20, 13), small_pinhole], height: 31)),
+    ("a.txt", small.photo(1, [dust_at(21, 13), small_pinhole])),
+    ("b.txt", sized(39, 30).photo(2, [dust_at(19, 12)])),
+    ("c.txt", sized(38, 31).photo(3, [dust_at(20, 13), small_pinhole])),
   ]
   with_list(list, scans, () => {
     expect run_command("batch") == CommandResult {
@@ -665,13 +628,13 @@ test "scans that don't cover the dirt are passed over in its dates" with scenari
     g.txt,G,1,1,7,100,200,2400,"0,0,12,0"
     """
   scans = [
-    ("a.txt", small_photo(37, 1, [])),
-    ("b.txt", small_photo(36, 2, [])),
-    ("c.txt", small_photo(40, 3, [dust_at(31, 13)])),
-    ("d.txt", small_photo(28, 4, [])),
-    ("e.txt", small_photo(40, 5, [])),
-    ("f.txt", small_photo(40, 6, [dust_at(29, 13)])),
-    ("g.txt", small_photo(40, 7, [])),
+    ("a.txt", sized(37, 30).photo(1)),
+    ("b.txt", sized(36, 30).photo(2)),
+    ("c.txt", small.photo(3, [dust_at(31, 13)])),
+    ("d.txt", sized(28, 30).photo(4)),
+    ("e.txt", small.photo(5)),
+    ("f.txt", small.photo(6, [dust_at(29, 13)])),
+    ("g.txt", small.photo(7)),
   ]
   with_list(list, scans, () => {
     expect run_command("batch") == CommandResult {
@@ -704,10 +667,10 @@ test "a rescan is checked if nine tenths of it lie in another strip's scan" with
     b2.txt,B,1,1,2,95,200,2400
     """
   scans = [
-    ("a.txt", small_photo(40, 1, [dust_at(21, 13)])),
-    ("b.txt", small_photo(40, 2, [dust_at(21, 13)])),
-    ("a2.txt", small_photo(40, 3, [])),
-    ("b2.txt", small_photo(40, 4, [])),
+    ("a.txt", small.photo(1, [dust_at(21, 13)])),
+    ("b.txt", small.photo(2, [dust_at(21, 13)])),
+    ("a2.txt", small.photo(3)),
+    ("b2.txt", small.photo(4)),
   ]
   with_list(list, scans, () => {
     expect run_command("batch") == CommandResult {
@@ -743,11 +706,11 @@ test "placed scans that have nothing to be compared with are named" with scenari
     d.txt,D,1,1,1,,,high
     """
   scans = [
-    ("a2.txt", small_photo(41, 1, [dust_at(19, 12)])),
-    ("a.txt", small_photo(40, 2, [dust_at(21, 13)])),
-    ("b.txt", small_photo(40, 3, [dust_at(21, 13)])),
-    ("c.txt", small_photo(40, 4, [dust_at(21, 13)])),
-    ("d.txt", small_photo(40, 5, [dust_at(21, 13)])),
+    ("a2.txt", sized(41, 30).photo(1, [dust_at(19, 12)])),
+    ("a.txt", small.photo(2, [dust_at(21, 13)])),
+    ("b.txt", small.photo(3, [dust_at(21, 13)])),
+    ("c.txt", small.photo(4, [dust_at(21, 13)])),
+    ("d.txt", small.photo(5, [dust_at(21, 13)])),
   ]
   with_list(list, scans, () => {
     expect run_command("batch") == CommandResult {
@@ -774,10 +737,10 @@ test "placed and unplaced scans can share a slot, and are counted in their own p
     d.txt,D,1,1,4,999998,1000000,100000,
     """
   scans = [
-    ("a.txt", small_photo(40, 1, [dust_at(21, 13)])),
-    ("b.txt", small_photo(40, 2, [dust_at(21, 13)])),
-    ("c.txt", small_photo(40, 3, [dust_at(21, 13)])),
-    ("d.txt", small_photo(42, 4, [dust_at(23, 13)])),
+    ("a.txt", small.photo(1, [dust_at(21, 13)])),
+    ("b.txt", small.photo(2, [dust_at(21, 13)])),
+    ("c.txt", small.photo(3, [dust_at(21, 13)])),
+    ("d.txt", sized(42, 30).photo(4, [dust_at(23, 13)])),
   ]
   with_list(list, scans, () => {
     expect run_command("batch --counts") == CommandResult {
@@ -827,12 +790,12 @@ test "the scanner's line is told from a scratch by the glass, in any slot" with 
     c1.txt,C,1,1,3,101,201,2400
     """
   scans = [
-    ("a1.txt", small_photo(40, 1, [dark_column(28)])),
-    ("a2.txt", small_photo(40, 2, [dark_column(22)])),
-    ("a3.txt", small_photo(40, 3, [dark_column(22)])),
-    ("b1.txt", small_photo(40, 4, [dust_at(11, 9), light_row(20), dark_column(26)])),
-    ("b2.txt", small_photo(40, 5, [light_row(20)])),
-    ("c1.txt", small_photo(40, 6, [dust_at(12, 8), dark_column(27)])),
+    ("a1.txt", small.photo(1, [dark_column(28)])),
+    ("a2.txt", small.photo(2, [dark_column(22)])),
+    ("a3.txt", small.photo(3, [dark_column(22)])),
+    ("b1.txt", small.photo(4, [dust_at(11, 9), light_row(20), dark_column(26)])),
+    ("b2.txt", small.photo(5, [light_row(20)])),
+    ("c1.txt", small.photo(6, [dust_at(12, 8), dark_column(27)])),
   ]
   with_list(list, scans, () => {
     expect run_command("batch") == CommandResult {
@@ -872,7 +835,7 @@ test "a placed scan with a bad cell gives no report" with scenarios {
     ("100,,2400", "a glass_y that's a whole number from 0 to 1000000"),
     ("100,200,0", "a dpi that's a whole number from 1 to 100000"),
   )
-  scans = [("a.txt", small_photo(40, 1, [])), ("b.txt", small_photo(40, 2, []))]
+  scans = [("a.txt", small.photo(1)), ("b.txt", small.photo(2))]
   with_list(glass_header + "a.txt,A,1,1,1,100,200,2400\nb.txt,B,1,1,1,{cells}\n", scans, () => {
     expect run_command("batch") == refusal("scans.csv: line 3: a placed scan needs {need}")
   })
@@ -891,7 +854,7 @@ fn with_lined_scans(plans: [Lined], scene: fn()) {
     for at, plan in plans {
       var parts = plan.rows.map(y => light_row(y))
       if plan.has_glare { parts.push((area(12, 20, 16, 20), 255)) }
-      write_file("batch/{plan.file}", pgm(small_photo(40, at, parts, height: 240)))
+      write_file("batch/{plan.file}", pgm(sized(40, 240).photo(at, parts)))
     }
 
     scene()
@@ -1052,12 +1015,11 @@ test "a later scratch doesn't get a dirty rescan kept" with scenarios {
 
 test "a later speck doesn't split the dirt in two" with scenarios {
   dirty = [(31, 19), (30, 19), (31, 21), (31, 21), (30, 21), (31, 21), (31, 21)]
-  specks: List<List<(Area, u16)>> =
-    dirty.map(((x, y)) => [dust_at(x, y)]) + [[], [], [dust_at(31, 24)]]
+  specks: List<List<Part>> = dirty.map(((x, y)) => [dust_at(x, y)]) + [[], [], [dust_at(31, 24)]]
   plans = lettered([1, 1, 2, 2, 2, 2, 2, 3, 3, 4].map(session => (session, [])))
   with_lined_scans(plans, () => {
     for at, plan in plans {
-      write_file("batch/{plan.file}", pgm(small_photo(60, at, specks[at], height: 40)))
+      write_file("batch/{plan.file}", pgm(sized(60, 40).photo(at, specks[at])))
     }
 
     expect run_command("batch") == CommandResult {
@@ -1230,15 +1192,13 @@ const saved_header = "strip,frame,slot,file,reasons\n"
 const old_list =
   saved_header + "A,1,1,a.txt,highlights\nB,1,1,b.txt,highlights\nC,1,1,c.txt,shadows\n"
 
-const small_shadow: (Area, u16) = (area(0, 24, 6, 6), 0)  // In a corner, so it isn't a speck.
-
 test "the saved list has the report's negatives, in its order" with scenarios {
   rows = "b1.txt,\"Box 1, B\",1,1,1\na10.txt,A,10,1,1\na2.txt,A,2,1,2\na2-again.txt,A,2,2,3\n"
   scans = [
-    ("b1.txt", small_photo(40, 1, [dust_at(19, 13)])),
-    ("a10.txt", small_photo(40, 2, [dust_at(19, 13), small_shadow, (area(34, 0, 6, 5), 255)])),
-    ("a2.txt", small_photo(40, 3, [small_glare])),
-    ("a2-again.txt", small_photo(40, 4, [small_shadow])),
+    ("b1.txt", small.photo(1, [dust_at(19, 13)])),
+    ("a10.txt", small.photo(2, [dust_at(19, 13), small_shadow, (area(34, 0, 6, 5), 255)])),
+    ("a2.txt", small.photo(3, [small_glare])),
+    ("a2-again.txt", small.photo(4, [small_shadow])),
   ]
   command = each("batch --border 0 --save todo.csv", "--save todo.csv --border 0 batch")
   with_batch(rows, scans, () => {
@@ -1278,7 +1238,7 @@ test "the saved list has the report's negatives, in its order" with scenarios {
 }
 
 fn with_clean_batch(scene: fn()) {
-  scans = [("a.txt", small_photo(40, 1, [])), ("b.txt", small_photo(40, 2, []))]
+  scans = [("a.txt", small.photo(1)), ("b.txt", small.photo(2))]
   with_batch("a.txt,A,1,1,1\nb.txt,B,1,1,1\n", scans, scene)
 }
 
@@ -1295,11 +1255,11 @@ test "with nothing to rescan, the saved list has only its first line" with scena
 test "a list beside the scans is replaced, and takes nothing from other headings" with scenarios {
   rows = "a.txt,A,1,1,1\nb.txt,B,1,1,1\nc.txt,C,1,1,1\na2.txt,A,1,1,2\nb2.txt,B,1,2,2\n"
   scans = [
-    ("a.txt", small_photo(40, 1, [small_glare])),
-    ("b.txt", small_photo(40, 2, [small_glare])),
-    ("c.txt", small_photo(40, 3, [small_shadow])),
-    ("a2.txt", small_photo(40, 4, [])),
-    ("b2.txt", small_photo(40, 5, [])),
+    ("a.txt", small.photo(1, [small_glare])),
+    ("b.txt", small.photo(2, [small_glare])),
+    ("c.txt", small.photo(3, [small_shadow])),
+    ("a2.txt", small.photo(4)),
+    ("b2.txt", small.photo(5)),
   ]
   with_batch(rows, scans, () => {
     write_file("batch/todo.csv", old_list)
@@ -1328,7 +1288,7 @@ test "a list beside the scans is replaced, and takes nothing from other headings
 }
 
 test "saved names have the report's spelling, and not their own row's" with scenarios {
-  scans = ["a", "b"].map(name => (name, photo_with(1, [glare])))
+  scans = ["a", "b"].map(name => (name, framed.photo(1, [glare])))
   with_batch("a,Roll 7,3A,Left,1\nb, roll 07 ,03a,LEFT,2", scans, () => {
     expect run_command("batch --save todo.csv").stdout.contains("Strip Roll 7, frame 3A (b)\n")
     expect read_file("todo.csv") == saved_header + "Roll 7,3A,Left,b,highlights\n"
@@ -1361,8 +1321,8 @@ test "the list is never saved over a scan, or over scans.csv" with scenarios {
 test "the list is never saved over a scan that isn't listed yet" with scenarios {
   with_clean_batch(() => {
     write_file("batch/new/scans.csv", header + "spare.pgm,C,1,1,2\nd.txt,D,1,1,2\n")
-    write_file("batch/new/spare.pgm", pgm(small_photo(40, 3, [])))
-    write_file("batch/new/d.txt", pgm(small_photo(40, 4, [])))
+    write_file("batch/new/spare.pgm", pgm(small.photo(3)))
+    write_file("batch/new/d.txt", pgm(small.photo(4)))
     expect run_command("batch --save batch/new/spare.pgm")
       == not_saved("batch/new/spare.pgm: it would replace a scan")
     expect run_command("batch/new") == CommandResult {
@@ -1419,7 +1379,7 @@ test "a file that can't be read isn't replaced, since it may be a scan" with sce
 }
 
 test "a batch that can't be read leaves the saved list as it was" with scenarios {
-  with_batch("a.txt,A,1,1,1\nb.txt,B,1,1,1\n", [("a.txt", small_photo(40, 1, []))], () => {
+  with_batch("a.txt,A,1,1,1\nb.txt,B,1,1,1\n", [("a.txt", small.photo(1))], () => {
     write_file("todo.csv", old_list)
     expect run_command("batch --save {each("todo.csv", "new.csv")}")
       == refusal("b.txt: no such file or folder")
@@ -1428,7 +1388,7 @@ test "a batch that can't be read leaves the saved list as it was" with scenarios
 }
 
 fn with_list_to_replace(scene: fn()) {
-  scans = [("a.txt", small_photo(40, 1, [small_glare])), ("b.txt", small_photo(40, 2, []))]
+  scans = [("a.txt", small.photo(1, [small_glare])), ("b.txt", small.photo(2))]
   with_batch("a.txt,A,1,1,1\nb.txt,B,1,1,1\n", scans, () => {
     write_file("batch/todo.csv", old_list)
     scene()
@@ -1469,7 +1429,7 @@ test "--save needs a file" with scenarios {
 }
 
 test "a wrong option is refused" with scenarios {
-  with_batch("a,A,1,1,1", [("a", photo(1))], () => {
+  with_batch("a,A,1,1,1", [("a", framed.photo(1))], () => {
     expect run_command(
       each(
         "",
@@ -1485,13 +1445,13 @@ test "a wrong option is refused" with scenarios {
 type Plan = List<Planted> where 1 <= it.size <= 7
 
 fn draw(plan: Planted, seed: Int, is_scratched: Bool) -> Grid {
-  var parts = List<(Area, u16)>()
+  var parts = List<Part>()
   if is_scratched { parts.push((area(10, 40 + 8 * plan.strip, 100, 1), 200)) }
   if plan.has_dirt[0] { parts.push((area(95 + plan.shift(), 20, 3, 3), 250)) }
   if plan.has_dirt[1] { parts.push((streak.0.shifted(plan.shift(), 0), streak.1)) }
   if plan.shadow is some(width) { parts.push((area(20, 16, width, 12), 0)) }
   if plan.glare is some(width) { parts.push((area(50, 16, width, 12), 255)) }
-  photo_with(seed, parts)
+  framed.photo(seed, parts)
 }
 
 test "the report says just what was planted" (plan: Plan, scratched: [Bool; 3]) with scenarios {
