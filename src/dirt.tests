@@ -1,5 +1,6 @@
 import random
 import ./drawing { area, column_line, cropped, examined, placed, row_line, speck }
+import ./film { Film, mark_at, scattered, shifted, speckled, spotless, with_mark }
 import ./grid { Area }
 
 // The scans that show each piece of dirt.
@@ -57,25 +58,14 @@ test "two specks side by side are two pieces of dirt" {
     == [[0, 1], [0, 1]]
 }
 
-// Strips in one slot, each with forty specks of its own.
-fn speckled_strips(seed: Int, strips: Size = 20) -> List<Scan> {
-  var rng = random.new(seed), scans = List<Scan>()
-  for strip in 0..strips {
-    marks = List.filled_by(40, _ => speck(rng.between(20, 590), rng.below(390)))
-    scans.push(examined("{strip} 1 left", marks))
-  }
-
-  scans
-}
-
 test "specks that coincide on speckled film aren't dirt" {
-  scans = speckled_strips(each(0..5))
+  scans = speckled.strips(20, seed: each(0..5))
   expect group_by_position(scans, 3).count(group => not group.later.is_empty()) > 30
   expect find(scans, 3).size <= 1
 }
 
 test "film doesn't seem clean when most of its specks coincide with another" {
-  var scans = speckled_strips(1, 320)
+  var scans = speckled.strips(320)
   for at in 300..304 { scans[at].marks.push(speck(5, 5 + at % 2)) }
   groups = group_by_position(scans, 3)
   expect 2 * groups.count(group => group.later.is_empty()) < groups.size
@@ -85,13 +75,13 @@ test "film doesn't seem clean when most of its specks coincide with another" {
 }
 
 test "a line that the pictures mostly hide isn't evidence against itself" {
-  var scans = List.filled_by(10, strip => examined("{strip} 1 left", []))
+  var scans = spotless.strips(10)
   for (at, y) in [(0, 50), (4, 200), (9, 53)] { scans[at].marks.push(row_line(y)) }
   expect blamed(scans) == [[0, 9]]
 }
 
 test "speckled film needs more strips than clean film" {
-  var scans = speckled_strips(1)
+  var scans = speckled.strips(20)
   for at in [10, 11] { scans[at].marks.push(speck(5, at - 5)) }
   expect blamed(scans).is_empty()
   scans[12].marks.push(speck(5, 5))
@@ -99,14 +89,14 @@ test "speckled film needs more strips than clean film" {
 }
 
 test "an exact match is more convincing than a loose one" {
-  (a, b) = (speckled_strips(1)[0], speckled_strips(1)[1])
+  (a, b) = (speckled.strips(20)[0], speckled.strips(20)[1])
   first = Scan { ..a, marks: a.marks + [speck(5, 5)] }
   expect blamed([first, Scan { ..b, marks: b.marks + [speck(5, 5)] }]) == [[0, 1]]
   expect blamed([first, Scan { ..b, marks: b.marks + [speck(5, 8)] }]).is_empty()
 }
 
 test "two strips are enough for a mark that's unlike the film's own specks" {
-  var scans = speckled_strips(1)
+  var scans = speckled.strips(20)
   for at in [10, 11] {
     scans[at].marks.push(Mark { ..speck(0, 0), area: area(1, at, 12, 12) })
   }
@@ -115,56 +105,46 @@ test "two strips are enough for a mark that's unlike the film's own specks" {
 }
 
 test "a rescan doesn't tip the odds" {
-  var scans = speckled_strips(1)
+  var scans = speckled.strips(20)
   for at in [18, 19] { scans[at].marks.push(speck(5, at)) }
   rescan = scans[19]
   expect blamed(scans + [rescan, rescan]).is_empty()
 }
 
-// Another scan of a negative. The film's own marks have moved with it, and the dirt hasn't.
-fn shifted(film: Scan, right: Size, down: Size) -> Scan {
-  Scan {
-    ..film,
-    marks: film.marks.map(mark => Mark { ..mark, area: mark.area.shifted(right, down) }),
-  }
-}
-
-fn with_mark(scan: Scan, mark: Mark) -> Scan { Scan { ..scan, marks: scan.marks + [mark] } }
-
 test "rescans don't make the film seem more speckled, and so hide the dirt" {
-  films = speckled_strips(1)[..2]
+  films = speckled.strips(20)[..2]
   scans = (films + films.map(film => shifted(film, 7, 5))).map(scan => with_mark(scan, speck(5, 5)))
   expect blamed(scans) == [[0, 1, 2, 3]]
 }
 
 test "dirt that has moved a little in a rescan is no less convincing" {
-  films = speckled_strips(1)[..2]
+  films = speckled.strips(20)[..2]
   scans = films.map(film => with_mark(film, speck(5, 5)))
   expect blamed(scans + [with_mark(films[1], speck(5, 8))]) == [[0, 1, 2]]
 }
 
 test "a negative is one witness, even when it takes a rescan to show the dirt" {
-  [a, b] = speckled_strips(1, 2) else panic("there are two")
+  [a, b] = speckled.strips(2) else panic("there are two")
   scans = [with_mark(a, speck(5, 5)), b, with_mark(a, speck(5, 8)), with_mark(b, speck(5, 5))]
   expect blamed(scans) == [[0, 2, 3]]
 }
 
 test "a rescan that comes between two first scans doesn't weaken what they show" {
-  films = speckled_strips(1, 5)
+  films = speckled.strips(5)
   (a, b) = (with_mark(films[3], speck(5, 5)), with_mark(films[4], speck(5, 5)))
   expect blamed(films[..3] + [a, shifted(films[0], 7, 5), b]) == [[3, 5]]
   expect blamed(films[..2] + [a, films[2], b]).is_empty()
 }
 
 test "a rescan of a third strip can settle what two strips left in doubt" {
-  [a, b, c] = speckled_strips(1, 3) else panic("there are three")
+  [a, b, c] = speckled.strips(3) else panic("there are three")
   scans = [with_mark(a, speck(5, 5)), with_mark(b, speck(5, 6)), c]
   expect blamed(scans).is_empty()
   expect blamed(scans + [with_mark(shifted(c, 7, 5), speck(5, 5))]) == [[0, 1, 3]]
 }
 
 test "dirt that only rescans show is found, and outlasts more of them" {
-  films = speckled_strips(1)[..3]
+  films = speckled.strips(20)[..3]
   var scans = copy films
   for round in 1..=each(1, 4) {
     scans.extend(films.map(film => with_mark(shifted(film, 7 * round, 0), speck(5, 5))))
@@ -184,7 +164,7 @@ test "look-alikes raise no doubt once rescans have shown that they're all dirt" 
 test "rescans give specks more chances to coincide, which is allowed for" {
   var added = 0
   for seed in 0..20 {
-    films = speckled_strips(seed)
+    films = speckled.strips(20, seed)
     rescans = films.map(film => shifted(film, 4 + seed % 5, 5))
     added += find(films + rescans, 3).size - find(films, 3).size
   }
@@ -204,7 +184,7 @@ test "rescans of shifted film don't tip the odds either way" (
   dirty: [Nudge?; 8],
   rescans: Rescans,
 ) {
-  films = speckled_strips(seed)[..strips]
+  films = speckled.strips(20, seed)[..strips]
   scans = List.filled_by(strips, at => {
     nudge = dirty[at] else return films[at]
     with_mark(films[at], speck(5, 5 + nudge))
@@ -366,30 +346,20 @@ test "dirt that lands beside older dirt doesn't take its place, or its date" {
     == [[(0, older), (1, older), (2, older)], [(1, newer), (2, newer)]]
 }
 
-fn clean_strips(count: Size) -> List<Scan> {
-  List.filled_by(count, strip => examined("{strip} 1 left", []))
-}
-
 test "a picture of a fence doesn't hide the line that two other strips show" {
-  var scans = clean_strips(3)
+  var scans = spotless.strips(3)
   for at in 0..2 { scans[at].marks.push(row_line(24)) }
   scans[2].marks = List.filled_by(20, at => row_line(40 + 12 * at))
   expect blamed(scans) == [[0, 1]]
 }
 
 test "clean strips don't make a coincidence on two speckled ones convincing" {
-  var scans = clean_strips(100)
-  for at, film in speckled_strips(1, 2) { scans[at].marks = film.marks + [speck(5, 5 + 3 * at)] }
+  var scans = spotless.strips(100)
+  for at, film in speckled.strips(2) { scans[at].marks = film.marks + [speck(5, 5 + 3 * at)] }
   expect blamed(scans).is_empty()
 }
 
 type Many = Int where 0 <= it <= 300
-
-// Specks that keep clear of the left edge, where the tests put their dirt.
-fn scattered(count: Size, seed: Int) -> List<Mark> {
-  var rng = random.new(seed)
-  List.filled_by(count, _ => speck(rng.between(20, 590), rng.below(390)))
-}
 
 fn has_dirt_at_edge(scans: [Scan]) -> Bool {
   find(scans, 3).any(dirt => dirt.first.mark.area.left < 20)
@@ -401,7 +371,7 @@ test "a recurrence is as convincing as its own strips are clean, whatever the ot
   nudge: Nudge,
 ) {
   own = each(0, 200)
-  var scans = clean_strips(5 + clean)
+  var scans = spotless.strips(5 + clean)
   for at in 0..2 {
     scans[at].marks = scattered(own, at) + [speck(5, 5 + at * nudge)]
   }
@@ -410,15 +380,8 @@ test "a recurrence is as convincing as its own strips are clean, whatever the ot
   expect has_dirt_at_edge(scans) == (own == 0)
 }
 
-// Strips that go through one slot a frame at a time, each frame with forty specks of its own.
-fn one_slot(seed: Int, strips: Size, frames: Size) -> List<Scan> {
-  List.filled_by(strips * frames, at => {
-    examined("{at / frames} {at % frames} left", scattered(40, 100 * seed + at))
-  })
-}
-
 test "dirt on every frame of two speckled strips is found" {
-  scans = one_slot(1, 2, 6).map(scan => with_mark(scan, speck(5, 5)))
+  scans = Film { frames: 6 }.strips(2).map(scan => with_mark(scan, speck(5, 5)))
   expect blamed(scans) == [List.filled_by(12, at => at)]
 }
 
@@ -429,7 +392,7 @@ test "dirt on several frames of each of two speckled strips is found in all that
   frames: Frames,
   moves: [Bool?; 12],
 ) {
-  var scans = one_slot(seed, 2, frames), shown = List<Size>()
+  var scans = Film { frames }.strips(2, seed), shown = List<Size>()
   for at in 0..scans.size {
     if at % frames >= 2 and moves[at] is none { continue }
     scans[at].marks.push(speck(5, 5 + Int(moves[at] == true)))
@@ -457,7 +420,7 @@ test "marks that the film repeats in each frame are no more evidence for that" (
 
 test "a speck of the film's, long before, doesn't hide the dirt or give it its date" {
   last = each(32, 39)
-  var scans = speckled_strips(1, 40)
+  var scans = speckled.strips(40)
   scans[2].marks.push(speck(8, 5))
   for at in 30..=last { scans[at].marks.push(speck(5, 5)) }
   expect blamed(scans).has(List.filled_by(last - 29, at => 30 + at))
@@ -475,7 +438,7 @@ test "dirt is listed just while it was there, whatever the film had there long b
   chances: Chances,
   is_rescanned: Bool,
 ) {
-  var scans = speckled_strips(seed, 80)
+  var scans = speckled.strips(80, seed)
   var shown: List<Size> = List.filled_by(lasting, at => 36 + at)
   for at in shown { scans[at].marks.push(speck(5, 5)) }
   for chance in chances {
@@ -501,42 +464,25 @@ test "dirt that the pictures hide for long keeps its date, if luck is unlikely t
 }
 
 test "dirt that only rescans show isn't dated by a speck in a first scan" {
-  films = speckled_strips(1, 40)
+  films = speckled.strips(40)
   var scans = films + films
   for at in [2, 42] { scans[at].marks.push(speck(8, 5)) }
   for at in 70..76 { scans[at].marks.push(speck(5, 5)) }
   expect blamed(scans).has([70, 71, 72, 73, 74, 75])
 }
 
-// Strips that each have a scratch of their own, somewhere in the first `rows` rows.
-fn scratched_strips(seed: Int, strips: Size, rows: Size) -> List<Scan> {
-  var rng = random.new(seed)
-  List.filled_by(strips, at => {
-    Scan { ..examined("{at} 1 left", [row_line(rng.below(rows))]), height: rows }
-  })
-}
+const scratched_once = Film { marks: 1, are_lines: true, corners: area(0, 0, 1, 200), height: 200 }
 
 test "film doesn't seem clean when every scratch coincides with another" {
-  scans = scratched_strips(1, 800, 200)
+  scans = scratched_once.strips(800)
   expect group_by_position(scans, 3).all(group => not group.later.is_empty())
   expect find(scans, 3).size <= 2
 }
 
 test "the film's own marks get few negatives listed, however many strips there are" {
-  (strips, is_scratched) = (each(25, 100, 400, 800), each(true, false))
-  var rng = random.new(strips)
-  scans = if is_scratched {
-    scratched_strips(strips, strips, 200)
-  } else {
-    List.filled_by(strips, at => {
-      Scan {
-        ..examined("{at} 1 left", [speck(rng.below(30), rng.below(30))]),
-        width: 33,
-        height: 33,
-      }
-    })
-  }
-
+  tiny = Film { marks: 1, corners: area(0, 0, 30, 30), width: 33, height: 33 }
+  strips = each(25, 100, 400, 800)
+  scans = each(scratched_once, tiny).strips(strips, seed: strips)
   expect find(scans, 3).sum(dirt => dirt.sightings().size) <= 4 + strips / 50
 }
 
@@ -572,7 +518,7 @@ test "recropped rescans, other slots, another dpi and unplaced scans are no evid
 }
 
 test "a crop that's far away on the glass doesn't make a coincidence convincing" {
-  [a, b] = speckled_strips(1, 2) else panic("there are two")
+  [a, b] = speckled.strips(2) else panic("there are two")
   scans = [with_mark(a, speck(5, 5)), with_mark(b, speck(5, 8))].map(scan => placed(scan, 0, 0))
   far = cropped("C 1 left", area(900_000, 900_000, 6000, 4000), [])
   expect blamed(each([far] + scans, scans + [far])).is_empty()
@@ -587,7 +533,7 @@ fn cropped_strips(name: Str, count: Size, left: Size) -> List<Scan> {
 
 // Placed strips with specks of their own, and dirt at x 10 to 12.
 fn dirty_strips(count: Size) -> List<Scan> {
-  speckled_strips(1, count).map(scan => placed(with_mark(scan, speck(10, 50)), 0, 0))
+  speckled.strips(count).map(scan => placed(with_mark(scan, speck(10, 50)), 0, 0))
 }
 
 test "scans that don't cover the dirt don't make it less convincing" {
@@ -632,12 +578,11 @@ test "lines that few scans cover don't make the film seem scratched" {
 
 // The same strips of speckled film, with each edge of each crop up to `play` pixels out.
 fn recropped_strips(seed: Int, strips: Size, play: Size) -> List<Scan> {
-  var film = random.new(seed), scanner = random.new(seed + 1000)
-  List.filled_by(strips, at => {
-    marks = List.filled_by(40, _ => speck(film.below(620), film.below(420)))
+  var scanner = random.new(seed + 1000)
+  Film { corners: area(0, 0, 620, 420) }.strips(strips, seed).map(whole => {
     [left, top, right, bottom] = [10, 10, 610, 410].map(edge => edge + scanner.between(-play, play))
       else panic("there are four")
-    cropped("{at} 1 left", Area { left, top, right, bottom }, marks)
+    cropped(whole.entry.file, Area { left, top, right, bottom }, whole.marks)
   })
 }
 
@@ -649,11 +594,8 @@ test "specks that coincide along the edges of placed scans aren't dirt" {
 test "small placed scans get no more false dirt than unplaced ones, though much of them is edge" {
   var unplaced = 0, on_glass = 0
   for seed in 0..40 {
-    var rng = random.new(seed)
-    scans = List.filled_by(100, at => {
-      marks = List.filled_by(3, _ => speck(rng.below(38), rng.below(28)))
-      cropped("{at} 1 left", area(0, 0, 40, 30), marks)
-    })
+    strips = Film { marks: 3, corners: area(0, 0, 38, 28) }.strips(100, seed)
+    scans = strips.map(whole => cropped(whole.entry.file, area(0, 0, 40, 30), whole.marks))
 
     on_glass += find(scans, 3).size
     unplaced += find(
@@ -666,7 +608,7 @@ test "small placed scans get no more false dirt than unplaced ones, though much 
 }
 
 test "dirt at the very edge of placed scans is found, whenever the others there were scanned" {
-  dirty = speckled_strips(1, 4).map(scan => placed(with_mark(scan, speck(2, 50)), 0, 0))
+  dirty = speckled.strips(4).map(scan => placed(with_mark(scan, speck(2, 50)), 0, 0))
   (others, split) = (cropped_strips("x", 30, 0), each(0..=4))
   scans = dirty[..split] + others + dirty[split..]
   expect blamed(scans).has(List.filled_by(4, at => if at < split { at } else { at + 30 }))
@@ -759,24 +701,18 @@ test "a line that rescans show first is one piece of dirt, whatever was there lo
 }
 
 // How the film itself is marked, well away from x 12, y 12, where the dirt lands.
-type Film = clean | lightly_marked | heavily_marked
-
-fn mark_at(is_line: Bool, x: Size, y: Size) -> Mark {
-  if is_line { row_line(y) } else { speck(x, y) }
+table Wear | specks: Size | lines: Size {
+  clean    | 0            | 0
+  light    | 1            | 1
+  heavy    | 40           | 3
 }
 
-fn marked_strips(count: Size, film: Film, is_line: Bool, seed: Int) -> List<Scan> {
-  marks = match film {
-    :clean => 0
-    :lightly_marked => 1
-    :heavily_marked => if is_line { 3 } else { 40 }
+fn Wear.film(self, are_lines: Bool) -> Film {
+  Film {
+    marks: if are_lines { @lines } else { @specks },
+    are_lines,
+    corners: area(30, 30, 561, 361),
   }
-
-  var rng = random.new(seed)
-  List.filled_by(count, at => {
-    own = List.filled_by(marks, _ => mark_at(is_line, rng.between(30, 590), rng.between(30, 390)))
-    examined("{at} 1 left", Set.of(own).keys())
-  })
 }
 
 // The pieces of dirt around x 12, y 12, each by the scans that show it.
@@ -796,13 +732,13 @@ type Wobbles = List<(Bool, Bool)> where 4 <= it.size <= 7
 
 test "old marks on the film never hide dirt that lands near them, or split it" (
   seed: u8,
-  film: Film,
+  wear: Wear,
   is_line: Bool,
   old_marks: OldMarks,
   wobbles: Wobbles,
   is_placed: Bool,
 ) {
-  var scans = marked_strips(30 + wobbles.size, film, is_line, seed)
+  var scans = wear.film(is_line).strips(30 + wobbles.size, seed)
   for each in old_marks {
     scans[29 - each.age].marks.push_unique(mark_at(is_line, each.x, each.y))
   }
@@ -817,7 +753,7 @@ test "old marks on the film never hide dirt that lands near them, or split it" (
 
   // It's only split if it may have crept from the very strip before, or if spotless film has two
   // marks that each match a part of it, so that nothing is in doubt.
-  if old_marks.all(each => each.age > 0) and (film != :clean or old_marks.size == 1) {
+  if old_marks.all(each => each.age > 0) and (wear != :clean or old_marks.size == 1) {
     expect pieces.any(piece => piece.last_items(dirty.size) == dirty)
   }
 }
@@ -827,12 +763,12 @@ type Takes = List<Age?> where 4 <= it.size <= 7
 
 test "nor do they hide it in rescans, wherever those come" (
   seed: u8,
-  film: Film,
+  wear: Wear,
   is_line: Bool,
   old_mark: OldMark,
   takes: Takes,
 ) {
-  var scans = marked_strips(30 + takes.size, film, is_line, seed)
+  var scans = wear.film(is_line).strips(30 + takes.size, seed)
   var rescanned = Set.of([old_mark.age])
   scans[29 - old_mark.age].marks.push(mark_at(is_line, old_mark.x, old_mark.y))
   for at, age in takes {
@@ -861,7 +797,7 @@ test "a rescan in a gap doesn't break what the first scans show" {
 }
 
 test "on speckled film, dirt that's been cleaned off doesn't take over the dirt beside it" {
-  var scans = speckled_strips(1, 10)
+  var scans = speckled.strips(10)
   for at in 0..6 { scans[at].marks.push(speck(8, 5)) }
   for at in 3..10 { scans[at].marks.push(speck(5, 5)) }
   expect blamed(scans) == [[0, 1, 2, 3, 4, 5], [3, 4, 5, 6, 7, 8, 9]]
@@ -878,13 +814,13 @@ test "dirt stays one piece if a far speck stands in for it, at a wide tolerance"
 }
 
 test "a rescan gets no second chance at a match that its first scan was too far off for" {
-  [a, b] = speckled_strips(1, 2) else panic("there are two")
+  [a, b] = speckled.strips(2) else panic("there are two")
   scans = [with_mark(a, speck(5, 5)), with_mark(b, speck(5, 8))]
   expect blamed(scans + [with_mark(a, speck(5, 8))]).is_empty()
 }
 
 test "nor does a speck that has shifted in a rescan break up what the first scans show" {
-  films = speckled_strips(157, 8)
+  films = speckled.strips(8, seed: 157)
   expect blamed(films + [shifted(films[6], 0, 3)])[0][..3] == blamed(films)[0]
 }
 
@@ -917,7 +853,7 @@ test "a scratch through many frames doesn't hide the dirt, even on its own strip
 }
 
 test "two old specks in one scan don't share out the dirt that lands between them" {
-  var scans = marked_strips(10, :lightly_marked, false, 1)
+  var scans = Wear.light.film(are_lines: false).strips(10)
   scans[4].marks.extend([speck(5, 8), speck(12, 8)])
   for at in 6..10 { scans[at].marks.push(speck(8 + at % 2, 8)) }
   expect blamed(scans) == [[6, 7, 8, 9]]
@@ -1036,7 +972,7 @@ test "nor does a lone mark take a scan out of dirt that has an old mark before i
   old_mark: OldMark,
   x: Around,
 ) {
-  var scans = clean_strips(1 + old_mark.age % 3)
+  var scans = spotless.strips(1 + old_mark.age % 3)
   scans[0].marks.push(mark_at(visit.is_line, old_mark.x, old_mark.y))
   _ = visit.add_to(edit scans)
   for y in 6..=18 { visit.check_lone_mark(scans, mark_at(visit.is_line, x, y)) }
@@ -1131,7 +1067,7 @@ test "nor does a lone mark tip the odds against the dirt, however marked the fil
   y: Around,
 ) {
   for strips in 0..=15 {
-    var scans = clean_strips(strips)
+    var scans = spotless.strips(strips)
     dirty = visit.add_to(edit scans)
     for at in 0..scans.size - visit.gap {
       if is_dirty_film_marked or not dirty.has(at) {
