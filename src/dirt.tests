@@ -1,6 +1,9 @@
 import random
 import ./drawing { area, column_line, cropped, examined, placed, row_line, speck }
-import ./film { Film, mark_at, scattered, shifted, speckled, spotless, with_mark }
+import ./film {
+  Film, fifteen_strips, lined, mark_at, one_line_each, scattered, shifted, speckled, spotless,
+  with_mark,
+}
 import ./grid { Area }
 
 // The scans that show each piece of dirt.
@@ -681,22 +684,10 @@ test "the specks of a hundred earlier strips don't get a dirty scan left off" {
   expect blamed(scans).any(piece => piece.last_items(10) == dirty)
 }
 
-// Scans of 240 rows, each from its strip and the rows of its lines.
-fn lined(plans: [(Int, List<Size>)]) -> List<Scan> {
-  plans.map(((strip, rows)) => {
-    Scan { ..examined("{strip} 1 left", rows.map(y => row_line(y))), height: 240 }
-  })
-}
-
-// Strip 0 has scratches in these rows, and strips 1 to 14 have one each, further down.
-fn fifteen_strips(first: [Size]) -> List<Scan> {
-  lined(List.filled_by(15, n => (n, if n == 0 { copy first } else { [130 + 7 * n] })))
-}
-
 test "a line that rescans show first is one piece of dirt, whatever was there long before" {
   (films, count) = (each(fifteen_strips([100]), fifteen_strips([100, 130])), each(1, 3))
   rescans = films[5..5 + count].map(film => with_mark(film, row_line(100)))
-  scans = films + rescans + lined([(20, [100]), (21, [100]), (22, [100])])
+  scans = films + rescans + one_line_each([100, 100, 100])
   expect blamed(scans) == [List.filled_by(count + 3, at => 15 + at)]
 }
 
@@ -782,7 +773,7 @@ test "nor do they hide it in rescans, wherever those come" (
 
 test "a negative's own scratch counts as the dirt only in a rescan that's amid the dirt" {
   (films, before) = (fifteen_strips([each(98, 100), 130]), each(0..=3))
-  var scans = films + lined([(20, [100]), (21, [100]), (22, [100])])
+  var scans = films + one_line_each([100, 100, 100])
   scans.insert(15 + before, films[0])
   all_four: List<Size> = [15, 16, 17, 18]
   expected = all_four.filter(at => at != 15 + before or 0 < before < 3)
@@ -791,7 +782,7 @@ test "a negative's own scratch counts as the dirt only in a rescan that's amid t
 
 test "a rescan in a gap doesn't break what the first scans show" {
   films = fifteen_strips([130])
-  (early, late) = (lined([(20, [100]), (21, [100])]), lined([(22, [100])]))
+  (early, late) = (one_line_each([100, 100]), [lined("C", [100])])
   expect blamed(films + early + films[..6] + [with_mark(films[6], row_line(103))] + late)
     == [[15, 16, 23, 24]]
 }
@@ -824,16 +815,14 @@ test "nor does a speck that has shifted in a rescan break up what the first scan
   expect blamed(films + [shifted(films[6], 0, 3)])[0][..3] == blamed(films)[0]
 }
 
-// The pieces of dirt in strips that each have a line in one of these rows, and no other mark.
-fn blamed_rows(rows: [Size]) -> List<List<Size>> {
-  blamed(lined(List.filled_by(rows.size, at => (at, [rows[at]]))))
-}
+// The pieces of dirt in strips that each have a line in one of these rows, or none if it's 0.
+fn blamed_rows(rows: [Size]) -> List<List<Size>> { blamed(one_line_each(rows)) }
 
 test "a mark on the strip just before the dirt gives way, if the dirt is steadier without it" {
   expect blamed_rows([97, 100, 100, 100, 101]) == [[1, 2, 3, 4]]
   expect blamed_rows([97, 100, 101, 100, 101]) == [[1, 2, 3, 4]]
   expect blamed_rows([97, 94, 100, 100, 100, 101]).has([2, 3, 4, 5])
-  scans = fifteen_strips([130]) + lined([(20, [97]), (21, [100]), (22, [100]), (23, [101])])
+  scans = fifteen_strips([130]) + one_line_each([97, 100, 100, 101])
   expect blamed(scans) == [[16, 17, 18]]
 }
 
@@ -861,7 +850,7 @@ test "two old specks in one scan don't share out the dirt that lands between the
 
 // Ten strips with scratches at least 10 rows apart. The `dirty` ones also have a line at `y`.
 fn ten_scratched_strips(seed: Int, scratches: Size, y: Size, dirty: [Int]) -> List<Scan> {
-  var rng = random.new(seed), plans = List<(Int, List<Size>)>()
+  var rng = random.new(seed), scans = List<Scan>()
   for strip in 0..10 {
     var rows: List<Size> = if dirty.has(strip) { [y] } else { [] }
     while rows.size < scratches + Int(dirty.has(strip)) {
@@ -869,10 +858,10 @@ fn ten_scratched_strips(seed: Int, scratches: Size, y: Size, dirty: [Int]) -> Li
       if rows.all(other => (other - row).abs() >= 10) { rows.push(row) }
     }
 
-    plans.push((strip, rows))
+    scans.push(lined("{strip}", rows))
   }
 
-  lined(plans)
+  scans
 }
 
 test "scratched film has false dirt in at most one batch in four" {
@@ -978,53 +967,45 @@ test "nor does a lone mark take a scan out of dirt that has an old mark before i
   for y in 6..=18 { visit.check_lone_mark(scans, mark_at(visit.is_line, x, y)) }
 }
 
-// Strips that each have a line in one of these rows, or none if it's 0.
-fn with_gaps(rows: [Size]) -> List<Scan> {
-  lined(List.filled_by(rows.size, at => (at, [rows[at]].filter(y => y > 0))))
-}
-
-fn blamed_with_gaps(rows: [Size]) -> List<List<Size>> { blamed(with_gaps(rows)) }
-
 test "a lone mark takes no scan out of the dirt, even if the first could be an old mark" {
-  expect blamed_with_gaps([97, 100, 100, 100, 0, 101]) == [[0, 1, 2, 3]]
-  expect blamed_with_gaps([97, 100, 100, 100, 0, 101, 0, 106]) == [[0, 1, 2, 3]]
-  expect blamed_with_gaps([100, 100, 0, 102, 102, 102, 0, 105]) == [[0, 1, 3, 4, 5]]
-  expect blamed_with_gaps([100, 101, 102, 102, 102, 0, 105, 0, 102, 102]) == [[0, 1, 2, 3, 4, 8, 9]]
-  expect blamed_with_gaps([100, 0, 97, 100, 103, 0, 96]) == [[0, 2, 3, 4]]
+  expect blamed_rows([97, 100, 100, 100, 0, 101]) == [[0, 1, 2, 3]]
+  expect blamed_rows([97, 100, 100, 100, 0, 101, 0, 106]) == [[0, 1, 2, 3]]
+  expect blamed_rows([100, 100, 0, 102, 102, 102, 0, 105]) == [[0, 1, 3, 4, 5]]
+  expect blamed_rows([100, 101, 102, 102, 102, 0, 105, 0, 102, 102]) == [[0, 1, 2, 3, 4, 8, 9]]
+  expect blamed_rows([100, 0, 97, 100, 103, 0, 96]) == [[0, 2, 3, 4]]
 }
 
 test "two strips running aren't a lone mark, so an old mark still gives way for them" {
-  expect blamed_with_gaps([97, 100, 100, 100, 0, 100, 101]) == [[1, 2, 3, 5, 6]]
-  expect blamed_with_gaps([97, 100, 100, 100, 101, 100]) == [[1, 2, 3, 4, 5]]
+  expect blamed_rows([97, 100, 100, 100, 0, 100, 101]) == [[1, 2, 3, 5, 6]]
+  expect blamed_rows([97, 100, 100, 100, 101, 100]) == [[1, 2, 3, 4, 5]]
 }
 
 test "a lone mark doesn't change whether dirt has crept, near it or far off" {
   y = each(95, 101, 107, 200)
-  expect blamed_with_gaps([100, 103, 104, 0, y])[0][..2] == [0, 1]
-  expect blamed_with_gaps([97, 100, 100, 100, 101, 0, y])
-    .any(piece => piece.starts_with([1, 2, 3, 4]))
+  expect blamed_rows([100, 103, 104, 0, y])[0][..2] == [0, 1]
+  expect blamed_rows([97, 100, 100, 100, 101, 0, y]).any(piece => piece.starts_with([1, 2, 3, 4]))
 }
 
 test "nor does it by matching an old mark, which was all that the film had like the dirt" {
-  expect blamed_with_gaps([105, 0, 97, 100, 101, 0, each(0, 106)]).has([3, 4])
+  expect blamed_rows([105, 0, 97, 100, 101, 0, each(0, 106)]).has([3, 4])
 }
 
 test "a lone mark takes no scan out of the earlier of two pieces" {
-  expect blamed_with_gaps([100, 102, 0, 104, 104, 0, 101]) == [[0, 1, 6], [3, 4]]
-  expect blamed_with_gaps([100, 102, 0, 102, 0, 105, 105]) == [[0, 1, 3], [5, 6]]
-  expect blamed_with_gaps([100, 99, 98, 0, 102, 102, 0, 97, 0, 105, 105, 105])[0][..3] == [0, 1, 2]
+  expect blamed_rows([100, 102, 0, 104, 104, 0, 101]) == [[0, 1, 6], [3, 4]]
+  expect blamed_rows([100, 102, 0, 102, 0, 105, 105]) == [[0, 1, 3], [5, 6]]
+  expect blamed_rows([100, 99, 98, 0, 102, 102, 0, 97, 0, 105, 105, 105])[0][..3] == [0, 1, 2]
 }
 
 test "a lone mark doesn't get an old scratch blamed in place of the dirt" {
   scratched = List
     .filled_by(3, at => examined("old {at} left", [row_line(97)]))
     .map(scan => Scan { ..scan, height: 240 })
-  scans = scratched + with_gaps([0, 101, 101, 101, 0, 100])
+  scans = scratched + one_line_each([0, 101, 101, 101, 0, 100])
   expect blamed(scans) == [[4, 5, 6, 8]]
 }
 
 test "a lone mark doesn't start a piece of its own with the dirt's later scans" {
-  expect blamed_with_gaps([100, 100, 0, 104, 0, 102, 102]) == [[0, 1, 5, 6]]
+  expect blamed_rows([100, 100, 0, 104, 0, 102, 102]) == [[0, 1, 5, 6]]
 }
 
 test "a lone mark doesn't make one strip's frames a rival to the dirt" {
@@ -1035,12 +1016,12 @@ test "a lone mark doesn't make one strip's frames a rival to the dirt" {
 }
 
 test "old marks that each have a gap after them are all left out for the dirt's last scans" {
-  expect blamed_with_gaps([97, 0, 98, 0, 100, 100, 100, 0, 101, 0, 102]).has([4, 5, 6, 8, 10])
+  expect blamed_rows([97, 0, 98, 0, 100, 100, 100, 0, 101, 0, 102]).has([4, 5, 6, 8, 10])
 }
 
 // Placed strips with lines in these rows, one with none that begins at `top`, and one with `last`.
 fn blamed_past_crop(rows: [Size], top: Size, last: Size) -> List<List<Size>> {
-  var scans = with_gaps(rows + [last]).map(scan => placed(scan, 0, 0))
+  var scans = one_line_each(rows + [last]).map(scan => placed(scan, 0, 0))
   scans.insert(rows.size, cropped("gap 1 left", area(0, top, 600, 200), []))
   blamed(scans)
 }
@@ -1081,7 +1062,7 @@ test "nor does a lone mark tip the odds against the dirt, however marked the fil
 
 test "a lone mark that's too late to join the dirt doesn't tip the odds against it" {
   scratched = List.filled_by(each(0..16), n => examined("old{n} 1 left", [row_line(40 + 10 * n)]))
-  dirty = each(with_gaps([12, 13]), with_gaps([12, 14]), with_gaps([12, 14, 0, 14]))
+  dirty = each(one_line_each([12, 13]), one_line_each([12, 14]), one_line_each([12, 14, 0, 14]))
   own = List.filled_by(dirty.size, at => with_mark(dirty[at], row_line(300 + 10 * at)))
   clean = List.filled_by(6, n => examined("clean{n} 1 left", []))
   scans = scratched + each(dirty, own).map(scan => Scan { ..scan, height: 400 }) + clean

@@ -53,3 +53,33 @@ pub fn shifted(film: Scan, right: Size, down: Size) -> Scan {
     marks: film.marks.map(mark => Mark { ..mark, area: mark.area.shifted(right, down) }),
   }
 }
+
+// A scan of 240 rows, with light lines in some. It's of its strip's only frame.
+pub fn lined(strip: Str, rows: [Size], session: Int = 1) -> Scan {
+  var scan = Scan { ..examined("{strip} 1 left", rows.map(y => row_line(y))), height: 240 }
+  scan.entry.file = "{strip.lower_ascii()}.pgm"
+  scan.entry.session = :numbered(session)
+  scan
+}
+
+// Strips A, B, C and so on, each with a line in one of these rows, or none if it's 0.
+pub fn one_line_each(rows: [Size]) -> List<Scan> {
+  List.filled_by(rows.size, at => lined("{Char(u8('A' + at))}", [rows[at]].filter(y => y > 0)))
+}
+
+// S0 has scratches in these rows, and S1 to S14 have one each, further down.
+pub fn fifteen_strips(first: [Size]) -> List<Scan> {
+  List.filled_by(15, n => lined("S{n}", if n == 0 { copy first } else { [130 + 7 * n] }))
+}
+
+pub fn named(take scan: Scan, file: Str) -> Scan {
+  scan.entry.file = file
+  scan
+}
+
+pub fn in_sessions(take scans: List<Scan>, sessions: [Int]) -> List<Scan> {
+  require sessions.size == scans.size
+
+  for at, session in sessions { scans[at].entry.session = :numbered(session) }
+  scans
+}

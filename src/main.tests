@@ -2,13 +2,15 @@
 import file_details
 import io
 import server/scenarios { CommandResult, read_file, read_file_bytes, run_command, write_file }
-import ./drawing { area, blank, paint, pgm }
+import ./drawing { area, blank, paint, pgm, placed, row_line, speck }
+import ./film { fifteen_strips, in_sessions, lined, named, one_line_each }
 import ./grid { Grid }
 import ./model { Crop, Placing, Planted, Row }
 import ./photos {
-  Part, black_around, dark_column, dust, dust_at, framed, glare, light_row, pinhole, scratch, sized,
-  small, small_dust, small_glare, small_pinhole, small_shadow, streak,
+  Backdrop, with_glare, Part, black_around, dark_column, dust, dust_at, framed, glare, light_row,
+  pinhole, scratch, sized, small, small_dust, small_glare, small_pinhole, small_shadow, streak,
 }
+import ./scan { Scan }
 
 const header = "file,strip,frame,slot,session\n"
 const border_header = "file,strip,frame,slot,session,border\n"
@@ -841,70 +843,58 @@ test "a placed scan with a bad cell gives no report" with scenarios {
   })
 }
 
-// A scan of slot 1 with light lines in these rows. Its strip has just one frame.
-data Lined { file: Text, strip: Text, session: Int, rows: List<Size>, has_glare: Bool = false }
+// Runs a scene on pictures of some examined scans, which are all put in slot 1.
+fn with_pictures_of(scans: [Scan], backdrop: Backdrop = sized(40, 240), scene: fn()) {
+  is_placed = scans.any(scan => scan.entry.placement is not none)
+  var list: Text = if is_placed { glass_header } else { header }
+  for scan in scans {
+    entry = scan.entry
+    corner = entry.placement.map(at => ",{at.x},{at.y},{at.dpi}") else ""
+    list += "{entry.file},{entry.strip},{entry.frame},1,{entry.session}{corner}\n"
+  }
 
-fn lined(strip: Str, session: Int, rows: [Size]) -> Lined {
-  Lined { file: "{strip.lower_ascii()}.pgm", strip, session, rows }
-}
-
-fn with_lined_scans(plans: [Lined], scene: fn()) {
-  list = plans.map(plan => "{plan.file},{plan.strip},1,1,{plan.session}\n").join("")
-  with_batch(list, [], () => {
-    for at, plan in plans {
-      var parts = plan.rows.map(y => light_row(y))
-      if plan.has_glare { parts.push((area(12, 20, 16, 20), 255)) }
-      write_file("batch/{plan.file}", pgm(sized(40, 240).photo(at, parts)))
-    }
-
-    scene()
-  })
-}
-
-// S0 has scratches in these rows, and S1 to S14 have one each, further down.
-fn fifteen_strips(first: [Size]) -> List<Lined> {
-  List.filled_by(15, n => lined("S{n}", 1, if n == 0 { copy first } else { [130 + 7 * n] }))
+  pictures =
+    List.filled_by(scans.size, at => (scans[at].entry.file[..], backdrop.photo_of(scans[at], at)))
+  with_list(list, pictures, scene)
 }
 
 test "an old scratch beside the scanner's line doesn't get a scan left off" with scenarios {
   (scratch_y, second_y) = (each(97, 150), each(100, 101))
   dirty = [("W", 100), ("X", second_y), ("Y", 100), ("Z", 101)]
-  with_lined_scans(
-    fifteen_strips([scratch_y]) + dirty.map(((strip, y)) => lined(strip, 2, [y])),
-    () => {
-      expect run_command("batch") == CommandResult {
-        stdout: """
-          Checked 19 scans of 19 negatives on 19 strips. Rescan 4.
+  scans = fifteen_strips([scratch_y]) + dirty.map(((strip, y)) => lined(strip, [y], session: 2))
+  with_pictures_of(scans, () => {
+    expect run_command("batch") == CommandResult {
+      stdout: """
+        Checked 19 scans of 19 negatives on 19 strips. Rescan 4.
 
-          Worth rescanning
-            Strip W, frame 1 (w.pgm)
-              scanner dirt #1
-            Strip X, frame 1 (x.pgm)
-              scanner dirt #1
-            Strip Y, frame 1 (y.pgm)
-              scanner dirt #1
-            Strip Z, frame 1 (z.pgm)
-              scanner dirt #1
+        Worth rescanning
+          Strip W, frame 1 (w.pgm)
+            scanner dirt #1
+          Strip X, frame 1 (x.pgm)
+            scanner dirt #1
+          Strip Y, frame 1 (y.pgm)
+            scanner dirt #1
+          Strip Z, frame 1 (z.pgm)
+            scanner dirt #1
 
-          Dirt on the scanner
-            #1 in slot 1: a light horizontal line at y 100, on strips W, X, Y, Z
-              first appeared in session 2 (w.pgm), not seen in session 1 (s14.pgm)
-              still there in session 2 (z.pgm), so clean it before you rescan
+        Dirt on the scanner
+          #1 in slot 1: a light horizontal line at y 100, on strips W, X, Y, Z
+            first appeared in session 2 (w.pgm), not seen in session 1 (s14.pgm)
+            still there in session 2 (z.pgm), so clean it before you rescan
 
-          Not judged
-            15 marks can't be traced to the scanner, and may be on the film or part of a picture.
+        Not judged
+          15 marks can't be traced to the scanner, and may be on the film or part of a picture.
 
-          """,
-      }
-    },
-  )
+        """,
+    }
+  })
 }
 
 test "a rescan that's the first to show the dirt isn't kept, and dates it" with scenarios {
-  var plans = fifteen_strips([100, 130])
-  plans[5].has_glare = true
-  plans.push(Lined { ..lined("S5", 2, [100, 165]), file: "again.pgm" })
-  with_lined_scans(plans + ["X", "Y", "Z"].map(strip => lined(strip, 3, [100])), () => {
+  var scans = fifteen_strips([100, 130])
+  scans[5] = with_glare(scans[5])
+  scans.push(named(lined("S5", [100, 165], session: 2), "again.pgm"))
+  with_pictures_of(scans + ["X", "Y", "Z"].map(strip => lined(strip, [100], session: 3)), () => {
     expect run_command("batch") == CommandResult {
       stdout: """
         Checked 19 scans of 18 negatives on 18 strips. Rescan 4.
@@ -932,11 +922,6 @@ test "a rescan that's the first to show the dirt isn't kept, and dates it" with 
   })
 }
 
-// Strips A, B, C and so on, each from its session and the rows of its lines.
-fn lettered(plans: [(Int, List<Size>)]) -> List<Lined> {
-  List.filled_by(plans.size, at => lined("{Char(u8('A' + at))}", plans[at].0, plans[at].1))
-}
-
 // The report's lines on the negatives to rescan, if each is a lettered strip with dirt #1.
 fn listed(strips: Str) -> Text {
   strips.words()
@@ -947,8 +932,8 @@ fn listed(strips: Str) -> Text {
 const one_not_judged = "Not judged\n  1 mark can't be traced to the scanner, and may be on the film or part of a picture."
 
 test "a later scratch doesn't get the dirt's first scan left off" with scenarios {
-  dirty: List<(Int, List<Size>)> = [(1, [100]), (2, [101]), (2, [102]), (2, [102]), (2, [102])]
-  with_lined_scans(lettered(dirty + [(3, []), (3, []), (3, []), (4, [105])]), () => {
+  scans = one_line_each([100, 101, 102, 102, 102, 0, 0, 0, 105])
+  with_pictures_of(in_sessions(scans, [1, 2, 2, 2, 2, 3, 3, 3, 4]), () => {
     expect run_command("batch") == CommandResult {
       stdout: """
         Checked 9 scans of 9 negatives on 9 strips. Rescan 5.
@@ -969,8 +954,8 @@ test "a later scratch doesn't get the dirt's first scan left off" with scenarios
 }
 
 test "a later scratch isn't listed in place of the dirt's first scan" with scenarios {
-  plans = lettered([(1, [100]), (2, [102]), (2, [101]), (2, [102]), (3, []), (4, [104])])
-  with_lined_scans(plans, () => {
+  scans = in_sessions(one_line_each([100, 102, 101, 102, 0, 104]), [1, 2, 2, 2, 3, 4])
+  with_pictures_of(scans, () => {
     expect run_command("batch") == CommandResult {
       stdout: """
         Checked 6 scans of 6 negatives on 6 strips. Rescan 4.
@@ -991,9 +976,9 @@ test "a later scratch isn't listed in place of the dirt's first scan" with scena
 }
 
 test "a later scratch doesn't get a dirty rescan kept" with scenarios {
-  cut_off = Lined { ..lined("A", 1, []), file: "old.pgm", has_glare: true }
-  dirty: List<(Int, List<Size>)> = [(2, [100]), (3, [101]), (3, [102]), (3, [102]), (3, [102])]
-  with_lined_scans([cut_off] + lettered(dirty + [(4, []), (5, [105])]), () => {
+  cut_off = named(with_glare(lined("A", [])), "old.pgm")
+  scans = in_sessions(one_line_each([100, 101, 102, 102, 102, 0, 105]), [2, 3, 3, 3, 3, 4, 5])
+  with_pictures_of([cut_off] + scans, () => {
     expect run_command("batch") == CommandResult {
       stdout: """
         Checked 8 scans of 7 negatives on 7 strips. Rescan 5.
@@ -1015,13 +1000,10 @@ test "a later scratch doesn't get a dirty rescan kept" with scenarios {
 
 test "a later speck doesn't split the dirt in two" with scenarios {
   dirty = [(31, 19), (30, 19), (31, 21), (31, 21), (30, 21), (31, 21), (31, 21)]
-  specks: List<List<Part>> = dirty.map(((x, y)) => [dust_at(x, y)]) + [[], [], [dust_at(31, 24)]]
-  plans = lettered([1, 1, 2, 2, 2, 2, 2, 3, 3, 4].map(session => (session, [])))
-  with_lined_scans(plans, () => {
-    for at, plan in plans {
-      write_file("batch/{plan.file}", pgm(sized(60, 40).photo(at, specks[at])))
-    }
-
+  var scans = in_sessions(one_line_each([0; 10]), [1, 1, 2, 2, 2, 2, 2, 3, 3, 4])
+  for at, (x, y) in dirty { scans[at].marks.push(speck(x - 1, y - 1)) }
+  scans[9].marks.push(speck(30, 23))
+  with_pictures_of(scans, sized(60, 40), () => {
     expect run_command("batch") == CommandResult {
       stdout: """
         Checked 10 scans of 10 negatives on 10 strips. Rescan 7.
@@ -1042,17 +1024,9 @@ test "a later speck doesn't split the dirt in two" with scenarios {
 }
 
 test "a later scratch takes no placed scan out of the dirt" with scenarios {
-  list = """
-    a.pgm,A,1,1,1,50,200,2400
-    b.pgm,B,1,1,2,50,203,2400
-    c.pgm,C,1,1,2,50,198,2400
-    d.pgm,D,1,1,2,50,201,2400
-    e.pgm,E,1,1,3,50,200,2400
-    f.pgm,F,1,1,4,50,199,2400
-    """
-  plans = lettered([(1, [100]), (2, [99]), (2, [103]), (2, [101]), (3, []), (4, [105])])
-  with_lined_scans(plans, () => {
-    write_file("batch/scans.csv", glass_header + list)
+  var scans = in_sessions(one_line_each([100, 99, 103, 101, 0, 105]), [1, 2, 2, 2, 3, 4])
+  for at, top in [200, 203, 198, 201, 200, 199] { scans[at] = placed(scans[at], 50, top) }
+  with_pictures_of(scans, () => {
     expect run_command("batch") == CommandResult {
       stdout: """
         Checked 6 scans of 6 negatives on 6 strips. Rescan 4.
@@ -1076,14 +1050,16 @@ test "a later scratch takes no placed scan out of the dirt" with scenarios {
 }
 
 test "a later scratch doesn't get the dirt put down to luck" with scenarios {
-  with_lined_scans(lettered([(1, [100]), (1, [130]), (2, []), (3, [140])]), () => {
+  scans = in_sessions(one_line_each([100, 130, 0, 140]), [1, 1, 2, 3])
+  with_pictures_of(scans, () => {
     expect run_command("batch --tolerance 30").stdout
       .contains("Rescan 2.\n\nWorth rescanning\n{listed("A B")}")
   })
 }
 
 test "a scratch on the strip before is left out of dirt that's steadier without it" with scenarios {
-  with_lined_scans(lettered([(1, [97]), (2, [100]), (2, [100]), (2, [100]), (2, [101])]), () => {
+  scans = in_sessions(one_line_each([97, 100, 100, 100, 101]), [1, 2, 2, 2, 2])
+  with_pictures_of(scans, () => {
     expect run_command("batch") == CommandResult {
       stdout: """
         Checked 5 scans of 5 negatives on 5 strips. Rescan 4.
@@ -1104,8 +1080,8 @@ test "a scratch on the strip before is left out of dirt that's steadier without 
 }
 
 test "an old scratch before a gap doesn't hide the dirt's last scan, after another" with scenarios {
-  plans = lettered([(1, [97]), (1, []), (2, [100]), (2, [100]), (2, [100]), (2, []), (3, [101])])
-  with_lined_scans(plans, () => {
+  scans = in_sessions(one_line_each([97, 0, 100, 100, 100, 0, 101]), [1, 1, 2, 2, 2, 2, 3])
+  with_pictures_of(scans, () => {
     expect run_command("batch") == CommandResult {
       stdout: """
         Checked 7 scans of 7 negatives on 7 strips. Rescan 4.
@@ -1127,23 +1103,23 @@ test "an old scratch before a gap doesn't hide the dirt's last scan, after anoth
 }
 
 // Ten strips, on which many scratches are within the tolerance of another.
-fn scratched_film() -> List<Lined> {
+fn scratched_film() -> List<Scan> {
   [
-    lined("A", 1, [26, 104, 225]),
-    lined("B", 1, [46, 135, 186]),
-    lined("C", 1, [12, 186, 214]),
-    lined("D", 1, [27, 49, 154]),
-    lined("E", 1, [78, 146, 193]),
-    lined("F", 1, [37, 139, 154]),
-    lined("G", 2, [55, 79, 101]),
-    lined("H", 2, [93, 164, 193]),
-    lined("I", 2, [16, 108, 214]),
-    lined("J", 2, [132, 163, 179]),
+    lined("A", [26, 104, 225]),
+    lined("B", [46, 135, 186]),
+    lined("C", [12, 186, 214]),
+    lined("D", [27, 49, 154]),
+    lined("E", [78, 146, 193]),
+    lined("F", [37, 139, 154]),
+    lined("G", [55, 79, 101], session: 2),
+    lined("H", [93, 164, 193], session: 2),
+    lined("I", [16, 108, 214], session: 2),
+    lined("J", [132, 163, 179], session: 2),
   ]
 }
 
 test "scratched film isn't blamed on a clean scanner" with scenarios {
-  with_lined_scans(scratched_film(), () => {
+  with_pictures_of(scratched_film(), () => {
     expect run_command("batch") == CommandResult {
       stdout: """
         Checked 10 scans of 10 negatives on 10 strips. Nothing to rescan.
@@ -1157,9 +1133,9 @@ test "scratched film isn't blamed on a clean scanner" with scenarios {
 }
 
 test "the scanner's line is all that's blamed on scratched film" with scenarios {
-  var plans = scratched_film()
-  for at in 6..10 { plans[at].rows.push(120) }
-  with_lined_scans(plans, () => {
+  var scans = scratched_film()
+  for at in 6..10 { scans[at].marks.push(row_line(120)) }
+  with_pictures_of(scans, () => {
     expect run_command("batch") == CommandResult {
       stdout: """
         Checked 10 scans of 10 negatives on 10 strips. Rescan 4.

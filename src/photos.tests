@@ -1,6 +1,7 @@
 // Draws the pictures that the tests of the whole command give it.
 import ./drawing { add_grain, area, blank, paint }
 import ./grid { Area, Grid }
+import ./scan { Scan }
 
 // A rectangle, and the gray that it's painted in.
 pub type Part = (Area, u16)
@@ -21,6 +22,23 @@ pub fn Backdrop.photo(self, seed: Int, parts: [Part] = []) -> Grid {
   add_grain(edit grid, @grain, seed)
   for (part, value) in parts { paint(edit grid, part, value) }
   grid
+}
+
+// A photo with a scan's light marks, and a patch of white if it has highlights cut off.
+pub fn Backdrop.photo_of(self, scan: Scan, seed: Int) -> Grid {
+  var parts: List<Part> = scan.marks.map(mark => {
+    (Area { ..mark.area, right: min(mark.area.right, @width) }, u16(235))
+  })
+
+  if scan.clipped.highlights > 0 { parts.push((white_patch, 255)) }
+  @photo(seed, parts)
+}
+
+const white_patch = area(12, 20, 16, 20)
+
+pub fn with_glare(take scan: Scan) -> Scan {
+  scan.clipped.highlights = white_patch.pixels()
+  scan
 }
 
 pub fn sized(width: Size, height: Size) -> Backdrop { Backdrop { width, height } }
