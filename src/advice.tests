@@ -25,7 +25,7 @@ test "one good scan is enough, whether it came first or last" {
   expect advice_on([good, good, other]) == Advice { rescan: [], by_eye: [], keep: [] }
 }
 
-test "with no other strip in its slot, that scan has to be checked by eye" {
+test "a flawless rescan with no other strip in its slot has to be checked by eye" {
   (clean, bad) = (clipped("A 1 left", 0, 0), clipped("A 1 right", 9000, 0))
   expect advice_on([bad, clean]) == Advice { rescan: [], by_eye: [1], keep: [] }
   expect advice_on([clean, clean, bad]) == Advice { rescan: [], by_eye: [1], keep: [] }

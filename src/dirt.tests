@@ -5,6 +5,7 @@ import ./film {
   with_mark,
 }
 import ./grid { Area }
+import ./model { Few }
 
 // The scans that show each piece of dirt.
 fn blamed(scans: [Scan], tolerance: u16 = 3) -> List<List<Size>> {
@@ -213,7 +214,6 @@ test "rescans of shifted film don't tip the odds either way" (
   }
 }
 
-type Few = Int where 0 <= it <= 2
 data Made { strip: Few, frame: Few, slot: Few, spots: [Bool; 3] }
 
 test "on clean film, marks are blamed just when another strip has them in the same slot" (
@@ -752,7 +752,7 @@ test "old marks on the film never hide dirt that lands near them, or split it" (
 // Which negative each scan of the dirt is of: a new one, or the one from so many strips before.
 type Takes = List<Age?> where 4 <= it.size <= 7
 
-test "nor do they hide it in rescans, wherever those come" (
+test "an old mark on the film never hides dirt in rescans, wherever those come" (
   seed: u8,
   wear: Wear,
   is_line: Bool,
@@ -810,7 +810,7 @@ test "a rescan gets no second chance at a match that its first scan was too far 
   expect blamed(scans + [with_mark(a, speck(5, 8))]).is_empty()
 }
 
-test "nor does a speck that has shifted in a rescan break up what the first scans show" {
+test "a speck that has shifted in a rescan doesn't break up what the first scans show" {
   films = speckled.strips(8, seed: 157)
   expect blamed(films + [shifted(films[6], 0, 3)])[0][..3] == blamed(films)[0]
 }
@@ -956,7 +956,7 @@ fn Visit.check_lone_mark(self, scans: [Scan], mark: Mark) {
   }
 }
 
-test "nor does a lone mark take a scan out of dirt that has an old mark before it" (
+test "a lone mark takes no scan out of dirt that has an old mark before it" (
   visit: Visit,
   old_mark: OldMark,
   x: Around,
@@ -986,7 +986,7 @@ test "a lone mark doesn't change whether dirt has crept, near it or far off" {
   expect blamed_rows([97, 100, 100, 100, 101, 0, y]).any(piece => piece.starts_with([1, 2, 3, 4]))
 }
 
-test "nor does it by matching an old mark, which was all that the film had like the dirt" {
+test "a lone mark takes no scan out of the dirt by matching the film's only look-alike" {
   expect blamed_rows([105, 0, 97, 100, 101, 0, each(0, 106)]).has([3, 4])
 }
 
@@ -1041,7 +1041,7 @@ test "a placed scan shows that the dirt has gone if it covers just its first mar
 }
 
 // No two of the film's marks coincide here, so there's no other recurrence to weigh.
-test "nor does a lone mark tip the odds against the dirt, however marked the film was before" (
+test "a lone mark doesn't tip the odds against the dirt, however marked the film was before" (
   visit: Visit,
   is_dirty_film_marked: Bool,
   x: Around,

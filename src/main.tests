@@ -1434,11 +1434,17 @@ test "the report says just what was planted" (plan: Plan, scratched: [Bool; 3]) 
   check_report(plan.map(each => Planted { ..each, placing: none }), scratched)
 }
 
-test "so it does if some scans are placed" (plan: Plan, scratched: [Bool; 3]) with scenarios {
+test "the report says just what was planted, if some scans are placed" (
+  plan: Plan,
+  scratched: [Bool; 3],
+) with scenarios {
   check_report(plan, scratched)
 }
 
-test "so it does if all are placed in one slot" (plan: Plan, scratched: [Bool; 3]) with scenarios {
+test "the report says just what was planted, if all scans are placed in one slot" (
+  plan: Plan,
+  scratched: [Bool; 3],
+) with scenarios {
   in_one_view = plan.map(each => {
     placing = Placing { crop: each.placing?.crop else Crop.far, is_fine: false }
     Planted { ..each, is_in_slot_2: false, placing }

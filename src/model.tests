@@ -1,6 +1,8 @@
 // A plain model of the report, which shares no code with the program.
 
+// So few values that generated strips, frames and slots often coincide.
 pub type Few = Int where 0 <= it <= 2
+
 pub type Wide = Int where 14 <= it <= 17
 
 // How far left of x 100 a placed scan begins on the glass. Its picture is 100 pixels wide. The last

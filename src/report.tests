@@ -1,7 +1,7 @@
 import random
 import ./drawing { area, column_line, cropped, examined, row_line, speck }
+import ./model { Few }
 
-type Few = Int where 0 <= it <= 2
 type Crop = usual | wider | taller
 
 // A scan in a batch of few negatives, so that most have rescans.

@@ -1,4 +1,5 @@
 import ./drawing { area, examined, placed, row_line, speck }
+import ./model { Few }
 
 // The scans that show each scratch.
 fn scratched(scans: [Scan]) -> List<List<Size>> {
@@ -82,7 +83,6 @@ test "a scratch may move by a fiftieth of the scan and no more, wherever it is" 
   expect scratched(scans).size == Int(gap == 8)
 }
 
-type Few = Int where 0 <= it <= 2
 type Lane = Int where 0 <= it <= 4
 
 // Lanes are 6 pixels apart, so a line lines up with those in its own lane and the next.
