@@ -83,3 +83,14 @@ pub fn in_sessions(take scans: List<Scan>, sessions: [Int]) -> List<Scan> {
   for at, session in sessions { scans[at].entry.session = :numbered(session) }
   scans
 }
+
+// How far dirt may move, at the usual tolerance.
+pub type Nudge = Int where 0 <= it <= 3
+
+// Within twice the usual tolerance of x 12, y 12.
+pub type Around = Int where 6 <= it <= 18
+
+pub type Age = Int where 0 <= it <= 29
+
+// One of the film's marks, and how many strips came between it and the dirt.
+pub data OldMark { x: Around, y: Around, age: Age }
