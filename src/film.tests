@@ -54,7 +54,7 @@ pub fn shifted(film: Scan, right: Size, down: Size) -> Scan {
   }
 }
 
-// A scan of 240 rows, with light lines in some. It's of its strip's only frame.
+// A scan of 240 rows, with light lines in some. It's of its strip's frame 1.
 pub fn lined(strip: Str, rows: [Size], session: Int = 1) -> Scan {
   var scan = Scan { ..examined("{strip} 1 left", rows.map(y => row_line(y))), height: 240 }
   scan.entry.file = "{strip.lower_ascii()}.pgm"

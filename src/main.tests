@@ -4,7 +4,9 @@ import server/scenarios { CommandResult, read_file, run_command, write_file }
 import ./drawing { area, blank, pgm }
 import ./grid { Grid }
 import ./model { Crop, Placing, Planted, Row }
-import ./photos { Backdrop, Part, dust, framed, glare, pinhole, scratch, sized, streak }
+import ./photos {
+  Backdrop, Part, dust, dust_at, framed, glare, pinhole, scratch, sized, small, streak,
+}
 import ./scan { Scan }
 
 pub const header = "file,strip,frame,slot,session\n"
@@ -137,6 +139,34 @@ test "the tolerance and the limit on clipping can be changed" with scenarios {
       .contains("session 1 (a), the slot's first scan")
     expect run_command("batch --clip-limit 0.15").stdout.contains("Nothing to rescan.")
     expect run_command("batch --clip-limit 0.14").stdout.contains("9 of 6,000 pixels (0.15%)")
+  })
+}
+
+test "dirt is dated by its session across a year's end, and may move" with scenarios {
+  rows = "c.txt,C,1,1,2027-01-09\na.txt,A,1,1,2026-12-31\nb.txt,B,1,1,2027-01-02\n"
+  scans = [
+    ("a.txt", small.photo(1)),
+    ("b.txt", small.photo(2, [dust_at(15, 13)])),
+    ("c.txt", small.photo(3, [dust_at(20, 13)])),
+  ]
+  with_batch(rows, scans, () => {
+    expect run_command("batch --tolerance 5") == CommandResult {
+      stdout: """
+        Checked 3 scans of 3 negatives on 3 strips. Rescan 2.
+
+        Worth rescanning
+          Strip B, frame 1 (b.txt)
+            scanner dirt #1
+          Strip C, frame 1 (c.txt)
+            scanner dirt #1
+
+        Dirt on the scanner
+          #1 in slot 1: a light speck of 3 x 3 pixels at x 15, y 13, on strips B, C
+            first appeared in session 2027-01-02 (b.txt), not seen in session 2026-12-31 (a.txt)
+            still there in session 2027-01-09 (c.txt), so clean it before you rescan
+
+        """,
+    }
   })
 }
 

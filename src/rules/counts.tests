@@ -4,7 +4,7 @@ import ../drawing { area, paint }
 import ../grid { Grid }
 import ../main { border_header, refusal, with_batch, with_list }
 import ../model
-import ../photos { Part, black_around, dust, framed, small }
+import ../photos { Part, black_around, dust, framed, small, small_glare }
 
 test "each scan's clipped pixels are counted inside its border" with scenarios {
   var harsh = framed.photo(1)
@@ -144,6 +144,50 @@ test "each scan is counted inside its own border, whatever the others have" (
   })
 }
 
+test "one pixel over the limit is too much, and the limit itself isn't" with scenarios {
+  scans = [
+    ("a.txt", small.photo(1, [small_glare])),
+    ("b.txt", small.photo(2, [(area(8, 8, 13, 13), 255)])),
+  ]
+  with_batch("a.txt,A,1,1,1\nb.txt,B,1,1,1\n", scans, () => {
+    expect run_command("batch --clip-limit 14") == CommandResult {
+      stdout: """
+        Checked 2 scans of 2 negatives on 2 strips. Rescan 1.
+
+        Worth rescanning
+          Strip B, frame 1 (b.txt)
+            highlights cut off: 169 of 1,200 pixels (14.08%)
+
+        """,
+    }
+  })
+}
+
+test "only a file's own white is cut off, however near another value is" with scenarios {
+  with_batch("a.pgm,A,1,1,1\nb.pgm,B,1,1,1\n", [], () => {
+    for seed, (name, brightest) in [("a.pgm", 1023), ("b.pgm", 1022)] {
+      levels = small.photo(seed, [small_glare]).values
+      values = levels.map(level => "{if level == 255 { brightest } else { 4 * Int(level) }}")
+      write_file("batch/{name}", "P2 40 30 1023 " + values.join(" "))
+    }
+
+    expect run_command("batch --counts") == CommandResult {
+      stdout: """
+        Checked 2 scans of 2 negatives on 2 strips. Rescan 1.
+
+        Worth rescanning
+          Strip A, frame 1 (a.pgm)
+            highlights cut off: 168 of 1,200 pixels (14.00%)
+
+        File   Strip  Frame  Slot  Session  Border   Pixels  Black  White
+        a.pgm  A      1      1     1        0,0,0,0   1,200      0    168
+        b.pgm  B      1      1     1        0,0,0,0   1,200      0      0
+
+        """,
+    }
+  })
+}
+
 test "a scratch that's pure black isn't a reason to rescan" with scenarios {
   gouge: Part = (area(10, 50, 100, 1), 0)
   scans = [("a", framed.photo(1, [gouge])), ("b", framed.photo(2, [gouge]))]
@@ -152,6 +196,31 @@ test "a scratch that's pure black isn't a reason to rescan" with scenarios {
     expect text.contains("Strip A, frames 1, 2: a dark scratch near y 50")
     expect text.ends_with(" 6,000    100      0\n")
     expect text.contains("Nothing to rescan.")
+  })
+}
+
+test "a black scratch through one slot is counted, and is the film's" with scenarios {
+  gouge: Part = (area(0, 15, 40, 1), 0)
+  scans = [
+    ("a1.txt", small.photo(1, [gouge])),
+    ("a2.txt", small.photo(2, [gouge])),
+    ("b1.txt", small.photo(3)),
+  ]
+  with_batch("a1.txt,A,1,1,1\na2.txt,A,2,1,1\nb1.txt,B,1,1,1\n", scans, () => {
+    expect run_command("batch --counts") == CommandResult {
+      stdout: """
+        Checked 3 scans of 3 negatives on 2 strips. Nothing to rescan.
+
+        Damage on the negatives, which another scan won't mend
+          Strip A, frames 1, 2: a dark scratch near y 15
+
+        File    Strip  Frame  Slot  Session  Border   Pixels  Black  White
+        a1.txt  A      1      1     1        0,0,0,0   1,200     40      0
+        a2.txt  A      2      1     1        0,0,0,0   1,200     40      0
+        b1.txt  B      1      1     1        0,0,0,0   1,200      0      0
+
+        """,
+    }
   })
 }
 

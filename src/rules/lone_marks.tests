@@ -315,3 +315,32 @@ test "a later scratch doesn't get the dirt put down to luck" with scenarios {
       .contains("Rescan 2.\n\nWorth rescanning\n{listed("A B")}")
   })
 }
+
+test "two frames of one strip are scans running, so a lone mark takes neither" with scenarios {
+  var scans = in_sessions(one_line_each([100, 0, 102, 102, 102, 0, 105]), [1, 2, 2, 2, 2, 3, 4])
+  var second_frame = named(scans[0], "a2.pgm")
+  second_frame.entry.frame = "2"
+  scans.insert(1, second_frame)
+  with_pictures_of(scans, () => {
+    expect run_command("batch") == CommandResult {
+      stdout: """
+        Checked 8 scans of 8 negatives on 7 strips. Rescan 5.
+
+        Worth rescanning
+        {listed("A")}
+          Strip A, frame 2 (a2.pgm)
+            scanner dirt #1
+        {listed("C D E")}
+
+        Dirt on the scanner
+          #1 in slot 1: a light horizontal line at y 100, on strips A, C, D, E
+            first appeared in session 1 (a.pgm), the slot's first scan of that size
+            may be hidden by the picture in b.pgm
+            not seen after session 2 (e.pgm)
+
+        {one_not_judged}
+
+        """,
+    }
+  })
+}

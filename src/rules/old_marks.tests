@@ -302,6 +302,30 @@ test "a scratch on the strip before is left out of dirt that's steadier without 
   })
 }
 
+test "dirt that creeps past the tolerance goes on as a second piece" with scenarios {
+  scans = in_sessions(one_line_each([100, 102, 104, 104, 104]), [1, 1, 2, 2, 2])
+  with_pictures_of(scans, () => {
+    expect run_command("batch") == CommandResult {
+      stdout: """
+        Checked 5 scans of 5 negatives on 5 strips. Rescan 5.
+
+        Worth rescanning
+        {listed("A B")}
+        {listed("C D E").replace("#1", "#2")}
+
+        Dirt on the scanner
+          #1 in slot 1: a light horizontal line at y 100, on strips A, B
+            first appeared in session 1 (a.pgm), the slot's first scan of that size
+            not seen after session 1 (b.pgm)
+          #2 in slot 1: a light horizontal line at y 104, on strips C, D, E
+            first appeared in session 2 (c.pgm), not seen in session 1 (b.pgm)
+            still there in session 2 (e.pgm), so clean it before you rescan
+
+        """,
+    }
+  })
+}
+
 test "an old scratch before a gap doesn't hide the dirt's last scan, after another" with scenarios {
   scans = in_sessions(one_line_each([97, 0, 100, 100, 100, 0, 101]), [1, 1, 2, 2, 2, 2, 3])
   with_pictures_of(scans, () => {

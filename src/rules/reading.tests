@@ -1,7 +1,7 @@
 // Reading a batch: what's refused, and that one scan never passes for two.
 import file_details
 import io
-import server/scenarios { run_command, write_file }
+import server/scenarios { CommandResult, run_command, write_file }
 import ../drawing { blank, pgm }
 import ../main { border_header, glass_header, header, refusal, with_batch, with_list }
 import ../model
@@ -39,6 +39,28 @@ test "a rescan that's listed with a leading zero isn't another strip" with scena
   with_batch("a,Roll 7,3A,1,1\nb,Roll 07,03A,1,2", scans, () => {
     expect run_command("batch").stdout
       .starts_with("Checked 2 scans of 1 negative on 1 strip. Nothing to rescan.\n")
+  })
+}
+
+test "a rescan that's listed in another case is no evidence for its own speck" with scenarios {
+  scans = [("a.txt", small.photo(1, [small_dust])), ("a2.txt", small.photo(2, [small_dust]))]
+  with_batch("a.txt,Roll 7,3A,1,1\na2.txt,roll 07,03a,1,2\n", scans, () => {
+    expect run_command("batch") == CommandResult {
+      stdout: """
+        Checked 2 scans of 1 negative on 1 strip. Nothing to rescan.
+
+        Not judged
+          2 marks can't be traced to the scanner, and may be on the film or part of a picture.
+          Slot 1 has scans of 40 x 30 pixels from just one strip. Finding dirt there takes two.
+
+        """,
+    }
+  })
+}
+
+test "a name that's listed twice is refused by its line" with scenarios {
+  with_batch("a.txt,A,1,1,1\na.txt,B,1,1,2\n", [("a.txt", small.photo(1))], () => {
+    expect run_command("batch") == refusal("scans.csv: line 3: a.txt is listed twice")
   })
 }
 
