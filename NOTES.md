@@ -4,7 +4,7 @@
 1. **Blame.** A mark is blamed on the scanner only if it's at the same position on different strips of film. For placed scans that's one spot of the glass, so recropped rescans of one strip are never enough.
 2. **Evidence.** Two scans of one negative never count as two pieces of evidence, for dirt or for a scratch, and one file is never counted as two scans.
 3. **Counts.** A scan's counts of clipped pixels are exact, and its film border is never in them. That's the border that I gave it, or else the one that was guessed. One scan's border changes no other's counts.
-4. **The list.** I'm told to rescan a negative only if another scan could improve it: never for damage on the film, and never if I already have a scan of it with no flaw found. A negative that has scanner dirt or clipping found in every scan is never left off. Marks that meet by luck can still pass for dirt, at the measured rates. That's accepted, since longer odds would miss more real dirt.
+4. **The list.** I'm told to rescan a negative only if another scan could improve it: never for damage on the film, and never if I already have a scan of it with no flaw found. A negative that has scanner dirt or clipping found in every scan is never left off. Marks that meet by luck can still pass for dirt, at the rates in LIMITS.md. That's accepted, since longer odds would miss more real dirt.
 5. **Headings.** A negative that has a flawed scan is under exactly one of the three headings on negatives. I'm never told to keep a scan that couldn't be compared with another strip's.
 6. **Dates.** A piece of dirt is dated by the earliest session that shows it, however my list is sorted. A placed scan that doesn't cover it is never taken as a sign that it had gone, or hadn't come.
 7. **Corners.** Moving every corner by the same amount changes only the printed glass positions.
@@ -37,7 +37,6 @@ Levels are on a scale of 0 to 255, whatever the scan's depth.
 - A guessed border is a band within a fifth of black or white, at most a third of the way across, that ends in a straight edge. It needs a band opposite, unless it starts at the scan's edge and takes at most a sixteenth. Once one is found, bands of its tone on other sides are border too.
 - A border goes on past sprocket holes or lettering, if it shows on both sides of them and ends within a fifth of the way across.
 - The picture is a rectangle, which is drawn in to clear a skewed edge or round corners. A thin wedge on just one side is left in it, since it may be a shadow.
-- The guess can be wrong. A dark backdrop, or a flat white sky with snow opposite, is taken for border, so its clipping is missed. These borders are taken for picture, and counted: a wide one on just one side, one that shows inside the holder on two adjoining sides, one behind a holder of its own tone and a gap, and one that slopes by over 1 in 30 (or 1 in 50, on a tiny blurred scan).
 - A clipped pixel is exactly 0, or exactly the file's white value. Dirt that's pure white counts too. A line's pixels are in the counts, but not held against the limit, even if the line is part of the picture.
 - All clipping above the limit is put down to the settings, since a scan can't show whether the negative holds more detail there.
 

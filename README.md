@@ -117,47 +117,9 @@ A scanner that crops each frame gives sizes a few pixels apart. To have those co
 - **Checked.** A placed scan is checked if at least nine tenths of its picture lies inside the picture of one scan of another strip that it's compared with, from any session. The last line of "Not judged" names those that aren't.
 - Scratches, borders and counts stay in each scan's own pixels.
 
-On made-up speckled film, crops with corners found nearly as much real dirt as one crop, and the same amount of false dirt to within chance: 198 pieces against 195 in 3,000 batches, where chance moves the difference by about 5. Each cell has the share of the dirty scans that were listed for their dirt, and the false pieces in 1,000 batches:
-
-| Strips | One crop | Crops differ, no corners | Crops differ, with corners |
-|-|-|-|-|
-| 20 | 100%, 22 false | 0%, 9 false | 98%, 22 false |
-| 100 | 100%, 80 false | 0%, 167 false | 98%, 79 false |
-| 320 | 100%, 93 false | 0%, 1484 false | 97%, 97 false |
-
-The scans were 600 x 400 pixels, with 40 specks each, and each edge of a crop was up to 4 pixels out. A batch had three pieces of dirt that each lasted 4 scans. Dirt near an edge is missed more often, since a crop may cut it off, and a sighting with no room to spare counts for less. `slow/crops.py tmp/rescan` repeats this, in about 15 minutes.
-
-## Scratched film
-
-Scratches on different strips can share a row by luck, and that can't always be told from dirt. These rates are for made-up batches of ten strips, 360 x 240 pixels, with scratches in random rows at least 10 apart. Each is from 1,000 batches:
-
-| Scratches a strip | False dirt | Line found | Clean strips listed with it | Among scratches |
-|-|-|-|-|-|
-| 1 | 11% | 100% | 0.2 | 100% |
-| 2 | 29% | 100% | 0.4 | 97% |
-| 3 | 12% | 100% | 0.4 | 94% |
-| 4 | 6% | 100% | 0.6 | 78% |
-| 5 | 4% | 100% | 0.7 | 67% |
-
-- **False dirt** is the share of batches that had any, with a clean scanner.
-- **Line found** is the share in which a scanner's line, in one row of four strips running, was blamed on all four. It was at least 10 rows from those four strips' own scratches. The next column is how many other strips were listed with it, on average, for a scratch near that row.
-- **Among scratches** is the share in which it was blamed on at least two of the four, when their scratches could lie right beside it and hide it.
-
-`slow/scratches.py tmp/rescan` repeats this, in about a minute.
-
 ## Limits
 
-REVIEWS.md has an example of most of these.
-
-- **Dirt can be missed,** so a scan that you're told to keep may still have it. That happens if it's large, has crept past the tolerance, touches another speck or lies on a pale patch, or if it's a soft speck in a large, grainy scan. A line can be hidden by another, light or dark, a few pixels away. A rescan in another slot isn't checked against the first slot's dirt. Dirt seems to have gone if the last scan is too pale to show it.
-- **An old mark on the film** can't be told from dirt that creeps if it's on the very strip before, or from dirt that lies exactly on it in the first or last scan to have that dirt. The rule on old marks in NOTES.md says what's done then. An old mark that matches the dirt closely can also be blamed with it, and give it too early a date.
-- **A later mark on the film** can still cost dirt a scan in two ways. It can tip the odds against dirt that was only just convincing, and it can change how marks are shared out where old ones or a second piece crowd the same spot. With a lone mark put within 6 pixels of dirt that had gone, each happened in at most 1 of 200 made-up batches. With just the dirt on clean film, it happened in none.
-- **Four specks in a row or column can pass for a line,** which hides dirt and invents scratches.
-- **A line can be both blamed on the scanner and called a scratch,** if its strip is rescanned at another size or in other slots. A camera's scratch on two strips is blamed on the scanner.
-- **The guessed border can be wrong.** It can take in a sky or a foreground that's cut off, or a strong scanner line near an edge, which are then missed. It can leave out a wide border on one side, or one behind a sliver of the next frame, which is then counted as cut off. Check it with `--counts`.
-- **Clipping** is missed in 16-bit scans whose white is 65280, and a thick or steep black scratch counts as shadows cut off.
-- **Names and files.** Frames 00 and 0 are one negative, and so are strips 1.05 and 1.5. A name with a doubled or no-break space is another strip. A brightened copy passes for another scan, and a bare grid that's cut short at a row's end is read as a smaller one.
-- **A tolerance that's wide enough for most specks to meet another** gives mostly false dirt, and is slow. 300 scans of 1800 x 1200 with 1,000 specks each took 3 s at the default, and 15 to 26 s at 50 pixels or more, or several minutes with six frames a strip.
+[LIMITS.md](LIMITS.md) has the known limits, and the rates that were measured on made-up film.
 
 ## What's proved
 
@@ -166,7 +128,7 @@ The proofs start from the rows that were read from `scans.csv`, and from the bor
 - Finding marks is only tested. One that's plain to the eye can be missed, and a few specks in a row can pass for a line.
 - Where the film has look-alike marks of its own, a mark that was found can be put down to chance, and left out of its piece of dirt.
 
-Below, a scan *shows* dirt only if its mark was found and counted in that piece. So a scan that you're told to keep may still have dirt in it, and dirt may be older than its date. See [Limits](#limits).
+Below, a scan *shows* dirt only if its mark was found and counted in that piece. So a scan that you're told to keep may still have dirt in it, and dirt may be older than its date. See [LIMITS.md](LIMITS.md).
 
 - **What's blamed does recur.** Each piece of dirt is made of marks in one slot, on at least two different strips. So rescans of a negative, or of its strip, are never enough, however they're cropped. The scans are all placed at one dpi, or all unplaced and of one size. Each mark has the shade of the piece's first, is about its size, and is within the tolerance of it, on the glass if they're placed.
 - **On clean film, a mark that recurs like that is always blamed,** in every scan where it was found. That holds if no other mark of its shape is within twice the tolerance, and every mark that looks like it in that slot recurs just as plainly. One stray look-alike is enough to make it a matter of odds. The proof supposes that no mark was found twice in one scan.
@@ -189,7 +151,7 @@ The proofs stop at the report's separate lines. Joining them under their heading
 ## What's only tested
 
 - Reading the list, with its borders and corners, and the scans, guessing the border, finding specks and lines, and telling which pure pixels are a line's. All but the reading are estimates, and have been tried only on made-up scans.
-- Which recurrences are blamed when the film has look-alike marks of its own, or when marks are crowded, and which sightings are left out of a piece of dirt as chance. That's a matter of odds. On made-up film with 40 specks a frame, at most one batch in ten had a false piece of dirt, with 20 to 320 strips. The tables above have the rates, for specks and for scratches.
+- Which recurrences are blamed when the film has look-alike marks of its own, or when marks are crowded, and which sightings are left out of a piece of dirt as chance. That's a matter of odds. On made-up film with 40 specks a frame, at most one batch in ten had a false piece of dirt, with 20 to 320 strips. LIMITS.md has the rates, for specks and for scratches.
 - That an old mark on the film doesn't hide dirt that later lands near it. This is tried on generated batches with one or two old marks, and dirt on four scans or more that wobbles or is in rescans.
 - That a lone mark after the dirt has gone takes none of its scans running out of it. This is tried on generated batches, placed and unplaced, with an old mark before the dirt, or with marks on the film that don't coincide.
 - That a piece whose marks are all within the tolerance of one another is found whole or not at all. It may lack its earliest marks if the film has look-alikes that luck could have put there.

@@ -2,7 +2,7 @@
 """Measures how much dirt is found on speckled film whose crops differ: crops.py PROGRAM [BATCHES]
 
 Each made-up batch is scanned with one crop, and again with each edge of each crop up to 4 pixels
-out. It prints the table in README.md, and fails if the corners don't make up for the difference.
+out. It prints the table in LIMITS.md, and fails if the corners don't make up for the difference.
 """
 import math
 import multiprocessing

@@ -1,7 +1,7 @@
 #!/usr/bin/env python3
 """Measures false and real dirt on scratched film: scratches.py PROGRAM [BATCHES]
 
-It prints the table in README.md, and fails if ten strips with three or five scratches each get
+It prints the table in LIMITS.md, and fails if ten strips with three or five scratches each get
 false dirt in over one batch in four, or have a scanner's line found in under nine in ten.
 """
 import multiprocessing
