@@ -22,13 +22,13 @@
     - There are two exceptions. A lone mark is still evidence of how marked the film is, so it can tip the odds against dirt that was only just convincing. And it can change how marks are shared out at a spot that old marks or a second piece crowd.
 
 ## Other rules
-Levels are on a scale of 0 to 255, whatever the scan's depth.
+Levels are on a scale of 0 to 255, whatever the scan's depth. README.md says when a scan is *placed*, and when it *covers* a mark.
 
 ### Reading a batch
 - Names of strips, frames and slots ignore case, spaces around them and a number's leading zeros.
 - Spaces around a cell of scans.csv are ignored, inside its quotes or outside them. Every row needs all of its cells, even a blank border.
 - `glass_x`, `glass_y` and `dpi` are plain digits, with no sign or point. For a placed scan, a column that's missing is as bad as a blank cell.
-- A `border` cell has no spaces inside. One that's malformed is refused by its line's number, and one that leaves no picture by its scan's file.
+- A `border` cell has no spaces inside, and needs quotes only where commas separate the columns. One that's malformed is refused by its line's number, and one that leaves no picture by its scan's file.
 - If any scan can't be read, or is outside the folder, there's no report.
 - Two files are copies if their pixels are the same once they're rounded to the nearest level. That includes made-up scans with no grain. Copies are accepted only if neither has a mark.
 
@@ -80,7 +80,9 @@ These are in the order that the program applies them. A *run* is some marks that
 - A line isn't called a scratch where its strip shows a scanner's line in that session, in any slot. That goes by the glass if both scans are placed at one dpi, and else by their own pixels.
 
 ### The saved list
-- It's UTF-8, with no byte-order mark. Nothing is added to a name that a spreadsheet would take for a formula, a number or a date.
+- Names are spelled as in the report, except that a control character, such as a line break, is kept as it is. A cell is quoted only if it holds a comma, a quote or a line break, and its quotes are doubled.
+- It's UTF-8, with no byte-order mark, and every line ends in a line feed. Nothing is added to a name that a spreadsheet would take for a formula, a number or a date.
 - If `--save` names a symbolic link, the file that it leads to is replaced. A pipe or a device isn't read to see if it's a scan.
 - For `--save`, even a file of one number is a scan, and a PGM file that's cut short isn't, since that's how they'd be read if they were listed.
-- The list is saved before the report is printed, so it stays saved if the report is then lost.
+- The list stays saved if the report is then lost. If the batch can't be read, the file stays as it was.
+- Saving goes by way of a hidden file in the same folder, which a crash may leave behind. If it fails, the message names the file.
