@@ -11,7 +11,7 @@
 // 2. The first marks that were left out are tried again, with the marks that are left over.
 // 3. Each piece of dirt takes in its negatives' later rescans.
 //
-// Steps 1b and 1c give lone marks no say. dirt_stretches.stet tells which those are.
+// In steps 1b and 1c, lone marks never count against a run. dirt_stretches.stet picks those out.
 part of dirt
 
 type Search {
