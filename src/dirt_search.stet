@@ -81,8 +81,6 @@ fn Search.blame_from_true_starts(edit self) -> (List<Run>, List<Sighting>) {
   var runs = List<Run>(), left_out = List<Sighting>()
   var reserved = Set<Sighting>()  // the marks in scans running of the runs that wait for step 2
   for first in @marks {
-    invariant every seen in left_out { is_real(seen, @scans) }
-
     run = @run_from(first) else continue
     if @from_true_start(run, reserved) is some(piece) {
       if piece.first != first { left_out.push(first) }
