@@ -29,7 +29,7 @@ A scan that you're told to keep may still have dirt in it.
 - An old mark on the film can't be told from dirt that creeps if it's on the very strip before, or from dirt that lies exactly on it in the first or last scan to have that dirt. An old mark that matches the dirt closely can also be blamed with it, and give it too early a date.
 - A later mark on the film can cost dirt a scan in two ways. It can tip the odds against dirt that was only just convincing, and it can change how marks are shared out where old ones or a second piece crowd the same spot. With a lone mark put within 6 pixels of dirt that had gone, each happened in at most 1 of 200 made-up batches. With just the dirt on clean film, it happened in none.
 - An old scratch through several frames of a strip can stay in a piece of dirt, and the dirt's last scan be left off if it comes after a gap and is too far from that scratch.
-- A tolerance that's wide enough for most specks to meet another gives mostly false dirt, and is slow. 300 scans of 1800 x 1200 with 1,000 specks each took 3 s at the default, and 15 to 26 s at 50 pixels or more, or several minutes with six frames a strip.
+- A tolerance that's wide enough for most specks to meet another gives mostly false dirt, and is slow. 300 scans of 1800 x 1200 with 1,000 specks each took 3 s at the default, and 15 to 26 s at 50 pixels or more, or several minutes with six frames a strip. Another such batch took 70 s at 50 pixels.
 
 ## Borders and clipping
 
